@@ -1,0 +1,173 @@
+// A melody, and the text that it's loaded from. README.md describes that text.
+import unicode
+
+// Where a note or a rest is. Both numbers start at 1, and rests are counted too.
+pub data Position { bar: Size, number: Size }
+
+pub Position is Shown {
+  fn text(self) -> Text { "{@bar}.{@number}" }
+}
+
+pub data Note {
+  pitch: Text?,  // This is none for a rest.
+  length: Text,
+  position: Position,
+  ends_bar: Bool = false,
+  has_breath_after: Bool = false,
+}
+
+pub fn Note.is_sung(self) -> Bool { @pitch is not none }
+
+pub type Melody {
+  pub readonly title: Text,
+  pub readonly notes: List<Note>,
+  // The index in `notes` of each note that isn't a rest. A verse numbers its notes by this list.
+  pub readonly sung: List<Size>,
+}
+
+pub fn Melody.position_of(self, sung_note: Size) -> Position { @notes[@sung[sung_note]].position }
+
+// Returns none if the position is a rest, or isn't in the melody.
+pub fn Melody.sung_note_at(self, position: Position) -> Size? {
+  sung_note = @sung.partition_point(index => {
+    other = @notes[index].position
+    (other.bar, other.number) < (position.bar, position.number)
+  })
+
+  if sung_note < @sung.size and @position_of(sung_note) == position { sung_note } else { none }
+}
+
+pub table Problem  | message: Str {
+  bad_pitch        | "isn't a note such as G4, Bb3, F#4 or Ed4, or r for a rest"
+  bad_length       | "doesn't have a length such as 4, 8. or 16t"
+  no_length        | "is the first note, so it needs a length, as in G4:8"
+  bad_time         | "isn't a time such as 4/4, 10/8 or free"
+  crosses_bar_line | "runs past the end of its bar, so write it as two notes"
+  early_breath     | "is a breath before the first note"
+}
+
+pub type Error = bad_word(line_number: Int, word: Text, problem: Problem) | nothing_to_sing
+
+pub Error is Shown {
+  fn text(self) -> Text {
+    match self {
+      :bad_word(line_number, word, problem) => "line {line_number}: '{word}' {problem.message}"
+      :nothing_to_sing => "it has no notes to sing"
+    }
+  }
+}
+
+const note_names: [Str] = [
+  "A", "B", "C", "D", "E", "F", "G", "Do", "Re", "Mi", "Fa", "Sol", "La", "Si",
+]
+
+// The maqam's quarter tones are d for half flat and + for half sharp.
+const accidentals: [Str] = ["", "b", "#", "d", "+"]
+
+fn is_pitch(word: Str) -> Bool {
+  has_octave = word.bytes.last() is some(last) and last.is_digit()
+  name = if has_octave { word[..word.size - 1] } else { word }
+  note_names.any(start => name.strip_prefix(start) is some(rest) and accidentals.has(rest))
+}
+
+// Time is counted in ticks, of which even a dotted or a triplet 64th has a whole number.
+table plain_ticks(length: Str) -> Int? {
+  "1"  => 384
+  "2"  => 192
+  "4"  => 96
+  "8"  => 48
+  "16" => 24
+  "32" => 12
+  "64" => 6
+  else => none
+}
+
+fn ticks(length: Str) -> Int? {
+  if length.strip_suffix(".") is some(dotted) { return (try plain_ticks(dotted)) * 3 / 2 }
+  if length.strip_suffix("t") is some(triplet) { return (try plain_ticks(triplet)) * 2 / 3 }
+  plain_ticks(length)
+}
+
+fn ticks_in_bar(time: Str) -> Int? {
+  (top, bottom) = time.cut('/')
+  beats = try top.to_int()
+  if beats < 1 { return none }
+  beats.checked_mul(try plain_ticks(try bottom))
+}
+
+type Reader {
+  title: Text = "",
+  notes: List<Note> = [],
+  bar_ticks: Int? = none,  // This is none in free time.
+  ticks_used: Int = 0,
+}
+
+fn Reader.end_bar(edit self) {
+  if edit @notes.last() is some(last) { last.ends_bar = true }
+  @ticks_used = 0
+}
+
+fn Reader.set_time(edit self, time: Str) {
+  @end_bar()
+  @bar_ticks = if time == "free" { none } else { ticks_in_bar(time) else fail Problem.bad_time }
+}
+
+fn Reader.add_breath(edit self) {
+  edit last = @notes.last() else fail Problem.early_breath
+  last.has_breath_after = true
+}
+
+fn Reader.next_position(self) -> Position {
+  last = @notes.last() else return Position { bar: 1, number: 1 }
+  if last.ends_bar { return Position { bar: last.position.bar + 1, number: 1 } }
+  Position { ..last.position, number: last.position.number + 1 }
+}
+
+fn Reader.add_note(edit self, word: Str) {
+  (name, given_length) = word.cut(':')
+  is_rest = name == "r"
+  if not (is_rest or is_pitch(name)) { fail Problem.bad_pitch }
+  length: Text = given_length else (@notes.last() else fail Problem.no_length).length
+
+  @ticks_used += ticks(length) else fail Problem.bad_length
+  if @bar_ticks is some(limit) and @ticks_used > limit { fail Problem.crosses_bar_line }
+
+  if is_rest and not @notes.is_empty() { @add_breath() }
+  @notes.push(Note { pitch: if is_rest { none } else { name }, length, position: @next_position() })
+  if @bar_ticks == @ticks_used { @end_bar() }
+}
+
+fn Reader.read_line(edit self, line: Str, line_number: Int) {
+  if line.starts_with("#") { return }
+  if line.strip_prefix("title:") is some(title) {
+    @title = unicode.trim(title)
+  } else if line.strip_prefix("time:") is some(time) {
+    @set_time(time.trim()) catch problem { fail Error.bad_word(line_number, time.trim(), problem) }
+  } else {
+    for word in unicode.words(line.replace("|", " | ")) {
+      @read_word(word) catch problem { fail Error.bad_word(line_number, word, problem) }
+    }
+  }
+}
+
+fn Reader.read_word(edit self, word: Str) {
+  match word {
+    "|" => @end_bar()
+    "/" => @add_breath()
+    else => @add_note(word)
+  }
+}
+
+pub fn parse(text: Str) -> Melody {
+  var reader = Reader {}
+  for index, line in text.lines() { reader.read_line(unicode.trim(line), index + 1) }
+  reader.end_bar()
+
+  var sung = List<Size>()
+  for index, note in reader.notes {
+    if note.is_sung() { sung.push(index) }
+  }
+
+  if sung.is_empty() { fail Error.nothing_to_sing }
+  Melody { title: reader.title, notes: reader.notes, sung }
+}
