@@ -1,0 +1,46 @@
+// What a verse can put under one note: a syllable, or a hold of the syllable before it.
+import unicode
+
+pub const hyphen = '-'
+pub const hold_mark = '_'
+pub const breath_mark = '/'
+
+// Transliterations use apostrophes, digits and dotted letters, so everything is a letter apart from
+// spaces, the three marks, and the brackets that the sheet and the words file keep for themselves.
+pub fn is_letter(char: Char) -> Bool {
+  unicode.is_printable(char) and char is not ' ' | '-' | '_' | '/' | '[' | ']'
+}
+
+// A spelling that took up no room would make its note look as if nothing were under it.
+fn is_spelling(text: Str) -> Bool {
+  text.chars.all(is_letter) and unicode.display_width(text) > 0
+}
+
+pub type Spelling = Text where is_spelling(it)
+
+// A syllable has a hyphen if its word goes on.
+pub data Syllable { spelling: Spelling, has_hyphen: Bool = false }
+
+pub data Lyric {
+  syllable: Syllable?,  // This is none for a hold.
+  has_breath_after: Bool = false,
+}
+
+pub fn Lyric.of(take spelling: Spelling, has_hyphen: Bool = false) -> Lyric {
+  Lyric { syllable: Syllable { spelling, has_hyphen } }
+}
+
+pub fn Lyric.hold() -> Lyric { Lyric { syllable: none } }
+
+pub fn Lyric.is_hold(self) -> Bool { @syllable is none }
+
+// Returns the lyric as it's typed, without its breath.
+pub fn Lyric.typed(self) -> Text {
+  syllable = @syllable else return "{hold_mark}"
+  if syllable.has_hyphen { "{syllable.spelling}{hyphen}" } else { syllable.spelling }
+}
+
+test "a spelling may have any letters that can be seen" {
+  expect Spelling.of(each("ḥa", "h\u{323}a", "3ein", "ma'", "ʿī,")) is not none
+  expect Spelling.of(each("", "a b", "a-", "_", "a/", "[]", "\u{323}", "a\x1b", "a\u{a0}")) is none
+}

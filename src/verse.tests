@@ -1,0 +1,79 @@
+import ./lyric { Spelling }
+
+fn lyric_of(word: Str) -> Lyric {
+  if word == "_" { Lyric.hold() } else { Lyric.of(Spelling.of(word) else panic("bad spelling")) }
+}
+
+fn verse_of(note_count: Size, words: Str) -> Verse {
+  var verse = Verse.new(note_count)
+  for offset, word in words.words().list() {
+    verse.insert(Spot { phrase: 0, offset }, lyric_of(word))
+  }
+
+  verse
+}
+
+// Shows a pin as >, an unfilled note as a dot, and leftovers in parentheses.
+fn Verse.picture(self) -> Text {
+  var parts = List<Text>()
+  for note in 0..@note_count {
+    spot = @spot_of(note)
+    text: Text = if @lyric_on(note) is some(lyric) { lyric.typed() } else { "." }
+    parts.push(if @is_pin(spot) { ">{text}" } else { text })
+
+    phrase = @phrases[spot.phrase]
+    if note + 1 == phrase.end {
+      for lyric in phrase.leftovers() { parts.push("({lyric.typed()})") }
+    }
+  }
+
+  parts.join(" ")
+}
+
+fn Verse.add(edit self, note: Size, word: Str) { @insert(@spot_of(note), lyric_of(word)) }
+
+test "lyrics fill the notes in order, and the rest are unfilled or left over" {
+  expect verse_of(4, "a _ b").picture() == "a _ b ."
+  expect verse_of(2, "a b _ c").picture() == "a b (_) (c)"
+}
+
+test "adding shifts the later syllables as far as the pin, and removing brings them back" {
+  var verse = verse_of(6, "a b c d e")
+  verse.pin(3)
+  verse.add(1, "x")
+  expect verse.picture() == "a x b (c) >d e ."
+  verse.remove(verse.spot_of(0))
+  expect verse.picture() == "x b c >d e ."
+}
+
+test "unpinning places the leftovers" {
+  var verse = verse_of(5, "a b c")
+  verse.pin(2)
+  verse.add(0, "x")
+  verse.unpin(1)
+  expect verse.picture() == "x a b c ."
+}
+
+test "a pinned note can be filled, but its syllable can't be pushed off or replaced by the next" {
+  var verse = verse_of(4, "a")
+  verse.pin(2)
+  verse.add(2, "b")
+  verse.add(3, "c")
+  expect verse.add(2, "x") fails :pinned
+  expect verse.remove(verse.spot_of(2)) fails :pinned
+  expect verse.picture() == "a . >b c"
+}
+
+test "a syllable is removed with its holds, and a hold by itself" {
+  var verse = verse_of(6, "a _ _ b _ _")
+  verse.remove(verse.spot_of(4))
+  expect verse.picture() == "a _ _ b _ ."
+  verse.remove(verse.spot_of(0))
+  expect verse.picture() == "b _ . . . ."
+}
+
+test "a hold can't come first, or be pinned" {
+  var verse = verse_of(3, "a _")
+  expect verse.add(0, "_") fails :nothing_to_hold
+  expect verse.pin(1) fails :held_note
+}
