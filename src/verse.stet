@@ -77,9 +77,49 @@ pub fn Verse.is_pin(self, spot: Spot) -> Bool {
   spot.offset == 0 and @phrases[spot.phrase].is_pinned
 }
 
+// All that has been typed, whether it's placed or left over.
+spec fn Verse.words(self) -> [Lyric] { @phrases.flat_map(phrase => phrase.lyrics) }
+
+spec fn Verse.has_pin_on(self, note: Int) -> Bool {
+  any phrase in @phrases { phrase.is_pinned and phrase.start == note }
+}
+
+// Says that the pins are the same, and so are the words of every phrase but one.
+spec fn differ_only_in(a: Verse, b: Verse, phrase: Int) -> Bool {
+  a.note_count == b.note_count
+    and a.phrases.size == b.phrases.size
+    and every i in 0..a.phrases.size {
+      a.phrases[i].start == b.phrases[i].start
+        and a.phrases[i].end == b.phrases[i].end
+        and a.phrases[i].is_pinned == b.phrases[i].is_pinned
+        and (i == phrase or a.phrases[i].lyrics == b.phrases[i].lyrics)
+    }
+}
+
 // Adds a lyric at the spot, and shifts the later ones in its phrase along by a note.
 pub fn Verse.insert(edit self, spot: Spot, take lyric: Lyric) {
   require spot.phrase < @phrases.size and spot.offset <= @phrases[spot.phrase].lyrics.size
+  spec was = (old @phrases)[spot.phrase]
+  claim fails == (spot.offset == 0 and (lyric.is_hold() or (was.is_pinned and was.lyrics.size > 0)))
+  claim if fails { self == old self }
+  claim differ_only_in(self, old self, spot.phrase)
+  claim if succeeds {
+    @phrases[spot.phrase].lyrics == was.lyrics[..spot.offset] + [lyric] + was.lyrics[spot.offset..]
+  }
+
+  // Nothing changes on an earlier note, or from the next pin on.
+  claim every note in 0..@note_count {
+    if note < was.start + spot.offset or note >= was.end {
+      @lyric_on(note) == (old self).lyric_on(note)
+    }
+  }
+
+  // No pinned syllable is disturbed.
+  claim every note in 0..@note_count {
+    if (old self).has_pin_on(note) and (old self).lyric_on(note) is some(pinned) {
+      @lyric_on(note) == pinned
+    }
+  }
 
   if @is_pin(spot) and @lyric_at(spot) is not none { fail Refusal.pinned }
   if spot.offset == 0 and lyric.is_hold() { fail Refusal.nothing_to_hold }
@@ -89,6 +129,13 @@ pub fn Verse.insert(edit self, spot: Spot, take lyric: Lyric) {
 // Returns where the lyric at `offset` ends. A syllable takes its holds with it.
 fn end_of_lyric(lyrics: [Lyric], offset: Size) -> Size {
   require offset < lyrics.size
+  claim offset < result <= lyrics.size
+  claim every i in offset + 1..result { lyrics[i].is_hold() }
+  claim if lyrics[offset].is_hold() {
+    result == offset + 1
+  } else {
+    result == lyrics.size or not lyrics[result].is_hold()
+  }
 
   var end = offset + 1
   if lyrics[offset].is_hold() { return end }
@@ -99,6 +146,21 @@ fn end_of_lyric(lyrics: [Lyric], offset: Size) -> Size {
 // Removes a hold, or a syllable with its holds, and shifts the later lyrics in its phrase back.
 pub fn Verse.remove(edit self, spot: Spot) {
   require spot.phrase < @phrases.size and spot.offset < @phrases[spot.phrase].lyrics.size
+  spec was = (old @phrases)[spot.phrase]
+  spec kept_from = end_of_lyric(was.lyrics, spot.offset)
+  claim fails == (spot.offset == 0 and was.is_pinned and kept_from < was.lyrics.size)
+  claim if fails { self == old self }
+  claim differ_only_in(self, old self, spot.phrase)
+  claim if succeeds {
+    @phrases[spot.phrase].lyrics == was.lyrics[..spot.offset] + was.lyrics[kept_from..]
+  }
+
+  // Nothing changes on an earlier note, or from the next pin on.
+  claim every note in 0..@note_count {
+    if note < was.start + spot.offset or note >= was.end {
+      @lyric_on(note) == (old self).lyric_on(note)
+    }
+  }
 
   end = end_of_lyric(@phrases[spot.phrase].lyrics, spot.offset)
 
@@ -111,6 +173,10 @@ pub fn Verse.remove(edit self, spot: Spot) {
 pub fn Verse.replace(edit self, spot: Spot, take lyric: Lyric) {
   require spot.phrase < @phrases.size and spot.offset < @phrases[spot.phrase].lyrics.size
   require lyric.is_hold() == @phrases[spot.phrase].lyrics[spot.offset].is_hold()
+  spec was = (old @phrases)[spot.phrase]
+  claim differ_only_in(self, old self, spot.phrase)
+  claim @phrases[spot.phrase].lyrics
+    == was.lyrics[..spot.offset] + [lyric] + was.lyrics[spot.offset + 1..]
 
   @phrases[spot.phrase].lyrics[spot.offset] = lyric
 }
@@ -118,6 +184,13 @@ pub fn Verse.replace(edit self, spot: Spot, take lyric: Lyric) {
 // Pins a note, whether it's unfilled or starts a syllable. Nothing moves.
 pub fn Verse.pin(edit self, note: Size) {
   require note < @note_count
+  claim fails == ((old self).lyric_on(note) is some(lyric) and lyric.is_hold())
+  claim if fails { self == old self } else { @has_pin_on(note) }
+  claim @note_count == old @note_count and @words() == (old self).words()
+  claim every other in 0..@note_count { @lyric_on(other) == (old self).lyric_on(other) }
+  claim every other in 0..@note_count {
+    other == note or @has_pin_on(other) == (old self).has_pin_on(other)
+  }
 
   spot = @spot_of(note)
   if @lyric_at(spot) is some(lyric) and lyric.is_hold() { fail Refusal.held_note }
@@ -137,6 +210,14 @@ pub fn Verse.pin(edit self, note: Size) {
 // including any that were left over.
 pub fn Verse.unpin(edit self, phrase: Size) {
   require phrase < @phrases.size
+  spec was = (old @phrases)[phrase]
+  claim @note_count == old @note_count and @words() == (old self).words()
+  claim every note in 0..@note_count {
+    @has_pin_on(note) == (note != was.start and (old self).has_pin_on(note))
+  }
+
+  // Nothing changes from the next pin on.
+  claim every note in was.end..@note_count { @lyric_on(note) == (old self).lyric_on(note) }
 
   if phrase == 0 {
     @phrases[0].is_pinned = false
@@ -147,4 +228,28 @@ pub fn Verse.unpin(edit self, phrase: Size) {
   edit before = @phrases[phrase - 1]
   before.end = after.end
   before.lyrics.extend(after.lyrics)
+  proof joining_keeps_words(old @phrases, @phrases, phrase)
+}
+
+proof fn joining_keeps_words(apart: [Phrase], joined: [Phrase], second: Int) {
+  require 1 <= second < apart.size and joined.size == apart.size - 1
+  require joined[..second - 1] == apart[..second - 1] and joined[second..] == apart[second + 1..]
+  require joined[second - 1].lyrics == apart[second - 1].lyrics + apart[second].lyrics
+  claim joined.flat_map(phrase => phrase.lyrics) == apart.flat_map(phrase => phrase.lyrics)
+
+  prove apart == apart[..second - 1] + [apart[second - 1], apart[second]] + apart[second + 1..]
+  prove joined == apart[..second - 1] + [joined[second - 1]] + apart[second + 1..]
+}
+
+// A phrase's lyrics are on its notes in order, and those that aren't are its leftovers. None is
+// left over while one of its notes is unfilled.
+pub proof fn every_lyric_is_placed_or_left_over(verse: Verse, index: Size) {
+  require index < verse.phrases.size
+
+  spec phrase = verse.phrases[index]
+  claim every note in phrase.start..phrase.end {
+    verse.lyric_on(note) == phrase.lyrics.get(note - phrase.start)
+  }
+
+  claim phrase.lyrics == phrase.lyrics.first_items(phrase.end - phrase.start) + phrase.leftovers()
 }
