@@ -5,10 +5,12 @@ pub const hyphen = '-'
 pub const hold_mark = '_'
 pub const breath_mark = '/'
 
+pub fn is_mark(char: Char) -> Bool { char == hyphen or char == hold_mark or char == breath_mark }
+
 // Transliterations use apostrophes, digits and dotted letters, so everything is a letter apart from
 // spaces, the three marks, and the brackets that the sheet and the words file keep for themselves.
 pub fn is_letter(char: Char) -> Bool {
-  unicode.is_printable(char) and char is not ' ' | '-' | '_' | '/' | '[' | ']'
+  unicode.is_printable(char) and not is_mark(char) and char is not ' ' | '[' | ']'
 }
 
 // A spelling that took up no room would make its note look as if nothing were under it.
@@ -33,6 +35,10 @@ pub fn Lyric.of(take spelling: Spelling, has_hyphen: Bool = false) -> Lyric {
 pub fn Lyric.hold() -> Lyric { Lyric { syllable: none } }
 
 pub fn Lyric.is_hold(self) -> Bool { @syllable is none }
+
+pub fn Lyric.add_hyphen(edit self) {
+  if edit @syllable is some(syllable) { syllable.has_hyphen = true }
+}
 
 // Returns the lyric as it's typed, without its breath.
 pub fn Lyric.typed(self) -> Text {

@@ -1,0 +1,77 @@
+fn tune() -> Melody { melody.parse("r:4 C D | E r F | G A") }
+
+fn saved_again(text: Str) -> Text { format(parse(text, tune()), tune()) }
+
+test "verses, pins, holds, breaths and leftovers are saved as they were read" {
+  text = "[verse]\nlam-ma _ ba- _ / da-\n[2.3] ya /\n[3.2]\n\n[verse]\n\n[verse]\n[1.2] 3a-la'\n"
+  expect saved_again(text) == text
+}
+
+test "words that overflow a pin are left over before it" {
+  verse = parse("[verse] a-b-c [2.1] d", tune())[0]
+  expect verse.phrases[0].leftovers().map(each => each.typed()) == ["c"]
+  expect verse.lyric_on(2)?.typed() == "d"
+}
+
+test "a hyphen may come before or after a syllable's holds" {
+  expect saved_again("[verse] {each("la-__ma", "la__-ma", "la _ _ - ma", "la--__ma")}")
+    == "[verse]\nla- _ _ ma\n"
+}
+
+test "an empty file has one empty verse" { expect saved_again("") == "[verse]\n" }
+
+test "a mistake is reported with its line" {
+  expect parse("C:4 D", tune()) fails Error { line_number: 1, word: "C:4", problem: :no_heading }
+
+  (word, problem) = each(
+    ("[chorus]", Problem.bad_pin),
+    ("[-1.1]", :bad_pin),
+    ("[2.2]", :no_such_note),
+    ("[9.1]", :no_such_note),
+    ("[2.1]", :pin_out_of_order),
+    ("[1.3]", :pin_out_of_order),
+    ("a]", :bad_spelling),
+    ("_", :no_syllable),
+    ("-a", :no_syllable),
+    ("/", :no_syllable),
+  )
+  expect parse("[verse] a\n[2.1] {word}", tune()) fails Error(error)
+    and error == Error { line_number: 2, word, problem }
+  expect parse("[verse] a [1.2] b", tune()) fails Error { problem: :pin_out_of_order, .. }
+}
+
+type Note = Int where 0 <= it < 6
+type Step = add(phrase: u8, letters: Text, has_hyphen: Bool, has_breath: Bool) | pin(Note)
+
+// A step whose letters aren't a spelling adds a hold.
+fn verse_after(steps: [Step]) -> Verse {
+  var verse = Verse.new(6)
+  for step in steps {
+    match step {
+      :pin(note) => verse.pin(note) catch :held_note {}
+      :add(choice, letters, has_hyphen, has_breath_after) => {
+        phrase = Int(choice) % verse.phrases.size
+        sound = if Spelling.of(letters) is some(spelling) {
+          Lyric.of(spelling, has_hyphen)
+        } else {
+          Lyric.hold()
+        }
+
+        spot = Spot { phrase, offset: verse.phrases[phrase].lyrics.size }
+        verse.insert(spot, Lyric { ..sound, has_breath_after }) catch :nothing_to_hold {}
+      }
+    }
+  }
+
+  verse
+}
+
+test "any verses read back as they were saved" (first: List<Step>, second: List<Step>) {
+  verses: List<Frozen<Verse>> = [Frozen.of(verse_after(first)), Frozen.of(verse_after(second))]
+  expect parse(format(verses, tune()), tune()) == verses
+}
+
+test "any text is either refused or can be saved" (text: Text) {
+  verses = parse("[verse] {text}", tune()) catch _ { return }
+  expect parse(format(verses, tune()), tune()) == verses
+}
