@@ -37,7 +37,7 @@ pub fn Melody.sung_note_at(self, position: Position) -> Size? {
   if sung_note < @sung.size and @position_of(sung_note) == position { sung_note } else { none }
 }
 
-pub table Problem  | message: Str {
+pub table Problem  | message: LogLine {
   bad_pitch        | "isn't a note such as G4, Bb3, F#4 or Ed4, or r for a rest"
   bad_length       | "doesn't have a length such as 4, 8. or 16t"
   no_length        | "is the first note, so it needs a length, as in G4:8"
@@ -49,9 +49,9 @@ pub table Problem  | message: Str {
 pub type Error = bad_word(line_number: Int, word: Text, problem: Problem) | nothing_to_sing
 
 pub Error is Shown {
-  fn text(self) -> Text {
+  fn text(self) -> LogLine {
     match self {
-      :bad_word(line_number, word, problem) => "line {line_number}: '{word}' {problem.message}"
+      :bad_word(line_number, word, problem) => "line {line_number}: {word} {problem.message}"
       :nothing_to_sing => "it has no notes to sing"
     }
   }

@@ -10,18 +10,16 @@ pub data Piece { column: Size, text: Text, kind: Kind, place: Place? = none }
 pub fn Piece.end(self) -> Size { @column + unicode.display_width(@text) }
 
 // The pieces are in order from left to right, and don't overlap.
-pub type Row { pub readonly pieces: List<Piece> = [] }
+pub type Row { pub readonly pieces: List<Piece> = [], pub readonly width: Size = 0 }
 
 pub fn Row.new() -> Row { Row {} }
 
-pub fn Row.width(self) -> Size {
-  if @pieces.last() is some(last) { last.end() } else { 0 }
-}
-
 pub fn Row.put(edit self, column: Size, take text: Text, kind: Kind, place: Place? = none) {
-  require column >= @width()
+  require column >= @width
 
-  @pieces.push(Piece { column, text, kind, place })
+  piece = Piece { column, text, kind, place }
+  @width = piece.end()
+  @pieces.push(piece)
 }
 
 pub fn Row.plain_text(self) -> Text {

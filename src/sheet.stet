@@ -115,7 +115,7 @@ fn Sheet.bar_numbers(self, line: Line) -> Row {
     position = @song.melody.notes[index].position
 
     // The number of a bar may be wider than the bar, and then the next goes without.
-    if (position.number == 1 or index == line.start) and column > row.width() {
+    if (position.number == 1 or index == line.start) and column > row.width {
       row.put(column, "{position.bar}", :guide)
     }
 
@@ -150,7 +150,7 @@ fn Sheet.lengths(self, line: Line) -> Row {
 fn Sheet.put_cell(self, edit row: Row, verse: Size, index: Size, column: Size) {
   cell = @cells[verse][index]
   note = @song.melody.sung_note_at(@song.melody.notes[index].position) else return
-  if cell.is_hold() and row.width() == column - 1 { row.put(column - 1, "_", :lyric) }
+  if cell.is_hold() and row.width == column - 1 { row.put(column - 1, "_", :lyric) }
 
   room = @rooms[index]
   sign = cell.leftover_sign()
@@ -164,7 +164,7 @@ fn Sheet.put_cell(self, edit row: Row, verse: Size, index: Size, column: Size) {
 
   place = Place { verse, spot: @song.verses[verse].spot_of(note) }
   row.put(column, text, if cell.under is :unfilled { :unfilled } else { :lyric }, place)
-  if not sign.is_empty() { row.put(row.width(), sign, :leftover) }
+  if not sign.is_empty() { row.put(row.width, sign, :leftover) }
 }
 
 fn Sheet.verse_row(self, line: Line, verse: Size) -> Row {

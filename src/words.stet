@@ -39,7 +39,7 @@ pub fn format(verses: [Frozen<Verse>], melody: Melody) -> Text {
   verses.map(verse => format_verse(verse.value, melody)).join("\n")
 }
 
-pub table Problem  | message: Str {
+pub table Problem  | message: LogLine {
   no_heading       | "comes before the first [verse]"
   bad_pin          | "isn't [verse], or a pin such as [3.1]"
   no_such_note     | "isn't a sung note of this melody, so change or remove that pin"
@@ -51,7 +51,7 @@ pub table Problem  | message: Str {
 pub data Error { line_number: Int, word: Text, problem: Problem }
 
 pub Error is Shown {
-  fn text(self) -> Text { "line {@line_number}: '{@word}' {@problem.message}" }
+  fn text(self) -> LogLine { "line {@line_number}: {@word} {@problem.message}" }
 }
 
 // A phrase that's being read. Its end isn't known until the next pin.

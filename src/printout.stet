@@ -1,0 +1,24 @@
+// The finished sheet, as plain text for the singers.
+import printf
+import ./row { Row }
+import ./sheet { Sheet }
+import ./song { Song }
+import ./tray
+
+const legend = "{sheet.breath_sign} breathe   __ hold   r rest   {sheet.unfilled_sign} unfilled"
+
+fn paragraph(rows: [Row]) -> Text { rows.map(row => "{row.plain_text()}\n").join("") }
+
+pub fn text(song: Song, page_width: Size) -> Text {
+  var paragraphs = List<Text>()
+  title = printf.replace_control_chars(song.melody.title)
+  if not title.is_empty() { paragraphs.push("{title}\n") }
+
+  page = Sheet.new(song, page_width)
+  for line in page.lines { paragraphs.push(paragraph(page.rows_of(line))) }
+
+  leftovers = tray.rows(song, page_width)
+  if not leftovers.is_empty() { paragraphs.push(paragraph(leftovers)) }
+  paragraphs.push("{legend}\n")
+  paragraphs.join("\n")
+}
