@@ -36,8 +36,12 @@ pub fn Lyric.hold() -> Lyric { Lyric { syllable: none } }
 
 pub fn Lyric.is_hold(self) -> Bool { @syllable is none }
 
-pub fn Lyric.add_hyphen(edit self) {
-  if edit @syllable is some(syllable) { syllable.has_hyphen = true }
+pub fn Lyric.set_hyphen(edit self, has_hyphen: Bool) {
+  if edit @syllable is some(syllable) { syllable.has_hyphen = has_hyphen }
+}
+
+pub fn Lyric.respell(edit self, take spelling: Spelling) {
+  if edit @syllable is some(syllable) { syllable.spelling = spelling }
 }
 
 // Returns the lyric as it's typed, without its breath.

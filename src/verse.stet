@@ -23,6 +23,10 @@ pub table Refusal | message: Str {
   held_note       | "This note is held. Pin the one where its syllable starts."
 }
 
+pub Refusal is Shown {
+  fn text(self) -> Text { @message }
+}
+
 pub type Verse { pub readonly note_count: Size, pub readonly phrases: List<Phrase> }
   // Every note is in exactly one phrase.
   claim @phrases.size > 0
@@ -75,6 +79,24 @@ pub fn Verse.lyric_on(self, note: Size) -> Lyric? {
 
 pub fn Verse.is_pin(self, spot: Spot) -> Bool {
   spot.offset == 0 and @phrases[spot.phrase].is_pinned
+}
+
+// The spots in reading order are each phrase's notes and then its leftovers.
+fn Phrase.spot_count(self) -> Size { max(@note_count(), @lyrics.size) }
+
+pub fn Verse.spot_before(self, spot: Spot) -> Spot? {
+  if spot.offset > 0 { return Spot { ..spot, offset: spot.offset - 1 } }
+  if spot.phrase == 0 { return none }
+  Spot { phrase: spot.phrase - 1, offset: @phrases[spot.phrase - 1].spot_count() - 1 }
+}
+
+// A verse whose last note is filled has one more spot, where the next syllable would be left over.
+pub fn Verse.spot_after(self, spot: Spot) -> Spot? {
+  phrase = @phrases[spot.phrase]
+  next = Spot { ..spot, offset: spot.offset + 1 }
+  if next.offset < phrase.spot_count() { return next }
+  if spot.phrase + 1 < @phrases.size { return Spot { phrase: spot.phrase + 1, offset: 0 } }
+  if next.offset == phrase.lyrics.size { next } else { none }
 }
 
 // All that has been typed, whether it's placed or left over.

@@ -65,7 +65,7 @@ fn Passage.add_syllable(edit self, letters: Str) {
 fn Passage.add_mark(edit self, mark: Char) {
   last_syllable = @lyrics.find_last_where(each => not each.is_hold()) else fail Problem.no_syllable
   if mark == lyric.hyphen {
-    @lyrics[last_syllable].add_hyphen()
+    @lyrics[last_syllable].set_hyphen(true)
   } else if mark == lyric.hold_mark {
     @lyrics.push(Lyric.hold())
   } else {

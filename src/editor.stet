@@ -1,0 +1,222 @@
+// A song that's being edited, and what the arranger can do to it. This knows nothing of keys or of
+// the terminal.
+import unicode
+import ./lyric { Lyric, Spelling, Syllable }
+import ./song { Place, Song }
+import ./verse { Phrase, Spot, Verse }
+
+pub type Command =
+  | type_char(Char)
+  | retype  // opens the syllable at the cursor, or closes it if it's open
+  | close
+  | backspace
+  | delete
+  | toggle_pin
+  | left
+  | right
+
+table Refusal       | message: Str {
+  not_a_letter      | "A syllable can't have that character there."
+  no_syllable       | "There's no syllable on this note."
+  nothing_before    | "There's no syllable just before this note."
+  leftover_unpinned | "Only a note can be pinned. Make room, or unpin the next note."
+}
+
+Refusal is Shown {
+  fn text(self) -> Text { @message }
+}
+
+// The syllable at the cursor, while it's being typed. The verse gets each letter as it comes, so
+// none is waiting to be saved. While there are no letters, the verse has the `original`.
+type Draft { letters: Text, original: Spelling }
+
+pub type Editor {
+  pub readonly song: Song,
+  // This is on a note, on a leftover, or just after the last lyric of a phrase.
+  pub readonly cursor: Place = Place { verse: 0, spot: Spot { phrase: 0, offset: 0 } },
+  pub readonly notice: Text = "",
+  draft: Draft? = none,
+}
+
+pub fn Editor.new(take song: Song) -> Editor { Editor { song } }
+
+// Returns none unless the syllable at the cursor is open.
+pub fn Editor.typed_letters(self) -> Str? { (try @draft).letters }
+
+pub fn Editor.verse(self) -> read Verse { @song.verses[@cursor.verse].value }
+
+fn Editor.phrase(self) -> read Phrase { @verse().phrases[@cursor.spot.phrase] }
+
+// Returns the cursor's note, or the last one of its phrase if it's past that.
+pub fn Editor.nearest_note(self) -> Size { @verse().note_at(@cursor.spot) else @phrase().end - 1 }
+
+fn Editor.change_verse<E>(edit self, change: fn(edit Verse) fails E) {
+  var verse = copy @verse()
+  change(edit verse)
+  @song.verses[@cursor.verse] = Frozen.of(verse)
+}
+
+fn Editor.change_lyric(edit self, spot: Spot, change: fn(edit Lyric)) {
+  var changed = @verse().lyric_at(spot) else panic("there's no lyric to change")
+  change(edit changed)
+  @change_verse((edit verse) => verse.replace(spot, changed))
+}
+
+// Adds a lyric at the cursor. Words fill a phrase from its start, so only a pin can keep a syllable
+// on a note that comes after an unfilled one.
+fn Editor.insert(edit self, added: Lyric) {
+  if @cursor.spot.offset > @phrase().lyrics.size {
+    if added.is_hold() { fail verse.Refusal.nothing_to_hold }
+    @toggle_pin()
+    @notice = "This note is now pinned, since the one before it is unfilled."
+  }
+
+  spot = @cursor.spot
+  @change_verse((edit verse) => verse.insert(spot, added))
+}
+
+fn Editor.delete(edit self) {
+  spot = @cursor.spot
+  if @verse().lyric_at(spot) is none { fail Refusal.no_syllable }
+  @change_verse((edit verse) => verse.remove(spot))
+}
+
+fn Editor.toggle_pin(edit self) {
+  spot = @cursor.spot
+  note = @verse().note_at(spot) else fail Refusal.leftover_unpinned
+  @change_verse((edit verse) => if verse.is_pin(spot) {
+    verse.unpin(spot.phrase)
+  } else {
+    verse.pin(note)
+  })
+
+  @cursor.spot = @verse().spot_of(note)
+}
+
+fn Editor.open(edit self) {
+  syllable = @verse().lyric_at(@cursor.spot)?.syllable else fail Refusal.no_syllable
+  @draft = Draft { letters: syllable.spelling, original: syllable.spelling }
+}
+
+// Closes any open syllable, and removes it if its letters have all been erased. Returns whether
+// one was open and is still there.
+fn Editor.close(edit self) -> Bool {
+  draft = @draft.take() else return false
+  if not draft.letters.is_empty() { return true }
+  @delete() catch refusal { @notice = "{refusal}" }
+  false
+}
+
+// The cursor stays in its phrase, so that typing on into a pin makes leftovers.
+fn Editor.close_and_advance(edit self) {
+  if @close() { @cursor.spot.offset += 1 }
+}
+
+fn Editor.set_letters(edit self, original: Spelling, take letters: Text) {
+  spelling = if letters.is_empty() {
+    original
+  } else {
+    Spelling.of(letters) else fail Refusal.not_a_letter
+  }
+
+  @change_lyric(@cursor.spot, (edit changed) => changed.respell(spelling))
+  @draft = Draft { letters, original }
+}
+
+fn Editor.type_letter(edit self, letter: Char) {
+  if @draft is some(draft) {
+    return @set_letters(draft.original, "{draft.letters}{letter}")
+  }
+
+  spelling = Spelling.of("{letter}") else fail Refusal.not_a_letter
+  @insert(Lyric.of(spelling))
+  @draft = Draft { letters: spelling, original: spelling }
+}
+
+fn Editor.end_syllable(edit self, has_hyphen: Bool) {
+  if @typed_letters() is some(letters) and not letters.is_empty() {
+    @change_lyric(@cursor.spot, (edit changed) => changed.set_hyphen(has_hyphen))
+  }
+
+  @close_and_advance()
+}
+
+// A hyphen that's typed after a syllable's holds still belongs to that syllable.
+fn Editor.hyphenate_previous(edit self) {
+  spot = @cursor.spot
+  earlier = @phrase().lyrics.slice(0, spot.offset) else fail Refusal.nothing_before
+  offset = earlier.find_last_where(each => not each.is_hold()) else fail Refusal.nothing_before
+  @change_lyric(Spot { ..spot, offset }, (edit changed) => changed.set_hyphen(true))
+}
+
+fn Editor.toggle_breath(edit self) {
+  spot = @verse().spot_before(@cursor.spot) else fail Refusal.nothing_before
+  if @verse().lyric_at(spot) is none { fail Refusal.nothing_before }
+  @change_lyric(spot, (edit changed) => changed.has_breath_after = not changed.has_breath_after)
+}
+
+fn Editor.type_char(edit self, char: Char) {
+  if char.is_space() {
+    @end_syllable(false)
+  } else if char == lyric.hyphen {
+    if @draft is none { @hyphenate_previous() } else { @end_syllable(true) }
+  } else if char == lyric.hold_mark {
+    @close_and_advance()
+    @insert(Lyric.hold())
+    @cursor.spot.offset += 1
+  } else if char == lyric.breath_mark {
+    @close_and_advance()
+    @toggle_breath()
+  } else {
+    @type_letter(char)
+  }
+}
+
+// Takes back what would have been typed last: a letter, a breath, a hold, or the space or hyphen
+// that closed a syllable. It erases nothing on the far side of a pin.
+fn Editor.backspace(edit self) {
+  if @draft is some(draft) and not draft.letters.is_empty() {
+    kept = draft.letters[..unicode.grapheme_start(draft.letters, draft.letters.size - 1)]
+    return @set_letters(draft.original, kept)
+  }
+
+  _ = @close()
+  spot = @verse().spot_before(@cursor.spot) else return
+  previous = if spot.phrase == @cursor.spot.phrase { @verse().lyric_at(spot) } else { none }
+  if previous?.has_breath_after == true { return @toggle_breath() }
+
+  @cursor.spot = spot
+  if (previous else return).is_hold() { return @delete() }
+  @change_lyric(spot, (edit changed) => changed.set_hyphen(false))
+  @open()
+}
+
+fn Editor.run(edit self, command: Command) {
+  // Only typing leaves a syllable open.
+  if command is not :type_char(_) | :backspace | :retype | :delete { _ = @close() }
+
+  match command {
+    :type_char(char) => @type_char(char)
+    :retype => if @draft is none { @open() } else { @close_and_advance() }
+    :close => {}
+    :backspace => @backspace()
+    :delete => {
+      @draft = none
+      @delete()
+    }
+    :toggle_pin => @toggle_pin()
+    :left => @cursor.spot = @verse().spot_before(@cursor.spot) else @cursor.spot
+    :right => @cursor.spot = @verse().spot_after(@cursor.spot) else @cursor.spot
+  }
+}
+
+// A command that's refused changes nothing but the notice.
+pub fn Editor.apply(edit self, command: Command) {
+  var next = Editor { ..self, notice: "" }
+  next.run(command) catch refusal {
+    @notice = "{refusal}"
+    return
+  }
+
+  self = next
+}

@@ -1,0 +1,91 @@
+import ./melody
+
+table command_for(char: Char) -> Command {
+  '←'  => :left
+  '→'  => :right
+  '⏎'  => :retype
+  '⌫'  => :backspace
+  '⌦'  => :delete
+  '^'  => :toggle_pin
+  else => :type_char(char)
+}
+
+// The melody has six sung notes: 1.1, 1.2, 1.3, 2.1, 2.3 and 2.4.
+fn after(keys: Str, words: Str = "") -> Editor {
+  var editor = Editor.new(Song.new(melody.parse("C:4 D E | F r G A"), "[verse] {words}"))
+  for char in keys.chars { editor.apply(command_for(char)) }
+  editor
+}
+
+fn Editor.words(self) -> Text {
+  @song.words_text().trim_prefix("[verse]").words().list().join(" ")
+}
+
+test "hyphens, spaces, holds and breaths end a syllable" {
+  expect after("ha-bi-bi  ya__/ lei").words() == "ha-bi-bi ya _ _ / lei"
+  expect after(each("la-__ma", "la__-ma", "la - _ _ ma")).words() == "la- _ _ ma"
+  expect after("ḥa' 3ein").words() == "ḥa' 3ein"
+}
+
+test "typing on a filled note shifts the later syllables, up to the pin" {
+  expect after("→x ", "a b c [2.1] d e").words() == "a x b c [2.1] d e"
+}
+
+test "typing on into a pin makes leftovers" {
+  editor = after("a b c d e", "[2.1] z")
+  expect editor.words() == "a b c d e [2.1] z" and editor.nearest_note() == 2
+}
+
+test "typing after an unfilled note pins the syllable where it's typed" {
+  editor = after("→→→x y", "a")
+  expect editor.words() == "a [2.1] x y"
+  expect after("→→_", "a").words() == "a"
+}
+
+test "a pinned syllable can be retyped, but isn't pushed along or erased" {
+  expect after("→→→x", "a [2.1] d e").notice == verse.Refusal.pinned.message
+  expect after("→→→x_ ⌦", "a [2.1] d e").words() == "a [2.1] d e"
+  expect after("→→→⏎⌫x y ", "a [2.1] d e").words() == "a [2.1] x y e"
+  expect after("→→→⏎⌫⌫→", "a [2.1] do e").words() == "a [2.1] do e"
+}
+
+test "the pin key pins and unpins" {
+  expect after("→^", "a b").words() == "a [1.2] b"
+  expect after("^^", "a b").words() == "a b"
+  expect after("→→→→^", "a b c d [2.1] e").words() == "a b c d e"
+  expect after("→→→^", "a b c d [2.1] e").notice == Refusal.leftover_unpinned.message
+}
+
+test "retyping keeps a syllable's holds, and Enter keeps its hyphen" {
+  expect after("⏎⌫u⏎", "la-_ ma").words() == "lu- _ ma"
+  expect after("⏎ ", "la-ma").words() == "la ma"
+  expect after("⏎⌫⌫⏎", "la _ ma").words() == "ma"
+}
+
+test "Backspace takes back one thing at a time" {
+  typed = "ab-c_/"
+  (count, expected) = each((1, "ab-c _"), (2, "ab-c"), (5, "ab"), (6, "a"), (8, ""), (9, ""))
+  expect after("{typed}{"⌫".repeat(count)}").words() == expected
+  expect after("ah\u{323}⌫").words() == "a"
+}
+
+test "Backspace erases nothing across a pin" {
+  editor = after("→→→⌫", "a b c [2.1] d")
+  expect editor.words() == "a b c [2.1] d" and editor.nearest_note() == 2
+}
+
+test "a breath can be put before a pinned note, and taken out again" {
+  expect after("→→→/", "a b c [2.1] d").words() == "a b c / [2.1] d"
+  expect after("→→→//", "a b c [2.1] d").words() == "a b c [2.1] d"
+}
+
+test "what can't be typed is refused with a notice" {
+  editor = after(each("[", "\u{323}", "_", "-", "/", "⏎", "⌦"))
+  expect editor.words() == "" and not editor.notice.is_empty()
+}
+
+test "the cursor stops at each end of the verse" {
+  expect after("←x").words() == "x"
+  expect after("{"→".repeat(9)}x").words() == "[2.4] x"
+  expect after("{"→".repeat(9)}x", "a b c d e f").words() == "a b c d e f x"
+}
