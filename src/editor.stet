@@ -50,6 +50,11 @@ fn Editor.phrase(self) -> read Phrase { @verse().phrases[@cursor.spot.phrase] }
 // Returns the cursor's note, or the last one of its phrase if it's past that.
 pub fn Editor.nearest_note(self) -> Size { @verse().note_at(@cursor.spot) else @phrase().end - 1 }
 
+// Returns whether the cursor is past all of its phrase's notes and leftovers.
+pub fn Editor.is_past_end(self) -> Bool {
+  @verse().note_at(@cursor.spot) is none and @verse().lyric_at(@cursor.spot) is none
+}
+
 fn Editor.change_verse<E>(edit self, change: fn(edit Verse) fails E) {
   var verse = copy @verse()
   change(edit verse)

@@ -92,6 +92,14 @@ pub fn Sheet.new(song: Song, page_width: Size) -> Sheet {
   Sheet { song, cells, rooms, margin, lines }
 }
 
+pub fn Sheet.line_height(self) -> Size { rows_above_verses + @cells.size }
+
+pub fn Sheet.row_of_verse(verse: Size) -> Size { rows_above_verses + verse }
+
+pub fn Sheet.line_of(self, sung_note: Size) -> Size {
+  @lines.partition_point(line => line.end <= @song.melody.sung[sung_note])
+}
+
 // Adds a row's bar lines and breaths around what `put_text` puts at each note's index and column.
 // That returns whether this row has a breath after the note.
 fn Sheet.fill_row(self, edit row: Row, line: Line, put_text: fn(edit Row, Size, Size) -> Bool) {
@@ -179,7 +187,7 @@ fn Sheet.verse_row(self, line: Line, verse: Size) -> Row {
 }
 
 pub fn Sheet.rows_of(self, line: Line) -> List<Row> {
-  claim result.size == rows_above_verses + @cells.size
+  claim result.size == @line_height()
 
   var rows: List<Row> = [@bar_numbers(line), @pitches(line), @lengths(line)]
   for verse in 0..@cells.size { rows.push(@verse_row(line, verse)) }

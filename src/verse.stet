@@ -81,6 +81,12 @@ pub fn Verse.is_pin(self, spot: Spot) -> Bool {
   spot.offset == 0 and @phrases[spot.phrase].is_pinned
 }
 
+pub fn Verse.unfilled_count(self) -> Size {
+  @phrases.sum(phrase => max(phrase.note_count() - phrase.lyrics.size, 0))
+}
+
+pub fn Verse.leftover_count(self) -> Size { @phrases.sum(phrase => phrase.leftovers().size) }
+
 // The spots in reading order are each phrase's notes and then its leftovers.
 fn Phrase.spot_count(self) -> Size { max(@note_count(), @lyrics.size) }
 

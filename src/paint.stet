@@ -1,0 +1,123 @@
+// Draws the part of the sheet that the cursor is in, with the leftovers below it.
+import unicode
+import extra/tui { Frame, Style }
+import ./editor { Editor }
+import ./row { Kind, Piece, Row }
+import ./sheet { Sheet }
+import ./song { Place }
+import ./tray
+import ./verse { Spot }
+
+pub const pin_sign = "▸"
+const pin_style = Style { color: :magenta, bold: true }
+
+pub table style_of(kind: Kind) -> Style {
+  :guide or :length => Style { dim: true }
+  :pitch            => Style { color: :cyan, bold: true }
+  :breath           => Style { color: :green, bold: true }
+  :lyric            => Style {}
+  :unfilled         => Style { color: :yellow }
+  :leftover         => Style { color: :red, bold: true }
+}
+
+// The first visible row of the sheet, and of the leftovers.
+pub data Scroll { sheet: Size = 0, tray: Size = 0 }
+
+// Returns the first visible row after the least scrolling that shows `first` through `last`.
+fn scrolled(top: Size, height: Size, total: Size, first: Size, last: Size) -> Size {
+  max(min(min(max(top, last + 1 - height), first), total - height), 0)
+}
+
+// Returns the cursor's column and row, if it's in these rows. Past the end of a full phrase it has
+// no piece of its own, and follows the last one.
+fn find_cursor(rows: [Row], editor: Editor) -> (Size, Size)? {
+  spot = editor.cursor.spot
+  is_past_end = editor.is_past_end()
+  offset = if is_past_end { spot.offset - 1 } else { spot.offset }
+  place = Place { ..editor.cursor, spot: Spot { ..spot, offset } }
+  for index, row in rows {
+    piece = row.pieces.first_where(each => each.place == place) else continue
+    typed_width = unicode.display_width(editor.typed_letters() else "")
+    return (if is_past_end { piece.end() + 1 } else { piece.column + typed_width }, index)
+  }
+
+  none
+}
+
+fn draw_piece(edit frame: Frame, piece: Piece, column: Int, row: Size, editor: Editor) {
+  if piece.place is some(place) and editor.song.verses[place.verse].is_pin(place.spot) {
+    frame.put(column - 1, row, pin_sign, pin_style)
+  }
+
+  style = style_of(piece.kind)
+  if piece.place != editor.cursor { return frame.put(column, row, piece.text, style) }
+
+  // An open syllable is underlined, and may have no letters for now.
+  if editor.typed_letters() is some(letters) {
+    frame.put(column, row, if letters.is_empty() { " " } else { piece.text }, Style {
+      ..style,
+      underline: true,
+    })
+  } else {
+    frame.put(column, row, piece.text, Style { ..style, reverse: true })
+  }
+}
+
+// The rows move sideways only if the cursor would be off the screen, as in a very long syllable.
+fn draw_rows(edit frame: Frame, top: Size, rows: [Row], editor: Editor) {
+  var shift = 0
+  if find_cursor(rows, editor) is some((column, index)) {
+    shift = max(column + 1 - frame.columns, 0)
+    frame.cursor = (column - shift, top + index)
+  }
+
+  for index, row in rows {
+    for piece in row.pieces {
+      draw_piece(edit frame, piece, piece.column - shift, top + index, editor)
+    }
+  }
+}
+
+fn visible_sheet(editor: Editor, width: Size, height: Size, edit top: Size) -> List<Row> {
+  sheet = Sheet.new(editor.song, width)
+  step = sheet.line_height() + 1  // There's a blank row between lines.
+  total = sheet.lines.size * step - 1
+
+  // Show the cursor's whole line if there's room, and its own row in any case.
+  line_top = sheet.line_of(editor.nearest_note()) * step
+  cursor_row = line_top + Sheet.row_of_verse(editor.cursor.verse)
+  top = scrolled(top, height, total, line_top, line_top + step - 2)
+  top = scrolled(top, height, total, cursor_row, cursor_row)
+
+  lines = sheet.lines[min(top / step, sheet.lines.size)..].first_items(height / step + 2)
+  rows = lines.flat_map(line => sheet.rows_of(line) + [Row.new()])
+  copy rows[top % step..].first_items(height)
+}
+
+// The leftovers have a rule above them, and together they take at most `max_height` rows.
+fn visible_tray(editor: Editor, width: Size, max_height: Size, edit top: Size) -> List<Row> {
+  rows = tray.rows(editor.song, width)
+  if rows.is_empty() { return [] }
+
+  height = min(rows.size, max(max_height - 1, 1))
+  wanted = if find_cursor(rows, editor) is some((_, index)) { index } else { top }
+  top = scrolled(top, height, rows.size, wanted, wanted)
+
+  hidden = rows.size - height
+  note = if hidden == 0 {
+    ""
+  } else {
+    "── {hidden.with_noun("more row", "more rows")} of leftovers "
+  }
+
+  var rule = Row.new()
+  rule.put(0, unicode.pad_end(note, width, '─'), :guide)
+  [rule] + rows[top..top + height]
+}
+
+pub fn draw(edit frame: Frame, editor: Editor, edit scroll: Scroll) {
+  leftovers = visible_tray(editor, frame.columns, frame.rows / 2, edit scroll.tray)
+  height = max(frame.rows - leftovers.size, 0)
+  draw_rows(edit frame, 0, visible_sheet(editor, frame.columns, height, edit scroll.sheet), editor)
+  draw_rows(edit frame, height, leftovers, editor)
+}

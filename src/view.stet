@@ -1,0 +1,76 @@
+// What the screen shows, and what each key does.
+import extra/term_ui as ui
+import extra/tui { Event, Frame, Style }
+import ./editor { Command, Editor }
+import ./paint { Scroll }
+
+pub data App { editor: Editor, scroll: Scroll = Scroll {} }
+
+const help: [Str] = ["- hyphen   _ hold   / breath   Enter retype   Del remove   ^P pin   ^Q quit"]
+
+table command_for(event: Event) -> Command? {
+  :key(:char(char), :plain) => :type_char(char)
+  :key(:enter, :plain)      => :retype
+  :key(:escape, :plain)     => :close
+  :key(:backspace, :plain)  => :backspace
+  :key(:delete, :plain)     => :delete
+  :key(:char('p'), :ctrl)   => :toggle_pin
+  :key(:left, :plain)       => :left
+  :key(:right, :plain)      => :right
+  else                      => none
+}
+
+fn header(editor: Editor) {
+  unfilled = editor.song.verses.sum(verse => verse.unfilled_count())
+  leftover = editor.song.verses.sum(verse => verse.leftover_count())
+  ui.row(gap: 2, () => {
+    ui.label(editor.song.melody.title, style: Style { bold: true }, width: :fill)
+    if unfilled > 0 {
+      ui.label("{unfilled} unfilled", style: paint.style_of(:unfilled))
+    }
+
+    if leftover > 0 {
+      ui.label("{leftover} left over", style: paint.style_of(:leftover))
+    }
+
+    if unfilled + leftover == 0 { ui.label("All placed", style: Style { color: :green }) }
+  })
+}
+
+fn whereabouts(editor: Editor) -> Text {
+  verse = "Verse {editor.cursor.verse + 1}"
+  position = editor.song.melody.position_of(editor.nearest_note())
+  if editor.is_past_end() {
+    return "{verse}, after note {position}. Any more will be left over."
+  }
+
+  if editor.verse().note_at(editor.cursor.spot) is none {
+    return "{verse}, left over after note {position}"
+  }
+
+  pin = if editor.verse().is_pin(editor.cursor.spot) { ", {paint.pin_sign} pinned" } else { "" }
+  "{verse}, note {position}{pin}"
+}
+
+fn footer(editor: Editor) {
+  if editor.notice.is_empty() {
+    ui.label(whereabouts(editor))
+  } else {
+    ui.label(editor.notice, style: Style { color: :yellow, bold: true })
+  }
+
+  for line in help { ui.label(line, style: Style { dim: true }) }
+}
+
+pub fn show(edit app: App) {
+  ui.on_event(event => {
+    app.editor.apply(command_for(event) else return false)
+    true
+  })
+
+  if ui.is_pressed(:char('q'), mods: :ctrl) { ui.quit() }
+
+  header(app.editor)
+  ui.canvas((edit frame) => paint.draw(edit frame, app.editor, edit app.scroll))
+  footer(app.editor)
+}

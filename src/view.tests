@@ -1,0 +1,85 @@
+// A Session runs the view with no terminal.
+import ./melody
+import ./song { Song }
+
+const left = "\x1b[D"
+const right = "\x1b[C"
+const delete = "\x1b[3~"
+const ctrl_p = "\x10"
+
+type Window { app: App, session: ui.Session }
+
+fn Window.new(tune: Str, words: Str = "", size: (Int, Int) = (80, 14)) -> Window {
+  editor = Editor.new(Song.new(melody.parse(tune), words))
+  Window { app: App { editor }, session: ui.Session.new(size) }
+}
+
+fn Window.press(edit self, keys: Str) -> Frame {
+  @session.send_keys(keys)
+  @session.render((edit provider) => with ui.View = edit provider { show(edit @app) })
+}
+
+fn top_rows(frame: Frame, count: Size) -> Text {
+  frame.text().lines().first_items(count).map(line => line.trim_end()).join("\n")
+}
+
+test "a syllable is under its note from its first letter, with the cursor after it" {
+  var window = Window.new("title: Layali\nC:4 D r E F")
+  frame = window.press("ya_le")
+  expect top_rows(frame, 5) == """
+    Layali                                                                1 unfilled
+       1
+       │ C  D ✓ r E  F  │
+       │ 4  4   4 4  4  │
+    1. │ ya__     le [] │
+    """
+  expect frame.cursor == (16, 4) and frame.text().contains("Verse 1, note 1.4")
+}
+
+test "a pin is marked, and what it leaves over is listed until it's placed" {
+  var window = Window.new("C:4 D E", "[verse] a b c")
+  pinned = window.press("{right}{right}{ctrl_p}{left}{left}x ").text()
+  expect pinned.contains("1. │ x a[+1]▸c │") and pinned.contains("1 left over")
+  expect pinned.contains("Left over in verse 1 after 1.2: b")
+
+  placed = window.press(delete).text()
+  expect placed.contains("1. │ x b▸c │") and placed.contains("All placed")
+  expect not placed.contains("Left over")
+}
+
+test "the sheet scrolls to the cursor, and the leftovers stay in sight" {
+  var window = Window.new("time: 4/4\n{"C:4 ".repeat(400)}", "[verse] a b [1.2] c")
+  screen = window.press("{right.repeat(500)}end").text()
+  expect screen.contains("▸end │") and screen.contains("Left over in verse 1 after 1.1: b")
+}
+
+test "leftovers that don't all fit are counted, and scroll to the cursor" {
+  var window = Window.new("C:4", "[verse] {"lalala ".repeat(100)} last")
+  expect window.press("").text().contains("more rows of leftovers")
+  expect window.press(right.repeat(100)).text().contains("last")
+}
+
+test "a resize wraps the sheet again" {
+  var window = Window.new("C:4 D | E F", "[verse] a b c d")
+  expect window.press("").text().contains("1. │ a b │ c d │")
+  window.session.resize((14, 14))
+  expect window.press("").text().contains("1. │ c d │")
+}
+
+test "the end of a syllable that's wider than the screen can be seen as it's typed" {
+  var window = Window.new("C:4", size: (20, 14))
+  frame = window.press("{"a".repeat(30)}z")
+  expect frame.text().contains("aaz") and frame.cursor == (19, 4)
+}
+
+test "a refusal is explained until the next key" {
+  var window = Window.new("C:4")
+  expect window.press("_").text().contains("no syllable here to hold")
+  expect window.press("a").text().contains("Verse 1, note 1.1")
+}
+
+test "any size of screen can be drawn" {
+  var window = Window.new("C:4 | D", "[verse] a b c", (each(0, 1, 9), each(0..8)))
+  _ = window.press("x y{right}{right}")
+  expect window.app.editor.song.words_text() == "[verse]\nx y a b c\n"
+}
