@@ -1,25 +1,36 @@
 // syllables MELODY WORDS
 //
-// Lines the syllables of a song's verses up with its notes.
+// Lines the syllables of a song's verses up with its notes, in an editor or on a printed sheet.
 import cli
 import io
+import screen_io { ScreenIo }
+import terminal
+import extra/term_ui as ui
+import ./editor { Editor }
 import ./melody { Melody }
 import ./printout
 import ./song { Song }
-import ./words
+import ./view { App }
+import ./words_file { WordsFile }
 
 type PageWidth = Int where it >= 1
 
-// Prints the verses in WORDS under the notes in MELODY.
+// Edits the verses in WORDS under the notes in MELODY, and saves them as you type.
 data Options {
   melody_file: cli.File,
   words_file: cli.File,
+  print: Bool,            // print the finished sheet, and don't open the editor
   width: PageWidth = 80,  // wrap the printed sheet at N columns
 }
 
 Options is cli.Cli {
-  melody_file as "MELODY", words_file as "WORDS", width as "-w --width N"
+  melody_file as "MELODY", words_file as "WORDS", print as "-p --print", width as "-w --width N"
 }
+
+const save_interval = 500ms
+
+// How long the program has to finish after a signal such as SIGTERM.
+const time_to_stop = 5s
 
 type Failure { message: LogLine }
 
@@ -29,19 +40,83 @@ fn load_melody(path: Path) -> Melody {
   }
 }
 
-fn print_sheet(options: Options) {
-  tune = load_melody(options.melody_file.path())
-  song = Song.new(tune, io.read_text(options.words_file.path())) catch e {
+fn print_sheet(tune: Melody, words_path: Path, width: PageWidth) {
+  song = Song.new(tune, io.read_text(words_path)) catch e {
     fail Failure { message: "can't load the words: {e}" }
   }
 
-  io.write_stdout(printout.text(song, options.width)) catch e {
+  io.write_stdout(printout.text(song, width)) catch e {
     fail Failure { message: "can't print the sheet: {e}" }
+  }
+}
+
+type State { app: App, file: WordsFile }
+
+// A words file that's missing is made by the first save.
+fn open(tune: Melody, words_path: Path) -> State {
+  text = io.read_text(words_path) catch io.Error { reason: :missing, .. } { "" }
+  song = Song.new(tune, text)
+  State { app: App { editor: Editor.new(song) }, file: WordsFile.new(words_path, text, song) }
+}
+
+// Editing goes on after a failure, and the save is tried again.
+fn autosave(edit state: State) {
+  song = state.app.editor.song
+  if not state.file.is_up_to_date(song) and ui.every("save", save_interval) {
+    state.app.save_problem = none
+    state.file.save(song) catch e { state.app.save_problem = "{e}" }
+  }
+}
+
+// Takes over the terminal, runs the view until it ends, and then puts the terminal back.
+fn run_on_screen(edit state: State) -> ui.Ending {
+  // The mouse is left to the terminal, so that words can be selected and pasted.
+  options = ui.Options { uses_mouse: false }
+  (ending, received) = terminal.full_screen(time_to_stop, screen => with ScreenIo = screen.io() {
+    ui.run(edit state, options, (edit draft, edit provider) => with ui.View = edit provider {
+      view.show(edit draft.app)
+      autosave(edit draft)
+    })
+  })
+
+  // If a signal stopped the program, it exits by that signal once main has returned.
+  if received is some(signal) { Signals.exit_with_signal(signal) }
+  ending
+}
+
+fn edit_words(tune: Melody, words_path: Path) -> ui.Ending {
+  var state = open(tune, words_path) catch e {
+    fail Failure { message: "can't load the words: {e}" }
+  }
+
+  ending = run_on_screen(edit state) catch e {
+    fail Failure { message: "can't use the terminal: {e}" }
+  }
+
+  state.app.editor.apply(:close)
+  song = state.app.editor.song
+  state.file.save(song) catch e {
+    Console.print(song.words_text())
+    fail Failure { message: "can't save the words, so they're printed above: {e}" }
+  }
+
+  ending
+}
+
+fn run(options: Options) -> u8 {
+  tune = load_melody(options.melody_file.path())
+  if options.print {
+    print_sheet(tune, options.words_file.path(), options.width)
+    return 0
+  }
+
+  match edit_words(tune, options.words_file.path()) {
+    :quit => 0
+    :interrupted => 130  // as a shell reports Ctrl-C
   }
 }
 
 fn main() -> u8 {
   options = cli.read<Options>("syllables") catch e { return cli.report(e) }
-  print_sheet(options) catch failure { return io.report(1, "syllables: {failure.message}") }
-  0
+  run(options) catch failure { io.report(1, "syllables: {failure.message}") }
 }

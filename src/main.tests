@@ -1,5 +1,8 @@
 // These tests run the real main on a simulated machine.
-import server/scenarios { CommandResult, run_command, write_file }
+import extra/tui
+import server/scenarios {
+  CommandResult, HostProcess, becomes_true, read_file, run_command, start_command, wait, write_file,
+}
 
 fn with_tune(story: fn()) {
   scenarios.run(main, autostart: false, files: [("tune", "title: Layali\nC:4 D r | E F")], story)
@@ -32,15 +35,97 @@ test "the printed sheet has the title, the music, the leftovers and a legend" wi
 
       ✓ breathe   __ hold   r rest   [] unfilled
       """
-    expect run_command("tune words --width 28") == CommandResult { stdout: "{sheet}\n" }
+    expect run_command("tune words --print --width 28") == CommandResult { stdout: "{sheet}\n" }
   })
 }
 
 test "a mistake in either file is reported with its line" with scenarios {
   with_tune(() => {
     write_file("words", "[verse]\n[1.3] ya")
-    expect_failure("tune words", "can't load the words: line 2: \"[1.3]\" isn't a sung note")
+    expect_failure(
+      "tune words {each("", "--print")}",
+      "can't load the words: line 2: \"[1.3]\" isn't a sung note",
+    )
     write_file("tune", "C:4\nH4")
-    expect_failure("tune words", "can't load the melody: line 2: H4 isn't a note")
+    expect_failure(
+      "tune words {each("", "--print")}",
+      "can't load the melody: line 2: H4 isn't a note",
+    )
   })
+}
+
+const ctrl_q = "\x11"
+
+fn screen(app: HostProcess) -> Text {
+  var pane = tui.Pane.new(80, 24, 0)
+  _ = pane.push(app.terminal_output().bytes)
+  pane.frame(0).text()
+}
+
+// Types the keys, and waits for the screen to show the text.
+fn press(app: HostProcess, keys: Str, expected: Str) {
+  app.type_text(keys)
+  expect becomes_true(2s, () => screen(app).contains(expected))
+}
+
+fn start_editor() -> HostProcess {
+  app = start_command("tune words", has_terminal: true)
+  press(app, "", "Layali")
+  app
+}
+
+test "the words are saved however the editor ends, even in the middle of a syllable"
+    with scenarios {
+  with_tune(() => {
+    app = start_editor()
+    press(app, "ya lei", "ya lei")
+    match each("quit", "interrupt", "hang up") {
+      "quit" => app.type_text(ctrl_q)
+      "interrupt" => app.type_text("\x03")
+      else => app.signal(:hup)
+    }
+
+    expect app.wait_for_exit(6s) is not none
+    expect read_file("words") == "[verse]\nya lei\n"
+    expect read_file("tune") == "title: Layali\nC:4 D r | E F"
+  })
+}
+
+test "after a kill, the editor opens with what was typed a second before" with scenarios {
+  with_tune(() => {
+    app = start_editor()
+    press(app, "ya lei", "ya lei")
+    wait(1s)
+    app.signal(:kill)
+    press(start_editor(), "", "ya lei")
+  })
+}
+
+test "a file that's only looked at isn't rewritten" with scenarios {
+  with_tune(() => {
+    write_file("words", "[verse]   ya__")
+    app = start_editor()
+    app.type_text(ctrl_q)
+    expect app.wait_for_exit(1s) == 0 and read_file("words") == "[verse]   ya__"
+  })
+}
+
+test "of two editors on one file, the second to save says so and prints its words" with scenarios {
+  with_tune(() => {
+    (first, second) = (start_editor(), start_editor())
+    press(first, "ya", "ya")
+    wait(1s)
+    press(second, "lei", "Not saved: another program has changed the words file")
+    second.type_text(ctrl_q)
+    expect second.wait_for_exit(1s) == 1 and screen(second).contains("[verse]")
+    expect read_file("words") == "[verse]\nya\n"
+  })
+}
+
+test "a file that isn't words is left alone, even if it's the melody" with scenarios {
+  with_tune(() => expect_failure("tune tune", "can't load the words: line 1"))
+}
+
+test "it says so if there's no terminal" with scenarios {
+  with_tune(() => expect_failure("tune words", "can't use the terminal"))
 }

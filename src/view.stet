@@ -4,7 +4,7 @@ import extra/tui { Event, Frame, Style }
 import ./editor { Command, Editor }
 import ./paint { Scroll }
 
-pub data App { editor: Editor, scroll: Scroll = Scroll {} }
+pub data App { editor: Editor, scroll: Scroll = Scroll {}, save_problem: Text? = none }
 
 const help: [Str] = ["- hyphen   _ hold   / breath   Enter retype   Del remove   ^P pin   ^Q quit"]
 
@@ -72,5 +72,12 @@ pub fn show(edit app: App) {
 
   header(app.editor)
   ui.canvas((edit frame) => paint.draw(edit frame, app.editor, edit app.scroll))
+  if app.save_problem is some(problem) {
+    ui.text("Not saved: {problem}. Quitting will print your words.", style: Style {
+      color: :red,
+      bold: true,
+    })
+  }
+
   footer(app.editor)
 }
