@@ -2,6 +2,7 @@
 // the terminal.
 import unicode
 import ./lyric { Lyric, Spelling, Syllable }
+import ./sheet { Direction, Sheet }
 import ./song { Place, Song }
 import ./verse { Phrase, Spot, Verse }
 
@@ -14,12 +15,20 @@ pub type Command =
   | toggle_pin
   | left
   | right
+  | step(Direction, page_width: Size)  // goes to the next row of words on the sheet
+  | verse_start
+  | verse_end
+  | next_loose_end
+  | add_verse
+  | remove_verse
 
 table Refusal       | message: Str {
   not_a_letter      | "A syllable can't have that character there."
   no_syllable       | "There's no syllable on this note."
   nothing_before    | "There's no syllable just before this note."
   leftover_unpinned | "Only a note can be pinned. Make room, or unpin the next note."
+  no_loose_ends     | "Every note is filled, and nothing is left over."
+  only_verse        | "A song needs at least one verse."
 }
 
 Refusal is Shown {
@@ -196,6 +205,42 @@ fn Editor.backspace(edit self) {
   @open()
 }
 
+fn Editor.go_to(edit self, verse: Size, note: Size) {
+  @cursor = Place { verse, spot: @song.verses[verse].spot_of(note) }
+}
+
+fn Editor.step(edit self, direction: Direction, page_width: Size) {
+  verse = @cursor.verse + direction.step
+  if 0 <= verse < @song.verses.size { return @go_to(verse, @nearest_note()) }
+
+  note = Sheet.new(@song, page_width).note_beyond(@nearest_note(), direction) else return
+  @go_to(verse.floor_mod(@song.verses.size), note)
+}
+
+fn Editor.go_to_verse_end(edit self) {
+  phrase = @verse().phrases.size - 1
+  @cursor.spot = Spot { phrase, offset: @verse().phrases[phrase].lyrics.size }
+}
+
+fn Editor.go_to_loose_end(edit self) {
+  places = @song.loose_ends()
+  next = places.first_where(place => place > @cursor) else places.first()
+  @cursor = next else fail Refusal.no_loose_ends
+}
+
+// The new verse goes below the cursor's.
+fn Editor.add_verse(edit self) {
+  @song.verses.insert(@cursor.verse + 1, Frozen.of(Verse.new(@verse().note_count)))
+  @go_to(@cursor.verse + 1, 0)
+}
+
+fn Editor.remove_verse(edit self) {
+  if @song.verses.size == 1 { fail Refusal.only_verse }
+  note = @nearest_note()
+  _ = @song.verses.remove(@cursor.verse)
+  @go_to(min(@cursor.verse, @song.verses.size - 1), note)
+}
+
 fn Editor.run(edit self, command: Command) {
   // Only typing leaves a syllable open.
   if command is not :type_char(_) | :backspace | :retype | :delete { _ = @close() }
@@ -212,6 +257,12 @@ fn Editor.run(edit self, command: Command) {
     :toggle_pin => @toggle_pin()
     :left => @cursor.spot = @verse().spot_before(@cursor.spot) else @cursor.spot
     :right => @cursor.spot = @verse().spot_after(@cursor.spot) else @cursor.spot
+    :step(direction, page_width) => @step(direction, page_width)
+    :verse_start => @go_to(@cursor.verse, 0)
+    :verse_end => @go_to_verse_end()
+    :next_loose_end => @go_to_loose_end()
+    :add_verse => @add_verse()
+    :remove_verse => @remove_verse()
   }
 }
 

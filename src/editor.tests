@@ -7,10 +7,18 @@ table command_for(char: Char) -> Command {
   '⌫'  => :backspace
   '⌦'  => :delete
   '^'  => :toggle_pin
+  '↑'  => :step(:up, 20)
+  '↓'  => :step(:down, 20)
+  '⇤'  => :verse_start
+  '⇥'  => :verse_end
+  '↹'  => :next_loose_end
+  '⊕'  => :add_verse
+  '⊖'  => :remove_verse
   else => :type_char(char)
 }
 
-// The melody has six sung notes: 1.1, 1.2, 1.3, 2.1, 2.3 and 2.4.
+// The melody has six sung notes: 1.1, 1.2, 1.3, 2.1, 2.3 and 2.4. Each bar fills a line of 20
+// columns.
 fn after(keys: Str, words: Str = "") -> Editor {
   var editor = Editor.new(Song.new(melody.parse("C:4 D E | F r G A"), "[verse] {words}"))
   for char in keys.chars { editor.apply(command_for(char)) }
@@ -88,4 +96,31 @@ test "the cursor stops at each end of the verse" {
   expect after("←x").words() == "x"
   expect after("{"→".repeat(9)}x").words() == "[2.4] x"
   expect after("{"→".repeat(9)}x", "a b c d e f").words() == "a b c d e f x"
+}
+
+test "a new verse goes below this one, and has its own pins" {
+  expect after("⊕x y", "a [1.2] b [verse] c").words() == "a [1.2] b [verse] x y [verse] c"
+}
+
+test "any verse but the only one can be removed" {
+  expect after("↓⊖x ", "a [verse] b").words() == "x a"
+  expect after("⊖", "a [verse] b").words() == "b"
+  expect after("⊖", "a").words() == "a"
+}
+
+test "up and down go through the verses, and then to the next line" {
+  (keys, verse, note) = each(("↑", 0, 0), ("→↓", 1, 1), ("↓↓", 0, 3), ("↓↓↑", 1, 0), ("↓↓↓↓", 1, 3))
+  editor = after(keys, "[verse]")
+  expect editor.cursor.verse == verse and editor.nearest_note() == note
+}
+
+test "Home and End go to each end of the verse's words" {
+  expect after("⇥z⇤x", "a [2.1] b").words() == "x a [2.1] b z"
+}
+
+test "Tab visits each gap and each group of leftovers, and starts again" {
+  words = "a [1.3] b c [2.1] d e f [verse] g h i j k"
+  expect after("↹x", words).words() == "a x [1.3] b c [2.1] d e f [verse] g h i j k"
+  expect after("↹↹⌦↹x↹x", words).words() == "a x [1.3] b [2.1] d e f [verse] g h i j k x"
+  expect after("↹", "a b c d e f").notice == Refusal.no_loose_ends.message
 }

@@ -100,6 +100,35 @@ pub fn Sheet.line_of(self, sung_note: Size) -> Size {
   @lines.partition_point(line => line.end <= @song.melody.sung[sung_note])
 }
 
+// Returns each of a line's sung notes, with how far along the line it is.
+fn Sheet.sung_notes_on(self, line: Line) -> List<(Size, Size)> {
+  var notes = List<(Size, Size)>(), column = 0
+  for index in line.start..line.end {
+    position = @song.melody.notes[index].position
+    if @song.melody.sung_note_at(position) is some(note) { notes.push((note, column)) }
+    column += @rooms[index].width()
+  }
+
+  notes
+}
+
+pub table Direction | step: Int {
+  up                | -1
+  down              | 1
+}
+
+// Returns the nearest sung note on the line above or below, passing over lines of rests.
+pub fn Sheet.note_beyond(self, sung_note: Size, direction: Direction) -> Size? {
+  var line: Int = @line_of(sung_note)
+  (_, column) = @sung_notes_on(@lines[line]).first_where(each => each.0 == sung_note)
+    else panic("a note isn't on its line")
+  loop {
+    line += direction.step
+    notes = @sung_notes_on(try @lines.get(line))
+    if notes.min_by(each => (each.1 - column).abs()) is some((note, _)) { return note }
+  }
+}
+
 // Adds a row's bar lines and breaths around what `put_text` puts at each note's index and column.
 // That returns whether this row has a breath after the note.
 fn Sheet.fill_row(self, edit row: Row, line: Line, put_text: fn(edit Row, Size, Size) -> Bool) {

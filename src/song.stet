@@ -10,11 +10,27 @@ pub data Song { melody: Frozen<Melody>, verses: List<Frozen<Verse>> }
 // A spot in one of a song's verses.
 pub data Place { verse: Size, spot: Spot }
 
+pub Place is Ordered
+
 pub fn Song.new(take melody: Melody, words_text: Str) -> Song {
   Song { verses: words.parse(words_text, melody), melody: Frozen.of(melody) }
 }
 
 pub fn Song.words_text(self) -> Text { words.format(@verses, @melody.value) }
+
+// Returns the first unfilled note or leftover of each phrase that has any, in order.
+pub fn Song.loose_ends(self) -> List<Place> {
+  var places = List<Place>()
+  for verse, each in @verses {
+    for index, phrase in each.phrases {
+      if phrase.lyrics.size == phrase.note_count() { continue }
+      offset = min(phrase.lyrics.size, phrase.note_count())
+      places.push(Place { verse, spot: Spot { phrase: index, offset } })
+    }
+  }
+
+  places
+}
 
 pub type Under = rest | unfilled | lyric(Lyric)
 

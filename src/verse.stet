@@ -17,6 +17,8 @@ pub fn Phrase.leftovers(self) -> [Lyric] {
 // A place in a phrase. It may be an unfilled note, a lyric on a note, or a leftover.
 pub data Spot { phrase: Size, offset: Size }
 
+pub Spot is Ordered
+
 pub table Refusal | message: Str {
   pinned          | "That syllable is pinned. Enter retypes it, and Ctrl-P unpins it."
   nothing_to_hold | "There's no syllable here to hold."

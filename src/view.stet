@@ -4,20 +4,36 @@ import extra/tui { Event, Frame, Style }
 import ./editor { Command, Editor }
 import ./paint { Scroll }
 
-pub data App { editor: Editor, scroll: Scroll = Scroll {}, save_problem: Text? = none }
+pub data App {
+  editor: Editor,
+  scroll: Scroll = Scroll {},
+  save_problem: Text? = none,
+  is_confirming_removal: Bool = false,
+}
 
-const help: [Str] = ["- hyphen   _ hold   / breath   Enter retype   Del remove   ^P pin   ^Q quit"]
+const help: [Str] = [
+  "- hyphen   _ hold   / breath   Enter retype   Del remove   ^P pin   Tab next gap",
+  "Arrows move   ^N add verse   ^K remove verse   ^Q quit",
+]
 
-table command_for(event: Event) -> Command? {
-  :key(:char(char), :plain) => :type_char(char)
-  :key(:enter, :plain)      => :retype
-  :key(:escape, :plain)     => :close
-  :key(:backspace, :plain)  => :backspace
-  :key(:delete, :plain)     => :delete
-  :key(:char('p'), :ctrl)   => :toggle_pin
-  :key(:left, :plain)       => :left
-  :key(:right, :plain)      => :right
-  else                      => none
+fn command_for(event: Event, page_width: Size) -> Command? {
+  match event {
+    :key(:char(char), :plain) => :type_char(char)
+    :key(:enter, :plain) => :retype
+    :key(:escape, :plain) => :close
+    :key(:backspace, :plain) => :backspace
+    :key(:delete, :plain) => :delete
+    :key(:char('p'), :ctrl) => :toggle_pin
+    :key(:left, :plain) => :left
+    :key(:right, :plain) => :right
+    :key(:up, :plain) => :step(:up, page_width)
+    :key(:down, :plain) => :step(:down, page_width)
+    :key(:home, :plain) => :verse_start
+    :key(:end, :plain) => :verse_end
+    :key(:tab, :plain) => :next_loose_end
+    :key(:char('n'), :ctrl) => :add_verse
+    else => none
+  }
 }
 
 fn header(editor: Editor) {
@@ -62,16 +78,29 @@ fn footer(editor: Editor) {
   for line in help { ui.label(line, style: Style { dim: true }) }
 }
 
+fn removal_dialog(edit app: App) {
+  ui.dialog("remove", "Remove verse {app.editor.cursor.verse + 1} and all its words?", () => {
+    if ui.is_pressed(:char('y'), help: "remove") {
+      app.editor.apply(:remove_verse)
+      app.is_confirming_removal = false
+    }
+
+    if ui.is_pressed(:escape, help: "keep") { app.is_confirming_removal = false }
+    ui.key_help()
+  })
+}
+
 pub fn show(edit app: App) {
-  ui.on_event(event => {
-    app.editor.apply(command_for(event) else return false)
-    true
+  header(app.editor)
+  ui.with_size((columns, _) => {
+    ui.on_event(event => {
+      app.editor.apply(command_for(event, columns) else return false)
+      true
+    })
+
+    ui.canvas((edit frame) => paint.draw(edit frame, app.editor, edit app.scroll))
   })
 
-  if ui.is_pressed(:char('q'), mods: :ctrl) { ui.quit() }
-
-  header(app.editor)
-  ui.canvas((edit frame) => paint.draw(edit frame, app.editor, edit app.scroll))
   if app.save_problem is some(problem) {
     ui.text("Not saved: {problem}. Quitting will print your words.", style: Style {
       color: :red,
@@ -80,4 +109,7 @@ pub fn show(edit app: App) {
   }
 
   footer(app.editor)
+  if ui.is_pressed(:char('q'), mods: :ctrl) { ui.quit() }
+  if ui.is_pressed(:char('k'), mods: :ctrl) { app.is_confirming_removal = true }
+  if app.is_confirming_removal { removal_dialog(edit app) }
 }

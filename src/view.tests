@@ -5,6 +5,8 @@ import ./song { Song }
 const left = "\x1b[D"
 const right = "\x1b[C"
 const delete = "\x1b[3~"
+const down = "\x1b[B"
+const ctrl_k = "\x0b"
 const ctrl_p = "\x10"
 
 type Window { app: App, session: ui.Session }
@@ -82,4 +84,22 @@ test "any size of screen can be drawn" {
   var window = Window.new("C:4 | D", "[verse] a b c", (each(0, 1, 9), each(0..8)))
   _ = window.press("x y{right}{right}")
   expect window.app.editor.song.words_text() == "[verse]\nx y a b c\n"
+}
+
+test "a verse is removed only after y" {
+  var window = Window.new("C:4", "[verse] one [verse] two")
+  expect window.press("{ctrl_k}x").text().contains("Remove verse 1")
+  expect window.press("\x1b").text().contains("1. │ one │")
+  expect window.press("{ctrl_k}y").text().contains("1. │ two │")
+}
+
+test "down passes over a line of rests" {
+  var window = Window.new("C:4 D E | r r r | F G A", size: (18, 14))
+  _ = window.press("{right}{down}")
+  expect window.app.editor.nearest_note() == 4
+}
+
+test "the cursor's verse is in sight, even if the verses don't all fit" {
+  var window = Window.new("C:4", "[verse] a ".repeat(30))
+  expect window.press(down.repeat(29)).text().contains("30. │ a │")
 }
