@@ -6,8 +6,12 @@ import ./sheet { Direction, Sheet }
 import ./song { Place, Song }
 import ./verse { Phrase, Spot, Verse }
 
+// Each step keeps a copy of the verse that it changed.
+const max_undo_steps = 200
+
 pub type Command =
   | type_char(Char)
+  | paste(Text)
   | retype  // opens the syllable at the cursor, or closes it if it's open
   | close
   | backspace
@@ -21,6 +25,8 @@ pub type Command =
   | next_loose_end
   | add_verse
   | remove_verse
+  | undo
+  | redo
 
 table Refusal       | message: Str {
   not_a_letter      | "A syllable can't have that character there."
@@ -29,6 +35,8 @@ table Refusal       | message: Str {
   leftover_unpinned | "Only a note can be pinned. Make room, or unpin the next note."
   no_loose_ends     | "Every note is filled, and nothing is left over."
   only_verse        | "A song needs at least one verse."
+  nothing_to_undo   | "There's nothing to undo."
+  nothing_to_redo   | "There's nothing to redo."
 }
 
 Refusal is Shown {
@@ -39,12 +47,18 @@ Refusal is Shown {
 // none is waiting to be saved. While there are no letters, the verse has the `original`.
 type Draft { letters: Text, original: Spelling }
 
+type Version { song: Song, cursor: Place }
+
 pub type Editor {
   pub readonly song: Song,
   // This is on a note, on a leftover, or just after the last lyric of a phrase.
   pub readonly cursor: Place = Place { verse: 0, spot: Spot { phrase: 0, offset: 0 } },
   pub readonly notice: Text = "",
   draft: Draft? = none,
+  past: List<Frozen<Version>> = [],
+  undone: List<Frozen<Version>> = [],
+  // A syllable's letters are undone together, so this is true once the open one has a step.
+  is_step_open: Bool = false,
 }
 
 pub fn Editor.new(take song: Song) -> Editor { Editor { song } }
@@ -241,12 +255,39 @@ fn Editor.remove_verse(edit self) {
   @go_to(min(@cursor.verse, @song.verses.size - 1), note)
 }
 
+fn Editor.version(self) -> Frozen<Version> { Frozen.of(Version { song: @song, cursor: @cursor }) }
+
+fn Editor.restore(edit self, version: Frozen<Version>) {
+  (@song, @cursor, @draft) = (version.song, version.cursor, none)
+}
+
+fn Editor.undo(edit self) {
+  version = @past.pop() else fail Refusal.nothing_to_undo
+  @undone.push(@version())
+  @restore(version)
+}
+
+fn Editor.redo(edit self) {
+  version = @undone.pop() else fail Refusal.nothing_to_redo
+  @past.push(@version())
+  @restore(version)
+}
+
+fn Editor.remember(edit self, take version: Frozen<Version>) {
+  if @past.size == max_undo_steps { _ = @past.remove(0) }
+  @past.push(version)
+  @undone.clear()
+}
+
 fn Editor.run(edit self, command: Command) {
-  // Only typing leaves a syllable open.
-  if command is not :type_char(_) | :backspace | :retype | :delete { _ = @close() }
+  // These deal with an open syllable in their own ways.
+  if command is not :type_char(_) | :paste(_) | :backspace | :retype | :delete | :undo | :redo {
+    _ = @close()
+  }
 
   match command {
     :type_char(char) => @type_char(char)
+    :paste(text) => for char in text.chars { @type_char(char) }
     :retype => if @draft is none { @open() } else { @close_and_advance() }
     :close => {}
     :backspace => @backspace()
@@ -263,6 +304,8 @@ fn Editor.run(edit self, command: Command) {
     :next_loose_end => @go_to_loose_end()
     :add_verse => @add_verse()
     :remove_verse => @remove_verse()
+    :undo => @undo()
+    :redo => @redo()
   }
 }
 
@@ -274,5 +317,11 @@ pub fn Editor.apply(edit self, command: Command) {
     return
   }
 
+  is_edit = command is not :undo | :redo and next.song.verses != @song.verses
+  is_same_step = @is_step_open and command is :type_char(_) | :backspace | :retype | :close
+  if is_edit and not is_same_step { next.remember(@version()) }
+
+  is_same_syllable = next.cursor == @cursor
+  next.is_step_open = next.draft is not none and (is_edit or (is_same_step and is_same_syllable))
   self = next
 }

@@ -14,6 +14,8 @@ table command_for(char: Char) -> Command {
   '↹'  => :next_loose_end
   '⊕'  => :add_verse
   '⊖'  => :remove_verse
+  '↶'  => :undo
+  '↷'  => :redo
   else => :type_char(char)
 }
 
@@ -123,4 +125,30 @@ test "Tab visits each gap and each group of leftovers, and starts again" {
   expect after("↹x", words).words() == "a x [1.3] b c [2.1] d e f [verse] g h i j k"
   expect after("↹↹⌦↹x↹x", words).words() == "a x [1.3] b [2.1] d e f [verse] g h i j k x"
   expect after("↹", "a b c d e f").notice == Refusal.no_loose_ends.message
+}
+
+test "undo takes back a syllable at a time, and redo brings it back" {
+  expect after("ha-bi-bi↶").words() == "ha-bi-"
+  expect after("ha-bi-bi↶↶↷x").words() == "ha-bi-x"
+  expect after("ha-↶↶").notice == Refusal.nothing_to_undo.message
+  expect after("ha-↶x↷").notice == Refusal.nothing_to_redo.message
+}
+
+test "undo brings back what was unpinned, retyped or removed" {
+  words = "a b c d [2.1] e _ [verse] f"
+  expect after("{each("→→→→^", "⏎⌫xyz ", "⏎⌫→", "⏎⌫", "⌦", "⊖", "→/")}↶", words).words() == words
+}
+
+test "only the latest steps can be undone" {
+  editor = after("{"a ".repeat(max_undo_steps + 2)}{"↶".repeat(max_undo_steps + 1)}")
+  expect editor.words() == "a a" and editor.notice == Refusal.nothing_to_undo.message
+}
+
+test "a paste is typed in one step, or not at all" {
+  var editor = after("ya ")
+  editor.apply(:paste("lei-li__\r\nya\u{a0}ʿein"))
+  expect editor.words() == "ya lei-li _ _ ya ʿein"
+  editor.apply(:undo)
+  editor.apply(:paste("lei [2.1] li"))
+  expect editor.words() == "ya" and editor.notice == Refusal.not_a_letter.message
 }

@@ -13,7 +13,7 @@ pub data App {
 
 const help: [Str] = [
   "- hyphen   _ hold   / breath   Enter retype   Del remove   ^P pin   Tab next gap",
-  "Arrows move   ^N add verse   ^K remove verse   ^Q quit",
+  "Arrows move   ^N add verse   ^K remove verse   ^Z undo   ^Y redo   ^Q quit",
 ]
 
 fn command_for(event: Event, page_width: Size) -> Command? {
@@ -32,6 +32,9 @@ fn command_for(event: Event, page_width: Size) -> Command? {
     :key(:end, :plain) => :verse_end
     :key(:tab, :plain) => :next_loose_end
     :key(:char('n'), :ctrl) => :add_verse
+    :key(:char('z'), :ctrl) => :undo
+    :key(:char('y'), :ctrl) => :redo
+    :paste(text) => :paste(text)
     else => none
   }
 }

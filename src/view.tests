@@ -103,3 +103,9 @@ test "the cursor's verse is in sight, even if the verses don't all fit" {
   var window = Window.new("C:4", "[verse] a ".repeat(30))
   expect window.press(down.repeat(29)).text().contains("30. │ a │")
 }
+
+test "a paste is typed, and Ctrl-Z undoes it" {
+  var window = Window.new("C:4 D")
+  expect window.press("\x1b[200~ya\rlei\x1b[201~").text().contains("1. │ ya lei │")
+  expect window.press("\x1a").text().contains("2 unfilled")
+}
