@@ -13,7 +13,7 @@ import ./song { Song }
 import ./view { App }
 import ./words_file { WordsFile }
 
-type PageWidth = Int where it >= 1
+type PageWidth = Size where it >= 1
 
 // Edits the verses in WORDS under the notes in MELODY, and saves them as you type.
 data Options {

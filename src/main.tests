@@ -129,3 +129,9 @@ test "a file that isn't words is left alone, even if it's the melody" with scena
 test "it says so if there's no terminal" with scenarios {
   with_tune(() => expect_failure("tune words", "can't use the terminal"))
 }
+
+test "a width that's out of range is refused" with scenarios {
+  with_tune(() => {
+    expect run_command("tune words --print --width {each("0", "92337203685477580")}").exit_code == 2
+  })
+}
