@@ -79,9 +79,7 @@ pub fn Editor.is_past_end(self) -> Bool {
 }
 
 fn Editor.change_verse<E>(edit self, change: fn(edit Verse) fails E) {
-  var verse = copy @verse()
-  change(edit verse)
-  @song.verses[@cursor.verse] = Frozen.of(verse)
+  @song.verses[@cursor.verse].edit_value((edit verse) => change(edit verse))
 }
 
 fn Editor.change_lyric(edit self, spot: Spot, change: fn(edit Lyric)) {

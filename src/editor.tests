@@ -61,6 +61,7 @@ test "a pinned syllable can be retyped, but isn't pushed along or erased" {
 
 test "the pin key pins and unpins" {
   expect after("→^", "a b").words() == "a [1.2] b"
+  expect after("→^", "[1.1] [1.2] a").words() == "[1.1] a"
   expect after("^^", "a b").words() == "a b"
   expect after("→→→→^", "a b c d [2.1] e").words() == "a b c d e"
   expect after("→→→^", "a b c d [2.1] e").notice == Refusal.leftover_unpinned.message
@@ -151,4 +152,58 @@ test "a paste is typed in one step, or not at all" {
   editor.apply(:undo)
   editor.apply(:paste("lei [2.1] li"))
   expect editor.words() == "ya" and editor.notice == Refusal.not_a_letter.message
+}
+
+const all_keys = "ab -_/←→⏎⌫⌦^↑↓⇤⇥↹⊕⊖↶↷"
+
+fn key_for(choice: u8) -> Char { all_keys.char_list()[Int(choice) % all_keys.char_count()] }
+
+fn spellings(verse: Verse) -> List<Text> {
+  verse.phrases.flat_map(phrase => phrase.lyrics.filter_map(each => each.syllable?.spelling))
+}
+
+test "whatever is pressed, no syllable goes astray, and the song can be saved" (choices: List<u8>) {
+  var editor = after("", "a-b _ c [2.1] d e [verse] f")
+  for choice in choices {
+    (key, before) = (key_for(choice), editor)
+    editor.apply(command_for(key))
+
+    expect Song.new(editor.song.melody.value, editor.song.words_text()).verses == editor.song.verses
+    expect editor.verse().note_at(editor.cursor.spot) is not none
+      or editor.cursor.spot.offset <= editor.phrase().lyrics.size
+    if key is '⊕' | '⊖' | '↶' | '↷' { continue }
+
+    for index, was in before.song.verses {
+      now = editor.song.verses[index]
+      if index != before.cursor.verse { expect now == was }
+
+      // Only typing and erasing change the syllables, and only the pin key takes a pin away.
+      is_erased = before.typed_letters() == ""
+      if key is not 'a' | 'b' | '⌫' | '⌦' and not is_erased {
+        expect spellings(now.value) == spellings(was.value)
+      }
+
+      for phrase in was.phrases {
+        if not phrase.is_pinned or before.nearest_note() == phrase.start { continue }
+        expect now.is_pin(now.spot_of(phrase.start))
+
+        // Unpinning lets words flow back, which may fill an earlier pinned note that had none.
+        if key == '^' and phrase.lyrics.is_empty() { continue }
+        expect now.lyric_on(phrase.start)?.syllable?.spelling
+          == was.lyric_on(phrase.start)?.syllable?.spelling
+      }
+    }
+  }
+}
+
+test "undoing everything gives the first words, and redoing it gives the last" (choices: List<u8>) {
+  first = "a-b _ c [2.1] d e [verse] f"
+  keys = choices.first_items(max_undo_steps)
+    .map(choice => "{key_for(choice)}")
+    .filter(key => key != "↶")
+    .join("")
+  undos = "↶".repeat(max_undo_steps)
+  expect after("{keys}{undos}", first).words() == first
+  expect after("{keys}{undos}{"↷".repeat(max_undo_steps)}", first).words()
+    == after(keys, first).words()
 }
