@@ -45,7 +45,13 @@ Refusal is Shown {
 
 // The syllable at the cursor, while it's being typed. The verse gets each letter as it comes, so
 // none is waiting to be saved. While there are no letters, the verse has the `original`.
-type Draft { letters: Text, original: Spelling }
+type Draft {
+  letters: Text,
+  original: Spelling,
+  // Erasing a syllable that has just been typed goes back to this. Removing it in the usual way
+  // would also take any holds that it had landed in front of, and leave any pin that it made.
+  before_adding: Frozen<Version>? = none,
+}
 
 type Version { song: Song, cursor: Place }
 
@@ -102,6 +108,8 @@ fn Editor.insert(edit self, added: Lyric) {
 }
 
 fn Editor.delete(edit self) {
+  if @draft.take()?.before_adding is some(version) { return @restore(version) }
+
   spot = @cursor.spot
   if @verse().lyric_at(spot) is none { fail Refusal.no_syllable }
   @change_verse((edit verse) => verse.remove(spot))
@@ -127,10 +135,13 @@ fn Editor.open(edit self) {
 // Closes any open syllable, and removes it if its letters have all been erased. Returns whether
 // one was open and is still there.
 fn Editor.close(edit self) -> Bool {
-  draft = @draft.take() else return false
-  if not draft.letters.is_empty() { return true }
-  @delete() catch refusal { @notice = "{refusal}" }
-  false
+  is_erased = (@draft else return false).letters.is_empty()
+  if is_erased {
+    @delete() catch refusal { @notice = "{refusal}" }
+  }
+
+  @draft = none
+  not is_erased
 }
 
 // The cursor stays in its phrase, so that typing on into a pin makes leftovers.
@@ -138,21 +149,20 @@ fn Editor.close_and_advance(edit self) {
   if @close() { @cursor.spot.offset += 1 }
 }
 
-fn Editor.set_letters(edit self, original: Spelling, take letters: Text) {
+fn Editor.set_letters(edit self, take letters: Text) {
+  draft = @draft else panic("no syllable is open")
   spelling = if letters.is_empty() {
-    original
+    draft.original
   } else {
     Spelling.of(letters) else fail Refusal.not_a_letter
   }
 
   @change_lyric(@cursor.spot, (edit changed) => changed.respell(spelling))
-  @draft = Draft { letters, original }
+  @draft = Draft { ..draft, letters }
 }
 
 fn Editor.type_letter(edit self, letter: Char) {
-  if @draft is some(draft) {
-    return @set_letters(draft.original, "{draft.letters}{letter}")
-  }
+  if @draft is some(draft) { return @set_letters("{draft.letters}{letter}") }
 
   spelling = Spelling.of("{letter}") else fail Refusal.not_a_letter
   @insert(Lyric.of(spelling))
@@ -198,12 +208,20 @@ fn Editor.type_char(edit self, char: Char) {
   }
 }
 
+// A paste doesn't come through here, since keeping a version for each syllable would copy the verse
+// each time.
+fn Editor.type_key(edit self, char: Char) {
+  (was_open, before) = (@draft is not none, @version())
+  @type_char(char)
+  if not was_open and edit @draft is some(draft) { draft.before_adding = before }
+}
+
 // Takes back what would have been typed last: a letter, a breath, a hold, or the space or hyphen
 // that closed a syllable. It erases nothing on the far side of a pin.
 fn Editor.backspace(edit self) {
   if @draft is some(draft) and not draft.letters.is_empty() {
     kept = draft.letters[..unicode.grapheme_start(draft.letters, draft.letters.size - 1)]
-    return @set_letters(draft.original, kept)
+    return @set_letters(kept)
   }
 
   _ = @close()
@@ -284,15 +302,12 @@ fn Editor.run(edit self, command: Command) {
   }
 
   match command {
-    :type_char(char) => @type_char(char)
+    :type_char(char) => @type_key(char)
     :paste(text) => for char in text.chars { @type_char(char) }
     :retype => if @draft is none { @open() } else { @close_and_advance() }
     :close => {}
     :backspace => @backspace()
-    :delete => {
-      @draft = none
-      @delete()
-    }
+    :delete => @delete()
     :toggle_pin => @toggle_pin()
     :left => @cursor.spot = @verse().spot_before(@cursor.spot) else @cursor.spot
     :right => @cursor.spot = @verse().spot_after(@cursor.spot) else @cursor.spot

@@ -80,6 +80,12 @@ test "Backspace takes back one thing at a time" {
   expect after("ah\u{323}⌫").words() == "a"
 }
 
+test "a stray syllable that's erased at once leaves no trace, even inside a hold" {
+  erase = each("⌫→", "⌦")
+  expect after("→→x{erase}", "a _ _ _ b").words() == "a _ _ _ b"
+  expect after("→→x{erase}", "a").words() == "a"
+}
+
 test "Backspace erases nothing across a pin" {
   editor = after("→→→⌫", "a b c [2.1] d")
   expect editor.words() == "a b c [2.1] d" and editor.nearest_note() == 2
