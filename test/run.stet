@@ -1,0 +1,49 @@
+// Types a verse into the built program, PROGRAM, on a terminal of its own, and checks what it draws
+// and saves. The song is far longer than a real one.
+import exec
+import io
+import net
+import settings
+import tasks
+import extra/tui
+
+const note_count = 10_000
+
+// Plays the program's output on `screen`, which is a terminal emulator, until that shows `text`.
+fn wait_for(terminal: net.Conn, edit screen: tui.Pane, text: Str) {
+  while not screen.frame(0).text().contains(text) {
+    output = tasks.limit_waits(30s, () => terminal.next()) catch _ { none }
+    _ = screen.push(output else panic("it didn't show {text}, but {screen.frame(0).text()}"))
+  }
+}
+
+fn main() {
+  io.save("tune", "time: 4/4\n{"C4:8 ".repeat(note_count)}")
+  program = settings.program("PROGRAM") else panic("PROGRAM isn't set")
+  options = exec.Start {
+    input: :terminal,
+    output: :terminal,
+    rows: 24,
+    columns: 80,
+    input_permit: exec.any_input(),
+  }
+
+  :started(child) = exec.start("{program} tune words", options) else panic("it didn't start")
+  terminal = Exec.stream(child, :input) else panic("it has no terminal")
+  var screen = tui.Pane.new(80, 24, 0)
+  wait_for(terminal, edit screen, "{note_count} unfilled")
+
+  // Paste a syllable for each note, and then add one more at the start.
+  pasted = "la ".repeat(note_count - 1) + "end"
+  terminal.add("\x1b[200~{pasted}\x1b[201~".bytes)
+  wait_for(terminal, edit screen, "All placed")
+  terminal.add("\x1b[Hya-".bytes)
+  wait_for(terminal, edit screen, "1. │ ya- la")
+  wait_for(terminal, edit screen, "Left over in verse 1 after 1250.8: end")
+  terminal.add("\x11".bytes)
+
+  // Read to the end, since it can't end while the terminal's buffer is full.
+  while tasks.limit_waits(30s, () => terminal.next()) is not none {}
+  if not exec.wait_for_end(child) is :exited(0) { panic("it didn't end cleanly") }
+  if io.read_text("words") != "[verse]\nya-{pasted}\n" { panic("the words weren't saved") }
+}
