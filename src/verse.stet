@@ -246,6 +246,11 @@ pub fn Verse.unpin(edit self, phrase: Size) {
     @has_pin_on(note) == (note != was.start and (old self).has_pin_on(note))
   }
 
+  // No earlier syllable moves.
+  claim every note in 0..was.start {
+    if (old self).lyric_on(note) is some(earlier) { @lyric_on(note) == earlier }
+  }
+
   // Nothing changes from the next pin on.
   claim every note in was.end..@note_count { @lyric_on(note) == (old self).lyric_on(note) }
 
