@@ -13,3 +13,15 @@
 4. Each syllable is printed beneath its own note, in every verse.
 5. The sheet has every note once, in order, and its lines break at bar lines.
 6. When I open a song again, my words, pins and breaths are as I left them, and my melody file is untouched.
+
+## Other rules
+- Words fill a phrase from its start, with no gaps. So a syllable that's typed after an unfilled note pins its own note, and unpinning lets words flow back into any gap.
+- Typing never runs on past a pin, even one whose note is unfilled. The extra syllables are left over.
+- A held note can't be pinned. A pinned syllable can be retyped, but can be removed only if no syllable follows it before the next pin.
+- Erasing a syllable while it's first being typed puts the verse back as it was, including any pin that it made.
+- A hold may carry on after a rest.
+- A syllable can't contain `-`, `_`, `/`, `[`, `]` or a space. A paste is taken whole or refused whole.
+- Leftovers take up to half of the editor's screen. If there are more, the list says so and scrolls with the cursor.
+- Undo goes back 200 steps, within one run.
+- A words file whose pin isn't a sung note of the melody is refused, with the line, and left as it is.
+- If another program changes the words file, the editor won't overwrite it. It says so, and prints the unsaved words when it quits, as it does after any save that fails.

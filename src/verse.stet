@@ -272,7 +272,6 @@ proof fn joining_keeps_words(apart: [Phrase], joined: [Phrase], second: Int) {
   require joined[second - 1].lyrics == apart[second - 1].lyrics + apart[second].lyrics
   claim joined.flat_map(phrase => phrase.lyrics) == apart.flat_map(phrase => phrase.lyrics)
 
-  prove apart == apart[..second - 1] + [apart[second - 1], apart[second]] + apart[second + 1..]
   prove joined == apart[..second - 1] + [joined[second - 1]] + apart[second + 1..]
 }
 
