@@ -1,94 +1,124 @@
 // Reads the printed sheet as a singer would, and compares it with a plain model of the spec.
 import ./melody
+import ./samples { Model, Sample, Slot, between, columns_of }
 
-type Letters = Int where 1 <= it <= 9
-type Holds = Int where 0 <= it <= 2
 type Width = Int where 1 <= it <= 90
 
-// What a verse has at one note: whether it's pinned, and words that are added to the latest phrase.
-type Entry { is_pinned: Bool, has_words: Bool, letters: Letters, holds: Holds }
-type Beat { is_rest: Bool, ends_bar: Bool, entries: [Entry; 2] }
-
-type Model { text: Text = "[verse]", under: List<Text> = [], leftovers: List<Text> = [] }
-
-fn model_verse(beats: [Beat], verse: Size) -> Model {
-  var model = Model {}, phrases: List<List<Text>> = [[]], phrase_of_beat = List<Size>()
-  var bar = 1, number = 1
-  for index, beat in beats {
-    entry = beat.entries[verse]
-    if entry.is_pinned and not beat.is_rest and index > 0 {
-      model.text.add(" [{bar}.{number}]")
-      phrases.push([])
-    }
-
-    if entry.has_words {
-      words = ["{"ḥ".repeat(entry.letters)}{index}"] + List<Text>.filled(entry.holds, "_")
-      model.text.add(" {words.join(" ")}")
-      phrases[phrases.size - 1].extend(words)
-    }
-
-    phrase_of_beat.push(phrases.size - 1)
-    (bar, number) = if beat.ends_bar { (bar + 1, 1) } else { (bar, number + 1) }
-  }
-
-  for index, beat in beats {
-    edit waiting = phrases[phrase_of_beat[index]]
-    model.under.push(
-      if beat.is_rest { "" } else if waiting.is_empty() { "[]" } else { waiting.remove(0) }
-    )
-  }
-
-  model.leftovers = phrases.flat_map(phrase => phrase)
-  model
+fn columns_with(row: [Text], sign: Str) -> List<Int> {
+  List.filled_by(row.size, column => column).filter(column => row[column] == sign)
 }
 
-// Returns the syllable, hold or unfilled sign that starts at a column.
-fn read_at(row: Str, column: Size) -> Text {
-  chars = row.char_list()
-  rest = chars[min(column, chars.size)..].map(char => "{char}").join("")
-  for sign in ["[]", "_"] {
-    if rest.starts_with(sign) { return sign }
-  }
-
-  rest.split_in(ascii_set(" _[")).first() else ""
+// Returns where each note's name starts.
+fn note_columns(pitches: [Text]) -> List<Int> {
+  columns_with(pitches, " ")
+    .map(space => space + 1)
+    .filter(column => pitches.get(column) is some(next) and next is not " " | "│" | "✓")
 }
 
-test "every lyric is under its own note or listed as left over" (
-  later: List<Beat>,
-  first: Beat,
-  width: Width,
-) {
-  beats = [Beat { ..first, is_rest: false }] + later
-  tune = beats.map(
-    beat => "{if beat.is_rest { "r" } else { "C" }}:4 {if beat.ends_bar { "|" } else { "" }}"
-  )
-  models = [model_verse(beats, 0), model_verse(beats, 1)]
-  song = Song.new(melody.parse(tune.join(" ")), "{models[0].text} {models[1].text}")
+fn marks(text: Str) -> Text { text.replace(" ", "").replace("│", "") }
 
-  var under: [List<Text>; 2] = [[], []], leftovers = List<Text>(), notes = ""
+fn breath(has_breath: Bool) -> Str {
+  if has_breath { "✓" } else { "" }
+}
+
+// `seen` is a verse's row from one note's column up to the next's.
+fn expect_slot(seen: Str, slot: Slot, is_held_on: Bool, is_last_on_line: Bool) {
+  rest = seen.strip_prefix(slot.word.text) else panic("{slot.word.text} isn't at {seen}")
+  sign = if slot.leftovers.is_empty() { "" } else { "[+{slot.leftovers.size}]" }
+  expect marks(rest).replace("_", "") == "{sign}{breath(slot.word.has_breath)}"
+
+  // Only a held syllable has a line, and only a breath breaks it.
+  if slot.word.text == "" or (slot.word.text != "_" and not is_held_on) {
+    expect not rest.trim_suffix("_").contains("_")
+    expect is_held_on or not rest.contains("_")
+  } else if is_held_on and not slot.word.has_breath {
+    expect not rest.contains(" ") and (is_last_on_line or rest.ends_with("_"))
+  }
+}
+
+// Checks one line of music, whose first note is the model's `first`. Returns how many it has.
+fn expect_line(block: Str, model: Model, first: Size, width: Width) -> Size {
+  rows = block.lines().map(columns_of)
+  expect rows.size == 3 + model.verses.size
+  starts = note_columns(rows[1])
+  notes = model.notes[first..first + starts.size]
+  for verse in 0..model.verses.size {
+    expect marks(between(rows[3 + verse], 0, starts[0] - 1)) == "{verse + 1}."
+  }
+
+  for at, note in notes {
+    (start, end) = (starts[at], starts.get(at + 1) else 1000)
+    expect marks(between(rows[1], start, end)) == "{note.pitch}{breath(note.has_breath)}"
+    expect between(rows[1], start, end).contains("│") == note.ends_bar
+    expect between(rows[2], start, end).starts_with(note.length)
+    expect marks(between(rows[2], start, end)) == note.length
+    if note.number == 1 or at == 0 {
+      expect between(rows[0], start - 2, 1000).cut(' ').0 == "{note.bar}"
+      expect (rows[1][start - 2] == "│") == (note.number == 1)
+    }
+
+    for verse, slots in model.verses {
+      is_held_on = slots.get(first + at + 1)?.word.text == "_"
+      seen = between(rows[3 + verse], start, end)
+      expect_slot(seen, slots[first + at], is_held_on, at + 1 == notes.size)
+    }
+  }
+
+  expect rows[2..].all(row => columns_with(row, "│") == columns_with(rows[1], "│"))
+
+  // A line is too long only if it's one note, and ends inside a bar only if that's its one bar.
+  expect rows.all(row => row.size <= width) or notes.size == 1
+  expect notes[notes.size - 1].ends_bar or not notes.any(note => note.ends_bar)
+  notes.size
+}
+
+fn expected_leftovers(model: Model) -> List<Text> {
+  var words = List<Text>()
+  for verse, slots in model.verses {
+    for index, slot in slots {
+      if slot.leftovers.is_empty() { continue }
+      note = model.notes[index]
+      heading = "Left over in verse {verse + 1} after {note.bar}.{note.number}:"
+      for word in heading.words() { words.push(word) }
+      for word in slot.leftovers {
+        words.push(word.text)
+        if word.has_breath { words.push("✓") }
+      }
+    }
+  }
+
+  words
+}
+
+fn expect_sheet(model: Model, width: Width) {
+  song = Song.new(melody.parse(model.tune), model.words)
+  var note_count = 0, leftovers = List<Text>()
   for block in text(song, width).split_text("\n\n") {
-    rows = block.lines()
     if block.starts_with("Left over") {
-      for row in rows {
-        listed = if row.starts_with("Left over") { row.cut(':').1 else "" } else { row }
-        for word in listed.words() { leftovers.push(word) }
-      }
-    } else if rows.size == 5 {
-      for column, char in rows[1].char_list() {
-        if char is not 'C' | 'r' { continue }
-        notes.push_char(char)
-        for verse in 0..2 { under[verse].push(read_at(rows[3 + verse], column)) }
-      }
+      for word in block.words() { leftovers.push(word) }
 
-      // A line is too long only if it's one note, and ends inside a bar only if that's its one bar.
-      expect rows.last_items(4).all(row => row.char_count() <= width) or rows[2].count("4") == 1
-      expect rows[2].ends_with("│") or not rows[2].trim_prefix("   │").contains("│")
+      // A row of leftovers is too long only if it's just a heading, or just one lyric.
+      for row in block.lines() {
+        is_single = row.ends_with(":") or row.replace("✓", "").words().count() == 1
+        expect columns_of(row).size <= width or is_single
+      }
+    } else if not block.starts_with("✓ breathe") {
+      note_count += expect_line(block, model, note_count, width)
     }
   }
 
-  expect notes == beats.map(beat => if beat.is_rest { "r" } else { "C" }).join("")
-  expect under[0] == models[0].under and under[1] == models[1].under
-  expect leftovers == models[0].leftovers + models[1].leftovers
+  expect note_count == model.notes.size
+  expect leftovers == expected_leftovers(model)
+}
+
+test "every lyric is under its own note or listed as left over" (sample: Sample, width: Width) {
+  expect_sheet(sample.model(), width)
+}
+
+test "the tenth verse widens the margin of every row" {
+  song = Song.new(melody.parse("C:4 D"), "[verse] la ".repeat(10))
+  expect text(song, 80).starts_with("    1\n    │ C  D  │\n    │ 4  4  │\n1.  │ la [] │\n")
+  expect text(song, 80).contains("\n9.  │ la [] │\n10. │ la [] │\n")
 }
 
 test "wide letters and combining marks don't put later syllables out of line" {
