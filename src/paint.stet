@@ -94,14 +94,25 @@ fn visible_sheet(editor: Editor, width: Size, height: Size, edit top: Size) -> L
   copy rows[top % step..].first_items(height)
 }
 
-// The leftovers have a rule above them, and together they take at most `max_height` rows.
-fn visible_tray(editor: Editor, width: Size, max_height: Size, edit top: Size) -> List<Row> {
-  rows = tray.rows(editor.song, width)
-  if rows.is_empty() { return [] }
+// The leftovers that are in sight, and the rule above them, which counts the others.
+type Tray { rule: Text? = none, rows: List<Row> = [] }
 
+fn Tray.height(self) -> Size {
+  @rows.size + (if @rule is none { 0 } else { 1 })
+}
+
+fn visible_tray(editor: Editor, width: Size, max_height: Size, edit top: Size) -> Tray {
+  rows = tray.rows(editor.song, width)
+  if rows.is_empty() { return Tray {} }
+
+  cursor_row = find_cursor(rows, editor)?.1
+  wanted = cursor_row else top
   height = min(rows.size, max(max_height - 1, 1))
-  wanted = if find_cursor(rows, editor) is some((_, index)) { index } else { top }
   top = scrolled(top, height, rows.size, wanted, wanted)
+
+  // A very short screen has no room for the rule, and a single row goes to the cursor.
+  if max_height == 0 and cursor_row is none { return Tray {} }
+  if max_height < 2 { return Tray { rows: [rows[top]] } }
 
   hidden = rows.size - height
   note = if hidden == 0 {
@@ -110,14 +121,13 @@ fn visible_tray(editor: Editor, width: Size, max_height: Size, edit top: Size) -
     "── {hidden.with_noun("more row", "more rows")} of leftovers "
   }
 
-  var rule = Row.new()
-  rule.put(0, unicode.pad_end(note, width, '─'), :guide)
-  [rule] + rows[top..top + height]
+  Tray { rule: unicode.pad_end(note, width, '─'), rows: rows[top..top + height] }
 }
 
 pub fn draw(edit frame: Frame, editor: Editor, edit scroll: Scroll) {
   leftovers = visible_tray(editor, frame.columns, frame.rows / 2, edit scroll.tray)
-  height = max(frame.rows - leftovers.size, 0)
+  height = max(frame.rows - leftovers.height(), 0)
   draw_rows(edit frame, 0, visible_sheet(editor, frame.columns, height, edit scroll.sheet), editor)
-  draw_rows(edit frame, height, leftovers, editor)
+  if leftovers.rule is some(rule) { frame.put(0, height, rule, style_of(:guide)) }
+  draw_rows(edit frame, max(frame.rows - leftovers.rows.size, 0), leftovers.rows, editor)
 }

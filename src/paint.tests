@@ -1,0 +1,149 @@
+// Draws generated songs on screens of any size, and reads them by their columns.
+import ./melody
+import ./printout
+import ./samples { Model, Sample, Word, between, columns_of }
+import ./song { Song }
+
+type Columns = Int where 1 <= it <= 90
+type Rows = Int where 1 <= it <= 24
+type SmallSample = Sample where it.later.size <= 10
+
+type Canvas { editor: Editor, scroll: Scroll = Scroll {}, size: (Int, Int) }
+
+fn Canvas.new(model: Model, size: (Int, Int)) -> Canvas {
+  Canvas { editor: Editor.new(Song.new(melody.parse(model.tune), model.words)), size }
+}
+
+fn Canvas.drawn(edit self) -> Frame {
+  var frame = Frame.new(@size)
+  draw(edit frame, @editor, edit @scroll)
+  frame
+}
+
+// Returns the part of a row that fits. A wide letter that's cut in half can't be shown.
+fn cropped(row: Str, width: Int) -> Text {
+  columns = columns_of(row)
+  between(columns, 0, if columns.get(width) == "" { width - 1 } else { width }).trim_end()
+}
+
+fn unpinned(row: Str) -> Text { row.replace(pin_sign, " ").trim_end() }
+
+// Returns the rows of the printed music, with a blank one between its lines.
+fn printed_music(song: Song, width: Size) -> List<Text> {
+  blocks = printout.text(song, width).split_text("\n\n").list()
+  music = blocks.filter(block => not block.starts_with("Left over") and not block.starts_with("✓"))
+  music.join("\n\n").lines().map(row => cropped(row, width))
+}
+
+// A place that the cursor stops at. `note` is its own, or the one that it's left over after.
+data Stop { word: Word, note: Size, is_leftover: Bool }
+
+fn stops_of(model: Model, verse: Size) -> List<Stop> {
+  var stops = List<Stop>()
+  for note, slot in model.verses[verse] {
+    if slot.word.text != "" {
+      stops.push(Stop { word: slot.word, note, is_leftover: false })
+    }
+
+    for word in slot.leftovers { stops.push(Stop { word, note, is_leftover: true }) }
+  }
+
+  stops
+}
+
+fn expect_at(row: Str, column: Int, text: Str, width: Int) {
+  expect between(columns_of(row), column, width).starts_with(cropped(text, width - column))
+}
+
+fn Canvas.expect_stop(edit self, model: Model, verse: Size, stop: Stop) {
+  frame = @drawn()
+  (width, height) = @size
+  (column, row) = frame.cursor else panic("the cursor can't be seen in {frame.text()}")
+  expect 0 <= column < width and 0 <= row < height
+  rows = frame.text().split('\n').list()
+  expect_at(rows[row], column, stop.word.text, width)
+
+  // The leftovers have a rule above them, and at most half of the screen.
+  rule = rows.find_where(each => each.starts_with("─"))
+  if height >= 4 {
+    has_leftovers = model.verses.any(slots => slots.any(slot => not slot.leftovers.is_empty()))
+    expect (rule is not none) == has_leftovers
+    expect (rule else height) >= height - height / 2
+    expect (row > (rule else height)) == stop.is_leftover
+  }
+
+  if rule is some(at) and width >= 40 {
+    hidden = tray.rows(@editor.song, width).size - (height - at - 1)
+    expect rows[at].starts_with(if hidden == 0 { "───" } else { "── {hidden} more row" })
+  }
+
+  if stop.is_leftover { return }
+  if column > 0 {
+    is_marked = between(columns_of(rows[row]), column - 1, column) == pin_sign
+    expect is_marked == model.verses[verse][stop.note].is_pinned
+  }
+
+  // If the whole line of music fits, the note is in sight, straight above its syllable.
+  if (rule else height) >= 3 + model.verses.size {
+    expect_at(rows[row - verse - 2], column, model.notes[stop.note].pitch, width)
+    expect_at(rows[row - verse - 1], column, model.notes[stop.note].length, width)
+  }
+}
+
+test "the right arrow shows each syllable beneath its note, and each leftover" (
+  sample: SmallSample,
+  columns: Columns,
+  rows: Rows,
+  choice: u8,
+) {
+  model = sample.model()
+  verse = Int(choice) % model.verses.size
+  var canvas = Canvas.new(model, (columns, rows))
+  for _ in 0..verse { canvas.editor.apply(:step(:down, columns)) }
+
+  stops = stops_of(model, verse)
+  for at, stop in stops {
+    if at > 0 { canvas.editor.apply(:right) }
+    canvas.expect_stop(model, verse, stop)
+  }
+
+  // The screen scrolls back as well.
+  for stop in reverse stops {
+    canvas.expect_stop(model, verse, stop)
+    canvas.editor.apply(:left)
+  }
+}
+
+test "a tall screen shows all that's printed, and each pin" (sample: SmallSample, extra: Columns) {
+  model = sample.model()
+  width = 8 + extra  // The first note is in sight, so nothing moves sideways.
+  var canvas = Canvas.new(model, (width, 1))
+  music = printed_music(canvas.editor.song, width)
+  leftovers = tray.rows(canvas.editor.song, width).map(row => cropped(row.plain_text(), width))
+  canvas.size = (width, 2 * (music.size + leftovers.size + 1))
+
+  screen = canvas.drawn()
+  rows = screen.text().split('\n').map(row => unpinned(row))
+  expect rows[..music.size] == music
+  expect rows.last_items(leftovers.size) == leftovers
+  expect not screen.text().contains("more row")
+  pin_count = model.verses.sum(slots => slots.count(slot => slot.is_pinned))
+  expect screen.text().count(pin_sign) == pin_count
+}
+
+test "on a screen of one or two rows, the leftovers don't hide the cursor" {
+  song = Song.new(melody.parse("C:4"), "[verse] ya leil")
+  var canvas = Canvas { editor: Editor.new(song), size: (40, each(1, 2)) }
+  expect canvas.drawn().text().starts_with("1. │ ya[+1] │")
+  canvas.editor.apply(:right)
+  expect canvas.drawn().text().contains("after 1.1: leil")
+}
+
+test "the count of hidden leftovers stays put while a long one is typed" {
+  song = Song.new(melody.parse("C:4"), "[verse] ya {"lalala ".repeat(30)}")
+  var canvas = Canvas { editor: Editor.new(song), size: (40, 6) }
+  canvas.editor.apply(:verse_end)
+  canvas.editor.apply(:paste("{"a".repeat(60)}z"))
+  expect canvas.drawn().text().contains("\n── 6 more rows of leftovers")
+  expect canvas.drawn().text().ends_with("aaz")
+}
