@@ -1,9 +1,11 @@
+import ./key_model { Cursor, Model, Refused }
 import ./melody
 
 table command_for(char: Char) -> Command {
   '←'  => :left
   '→'  => :right
   '⏎'  => :retype
+  '⎋'  => :close
   '⌫'  => :backspace
   '⌦'  => :delete
   '^'  => :toggle_pin
@@ -212,4 +214,106 @@ test "undoing everything gives the first words, and redoing it gives the last" (
   expect after("{keys}{undos}", first).words() == first
   expect after("{keys}{undos}{"↷".repeat(max_undo_steps)}", first).words()
     == after(keys, first).words()
+}
+
+// Letters and erasing come up more often than the other keys.
+const model_keys = "abab c-_/_←→→⏎⌫⌫⌫⌦^^↑↓⇤⇥↹⊕⊖↶↷⎋["
+const pasted_keys = "abc  -_/_["
+
+type Press = key(u8) | another_key(u8) | paste([u8; 5], size: u8)
+
+fn chosen(keys: Str, choice: u8) -> Char { keys.char_list()[Int(choice) % keys.char_count()] }
+
+fn Press.command(self) -> Command {
+  match self {
+    :key(choice) | :another_key(choice) => command_for(chosen(model_keys, choice))
+    :paste(choices, size) =>
+      :paste(choices.first_items(size % 6).map(each => "{chosen(pasted_keys, each)}").join(""))
+  }
+}
+
+fn run_model(edit model: Model, command: Command) {
+  match command {
+    :type_char(char) => return model.type_char(char, false)
+    :paste(text) => {
+      for char in text.chars { model.type_char(char, true) }
+      return
+    }
+    :retype => return model.enter()
+    :backspace => return model.backspace()
+    :delete => return model.delete()
+    else => _ = model.close()
+  }
+
+  match command {
+    :toggle_pin => model.toggle_pin()
+    :left => model.left()
+    :right => model.right()
+    :verse_start => model.home()
+    :verse_end => model.end()
+    :next_loose_end => model.tab()
+    :add_verse => model.add_verse()
+    :remove_verse => model.remove_verse()
+    else => {}
+  }
+}
+
+fn Editor.model_cursor(self) -> Cursor {
+  Cursor { verse: @cursor.verse, start: @phrase().start, offset: @cursor.spot.offset }
+}
+
+// The model doesn't say where up, down, undo and redo leave the cursor, or which of the earlier
+// versions undo and redo bring back. Other tests do.
+fn expect_as_modeled(commands: [Command]) {
+  var editor = after(""), model = Model.new(), history: List<Model> = [Model.new()]
+  for command in commands {
+    was = editor
+    editor.apply(command)
+    if command is :undo | :redo {
+      if not editor.notice.is_empty() { continue }
+      model = history.first_where(each => each.text() == editor.words())?.as_undone()
+        else panic("{editor.words()} was never typed")
+    } else {
+      var next = copy model
+      run_model(edit next, command) catch Refused {
+        expect not editor.notice.is_empty()
+        expect editor == Editor { ..was, notice: editor.notice }
+        continue
+      }
+
+      model = next
+    }
+
+    if command is :step(_, _) | :undo | :redo { model.cursor = editor.model_cursor() }
+    expect editor.words() == model.text()
+    expect editor.model_cursor() == model.cursor and editor.typed_letters() == model.letters
+    expect Song.new(editor.song.melody.value, editor.song.words_text()).verses == editor.song.verses
+    history.push(model)
+  }
+}
+
+table Opening | keys: Str {
+  empty       | ""
+  pinned      | "a-bc_/d e f←←^⊕g↑"
+  left_over   | "→→b__/c-d e f/⇤g h_/i j←←"
+  long_hold   | "ab-___/_c←←←"
+}
+
+test "every key and paste does to the words just what a plain model says" (
+  opening: Opening,
+  presses: List<Press>,
+) {
+  expect_as_modeled(opening.keys.char_list().map(command_for) + presses.map(each => each.command()))
+}
+
+test "so do any three editing keys in a row" {
+  keys = "a -_/←→⏎⌫⌦^".char_list()
+  opening = each(Opening.all).keys
+  for first in keys {
+    for second in keys {
+      for third in keys {
+        expect_as_modeled("{opening}{first}{second}{third}".char_list().map(command_for))
+      }
+    }
+  }
 }
