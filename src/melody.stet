@@ -8,6 +8,10 @@ pub Position is Shown {
   fn text(self) -> Text { "{@bar}.{@number}" }
 }
 
+pub spec fn Position.is_before(self, other: Position) -> Bool {
+  @bar < other.bar or (@bar == other.bar and @number < other.number)
+}
+
 pub data Note {
   pitch: Text?,  // This is none for a rest.
   length: Text,
@@ -18,17 +22,48 @@ pub data Note {
 
 pub fn Note.is_sung(self) -> Bool { @pitch is not none }
 
+spec fn is_in_order(notes: [Note]) -> Bool {
+  every j in 0..notes.size {
+    every i in 0..j { notes[i].position.is_before(notes[j].position) }
+  }
+}
+
+// Says that `sung` has the index of each note that isn't a rest, in order.
+spec fn lists_sung_notes(sung: [Size], notes: [Note]) -> Bool {
+  sung.size == notes.count(note => note.pitch is not none)
+    and (every number, index in sung {
+      index < notes.size
+        and notes[index].pitch is not none
+        and notes[..index].count(note => note.pitch is not none) == number
+    })
+    and (every j in 0..sung.size {
+      every i in 0..j { sung[i] < sung[j] }
+    })
+    and every index, note in notes {
+      note.pitch is none or sung.get(notes[..index].count(each => each.pitch is not none)) == index
+    }
+}
+
 pub type Melody {
   pub readonly title: Text,
   pub readonly notes: List<Note>,
   // The index in `notes` of each note that isn't a rest. A verse numbers its notes by this list.
   pub readonly sung: List<Size>,
 }
+  claim @sung.size > 0 and lists_sung_notes(@sung, @notes)
+
+  // No two notes have the same position, so a saved pin can only mean one of them.
+  claim is_in_order(@notes)
 
 pub fn Melody.position_of(self, sung_note: Size) -> Position { @notes[@sung[sung_note]].position }
 
 // Returns none if the position is a rest, or isn't in the melody.
 pub fn Melody.sung_note_at(self, position: Position) -> Size? {
+  claim if result is some(note) { note < @sung.size and @position_of(note) == position }
+  claim every note in 0..@sung.size {
+    if @position_of(note) == position { result == note }
+  }
+
   sung_note = @sung.partition_point(index => {
     other = @notes[index].position
     (other.bar, other.number) < (position.bar, position.number)
@@ -101,6 +136,7 @@ type Reader {
   bar_ticks: Int? = none,  // This is none in free time.
   ticks_used: Int = 0,
 }
+  claim is_in_order(@notes)
 
 fn Reader.end_bar(edit self) {
   if edit @notes.last() is some(last) { last.ends_bar = true }
@@ -158,16 +194,25 @@ fn Reader.read_word(edit self, word: Str) {
   }
 }
 
+fn sung_indexes(notes: [Note]) -> List<Size> {
+  claim lists_sung_notes(result, notes)
+
+  var sung = List<Size>()
+  for index, note in notes {
+    invariant lists_sung_notes(sung, notes[..index])
+
+    if note.is_sung() { sung.push(index) }
+  }
+
+  sung
+}
+
 pub fn parse(text: Str) -> Melody {
   var reader = Reader {}
   for index, line in text.lines() { reader.read_line(unicode.trim(line), index + 1) }
   reader.end_bar()
 
-  var sung = List<Size>()
-  for index, note in reader.notes {
-    if note.is_sung() { sung.push(index) }
-  }
-
+  sung = sung_indexes(reader.notes)
   if sung.is_empty() { fail Error.nothing_to_sing }
   Melody { title: reader.title, notes: reader.notes, sung }
 }

@@ -71,3 +71,8 @@ test "any text is either refused or has a last bar line" (text: Text) {
   melody = parse("C:4 {text}") catch _ { return }
   expect melody.notes.last()?.ends_bar == true
 }
+
+test "each length is half of the one before" {
+  expect spelled_out("time: 2/2\nC:2 C:4 C:8 C:16 C:32 C:64 C D:1")
+    == "C:2 C:4 C:8 C:16 C:32 C:64 C:64 | D:1 |"
+}
