@@ -84,14 +84,10 @@ pub fn Editor.is_past_end(self) -> Bool {
   @verse().note_at(@cursor.spot) is none and @verse().lyric_at(@cursor.spot) is none
 }
 
-fn Editor.change_verse<E>(edit self, change: fn(edit Verse) fails E) {
-  @song.verses[@cursor.verse].edit_value((edit verse) => change(edit verse))
-}
-
 fn Editor.change_lyric(edit self, spot: Spot, change: fn(edit Lyric)) {
   var changed = @verse().lyric_at(spot) else panic("there's no lyric to change")
   change(edit changed)
-  @change_verse((edit verse) => verse.replace(spot, changed))
+  @song.replace(Place { ..@cursor, spot }, changed)
 }
 
 // Adds a lyric at the cursor. Words fill a phrase from its start, so only a pin can keep a syllable
@@ -103,26 +99,24 @@ fn Editor.insert(edit self, added: Lyric) {
     @notice = "This note is now pinned, since the one before it is unfilled."
   }
 
-  spot = @cursor.spot
-  @change_verse((edit verse) => verse.insert(spot, added))
+  @song.insert(@cursor, added)
 }
 
 fn Editor.delete(edit self) {
   if @draft.take()?.before_adding is some(version) { return @restore(version) }
 
-  spot = @cursor.spot
-  if @verse().lyric_at(spot) is none { fail Refusal.no_syllable }
-  @change_verse((edit verse) => verse.remove(spot))
+  if @verse().lyric_at(@cursor.spot) is none { fail Refusal.no_syllable }
+  @song.remove(@cursor)
 }
 
 fn Editor.toggle_pin(edit self) {
   spot = @cursor.spot
   note = @verse().note_at(spot) else fail Refusal.leftover_unpinned
-  @change_verse((edit verse) => if verse.is_pin(spot) {
-    verse.unpin(spot.phrase)
+  if @verse().is_pin(spot) {
+    @song.unpin(@cursor.verse, spot.phrase)
   } else {
-    verse.pin(note)
-  })
+    @song.pin(@cursor.verse, note)
+  }
 
   @cursor.spot = @verse().spot_of(note)
 }
@@ -260,14 +254,14 @@ fn Editor.go_to_loose_end(edit self) {
 
 // The new verse goes below the cursor's.
 fn Editor.add_verse(edit self) {
-  @song.verses.insert(@cursor.verse + 1, Frozen.of(Verse.new(@verse().note_count)))
+  @song.add_verse(@cursor.verse + 1)
   @go_to(@cursor.verse + 1, 0)
 }
 
 fn Editor.remove_verse(edit self) {
   if @song.verses.size == 1 { fail Refusal.only_verse }
   note = @nearest_note()
-  _ = @song.verses.remove(@cursor.verse)
+  @song.remove_verse(@cursor.verse)
   @go_to(min(@cursor.verse, @song.verses.size - 1), note)
 }
 

@@ -5,7 +5,11 @@ import ./verse { Spot, Verse }
 import ./words
 
 // The parts are Frozen, so that a copy of a song shares them.
-pub data Song { melody: Frozen<Melody>, verses: List<Frozen<Verse>> }
+pub type Song { pub readonly melody: Frozen<Melody>, pub readonly verses: List<Frozen<Verse>> }
+  claim @verses.size > 0
+
+  // Every verse has as many notes as the melody has sung ones.
+  claim every verse in @verses { verse.note_count == @melody.sung.size }
 
 // A spot in one of a song's verses.
 pub data Place { verse: Size, spot: Spot }
@@ -17,6 +21,37 @@ pub fn Song.new(take melody: Melody, words_text: Str) -> Song {
 }
 
 pub fn Song.words_text(self) -> Text { words.format(@verses, @melody.value) }
+
+// A song's verses change only by the methods below, so none can come to have other notes.
+pub fn Song.insert(edit self, place: Place, take lyric: Lyric) {
+  @verses[place.verse].edit_value((edit verse) => verse.insert(place.spot, lyric))
+}
+
+pub fn Song.remove(edit self, place: Place) {
+  @verses[place.verse].edit_value((edit verse) => verse.remove(place.spot))
+}
+
+pub fn Song.replace(edit self, place: Place, take lyric: Lyric) {
+  @verses[place.verse].edit_value((edit verse) => verse.replace(place.spot, lyric))
+}
+
+pub fn Song.pin(edit self, index: Size, note: Size) {
+  @verses[index].edit_value((edit verse) => verse.pin(note))
+}
+
+pub fn Song.unpin(edit self, index: Size, phrase: Size) {
+  @verses[index].edit_value((edit verse) => verse.unpin(phrase))
+}
+
+pub fn Song.add_verse(edit self, index: Size) {
+  @verses.insert(index, Frozen.of(Verse.new(@melody.sung.size)))
+}
+
+pub fn Song.remove_verse(edit self, index: Size) {
+  proved require @verses.size > 1
+
+  _ = @verses.remove(index)
+}
 
 // Returns the first unfilled note or leftover of each phrase that has any, in order.
 pub fn Song.loose_ends(self) -> List<Place> {
@@ -46,7 +81,7 @@ spec fn belongs_under(under: Under, notes: [Note], index: Int, verse: Verse) -> 
 
 // Returns what goes under each note and rest.
 pub fn line_up(notes: [Note], verse: Verse) -> List<Under> {
-  require notes.count(note => note.is_sung()) == verse.note_count
+  proved require notes.count(note => note.pitch is not none) == verse.note_count
   claim result.size == notes.size
   claim every index, under in result { belongs_under(under, notes, index, verse) }
 

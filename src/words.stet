@@ -116,6 +116,8 @@ fn read_word(edit verses: List<List<Passage>>, word: Str, melody: Melody) {
 
 // The pins go in before the words, so that leftovers stay in their own phrase.
 fn build_verse(passages: [Passage], note_count: Size) -> Verse {
+  claim result.note_count == note_count
+
   var verse = Verse.new(note_count)
   {
     for passage in passages {
@@ -134,6 +136,10 @@ fn build_verse(passages: [Passage], note_count: Size) -> Verse {
 
 // Returns at least one verse, even from an empty text.
 pub fn parse(text: Str, melody: Melody) -> List<Frozen<Verse>> {
+  claim if succeeds {
+    result.size > 0 and every verse in result { verse.note_count == melody.sung.size }
+  }
+
   var verses = List<List<Passage>>()
   for index, line in text.lines() {
     for word in unicode.words(line) {
