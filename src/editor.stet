@@ -247,9 +247,7 @@ fn Editor.go_to_verse_end(edit self) {
 }
 
 fn Editor.go_to_loose_end(edit self) {
-  places = @song.loose_ends()
-  next = places.first_where(place => place > @cursor) else places.first()
-  @cursor = next else fail Refusal.no_loose_ends
+  @cursor = @song.loose_end_after(@cursor) else fail Refusal.no_loose_ends
 }
 
 // The new verse goes below the cursor's.

@@ -1,7 +1,7 @@
 // A melody with its verses, and what each verse puts under each of its notes.
 import ./lyric { Lyric }
 import ./melody { Melody, Note }
-import ./verse { Spot, Verse }
+import ./verse { Spot, Verse, complete_phrases }
 import ./words
 
 // The parts are Frozen, so that a copy of a song shares them.
@@ -53,11 +53,69 @@ pub fn Song.remove_verse(edit self, index: Size) {
   _ = @verses.remove(index)
 }
 
+pub fn Song.unfilled_count(self) -> Size {
+  claim result == @verses.sum(verse => verse.unfilled_notes())
+
+  var count = 0
+  for verse in @verses { count += verse.unfilled_count() }
+  count
+}
+
+pub fn Song.leftover_count(self) -> Size {
+  claim result == @verses.sum(verse => verse.lyrics_without_notes())
+
+  var count = 0
+  for verse in @verses { count += verse.leftover_count() }
+  count
+}
+
+pub fn Song.is_all_placed(self) -> Bool {
+  claim result == every verse in @verses { verse.is_complete() }
+
+  @verses.all(verse => verse.unfilled_count() == 0 and verse.leftover_count() == 0)
+}
+
+// Says that a place has a note or a lyric but not both, while the one before it in its phrase, if
+// any, has both. So it's the first of some unfilled notes, or of some leftovers.
+pub spec fn Song.is_loose_end(self, place: Place) -> Bool {
+  if place.verse >= @verses.size { return false }
+  verse = @verses[place.verse].value
+  spot = place.spot
+  if spot.phrase >= verse.phrases.size { return false }
+  if (verse.note_at(spot) is none) == (verse.lyric_at(spot) is none) { return false }
+  if spot.offset == 0 { return true }
+  before = Spot { ..spot, offset: spot.offset - 1 }
+  verse.note_at(before) is not none and verse.lyric_at(before) is not none
+}
+
 // Returns the first unfilled note or leftover of each phrase that has any, in order.
-pub fn Song.loose_ends(self) -> List<Place> {
+fn Song.loose_ends(self) -> List<Place> {
+  claim every place: Place { result.has(place) == @is_loose_end(place) }
+  claim every j in 0..result.size {
+    every i in 0..j { result[i] < result[j] }
+  }
+
   var places = List<Place>()
   for verse, each in @verses {
+    invariant every place: Place {
+      places.has(place) == (@is_loose_end(place) and place.verse < verse)
+    }
+
+    invariant every j in 0..places.size {
+      every i in 0..j { places[i] < places[j] }
+    }
+
     for index, phrase in each.phrases {
+      invariant every place: Place {
+        places.has(place)
+          == (@is_loose_end(place)
+            and (place.verse < verse or (place.verse == verse and place.spot.phrase < index)))
+      }
+
+      invariant every j in 0..places.size {
+        every i in 0..j { places[i] < places[j] }
+      }
+
       if phrase.lyrics.size == phrase.note_count() { continue }
       offset = min(phrase.lyrics.size, phrase.note_count())
       places.push(Place { verse, spot: Spot { phrase: index, offset } })
@@ -65,6 +123,32 @@ pub fn Song.loose_ends(self) -> List<Place> {
   }
 
   places
+}
+
+// Returns the first loose end after `place`, or else starts again from the top of the song.
+pub fn Song.loose_end_after(self, place: Place) -> Place? {
+  claim (result is none) == every verse in @verses { verse.is_complete() }
+  claim if result is some(next) {
+    @is_loose_end(next) and every other: Place {
+      if @is_loose_end(other) {
+        if other > place { place < next <= other } else { next > place or next <= other }
+      }
+    }
+  }
+
+  places = @loose_ends()
+  prove every index, each in @verses {
+    each.is_complete() == not places.any(end => end.verse == index)
+  } by {
+    complete_phrases(each.value)
+    prove every at, phrase in each.phrases {
+      spec offset = min(phrase.lyrics.size, phrase.end - phrase.start)
+      places.has(Place { verse: index, spot: Spot { phrase: at, offset } })
+        == (phrase.lyrics.size != phrase.end - phrase.start)
+    }
+  }
+
+  places.first_where(each => each > place) else places.first()
 }
 
 pub type Under = rest | unfilled | lyric(Lyric)
@@ -84,9 +168,12 @@ pub fn line_up(notes: [Note], verse: Verse) -> List<Under> {
   proved require notes.count(note => note.pitch is not none) == verse.note_count
   claim result.size == notes.size
   claim every index, under in result { belongs_under(under, notes, index, verse) }
+  claim result.count(under => under is :unfilled) == verse.unfilled_notes()
 
   var row = List<Under>(), sung = 0
   for note in notes {
+    invariant row.count(under => under is :unfilled) == verse.unfilled_before(sung)
+
     if note.is_sung() {
       row.push(if verse.lyric_on(sung) is some(lyric) { :lyric(lyric) } else { :unfilled })
       sung += 1

@@ -83,11 +83,65 @@ pub fn Verse.is_pin(self, spot: Spot) -> Bool {
   spot.offset == 0 and @phrases[spot.phrase].is_pinned
 }
 
+// Returns how many of the notes before `end` have no lyric.
+pub spec fn Verse.unfilled_before(self, end: Int) -> Int {
+  range_list(0, end).count(note => 0 <= note < @note_count and @lyric_on(note) is none)
+}
+
+pub spec fn Verse.unfilled_notes(self) -> Int { @unfilled_before(@note_count) }
+
+// Returns how many more lyrics have been typed than there are on the notes.
+pub spec fn Verse.lyrics_without_notes(self) -> Int {
+  @words().size - (@note_count - @unfilled_notes())
+}
+
 pub fn Verse.unfilled_count(self) -> Size {
+  claim result == @unfilled_notes()
+
+  proof counts_add_up(self, @phrases.size)
   @phrases.sum(phrase => max(phrase.note_count() - phrase.lyrics.size, 0))
 }
 
-pub fn Verse.leftover_count(self) -> Size { @phrases.sum(phrase => phrase.leftovers().size) }
+pub fn Verse.leftover_count(self) -> Size {
+  claim result == @lyrics_without_notes()
+
+  proof counts_add_up(self, @phrases.size)
+  @phrases.sum(phrase => max(phrase.lyrics.size - phrase.note_count(), 0))
+}
+
+// Says that each note has a lyric, and that no other lyric has been typed.
+pub spec fn Verse.is_complete(self) -> Bool {
+  @words().size == @note_count and every note in 0..@note_count { @lyric_on(note) is not none }
+}
+
+pub proof fn complete_phrases(verse: Verse) {
+  claim verse.is_complete() == (verse.unfilled_notes() == 0 and verse.lyrics_without_notes() == 0)
+  claim verse.is_complete()
+    == every phrase in verse.phrases { phrase.lyrics.size == phrase.end - phrase.start }
+
+  counts_add_up(verse, verse.phrases.size)
+}
+
+proof fn counts_add_up(verse: Verse, count: Int) {
+  require 0 <= count <= verse.phrases.size
+
+  spec done = verse.phrases[..count]
+  spec end = done.last()?.end else 0
+  claim verse.unfilled_before(end)
+    == done.sum(phrase => max(phrase.end - phrase.start - phrase.lyrics.size, 0))
+  claim done.flat_map(phrase => phrase.lyrics).size - (end - verse.unfilled_before(end))
+    == done.sum(phrase => max(phrase.lyrics.size - (phrase.end - phrase.start), 0))
+
+  if count > 0 {
+    counts_add_up(verse, count - 1)
+    spec phrase = verse.phrases[count - 1]
+    every_lyric_is_placed_or_left_over(verse, count - 1)
+    prove every n in phrase.start..=phrase.end {
+      verse.unfilled_before(n)
+        == verse.unfilled_before(phrase.start) + max(n - phrase.start - phrase.lyrics.size, 0)
+    }
+  }
+}
 
 // The spots in reading order are each phrase's notes and then its leftovers.
 fn Phrase.spot_count(self) -> Size { max(@note_count(), @lyrics.size) }
@@ -108,7 +162,7 @@ pub fn Verse.spot_after(self, spot: Spot) -> Spot? {
 }
 
 // All that has been typed, whether it's placed or left over.
-spec fn Verse.words(self) -> [Lyric] { @phrases.flat_map(phrase => phrase.lyrics) }
+pub spec fn Verse.words(self) -> [Lyric] { @phrases.flat_map(phrase => phrase.lyrics) }
 
 spec fn Verse.has_pin_on(self, note: Int) -> Bool {
   any phrase in @phrases { phrase.is_pinned and phrase.start == note }

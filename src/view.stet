@@ -40,8 +40,7 @@ fn command_for(event: Event, page_width: Size) -> Command? {
 }
 
 fn header(editor: Editor) {
-  unfilled = editor.song.verses.sum(verse => verse.unfilled_count())
-  leftover = editor.song.verses.sum(verse => verse.leftover_count())
+  (unfilled, leftover) = (editor.song.unfilled_count(), editor.song.leftover_count())
   ui.row(gap: 2, () => {
     ui.label(editor.song.melody.title, style: Style { bold: true }, width: :fill)
     if unfilled > 0 {
@@ -52,7 +51,7 @@ fn header(editor: Editor) {
       ui.label("{leftover} left over", style: paint.style_of(:leftover))
     }
 
-    if unfilled + leftover == 0 { ui.label("All placed", style: Style { color: :green }) }
+    if editor.song.is_all_placed() { ui.label("All placed", style: Style { color: :green }) }
   })
 }
 

@@ -1,5 +1,6 @@
 // A Session runs the view with no terminal.
 import ./melody
+import ./samples { Sample }
 import ./song { Song }
 
 const left = "\x1b[D"
@@ -108,4 +109,51 @@ test "a paste is typed, and Ctrl-Z undoes it" {
   var window = Window.new("C:4 D")
   expect window.press("\x1b[200~ya\rlei\x1b[201~").text().contains("1. │ ya lei │")
   expect window.press("\x1a").text().contains("2 unfilled")
+}
+
+test "the header counts what's unfilled and left over, and Tab goes to each" (sample: Sample) {
+  model = sample.model()
+  var unfilled = 0, leftover = 0, stops = List<Text>()
+  for verse, slots in model.verses {
+    var is_in_gap = false
+    for index, slot in slots {
+      if slot.word.text == "" { continue }
+      (name, note) =
+        ("Verse {verse + 1}", "note {model.notes[index].bar}.{model.notes[index].number}")
+      is_unfilled = slot.word.text == "[]"
+      if is_unfilled and (slot.is_pinned or not is_in_gap) {
+        stops.push("{name}, {note}{if slot.is_pinned { ", ▸ pinned" } else { "" }}")
+      }
+
+      if not slot.leftovers.is_empty() { stops.push("{name}, left over after {note}") }
+      is_in_gap = is_unfilled
+      if is_unfilled { unfilled += 1 }
+      leftover += slot.leftovers.size
+    }
+  }
+
+  var window = Window.new(model.tune, model.words, (50, 8)), counts = List<Text>()
+  if unfilled > 0 { counts.push("{unfilled} unfilled") }
+  if leftover > 0 { counts.push("{leftover} left over") }
+  if counts.is_empty() { counts.push("All placed") }
+  expect top_rows(window.press(""), 1).trim() == counts.join("  ")
+
+  // If the cursor starts on the first stop, Tab leaves that one until last.
+  skipped = if stops.first() == whereabouts(window.app.editor) { 1 } else { 0 }
+  for at in 0..min(stops.size, 20) {
+    expect window.press("\t").text().lines().has(stops[(at + skipped) % stops.size])
+  }
+}
+
+test "the cursor shows where the next syllable would be left over" {
+  var window = Window.new("C:4 D")
+  frame = window.press("ya lei ")
+  expect frame.cursor == (12, 4) and frame.text().contains("after note 1.2. Any more will be left")
+  expect window.press("li ").cursor == (35, 10)
+}
+
+test "a syllable whose letters are all erased leaves its note blank until it's closed" {
+  var window = Window.new("C:4 D", "[verse] a b")
+  expect window.press("\r\x7f").text().contains("1. │   b │")
+  expect window.press(right).text().contains("1. │ b [] │")
 }
