@@ -49,17 +49,17 @@ fn draw_piece(edit frame: Frame, piece: Piece, column: Int, row: Size, editor: E
     frame.put(column - 1, row, pin_sign, pin_style)
   }
 
-  style = style_of(piece.kind)
-  if piece.place != editor.cursor { return frame.put(column, row, piece.text, style) }
+  (text, style) = (piece.drawn(), style_of(piece.kind))
+  if piece.place != editor.cursor { return frame.put(column, row, text, style) }
 
   // An open syllable is underlined, and may have no letters for now.
   if editor.typed_letters() is some(letters) {
-    frame.put(column, row, if letters.is_empty() { " " } else { piece.text }, Style {
+    frame.put(column, row, if letters.is_empty() { " " } else { text }, Style {
       ..style,
       underline: true,
     })
   } else {
-    frame.put(column, row, piece.text, Style { ..style, reverse: true })
+    frame.put(column, row, text, Style { ..style, reverse: true })
   }
 }
 

@@ -4,20 +4,35 @@ import ./song { Place }
 
 pub type Kind = guide | pitch | length | breath | lyric | unfilled | leftover
 
-// `place` is where the cursor has to be to edit this piece.
-pub data Piece { column: Size, text: Text, kind: Kind, place: Place? = none }
+pub data Piece {
+  column: Size,
+  text: Text,
+  kind: Kind,
+  place: Place? = none,  // where the cursor has to be to edit this piece
+  line_width: Size = 0,  // of the line that follows a held syllable
+}
 
-pub fn Piece.end(self) -> Size { @column + unicode.display_width(@text) }
+pub fn Piece.end(self) -> Size { @column + unicode.display_width(@text) + @line_width }
 
-// The pieces are in order from left to right, and don't overlap.
+pub fn Piece.drawn(self) -> Text { @text + "_".repeat(@line_width) }
+
+pub spec fn end_of(piece: Piece) -> Int {
+  piece.column + unicode.display_width(piece.text) + piece.line_width
+}
+
 pub type Row { pub readonly pieces: List<Piece> = [], pub readonly width: Size = 0 }
+  // The pieces are in order from left to right, and don't overlap.
+  claim every i in 1..@pieces.size { end_of(@pieces[i - 1]) <= @pieces[i].column }
+
+  // The row is as wide as what's drawn on it.
+  claim @width == if @pieces.last() is some(last) { end_of(last) } else { 0 }
 
 pub fn Row.new() -> Row { Row {} }
 
-pub fn Row.put(edit self, column: Size, take text: Text, kind: Kind, place: Place? = none) {
-  require column >= @width
+pub fn Row.put(edit self, take piece: Piece) {
+  proved require piece.column >= @width
+  claim @pieces == old @pieces + [piece] and @width == end_of(piece)
 
-  piece = Piece { column, text, kind, place }
   @width = piece.end()
   @pieces.push(piece)
 }
@@ -25,7 +40,7 @@ pub fn Row.put(edit self, column: Size, take text: Text, kind: Kind, place: Plac
 pub fn Row.plain_text(self) -> Text {
   var text = "", width = 0
   for piece in @pieces {
-    text.add("{" ".repeat(piece.column - width)}{piece.text}")
+    text.add("{" ".repeat(piece.column - width)}{piece.text}{"_".repeat(piece.line_width)}")
     width = piece.end()
   }
 

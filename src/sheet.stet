@@ -6,68 +6,98 @@
 //     1. │ ya lam- ma_│____     │
 import unicode
 import ./melody { Note }
-import ./row { Row }
+import ./row { Kind, Piece, Row }
 import ./song { Place, Song, Under, line_up }
 import ./wrap { Column, Line }
 
 pub const unfilled_sign = "[]"
 pub const breath_sign = "✓"
-const bar_line = "│"
 
-// These include the space before the sign.
-const breath_width = 2
-const bar_line_width = 2
+// The build measures these, so the layout can't disagree with what's drawn.
+type Sign { text: Text, width: Int }
+  claim @width == unicode.display_width(@text)
+
+fn Sign.new(take text: Text) -> Sign { Sign { width: unicode.display_width(text), text } }
+
+const breath_mark = Sign.new(breath_sign)
+const bar_line = Sign.new("│")
+const hold_line = Sign.new("_")
 
 const rows_above_verses = 3
 
-// What one verse has under one note.
-type Cell { under: Under, leftover_count: Size = 0 }
-
-fn Cell.is_hold(self) -> Bool { @under is :lyric(lyric) and lyric.is_hold() }
-
-fn Cell.has_breath(self) -> Bool { @under is :lyric(lyric) and lyric.has_breath_after }
-
-fn Cell.words(self) -> Text {
-  match @under {
+fn words_of(under: Under) -> Text {
+  match under {
     :rest => ""
     :unfilled => unfilled_sign
     :lyric(lyric) => lyric.typed()
   }
 }
 
-fn Cell.leftover_sign(self) -> Text {
-  if @leftover_count == 0 { "" } else { "[+{@leftover_count}]" }
+fn leftover_sign(count: Size) -> Text {
+  if count == 0 { "" } else { "[+{count}]" }
 }
 
-fn Cell.width(self) -> Size { unicode.display_width(@words()) + @leftover_sign().size }
+fn measure(under: Under, leftover_count: Size) -> Int {
+  unicode.display_width(words_of(under)) + unicode.display_width(leftover_sign(leftover_count))
+}
+
+// What one verse has under one note.
+type Cell { under: Under, leftover_count: Size, width: Int }
+  claim @width == measure(@under, @leftover_count)
+
+fn Cell.new(take under: Under, leftover_count: Size) -> Cell {
+  Cell { width: measure(under, leftover_count), under, leftover_count }
+}
+
+fn Cell.is_hold(self) -> Bool { @under is :lyric(lyric) and lyric.is_hold() }
+
+fn Cell.has_breath(self) -> Bool { @under is :lyric(lyric) and lyric.has_breath_after }
 
 fn cells_of(song: Song, verse: Size) -> List<Cell> {
-  var cells = line_up(song.melody.notes, song.verses[verse].value).map(under => Cell { under })
+  claim result.size == song.melody.notes.size
+
+  var cells = line_up(song.melody.notes, song.verses[verse].value).map(under => Cell.new(under, 0))
   for phrase in song.verses[verse].phrases {
-    cells[song.melody.sung[phrase.end - 1]].leftover_count = phrase.leftovers().size
+    last = song.melody.sung[phrase.end - 1]
+    cells[last] = Cell.new(cells[last].under, phrase.leftovers().size)
   }
 
   cells
 }
 
-// A note's column is a space, its text, and then any breath and bar line.
+// A note's column has its text, and then any breath and bar line, each after a space.
 type Room { text_width: Size, has_breath: Bool, ends_bar: Bool }
 
-fn Room.width(self) -> Size {
-  breath = if @has_breath { breath_width } else { 0 }
-  1 + @text_width + breath + (if @ends_bar { bar_line_width } else { 0 })
+fn Room.width(self) -> Int {
+  breath = if @has_breath { 1 + breath_mark.width } else { 0 }
+  1 + @text_width + breath + (if @ends_bar { 1 + bar_line.width } else { 0 })
 }
 
 // Leaves out the first space and the bar line itself.
-fn Room.inner_width(self) -> Size {
-  @width() - (if @ends_bar { 2 } else { 1 })
+fn Room.inner_width(self) -> Int {
+  @width() - 1 - (if @ends_bar { bar_line.width } else { 0 })
 }
 
 fn pitch_text(note: Note) -> Str { note.pitch else "r" }
 
+// Says that a room is wide enough for its note, and for what every verse has under it.
+spec fn is_room_for(room: Room, note: Note, index: Int, cells: [List<Cell>]) -> Bool {
+  room.ends_bar == note.ends_bar
+    and room.text_width >= unicode.display_width(pitch_text(note))
+    and room.text_width >= unicode.display_width(note.length)
+    and (room.has_breath or not note.has_breath_after)
+    and every verse in cells {
+      0 <= index < verse.size
+        and room.text_width >= verse[index].width
+        and (room.has_breath or not verse[index].has_breath())
+    }
+}
+
 fn room_for(note: Note, index: Size, cells: [List<Cell>]) -> Room {
-  var text_width = max(pitch_text(note).size, note.length.size)
-  for verse in cells { text_width = max(text_width, verse[index].width()) }
+  claim is_room_for(result, note, index, cells)
+
+  var text_width = max(unicode.display_width(pitch_text(note)), unicode.display_width(note.length))
+  for verse in cells { text_width = max(text_width, verse[index].width) }
   has_breath = note.has_breath_after or cells.any(verse => verse[index].has_breath())
   Room { text_width, has_breath, ends_bar: note.ends_bar }
 }
@@ -76,20 +106,28 @@ pub type Sheet {
   song: Song,
   cells: List<List<Cell>>,  // by verse, and then by note
   rooms: List<Room>,
-  margin: Size,  // for the verses' numbers
+  labels: List<Text>,  // the verses' numbers
+  margin: Size,
   pub readonly lines: List<Line>,
 }
+  claim @cells.size == @song.verses.size and @labels.size == @song.verses.size
+  claim @rooms.size == @song.melody.notes.size
+  claim every index, room in @rooms { is_room_for(room, @song.melody.notes[index], index, @cells) }
+  claim every label in @labels { unicode.display_width(label) < @margin }
+  claim every line in @lines { line.start < line.end <= @rooms.size }
 
 pub fn Sheet.new(song: Song, page_width: Size) -> Sheet {
   cells = List.filled_by(song.verses.size, verse => cells_of(song, verse))
   notes = song.melody.notes
   rooms = List.filled_by(notes.size, index => room_for(notes[index], index, cells))
-  margin = "{song.verses.size}. ".size
+  labels = List<Text>.filled_by(song.verses.size, verse => "{verse + 1}.")
+  var margin = 0
+  for label in labels { margin = max(margin, unicode.display_width(label) + 1) }
 
   // A line starts with the margin and a bar line.
   columns = rooms.map(each => Column { width: each.width(), ends_bar: each.ends_bar })
-  lines = wrap.at_bar_lines(columns, max(page_width - margin - 1, 0))
-  Sheet { song, cells, rooms, margin, lines }
+  lines = wrap.at_bar_lines(columns, max(page_width - margin - bar_line.width, 0))
+  Sheet { song, cells, rooms, labels, margin, lines }
 }
 
 pub fn Sheet.line_height(self) -> Size { rows_above_verses + @cells.size }
@@ -129,22 +167,7 @@ pub fn Sheet.note_beyond(self, sung_note: Size, direction: Direction) -> Size? {
   }
 }
 
-// Adds a row's bar lines and breaths around what `put_text` puts at each note's index and column.
-// That returns whether this row has a breath after the note.
-fn Sheet.fill_row(self, edit row: Row, line: Line, put_text: fn(edit Row, Size, Size) -> Bool) {
-  if @song.melody.notes[line.start].position.number == 1 { row.put(@margin, bar_line, :guide) }
-
-  var column = @margin + 1
-  for index in line.start..line.end {
-    room = @rooms[index]
-    if put_text(edit row, index, column + 1) {
-      row.put(column + room.text_width + breath_width, breath_sign, :breath)
-    }
-
-    column += room.width()
-    if room.ends_bar { row.put(column - 1, bar_line, :guide) }
-  }
-}
+fn guide(column: Size, take text: Text) -> Piece { Piece { column, text, kind: :guide } }
 
 fn Sheet.bar_numbers(self, line: Line) -> Row {
   var row = Row.new(), column = @margin
@@ -153,7 +176,7 @@ fn Sheet.bar_numbers(self, line: Line) -> Row {
 
     // The number of a bar may be wider than the bar, and then the next goes without.
     if (position.number == 1 or index == line.start) and column > row.width {
-      row.put(column, "{position.bar}", :guide)
+      row.put(guide(column, "{position.bar}"))
     }
 
     column += @rooms[index].width()
@@ -162,63 +185,100 @@ fn Sheet.bar_numbers(self, line: Line) -> Row {
   row
 }
 
-fn Sheet.pitches(self, line: Line) -> Row {
-  var pitches = Row.new()
-  @fill_row(edit pitches, line, (edit row, index, column) => {
-    note = @song.melody.notes[index]
-    row.put(column, pitch_text(note), if note.is_sung() { :pitch } else { :length })
-    note.has_breath_after
-  })
-
-  pitches
-}
-
-fn Sheet.lengths(self, line: Line) -> Row {
-  var lengths = Row.new()
-  @fill_row(edit lengths, line, (edit row, index, column) => {
-    row.put(column, @song.melody.notes[index].length, :length)
-    false
-  })
-
-  lengths
-}
+// A row that has something for each note.
+type Track = pitches | lengths | verse(Size)
 
 // A held syllable is followed by an unbroken line, which runs under all of its notes.
-fn Sheet.put_cell(self, edit row: Row, verse: Size, index: Size, column: Size) {
-  cell = @cells[verse][index]
-  note = @song.melody.sung_note_at(@song.melody.notes[index].position) else return
-  if cell.is_hold() and row.width == column - 1 { row.put(column - 1, "_", :lyric) }
+fn put_cell(edit row: Row, cell: Cell, room: Room, column: Size, place: Place, goes_on: Bool) {
+  proved require row.width < column and cell.width <= room.text_width
+  claim row.width <= column + if cell.has_breath() { room.text_width } else { room.inner_width() }
 
-  room = @rooms[index]
-  sign = cell.leftover_sign()
-  goes_on = @cells[verse].get(index + 1) is some(next) and next.is_hold()
-  width = if goes_on and not cell.has_breath() { room.inner_width() } else { room.text_width }
-  text = if goes_on or cell.is_hold() {
-    unicode.pad_end(cell.words(), width - sign.size, '_')
-  } else {
-    cell.words()
+  if cell.is_hold() and row.width == column - hold_line.width {
+    row.put(Piece { column: row.width, text: hold_line.text, kind: :lyric })
   }
 
-  place = Place { verse, spot: @song.verses[verse].spot_of(note) }
-  row.put(column, text, if cell.under is :unfilled { :unfilled } else { :lyric }, place)
-  if not sign.is_empty() { row.put(row.width, sign, :leftover) }
-}
-
-fn Sheet.verse_row(self, line: Line, verse: Size) -> Row {
-  var words = Row.new()
-  words.put(0, "{verse + 1}.", :guide)
-  @fill_row(edit words, line, (edit row, index, column) => {
-    @put_cell(edit row, verse, index, column)
-    @cells[verse][index].has_breath()
+  width = if goes_on and not cell.has_breath() { room.inner_width() } else { room.text_width }
+  row.put(Piece {
+    column,
+    text: words_of(cell.under),
+    kind: if cell.under is :unfilled { :unfilled } else { :lyric },
+    place,
+    line_width: if goes_on or cell.is_hold() { width - cell.width } else { 0 },
   })
 
-  words
+  if cell.leftover_count > 0 {
+    row.put(Piece { column: row.width, text: leftover_sign(cell.leftover_count), kind: :leftover })
+  }
+}
+
+// Adds what a row has for one note. Returns whether it has a breath after that.
+fn Sheet.put_note(self, edit row: Row, track: Track, index: Size, column: Size) -> Bool {
+  proved require row.width < column and index < @rooms.size
+  spec space = @rooms[index]
+  claim row.width <= column + if result { space.text_width } else { space.inner_width() }
+  claim space.has_breath or not result
+
+  note = @song.melody.notes[index]
+  match track {
+    :pitches => {
+      kind: Kind = if note.is_sung() { :pitch } else { :length }
+      row.put(Piece { column, text: pitch_text(note), kind })
+      note.has_breath_after
+    }
+    :lengths => {
+      row.put(Piece { column, text: note.length, kind: :length })
+      false
+    }
+    :verse(verse) => {
+      sung_note = @song.melody.sung_note_at(note.position) else return false
+      place = Place { verse, spot: @song.verses[verse].spot_of(sung_note) }
+      goes_on = @cells[verse].get(index + 1) is some(next) and next.is_hold()
+      put_cell(edit row, @cells[verse][index], @rooms[index], column, place, goes_on)
+      @cells[verse][index].has_breath()
+    }
+  }
+}
+
+// Adds any breath and bar line to the room that starts at `left`.
+fn end_room(edit row: Row, room: Room, left: Size, has_breath: Bool) {
+  proved require row.width
+    <= left + 1 + if has_breath { room.text_width } else { room.inner_width() }
+  proved require room.has_breath or not has_breath
+  claim row.width <= left + room.width()
+
+  if has_breath {
+    row.put(Piece { column: left + room.text_width + 2, text: breath_mark.text, kind: :breath })
+  }
+
+  if room.ends_bar {
+    row.put(guide(left + room.width() - bar_line.width, bar_line.text))
+  }
+}
+
+fn Sheet.row_of(self, line: Line, track: Track) -> Row {
+  proved require line.start < line.end <= @rooms.size
+
+  var row = Row.new()
+  if track is :verse(verse) { row.put(guide(0, @labels[verse])) }
+  if @song.melody.notes[line.start].position.number == 1 { row.put(guide(@margin, bar_line.text)) }
+
+  var left = @margin + bar_line.width
+  for index in line.start..line.end {
+    invariant row.width <= left
+
+    has_breath = @put_note(edit row, track, index, left + 1)
+    end_room(edit row, @rooms[index], left, has_breath)
+    left += @rooms[index].width()
+  }
+
+  row
 }
 
 pub fn Sheet.rows_of(self, line: Line) -> List<Row> {
+  proved require @lines.has(line)
   claim result.size == @line_height()
 
-  var rows: List<Row> = [@bar_numbers(line), @pitches(line), @lengths(line)]
-  for verse in 0..@cells.size { rows.push(@verse_row(line, verse)) }
+  var rows: List<Row> = [@bar_numbers(line), @row_of(line, :pitches), @row_of(line, :lengths)]
+  for verse in 0..@cells.size { rows.push(@row_of(line, :verse(verse))) }
   rows
 }

@@ -1,7 +1,7 @@
 // Lists the lyrics that have no note, in a group for each phrase that has too many.
 import unicode
 import ./melody
-import ./row { Row }
+import ./row { Piece, Row }
 import ./sheet
 import ./song { Place, Song }
 import ./verse { Spot }
@@ -16,7 +16,7 @@ fn add(edit rows: List<Row>, text: Str, place: Place, page_width: Size) {
     column = indent
   }
 
-  rows[rows.size - 1].put(column, text, :leftover, place)
+  rows[rows.size - 1].put(Piece { column, text, kind: :leftover, place })
 }
 
 pub fn rows(song: Song, page_width: Size) -> List<Row> {
@@ -28,7 +28,8 @@ pub fn rows(song: Song, page_width: Size) -> List<Row> {
 
       var heading = Row.new()
       last_note = song.melody.position_of(phrase.end - 1)
-      heading.put(0, "Left over in verse {verse_index + 1} after {last_note}:", :guide)
+      text = "Left over in verse {verse_index + 1} after {last_note}:"
+      heading.put(Piece { column: 0, text, kind: :guide })
       rows.push(heading)
       for at, lyric in leftovers {
         spot = Spot { phrase: index, offset: phrase.note_count() + at }
