@@ -4,11 +4,14 @@
 //        │ D4 G4   A4 │ Bb4 ✓ r │
 //        │ 8  4    8  │ 4     4 │
 //     1. │ ya lam- ma_│____     │
+part sheet_rules
+
 import unicode
+import ./lyric { Lyric }
 import ./melody { Note }
 import ./row { Kind, Piece, Row }
-import ./song { Place, Song, Under, line_up }
-import ./wrap { Column, Line }
+import ./song { Place, Song, Under, belongs_under, line_up }
+import ./wrap { Column, Line, has_every_note, is_well_broken, width_of }
 
 pub const unfilled_sign = "[]"
 pub const breath_sign = "✓"
@@ -54,10 +57,12 @@ fn Cell.is_hold(self) -> Bool { @under is :lyric(lyric) and lyric.is_hold() }
 fn Cell.has_breath(self) -> Bool { @under is :lyric(lyric) and lyric.has_breath_after }
 
 fn cells_of(song: Song, verse: Size) -> List<Cell> {
-  claim result.size == song.melody.notes.size
+  claim is_lined_up(result, song, verse)
 
   var cells = line_up(song.melody.notes, song.verses[verse].value).map(under => Cell.new(under, 0))
   for phrase in song.verses[verse].phrases {
+    invariant is_lined_up(cells, song, verse)
+
     last = song.melody.sung[phrase.end - 1]
     cells[last] = Cell.new(cells[last].under, phrase.leftovers().size)
   }
@@ -80,19 +85,6 @@ fn Room.inner_width(self) -> Int {
 
 fn pitch_text(note: Note) -> Str { note.pitch else "r" }
 
-// Says that a room is wide enough for its note, and for what every verse has under it.
-spec fn is_room_for(room: Room, note: Note, index: Int, cells: [List<Cell>]) -> Bool {
-  room.ends_bar == note.ends_bar
-    and room.text_width >= unicode.display_width(pitch_text(note))
-    and room.text_width >= unicode.display_width(note.length)
-    and (room.has_breath or not note.has_breath_after)
-    and every verse in cells {
-      0 <= index < verse.size
-        and room.text_width >= verse[index].width
-        and (room.has_breath or not verse[index].has_breath())
-    }
-}
-
 fn room_for(note: Note, index: Size, cells: [List<Cell>]) -> Room {
   claim is_room_for(result, note, index, cells)
 
@@ -106,17 +98,31 @@ pub type Sheet {
   song: Song,
   cells: List<List<Cell>>,  // by verse, and then by note
   rooms: List<Room>,
+  columns: List<Column>,
   labels: List<Text>,  // the verses' numbers
   margin: Size,
+  page_width: Size,
   pub readonly lines: List<Line>,
 }
   claim @cells.size == @song.verses.size and @labels.size == @song.verses.size
   claim @rooms.size == @song.melody.notes.size
   claim every index, room in @rooms { is_room_for(room, @song.melody.notes[index], index, @cells) }
   claim every label in @labels { unicode.display_width(label) < @margin }
-  claim every line in @lines { line.start < line.end <= @rooms.size }
+  claim every verse, cells in @cells { is_lined_up(cells, @song, verse) }
+
+  // The lines are broken by the room that each note is given when it's drawn.
+  claim @columns.size == @rooms.size and every index, column in @columns {
+    column.width == @rooms[index].width() and column.ends_bar == @song.melody.notes[index].ends_bar
+  }
+
+  claim has_every_note(@lines, @song.melody.notes.size)
+  claim every line in @lines {
+    is_well_broken(@columns, line, max(@page_width - @margin - bar_line.width, 0))
+  }
 
 pub fn Sheet.new(song: Song, page_width: Size) -> Sheet {
+  claim result.song == song and result.page_width == page_width
+
   cells = List.filled_by(song.verses.size, verse => cells_of(song, verse))
   notes = song.melody.notes
   rooms = List.filled_by(notes.size, index => room_for(notes[index], index, cells))
@@ -127,7 +133,7 @@ pub fn Sheet.new(song: Song, page_width: Size) -> Sheet {
   // A line starts with the margin and a bar line.
   columns = rooms.map(each => Column { width: each.width(), ends_bar: each.ends_bar })
   lines = wrap.at_bar_lines(columns, max(page_width - margin - bar_line.width, 0))
-  Sheet { song, cells, rooms, labels, margin, lines }
+  Sheet { song, cells, rooms, columns, labels, margin, page_width, lines }
 }
 
 pub fn Sheet.line_height(self) -> Size { rows_above_verses + @cells.size }
@@ -192,6 +198,12 @@ type Track = pitches | lengths | verse(Size)
 fn put_cell(edit row: Row, cell: Cell, room: Room, column: Size, place: Place, goes_on: Bool) {
   proved require row.width < column and cell.width <= room.text_width
   claim row.width <= column + if cell.has_breath() { room.text_width } else { room.inner_width() }
+  claim any piece in row.pieces {
+    piece.column == column
+      and piece.place == place
+      and piece.text == words_of(cell.under)
+      and only_gains(row, old row, piece)
+  }
 
   if cell.is_hold() and row.width == column - hold_line.width {
     row.put(Piece { column: row.width, text: hold_line.text, kind: :lyric })
@@ -217,6 +229,15 @@ fn Sheet.put_note(self, edit row: Row, track: Track, index: Size, column: Size) 
   spec space = @rooms[index]
   claim row.width <= column + if result { space.text_width } else { space.inner_width() }
   claim space.has_breath or not result
+  claim if track is :verse(_) and @song.melody.notes[index].pitch is none {
+    row == old row
+  } else {
+    any piece in row.pieces {
+      piece.column == column
+        and @is_for_note(piece, track, index)
+        and only_gains(row, old row, piece)
+    }
+  }
 
   note = @song.melody.notes[index]
   match track {
@@ -244,7 +265,7 @@ fn end_room(edit row: Row, room: Room, left: Size, has_breath: Bool) {
   proved require row.width
     <= left + 1 + if has_breath { room.text_width } else { room.inner_width() }
   proved require room.has_breath or not has_breath
-  claim row.width <= left + room.width()
+  claim row.width <= left + room.width() and only_gains(row, old row, none)
 
   if has_breath {
     row.put(Piece { column: left + room.text_width + 2, text: breath_mark.text, kind: :breath })
@@ -257,6 +278,8 @@ fn end_room(edit row: Row, room: Room, left: Size, has_breath: Bool) {
 
 fn Sheet.row_of(self, line: Line, track: Track) -> Row {
   proved require line.start < line.end <= @rooms.size
+  claim @is_drawn(result, track, line, line.end)
+  claim if @lines.has(line) and line.end > line.start + 1 { result.width <= @page_width }
 
   var row = Row.new()
   if track is :verse(verse) { row.put(guide(0, @labels[verse])) }
@@ -264,7 +287,8 @@ fn Sheet.row_of(self, line: Line, track: Track) -> Row {
 
   var left = @margin + bar_line.width
   for index in line.start..line.end {
-    invariant row.width <= left
+    invariant row.width <= left and left + 1 == @column_of(line, index)
+    invariant @is_drawn(row, track, line, index)
 
     has_breath = @put_note(edit row, track, index, left + 1)
     end_room(edit row, @rooms[index], left, has_breath)
@@ -278,7 +302,22 @@ pub fn Sheet.rows_of(self, line: Line) -> List<Row> {
   proved require @lines.has(line)
   claim result.size == @line_height()
 
+  // Each note's length, and its lyric in every verse, start in the same column as its name.
+  claim @is_drawn(result[1], :pitches, line, line.end)
+  claim @is_drawn(result[2], :lengths, line, line.end)
+  claim every verse in 0..@song.verses.size {
+    @is_drawn(result[rows_above_verses + verse], :verse(verse), line, line.end)
+  }
+
+  // What's drawn fits the page, unless it's a single note. A bar's number may stick out.
+  claim line.end == line.start + 1 or every row in result[1..] { row.width <= @page_width }
+
   var rows: List<Row> = [@bar_numbers(line), @row_of(line, :pitches), @row_of(line, :lengths)]
-  for verse in 0..@cells.size { rows.push(@row_of(line, :verse(verse))) }
+  for verse in 0..@cells.size {
+    invariant line.end == line.start + 1 or every i in 1..rows.size { rows[i].width <= @page_width }
+
+    rows.push(@row_of(line, :verse(verse)))
+  }
+
   rows
 }

@@ -153,7 +153,7 @@ pub fn Song.loose_end_after(self, place: Place) -> Place? {
 
 pub type Under = rest | unfilled | lyric(Lyric)
 
-spec fn belongs_under(under: Under, notes: [Note], index: Int, verse: Verse) -> Bool {
+pub spec fn belongs_under(under: Under, notes: [Note], index: Int, verse: Verse) -> Bool {
   sung_before = notes[..index].count(note => note.pitch is not none)
   is_sung = notes[index].pitch is not none and sung_before < verse.note_count
   match under {

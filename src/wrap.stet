@@ -6,11 +6,11 @@ pub data Column { width: Size, ends_bar: Bool }
 // The notes from `start` up to `end`.
 pub data Line { start: Size, end: Size }
 
-spec fn width_of(columns: [Column], start: Int, end: Int) -> Int {
+pub spec fn width_of(columns: [Column], start: Int, end: Int) -> Int {
   columns[start..end].sum(column => column.width)
 }
 
-spec fn is_well_broken(columns: [Column], line: Line, page_width: Int) -> Bool {
+pub spec fn is_well_broken(columns: [Column], line: Line, page_width: Int) -> Bool {
   line.start < line.end <= columns.size
     // It fits the page, unless it's a single note that can't.
     and (width_of(columns, line.start, line.end) <= page_width or line.end == line.start + 1)
@@ -37,13 +37,15 @@ fn line_from(columns: [Column], start: Size, page_width: Size) -> Line {
   Line { start, end: if last_bar_line is some(at) { start + at + 1 } else { end } }
 }
 
-pub fn at_bar_lines(columns: [Column], page_width: Size) -> List<Line> {
-  // Every note is on exactly one line, in order.
-  claim every i, line in result {
-    line.start == if i == 0 { 0 } else { result[i - 1].end }
-  }
+// Says that every note is on exactly one line, in order.
+pub spec fn has_every_note(lines: [Line], note_count: Int) -> Bool {
+  (every i, line in lines {
+    line.start == if i == 0 { 0 } else { lines[i - 1].end }
+  }) and (lines.last()?.end else 0) == note_count
+}
 
-  claim (result.last()?.end else 0) == columns.size
+pub fn at_bar_lines(columns: [Column], page_width: Size) -> List<Line> {
+  claim has_every_note(result, columns.size)
   claim every line in result { is_well_broken(columns, line, page_width) }
 
   var lines = List<Line>(), start = 0
