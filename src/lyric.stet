@@ -44,8 +44,15 @@ pub fn Lyric.respell(edit self, take spelling: Spelling) {
   if edit @syllable is some(syllable) { syllable.spelling = spelling }
 }
 
+pub spec fn Lyric.spelled(self) -> [u8] {
+  syllable = @syllable else return "_"
+  if syllable.has_hyphen { syllable.spelling.bytes + "-" } else { syllable.spelling.bytes }
+}
+
 // Returns the lyric as it's typed, without its breath.
 pub fn Lyric.typed(self) -> Text {
+  claim result == @spelled()
+
   syllable = @syllable else return "{hold_mark}"
   if syllable.has_hyphen { "{syllable.spelling}{hyphen}" } else { syllable.spelling }
 }

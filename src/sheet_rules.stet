@@ -48,9 +48,7 @@ spec fn Sheet.is_for_note(self, piece: Piece, track: Track, index: Int) -> Bool 
 }
 
 spec fn spelled(lyric: Lyric?) -> [u8] {
-  filled = lyric else return "[]"
-  syllable = filled.syllable else return "_"
-  if syllable.has_hyphen { syllable.spelling.bytes + "-" } else { syllable.spelling.bytes }
+  if lyric is some(filled) { filled.spelled() } else { "[]" }
 }
 
 // Says that a row has the right piece in the column of each note before `end`, apart from a verse

@@ -1,15 +1,50 @@
 // Lists the lyrics that have no note, in a group for each phrase that has too many.
 import unicode
+import ./lyric { Lyric }
 import ./melody
 import ./row { Piece, Row }
 import ./sheet
 import ./song { Place, Song }
-import ./verse { Spot }
+import ./verse { Phrase, Spot, Verse }
 
 const indent = 4
 
-// Adds a piece to the last row, or to a new one if it doesn't fit.
-fn add(edit rows: List<Row>, text: Str, place: Place, page_width: Size) {
+spec fn has_piece(rows: [Row], place: Place, lyric: Lyric) -> Bool {
+  any row in rows {
+    any piece in row.pieces {
+      piece.place == place and piece.text.starts_with(lyric.spelled())
+    }
+  }
+}
+
+spec fn keeps_pieces(rows: [Row], before: [Row]) -> Bool {
+  every place: Place {
+    every lyric: Lyric {
+      if has_piece(before, place, lyric) { has_piece(rows, place, lyric) }
+    }
+  }
+}
+
+// Says that the rows have each of a phrase's lyrics that comes before `end` and has no note.
+spec fn lists_leftovers(rows: [Row], verse: Size, index: Size, phrase: Phrase, end: Int) -> Bool {
+  every offset, lyric in phrase.lyrics {
+    if phrase.end - phrase.start <= offset < end {
+      has_piece(rows, Place { verse, spot: Spot { phrase: index, offset } }, lyric)
+    }
+  }
+}
+
+spec fn lists_verse(rows: [Row], index: Size, verse: Verse, end: Int) -> Bool {
+  every at, phrase in verse.phrases {
+    at >= end or lists_leftovers(rows, index, at, phrase, phrase.lyrics.size)
+  }
+}
+
+// Adds a lyric to the last row, or to a new one if it doesn't fit.
+fn add(edit rows: List<Row>, lyric: Lyric, place: Place, page_width: Size) {
+  claim has_piece(rows, place, lyric) and keeps_pieces(rows, old rows)
+
+  text = if lyric.has_breath_after { "{lyric.typed()} {sheet.breath_sign}" } else { lyric.typed() }
   var column = rows[rows.size - 1].width + 1
   if column + unicode.display_width(text) > page_width {
     rows.push(Row.new())
@@ -19,23 +54,47 @@ fn add(edit rows: List<Row>, text: Str, place: Place, page_width: Size) {
   rows[rows.size - 1].put(Piece { column, text, kind: :leftover, place })
 }
 
-pub fn rows(song: Song, page_width: Size) -> List<Row> {
-  var rows = List<Row>()
-  for verse_index, verse in song.verses {
-    for index, phrase in verse.phrases {
-      leftovers = phrase.leftovers()
-      if leftovers.is_empty() { continue }
+fn add_group(edit rows: List<Row>, song: Song, verse: Size, index: Size, page_width: Size) {
+  require verse < song.verses.size and index < song.verses[verse].phrases.size
+  spec listed = song.verses[verse].phrases[index]
+  claim lists_leftovers(rows, verse, index, listed, listed.lyrics.size)
+  claim keeps_pieces(rows, old rows)
 
-      var heading = Row.new()
-      last_note = song.melody.position_of(phrase.end - 1)
-      text = "Left over in verse {verse_index + 1} after {last_note}:"
-      heading.put(Piece { column: 0, text, kind: :guide })
-      rows.push(heading)
-      for at, lyric in leftovers {
-        spot = Spot { phrase: index, offset: phrase.note_count() + at }
-        breath = if lyric.has_breath_after { " {sheet.breath_sign}" } else { "" }
-        add(edit rows, "{lyric.typed()}{breath}", Place { verse: verse_index, spot }, page_width)
+  phrase = song.verses[verse].phrases[index]
+  if phrase.leftovers().is_empty() { return }
+
+  var heading = Row.new()
+  text = "Left over in verse {verse + 1} after {song.melody.position_of(phrase.end - 1)}:"
+  heading.put(Piece { column: 0, text, kind: :guide })
+  rows.push(heading)
+  for offset in phrase.note_count()..phrase.lyrics.size {
+    invariant lists_leftovers(rows, verse, index, phrase, offset) and keeps_pieces(rows, old rows)
+
+    place = Place { verse, spot: Spot { phrase: index, offset } }
+    add(edit rows, phrase.lyrics[offset], place, page_width)
+  }
+}
+
+pub fn rows(song: Song, page_width: Size) -> List<Row> {
+  // Every lyric that has no note is listed, with the place where the cursor can edit it.
+  claim every index, verse in song.verses {
+    lists_verse(result, index, verse.value, verse.phrases.size)
+  }
+
+  var rows = List<Row>()
+  for index, verse in song.verses {
+    invariant every done, each in song.verses {
+      done >= index or lists_verse(rows, done, each.value, each.phrases.size)
+    }
+
+    for phrase in 0..verse.phrases.size {
+      invariant every done, each in song.verses {
+        done >= index or lists_verse(rows, done, each.value, each.phrases.size)
       }
+
+      invariant lists_verse(rows, index, verse.value, phrase)
+
+      add_group(edit rows, song, index, phrase, page_width)
     }
   }
 
