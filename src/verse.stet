@@ -1,5 +1,7 @@
 // One verse's words, and which notes they fall on. A "note" here is always a sung note, numbered
 // from 0, so a verse has no way to put anything on a rest.
+part verse_lemmas
+
 import ./lyric { Lyric }
 
 // The notes from one pin up to the next, and the words that belong to them. The lyrics fill the
@@ -114,35 +116,6 @@ pub spec fn Verse.is_complete(self) -> Bool {
   @words().size == @note_count and every note in 0..@note_count { @lyric_on(note) is not none }
 }
 
-pub proof fn complete_phrases(verse: Verse) {
-  claim verse.is_complete() == (verse.unfilled_notes() == 0 and verse.lyrics_without_notes() == 0)
-  claim verse.is_complete()
-    == every phrase in verse.phrases { phrase.lyrics.size == phrase.end - phrase.start }
-
-  counts_add_up(verse, verse.phrases.size)
-}
-
-proof fn counts_add_up(verse: Verse, count: Int) {
-  require 0 <= count <= verse.phrases.size
-
-  spec done = verse.phrases[..count]
-  spec end = done.last()?.end else 0
-  claim verse.unfilled_before(end)
-    == done.sum(phrase => max(phrase.end - phrase.start - phrase.lyrics.size, 0))
-  claim done.flat_map(phrase => phrase.lyrics).size - (end - verse.unfilled_before(end))
-    == done.sum(phrase => max(phrase.lyrics.size - (phrase.end - phrase.start), 0))
-
-  if count > 0 {
-    counts_add_up(verse, count - 1)
-    spec phrase = verse.phrases[count - 1]
-    every_lyric_is_placed_or_left_over(verse, count - 1)
-    prove every n in phrase.start..=phrase.end {
-      verse.unfilled_before(n)
-        == verse.unfilled_before(phrase.start) + max(n - phrase.start - phrase.lyrics.size, 0)
-    }
-  }
-}
-
 // The spots in reading order are each phrase's notes and then its leftovers.
 fn Phrase.spot_count(self) -> Size { max(@note_count(), @lyrics.size) }
 
@@ -164,7 +137,28 @@ pub fn Verse.spot_after(self, spot: Spot) -> Spot? {
 // All that has been typed, whether it's placed or left over.
 pub spec fn Verse.words(self) -> [Lyric] { @phrases.flat_map(phrase => phrase.lyrics) }
 
-spec fn Verse.has_pin_on(self, note: Int) -> Bool {
+// Returns how many of the verse's lyrics come before a spot.
+pub spec fn Verse.index_of(self, spot: Spot) -> Int {
+  claim 0 <= result <= @words().size
+  claim if spot.phrase < @phrases.size and @lyric_at(spot) is some(lyric) {
+    result < @words().size and @words()[result] == lyric
+  }
+
+  phrase = @phrases.get(spot.phrase) else return 0
+  proof words_around(@phrases, spot.phrase)
+  @phrases[..spot.phrase].flat_map(each => each.lyrics).size + min(spot.offset, phrase.lyrics.size)
+}
+
+// Says that `removed` lyrics at a spot have given way to `added`, and that no other has changed.
+pub spec fn is_spliced(now: Verse, was: Verse, spot: Spot, removed: Int, added: [Lyric]) -> Bool {
+  at = was.index_of(spot)
+  0 <= removed <= was.words().size - at
+    and now.index_of(spot) == at
+    and now.words() == was.words()[..at] + added + was.words()[at + removed..]
+    and every note in 0..now.note_count { now.has_pin_on(note) == was.has_pin_on(note) }
+}
+
+pub spec fn Verse.has_pin_on(self, note: Int) -> Bool {
   any phrase in @phrases { phrase.is_pinned and phrase.start == note }
 }
 
@@ -189,6 +183,7 @@ pub fn Verse.insert(edit self, spot: Spot, take lyric: Lyric) {
   claim differ_only_in(self, old self, spot.phrase)
   claim if succeeds {
     @phrases[spot.phrase].lyrics == was.lyrics[..spot.offset] + [lyric] + was.lyrics[spot.offset..]
+      and is_spliced(self, old self, spot, 0, [lyric])
   }
 
   // Nothing changes on an earlier note, or from the next pin on.
@@ -208,6 +203,7 @@ pub fn Verse.insert(edit self, spot: Spot, take lyric: Lyric) {
   if @is_pin(spot) and @lyric_at(spot) is not none { fail Refusal.pinned }
   if spot.offset == 0 and lyric.is_hold() { fail Refusal.nothing_to_hold }
   @phrases[spot.phrase].lyrics.insert(spot.offset, lyric)
+  proof splice(self, old self, spot, 0, [old lyric])
 }
 
 // Returns where the lyric at `offset` ends. A syllable takes its holds with it.
@@ -239,6 +235,13 @@ pub fn Verse.remove(edit self, spot: Spot) {
     @phrases[spot.phrase].lyrics == was.lyrics[..spot.offset] + was.lyrics[kept_from..]
   }
 
+  // Of all the verse's words, it takes only this lyric and some holds straight after it.
+  spec removed = kept_from - spot.offset
+  claim if succeeds {
+    is_spliced(self, old self, spot, removed, [])
+      and every i in 1..removed { (old self).words()[@index_of(spot) + i].is_hold() }
+  }
+
   // Nothing changes on an earlier note, or from the next pin on.
   claim every note in 0..@note_count {
     if note < was.start + spot.offset or note >= was.end {
@@ -251,6 +254,7 @@ pub fn Verse.remove(edit self, spot: Spot) {
   // Otherwise the next syllable would slide onto the pin, and be stuck there.
   if @is_pin(spot) and end < @phrases[spot.phrase].lyrics.size { fail Refusal.pinned }
   @phrases[spot.phrase].lyrics.remove_range(spot.offset, end)
+  proof splice(self, old self, spot, removed, [])
 }
 
 // Changes a lyric's spelling, hyphen or breath. Nothing moves.
@@ -261,8 +265,13 @@ pub fn Verse.replace(edit self, spot: Spot, take lyric: Lyric) {
   claim differ_only_in(self, old self, spot.phrase)
   claim @phrases[spot.phrase].lyrics
     == was.lyrics[..spot.offset] + [lyric] + was.lyrics[spot.offset + 1..]
+  claim is_spliced(self, old self, spot, 1, [lyric])
+  claim every note in 0..@note_count {
+    @lyric_on(note) == if @note_at(spot) == note { some(lyric) } else { (old self).lyric_on(note) }
+  }
 
   @phrases[spot.phrase].lyrics[spot.offset] = lyric
+  proof splice(self, old self, spot, 1, [old lyric])
 }
 
 // Pins a note, whether it's unfilled or starts a syllable. Nothing moves.
@@ -275,6 +284,10 @@ pub fn Verse.pin(edit self, note: Size) {
   claim every other in 0..@note_count {
     other == note or @has_pin_on(other) == (old self).has_pin_on(other)
   }
+
+  // The note has the same words before it, and the same pin after it.
+  claim @index_of(@spot_of(note)) == (old self).index_of((old self).spot_of(note))
+  claim @phrases[@spot_of(note).phrase].end == (old @phrases)[(old self).spot_of(note).phrase].end
 
   spot = @spot_of(note)
   if @lyric_at(spot) is some(lyric) and lyric.is_hold() { fail Refusal.held_note }
@@ -318,15 +331,6 @@ pub fn Verse.unpin(edit self, phrase: Size) {
   before.end = after.end
   before.lyrics.extend(after.lyrics)
   proof joining_keeps_words(old @phrases, @phrases, phrase)
-}
-
-proof fn joining_keeps_words(apart: [Phrase], joined: [Phrase], second: Int) {
-  require 1 <= second < apart.size and joined.size == apart.size - 1
-  require joined[..second - 1] == apart[..second - 1] and joined[second..] == apart[second + 1..]
-  require joined[second - 1].lyrics == apart[second - 1].lyrics + apart[second].lyrics
-  claim joined.flat_map(phrase => phrase.lyrics) == apart.flat_map(phrase => phrase.lyrics)
-
-  prove joined == apart[..second - 1] + [joined[second - 1]] + apart[second + 1..]
 }
 
 // A phrase's lyrics are on its notes in order, and those that aren't are its leftovers. None is

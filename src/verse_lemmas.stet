@@ -1,0 +1,69 @@
+// The lemmas behind a verse's claims.
+part of verse
+
+pub proof fn complete_phrases(verse: Verse) {
+  claim verse.is_complete() == (verse.unfilled_notes() == 0 and verse.lyrics_without_notes() == 0)
+  claim verse.is_complete()
+    == every phrase in verse.phrases { phrase.lyrics.size == phrase.end - phrase.start }
+
+  counts_add_up(verse, verse.phrases.size)
+}
+
+proof fn counts_add_up(verse: Verse, count: Int) {
+  require 0 <= count <= verse.phrases.size
+
+  spec done = verse.phrases[..count]
+  spec end = done.last()?.end else 0
+  claim verse.unfilled_before(end)
+    == done.sum(phrase => max(phrase.end - phrase.start - phrase.lyrics.size, 0))
+  claim done.flat_map(phrase => phrase.lyrics).size - (end - verse.unfilled_before(end))
+    == done.sum(phrase => max(phrase.lyrics.size - (phrase.end - phrase.start), 0))
+
+  if count > 0 {
+    counts_add_up(verse, count - 1)
+    spec phrase = verse.phrases[count - 1]
+    every_lyric_is_placed_or_left_over(verse, count - 1)
+    prove every n in phrase.start..=phrase.end {
+      verse.unfilled_before(n)
+        == verse.unfilled_before(phrase.start) + max(n - phrase.start - phrase.lyrics.size, 0)
+    }
+  }
+}
+
+proof fn words_around(phrases: [Phrase], index: Int) {
+  require 0 <= index < phrases.size
+  claim phrases.flat_map(each => each.lyrics)
+    == phrases[..index].flat_map(each => each.lyrics)
+      + phrases[index].lyrics
+      + phrases[index + 1..].flat_map(each => each.lyrics)
+
+  prove phrases == phrases[..index] + [phrases[index]] + phrases[index + 1..]
+}
+
+proof fn splice(now: Verse, was: Verse, spot: Spot, removed: Int, added: [Lyric]) {
+  require spot.phrase < was.phrases.size and differ_only_in(now, was, spot.phrase)
+
+  spec lyrics = was.phrases[spot.phrase].lyrics
+
+  require 0 <= removed <= lyrics.size - spot.offset
+  require now.phrases[spot.phrase].lyrics
+    == lyrics[..spot.offset] + added + lyrics[spot.offset + removed..]
+
+  claim is_spliced(now, was, spot, removed, added)
+  claim was.words()[was.index_of(spot)..was.index_of(spot) + removed]
+    == lyrics[spot.offset..spot.offset + removed]
+
+  words_around(was.phrases, spot.phrase)
+  words_around(now.phrases, spot.phrase)
+  prove now.phrases[..spot.phrase] == was.phrases[..spot.phrase]
+  prove now.phrases[spot.phrase + 1..] == was.phrases[spot.phrase + 1..]
+}
+
+proof fn joining_keeps_words(apart: [Phrase], joined: [Phrase], second: Int) {
+  require 1 <= second < apart.size and joined.size == apart.size - 1
+  require joined[..second - 1] == apart[..second - 1] and joined[second..] == apart[second + 1..]
+  require joined[second - 1].lyrics == apart[second - 1].lyrics + apart[second].lyrics
+  claim joined.flat_map(phrase => phrase.lyrics) == apart.flat_map(phrase => phrase.lyrics)
+
+  prove joined == apart[..second - 1] + [joined[second - 1]] + apart[second + 1..]
+}
