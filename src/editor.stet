@@ -1,5 +1,7 @@
 // A song that's being edited, and what the arranger can do to it. This knows nothing of keys or of
 // the terminal.
+part editor_rules
+
 import unicode
 import ./lyric { Lyric, Spelling, Syllable }
 import ./sheet { Direction, Sheet }
@@ -54,10 +56,10 @@ type Draft {
 }
 
 type Version { song: Song, cursor: Place }
+  claim is_cursor(@song, @cursor)
 
 pub type Editor {
   pub readonly song: Song,
-  // This is on a note, on a leftover, or just after the last lyric of a phrase.
   pub readonly cursor: Place = Place { verse: 0, spot: Spot { phrase: 0, offset: 0 } },
   pub readonly notice: Text = "",
   draft: Draft? = none,
@@ -66,6 +68,8 @@ pub type Editor {
   // A syllable's letters are undone together, so this is true once the open one has a step.
   is_step_open: Bool = false,
 }
+  claim is_cursor(@song, @cursor)
+  claim if @draft is some(draft) { is_open(draft, @song, @cursor) }
 
 pub fn Editor.new(take song: Song) -> Editor { Editor { song } }
 
@@ -84,15 +88,32 @@ pub fn Editor.is_past_end(self) -> Bool {
   @verse().note_at(@cursor.spot) is none and @verse().lyric_at(@cursor.spot) is none
 }
 
-fn Editor.change_lyric(edit self, spot: Spot, change: fn(edit Lyric)) {
-  var changed = @verse().lyric_at(spot) else panic("there's no lyric to change")
-  change(edit changed)
+fn Editor.lyric_at(self, spot: Spot) -> Lyric {
+  @verse().lyric_at(spot) else panic("there's no lyric to change")
+}
+
+// Changes the hyphen or the breath of a lyric that's before the cursor.
+fn Editor.change_marks(edit self, spot: Spot, take changed: Lyric) {
+  proved require @draft is none and spot < @cursor.spot
+  proved require @verse().lyric_at(spot) is some(lyric)
+    and spelling_of(changed) == spelling_of(lyric)
+
   @song.replace(Place { ..@cursor, spot }, changed)
+}
+
+fn Editor.set_hyphen(edit self, spot: Spot, has_hyphen: Bool) {
+  proved require @draft is none and spot < @cursor.spot
+
+  var changed = @lyric_at(spot)
+  changed.set_hyphen(has_hyphen)
+  @change_marks(spot, changed)
 }
 
 // Adds a lyric at the cursor. Words fill a phrase from its start, so only a pin can keep a syllable
 // on a note that comes after an unfilled one.
 fn Editor.insert(edit self, added: Lyric) {
+  proved require @draft is none
+
   if @cursor.spot.offset > @phrase().lyrics.size {
     if added.is_hold() { fail verse.Refusal.nothing_to_hold }
     @toggle_pin()
@@ -110,6 +131,8 @@ fn Editor.delete(edit self) {
 }
 
 fn Editor.toggle_pin(edit self) {
+  proved require @draft is none
+
   spot = @cursor.spot
   note = @verse().note_at(spot) else fail Refusal.leftover_unpinned
   if @verse().is_pin(spot) {
@@ -118,7 +141,7 @@ fn Editor.toggle_pin(edit self) {
     @song.pin(@cursor.verse, note)
   }
 
-  @cursor.spot = @verse().spot_of(note)
+  @cursor = @song.place_of(@cursor.verse, note)
 }
 
 fn Editor.open(edit self) {
@@ -139,8 +162,10 @@ fn Editor.close(edit self) -> Bool {
 }
 
 // The cursor stays in its phrase, so that typing on into a pin makes leftovers.
-fn Editor.close_and_advance(edit self) {
-  if @close() { @cursor.spot.offset += 1 }
+fn Editor.close_and_advance(edit self) -> Bool {
+  is_closed = @close()
+  if is_closed { @cursor.spot.offset += 1 }
+  is_closed
 }
 
 fn Editor.set_letters(edit self, take letters: Text) {
@@ -151,7 +176,9 @@ fn Editor.set_letters(edit self, take letters: Text) {
     Spelling.of(letters) else fail Refusal.not_a_letter
   }
 
-  @change_lyric(@cursor.spot, (edit changed) => changed.respell(spelling))
+  var changed = @lyric_at(@cursor.spot)
+  changed.respell(spelling)
+  @song.replace(@cursor, changed)
   @draft = Draft { ..draft, letters }
 }
 
@@ -164,25 +191,26 @@ fn Editor.type_letter(edit self, letter: Char) {
 }
 
 fn Editor.end_syllable(edit self, has_hyphen: Bool) {
-  if @typed_letters() is some(letters) and not letters.is_empty() {
-    @change_lyric(@cursor.spot, (edit changed) => changed.set_hyphen(has_hyphen))
-  }
-
-  @close_and_advance()
+  spot = @cursor.spot
+  if @close_and_advance() { @set_hyphen(spot, has_hyphen) }
 }
 
 // A hyphen that's typed after a syllable's holds still belongs to that syllable.
 fn Editor.hyphenate_previous(edit self) {
+  proved require @draft is none
+
   spot = @cursor.spot
   earlier = @phrase().lyrics.slice(0, spot.offset) else fail Refusal.nothing_before
   offset = earlier.find_last_where(each => not each.is_hold()) else fail Refusal.nothing_before
-  @change_lyric(Spot { ..spot, offset }, (edit changed) => changed.set_hyphen(true))
+  @set_hyphen(Spot { ..spot, offset }, true)
 }
 
 fn Editor.toggle_breath(edit self) {
+  proved require @draft is none
+
   spot = @verse().spot_before(@cursor.spot) else fail Refusal.nothing_before
-  if @verse().lyric_at(spot) is none { fail Refusal.nothing_before }
-  @change_lyric(spot, (edit changed) => changed.has_breath_after = not changed.has_breath_after)
+  previous = @verse().lyric_at(spot) else fail Refusal.nothing_before
+  @change_marks(spot, Lyric { ..previous, has_breath_after: not previous.has_breath_after })
 }
 
 fn Editor.type_char(edit self, char: Char) {
@@ -191,11 +219,11 @@ fn Editor.type_char(edit self, char: Char) {
   } else if char == lyric.hyphen {
     if @draft is none { @hyphenate_previous() } else { @end_syllable(true) }
   } else if char == lyric.hold_mark {
-    @close_and_advance()
+    _ = @close_and_advance()
     @insert(Lyric.hold())
     @cursor.spot.offset += 1
   } else if char == lyric.breath_mark {
-    @close_and_advance()
+    _ = @close_and_advance()
     @toggle_breath()
   } else {
     @type_letter(char)
@@ -223,44 +251,44 @@ fn Editor.backspace(edit self) {
   previous = if spot.phrase == @cursor.spot.phrase { @verse().lyric_at(spot) } else { none }
   if previous?.has_breath_after == true { return @toggle_breath() }
 
+  if previous?.syllable is not none { @set_hyphen(spot, false) }
   @cursor.spot = spot
-  if (previous else return).is_hold() { return @delete() }
-  @change_lyric(spot, (edit changed) => changed.set_hyphen(false))
-  @open()
+  if (previous else return).is_hold() { @delete() } else { @open() }
 }
 
-fn Editor.go_to(edit self, verse: Size, note: Size) {
-  @cursor = Place { verse, spot: @song.verses[verse].spot_of(note) }
-}
+// Returns the nearest place in the row of words above or below, or the cursor if there's no such
+// row.
+fn Editor.place_beside(self, direction: Direction, page_width: Size) -> Place {
+  claim is_cursor(@song, result)
 
-fn Editor.step(edit self, direction: Direction, page_width: Size) {
   verse = @cursor.verse + direction.step
-  if 0 <= verse < @song.verses.size { return @go_to(verse, @nearest_note()) }
+  if 0 <= verse < @song.verses.size { return @song.place_of(verse, @nearest_note()) }
 
-  note = Sheet.new(@song, page_width).note_beyond(@nearest_note(), direction) else return
-  @go_to(verse.floor_mod(@song.verses.size), note)
+  page = Sheet.new(@song, page_width)
+  note = page.note_beyond(@nearest_note(), direction) else return @cursor
+  @song.place_of(verse.floor_mod(@song.verses.size), note)
 }
 
-fn Editor.go_to_verse_end(edit self) {
+fn Editor.verse_end(self) -> Spot {
   phrase = @verse().phrases.size - 1
-  @cursor.spot = Spot { phrase, offset: @verse().phrases[phrase].lyrics.size }
-}
-
-fn Editor.go_to_loose_end(edit self) {
-  @cursor = @song.loose_end_after(@cursor) else fail Refusal.no_loose_ends
+  Spot { phrase, offset: @verse().phrases[phrase].lyrics.size }
 }
 
 // The new verse goes below the cursor's.
 fn Editor.add_verse(edit self) {
+  proved require @draft is none
+
   @song.add_verse(@cursor.verse + 1)
-  @go_to(@cursor.verse + 1, 0)
+  @cursor = @song.place_of(@cursor.verse + 1, 0)
 }
 
 fn Editor.remove_verse(edit self) {
+  proved require @draft is none
+
   if @song.verses.size == 1 { fail Refusal.only_verse }
   note = @nearest_note()
   @song.remove_verse(@cursor.verse)
-  @go_to(min(@cursor.verse, @song.verses.size - 1), note)
+  @cursor = @song.place_of(min(@cursor.verse, @song.verses.size - 1), note)
 }
 
 fn Editor.version(self) -> Frozen<Version> { Frozen.of(Version { song: @song, cursor: @cursor }) }
@@ -296,17 +324,17 @@ fn Editor.run(edit self, command: Command) {
   match command {
     :type_char(char) => @type_key(char)
     :paste(text) => for char in text.chars { @type_char(char) }
-    :retype => if @draft is none { @open() } else { @close_and_advance() }
+    :retype => if @draft is none { @open() } else { _ = @close_and_advance() }
     :close => {}
     :backspace => @backspace()
     :delete => @delete()
     :toggle_pin => @toggle_pin()
     :left => @cursor.spot = @verse().spot_before(@cursor.spot) else @cursor.spot
     :right => @cursor.spot = @verse().spot_after(@cursor.spot) else @cursor.spot
-    :step(direction, page_width) => @step(direction, page_width)
-    :verse_start => @go_to(@cursor.verse, 0)
-    :verse_end => @go_to_verse_end()
-    :next_loose_end => @go_to_loose_end()
+    :step(direction, page_width) => @cursor = @place_beside(direction, page_width)
+    :verse_start => @cursor = @song.place_of(@cursor.verse, 0)
+    :verse_end => @cursor.spot = @verse_end()
+    :next_loose_end => @cursor = @song.loose_end_after(@cursor) else fail Refusal.no_loose_ends
     :add_verse => @add_verse()
     :remove_verse => @remove_verse()
     :undo => @undo()

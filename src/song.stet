@@ -20,6 +20,10 @@ pub fn Song.new(take melody: Melody, words_text: Str) -> Song {
   Song { verses: words.parse(words_text, melody), melody: Frozen.of(melody) }
 }
 
+pub fn Song.place_of(self, verse: Size, note: Size) -> Place {
+  Place { verse, spot: @verses[verse].spot_of(note) }
+}
+
 pub fn Song.words_text(self) -> Text { words.format(@verses, @melody.value) }
 
 // A song's verses change only by the methods below, so none can come to have other notes.
