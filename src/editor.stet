@@ -97,8 +97,23 @@ fn Editor.change_marks(edit self, spot: Spot, take changed: Lyric) {
   proved require @draft is none and spot < @cursor.spot
   proved require @verse().lyric_at(spot) is some(lyric)
     and spelling_of(changed) == spelling_of(lyric)
+  claim @cursor == old @cursor
+    and @draft is none
+    and has_typed(old self, self, [])
+    and keeps_syllables(old self, @song)
+  claim @verse().lyric_at(spot) == changed
+    and @verse().spot_before(@cursor.spot) == (old self).verse().spot_before(@cursor.spot)
 
   @song.replace(Place { ..@cursor, spot }, changed)
+  spec was = (old self).verse()
+  proof verse.earlier_in_words(was, @verse(), spot, @cursor.spot)
+  proof marks_change_no_spelling(
+    was.words(),
+    @verse().words(),
+    was.index_of(spot),
+    old changed,
+    @index(),
+  )
 }
 
 fn Editor.set_hyphen(edit self, spot: Spot, has_hyphen: Bool) {
@@ -113,6 +128,14 @@ fn Editor.set_hyphen(edit self, spot: Spot, has_hyphen: Bool) {
 // on a note that comes after an unfilled one.
 fn Editor.insert(edit self, added: Lyric) {
   proved require @draft is none
+  claim @draft is none
+  claim if succeeds {
+    only_lacks(old @song, old @cursor, @song, @cursor)
+      and @verse().lyric_at(@cursor.spot) == added
+      and stays_put(old self, @song, @note(), -1)
+      and (old self).first_free() == @note()
+      and (@cursor.spot.offset > 0 or not added.is_hold())
+  }
 
   if @cursor.spot.offset > @phrase().lyrics.size {
     if added.is_hold() { fail verse.Refusal.nothing_to_hold }
@@ -124,14 +147,53 @@ fn Editor.insert(edit self, added: Lyric) {
 }
 
 fn Editor.delete(edit self) {
+  claim @draft is none and @cursor.verse == (old @cursor).verse
+  claim if fails { @song == old @song and @cursor == old @cursor }
+  claim if succeeds
+      and (old self).verse().lyric_at((old @cursor).spot) is some(lyric)
+      and lyric.is_hold() {
+    keeps_syllables(old self, @song)
+  }
+
+  claim if succeeds {
+    stays_put(old self, @song, (old self).note(), (old self).own_pin())
+      and @note() == (old self).note()
+      and @end() == (old self).end()
+      and @behind() == (old self).behind()
+      and (old self).index() < (old self).verse().words().size
+      and spellings(@ahead()) == spellings((old self).verse().words()[(old self).index() + 1..])
+  }
+
   if @draft.take()?.before_adding is some(version) { return @restore(version) }
 
   if @verse().lyric_at(@cursor.spot) is none { fail Refusal.no_syllable }
+  spec words = @verse().words()
   @song.remove(@cursor)
+  spec kept_from = @index() + words.size - @verse().words().size
+  prove every i in @index() + 1..kept_from { words[i].is_hold() }
+  prove @ahead() == words[kept_from..]
+  proof holds_have_no_spelling(words, @index() + 1, kept_from)
 }
 
 fn Editor.toggle_pin(edit self) {
   proved require @draft is none
+  claim @draft is none and @cursor.verse == (old @cursor).verse
+  claim if succeeds {
+    stays_put(old self, @song, (old self).note(), (old self).note())
+      and @verse().words() == (old self).verse().words()
+  }
+
+  // A new pin moves nothing.
+  claim if succeeds and not (old self).verse().is_pin((old @cursor).spot) {
+    @verse().is_pin(@cursor.spot)
+      and @note() == (old self).note()
+      and @end() == (old self).end()
+      and @index() == (old self).index()
+      and (every note in 0..@verse().note_count {
+        @verse().lyric_on(note) == (old self).verse().lyric_on(note)
+      })
+      and keeps_pins(@verse(), (old self).verse(), @note())
+  }
 
   spot = @cursor.spot
   note = @verse().note_at(spot) else fail Refusal.leftover_unpinned
@@ -152,6 +214,15 @@ fn Editor.open(edit self) {
 // Closes any open syllable, and removes it if its letters have all been erased. Returns whether
 // one was open and is still there.
 fn Editor.close(edit self) -> Bool {
+  claim @draft is none and result == (old @draft is not none and not (old self).is_erased())
+  claim if (old self).is_erased() {
+    has_typed(old self, self, [])
+      and keeps_syllables(old self, @song)
+      and @note() == (old self).note()
+  } else {
+    @song == old @song and @cursor == old @cursor
+  }
+
   is_erased = (@draft else return false).letters.is_empty()
   if is_erased {
     @delete() catch refusal { @notice = "{refusal}" }
@@ -163,12 +234,26 @@ fn Editor.close(edit self) -> Bool {
 
 // The cursor stays in its phrase, so that typing on into a pin makes leftovers.
 fn Editor.close_and_advance(edit self) -> Bool {
+  claim @draft is none and has_typed(old self, self, []) and keeps_syllables(old self, @song)
+  claim if result { (old @cursor).spot < @cursor.spot }
+
   is_closed = @close()
   if is_closed { @cursor.spot.offset += 1 }
   is_closed
 }
 
 fn Editor.set_letters(edit self, take letters: Text) {
+  claim if succeeds {
+    @cursor == old @cursor
+      and @draft is not none
+      and @letters() == letters.bytes
+      and @behind() == (old self).behind()
+      and @ahead() == (old self).ahead()
+      and @note() == (old self).note()
+      and @end() == (old self).end()
+      and stays_put(old self, @song, @note(), -1)
+  }
+
   draft = @draft else panic("no syllable is open")
   spelling = if letters.is_empty() {
     draft.original
@@ -183,6 +268,9 @@ fn Editor.set_letters(edit self, take letters: Text) {
 }
 
 fn Editor.type_letter(edit self, letter: Char) {
+  claim if succeeds { has_typed(old self, self, "{letter}") and not @is_erased() }
+  claim if succeeds and old @draft is none { only_lacks(old @song, old @cursor, @song, @cursor) }
+
   if @draft is some(draft) { return @set_letters("{draft.letters}{letter}") }
 
   spelling = Spelling.of("{letter}") else fail Refusal.not_a_letter
@@ -191,6 +279,8 @@ fn Editor.type_letter(edit self, letter: Char) {
 }
 
 fn Editor.end_syllable(edit self, has_hyphen: Bool) {
+  claim @draft is none and has_typed(old self, self, [])
+
   spot = @cursor.spot
   if @close_and_advance() { @set_hyphen(spot, has_hyphen) }
 }
@@ -198,6 +288,10 @@ fn Editor.end_syllable(edit self, has_hyphen: Bool) {
 // A hyphen that's typed after a syllable's holds still belongs to that syllable.
 fn Editor.hyphenate_previous(edit self) {
   proved require @draft is none
+  claim @cursor == old @cursor
+    and @draft is none
+    and has_typed(old self, self, [])
+    and keeps_syllables(old self, @song)
 
   spot = @cursor.spot
   earlier = @phrase().lyrics.slice(0, spot.offset) else fail Refusal.nothing_before
@@ -207,21 +301,40 @@ fn Editor.hyphenate_previous(edit self) {
 
 fn Editor.toggle_breath(edit self) {
   proved require @draft is none
+  claim @cursor == old @cursor
+    and @draft is none
+    and has_typed(old self, self, [])
+    and keeps_syllables(old self, @song)
 
   spot = @verse().spot_before(@cursor.spot) else fail Refusal.nothing_before
   previous = @verse().lyric_at(spot) else fail Refusal.nothing_before
   @change_marks(spot, Lyric { ..previous, has_breath_after: not previous.has_breath_after })
 }
 
+fn Editor.add_hold(edit self) {
+  proved require @draft is none
+  claim if succeeds { @draft is none and has_typed(old self, self, []) }
+
+  @insert(Lyric.hold())
+  @cursor.spot.offset += 1
+}
+
 fn Editor.type_char(edit self, char: Char) {
+  claim if succeeds {
+    has_typed(old self, self, letter_of(char)) and not @is_erased()
+  }
+
+  claim if succeeds and old @draft is none and @draft is not none {
+    only_lacks(old @song, old @cursor, @song, @cursor)
+  }
+
   if char.is_space() {
     @end_syllable(false)
   } else if char == lyric.hyphen {
     if @draft is none { @hyphenate_previous() } else { @end_syllable(true) }
   } else if char == lyric.hold_mark {
     _ = @close_and_advance()
-    @insert(Lyric.hold())
-    @cursor.spot.offset += 1
+    @add_hold()
   } else if char == lyric.breath_mark {
     _ = @close_and_advance()
     @toggle_breath()
@@ -233,20 +346,48 @@ fn Editor.type_char(edit self, char: Char) {
 // A paste doesn't come through here, since keeping a version for each syllable would copy the verse
 // each time.
 fn Editor.type_key(edit self, char: Char) {
+  claim if succeeds { has_typed(old self, self, letter_of(char)) }
+
   (was_open, before) = (@draft is not none, @version())
   @type_char(char)
   if not was_open and edit @draft is some(draft) { draft.before_adding = before }
 }
 
-// Takes back what would have been typed last: a letter, a breath, a hold, or the space or hyphen
-// that closed a syllable. It erases nothing on the far side of a pin.
+fn Editor.paste(edit self, text: Str) {
+  claim if succeeds {
+    has_typed(old self, self, text.char_list().flat_map(letter_of))
+  }
+
+  chars = text.char_list()
+  for at, char in chars {
+    invariant has_typed(old self, self, chars[..at].flat_map(letter_of))
+    invariant self == old self or not @is_erased()
+
+    @type_char(char)
+  }
+}
+
+// Takes back what would have been typed last.
 fn Editor.backspace(edit self) {
+  claim if succeeds { has_backspaced(old self, self) }
+
   if @draft is some(draft) and not draft.letters.is_empty() {
     kept = draft.letters[..unicode.grapheme_start(draft.letters, draft.letters.size - 1)]
     return @set_letters(kept)
   }
 
   _ = @close()
+  @take_back_mark()
+}
+
+// Takes back a breath, a hold, or the space or hyphen that closed a syllable. It erases nothing on
+// the far side of a pin.
+fn Editor.take_back_mark(edit self) {
+  proved require @draft is none
+  claim if succeeds {
+    keeps_syllables(old self, @song) and stays_put(old self, @song, (old self).first_free(), -1)
+  }
+
   spot = @verse().spot_before(@cursor.spot) else return
   previous = if spot.phrase == @cursor.spot.phrase { @verse().lyric_at(spot) } else { none }
   if previous?.has_breath_after == true { return @toggle_breath() }
@@ -277,6 +418,8 @@ fn Editor.verse_end(self) -> Spot {
 // The new verse goes below the cursor's.
 fn Editor.add_verse(edit self) {
   proved require @draft is none
+  claim @song.melody == old @song.melody and @song.verses.size == (old @song.verses).size + 1
+  claim @song.verses.without((old @cursor).verse + 1) == old @song.verses
 
   @song.add_verse(@cursor.verse + 1)
   @cursor = @song.place_of(@cursor.verse + 1, 0)
@@ -316,6 +459,8 @@ fn Editor.remember(edit self, take version: Frozen<Version>) {
 }
 
 fn Editor.run(edit self, command: Command) {
+  claim if succeeds { has_obeyed(old self, self, command) }
+
   // These deal with an open syllable in their own ways.
   if command is not :type_char(_) | :paste(_) | :backspace | :retype | :delete | :undo | :redo {
     _ = @close()
@@ -323,7 +468,7 @@ fn Editor.run(edit self, command: Command) {
 
   match command {
     :type_char(char) => @type_key(char)
-    :paste(text) => for char in text.chars { @type_char(char) }
+    :paste(text) => @paste(text)
     :retype => if @draft is none { @open() } else { _ = @close_and_advance() }
     :close => {}
     :backspace => @backspace()
@@ -344,12 +489,21 @@ fn Editor.run(edit self, command: Command) {
 
 // A command that's refused changes nothing but the notice.
 pub fn Editor.apply(edit self, command: Command) {
+  claim has_obeyed(old self, self, command)
+    or (self == Editor { ..old self, notice: @notice } and not @notice.is_empty())
+
+  // A pinned syllable stays on its note, unless it's the one that's being edited.
+  claim if command is not :undo | :redo | :add_verse | :remove_verse {
+    keeps_pinned(old self, @song, old @draft is not none or command is :delete | :toggle_pin)
+  }
+
   var next = Editor { ..self, notice: "" }
   next.run(command) catch refusal {
     @notice = "{refusal}"
     return
   }
 
+  proof pinned_syllables_stay(self, next, command)
   is_edit = command is not :undo | :redo and next.song.verses != @song.verses
   is_same_step = @is_step_open and command is :type_char(_) | :backspace | :retype | :close
   if is_edit and not is_same_step { next.remember(@version()) }

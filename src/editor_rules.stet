@@ -20,4 +20,253 @@ spec fn is_open(draft: Draft, song: Song, cursor: Place) -> Bool {
     and song.verses[cursor.verse].lyric_at(cursor.spot) is some(lyric)
     and lyric.syllable is some(syllable)
     and (draft.letters.is_empty() or syllable.spelling == draft.letters)
+    and (draft.before_adding is none
+      or (draft.before_adding is some(before)
+        and only_lacks(before.song, before.cursor, song, cursor)))
+}
+
+// Returns the note that a spot is on. For a leftover, that's past its phrase's end.
+spec fn note_of(verse: Verse, spot: Spot) -> Int {
+  (verse.phrases.get(spot.phrase)?.start else 0) + spot.offset
+}
+
+// Returns the note of the next pin, or else the verse's end.
+spec fn end_of(verse: Verse, spot: Spot) -> Int { verse.phrases.get(spot.phrase)?.end else 0 }
+
+spec fn spellings(lyrics: [Lyric]) -> [[u8]] {
+  lyrics.flat_map(each => if spelling_of(each) is some(spelling) { [spelling] } else { [] })
+}
+
+spec fn same_but_for_verse(a: Song, b: Song, verse: Int) -> Bool {
+  a.melody == b.melody
+    and a.verses.size == b.verses.size
+    and every other in 0..a.verses.size { other == verse or a.verses[other] == b.verses[other] }
+}
+
+spec fn spelling_on(verse: Verse, note: Int) -> [u8]? {
+  if note < 0 or note >= verse.note_count { return none }
+  lyric = verse.lyric_on(note) else return none
+  spelling_of(lyric)
+}
+
+// Says that each syllable before the note `first` is still on its note, and that nothing has
+// changed from the note `end` on.
+spec fn shifts_only(was: Verse, now: Verse, first: Int, end: Int) -> Bool {
+  now.note_count == was.note_count and every note in 0..was.note_count {
+    if note >= end {
+      now.lyric_on(note) == was.lyric_on(note) and now.has_pin_on(note) == was.has_pin_on(note)
+    } else {
+      note >= first
+        or spelling_on(was, note) is none
+        or spelling_on(now, note) == spelling_on(was, note)
+    }
+  }
+}
+
+spec fn keeps_pins(was: Verse, now: Verse, apart_from: Int) -> Bool {
+  every note in 0..was.note_count {
+    note == apart_from or not was.has_pin_on(note) or now.has_pin_on(note)
+  }
+}
+
+// Says that going back to an earlier song would take away only the syllable at the cursor, and
+// perhaps a pin on its note.
+spec fn only_lacks(earlier: Song, place: Place, song: Song, cursor: Place) -> Bool {
+  if not is_cursor(earlier, place) or not is_cursor(song, cursor) { return false }
+  was = earlier.verses[place.verse].value
+  now = song.verses[cursor.verse].value
+  at = now.index_of(cursor.spot)
+  note = note_of(now, cursor.spot)
+  place.verse == cursor.verse
+    and same_but_for_verse(earlier, song, cursor.verse)
+    and note_of(was, place.spot) == note
+    and end_of(was, place.spot) == end_of(now, cursor.spot)
+    and was.index_of(place.spot) == at
+    and at < now.words().size
+    and was.words() == now.words()[..at] + now.words()[at + 1..]
+    and shifts_only(now, was, note, end_of(now, cursor.spot))
+    and keeps_pins(now, was, note)
+}
+
+spec fn Editor.note(self) -> Int { note_of(@verse(), @cursor.spot) }
+
+spec fn Editor.end(self) -> Int { end_of(@verse(), @cursor.spot) }
+
+spec fn Editor.index(self) -> Int { @verse().index_of(@cursor.spot) }
+
+// The verse's lyrics before the cursor.
+spec fn Editor.behind(self) -> [Lyric] { @verse().words()[..@index()] }
+
+// The rest of them, apart from an open syllable.
+spec fn Editor.ahead(self) -> [Lyric] {
+  @verse().words()[@index() + (if @draft is none { 0 } else { 1 })..]
+}
+
+spec fn Editor.letters(self) -> [u8] {
+  if @draft is some(draft) { draft.letters.bytes } else { [] }
+}
+
+spec fn Editor.is_erased(self) -> Bool { @draft is some(draft) and draft.letters.is_empty() }
+
+// The first note whose syllable typing may move. It can't move a pinned one.
+spec fn Editor.first_free(self) -> Int {
+  is_held_fast = @verse().is_pin(@cursor.spot) and @verse().lyric_at(@cursor.spot) is not none
+  @note() + if is_held_fast and @draft is none { 1 } else { 0 }
+}
+
+// The note that typing the open syllable has pinned, or -1 if there's none.
+spec fn Editor.own_pin(self) -> Int {
+  before = @draft?.before_adding else return -1
+  verse = before.song.verses.get(@cursor.verse) else return -1
+  if verse.has_pin_on(@note()) { -1 } else { @note() }
+}
+
+spec fn Editor.erased_pin(self) -> Int {
+  if @is_erased() { @own_pin() } else { -1 }
+}
+
+// Says that only the cursor's verse has changed, and only from the note `first` up to the next pin.
+spec fn stays_put(was: Editor, now: Song, first: Int, unpinned: Int) -> Bool {
+  same_but_for_verse(was.song, now, was.cursor.verse)
+    and shifts_only(was.verse(), now.verses[was.cursor.verse].value, first, was.end())
+    and keeps_pins(was.verse(), now.verses[was.cursor.verse].value, unpinned)
+}
+
+// Says that the cursor's verse has the same syllables, in order. One whose letters were all erased
+// may have gone.
+spec fn keeps_syllables(was: Editor, now: Song) -> Bool {
+  verse = now.verses.get(was.cursor.verse) else return false
+  if not was.is_erased() {
+    return spellings(verse.words()) == spellings(was.verse().words())
+  }
+
+  spellings(verse.words()) == spellings(was.verse().words())
+    or spellings(verse.words()) == spellings(was.behind()) + spellings(was.ahead())
+}
+
+// The letters of the verse's syllables, up to the cursor.
+spec fn Editor.typed(self) -> [u8] { spellings(@behind()).flat_map(each => each) + @letters() }
+
+spec fn letter_of(char: Char) -> [u8] {
+  if char.is_space() or char is '-' | '_' | '/' { [] } else { "{char}" }
+}
+
+// Says that these letters have been added at the cursor, and that no syllable is lost or reordered.
+// The later lyrics keep their holds, hyphens and breaths.
+spec fn has_typed(was: Editor, now: Editor, letters: [u8]) -> Bool {
+  now.cursor.verse == was.cursor.verse
+    and stays_put(was, now.song, was.first_free(), was.erased_pin())
+    and now.first_free() >= was.first_free()
+    and now.end() == was.end()
+    and spellings(was.behind()).is_prefix_of(spellings(now.behind()))
+    and now.typed() == was.typed() + letters
+    and if was.is_erased() {
+      ends_with(spellings(now.ahead()), spellings(was.ahead()))
+    } else {
+      now.ahead() == was.ahead()
+    }
+}
+
+// An erased syllable that's pinned may come back, in front of the others.
+spec fn ends_with(now: [[u8]], was: [[u8]]) -> Bool {
+  now == was or (now.size > 0 and now[1..] == was)
+}
+
+// Says that Backspace has shortened the open syllable, or else has taken no syllable's letters.
+spec fn has_backspaced(was: Editor, now: Editor) -> Bool {
+  stays_put(was, now.song, was.first_free(), was.erased_pin())
+    and if was.letters().size == 0 {
+      keeps_syllables(was, now.song)
+    } else {
+      now.behind() == was.behind()
+        and now.ahead() == was.ahead()
+        and now.letters().is_prefix_of(was.letters())
+    }
+}
+
+// Says that Delete has taken only the syllable at the cursor, if there is one.
+spec fn has_deleted(was: Editor, now: Editor) -> Bool {
+  words = was.verse().words()
+  now.cursor.verse == was.cursor.verse
+    and stays_put(was, now.song, was.note(), was.own_pin())
+    and was.index() < words.size
+    and now.behind() == was.behind()
+    and now.draft is none
+    and spellings(now.ahead()) == spellings(words[was.index() + 1..])
+}
+
+// Says that nothing has changed in the song, except that an erased syllable may have been removed.
+spec fn has_only_closed(was: Editor, now: Song) -> Bool {
+  if not was.is_erased() { return now == was.song }
+  keeps_syllables(was, now) and stays_put(was, now, was.first_free(), was.erased_pin())
+}
+
+// Says what a command may do to the song. A new command has to be given its own line here.
+spec fn has_obeyed(was: Editor, now: Editor, command: Command) -> Bool {
+  verse = was.cursor.verse
+  match command {
+    :type_char(char) => has_typed(was, now, letter_of(char))
+    :paste(text) => has_typed(was, now, text.char_list().flat_map(letter_of))
+    :backspace => has_backspaced(was, now)
+    :delete => has_deleted(was, now)
+    :toggle_pin =>
+      keeps_syllables(was, now.song) and stays_put(was, now.song, was.note(), was.note())
+    :retype | :close | :left | :right | :step(_, _) | :verse_start | :verse_end =>
+      has_only_closed(was, now.song)
+    :next_loose_end => has_only_closed(was, now.song)
+      and now.song.is_loose_end(now.cursor)
+      and (was.is_erased() or now.cursor == was.song.loose_end_after(was.cursor))
+    :add_verse => now.song.verses.size == was.song.verses.size + 1
+      and keeps_syllables(was, now.song)
+      and (was.is_erased() or now.song.verses[verse] == was.song.verses[verse])
+      and every index, each in was.song.verses {
+        index == verse or now.song.verses[if index < verse { index } else { index + 1 }] == each
+      }
+    :remove_verse => now.song.verses == was.song.verses.without(verse)
+    :undo => was.past.last()?.song == now.song and now.undone.last()?.song == was.song
+    :redo => was.undone.last()?.song == now.song and now.past.last()?.song == was.song
+  }
+}
+
+spec fn keeps_pinned(was: Editor, now: Song, spares_cursor: Bool) -> Bool {
+  now.verses.size == was.song.verses.size and every index, verse in was.song.verses {
+    every note in 0..verse.note_count {
+      is_spared =
+        spares_cursor and index == was.cursor.verse and was.verse().note_at(was.cursor.spot) == note
+      is_spared
+        or not verse.has_pin_on(note)
+        or (now.verses[index].has_pin_on(note)
+          and (spelling_on(verse.value, note) is none
+            or spelling_on(now.verses[index].value, note) == spelling_on(verse.value, note)))
+    }
+  }
+}
+
+proof fn pinned_syllables_stay(was: Editor, now: Editor, command: Command) {
+  require has_obeyed(was, now, command)
+  claim if command is not :undo | :redo | :add_verse | :remove_verse {
+    keeps_pinned(was, now.song, was.draft is not none or command is :delete | :toggle_pin)
+  }
+}
+
+proof fn marks_change_no_spelling(was: [Lyric], now: [Lyric], at: Int, changed: Lyric, end: Int) {
+  require 0 <= at < end <= was.size and now == was[..at] + [changed] + was[at + 1..]
+  require spelling_of(changed) == spelling_of(was[at])
+  claim spellings(now[..end]) == spellings(was[..end]) and now[end..] == was[end..]
+  claim spellings(now) == spellings(was)
+
+  prove now[..end] == was[..at] + [changed] + was[at + 1..end]
+  prove was[..end] == was[..at] + [was[at]] + was[at + 1..end]
+  prove was == was[..at] + [was[at]] + was[at + 1..]
+}
+
+proof fn holds_have_no_spelling(lyrics: [Lyric], start: Int, end: Int) {
+  require 0 <= start <= end <= lyrics.size and every i in start..end { lyrics[i].is_hold() }
+  claim spellings(lyrics[start..]) == spellings(lyrics[end..])
+  decreases end - start
+
+  if start < end {
+    holds_have_no_spelling(lyrics, start + 1, end)
+    prove lyrics[start..] == [lyrics[start]] + lyrics[start + 1..]
+  }
 }

@@ -67,3 +67,21 @@ proof fn joining_keeps_words(apart: [Phrase], joined: [Phrase], second: Int) {
 
   prove joined == apart[..second - 1] + [joined[second - 1]] + apart[second + 1..]
 }
+
+// A lyric that's at an earlier spot comes earlier in the words, and changing it moves no later one.
+pub proof fn earlier_in_words(was: Verse, now: Verse, earlier: Spot, later: Spot) {
+  require earlier < later and later.phrase < was.phrases.size and was.lyric_at(earlier) is not none
+  require now.phrases.size == was.phrases.size
+  require every i, phrase in now.phrases { phrase.lyrics.size == was.phrases[i].lyrics.size }
+  claim was.index_of(earlier) < was.index_of(later) and now.index_of(later) == was.index_of(later)
+
+  prove every i in 0..=was.phrases.size {
+    now.phrases[..i].flat_map(each => each.lyrics).size
+      == was.phrases[..i].flat_map(each => each.lyrics).size
+  }
+
+  if earlier.phrase < later.phrase {
+    words_around(was.phrases[..later.phrase], earlier.phrase)
+    prove was.phrases[..later.phrase][..earlier.phrase] == was.phrases[..earlier.phrase]
+  }
+}
