@@ -57,6 +57,30 @@ pub fn Verse.new(note_count: Size) -> Verse {
   }
 }
 
+// Says that the phrases have every note once, that only a pin ends one, and that none starts with a
+// hold.
+pub spec fn make_a_verse(phrases: [Phrase], note_count: Int) -> Bool {
+  phrases.first()?.start == 0
+    and phrases.last()?.end == note_count
+    and (every phrase in phrases {
+      phrase.start < phrase.end <= note_count
+        and (phrase.lyrics.is_empty() or not phrase.lyrics[0].is_hold())
+    })
+    and (every i in 1..phrases.size {
+      phrases[i].is_pinned and phrases[i].start == phrases[i - 1].end
+    })
+    and every i in 0..phrases.size {
+      every j in 0..i { phrases[j].end <= phrases[i].start }
+    }
+}
+
+pub fn Verse.of(take phrases: List<Phrase>, note_count: Size) -> Verse {
+  proved require make_a_verse(phrases, note_count)
+  claim result.phrases == old phrases and result.note_count == note_count
+
+  Verse { note_count, phrases }
+}
+
 pub fn Verse.spot_of(self, note: Size) -> Spot {
   require note < @note_count
   claim result.phrase < @phrases.size

@@ -5,12 +5,12 @@
 //     [3.1] ya-ta-than-na
 //
 // A pin is saved as its bar and note, so that it stays put if an earlier bar gains a note.
-import unicode
 import ./lyric { Lyric, Spelling }
 import ./melody { Melody, Position }
-import ./verse { Spot, Verse }
+import ./verse { Phrase, Verse, make_a_verse }
 
 const verse_heading = "[verse]"
+const byte_order_mark = "\u{feff}"
 
 // Returns the lyrics as words, with a space after each but a syllable whose word goes straight on.
 fn join_lyrics(lyrics: [Lyric]) -> Text {
@@ -54,37 +54,40 @@ pub Error is Shown {
   fn text(self) -> LogLine { "line {@line_number}: {@word} {@problem.message}" }
 }
 
-// A phrase that's being read. Its end isn't known until the next pin.
-type Passage { start: Size = 0, is_pinned: Bool = false, lyrics: List<Lyric> = [] }
-
-fn Passage.add_syllable(edit self, letters: Str) {
+fn add_syllable(edit lyrics: List<Lyric>, letters: Str) {
   if letters.is_empty() { return }
-  @lyrics.push(Lyric.of(Spelling.of(letters) else fail Problem.bad_spelling))
+  lyrics.push(Lyric.of(Spelling.of(letters) else fail Problem.bad_spelling))
 }
 
-fn Passage.add_mark(edit self, mark: Char) {
-  last_syllable = @lyrics.find_last_where(each => not each.is_hold()) else fail Problem.no_syllable
+fn add_mark(edit lyrics: List<Lyric>, mark: Char) {
+  last_syllable = lyrics.find_last_where(each => not each.is_hold()) else fail Problem.no_syllable
   if mark == lyric.hyphen {
-    @lyrics[last_syllable].set_hyphen(true)
+    lyrics[last_syllable].set_hyphen(true)
   } else if mark == lyric.hold_mark {
-    @lyrics.push(Lyric.hold())
+    lyrics.push(Lyric.hold())
   } else {
-    @lyrics[@lyrics.size - 1].has_breath_after = true
+    lyrics[lyrics.size - 1].has_breath_after = true
   }
 }
 
-fn Passage.add_word(edit self, word: Str) {
+spec fn starts_with_syllable(lyrics: [Lyric]) -> Bool {
+  lyrics.is_empty() or not lyrics[0].is_hold()
+}
+
+fn add_word(edit lyrics: List<Lyric>, word: Str) {
+  claim if starts_with_syllable(old lyrics) { starts_with_syllable(lyrics) }
+
   var letters = ""
   for char in word.chars {
     if lyric.is_mark(char) {
-      @add_syllable(replace(edit letters, ""))
-      @add_mark(char)
+      add_syllable(edit lyrics, replace(edit letters, ""))
+      add_mark(edit lyrics, char)
     } else {
       letters.push_char(char)
     }
   }
 
-  @add_syllable(letters)
+  add_syllable(edit lyrics, letters)
 }
 
 fn parse_pin(word: Str) -> Position? {
@@ -92,46 +95,68 @@ fn parse_pin(word: Str) -> Position? {
   Position { bar: try Size.of(try bar.to_int()), number: try Size.of(try (try number).to_int()) }
 }
 
-fn add_pin(edit passages: List<Passage>, word: Str, melody: Melody) {
+// The last phrase runs to the end of the verse, until a pin cuts it short. Any lyrics that it then
+// has no room for stay in it, as leftovers.
+fn add_pin(edit phrases: List<Phrase>, word: Str, melody: Melody) {
+  proved require make_a_verse(phrases, melody.sung.size)
+  claim make_a_verse(phrases, melody.sung.size)
+
   position = parse_pin(word) else fail Problem.bad_pin
   start = melody.sung_note_at(position) else fail Problem.no_such_note
-  edit last = passages[passages.size - 1]
-  if start > last.start { return passages.push(Passage { start, is_pinned: true }) }
+  edit last = phrases[phrases.size - 1]
+  if start > last.start {
+    end = replace(edit last.end, start)
+    return phrases.push(Phrase { start, end, is_pinned: true, lyrics: [] })
+  }
 
   // What's left is a pin on the very first note, which has to be the first thing in its verse.
   if last.is_pinned or not last.lyrics.is_empty() { fail Problem.pin_out_of_order }
   last.is_pinned = true
 }
 
-fn read_word(edit verses: List<List<Passage>>, word: Str, melody: Melody) {
-  if word == verse_heading { return verses.push([Passage {}]) }
+spec fn make_verses(verses: [List<Phrase>], melody: Melody) -> Bool {
+  every phrases in verses { make_a_verse(phrases, melody.sung.size) }
+}
 
-  edit passages = verses.last() else fail Problem.no_heading
+fn read_word(edit verses: List<List<Phrase>>, word: Str, melody: Melody) {
+  proved require make_verses(verses, melody)
+  claim make_verses(verses, melody)
+
+  if word.is_empty() { return }
+  if word == verse_heading { return verses.push(Verse.new(melody.sung.size).phrases) }
+
+  edit phrases = verses.last() else fail Problem.no_heading
   if word.starts_with("[") {
-    add_pin(edit passages, word, melody)
+    add_pin(edit phrases, word, melody)
   } else {
-    passages[passages.size - 1].add_word(word)
+    add_word(edit phrases[phrases.size - 1].lyrics, word)
   }
 }
 
-// The pins go in before the words, so that leftovers stay in their own phrase.
-fn build_verse(passages: [Passage], note_count: Size) -> Verse {
-  claim result.note_count == note_count
+// Any kind of space ends a word.
+fn read_verses(text: Str, melody: Melody) -> List<List<Phrase>> {
+  claim if succeeds { make_verses(result, melody) }
 
-  var verse = Verse.new(note_count)
+  var verses = List<List<Phrase>>(), word = "", line_number = 1
   {
-    for passage in passages {
-      if passage.is_pinned { verse.pin(passage.start) }
+    for char in text.chars {
+      invariant make_verses(verses, melody)
+
+      if char.is_space() {
+        read_word(edit verses, word, melody)
+        word.clear()
+        if char == '\n' { line_number += 1 }
+      } else {
+        word.push_char(char)
+      }
     }
 
-    for phrase, passage in passages {
-      for offset, each in passage.lyrics { verse.insert(Spot { phrase, offset }, each) }
-    }
-  } catch refusal {
-    panic("a passage never starts with a hold, but: {refusal.message}")
+    read_word(edit verses, word, melody)
+  } catch problem {
+    fail Error { line_number, word, problem }
   }
 
-  verse
+  verses
 }
 
 // Returns at least one verse, even from an empty text.
@@ -140,15 +165,10 @@ pub fn parse(text: Str, melody: Melody) -> List<Frozen<Verse>> {
     result.size > 0 and every verse in result { verse.note_count == melody.sung.size }
   }
 
-  var verses = List<List<Passage>>()
-  for index, line in text.lines() {
-    for word in unicode.words(line) {
-      read_word(edit verses, word, melody) catch problem {
-        fail Error { line_number: index + 1, word, problem }
-      }
-    }
-  }
+  found = read_verses(text.trim_prefix(byte_order_mark), melody)
+  if found.is_empty() { return [Frozen.of(Verse.new(melody.sung.size))] }
 
-  if verses.is_empty() { verses.push([Passage {}]) }
-  verses.map(passages => Frozen.of(build_verse(passages, melody.sung.size)))
+  var verses = List<Frozen<Verse>>()
+  for phrases in take found { verses.push(Frozen.of(Verse.of(phrases, melody.sung.size))) }
+  verses
 }

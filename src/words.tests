@@ -57,7 +57,7 @@ fn verse_after(steps: [Step]) -> Verse {
           Lyric.hold()
         }
 
-        spot = Spot { phrase, offset: verse.phrases[phrase].lyrics.size }
+        spot = verse.Spot { phrase, offset: verse.phrases[phrase].lyrics.size }
         verse.insert(spot, Lyric { ..sound, has_breath_after }) catch :nothing_to_hold {}
       }
     }
@@ -74,4 +74,13 @@ test "any verses read back as they were saved" (first: List<Step>, second: List<
 test "any text is either refused or can be saved" (text: Text) {
   verses = parse("[verse] {text}", tune()) catch _ { return }
   expect parse(format(verses, tune()), tune()) == verses
+}
+
+test "a byte order mark, CR LF and any kind of space may be in a file that's written by hand" {
+  expect saved_again("\u{feff}[verse]\r\nya\u{a0}lei-\tli\u{3000}_\r\n") == "[verse]\nya lei-li _\n"
+  expect parse("[verse]\r\n\r\nya\u{2028}]\r\n", tune()) fails Error {
+    line_number: 3,
+    word: "]",
+    ..,
+  }
 }
