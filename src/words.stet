@@ -5,6 +5,9 @@
 //     [3.1] ya-ta-than-na
 //
 // A pin is saved as its bar and note, so that it stays put if an earlier bar gains a note.
+part words_model, words_lemmas
+
+import unicode
 import ./lyric { Lyric, Spelling }
 import ./melody { Melody, Position }
 import ./verse { Phrase, Verse, make_a_verse }
@@ -55,11 +58,23 @@ pub Error is Shown {
 }
 
 fn add_syllable(edit lyrics: List<Lyric>, letters: Str) {
+  claim if after_syllable(sounds_of(old lyrics), chars_of(letters)) is some(sounds) {
+    succeeds and sounds_of(lyrics) == sounds
+  }
+
+  claim if starts_with_syllable(old lyrics) { starts_with_syllable(lyrics) }
+
   if letters.is_empty() { return }
   lyrics.push(Lyric.of(Spelling.of(letters) else fail Problem.bad_spelling))
 }
 
 fn add_mark(edit lyrics: List<Lyric>, mark: Char) {
+  claim if after_mark(sounds_of(old lyrics), mark) is some(sounds) {
+    succeeds and sounds_of(lyrics) == sounds
+  }
+
+  claim if starts_with_syllable(old lyrics) { starts_with_syllable(lyrics) }
+
   last_syllable = lyrics.find_last_where(each => not each.is_hold()) else fail Problem.no_syllable
   if mark == lyric.hyphen {
     lyrics[last_syllable].set_hyphen(true)
@@ -76,9 +91,15 @@ spec fn starts_with_syllable(lyrics: [Lyric]) -> Bool {
 
 fn add_word(edit lyrics: List<Lyric>, word: Str) {
   claim if starts_with_syllable(old lyrics) { starts_with_syllable(lyrics) }
+  spec whole = after_lyrics(sounds_of(old lyrics), [], chars_of(word))
+  claim if whole is some(sounds) { succeeds and sounds_of(lyrics) == sounds }
 
   var letters = ""
   for char in word.chars {
+    invariant if starts_with_syllable(old lyrics) { starts_with_syllable(lyrics) }
+    invariant whole is none
+      or whole == after_lyrics(sounds_of(lyrics), chars_of(letters), chars_of(_rest))
+
     if lyric.is_mark(char) {
       add_syllable(edit lyrics, replace(edit letters, ""))
       add_mark(edit lyrics, char)
@@ -91,6 +112,10 @@ fn add_word(edit lyrics: List<Lyric>, word: Str) {
 }
 
 fn parse_pin(word: Str) -> Position? {
+  claim every position: Position {
+    if word.bytes == pin_bytes(position) { result == position }
+  }
+
   (bar, number) = (try (try word.strip_prefix("[")).strip_suffix("]")).cut('.')
   Position { bar: try Size.of(try bar.to_int()), number: try Size.of(try (try number).to_int()) }
 }
@@ -100,7 +125,11 @@ fn parse_pin(word: Str) -> Position? {
 fn add_pin(edit phrases: List<Phrase>, word: Str, melody: Melody) {
   proved require make_a_verse(phrases, melody.sung.size)
   claim make_a_verse(phrases, melody.sung.size)
+  claim if after_pin(runs_of(old phrases), chars_of(word), melody) is some(runs) {
+    succeeds and runs_of(phrases) == runs
+  }
 
+  proof pin_is_read(word, melody)
   position = parse_pin(word) else fail Problem.bad_pin
   start = melody.sung_note_at(position) else fail Problem.no_such_note
   edit last = phrases[phrases.size - 1]
@@ -121,7 +150,11 @@ spec fn make_verses(verses: [List<Phrase>], melody: Melody) -> Bool {
 fn read_word(edit verses: List<List<Phrase>>, word: Str, melody: Melody) {
   proved require make_verses(verses, melody)
   claim make_verses(verses, melody)
+  claim if after_word(model_of(old verses), chars_of(word), melody) is some(model) {
+    succeeds and model_of(verses) == model
+  }
 
+  proof word_is_told_apart(word)
   if word.is_empty() { return }
   if word == verse_heading { return verses.push(Verse.new(melody.sung.size).phrases) }
 
@@ -136,11 +169,15 @@ fn read_word(edit verses: List<List<Phrase>>, word: Str, melody: Melody) {
 // Any kind of space ends a word.
 fn read_verses(text: Str, melody: Melody) -> List<List<Phrase>> {
   claim if succeeds { make_verses(result, melody) }
+  spec whole = after_text([], [], chars_of(text), melody)
+  claim if whole is some(model) { succeeds and model_of(result) == model }
 
   var verses = List<List<Phrase>>(), word = "", line_number = 1
   {
     for char in text.chars {
       invariant make_verses(verses, melody)
+      invariant whole is none
+        or whole == after_text(model_of(verses), chars_of(word), chars_of(_rest), melody)
 
       if char.is_space() {
         read_word(edit verses, word, melody)
