@@ -15,7 +15,7 @@ pub fn is_letter(char: Char) -> Bool {
 
 // A spelling that took up no room would make its note look as if nothing were under it.
 fn is_spelling(text: Str) -> Bool {
-  text.chars.all(is_letter) and unicode.display_width(text) > 0
+  not text.is_empty() and text.chars.all(is_letter) and unicode.display_width(text) > 0
 }
 
 pub type Spelling = Text where is_spelling(it)

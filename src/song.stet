@@ -26,6 +26,13 @@ pub fn Song.place_of(self, verse: Size, note: Size) -> Place {
 
 pub fn Song.words_text(self) -> Text { words.format(@verses, @melody.value) }
 
+// A song that's saved opens again just as it was, under the same melody.
+pub proof fn opens_as_it_was_saved(song: Song) {
+  claim if song.words_text() returns text { Song.new(song.melody.value, text) == song }
+
+  words.reads_back(song.verses, song.melody.value)
+}
+
 // A song's verses change only by the methods below, so none can come to have other notes.
 pub fn Song.insert(edit self, place: Place, take lyric: Lyric) {
   @verses[place.verse].edit_value((edit verse) => verse.insert(place.spot, lyric))

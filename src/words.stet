@@ -15,31 +15,75 @@ import ./verse { Phrase, Verse, make_a_verse }
 const verse_heading = "[verse]"
 const byte_order_mark = "\u{feff}"
 
-// Returns the lyrics as words, with a space after each but a syllable whose word goes straight on.
-fn join_lyrics(lyrics: [Lyric]) -> Text {
-  var text = ""
-  for each in lyrics {
-    if not text.is_empty() and (each.is_hold() or not text.ends_with("-")) { text.add(" ") }
-    text.add(each.typed())
-    if each.has_breath_after { text.add(" {lyric.breath_mark}") }
-  }
+// Returns what follows a lyric. That's a space, unless it ends the line or its word goes straight
+// on.
+fn gap_after(lyrics: [Lyric], at: Size) -> Str {
+  require at < lyrics.size
+  claim chars_of(result) == gap_chars(sounds_of(lyrics), at)
 
-  text
+  next = lyrics.get(at + 1) else return "\n"
+  has_hyphen = lyrics[at].syllable?.has_hyphen == true
+  if has_hyphen and not lyrics[at].has_breath_after and not next.is_hold() { "" } else { " " }
 }
 
-fn format_verse(verse: Verse, melody: Melody) -> Text {
-  var text = "{verse_heading}\n"
-  for phrase in verse.phrases {
-    pin = if phrase.is_pinned { "[{melody.position_of(phrase.start)}] " } else { "" }
-    line = "{pin}{join_lyrics(phrase.lyrics)}"
-    if not line.is_empty() { text.add("{line.trim_end()}\n") }
+fn write_lyric(edit text: Text, each: Lyric) {
+  claim chars_of(text)
+    == chars_of(old text) + typed_chars(sound_of(each)) + breath_chars(sound_of(each))
+
+  text.add(each.typed())
+  if each.has_breath_after { text.add(" {lyric.breath_mark}") }
+}
+
+fn write_pin(edit text: Text, melody: Melody, note: Size) {
+  claim chars_of(text) == chars_of(old text) + pin_chars(melody, note)
+
+  pin = "[{melody.position_of(note)}]"
+  proof pin_is_read(pin, melody)
+  text.add(pin)
+}
+
+fn write_phrase(edit text: Text, phrase: Phrase, melody: Melody) {
+  claim chars_of(text) == chars_of(old text) + run_chars(run_of(phrase), melody)
+
+  if phrase.is_pinned {
+    write_pin(edit text, melody, phrase.start)
+    text.add(if phrase.lyrics.is_empty() { "\n" } else { " " })
   }
 
-  text
+  for at, each in phrase.lyrics {
+    invariant chars_of(text) + lyrics_chars(sounds_of(phrase.lyrics), at)
+      == chars_of(old text) + run_chars(run_of(phrase), melody)
+
+    write_lyric(edit text, each)
+    text.add(gap_after(phrase.lyrics, at))
+  }
+}
+
+fn write_verse(edit text: Text, verse: Verse, melody: Melody) {
+  claim chars_of(text) == chars_of(old text) + verse_chars(runs_of(verse.phrases), melody)
+
+  text.add("{verse_heading}\n")
+  for at, phrase in verse.phrases {
+    invariant chars_of(text)
+      == chars_of(old text) + verse_chars(runs_of(verse.phrases)[..at], melody)
+
+    write_phrase(edit text, phrase, melody)
+  }
 }
 
 pub fn format(verses: [Frozen<Verse>], melody: Melody) -> Text {
-  verses.map(verse => format_verse(verse.value, melody)).join("\n")
+  spec model = verses.map(verse => runs_of(verse.phrases))
+  claim chars_of(result) == file_chars(model, 0, melody)
+
+  var text = ""
+  for at, verse in verses {
+    invariant chars_of(text) + file_chars(model, at, melody) == file_chars(model, 0, melody)
+
+    if at > 0 { text.add("\n") }
+    write_verse(edit text, verse.value, melody)
+  }
+
+  text
 }
 
 pub table Problem  | message: LogLine {
@@ -202,10 +246,37 @@ pub fn parse(text: Str, melody: Melody) -> List<Frozen<Verse>> {
     result.size > 0 and every verse in result { verse.note_count == melody.sung.size }
   }
 
+  claim if not text.starts_with(byte_order_mark)
+      and after_text([], [], chars_of(text), melody) is some(model)
+      and model.size > 0 {
+    succeeds and result.map(verse => runs_of(verse.phrases)) == model
+  }
+
   found = read_verses(text.trim_prefix(byte_order_mark), melody)
   if found.is_empty() { return [Frozen.of(Verse.new(melody.sung.size))] }
 
   var verses = List<Frozen<Verse>>()
   for phrases in take found { verses.push(Frozen.of(Verse.of(phrases, melody.sung.size))) }
   verses
+}
+
+// What's written is read back as it was, with every syllable, hold, hyphen, breath, pin and
+// leftover.
+pub proof fn reads_back(verses: [Frozen<Verse>], melody: Melody) {
+  require verses.size > 0 and every verse in verses { verse.note_count == melody.sung.size }
+  claim if format(verses, melody) returns text { parse(text, melody) == verses }
+
+  spec model = verses.map(verse => runs_of(verse.phrases))
+  prove every verse in verses { is_writable(runs_of(verse.phrases), melody) } by {
+    verse_is_writable(verse.value, melody)
+  }
+
+  file_is_read(model, 0, melody)
+  prove every a: Verse {
+    every b in verses {
+      if a.note_count == b.note_count and runs_of(a.phrases) == runs_of(b.phrases) { a == b.value }
+    }
+  } by {
+    same_runs(a, b.value)
+  }
 }

@@ -1,5 +1,5 @@
-// A plain model of the reader, for proofs. It returns none for a text that it says nothing about,
-// which includes some that the reader takes but that the program never writes.
+// Plain models of the reader and the writer, for proofs. The reader's returns none for a text that
+// it says nothing about, which includes some that can be read but that the program never writes.
 part of words
 
 spec fn chars_of(text: Str) -> [Char] { text.chars.remaining() }
@@ -106,4 +106,71 @@ spec fn after_text(verses: [[Run]], word: [Char], rest: [Char], melody: Melody) 
   if not char.is_space() { return after_text(verses, word + [char], rest[1..], melody) }
   next = after_word(verses, word, melody) else return none
   after_text(next, [], rest[1..], melody)
+}
+
+spec fn typed_chars(sound: Sound) -> [Char] {
+  if sound.letters.size == 0 { return ['_'] }
+  if sound.has_hyphen { sound.letters + ['-'] } else { sound.letters }
+}
+
+spec fn breath_chars(sound: Sound) -> [Char] {
+  if sound.has_breath { [' ', '/'] } else { [] }
+}
+
+spec fn gap_chars(sounds: [Sound], at: Int) -> [Char] {
+  require 0 <= at < sounds.size
+
+  next = sounds.get(at + 1) else return ['\n']
+  if sounds[at].has_hyphen and not sounds[at].has_breath and next.letters.size > 0 {
+    []
+  } else {
+    [' ']
+  }
+}
+
+// Returns a line of lyrics, from `at` on.
+spec fn lyrics_chars(sounds: [Sound], at: Int) -> [Char] {
+  decreases sounds.size - at
+
+  sound = sounds.get(at) else return []
+  typed_chars(sound) + breath_chars(sound) + gap_chars(sounds, at) + lyrics_chars(sounds, at + 1)
+}
+
+spec fn run_chars(run: Run, melody: Melody) -> [Char] {
+  if not run.is_pinned { return lyrics_chars(run.sounds, 0) }
+  gap: Char = if run.sounds.size == 0 { '\n' } else { ' ' }
+  pin_chars(melody, run.start) + [gap] + lyrics_chars(run.sounds, 0)
+}
+
+spec fn verse_chars(runs: [Run], melody: Melody) -> [Char] {
+  heading_chars() + ['\n'] + runs.flat_map(run => run_chars(run, melody))
+}
+
+// Returns the file from the verse `at` on.
+spec fn file_chars(verses: [[Run]], at: Int, melody: Melody) -> [Char] {
+  decreases verses.size - at
+
+  runs = verses.get(at) else return []
+  gap: [Char] = if at > 0 { ['\n'] } else { [] }
+  gap + verse_chars(runs, melody) + file_chars(verses, at + 1, melody)
+}
+
+spec fn is_plain(char: Char) -> Bool { not char.is_space() and char is not '-' | '_' | '/' | '[' }
+
+spec fn are_writable(sounds: [Sound]) -> Bool {
+  (sounds.size == 0 or sounds[0].letters.size > 0) and every sound in sounds {
+    if sound.letters.size == 0 {
+      not sound.has_hyphen
+    } else {
+      is_spelled(sound.letters) and every char in sound.letters { is_plain(char) }
+    }
+  }
+}
+
+spec fn is_writable(runs: [Run], melody: Melody) -> Bool {
+  runs.first()?.start == 0
+    and (every run in runs {
+      0 <= run.start < melody.sung.size and are_writable(run.sounds)
+    })
+    and every i in 1..runs.size { runs[i].is_pinned and runs[i - 1].start < runs[i].start }
 }
