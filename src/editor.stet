@@ -170,7 +170,6 @@ fn Editor.delete(edit self) {
   spec words = @verse().words()
   @song.remove(@cursor)
   spec kept_from = @index() + words.size - @verse().words().size
-  prove every i in @index() + 1..kept_from { words[i].is_hold() }
   prove @ahead() == words[kept_from..]
   proof holds_have_no_spelling(words, @index() + 1, kept_from)
 }

@@ -256,8 +256,6 @@ proof fn marks_change_no_spelling(was: [Lyric], now: [Lyric], at: Int, changed: 
   claim spellings(now) == spellings(was)
 
   prove now[..end] == was[..at] + [changed] + was[at + 1..end]
-  prove was[..end] == was[..at] + [was[at]] + was[at + 1..end]
-  prove was == was[..at] + [was[at]] + was[at + 1..]
 }
 
 proof fn holds_have_no_spelling(lyrics: [Lyric], start: Int, end: Int) {
@@ -265,8 +263,5 @@ proof fn holds_have_no_spelling(lyrics: [Lyric], start: Int, end: Int) {
   claim spellings(lyrics[start..]) == spellings(lyrics[end..])
   decreases end - start
 
-  if start < end {
-    holds_have_no_spelling(lyrics, start + 1, end)
-    prove lyrics[start..] == [lyrics[start]] + lyrics[start + 1..]
-  }
+  if start < end { holds_have_no_spelling(lyrics, start + 1, end) }
 }

@@ -199,8 +199,6 @@ fn sung_indexes(notes: [Note]) -> List<Size> {
 
   var sung = List<Size>()
   for index, note in notes {
-    invariant lists_sung_notes(sung, notes[..index])
-
     if note.is_sung() { sung.push(index) }
   }
 

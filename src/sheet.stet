@@ -61,8 +61,6 @@ fn cells_of(song: Song, verse: Size) -> List<Cell> {
 
   var cells = line_up(song.melody.notes, song.verses[verse].value).map(under => Cell.new(under, 0))
   for phrase in song.verses[verse].phrases {
-    invariant is_lined_up(cells, song, verse)
-
     last = song.melody.sung[phrase.end - 1]
     cells[last] = Cell.new(cells[last].under, phrase.leftovers().size)
   }
@@ -313,11 +311,7 @@ pub fn Sheet.rows_of(self, line: Line) -> List<Row> {
   claim line.end == line.start + 1 or every row in result[1..] { row.width <= @page_width }
 
   var rows: List<Row> = [@bar_numbers(line), @row_of(line, :pitches), @row_of(line, :lengths)]
-  for verse in 0..@cells.size {
-    invariant line.end == line.start + 1 or every i in 1..rows.size { rows[i].width <= @page_width }
-
-    rows.push(@row_of(line, :verse(verse)))
-  }
+  for verse in 0..@cells.size { rows.push(@row_of(line, :verse(verse))) }
 
   rows
 }

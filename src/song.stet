@@ -112,19 +112,11 @@ fn Song.loose_ends(self) -> List<Place> {
       places.has(place) == (@is_loose_end(place) and place.verse < verse)
     }
 
-    invariant every j in 0..places.size {
-      every i in 0..j { places[i] < places[j] }
-    }
-
     for index, phrase in each.phrases {
       invariant every place: Place {
         places.has(place)
           == (@is_loose_end(place)
             and (place.verse < verse or (place.verse == verse and place.spot.phrase < index)))
-      }
-
-      invariant every j in 0..places.size {
-        every i in 0..j { places[i] < places[j] }
       }
 
       if phrase.lyrics.size == phrase.note_count() { continue }

@@ -68,8 +68,6 @@ fn add_group(edit rows: List<Row>, song: Song, verse: Size, index: Size, page_wi
   heading.put(Piece { column: 0, text, kind: :guide })
   rows.push(heading)
   for offset in phrase.note_count()..phrase.lyrics.size {
-    invariant lists_leftovers(rows, verse, index, phrase, offset) and keeps_pieces(rows, old rows)
-
     place = Place { verse, spot: Spot { phrase: index, offset } }
     add(edit rows, phrase.lyrics[offset], place, page_width)
   }
@@ -83,10 +81,6 @@ pub fn rows(song: Song, page_width: Size) -> List<Row> {
 
   var rows = List<Row>()
   for index, verse in song.verses {
-    invariant every done, each in song.verses {
-      done >= index or lists_verse(rows, done, each.value, each.phrases.size)
-    }
-
     for phrase in 0..verse.phrases.size {
       invariant every done, each in song.verses {
         done >= index or lists_verse(rows, done, each.value, each.phrases.size)

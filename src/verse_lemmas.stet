@@ -36,8 +36,6 @@ proof fn words_around(phrases: [Phrase], index: Int) {
     == phrases[..index].flat_map(each => each.lyrics)
       + phrases[index].lyrics
       + phrases[index + 1..].flat_map(each => each.lyrics)
-
-  prove phrases == phrases[..index] + [phrases[index]] + phrases[index + 1..]
 }
 
 proof fn splice(now: Verse, was: Verse, spot: Spot, removed: Int, added: [Lyric]) {
@@ -64,8 +62,6 @@ proof fn joining_keeps_words(apart: [Phrase], joined: [Phrase], second: Int) {
   require joined[..second - 1] == apart[..second - 1] and joined[second..] == apart[second + 1..]
   require joined[second - 1].lyrics == apart[second - 1].lyrics + apart[second].lyrics
   claim joined.flat_map(phrase => phrase.lyrics) == apart.flat_map(phrase => phrase.lyrics)
-
-  prove joined == apart[..second - 1] + [joined[second - 1]] + apart[second + 1..]
 }
 
 // A lyric that's at an earlier spot comes earlier in the words, and changing it moves no later one.
@@ -78,10 +74,5 @@ pub proof fn earlier_in_words(was: Verse, now: Verse, earlier: Spot, later: Spot
   prove every i in 0..=was.phrases.size {
     now.phrases[..i].flat_map(each => each.lyrics).size
       == was.phrases[..i].flat_map(each => each.lyrics).size
-  }
-
-  if earlier.phrase < later.phrase {
-    words_around(was.phrases[..later.phrase], earlier.phrase)
-    prove was.phrases[..later.phrase][..earlier.phrase] == was.phrases[..earlier.phrase]
   }
 }

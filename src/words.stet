@@ -38,7 +38,6 @@ fn write_pin(edit text: Text, melody: Melody, note: Size) {
   claim chars_of(text) == chars_of(old text) + pin_chars(melody, note)
 
   pin = "[{melody.position_of(note)}]"
-  proof pin_is_read(pin, melody)
   text.add(pin)
 }
 
@@ -140,7 +139,6 @@ fn add_word(edit lyrics: List<Lyric>, word: Str) {
 
   var letters = ""
   for char in word.chars {
-    invariant if starts_with_syllable(old lyrics) { starts_with_syllable(lyrics) }
     invariant whole is none
       or whole == after_lyrics(sounds_of(lyrics), chars_of(letters), chars_of(_rest))
 
@@ -219,7 +217,6 @@ fn read_verses(text: Str, melody: Melody) -> List<List<Phrase>> {
   var verses = List<List<Phrase>>(), word = "", line_number = 1
   {
     for char in text.chars {
-      invariant make_verses(verses, melody)
       invariant whole is none
         or whole == after_text(model_of(verses), chars_of(word), chars_of(_rest), melody)
 

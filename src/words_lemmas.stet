@@ -28,14 +28,10 @@ proof fn ascii_chars(text: Str, bytes: [u8]) {
   chars_have_codes(text)
   unicode.utf8_round_trips_text(text)
   unicode.utf8_round_trips_text(bytes)
-  prove bytes.map(byte => Char(byte)).map(char => Int(u32(char))) == bytes.map(byte => Int(byte))
 }
 
 proof fn pin_is_ascii(position: Position) {
   claim every byte in pin_bytes(position) { byte is '0'..='9' | '[' | ']' | '.' }
-
-  number_reads_back(position.bar, 0)
-  number_reads_back(position.number, 0)
 }
 
 proof fn pin_is_read(word: Str, melody: Melody) {
@@ -43,7 +39,6 @@ proof fn pin_is_read(word: Str, melody: Melody) {
     (pin_chars(melody, note) == chars_of(word))
       == (word.bytes == pin_bytes(melody.notes[index].position))
   } by {
-    pin_is_ascii(melody.notes[index].position)
     ascii_chars(word, pin_bytes(melody.notes[index].position))
   }
 }
@@ -80,8 +75,6 @@ proof fn same_sound(a: Lyric, b: Lyric) {
   require sound_of(a) == sound_of(b)
   claim a == b
 
-  if a.syllable is some(first) { spelling_is_plain(first.spelling) }
-  if b.syllable is some(second) { spelling_is_plain(second.spelling) }
   if a.syllable is some(first) and b.syllable is some(second) {
     same_chars(first.spelling, second.spelling)
   }
@@ -99,7 +92,6 @@ proof fn same_runs(a: Verse, b: Verse) {
   require a.note_count == b.note_count and runs_of(a.phrases) == runs_of(b.phrases)
   claim a == b
 
-  prove every i in 0..a.phrases.size { run_of(a.phrases[i]) == run_of(b.phrases[i]) }
   prove every i in 0..a.phrases.size { a.phrases[i] == b.phrases[i] } by {
     same_sounds(a.phrases[i].lyrics, b.phrases[i].lyrics)
     prove i + 1 == a.phrases.size or a.phrases[i + 1].start == b.phrases[i + 1].start
@@ -114,7 +106,6 @@ proof fn word_goes_on(verses: [[Run]], word: [Char], more: [Char], rest: [Char],
 
   if more.size > 0 {
     word_goes_on(verses, word + [more[0]], more[1..], rest, melody)
-    prove (more + rest)[1..] == more[1..] + rest and word + [more[0]] + more[1..] == word + more
   }
 }
 
@@ -132,9 +123,6 @@ proof fn word_ends(
   require after_word(verses, word + more, melody) == next
   claim after_text(verses, word, more + [space] + rest, melody)
     == after_text(next, [], rest, melody)
-
-  word_goes_on(verses, word, more, [space] + rest, melody)
-  prove more + [space] + rest == more + ([space] + rest) and ([space] + rest)[1..] == rest
 }
 
 proof fn letters_go_on(sounds: [Sound], letters: [Char], more: [Char], rest: [Char]) {
@@ -142,11 +130,7 @@ proof fn letters_go_on(sounds: [Sound], letters: [Char], more: [Char], rest: [Ch
   claim after_lyrics(sounds, letters, more + rest) == after_lyrics(sounds, letters + more, rest)
   decreases more.size
 
-  if more.size > 0 {
-    letters_go_on(sounds, letters + [more[0]], more[1..], rest)
-    prove (more + rest)[1..] == more[1..] + rest
-      and letters + [more[0]] + more[1..] == letters + more
-  }
+  if more.size > 0 { letters_go_on(sounds, letters + [more[0]], more[1..], rest) }
 }
 
 // What follows a hyphen is read as if it were a word of its own.
@@ -197,20 +181,6 @@ spec fn reading(verses: [[Run]], runs: [Run], run: Run, sounds: [Sound]) -> [[Ru
   verses + [runs + [Run { ..run, sounds }]]
 }
 
-proof fn lyric_word_is_read(
-  verses: [[Run]],
-  runs: [Run],
-  run: Run,
-  before: [Sound],
-  word: [Char],
-  now: [Sound],
-  melody: Melody,
-) {
-  require word.size > 0 and word[0] != '[' and after_lyrics(before, [], word) == now
-  claim after_word(reading(verses, runs, run, before), word, melody)
-    == reading(verses, runs, run, now)
-}
-
 // The reader has the sounds `before`, and `word` has the others that come before `at`.
 proof fn lyrics_are_read(
   verses: [[Run]],
@@ -258,11 +228,9 @@ proof fn lyrics_are_read(
       word_goes_on(state, word, typed, later, melody)
       lyrics_are_read(verses, runs, run, before, word + typed, at + 1, rest, melody)
     } else {
-      lyric_word_is_read(verses, runs, run, before, word + typed, unbreathed, melody)
       if sounds[at].has_breath {
         prove lyrics_chars(sounds, at) + rest == typed + [' '] + (['/'] + [gap[0]] + later)
         word_ends(state, word, typed, ' ', ['/'] + [gap[0]] + later, spoken, melody)
-        lyric_word_is_read(verses, runs, run, unbreathed, ['/'], sounds[..at + 1], melody)
         word_ends(
           spoken,
           [],
@@ -286,13 +254,7 @@ proof fn same_pin(a: Position, b: Position) {
   require pin_bytes(a).map(byte => Char(byte)) == pin_bytes(b).map(byte => Char(byte))
   claim a == b
 
-  number_reads_back(a.bar, 0)
-  number_reads_back(b.bar, 0)
   prove pin_bytes(a) == pin_bytes(b)
-  prove pin_bytes(a)[1..pin_bytes(a).size - 1].cut('.')
-    == (signed_decimal(a.bar), some(signed_decimal(a.number)))
-  prove pin_bytes(b)[1..pin_bytes(b).size - 1].cut('.')
-    == (signed_decimal(b.bar), some(signed_decimal(b.number)))
 }
 
 proof fn pin_names_its_note(melody: Melody, note: Int) {
@@ -329,14 +291,11 @@ proof fn run_is_read(verses: [[Run]], runs: [Run], at: Int, rest: [Char], melody
   spec started = reading(verses, runs[..at], run, [])
   spec lyrics = lyrics_chars(run.sounds, 0) + rest
   lyrics_are_read(verses, runs[..at], run, [], [], 0, rest, melody)
-  prove reading(verses, runs[..at], run, run.sounds) == verses + [runs[..at + 1]]
   if run.is_pinned {
     spec pin = pin_chars(melody, run.start)
     spec gap: Char = if run.sounds.size == 0 { '\n' } else { ' ' }
     pin_names_its_note(melody, run.start)
-    prove after_pin(runs_before(runs, at), pin, melody) == runs[..at] + [Run { ..run, sounds: [] }]
     word_ends(state, [], pin, gap, lyrics, started, melody)
-    prove run_chars(run, melody) + rest == pin + [gap] + lyrics
   } else {
     prove state == started
   }
@@ -354,7 +313,6 @@ proof fn runs_are_read(verses: [[Run]], runs: [Run], count: Int, rest: [Char], m
     spec last = run_chars(runs[count - 1], melody)
     runs_are_read(verses, runs, count - 1, last + rest, melody)
     run_is_read(verses, runs, count - 1, rest, melody)
-    prove runs[..count] == runs[..count - 1] + [runs[count - 1]]
     prove verse_chars(runs[..count], melody) + rest
       == verse_chars(runs[..count - 1], melody) + (last + rest)
   }
@@ -367,13 +325,7 @@ proof fn file_is_read(verses: [[Run]], at: Int, melody: Melody) {
 
   if at < verses.size {
     spec later = file_chars(verses, at + 1, melody)
-    spec text = verse_chars(verses[at], melody) + later
     file_is_read(verses, at + 1, melody)
     runs_are_read(verses[..at], verses[at], verses[at].size, later, melody)
-    prove verses[..at] + [runs_before(verses[at], verses[at].size)] == verses[..at + 1]
-    if at > 0 {
-      word_ends(verses[..at], [], [], '\n', text, verses[..at], melody)
-      prove file_chars(verses, at, melody) == ['\n'] + text
-    }
   }
 }
