@@ -41,7 +41,8 @@ fn leftover_sign(count: Size) -> Text {
 }
 
 fn measure(under: Under, leftover_count: Size) -> Int {
-  unicode.display_width(words_of(under)) + unicode.display_width(leftover_sign(leftover_count))
+  sign = if leftover_count == 0 { 0 } else { unicode.display_width(leftover_sign(leftover_count)) }
+  unicode.display_width(words_of(under)) + sign
 }
 
 // What one verse has under one note.
@@ -61,6 +62,7 @@ fn cells_of(song: Song, verse: Size) -> List<Cell> {
 
   var cells = line_up(song.melody.notes, song.verses[verse].value).map(under => Cell.new(under, 0))
   for phrase in song.verses[verse].phrases {
+    if phrase.leftovers().is_empty() { continue }
     last = song.melody.sung[phrase.end - 1]
     cells[last] = Cell.new(cells[last].under, phrase.leftovers().size)
   }
