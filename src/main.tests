@@ -135,3 +135,19 @@ test "a width that's out of range is refused" with scenarios {
     expect run_command("tune words --print --width {each("0", "92337203685477580")}").exit_code == 2
   })
 }
+
+test "verses, pins, holds, breaths and leftovers open again as they were left" with scenarios {
+  with_tune(() => {
+    (right, home, ctrl_n) = ("\x1b[C", "\x1b[H", "\x0e")
+    first = start_editor()
+    press(first, "{right}{right}ḥa-/_{home}ya_/lei {ctrl_n}ma'", "2. │ ma'")
+    press(first, "\x1b[A{home}", "Verse 1, note 1.1")
+    left = screen(first)
+    expect left.contains("▸ḥa-") and left.contains("Left over in verse 1 after 1.2: lei")
+    first.type_text(ctrl_q)
+    expect first.wait_for_exit(1s) == 0
+
+    expect read_file("words") == "[verse]\nya _ / lei\n[2.1] ḥa- / _\n\n[verse]\nma'\n"
+    expect screen(start_editor()) == left
+  })
+}
