@@ -21,7 +21,7 @@
 - Erasing a syllable while it's first being typed puts the verse back as it was, including any pin that it made.
 - A hold may carry on after a rest.
 - A syllable can't contain `-`, `_`, `/`, `[`, `]` or a space. A paste is taken whole or refused whole.
-- Leftovers take up to half of the editor's screen. If there are more, the list says so and scrolls with the cursor.
+- Leftovers take up to half of the editor's screen. If there are more, the list says so and scrolls with the cursor. In a terminal of under eight rows there's no room to say so, and the cursor's row comes first.
 - Undo goes back 200 steps, within one run.
 - A words file whose pin isn't a sung note of the melody is refused, with the line, and left as it is.
 - If another program changes the words file, the editor won't overwrite it. It says so, and prints the unsaved words when it quits, as it does after any save that fails.

@@ -53,11 +53,37 @@ You can also paste words, or write the words file by hand. `[verse]` starts a ve
 
 ## What's proved
 
-- Lining a verse up gives each sung note exactly one syllable or hold, in order, or marks it unfilled. A rest gets none, and a hold always has a syllable before it.
-- Adding or removing a syllable changes nothing on an earlier note, or from the next pin on. Adding never disturbs a pinned syllable.
-- Adding, pinning and unpinning lose and reorder nothing, and removing takes only the hold, or the syllable and its holds. Whatever has no note is among the verse's leftovers.
-- Given each note's width, the lines have every note once and in order. A line ends at a bar line unless that bar is too wide for it, and fits the page unless it's a single note.
+A proof covers every input, but doesn't rule out a panic.
 
-## What's only tested
+**Notes and syllables**
+- Every verse has as many notes as its melody has sung ones. Lining it up gives each exactly one syllable or hold, in order, or marks it unfilled. A rest gets none, and a hold always has a syllable before it.
+- Adding or removing a syllable changes nothing on an earlier note, or from the next pin on. Adding, pinning and unpinning lose and reorder nothing, and removing takes only the hold, or the syllable and its holds. Whatever has no note is among the verse's leftovers.
 
-Reading the two files, saving, what each key does, undo, measuring the columns, and drawing the sheet and its leftovers. Generated songs are printed and compared with a plain model, and saving is tried on a failing disk. That a verse has as many notes as its melody, and that the pieces of a row don't overlap, are checked as the program runs.
+**The editor's commands**
+- Typing or pasting adds just its letters at the cursor. The later lyrics keep their order, holds, hyphens and breaths, except that closing a syllable whose letters were all erased may take its holds.
+- Backspace only shortens the open syllable, and Delete only takes the one at the cursor. No other syllable is lost or reordered by those, by pinning or by moving about.
+- None of those changes another verse, moves a syllable that's before the cursor, or changes a note from the next pin on. A pinned syllable stays pinned to its note, unless it's the one that's being retyped, deleted or unpinned.
+- Adding or removing a verse leaves the others alone. A command that's refused changes nothing but the notice.
+- Only tested: that a fair command isn't refused, where a newly typed syllable ends, where a typed hyphen, hold or breath goes, that the holds and breaths before the cursor stay, where the cursor moves, and what an undo step covers.
+
+**What's left to do**
+- The counts are the number of unfilled notes, and of lyrics that have no note. "All placed" means that every note of every verse is filled, and nothing else has been typed.
+- Tab finds the next place where a phrase's unfilled notes or leftovers start, or else the song's first, and finds none only when all is placed. Putting these in the header and on the screen is only tested.
+
+**The layout**
+- The lines have every note once and in order. A line ends at a bar line unless that bar is too wide for it.
+- In a line's rows, each note's length, and its syllable, hold or `[]` in every verse, start in the column of its name. No two pieces of a row overlap.
+- Those rows fit the page, by the width of the text that's in them, unless the line is a single note. The row of bar numbers is left out of that.
+- The list of leftovers has every lyric that has no note.
+- Only tested: the `[+2]` sign's number, which notes get a breath, a bar line or a hold's line, the order of the leftovers, and turning the rows into the printed page or the screen, with its scrolling. A letter's width is taken from Stet's Unicode tables.
+
+**Saving**
+- The text that's saved for a song reads back, under the same melody, as exactly that song: its verses, syllables, holds, hyphens, breaths, pins and leftovers. The verse always has the letters that are being typed, so that text has them too.
+- Only tested: when that text is saved, and that it reaches the disk whole. The limits in package.stet keep the program from writing any file but WORDS.
+
+## How the rest is tested
+
+- Random keys and pastes, and every three editing keys in a row, are compared with a plain model of the editor.
+- Generated songs of up to twelve verses, with wide letters, are printed and read back column by column. They're also drawn on screens of up to 90 columns and 24 rows, while the cursor visits every note and leftover of a verse.
+- Saving is tried on a failing disk, with two editors at once, and after a kill.
+- Reading the melody, reading words that were written by hand, and which key gives which command have examples.
