@@ -61,8 +61,8 @@ A proof covers every input, but doesn't rule out a panic.
 
 **The editor's commands**
 - Typing or pasting adds just its letters at the cursor. The later lyrics keep their order, holds, hyphens and breaths, except that closing a syllable whose letters were all erased may take its holds.
-- Backspace only shortens the open syllable, and Delete only takes the one at the cursor. No other syllable is lost or reordered by those, by pinning or by moving about.
-- None of those changes another verse, moves a syllable that's before the cursor, or changes a note from the next pin on. A pinned syllable stays pinned to its note, unless it's the one that's being retyped, deleted or unpinned.
+- Typing, pasting, Enter, Backspace, Delete, pinning and moving about lose and reorder no syllable, apart from the open one, which Backspace may shorten or erase, and the one at the cursor, which Delete takes.
+- None of those changes another verse, moves a syllable that's before the cursor, or changes a note from the next pin on. Nor does one unpin or move a pinned syllable, unless it's the one that's being retyped, deleted or unpinned.
 - Adding or removing a verse leaves the others alone. A command that's refused changes nothing but the notice.
 - Only tested: that a fair command isn't refused, where a newly typed syllable ends, where a typed hyphen, hold or breath goes, that the holds and breaths before the cursor stay, where the cursor moves, and what an undo step covers.
 
