@@ -151,3 +151,17 @@ test "verses, pins, holds, breaths and leftovers open again as they were left" w
     expect screen(start_editor()) == left
   })
 }
+
+test "a stray letter that's erased is no longer counted or saved" with scenarios {
+  with_tune(() => {
+    (right, backspace) = ("\x1b[C", "\x7f")
+    write_file("words", "[verse]\nya lei-li ya\n")
+    app = start_editor()
+    press(app, "{right}x", "1 left over")
+    wait(1s)
+    app.type_text(backspace)
+    wait(1s)
+    expect read_file("words") == "[verse]\nya lei-li ya\n"
+    expect screen(app).contains("All placed")
+  })
+}
