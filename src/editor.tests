@@ -317,3 +317,27 @@ test "so do any three editing keys in a row" {
     }
   }
 }
+
+type LetterCount = Int where 1 <= it <= 3
+
+// Returns an editor that has had these keys and pastes, and has no syllable open.
+fn closed_after(opening: Opening, presses: [Press]) -> Editor {
+  var editor = after(opening.keys)
+  for press in presses { editor.apply(press.command()) }
+  editor.apply(:close)
+  editor
+}
+
+test "wherever a new syllable is erased, the song is at once as it was" (
+  opening: Opening,
+  presses: List<Press>,
+  count: LetterCount,
+) {
+  before = closed_after(opening, presses)
+  var editor = copy before
+  for _ in 0..count { editor.apply(:type_char('x')) }
+  if editor.notice == verse.Refusal.pinned.message { return }
+
+  for key in each("⌫".repeat(count), "⌦").chars { editor.apply(command_for(key)) }
+  expect editor.song == before.song and editor.cursor == before.cursor
+}
