@@ -46,7 +46,8 @@ Refusal is Shown {
 }
 
 // The syllable at the cursor, while it's being typed. The verse gets each letter as it comes, so
-// none is waiting to be saved. While there are no letters, the verse has the `original`.
+// none is waiting to be saved. A new syllable goes with its last letter. One that's being retyped
+// may have no letters for now, and then the verse has the `original`.
 type Draft {
   letters: Text,
   original: Spelling,
@@ -242,6 +243,7 @@ fn Editor.close_and_advance(edit self) -> Bool {
 }
 
 fn Editor.set_letters(edit self, take letters: Text) {
+  proved require not letters.is_empty() or @draft?.before_adding is none
   claim if succeeds {
     @cursor == old @cursor
       and @draft is not none
@@ -372,6 +374,7 @@ fn Editor.backspace(edit self) {
 
   if @draft is some(draft) and not draft.letters.is_empty() {
     kept = draft.letters[..unicode.grapheme_start(draft.letters, draft.letters.size - 1)]
+    if kept.is_empty() and draft.before_adding is not none { return @delete() }
     return @set_letters(kept)
   }
 

@@ -22,6 +22,7 @@ spec fn is_open(draft: Draft, song: Song, cursor: Place) -> Bool {
     and (draft.letters.is_empty() or syllable.spelling == draft.letters)
     and (draft.before_adding is none
       or (draft.before_adding is some(before)
+        and not draft.letters.is_empty()
         and only_lacks(before.song, before.cursor, song, cursor)))
 }
 
@@ -121,10 +122,6 @@ spec fn Editor.own_pin(self) -> Int {
   if verse.has_pin_on(@note()) { -1 } else { @note() }
 }
 
-spec fn Editor.erased_pin(self) -> Int {
-  if @is_erased() { @own_pin() } else { -1 }
-}
-
 // Says that only the cursor's verse has changed, and only from the note `first` up to the next pin.
 spec fn stays_put(was: Editor, now: Song, first: Int, unpinned: Int) -> Bool {
   same_but_for_verse(was.song, now, was.cursor.verse)
@@ -155,7 +152,7 @@ spec fn letter_of(char: Char) -> [u8] {
 // The later lyrics keep their holds, hyphens and breaths.
 spec fn has_typed(was: Editor, now: Editor, letters: [u8]) -> Bool {
   now.cursor.verse == was.cursor.verse
-    and stays_put(was, now.song, was.first_free(), was.erased_pin())
+    and stays_put(was, now.song, was.first_free(), -1)
     and now.first_free() >= was.first_free()
     and now.end() == was.end()
     and spellings(was.behind()).is_prefix_of(spellings(now.behind()))
@@ -172,9 +169,14 @@ spec fn ends_with(now: [[u8]], was: [[u8]]) -> Bool {
   now == was or (now.size > 0 and now[1..] == was)
 }
 
-// Says that Backspace has shortened the open syllable, or else has taken no syllable's letters.
+// Says that Backspace has shortened the open syllable or removed a new one, or else has taken no
+// syllable's letters.
 spec fn has_backspaced(was: Editor, now: Editor) -> Bool {
-  stays_put(was, now.song, was.first_free(), was.erased_pin())
+  if was.draft?.before_adding is some(before) and now.draft is none {
+    return now.song == before.song and has_deleted(was, now)
+  }
+
+  stays_put(was, now.song, was.first_free(), -1)
     and if was.letters().size == 0 {
       keeps_syllables(was, now.song)
     } else {
@@ -198,7 +200,7 @@ spec fn has_deleted(was: Editor, now: Editor) -> Bool {
 // Says that nothing has changed in the song, except that an erased syllable may have been removed.
 spec fn has_only_closed(was: Editor, now: Song) -> Bool {
   if not was.is_erased() { return now == was.song }
-  keeps_syllables(was, now) and stays_put(was, now, was.first_free(), was.erased_pin())
+  keeps_syllables(was, now) and stays_put(was, now, was.first_free(), -1)
 }
 
 // Says what a command may do to the song. A new command has to be given its own line here.

@@ -191,6 +191,7 @@ pub fn Model.enter(edit self) {
 
 // Each of the tests' letters is one byte.
 pub fn Model.backspace(edit self) {
+  if @letters?.size == 1 and @before_adding is not none { return @delete() }
   if @letters is some(letters) and letters != "" { return @spell(copy letters[..letters.size - 1]) }
   _ = @close()
   at = @previous() else return

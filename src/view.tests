@@ -152,7 +152,7 @@ test "the cursor shows where the next syllable would be left over" {
   expect window.press("li ").cursor == (35, 10)
 }
 
-test "a syllable whose letters are all erased leaves its note blank until it's closed" {
+test "a retyped syllable whose letters are all erased leaves its note blank until it's closed" {
   var window = Window.new("C:4 D", "[verse] a b")
   expect window.press("\r\x7f").text().contains("1. │   b │")
   expect window.press(right).text().contains("1. │ b [] │")
