@@ -162,6 +162,14 @@ test "a paste is typed in one step, or not at all" {
   expect editor.words() == "ya" and editor.notice == Refusal.not_a_letter.message
 }
 
+test "a stray syllable that's pasted inside a hold and erased leaves the hold whole" {
+  var editor = after("→→", "a _ _ _ b")
+  editor.apply(:paste("x"))
+  editor.apply(:backspace)
+  editor.apply(:close)
+  expect editor.words() == "a _ _ _ b"
+}
+
 const all_keys = "ab -_/←→⏎⌫⌦^↑↓⇤⇥↹⊕⊖↶↷"
 
 fn key_for(choice: u8) -> Char { all_keys.char_list()[Int(choice) % all_keys.char_count()] }
