@@ -349,3 +349,23 @@ test "wherever a new syllable is erased, the song is at once as it was" (
   for key in each("⌫".repeat(count), "⌦").chars { editor.apply(command_for(key)) }
   expect editor.song == before.song and editor.cursor == before.cursor
 }
+
+test "after a paste, every key does what it would if the same text had been typed" (
+  opening: Opening,
+  presses: List<Press>,
+  choices: List<u8>,
+) {
+  var pasted = closed_after(opening, presses)
+  var typed = copy pasted
+  text = choices.first_items(5).map(each => "{chosen(pasted_keys, each)}").join("") + "x"
+  pasted.apply(:paste(text))
+  if pasted.typed_letters() is none { return }  // It was refused.
+  for char in text.chars { typed.apply(:type_char(char)) }
+
+  // Undo takes back a whole paste, so it's meant to differ.
+  key = each(model_keys.replace("↶", "").char_list())
+  pasted.apply(command_for(key))
+  typed.apply(command_for(key))
+  expect pasted.song == typed.song and pasted.cursor == typed.cursor
+  expect pasted.typed_letters() == typed.typed_letters()
+}
