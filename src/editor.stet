@@ -270,13 +270,13 @@ fn Editor.set_letters(edit self, take letters: Text) {
 
 fn Editor.type_letter(edit self, letter: Char) {
   claim if succeeds { has_typed(old self, self, "{letter}") and not @is_erased() }
-  claim if succeeds and old @draft is none { only_lacks(old @song, old @cursor, @song, @cursor) }
 
   if @draft is some(draft) { return @set_letters("{draft.letters}{letter}") }
 
   spelling = Spelling.of("{letter}") else fail Refusal.not_a_letter
+  before_adding = @version()
   @insert(Lyric.of(spelling))
-  @draft = Draft { letters: spelling, original: spelling }
+  @draft = Draft { letters: spelling, original: spelling, before_adding }
 }
 
 fn Editor.end_syllable(edit self, has_hyphen: Bool) {
@@ -325,10 +325,6 @@ fn Editor.type_char(edit self, char: Char) {
     has_typed(old self, self, letter_of(char)) and not @is_erased()
   }
 
-  claim if succeeds and old @draft is none and @draft is not none {
-    only_lacks(old @song, old @cursor, @song, @cursor)
-  }
-
   if char.is_space() {
     @end_syllable(false)
   } else if char == lyric.hyphen {
@@ -342,16 +338,6 @@ fn Editor.type_char(edit self, char: Char) {
   } else {
     @type_letter(char)
   }
-}
-
-// A paste doesn't come through here, since keeping a version for each syllable would copy the verse
-// each time.
-fn Editor.type_key(edit self, char: Char) {
-  claim if succeeds { has_typed(old self, self, letter_of(char)) }
-
-  (was_open, before) = (@draft is not none, @version())
-  @type_char(char)
-  if not was_open and edit @draft is some(draft) { draft.before_adding = before }
 }
 
 fn Editor.paste(edit self, text: Str) {
@@ -469,7 +455,7 @@ fn Editor.run(edit self, command: Command) {
   }
 
   match command {
-    :type_char(char) => @type_key(char)
+    :type_char(char) => @type_char(char)
     :paste(text) => @paste(text)
     :retype => if @draft is none { @open() } else { _ = @close_and_advance() }
     :close => {}

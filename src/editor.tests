@@ -242,9 +242,9 @@ fn Press.command(self) -> Command {
 
 fn run_model(edit model: Model, command: Command) {
   match command {
-    :type_char(char) => return model.type_char(char, false)
+    :type_char(char) => return model.type_char(char)
     :paste(text) => {
-      for char in text.chars { model.type_char(char, true) }
+      for char in text.chars { model.type_char(char) }
       return
     }
     :retype => return model.enter()

@@ -158,7 +158,7 @@ fn Model.toggle_breath(edit self) {
   item.has_breath = not item.has_breath
 }
 
-pub fn Model.type_char(edit self, char: Char, is_pasted: Bool) {
+pub fn Model.type_char(edit self, char: Char) {
   offset = @cursor.offset
   if char is '[' | ']' { fail Refused {} }
   if char is not ' ' | '-' | '_' | '/' {
@@ -166,7 +166,7 @@ pub fn Model.type_char(edit self, char: Char, is_pasted: Bool) {
     before = (@verses, @cursor)
     @add("{char}")
     (@letters, @original) = ("{char}", "{char}")
-    if not is_pasted { @before_adding = before }
+    @before_adding = before
   } else if char == '-' and @letters is none {
     if offset > @run().size { fail Refused {} }
     at = @run()[..offset].find_last_where(item => item.text != "_") else fail Refused {}
