@@ -148,6 +148,11 @@ test "undo brings back what was unpinned, retyped or removed" {
   expect after("{each("→→→→^", "⏎⌫xyz ", "⏎⌫→", "⏎⌫", "⌦", "⊖", "→/")}↶", words).words() == words
 }
 
+test "undo brings back a syllable of one letter that's erased, and leaves earlier work alone" {
+  expect after("↓⇥lei ↑⇤⏎⌫↶", "w b [verse] d").words() == "w b [verse] d lei"
+  expect after("⏎⌫↶→", "w _ b").words() == "w _ b"
+}
+
 test "only the latest steps can be undone" {
   editor = after("{"a ".repeat(max_undo_steps + 2)}{"↶".repeat(max_undo_steps + 1)}")
   expect editor.words() == "a a" and editor.notice == Refusal.nothing_to_undo.message
