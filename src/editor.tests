@@ -355,6 +355,30 @@ test "wherever a new syllable is erased, the song is at once as it was" (
   expect editor.song == before.song and editor.cursor == before.cursor
 }
 
+// Returns the words, and whether the syllable at the cursor is blank for now.
+fn Editor.seen(self) -> (Text, Bool) { (@words(), @typed_letters() == "") }
+
+test "undo takes back any change that can be seen, and none from before its syllable was opened" (
+  opening: Opening,
+  presses: List<Press>,
+) {
+  var editor = after(opening.keys)
+  editor.apply(:close)
+  var since_closed = List<Text>()
+  for command in presses.map(each => each.command()) + [:retype, :backspace] {
+    was = editor
+    if was.typed_letters() is none { since_closed.clear() }
+    since_closed.push(was.words())
+    editor.apply(command)
+    if command is :undo | :redo or editor.seen() == was.seen() { continue }
+
+    var undone = copy editor
+    undone.apply(:undo)
+    expect undone.notice.is_empty() and undone.typed_letters() is none
+    expect since_closed.has(undone.words())
+  }
+}
+
 test "after a paste, every key does what it would if the same text had been typed" (
   opening: Opening,
   presses: List<Press>,
