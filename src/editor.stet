@@ -77,6 +77,8 @@ pub fn Editor.new(take song: Song) -> Editor { Editor { song } }
 // Returns none unless the syllable at the cursor is open.
 pub fn Editor.typed_letters(self) -> Str? { (try @draft).letters }
 
+fn Editor.is_erased(self) -> Bool { @draft is some(draft) and draft.letters.is_empty() }
+
 pub fn Editor.verse(self) -> read Verse { @song.verses[@cursor.verse].value }
 
 fn Editor.phrase(self) -> read Phrase { @verse().phrases[@cursor.spot.phrase] }
@@ -223,7 +225,8 @@ fn Editor.close(edit self) -> Bool {
     @song == old @song and @cursor == old @cursor
   }
 
-  is_erased = (@draft else return false).letters.is_empty()
+  if @draft is none { return false }
+  is_erased = @is_erased()
   if is_erased {
     @delete() catch refusal { @notice = "{refusal}" }
   }
@@ -492,7 +495,10 @@ pub fn Editor.apply(edit self, command: Command) {
   }
 
   proof pinned_syllables_stay(self, next, command)
-  is_edit = command is not :undo | :redo and next.song.verses != @song.verses
+
+  // Erasing a retyped syllable's only letter is an edit, though the verse still has it.
+  is_changed = next.song.verses != @song.verses or (next.is_erased() and not @is_erased())
+  is_edit = is_changed and command is not :undo | :redo
   is_same_step = @is_step_open and command is :type_char(_) | :backspace | :retype | :close
   if is_edit and not is_same_step { next.remember(@version()) }
 

@@ -107,8 +107,6 @@ spec fn Editor.letters(self) -> [u8] {
   if @draft is some(draft) { draft.letters.bytes } else { [] }
 }
 
-spec fn Editor.is_erased(self) -> Bool { @draft is some(draft) and draft.letters.is_empty() }
-
 // The first note whose syllable typing may move. It can't move a pinned one.
 spec fn Editor.first_free(self) -> Int {
   is_held_fast = @verse().is_pin(@cursor.spot) and @verse().lyric_at(@cursor.spot) is not none
