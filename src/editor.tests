@@ -98,6 +98,10 @@ test "a breath can be put before a pinned note, and taken out again" {
   expect after("→→→//", "a b c [2.1] d").words() == "a b c [2.1] d"
 }
 
+test "a hyphen can be put before a pinned note" {
+  expect after("→→→-", "ya ḥa _ [2.1] bī").words() == "ya ḥa- _ [2.1] bī"
+}
+
 test "what can't be typed is refused with a notice" {
   editor = after(each("[", "\u{323}", "_", "-", "/", "⏎", "⌦"))
   expect editor.words() == "" and not editor.notice.is_empty()
