@@ -292,6 +292,7 @@ fn Editor.end_syllable(edit self, has_hyphen: Bool) {
 // A hyphen that's typed after a syllable's holds still belongs to that syllable.
 fn Editor.hyphenate_previous(edit self) {
   proved require @draft is none
+  claim if (old self).follows_filled_note() { succeeds }
   claim @cursor == old @cursor
     and @draft is none
     and has_typed(old self, self, [])
@@ -305,6 +306,7 @@ fn Editor.hyphenate_previous(edit self) {
 
 fn Editor.toggle_breath(edit self) {
   proved require @draft is none
+  claim if (old self).follows_filled_note() { succeeds }
   claim @cursor == old @cursor
     and @draft is none
     and has_typed(old self, self, [])
@@ -326,6 +328,11 @@ fn Editor.add_hold(edit self) {
 fn Editor.type_char(edit self, char: Char) {
   claim if succeeds {
     has_typed(old self, self, letter_of(char)) and not @is_erased()
+  }
+
+  // A hyphen or a breath can always be put after a filled note.
+  claim if char is '-' | '/' and old @draft is none and (old self).follows_filled_note() {
+    succeeds
   }
 
   if char.is_space() {

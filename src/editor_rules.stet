@@ -107,6 +107,13 @@ spec fn Editor.letters(self) -> [u8] {
   if @draft is some(draft) { draft.letters.bytes } else { [] }
 }
 
+// Says that the cursor is on a note, and that the sung note before it is filled.
+spec fn Editor.follows_filled_note(self) -> Bool {
+  @verse().note_at(@cursor.spot) is some(note)
+    and 0 < note < @verse().note_count
+    and @verse().lyric_on(note - 1) is not none
+}
+
 // The first note whose syllable typing may move. It can't move a pinned one.
 spec fn Editor.first_free(self) -> Int {
   is_held_fast = @verse().is_pin(@cursor.spot) and @verse().lyric_at(@cursor.spot) is not none
