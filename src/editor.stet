@@ -298,8 +298,9 @@ fn Editor.hyphenate_previous(edit self) {
     and has_typed(old self, self, [])
     and keeps_syllables(old self, @song)
 
-  spot = @cursor.spot
-  earlier = @phrase().lyrics.slice(0, spot.offset) else fail Refusal.nothing_before
+  spot = @verse().spot_before(@cursor.spot) else fail Refusal.nothing_before
+  lyrics = @verse().phrases[spot.phrase].lyrics
+  earlier = lyrics.slice(0, spot.offset + 1) else fail Refusal.nothing_before
   offset = earlier.find_last_where(each => not each.is_hold()) else fail Refusal.nothing_before
   @set_hyphen(Spot { ..spot, offset }, true)
 }

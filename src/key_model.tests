@@ -168,9 +168,11 @@ pub fn Model.type_char(edit self, char: Char) {
     (@letters, @original) = ("{char}", "{char}")
     @before_adding = before
   } else if char == '-' and @letters is none {
-    if offset > @run().size { fail Refused {} }
-    at = @run()[..offset].find_last_where(item => item.text != "_") else fail Refused {}
-    @run()[at].has_hyphen = true
+    before = @previous() else fail Refused {}
+    edit run = @words().runs[before.start]
+    if before.offset >= run.size { fail Refused {} }
+    at = run[..=before.offset].find_last_where(item => item.text != "_") else fail Refused {}
+    run[at].has_hyphen = true
   } else {
     if @close() {
       if char is ' ' | '-' { @run()[offset].has_hyphen = char == '-' }
