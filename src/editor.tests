@@ -98,6 +98,10 @@ test "a breath can be put before a pinned note, and taken out again" {
   expect after("→→→//", "a b c [2.1] d").words() == "a b c [2.1] d"
 }
 
+test "removing either of a syllable's holds keeps the breath after them" {
+  expect after("{each("→", "→→")}⌦", "a _ _ / b").words() == "a _ / b"
+}
+
 test "a hyphen can be put before a pinned note" {
   expect after("→→→-", "ya ḥa _ [2.1] bī").words() == "ya ḥa- _ [2.1] bī"
 }
