@@ -156,6 +156,7 @@ fn Editor.delete(edit self) {
       and (old self).verse().lyric_at((old @cursor).spot) is some(lyric)
       and lyric.is_hold() {
     keeps_syllables(old self, @song)
+      and @ahead() == (old self).verse().words()[(old self).index() + 1..]
   }
 
   claim if succeeds {

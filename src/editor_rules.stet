@@ -191,15 +191,25 @@ spec fn has_backspaced(was: Editor, now: Editor) -> Bool {
     }
 }
 
-// Says that Delete has taken only the syllable at the cursor, if there is one.
+spec fn ending_in_breath(lyrics: [Lyric]) -> [Lyric] {
+  last = lyrics.last() else return []
+  lyrics[..lyrics.size - 1] + [Lyric { ..last, has_breath_after: true }]
+}
+
+// Says that Delete has taken only the syllable at the cursor, or else only the hold there. Taking a
+// hold loses no breath.
 spec fn has_deleted(was: Editor, now: Editor) -> Bool {
   words = was.verse().words()
+  deleted = words.get(was.index()) else return false
+  later = words[was.index() + 1..]
+  is_before_breath = deleted.is_hold() and deleted.has_breath_after
   now.cursor.verse == was.cursor.verse
     and stays_put(was, now.song, was.note(), was.own_pin())
-    and was.index() < words.size
-    and now.behind() == was.behind()
+    and now.behind()
+      == (if is_before_breath { ending_in_breath(was.behind()) } else { was.behind() })
     and now.draft is none
-    and spellings(now.ahead()) == spellings(words[was.index() + 1..])
+    and spellings(now.ahead()) == spellings(later)
+    and (now.ahead() == later or not deleted.is_hold())
 }
 
 // Says that nothing has changed in the song, except that an erased syllable may have been removed.
