@@ -106,6 +106,7 @@ fn Editor.change_marks(edit self, spot: Spot, take changed: Lyric) {
     and keeps_syllables(old self, @song)
   claim @verse().lyric_at(spot) == changed
     and @verse().spot_before(@cursor.spot) == (old self).verse().spot_before(@cursor.spot)
+  claim verse.is_spliced(@verse(), (old self).verse(), spot, 1, [changed])
 
   @song.replace(Place { ..@cursor, spot }, changed)
   spec was = (old self).verse()
@@ -157,6 +158,8 @@ fn Editor.delete(edit self) {
       and lyric.is_hold() {
     keeps_syllables(old self, @song)
       and @ahead() == (old self).verse().words()[(old self).index() + 1..]
+      and @cursor == old @cursor
+      and 0 < @cursor.spot.offset <= @phrase().lyrics.size
   }
 
   claim if succeeds {
@@ -176,6 +179,18 @@ fn Editor.delete(edit self) {
   spec kept_from = @index() + words.size - @verse().words().size
   prove @ahead() == words[kept_from..]
   proof holds_have_no_spelling(words, @index() + 1, kept_from)
+}
+
+// A breath after a hold ends the whole syllable, so it outlasts that hold.
+fn Editor.delete_keeping_breath(edit self) {
+  claim if succeeds { has_deleted(old self, self) }
+
+  deleted = @verse().lyric_at(@cursor.spot) else fail Refusal.no_syllable
+  @delete()
+  if deleted.is_hold() and deleted.has_breath_after {
+    spot = Spot { ..@cursor.spot, offset: @cursor.spot.offset - 1 }
+    @change_marks(spot, Lyric { ..@lyric_at(spot), has_breath_after: true })
+  }
 }
 
 fn Editor.toggle_pin(edit self) {
@@ -472,7 +487,7 @@ fn Editor.run(edit self, command: Command) {
     :retype => if @draft is none { @open() } else { _ = @close_and_advance() }
     :close => {}
     :backspace => @backspace()
-    :delete => @delete()
+    :delete => @delete_keeping_breath()
     :toggle_pin => @toggle_pin()
     :left => @cursor.spot = @verse().spot_before(@cursor.spot) else @cursor.spot
     :right => @cursor.spot = @verse().spot_after(@cursor.spot) else @cursor.spot

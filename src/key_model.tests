@@ -120,8 +120,11 @@ pub fn Model.delete(edit self) {
   offset = @cursor.offset
   if offset >= @run().size { fail Refused {} }
   var run = copy @run()
-  if run.remove(offset).text != "_" {
+  removed = run.remove(offset)
+  if removed.text != "_" {
     while run.get(offset)?.text == "_" { _ = run.remove(offset) }
+  } else if removed.has_breath {
+    run[offset - 1].has_breath = true
   }
 
   if @is_on_pin() and not run.is_empty() { fail Refused {} }
