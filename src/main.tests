@@ -165,3 +165,13 @@ test "a stray letter that's erased is no longer counted or saved" with scenarios
     expect screen(app).contains("All placed")
   })
 }
+
+test "Ctrl-Z takes back a Ctrl-K that was pressed by mistake" with scenarios {
+  with_tune(() => {
+    app = start_editor()
+    press(app, "ya \x0b", "Remove verse 1")
+    app.type_text("\x1a")
+    wait(1s)
+    expect screen(app).contains("1. │ ya") and not screen(app).contains("Remove verse")
+  })
+}
