@@ -175,3 +175,18 @@ test "Ctrl-Z takes back a Ctrl-K that was pressed by mistake" with scenarios {
     expect screen(app).contains("1. │ ya") and not screen(app).contains("Remove verse")
   })
 }
+
+test "after any other key, Ctrl-Z stays in the editor and Ctrl-Q quits" with scenarios {
+  with_tune(() => {
+    app = start_editor()
+    key = Char(u8(each(0..128)))
+    if key is '\x03' | '\x11' { return }  // These end the editor.
+    app.type_text("ya{key}")
+    wait(100ms)
+    if each(false, true) { app.type_text("\x1a") }
+    wait(100ms)
+    expect screen(app).contains("Layali")
+    app.type_text(ctrl_q)
+    expect app.wait_for_exit(1s) == 0
+  })
+}
