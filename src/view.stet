@@ -32,7 +32,6 @@ fn command_for(event: Event, page_width: Size) -> Command? {
     :key(:end, :plain) => :verse_end
     :key(:tab, :plain) => :next_loose_end
     :key(:char('n'), :ctrl) => :add_verse
-    :key(:char('z'), :ctrl) => :undo
     :key(:char('y'), :ctrl) => :redo
     :paste(text) => :paste(text)
     else => none
@@ -92,7 +91,20 @@ fn removal_dialog(edit app: App) {
   })
 }
 
+// These work in a dialog too, where Ctrl-Z would otherwise suspend the program.
+fn handle_global_key(edit app: App, event: Event) -> Bool {
+  match event {
+    :key(:char('q'), :ctrl) => ui.quit()
+    :key(:char('z'), :ctrl) if app.is_confirming_removal => app.is_confirming_removal = false
+    :key(:char('z'), :ctrl) => app.editor.apply(:undo)
+    else => return false
+  }
+
+  true
+}
+
 pub fn show(edit app: App) {
+  ui.intercept_keys(event => handle_global_key(edit app, event))
   header(app.editor)
   ui.with_size((columns, _) => {
     ui.on_event(event => {
@@ -111,7 +123,6 @@ pub fn show(edit app: App) {
   }
 
   footer(app.editor)
-  if ui.is_pressed(:char('q'), mods: :ctrl) { ui.quit() }
   if ui.is_pressed(:char('k'), mods: :ctrl) { app.is_confirming_removal = true }
   if app.is_confirming_removal { removal_dialog(edit app) }
 }
