@@ -75,6 +75,11 @@ test "the end of a syllable that's wider than the screen can be seen as it's typ
   expect frame.text().contains("aaz") and frame.cursor == (19, 4)
 }
 
+test "Backspace erases on a terminal that sends it as Ctrl-H" {
+  var window = Window.new("C:4")
+  expect window.press("yaa\x08").text().contains("1. │ ya │")
+}
+
 test "a refusal is explained until the next key" {
   var window = Window.new("C:4")
   expect window.press("_").text().contains("no syllable here to hold")
