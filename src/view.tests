@@ -162,3 +162,47 @@ test "a retyped syllable whose letters are all erased leaves its note blank unti
   expect window.press("\r\x7f").text().contains("1. │   b │")
   expect window.press(right).text().contains("1. │ b [] │")
 }
+
+// README.md's keys, in each of the ways that terminals send them.
+fn sent_keys() -> List<(Text, Command)> {
+  [
+    ("\r", :retype),
+    ("\x7f", :backspace),
+    ("\x08", :backspace),
+    ("\x1b[3~", :delete),
+    ("\x10", :toggle_pin),
+    ("\x1b[A", :step(:up, 80)),
+    ("\x1bOA", :step(:up, 80)),
+    ("\x1b[B", :step(:down, 80)),
+    ("\x1bOB", :step(:down, 80)),
+    ("\x1b[C", :right),
+    ("\x1bOC", :right),
+    ("\x1b[D", :left),
+    ("\x1bOD", :left),
+    ("\x1b[H", :verse_start),
+    ("\x1bOH", :verse_start),
+    ("\x1b[1~", :verse_start),
+    ("\x1b[7~", :verse_start),
+    ("\x1b[F", :verse_end),
+    ("\x1bOF", :verse_end),
+    ("\x1b[4~", :verse_end),
+    ("\x1b[8~", :verse_end),
+    ("\t", :next_loose_end),
+    ("\x0e", :add_verse),
+    ("\x1a", :undo),
+    ("\x19", :redo),
+    ("\x1b", :close),
+  ]
+}
+
+test "each key gives its command, however the terminal sends it" {
+  (bytes, command) = each(sent_keys())
+  var window = Window.new("C:4 D E F G", "[verse] a [verse] b c [verse] d")
+  _ = window.press("{down}{right}xy")
+  var expected = copy window.app.editor
+  expected.apply(command)
+  expect expected != window.app.editor
+
+  _ = window.press(bytes)
+  expect window.app.editor == expected
+}
