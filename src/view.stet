@@ -22,6 +22,7 @@ fn command_for(event: Event, page_width: Size) -> Command? {
     :key(:enter, :plain) => :retype
     :key(:escape, :plain) => :close
     :key(:backspace, :plain) => :backspace
+    :key(:char('h'), :ctrl) => :backspace  // as some terminals send it
     :key(:delete, :plain) => :delete
     :key(:char('p'), :ctrl) => :toggle_pin
     :key(:left, :plain) => :left
