@@ -49,3 +49,10 @@ test "the last note before a pin says how many lyrics are left over" {
     1. │ a__[+2] d[+1] │
     """
 }
+
+test "a bar's number doesn't stick out of the page" {
+  bar_count = 100_000
+  song = Song.new(melody.parse("C:4 | ".repeat(bar_count)), "[verse] {"a ".repeat(bar_count)}")
+  sheet = Sheet.new(song, 24)
+  expect sheet.rows_of(sheet.lines[sheet.lines.size - 1])[0].plain_text() == "   99996   99998"
+}
