@@ -309,8 +309,8 @@ pub fn Sheet.rows_of(self, line: Line) -> List<Row> {
     @is_drawn(result[rows_above_verses + verse], :verse(verse), line, line.end)
   }
 
-  // What's drawn fits the page, unless it's a single note. A bar's number may stick out.
-  claim line.end == line.start + 1 or every row in result[1..] { row.width <= @page_width }
+  // What's drawn fits the page, unless it's a single note.
+  claim line.end == line.start + 1 or every row in result { row.width <= @page_width }
 
   var rows: List<Row> = [@bar_numbers(line), @row_of(line, :pitches), @row_of(line, :lengths)]
   for verse in 0..@cells.size { rows.push(@row_of(line, :verse(verse))) }
