@@ -176,13 +176,17 @@ pub fn Sheet.note_beyond(self, sung_note: Size, direction: Direction) -> Size? {
 fn guide(column: Size, take text: Text) -> Piece { Piece { column, text, kind: :guide } }
 
 fn Sheet.bar_numbers(self, line: Line) -> Row {
+  claim line.end == line.start + 1 or result.width <= @page_width
+
   var row = Row.new(), column = @margin
   for index in line.start..line.end {
     position = @song.melody.notes[index].position
 
-    // The number of a bar may be wider than the bar, and then the next goes without.
+    // A number may be wider than its bar. It's left out if it would touch the one before, or stick
+    // out of a line that otherwise fits.
     if (position.number == 1 or index == line.start) and column > row.width {
-      row.put(guide(column, "{position.bar}"))
+      number = guide(column, "{position.bar}")
+      if number.end() <= @page_width or line.end == line.start + 1 { row.put(number) }
     }
 
     column += @rooms[index].width()
