@@ -101,6 +101,46 @@ test "after a kill, the editor opens with what was typed a second before" with s
   })
 }
 
+test "a change to any verse is saved, even if it moves no syllable" with scenarios {
+  with_tune(() => {
+    write_file("words", "[verse]\nya lei\n\n[verse]\nya li\n")
+    (keys, saved) = each(
+      ("\x10", "[verse]\nya\n[1.2] li\n"),
+      ("/", "[verse]\nya / li\n"),
+      ("-", "[verse]\nya-li\n"),
+      ("\rn", "[verse]\nya lin\n"),
+    )
+    start_editor().type_text("\x1b[B\x1b[C{keys}")
+    wait(1s)
+    expect read_file("words") == "[verse]\nya lei\n\n{saved}"
+  })
+}
+
+test "a retyped syllable that's left blank stays in the file until the editor quits"
+    with scenarios {
+  with_tune(() => {
+    write_file("words", "[verse] ya lei")
+    app = start_editor()
+    app.type_text("\r\x7f\x7f")
+    wait(1s)
+    expect read_file("words") == "[verse] ya lei"
+    app.type_text(ctrl_q)
+    expect app.wait_for_exit(1s) == 0 and read_file("words") == "[verse]\nlei\n"
+  })
+}
+
+test "the warning goes once the words can be saved again" with scenarios {
+  with_tune(() => {
+    write_file("words", "[verse]")
+    app = start_editor()
+    write_file("words", "[verse] other")
+    press(app, "ya", "Not saved")
+    write_file("words", "[verse]")
+    wait(1s)
+    expect read_file("words") == "[verse]\nya\n" and not screen(app).contains("Not saved")
+  })
+}
+
 test "a file that's only looked at isn't rewritten" with scenarios {
   with_tune(() => {
     write_file("words", "[verse]   ya__")

@@ -76,3 +76,9 @@ test "each length is half of the one before" {
   expect spelled_out("time: 2/2\nC:2 C:4 C:8 C:16 C:32 C:64 C D:1")
     == "C:2 C:4 C:8 C:16 C:32 C:64 C:64 | D:1 |"
 }
+
+test "a dot adds half of a length, and three of a triplet make two" {
+  (length, half) = each(("1", "2"), ("2", "4"), ("4", "8"), ("8", "16"), ("16", "32"), ("32", "64"))
+  expect spelled_out("time: 2/{length}\nC:{length}. D:{half} E:{length}t F G A:{length}")
+    == "C:{length}. D:{half} | E:{length}t F:{length}t G:{length}t | A:{length} |"
+}

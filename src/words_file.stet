@@ -28,6 +28,9 @@ pub fn WordsFile.new(take path: Path, text: Str, take song: Song) -> WordsFile {
 pub fn WordsFile.is_up_to_date(self, song: Song) -> Bool { @saved?.verses == song.verses }
 
 pub fn WordsFile.save(edit self, song: Song) {
+  // The write is skipped only if every verse is as it was last saved or loaded.
+  claim if succeeds { (old @saved)?.verses == song.verses or io.update returned _ }
+
   if @is_up_to_date(song) { return }
 
   @saved = none
