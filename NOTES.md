@@ -5,6 +5,11 @@
 - **May a syllable be added on a pinned note itself?** Only while that note is unfilled. Otherwise it's refused, since it would push the pinned syllable off its note.
 - **Who says where the breaths fall?** Everyone breathes at a rest, and where the melody marks a breath. A verse can add its own, which move with its words.
 - **How does a bar wrap when it's wider than the page?** Between two of its notes. No other bar is split.
+- **Where should words go if they can't be saved and the terminal is then closed?** They're lost, since they're only printed. A rescue file would keep them, but the program may write only the words file.
+- **Should a syllable that's blank while it's retyped count as unfilled?** It doesn't. Its old spelling is counted and saved until it's closed, so a crash can't take its holds. The header may say "All placed" meanwhile.
+- **Should punctuation be a syllable?** Anything but the marks is a letter. So the comma in `lei__,` takes a note, a typographic hyphen doesn't end a syllable, and a pasted `✓` looks like a breath. They could be refused or converted.
+- **Is a written bar that has too many beats a mistake?** It isn't reported. In 3/4, `C:4 D E F |` makes two bars, which renumbers the later bars and so moves their pins.
+- **Should a huge paste be refused?** It isn't, and its time grows with the square of the verse's length. The editor stops for 0.05 s at 1,000 syllables, 4 s at 10,000, and over 45 s at 40,000.
 
 ## Rules that must always hold
 1. In each verse, every sung note has exactly one syllable, new or held, or is shown as unfilled. A rest has none.
@@ -18,10 +23,14 @@
 - Words fill a phrase from its start, with no gaps. So a syllable that's typed after an unfilled note pins its own note, and unpinning lets words flow back into any gap.
 - Typing never runs on past a pin, even one whose note is unfilled. The extra syllables are left over.
 - A held note can't be pinned. A pinned syllable can be retyped, but can be removed only if no syllable follows it before the next pin.
-- Erasing a syllable while it's first being typed puts the verse back as it was, including any pin that it made.
+- Erasing a syllable while it's first being typed, or just after it's pasted, at once puts the verse back as it was, including any pin that it made. Once it has been closed, erasing it takes the holds after it too.
+- A hyphen or a breath that's typed on a pinned note goes to the words before the pin. Backspace there only moves the cursor.
+- A breath after a hold stays when that hold is removed.
 - A hold may carry on after a rest.
 - A syllable can't contain `-`, `_`, `/`, `[`, `]` or a space. A paste is taken whole or refused whole.
 - Leftovers take up to half of the editor's screen. If there are more, the list says so and scrolls with the cursor. In a terminal of under eight rows there's no room to say so, and the cursor's row comes first.
-- Undo goes back 200 steps, within one run.
+- Undo goes back 200 steps, within one run. While the editor asks about removing a verse, Ctrl-Z keeps the verse.
+- The title, the legend and a heading of leftovers aren't wrapped to the page.
+- A bar's number is left out if it would touch the one before or stick out of the page, which takes at least 1,000 bars.
 - A words file whose pin isn't a sung note of the melody is refused, with the line, and left as it is.
 - If another program changes the words file, the editor won't overwrite it. It says so, and prints the unsaved words when it quits, as it does after any save that fails.

@@ -13,7 +13,7 @@ Build it with `stet build`, and then:
     tmp/main songs/layali.melody songs/layali.words                      # edit
     tmp/main songs/layali.melody songs/layali.words --print --width 100  # the finished sheet
 
-The melody is only read. The words file is made if it's missing, and saved as you type.
+The melody is only read. The words file is saved as you type, and your first edit makes it if it's missing.
 
 On the sheet, `✓` is a breath, `r` a rest, `[]` an unfilled note, and `[+2]` says that two syllables or holds are left over there. Leftovers are listed below the music until they have notes. The editor marks a pin with `▸`.
 
@@ -39,7 +39,7 @@ On the sheet, `✓` is a breath, `r` a rest, `[]` an unfilled note, and `[+2]` s
 | `/` | Add or remove this verse's breath just before the cursor. |
 | Enter | Retype the syllable at the cursor. Enter again or Esc closes it. |
 | Backspace | Take back a letter, a hold or a breath. |
-| Delete | Remove a hold, or a syllable with its holds. |
+| Delete | Remove a hold, or a syllable with its holds and their breaths. |
 | Ctrl-P | Pin or unpin this note, in this verse. |
 | Arrows, Home, End | Move among the notes, verses and leftovers. |
 | Tab | Go to the next unfilled notes or leftovers. |
@@ -57,33 +57,37 @@ A proof covers every input, but doesn't rule out a panic.
 
 **Notes and syllables**
 - Every verse has as many notes as its melody has sung ones. Lining it up gives each exactly one syllable or hold, in order, or marks it unfilled. A rest gets none, and a hold always has a syllable before it.
-- Adding or removing a syllable changes nothing on an earlier note, or from the next pin on. Adding, pinning and unpinning lose and reorder nothing, and removing takes only the hold, or the syllable and its holds. Whatever has no note is among the verse's leftovers.
+- Adding or removing a syllable changes nothing on an earlier note, or from the next pin on. Adding, pinning and unpinning lose and reorder nothing, and removing takes only the hold, or the syllable with its holds and their breaths. Whatever has no note is among the verse's leftovers.
 
 **The editor's commands**
 - Typing or pasting adds just its letters at the cursor. The later lyrics keep their order, holds, hyphens and breaths, except that closing a syllable whose letters were all erased may take its holds.
 - Typing, pasting, Enter, Backspace, Delete, pinning and moving about lose and reorder no syllable, apart from the open one, which Backspace may shorten or erase, and the one at the cursor, which Delete takes.
 - None of those changes another verse, moves a syllable that's before the cursor, or changes a note from the next pin on. Nor does one unpin or move a pinned syllable, unless it's the one that's being retyped, deleted or unpinned.
+- Delete on a hold takes just that hold, and keeps any breath after it.
 - Adding or removing a verse leaves the others alone. A command that's refused changes nothing but the notice.
-- Only tested: that a fair command isn't refused, where a newly typed syllable ends, where a typed hyphen, hold or breath goes, that the holds and breaths before the cursor stay, where the cursor moves, and what an undo step covers.
+- Only tested: that a fair command isn't refused, that the pin key pins or unpins, how much Backspace erases, where a newly typed syllable ends, where a typed hyphen, hold or breath goes, that typing keeps the holds and breaths before the cursor, that erasing a syllable, Backspace and pinning keep the other holds and breaths, where the cursor moves, and what an undo step covers.
 
 **What's left to do**
-- The counts are the number of unfilled notes, and of lyrics that have no note. "All placed" means that every note of every verse is filled, and nothing else has been typed.
+- The counts are the number of unfilled notes, and of lyrics that have no note. "All placed" means that every note of every verse is filled, and nothing else has been typed. A syllable that's blank while it's retyped still counts.
 - Tab finds the next place where a phrase's unfilled notes or leftovers start, or else the song's first, and finds none only when all is placed. Putting these in the header and on the screen is only tested.
 
 **The layout**
 - The lines have every note once and in order. A line ends at a bar line unless that bar is too wide for it.
 - In a line's rows, each note's length, and its syllable, hold or `[]` in every verse, start in the column of its name. No two pieces of a row overlap.
-- Those rows fit the page, by the width of the text that's in them, unless the line is a single note. The row of bar numbers is left out of that.
+- Those rows fit the page, by the width of the text that's in them, unless the line is a single note. So does its row of bar numbers.
 - The list of leftovers has every lyric that has no note.
-- Only tested: the `[+2]` sign's number, which notes get a breath, a bar line or a hold's line, the order of the leftovers, and turning the rows into the printed page or the screen, with its scrolling. A letter's width is taken from Stet's Unicode tables.
+- Only tested: that the margin and the notes take no more room than they need, the `[+2]` sign's number, which notes get a breath, a bar line or a hold's line, the leftovers' order, headings and breaths, and turning the rows into the printed page or the screen, with its scrolling. A letter's width is taken from Stet's Unicode tables.
 
 **Saving**
 - The text that's saved for a song reads back, under the same melody, as exactly that song: its verses, syllables, holds, hyphens, breaths, pins and leftovers. The verse always has the letters that are being typed, so that text has them too.
-- Only tested: when that text is saved, and that it reaches the disk whole. The limits in package.stet keep the program from writing any file but WORDS.
+- A save skips the write only if every verse equals the copy that was kept at the last save or load.
+- Only tested: keeping that copy, when a save is tried, and that the text reaches the disk whole. The limits in package.stet keep the program from writing any file but WORDS, apart from the lock and the temporary file that a save puts beside it.
 
 ## How the rest is tested
 
 - Random keys and pastes, and every three editing keys in a row, are compared with a plain model of the editor.
+- Without that model, random keys also check that a new syllable that's erased leaves no trace, that a paste acts as typing does, and that undo takes back the latest change and nothing from before its syllable.
 - Generated songs of up to twelve verses, with wide letters, are printed and read back column by column. They're also drawn on screens of up to 90 columns and 24 rows, while the cursor visits every note and leftover of a verse.
 - Saving is tried on a failing disk, with two editors at once, and after a kill.
-- Reading the melody, reading words that were written by hand, and which key gives which command have examples.
+- Each editing key is sent in the ways that common terminals send it.
+- Reading the melody, and reading words that were written by hand, have examples.
