@@ -108,10 +108,6 @@ fn Song.loose_ends(self) -> List<Place> {
 
   var places = List<Place>()
   for verse, each in @verses {
-    invariant every place: Place {
-      places.has(place) == (@is_loose_end(place) and place.verse < verse)
-    }
-
     for index, phrase in each.phrases {
       invariant every place: Place {
         places.has(place)

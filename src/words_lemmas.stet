@@ -253,8 +253,6 @@ proof fn lyrics_are_read(
 proof fn same_pin(a: Position, b: Position) {
   require pin_bytes(a).map(byte => Char(byte)) == pin_bytes(b).map(byte => Char(byte))
   claim a == b
-
-  prove pin_bytes(a) == pin_bytes(b)
 }
 
 proof fn pin_names_its_note(melody: Melody, note: Int) {
@@ -296,8 +294,6 @@ proof fn run_is_read(verses: [[Run]], runs: [Run], at: Int, rest: [Char], melody
     spec gap: Char = if run.sounds.size == 0 { '\n' } else { ' ' }
     pin_names_its_note(melody, run.start)
     word_ends(state, [], pin, gap, lyrics, started, melody)
-  } else {
-    prove state == started
   }
 }
 
