@@ -161,6 +161,10 @@ test "undo brings back a syllable of one letter that's erased, and leaves earlie
   expect after("⏎⌫↶→", "w _ b").words() == "w _ b"
 }
 
+test "a wrong first letter that's erased makes no undo step of its own" {
+  expect after("ya x⌫lei ↶↶").words() == ""
+}
+
 test "only the latest steps can be undone" {
   editor = after("{"a ".repeat(max_undo_steps + 2)}{"↶".repeat(max_undo_steps + 1)}")
   expect editor.words() == "a a" and editor.notice == Refusal.nothing_to_undo.message
