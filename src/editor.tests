@@ -391,6 +391,17 @@ test "undo takes back any change that can be seen, and none from before its syll
   }
 }
 
+// The first may only take back something that was typed and then erased.
+test "every undo after the first changes the words" (opening: Opening, presses: List<Press>) {
+  var editor = closed_after(opening, presses)
+  editor.apply(:undo)
+  while not editor.past.is_empty() {
+    was = editor.words()
+    editor.apply(:undo)
+    expect editor.words() != was
+  }
+}
+
 test "after a paste, every key does what it would if the same text had been typed" (
   opening: Opening,
   presses: List<Press>,
