@@ -468,6 +468,8 @@ fn Editor.redo(edit self) {
 }
 
 fn Editor.remember(edit self, take version: Frozen<Version>) {
+  // The last step may have come to nothing, as when a letter is typed and erased.
+  if @past.last()?.song.verses == version.song.verses { _ = @past.pop() }
   if @past.size == max_undo_steps { _ = @past.remove(0) }
   @past.push(version)
   @undone.clear()
