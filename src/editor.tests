@@ -21,16 +21,25 @@ table command_for(char: Char) -> Command {
   else => :type_char(char)
 }
 
-// The melody has six sung notes: 1.1, 1.2, 1.3, 2.1, 2.3 and 2.4. Each bar fills a line of 20
-// columns.
-fn after(keys: Str, words: Str = "") -> Editor {
-  var editor = Editor.new(Song.new(melody.parse("C:4 D E | F r G A"), "[verse] {words}"))
+// The sung notes are 1.1, 1.2, 1.3, 2.1, 2.3 and 2.4. Each bar fills a line of 20 columns.
+const six_notes = "C:4 D E | F r G A"
+const eight_notes = "time: 4/4\nC:4 D E F | G A B C"
+
+fn after(keys: Str, words: Str = "", tune: Str = six_notes) -> Editor {
+  var editor = Editor.new(Song.new(melody.parse(tune), "[verse] {words}"))
   for char in keys.chars { editor.apply(command_for(char)) }
   editor
 }
 
 fn Editor.words(self) -> Text {
   @song.words_text().trim_prefix("[verse]").words().list().join(" ")
+}
+
+// Returns what's on each of the verse's notes.
+fn Editor.notes(self) -> Text {
+  List<Text>
+    .filled_by(@verse().note_count, note => @verse().lyric_on(note)?.typed() else "[]")
+    .join(" ")
 }
 
 test "hyphens, spaces, holds and breaths end a syllable" {
@@ -104,6 +113,29 @@ test "removing either of a syllable's holds keeps the breath after them" {
 
 test "a hyphen can be put before a pinned note" {
   expect after("→→→-", "ya ḥa _ [2.1] bī").words() == "ya ḥa- _ [2.1] bī"
+}
+
+test "a comma after a syllable's holds takes no note" {
+  expect after("ya lei-li__, ya ʿein", tune: eight_notes).notes() == "ya lei- li, _ _ ya ʿein []"
+}
+
+test "a stop that's typed on a pinned note goes before the pin, and undo takes it back" {
+  words = "ya lei _ _ [2.1] ya"
+  expect after("→→→→!", words, eight_notes).words() == "ya lei! _ _ [2.1] ya"
+  expect after("→→→→!↶", words, eight_notes).words() == words
+  expect after("ya lei ?!↶").words() == "ya lei?"
+}
+
+test "a stop is refused in an empty verse, and after an unfilled note" {
+  expect after(",").notice == Refusal.nothing_before.message and after(",").words() == ""
+  expect after("→→,", "ya").notice == Refusal.nothing_before.message
+}
+
+test "a stop is refused while a retyped syllable is blank, and is a letter after that" {
+  refused = after("→⏎⌫⌫,", "ya li", eight_notes)
+  expect refused.notice == Refusal.not_a_letter.message and refused.words() == "ya li"
+  expect after("→⏎⌫⌫,la,⏎", "ya li", eight_notes).notes() == "ya la, [] [] [] [] [] []"
+  expect after("a.b").words() == "a.b"
 }
 
 test "what can't be typed is refused with a notice" {

@@ -230,3 +230,31 @@ test "after any other key, Ctrl-Z stays in the editor and Ctrl-Q quits" with sce
     expect app.wait_for_exit(1s) == 0
   })
 }
+
+const eight_notes = "time: 4/4\nC:4 D E F | G A B C"
+
+test "a comma takes no note, before or after the song is opened again" with scenarios {
+  with_tune(() => {
+    write_file("tune", "title: Layali\n{eight_notes}")
+    row = "1. │ ya lei- li,___│__ ya ʿein [] │"
+    first = start_editor()
+    press(first, "ya lei-li__, ya ʿein", row)
+    first.type_text(ctrl_q)
+    expect first.wait_for_exit(1s) == 0
+    expect read_file("words") == "[verse]\nya lei-li, _ _ ya ʿein\n"
+    press(start_editor(), "", row)
+  })
+}
+
+test "a stop in the words file goes on the syllable before, but not across a pin" with scenarios {
+  with_tune(() => {
+    write_file("tune", eight_notes)
+    write_file("words", "[verse]\nya lei- _ _ ... ya ؟")
+    expect run_command("tune words --print").stdout.contains("1. │ ya lei...-____ │ ya؟ [] [] [] │")
+
+    refused = "[verse]\nya lei [2.1] , ya"
+    write_file("words", refused)
+    expect_failure("tune words {each("", "--print")}", "can't load the words: line 2: ")
+    expect read_file("words") == refused
+  })
+}
