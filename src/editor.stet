@@ -347,6 +347,9 @@ fn Editor.type_char(edit self, char: Char) {
     has_typed(old self, self, letter_of(char)) and not @is_erased()
   }
 
+  // A stop takes no note.
+  claim if succeeds and lyric.is_stop(char) { moves_nothing(old self, self) }
+
   // A hyphen or a breath can always be put after a filled note.
   claim if char is '-' | '/' and old @draft is none and (old self).follows_filled_note() {
     succeeds

@@ -274,8 +274,8 @@ test "undoing everything gives the first words, and redoing it gives the last" (
 }
 
 // Letters and erasing come up more often than the other keys.
-const model_keys = "abab c-_/_←→→⏎⌫⌫⌫⌦^^↑↓⇤⇥↹⊕⊖↶↷⎋["
-const pasted_keys = "abc  -_/_["
+const model_keys = "abab c-_/_←→→⏎⌫⌫⌫⌦^^↑↓⇤⇥↹⊕⊖↶↷⎋[,؟"
+const pasted_keys = "abc  -_/_[.…"
 
 type Press = key(u8) | another_key(u8) | paste([u8; 5], size: u8)
 
@@ -364,7 +364,7 @@ test "every key and paste does to the words just what a plain model says" (
 }
 
 test "so do any three editing keys in a row" {
-  keys = "a -_/←→⏎⌫⌦^".char_list()
+  keys = "a -_/,←→⏎⌫⌦^".char_list()
   opening = each(Opening.all).keys
   for first in keys {
     for second in keys {
@@ -397,6 +397,18 @@ test "wherever a new syllable is erased, the song is at once as it was" (
 
   for key in each("⌫".repeat(count), "⌦").chars { editor.apply(command_for(key)) }
   expect editor.song == before.song and editor.cursor == before.cursor
+}
+
+test "wherever any stop is typed, every note keeps what it had, apart from that stop" (
+  opening: Opening,
+  presses: List<Press>,
+) {
+  var editor = after(opening.keys)
+  for press in presses { editor.apply(press.command()) }
+  (was, stop) = (editor, each(key_model.stop_chars.char_list()))
+  editor.apply(:type_char(stop))
+  expect editor.notes().replace("{stop}", "") == was.notes().replace("{stop}", "")
+  expect editor.song.leftover_count() == was.song.leftover_count() and editor.cursor == was.cursor
 }
 
 // Returns the words, and whether the syllable at the cursor is blank for now.

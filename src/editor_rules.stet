@@ -169,6 +169,25 @@ spec fn has_typed(was: Editor, now: Editor, letters: [u8]) -> Bool {
     }
 }
 
+// Says that two lyrics differ at most in a syllable's spelling.
+spec fn has_same_marks(a: Lyric, b: Lyric) -> Bool {
+  a.syllable?.has_hyphen == b.syllable?.has_hyphen and a.has_breath_after == b.has_breath_after
+}
+
+// Says that the cursor, and every syllable, hold, hyphen, breath and pin, is where it was.
+spec fn moves_nothing(was: Editor, now: Editor) -> Bool {
+  now.cursor == was.cursor
+    and same_but_for_verse(was.song, now.song, was.cursor.verse)
+    and now.verse().phrases.size == was.verse().phrases.size
+    and every index, phrase in now.verse().phrases {
+      spec earlier = was.verse().phrases[index]
+      phrase.start == earlier.start
+        and phrase.is_pinned == earlier.is_pinned
+        and phrase.lyrics.size == earlier.lyrics.size
+        and every at, each in phrase.lyrics { has_same_marks(each, earlier.lyrics[at]) }
+    }
+}
+
 // An erased syllable that's pinned may come back, in front of the others.
 spec fn ends_with(now: [[u8]], was: [[u8]]) -> Bool {
   now == was or (now.size > 0 and now[1..] == was)

@@ -161,21 +161,32 @@ fn Model.toggle_breath(edit self) {
   item.has_breath = not item.has_breath
 }
 
+// Returns the syllable that a hyphen or a stop goes to, when none is open.
+fn Model.syllable_before(self) -> edit Item fails Refused {
+  before = @previous() else fail Refused {}
+  run = @words().runs[before.start]
+  if before.offset >= run.size { fail Refused {} }
+  at = run[..=before.offset].find_last_where(item => item.text != "_") else fail Refused {}
+  @words().runs[before.start][at]
+}
+
+pub const stop_chars = ",.;:!?…،؛؟"
+
 pub fn Model.type_char(edit self, char: Char) {
   offset = @cursor.offset
   if char is '[' | ']' { fail Refused {} }
-  if char is not ' ' | '-' | '_' | '/' {
+  is_stop = stop_chars.char_list().has(char)
+  if is_stop and @letters == "" { fail Refused {} }
+  if is_stop and @letters is none {
+    @syllable_before().text.push_char(char)
+  } else if char is not ' ' | '-' | '_' | '/' {
     if @letters is some(letters) { return @spell("{letters}{char}") }
     before = (@verses, @cursor)
     @add("{char}")
     (@letters, @original) = ("{char}", "{char}")
     @before_adding = before
   } else if char == '-' and @letters is none {
-    before = @previous() else fail Refused {}
-    edit run = @words().runs[before.start]
-    if before.offset >= run.size { fail Refused {} }
-    at = run[..=before.offset].find_last_where(item => item.text != "_") else fail Refused {}
-    run[at].has_hyphen = true
+    @syllable_before().has_hyphen = true
   } else {
     if @close() {
       if char is ' ' | '-' { @run()[offset].has_hyphen = char == '-' }
@@ -194,10 +205,15 @@ pub fn Model.enter(edit self) {
   if @letters is none { @open() } else if @close() { @cursor.offset += 1 }
 }
 
-// Each of the tests' letters is one byte.
+// Each of the tests' letters is one character.
 pub fn Model.backspace(edit self) {
-  if @letters?.size == 1 and @before_adding is not none { return @delete() }
-  if @letters is some(letters) and letters != "" { return @spell(copy letters[..letters.size - 1]) }
+  if @letters?.char_count() == 1 and @before_adding is not none { return @delete() }
+  if @letters is some(letters) and letters != "" {
+    var kept = copy letters
+    _ = kept.pop()
+    return @spell(kept)
+  }
+
   _ = @close()
   at = @previous() else return
   item = if at.start == @cursor.start { @run().get(at.offset) } else { none }

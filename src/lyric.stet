@@ -7,6 +7,10 @@ pub const breath_mark = '/'
 
 pub fn is_mark(char: Char) -> Bool { char == hyphen or char == hold_mark or char == breath_mark }
 
+pub fn is_stop(char: Char) -> Bool {
+  char is ',' | '.' | ';' | ':' | '!' | '?' | '…' | '،' | '؛' | '؟'
+}
+
 // Transliterations use apostrophes, digits and dotted letters, so everything is a letter apart from
 // spaces, the three marks, and the brackets that the sheet and the words file keep for themselves.
 pub fn is_letter(char: Char) -> Bool {

@@ -1,3 +1,5 @@
+import ./key_model { Model, Refused }
+
 fn tune() -> Melody { melody.parse("r:4 C D | E r F | G A") }
 
 fn saved_again(text: Str) -> Text { format(parse(text, tune()), tune()) }
@@ -82,5 +84,23 @@ test "a byte order mark, CR LF and any kind of space may be in a file that's wri
     line_number: 3,
     word: "]",
     ..,
+  }
+}
+
+const written_chars = "aaabbb    --__//{key_model.stop_chars}"
+
+test "a phrase that's written by hand is read as if it were typed" (choices: List<u8>) {
+  pin = each("", "x [2.1] ")
+  var text = "[verse] {pin}", model = Model.new()
+  for choice in choices {
+    char = written_chars.char_list()[Int(choice) % written_chars.char_count()]
+    if char == '/' and model.text().ends_with("/") { continue }  // The key would take it out again.
+    model.type_char(char) catch Refused {
+      expect parse("{text}{char}", tune()) fails Error { line_number: 1, .. }
+      continue
+    }
+
+    text.push_char(char)
+    expect saved_again(text).words().list().join(" ") == "[verse] {pin}{model.text()}".trim()
   }
 }
