@@ -7,7 +7,7 @@
 - **How does a bar wrap when it's wider than the page?** Between two of its notes. No other bar is split.
 - **Where should words go if they can't be saved and the terminal is then closed?** They're lost, since they're only printed. A rescue file would keep them, but the program may write only the words file.
 - **Should a syllable that's blank while it's retyped count as unfilled?** It doesn't. Its old spelling is counted and saved until it's closed, so a crash can't take its holds. The header may say "All placed" meanwhile.
-- **Should punctuation be a syllable?** Anything but the marks is a letter. So the comma in `lei__,` takes a note, a typographic hyphen doesn't end a syllable, and a pasted `✓` looks like a breath. They could be refused or converted.
+- **Should punctuation be a syllable?** Anything but the marks and stops is a letter. So a typographic hyphen doesn't end a syllable, and a pasted `✓` looks like a breath. They could be refused or converted.
 - **Is a written bar that has too many beats a mistake?** It isn't reported. In 3/4, `C:4 D E F |` makes two bars, which renumbers the later bars and so moves their pins.
 - **Should a huge paste be refused?** It isn't, and its time grows with the square of the verse's length. The editor stops for 0.05 s at 1,000 syllables, 4 s at 10,000, and over 45 s at 40,000.
 
@@ -17,14 +17,17 @@
 3. No syllable that I typed is lost or reordered. One that has no note stays visible as left over until it gets one.
 4. Each syllable is printed beneath its own note, in every verse.
 5. The sheet has every note once, in order, and its lines break at bar lines.
-6. When I open a song again, my words, pins and breaths are as I left them, and my melody file is untouched.
+6. When I open a song again, my words, stops, pins and breaths are as I left them, and my melody file is untouched.
+7. A stop never has a note of its own, and adding one moves no syllable.
 
 ## Other rules
 - Words fill a phrase from its start, with no gaps. So a syllable that's typed after an unfilled note pins its own note, and unpinning lets words flow back into any gap.
 - Typing never runs on past a pin, even one whose note is unfilled. The extra syllables are left over.
 - A held note can't be pinned. A pinned syllable can be retyped, but can be removed only if no syllable follows it before the next pin.
 - Erasing a syllable while it's first being typed, or just after it's pasted, at once puts the verse back as it was, including any pin that it made. Once it has been closed, erasing it takes the holds after it too.
-- A hyphen or a breath that's typed on a pinned note goes to the words before the pin. Backspace there only moves the cursor.
+- A hyphen, a stop or a breath that's typed on a pinned note goes to the words before the pin. Backspace there only moves the cursor. In the words file, one that comes straight after a pin is refused.
+- A stop that would begin a syllable is refused wherever a hyphen would be, and also while a syllable that's being retyped is blank.
+- A stop that goes on the syllable before is an undo step of its own. It's then one of that syllable's letters, so Backspace reaches it only after any holds.
 - A breath after a hold stays when that hold is removed.
 - A hold may carry on after a rest.
 - A syllable can't contain `-`, `_`, `/`, `[`, `]` or a space. A paste is taken whole or refused whole.

@@ -37,6 +37,7 @@ On the sheet, `✓` is a breath, `r` a rest, `[]` an unfilled note, and `[+2]` s
 | `-`, Space | End the syllable, or the word. |
 | `_` | Hold the syllable over one more note, as in `lei-___li`. |
 | `/` | Add or remove this verse's breath just before the cursor. |
+| `,` `.` `;` `:` `!` `?` `…` `،` `؛` `؟` | These are the stops, and no syllable begins with one. It goes on the end of the syllable before, ahead of its hyphen, so `li__,` is `li,` with two holds. |
 | Enter | Retype the syllable at the cursor. Enter again or Esc closes it. |
 | Backspace | Take back a letter, a hold or a breath. |
 | Delete | Remove a hold, or a syllable with its holds and their breaths. |
@@ -60,9 +61,10 @@ A proof covers every input, but doesn't rule out a panic.
 - Adding or removing a syllable changes nothing on an earlier note, or from the next pin on. Adding, pinning and unpinning lose and reorder nothing, and removing takes only the hold, or the syllable with its holds and their breaths. Whatever has no note is among the verse's leftovers.
 
 **The editor's commands**
-- Typing or pasting adds just its letters at the cursor. The later lyrics keep their order, holds, hyphens and breaths, except that closing a syllable whose letters were all erased may take its holds.
+- Typing or pasting adds just its letters at the cursor, and changes no earlier syllable's letters, except to put stops on the end of the last one. The later lyrics keep their order, holds, hyphens and breaths, except that closing a syllable whose letters were all erased may take its holds.
 - Typing, pasting, Enter, Backspace, Delete, pinning and moving about lose and reorder no syllable, apart from the open one, which Backspace may shorten or erase, and the one at the cursor, which Delete takes.
 - None of those changes another verse, moves a syllable that's before the cursor, or changes a note from the next pin on. Nor does one unpin or move a pinned syllable, unless it's the one that's being retyped, deleted or unpinned.
+- Typing a stop moves no syllable, hold, hyphen, breath or pin. That no syllable begins with a stop is checked whenever one is typed, pasted or read.
 - Delete on a hold takes just that hold, and keeps any breath after it.
 - Adding or removing a verse leaves the others alone. A command that's refused changes nothing but the notice.
 - Only tested: that a fair command isn't refused, that the pin key pins or unpins, how much Backspace erases, where a newly typed syllable ends, where a typed hyphen, hold or breath goes, that typing keeps the holds and breaths before the cursor, that erasing a syllable, Backspace and pinning keep the other holds and breaths, where the cursor moves, and what an undo step covers.
@@ -79,7 +81,7 @@ A proof covers every input, but doesn't rule out a panic.
 - Only tested: that the margin and the notes take no more room than they need, the `[+2]` sign's number, which notes get a breath, a bar line or a hold's line, the leftovers' order, headings and breaths, and turning the rows into the printed page or the screen, with its scrolling. A letter's width is taken from Stet's Unicode tables.
 
 **Saving**
-- The text that's saved for a song reads back, under the same melody, as exactly that song: its verses, syllables, holds, hyphens, breaths, pins and leftovers. The verse always has the letters that are being typed, so that text has them too.
+- The text that's saved for a song reads back, under the same melody, as exactly that song: its verses, syllables, stops, holds, hyphens, breaths, pins and leftovers. The verse always has the letters that are being typed, so that text has them too.
 - A save skips the write only if every verse equals the copy that was kept at the last save or load.
 - Only tested: keeping that copy, when a save is tried, and that the text reaches the disk whole. The limits in package.stet keep the program from writing any file but WORDS, apart from the lock and the temporary file that a save puts beside it.
 
@@ -90,4 +92,5 @@ A proof covers every input, but doesn't rule out a panic.
 - Generated songs of up to twelve verses, with wide letters, are printed and read back column by column. They're also drawn on screens of up to 90 columns and 24 rows, while the cursor visits every note and leftover of a verse.
 - Saving is tried on a failing disk, with two editors at once, and after a kill.
 - Each editing key is sent in the ways that common terminals send it.
-- Reading the melody, and reading words that were written by hand, have examples.
+- Random phrases in a words file are compared with the same text in the plain model of the editor.
+- Reading the melody, and reading pins and verses that were written by hand, have examples.

@@ -305,7 +305,23 @@ fn Editor.end_syllable(edit self, has_hyphen: Bool) {
   if @close_and_advance() { @set_hyphen(spot, has_hyphen) }
 }
 
-// A hyphen that's typed after a syllable's holds still belongs to that syllable.
+// A hyphen or a stop that's typed after a syllable's holds still belongs to that syllable.
+fn Editor.previous_syllable(self) -> Spot {
+  claim if @follows_filled_note() { succeeds }
+  claim if succeeds {
+    result < @cursor.spot
+      and @verse().lyric_at(result)?.syllable is not none
+      and every i in @verse().index_of(result) + 1..@index() { @verse().words()[i].is_hold() }
+  }
+
+  spot = @verse().spot_before(@cursor.spot) else fail Refusal.nothing_before
+  lyrics = @verse().phrases[spot.phrase].lyrics
+  earlier = lyrics.slice(0, spot.offset + 1) else fail Refusal.nothing_before
+  offset = earlier.find_last_where(each => not each.is_hold()) else fail Refusal.nothing_before
+  proof verse.lyrics_follow_on(@verse(), spot, @cursor.spot, offset)
+  Spot { ..spot, offset }
+}
+
 fn Editor.hyphenate_previous(edit self) {
   proved require @draft is none
   claim if (old self).follows_filled_note() { succeeds }
@@ -314,11 +330,26 @@ fn Editor.hyphenate_previous(edit self) {
     and has_typed(old self, self, [])
     and keeps_syllables(old self, @song)
 
-  spot = @verse().spot_before(@cursor.spot) else fail Refusal.nothing_before
-  lyrics = @verse().phrases[spot.phrase].lyrics
-  earlier = lyrics.slice(0, spot.offset + 1) else fail Refusal.nothing_before
-  offset = earlier.find_last_where(each => not each.is_hold()) else fail Refusal.nothing_before
-  @set_hyphen(Spot { ..spot, offset }, true)
+  @set_hyphen(@previous_syllable(), true)
+}
+
+fn Editor.punctuate_previous(edit self, stop: Char) {
+  proved require @draft is none and lyric.is_stop(stop)
+  claim if (old self).follows_filled_note() { succeeds }
+  claim if succeeds {
+    @draft is none
+      and has_typed_with(old self, self, "{stop}", true)
+      and moves_nothing(old self, self)
+  }
+
+  spot = @previous_syllable()
+  changed = @lyric_at(spot).with_stops("{stop}") else panic("a syllable can't take a stop")
+  @song.replace(Place { ..@cursor, spot }, changed)
+  spec was = (old self).verse()
+  proof verse.earlier_in_words(was, @verse(), spot, @cursor.spot)
+  spec at = was.index_of(spot)
+  proof stop_keeps_spelling(was.words()[at], @verse().words()[at], stop)
+  proof stop_is_typed_last(was.words(), @verse().words(), at, @index(), stop)
 }
 
 fn Editor.toggle_breath(edit self) {
@@ -344,14 +375,16 @@ fn Editor.add_hold(edit self) {
 
 fn Editor.type_char(edit self, char: Char) {
   claim if succeeds {
-    has_typed(old self, self, letter_of(char)) and not @is_erased()
+    has_typed_with(old self, self, letter_of(char), lyric.is_stop(char)) and not @is_erased()
   }
 
   // A stop takes no note.
   claim if succeeds and lyric.is_stop(char) { moves_nothing(old self, self) }
 
-  // A hyphen or a breath can always be put after a filled note.
-  claim if char is '-' | '/' and old @draft is none and (old self).follows_filled_note() {
+  // A hyphen, a breath or a stop can always be put after a filled note.
+  claim if (char is '-' | '/' or lyric.is_stop(char))
+      and old @draft is none
+      and (old self).follows_filled_note() {
     succeeds
   }
 
@@ -365,19 +398,22 @@ fn Editor.type_char(edit self, char: Char) {
   } else if char == lyric.breath_mark {
     _ = @close_and_advance()
     @toggle_breath()
+  } else if lyric.is_stop(char) and @draft is none {
+    @punctuate_previous(char)
   } else {
     @type_letter(char)
   }
 }
 
 fn Editor.paste(edit self, text: Str) {
+  spec has_stops = text.char_list().any(lyric.is_stop)
   claim if succeeds {
-    has_typed(old self, self, text.char_list().flat_map(letter_of))
+    has_typed_with(old self, self, text.char_list().flat_map(letter_of), has_stops)
   }
 
   chars = text.char_list()
   for at, char in chars {
-    invariant has_typed(old self, self, chars[..at].flat_map(letter_of))
+    invariant has_typed_with(old self, self, chars[..at].flat_map(letter_of), has_stops)
     invariant self == old self or not @is_erased()
 
     @type_char(char)
@@ -514,7 +550,12 @@ pub fn Editor.apply(edit self, command: Command) {
 
   // A pinned syllable stays on its note, unless it's the one that's being edited.
   claim if command is not :undo | :redo | :add_verse | :remove_verse {
-    keeps_pinned(old self, @song, old @draft is not none or command is :delete | :toggle_pin)
+    keeps_pinned(
+      old self,
+      @song,
+      old @draft is not none or command is :delete | :toggle_pin,
+      types_stops(command),
+    )
   }
 
   var next = Editor { ..self, notice: "" }

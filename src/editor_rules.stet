@@ -50,16 +50,27 @@ spec fn spelling_on(verse: Verse, note: Int) -> [u8]? {
   spelling_of(lyric)
 }
 
+spec fn without_stops(spelling: [u8]) -> [Int] {
+  utf8_chars(spelling)
+    .filter(code => code is not ',' | '.' | ';' | ':' | '!' | '?' | '…' | '،' | '؛' | '؟')
+}
+
+// Says that a syllable is spelled as it was. With `has_stops`, it may have more stops on its end.
+spec fn keeps_spelling(was: [u8]?, now: [u8]?, has_stops: Bool) -> Bool {
+  before = was else return true
+  after = now else return false
+  after == before
+    or (has_stops and before.is_prefix_of(after) and without_stops(after) == without_stops(before))
+}
+
 // Says that each syllable before the note `first` is still on its note, and that nothing has
 // changed from the note `end` on.
-spec fn shifts_only(was: Verse, now: Verse, first: Int, end: Int) -> Bool {
+spec fn shifts_only(was: Verse, now: Verse, first: Int, end: Int, has_stops: Bool) -> Bool {
   now.note_count == was.note_count and every note in 0..was.note_count {
     if note >= end {
       now.lyric_on(note) == was.lyric_on(note) and now.has_pin_on(note) == was.has_pin_on(note)
     } else {
-      note >= first
-        or spelling_on(was, note) is none
-        or spelling_on(now, note) == spelling_on(was, note)
+      note >= first or keeps_spelling(spelling_on(was, note), spelling_on(now, note), has_stops)
     }
   }
 }
@@ -85,7 +96,7 @@ spec fn only_lacks(earlier: Song, place: Place, song: Song, cursor: Place) -> Bo
     and was.index_of(place.spot) == at
     and at < now.words().size
     and was.words() == now.words()[..at] + now.words()[at + 1..]
-    and shifts_only(now, was, note, end_of(now, cursor.spot))
+    and shifts_only(now, was, note, end_of(now, cursor.spot), false)
     and keeps_pins(now, was, note)
 }
 
@@ -129,8 +140,13 @@ spec fn Editor.own_pin(self) -> Int {
 
 // Says that only the cursor's verse has changed, and only from the note `first` up to the next pin.
 spec fn stays_put(was: Editor, now: Song, first: Int, unpinned: Int) -> Bool {
+  stays_put_with(was, now, first, unpinned, false)
+}
+
+// With `has_stops`, an earlier syllable may also have gained stops.
+spec fn stays_put_with(was: Editor, now: Song, first: Int, unpinned: Int, has_stops: Bool) -> Bool {
   same_but_for_verse(was.song, now, was.cursor.verse)
-    and shifts_only(was.verse(), now.verses[was.cursor.verse].value, first, was.end())
+    and shifts_only(was.verse(), now.verses[was.cursor.verse].value, first, was.end(), has_stops)
     and keeps_pins(was.verse(), now.verses[was.cursor.verse].value, unpinned)
 }
 
@@ -153,14 +169,25 @@ spec fn letter_of(char: Char) -> [u8] {
   if char.is_space() or char is '-' | '_' | '/' { [] } else { "{char}" }
 }
 
+// Says that the same syllables come first, in the same order.
+spec fn keeps_spellings(was: [[u8]], now: [[u8]], has_stops: Bool) -> Bool {
+  if not has_stops { return was.is_prefix_of(now) }
+  was.size <= now.size and every at, each in was { keeps_spelling(each, now[at], true) }
+}
+
 // Says that these letters have been added at the cursor, and that no syllable is lost or reordered.
 // The later lyrics keep their holds, hyphens and breaths.
 spec fn has_typed(was: Editor, now: Editor, letters: [u8]) -> Bool {
+  has_typed_with(was, now, letters, false)
+}
+
+// With `has_stops`, the first of the letters may be stops that went on the syllable before.
+spec fn has_typed_with(was: Editor, now: Editor, letters: [u8], has_stops: Bool) -> Bool {
   now.cursor.verse == was.cursor.verse
-    and stays_put(was, now.song, was.first_free(), -1)
+    and stays_put_with(was, now.song, was.first_free(), -1, has_stops)
     and now.first_free() >= was.first_free()
     and now.end() == was.end()
-    and spellings(was.behind()).is_prefix_of(spellings(now.behind()))
+    and keeps_spellings(spellings(was.behind()), spellings(now.behind()), has_stops)
     and now.typed() == was.typed() + letters
     and if was.is_erased() {
       ends_with(spellings(now.ahead()), spellings(was.ahead()))
@@ -237,12 +264,22 @@ spec fn has_only_closed(was: Editor, now: Song) -> Bool {
   keeps_syllables(was, now) and stays_put(was, now, was.first_free(), -1)
 }
 
+spec fn types_stops(command: Command) -> Bool {
+  match command {
+    :type_char(char) => lyric.is_stop(char)
+    :paste(text) => text.char_list().any(lyric.is_stop)
+    else => false
+  }
+}
+
 // Says what a command may do to the song. A new command has to be given its own line here.
 spec fn has_obeyed(was: Editor, now: Editor, command: Command) -> Bool {
   verse = was.cursor.verse
   match command {
-    :type_char(char) => has_typed(was, now, letter_of(char))
-    :paste(text) => has_typed(was, now, text.char_list().flat_map(letter_of))
+    :type_char(char) => has_typed_with(was, now, letter_of(char), types_stops(command))
+      and (not lyric.is_stop(char) or moves_nothing(was, now))
+    :paste(text) =>
+      has_typed_with(was, now, text.char_list().flat_map(letter_of), types_stops(command))
     :backspace => has_backspaced(was, now)
     :delete => has_deleted(was, now)
     :toggle_pin =>
@@ -264,7 +301,7 @@ spec fn has_obeyed(was: Editor, now: Editor, command: Command) -> Bool {
   }
 }
 
-spec fn keeps_pinned(was: Editor, now: Song, spares_cursor: Bool) -> Bool {
+spec fn keeps_pinned(was: Editor, now: Song, spares_cursor: Bool, has_stops: Bool) -> Bool {
   now.verses.size == was.song.verses.size and every index, verse in was.song.verses {
     every note in 0..verse.note_count {
       is_spared =
@@ -272,8 +309,11 @@ spec fn keeps_pinned(was: Editor, now: Song, spares_cursor: Bool) -> Bool {
       is_spared
         or not verse.has_pin_on(note)
         or (now.verses[index].has_pin_on(note)
-          and (spelling_on(verse.value, note) is none
-            or spelling_on(now.verses[index].value, note) == spelling_on(verse.value, note)))
+          and keeps_spelling(
+            spelling_on(verse.value, note),
+            spelling_on(now.verses[index].value, note),
+            has_stops,
+          ))
     }
   }
 }
@@ -281,7 +321,12 @@ spec fn keeps_pinned(was: Editor, now: Song, spares_cursor: Bool) -> Bool {
 proof fn pinned_syllables_stay(was: Editor, now: Editor, command: Command) {
   require has_obeyed(was, now, command)
   claim if command is not :undo | :redo | :add_verse | :remove_verse {
-    keeps_pinned(was, now.song, was.draft is not none or command is :delete | :toggle_pin)
+    keeps_pinned(
+      was,
+      now.song,
+      was.draft is not none or command is :delete | :toggle_pin,
+      types_stops(command),
+    )
   }
 }
 
@@ -300,4 +345,32 @@ proof fn holds_have_no_spelling(lyrics: [Lyric], start: Int, end: Int) {
   decreases end - start
 
   if start < end { holds_have_no_spelling(lyrics, start + 1, end) }
+}
+
+// Only holds come between the syllable that takes a stop and the cursor, which is at `end`.
+proof fn stop_is_typed_last(was: [Lyric], now: [Lyric], at: Int, end: Int, stop: Char) {
+  require 0 <= at < end <= was.size == now.size and now == was[..at] + [now[at]] + was[at + 1..]
+  require every i in at + 1..end { was[i].is_hold() }
+  require spelling_of(was[at]) is some(before) and spelling_of(now[at]) == before + "{stop}"
+  require keeps_spelling(spelling_of(was[at]), spelling_of(now[at]), true)
+  claim keeps_spellings(spellings(was[..end]), spellings(now[..end]), true)
+  claim spellings(now[..end]).flat_map(each => each)
+    == spellings(was[..end]).flat_map(each => each) + "{stop}"
+  claim now[end..] == was[end..]
+
+  holds_have_no_spelling(was[..end], at + 1, end)
+  prove spellings(was[at + 1..end]) == []
+  prove was[..end] == was[..at] + [was[at]] + was[at + 1..end]
+  prove now[..end] == was[..at] + [now[at]] + was[at + 1..end]
+  prove spellings(was[..end]) == spellings(was[..at]) + [spelling_of(was[at]) else []]
+  prove spellings(now[..end]) == spellings(was[..at]) + [spelling_of(now[at]) else []]
+}
+
+proof fn stop_keeps_spelling(was: Lyric, now: Lyric, stop: Char) {
+  require lyric.is_stop(stop)
+  require spelling_of(was) is some(before) and spelling_of(now) == before + "{stop}"
+  claim keeps_spelling(spelling_of(was), spelling_of(now), true)
+
+  utf8_chars_join(spelling_of(was) else [], "{stop}")
+  prove without_stops("{stop}") == []
 }

@@ -11,15 +11,21 @@ pub fn is_stop(char: Char) -> Bool {
   char is ',' | '.' | ';' | ':' | '!' | '?' | '…' | '،' | '؛' | '؟'
 }
 
+pub fn starts_with_stop(text: Str) -> Bool { text.chars.first() is some(first) and is_stop(first) }
+
 // Transliterations use apostrophes, digits and dotted letters, so everything is a letter apart from
 // spaces, the three marks, and the brackets that the sheet and the words file keep for themselves.
 pub fn is_letter(char: Char) -> Bool {
   unicode.is_printable(char) and not is_mark(char) and char is not ' ' | '[' | ']'
 }
 
-// A spelling that took up no room would make its note look as if nothing were under it.
+// A spelling that took up no room would make its note look as if nothing were under it. One that
+// began with a stop would give that stop a note.
 fn is_spelling(text: Str) -> Bool {
-  not text.is_empty() and text.chars.all(is_letter) and unicode.display_width(text) > 0
+  not text.is_empty()
+    and not starts_with_stop(text)
+    and text.chars.all(is_letter)
+    and unicode.display_width(text) > 0
 }
 
 pub type Spelling = Text where is_spelling(it)
@@ -48,6 +54,13 @@ pub fn Lyric.respell(edit self, take spelling: Spelling) {
   if edit @syllable is some(syllable) { syllable.spelling = spelling }
 }
 
+// Returns the lyric with the stops on the end of its syllable, and so ahead of any hyphen.
+pub fn Lyric.with_stops(self, stops: Str) -> Lyric? {
+  syllable = try @syllable
+  spelling = try Spelling.of("{syllable.spelling}{stops}")
+  Lyric { ..self, syllable: Syllable { ..syllable, spelling } }
+}
+
 pub spec fn Lyric.spelled(self) -> [u8] {
   syllable = @syllable else return "_"
   if syllable.has_hyphen { syllable.spelling.bytes + "-" } else { syllable.spelling.bytes }
@@ -64,4 +77,5 @@ pub fn Lyric.typed(self) -> Text {
 test "a spelling may have any letters that can be seen" {
   expect Spelling.of(each("ḥa", "h\u{323}a", "3ein", "ma'", "ʿī,")) is not none
   expect Spelling.of(each("", "a b", "a-", "_", "a/", "[]", "\u{323}", "a\x1b", "a\u{a0}")) is none
+  expect Spelling.of(each(",", "...", "؟a")) is none
 }

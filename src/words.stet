@@ -100,13 +100,30 @@ pub Error is Shown {
   fn text(self) -> LogLine { "line {@line_number}: {@word} {@problem.message}" }
 }
 
-fn add_syllable(edit lyrics: List<Lyric>, letters: Str) {
-  claim if after_syllable(sounds_of(old lyrics), chars_of(letters)) is some(sounds) {
+// Returns where the syllable is that a hyphen or a stop would go to.
+fn last_syllable(lyrics: [Lyric]) -> Size {
+  lyrics.find_last_where(each => not each.is_hold()) else fail Problem.no_syllable
+}
+
+// Puts the stops that the text begins with on the syllable before, and returns the rest.
+fn add_stops(edit lyrics: List<Lyric>, text: Str) -> Str {
+  claim if starts_with_syllable(old lyrics) { starts_with_syllable(lyrics) }
+
+  (stops, rest) = unicode.split_prefix_where(text, lyric.is_stop)
+  edit previous = lyrics[last_syllable(lyrics)]
+  previous = previous.with_stops(stops) else fail Problem.bad_spelling
+  rest
+}
+
+fn add_syllable(edit lyrics: List<Lyric>, text: Str) {
+  claim if after_syllable(sounds_of(old lyrics), chars_of(text)) is some(sounds) {
     succeeds and sounds_of(lyrics) == sounds
   }
 
   claim if starts_with_syllable(old lyrics) { starts_with_syllable(lyrics) }
 
+  proof spelled_text_is_a_spelling(text)
+  letters = if lyric.starts_with_stop(text) { add_stops(edit lyrics, text) } else { text }
   if letters.is_empty() { return }
   lyrics.push(Lyric.of(Spelling.of(letters) else fail Problem.bad_spelling))
 }
@@ -118,9 +135,9 @@ fn add_mark(edit lyrics: List<Lyric>, mark: Char) {
 
   claim if starts_with_syllable(old lyrics) { starts_with_syllable(lyrics) }
 
-  last_syllable = lyrics.find_last_where(each => not each.is_hold()) else fail Problem.no_syllable
+  syllable = last_syllable(lyrics)
   if mark == lyric.hyphen {
-    lyrics[last_syllable].set_hyphen(true)
+    lyrics[syllable].set_hyphen(true)
   } else if mark == lyric.hold_mark {
     lyrics.push(Lyric.hold())
   } else {

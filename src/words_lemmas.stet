@@ -47,6 +47,16 @@ proof fn spelling_is_plain(spelling: Spelling) {
   claim chars_of(spelling).size > 0 and every char in chars_of(spelling) { is_plain(char) }
 }
 
+proof fn spelled_text_is_a_spelling(text: Str) {
+  claim if is_spelled(chars_of(text)) { Spelling.of(text) is not none }
+
+  prove every spelling: Spelling {
+    if chars_of(spelling) == chars_of(text) { spelling == text }
+  } by {
+    same_chars(spelling, text)
+  }
+}
+
 proof fn lyrics_are_writable(lyrics: [Lyric]) {
   require starts_with_syllable(lyrics)
   claim are_writable(sounds_of(lyrics))
