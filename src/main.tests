@@ -258,3 +258,16 @@ test "a stop in the words file goes on the syllable before, but not across a pin
     expect read_file("words") == refused
   })
 }
+
+test "a bar with too many beats is refused, with what to do about it" with scenarios {
+  with_tune(() => {
+    tune = "time: 3/4\nC:4 D E F | G A B |"
+    write_file("tune", tune)
+    write_file("words", "[verse] ya")
+    expect_failure(
+      "tune words {each("--print", "")}",
+      "can't load the melody: line 2: bar 2 is short. Count the bar before it, or write | on both sides if it's meant to be short.\n",
+    )
+    expect read_file("tune") == tune and read_file("words") == "[verse] ya"
+  })
+}

@@ -32,6 +32,13 @@ test "a time ends each bar when it's full, and a written bar line ends one early
     == "C:8 | D:4. E:8 | F:8t G:8t A:8t B:4 | C:2 |"
 }
 
+test "a short bar may begin at a bar line, a time or the start, and the last needs no bar line" {
+  expect spelled_out("time: 3/4\nC:4 D E | F | G A B |") == "C:4 D:4 E:4 | F:4 | G:4 A:4 B:4 |"
+  expect spelled_out("time: 3/4\nC:4 | D E F G A B |") == "C:4 | D:4 E:4 F:4 | G:4 A:4 B:4 |"
+  expect spelled_out("time: 3/4\nC:4 D E F") == "C:4 D:4 E:4 | F:4 |"
+  expect spelled_out("time: 1/4\nC:4\ntime: 3/4\nD | E") == "C:4 | D:4 | E:4 |"
+}
+
 test "the time can change" {
   expect spelled_out("time: 1/4\nC:4 D\ntime: 3/8\nE:8 F G A\ntime: free\nB:1 C")
     == "C:4 | D:4 | E:8 F:8 G:8 | A:8 | B:1 C:1 |"
