@@ -89,3 +89,45 @@ test "a dot adds half of a length, and three of a triplet make two" {
   expect spelled_out("time: 2/{length}\nC:{length}. D:{half} E:{length}t F G A:{length}")
     == "C:{length}. D:{half} | E:{length}t F:{length}t G:{length}t | A:{length} |"
 }
+
+const one_beat: [Str] = ["C:4", "r:4", "D:8 E", "F:8t G A /", "B:8.\nC:16"]
+
+type BeatsInBar = Int where 0 <= it <= 4  // This is 0 for free time.
+type BeatCount = Int where 0 <= it <= 9
+
+// What's written from one bar line or time up to the next.
+data Stretch { beats: BeatCount, first_choice: u8, next_time: BeatsInBar? }
+
+fn time_line(beats: BeatsInBar) -> Text {
+  if beats == 0 { "\ntime: free\n" } else { "\ntime: {beats}/4\n" }
+}
+
+test "a bar line is refused just where the beats before it make full bars and a short one" (
+  first_time: BeatsInBar,
+  stretches: List<Stretch>,
+) {
+  var text = "C:4{time_line(first_time)}", time = first_time, bars = 1, is_miscounted = false
+  for stretch in stretches {
+    for at in 0..stretch.beats {
+      text.add(" {one_beat[(stretch.first_choice + at) % one_beat.size]}")
+    }
+
+    if stretch.beats > 0 {
+      bars += if time == 0 { 1 } else { stretch.beats.ceil_div(time) }
+      is_miscounted = time > 0 and stretch.beats > time and stretch.beats % time > 0
+    }
+
+    if stretch.next_time is some(next) {
+      text.add(time_line(next))
+      time = next
+    } else if is_miscounted {
+      refusal = "{parse("{text} |\nC").notes.size} notes" catch error { "{error}" }
+      expect refusal.starts_with("line {text.count("\n") + 1}: bar {bars} is short")
+      break
+    } else {
+      text.add(" |")
+    }
+  }
+
+  expect parse(text).notes.last()?.position.bar == bars
+}
