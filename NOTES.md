@@ -8,7 +8,6 @@
 - **Where should words go if they can't be saved and the terminal is then closed?** They're lost, since they're only printed. A rescue file would keep them, but the program may write only the words file.
 - **Should a syllable that's blank while it's retyped count as unfilled?** It doesn't. Its old spelling is counted and saved until it's closed, so a crash can't take its holds. The header may say "All placed" meanwhile.
 - **Should punctuation be a syllable?** Anything but the marks and stops is a letter. So a typographic hyphen doesn't end a syllable, and a pasted `✓` looks like a breath. They could be refused or converted.
-- **Is a written bar that has too many beats a mistake?** It isn't reported. In 3/4, `C:4 D E F |` makes two bars, which renumbers the later bars and so moves their pins.
 - **Should a huge paste be refused?** It isn't, and its time grows with the square of the verse's length. The editor stops for 0.05 s at 1,000 syllables, 4 s at 10,000, and over 45 s at 40,000.
 
 ## Rules that must always hold
@@ -19,6 +18,7 @@
 5. The sheet has every note once, in order, and its lines break at bar lines.
 6. When I open a song again, my words, stops, pins and breaths are as I left them, and my melody file is untouched.
 7. A stop never has a note of its own, and adding one moves no syllable.
+8. A miscounted bar between two written bar lines never silently becomes a full bar and a short one.
 
 ## Other rules
 - Words fill a phrase from its start, with no gaps. So a syllable that's typed after an unfilled note pins its own note, and unpinning lets words flow back into any gap.
@@ -35,5 +35,6 @@
 - Undo goes back 200 steps, within one run. While the editor asks about removing a verse, Ctrl-Z keeps the verse.
 - The title, the legend and a heading of leftovers aren't wrapped to the page.
 - A bar's number is left out if it would touch the one before or stick out of the page, which takes at least 1,000 bars.
+- A `|` that comes after a `time:` line, with no note between them, counts as closing the bar before that line. So a miscount there is refused too.
 - A words file whose pin isn't a sung note of the melody is refused, with the line, and left as it is.
 - If another program changes the words file, the editor won't overwrite it. It says so, and prints the unsaved words when it quits, as it does after any save that fails.

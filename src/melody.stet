@@ -81,12 +81,16 @@ pub table Problem  | message: LogLine {
   early_breath     | "is a breath before the first note"
 }
 
-pub type Error = bad_word(line_number: Int, word: Text, problem: Problem) | nothing_to_sing
+pub type Error =
+  | bad_word(line_number: Int, word: Text, problem: Problem)
+  | short_bar(line_number: Int, bar: Size)
+  | nothing_to_sing
 
 pub Error is Shown {
   fn text(self) -> LogLine {
     match self {
       :bad_word(line_number, word, problem) => "line {line_number}: {word} {problem.message}"
+      :short_bar(line_number, bar) => "line {line_number}: bar {bar} is short. Count the bar before it, or write | on both sides if it's meant to be short."
       :nothing_to_sing => "it has no notes to sing"
     }
   }
@@ -135,12 +139,22 @@ type Reader {
   notes: List<Note> = [],
   bar_ticks: Int? = none,  // This is none in free time.
   ticks_used: Int = 0,
+  began_by_itself: Bool = false,  // This bar follows a full one, with no bar line or time between.
+  // The latest note's bar, if that began by itself and isn't full. A `time:` line doesn't clear
+  // this, since a bar line straight after one still marks the end of that bar.
+  spilled_bar: Size? = none,
 }
   claim is_in_order(@notes)
 
 fn Reader.end_bar(edit self) {
   if edit @notes.last() is some(last) { last.ends_bar = true }
   @ticks_used = 0
+  @began_by_itself = false
+}
+
+fn Reader.add_bar_line(edit self, line_number: Int) {
+  if @spilled_bar is some(bar) { fail Error.short_bar(line_number, bar) }
+  @end_bar()
 }
 
 fn Reader.set_time(edit self, time: Str) {
@@ -169,8 +183,15 @@ fn Reader.add_note(edit self, word: Str) {
   if @bar_ticks is some(limit) and @ticks_used > limit { fail Problem.crosses_bar_line }
 
   if is_rest and not @notes.is_empty() { @add_breath() }
-  @notes.push(Note { pitch: if is_rest { none } else { name }, length, position: @next_position() })
-  if @bar_ticks == @ticks_used { @end_bar() }
+  position = @next_position()
+  @notes.push(Note { pitch: if is_rest { none } else { name }, length, position })
+
+  is_full = @bar_ticks == @ticks_used
+  @spilled_bar = if @began_by_itself and not is_full { position.bar } else { none }
+  if is_full {
+    @end_bar()
+    @began_by_itself = true
+  }
 }
 
 fn Reader.read_line(edit self, line: Str, line_number: Int) {
@@ -181,14 +202,16 @@ fn Reader.read_line(edit self, line: Str, line_number: Int) {
     @set_time(time.trim()) catch problem { fail Error.bad_word(line_number, time.trim(), problem) }
   } else {
     for word in unicode.words(line.replace("|", " | ")) {
-      @read_word(word) catch problem { fail Error.bad_word(line_number, word, problem) }
+      @read_word(word, line_number) catch Problem(problem) {
+        fail Error.bad_word(line_number, word, problem)
+      }
     }
   }
 }
 
-fn Reader.read_word(edit self, word: Str) {
+fn Reader.read_word(edit self, word: Str, line_number: Int) {
   match word {
-    "|" => @end_bar()
+    "|" => @add_bar_line(line_number)
     "/" => @add_breath()
     else => @add_note(word)
   }
