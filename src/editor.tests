@@ -211,6 +211,19 @@ test "a paste is typed in one step, or not at all" {
   expect editor.words() == "ya" and editor.notice == Refusal.not_a_letter.message
 }
 
+test "a word processor's hyphens end a syllable" {
+  var editor = after("", tune: eight_notes)
+  editor.apply(:paste("ya lei\u{2010}li ya ʿei \u{2013} ni"))
+  expect editor.notes() == "ya lei- li ya ʿei- ni [] []"
+}
+
+test "a paste that has the breath's sign is refused" {
+  was = after("ya lei-li ya ʿei-ni", tune: eight_notes)
+  var editor = copy was
+  editor.apply(:paste("ya ✓ li"))
+  expect editor == Editor { ..was, notice: Refusal.not_a_letter.message }
+}
+
 test "a stray syllable that's pasted inside a hold and erased leaves the hold whole" {
   var editor = after("→→", "a _ _ _ b")
   editor.apply(:paste("x"))
