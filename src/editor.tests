@@ -287,8 +287,8 @@ test "undoing everything gives the first words, and redoing it gives the last" (
 }
 
 // Letters and erasing come up more often than the other keys.
-const model_keys = "abab c-_/_←→→⏎⌫⌫⌫⌦^^↑↓⇤⇥↹⊕⊖↶↷⎋[,؟"
-const pasted_keys = "abc  -_/_[.…"
+const model_keys = "abab c-_/_←→→⏎⌫⌫⌫⌦^^↑↓⇤⇥↹⊕⊖↶↷⎋[,؟✓{key_model.other_hyphens}"
+const pasted_keys = "abc  -_/_[.…✓{key_model.other_hyphens}"
 
 type Press = key(u8) | another_key(u8) | paste([u8; 5], size: u8)
 
@@ -422,6 +422,19 @@ test "wherever any stop is typed, every note keeps what it had, apart from that 
   editor.apply(:type_char(stop))
   expect editor.notes().replace("{stop}", "") == was.notes().replace("{stop}", "")
   expect editor.song.leftover_count() == was.song.leftover_count() and editor.cursor == was.cursor
+}
+
+test "wherever another hyphen is typed or pasted, it does just what the plain one does" (
+  opening: Opening,
+  presses: List<Press>,
+) {
+  var plain = after(opening.keys)
+  for press in presses { plain.apply(press.command()) }
+  var other = copy plain
+  (hyphen, is_pasted) = (each(key_model.other_hyphens.char_list()), each(false, true))
+  plain.apply(if is_pasted { :paste("-a-b") } else { :type_char('-') })
+  other.apply(if is_pasted { :paste("{hyphen}a{hyphen}b") } else { :type_char(hyphen) })
+  expect other == plain
 }
 
 // Returns the words, and whether the syllable at the cursor is blank for now.

@@ -172,9 +172,13 @@ fn Model.syllable_before(self) -> edit Item fails Refused {
 
 pub const stop_chars = ",.;:!?…،؛؟"
 
+pub const other_hyphens = "\u{2010}\u{2011}\u{2013}"
+
 pub fn Model.type_char(edit self, char: Char) {
+  if other_hyphens.char_list().has(char) { return @type_char('-') }
+
   offset = @cursor.offset
-  if char is '[' | ']' { fail Refused {} }
+  if char is '[' | ']' | '✓' { fail Refused {} }
   is_stop = stop_chars.char_list().has(char)
   if is_stop and @letters == "" { fail Refused {} }
   if is_stop and @letters is none {

@@ -87,7 +87,7 @@ test "a byte order mark, CR LF and any kind of space may be in a file that's wri
   }
 }
 
-const written_chars = "aaabbb    --__//{key_model.stop_chars}"
+const written_chars = "aaabbb    --__//✓{key_model.stop_chars}{key_model.other_hyphens}"
 
 test "a phrase that's written by hand is read as if it were typed" (choices: List<u8>) {
   pin = each("", "x [2.1] ")
