@@ -7,7 +7,6 @@
 - **How does a bar wrap when it's wider than the page?** Between two of its notes. No other bar is split.
 - **Where should words go if they can't be saved and the terminal is then closed?** They're lost, since they're only printed. A rescue file would keep them, but the program may write only the words file.
 - **Should a syllable that's blank while it's retyped count as unfilled?** It doesn't. Its old spelling is counted and saved until it's closed, so a crash can't take its holds. The header may say "All placed" meanwhile.
-- **Should punctuation be a syllable?** Anything but the marks and stops is a letter. So a typographic hyphen doesn't end a syllable, and a pasted `✓` looks like a breath. They could be refused or converted.
 - **Should a huge paste be refused?** It isn't, and its time grows with the square of the verse's length. The editor stops for 0.05 s at 1,000 syllables, 4 s at 10,000, and over 45 s at 40,000.
 
 ## Rules that must always hold
@@ -30,7 +29,7 @@
 - A stop that goes on the syllable before is an undo step of its own. It's then one of that syllable's letters, so Backspace reaches it only after any holds.
 - A breath after a hold stays when that hold is removed.
 - A hold may carry on after a rest.
-- A syllable can't contain `-`, `_`, `/`, `[`, `]` or a space. A paste is taken whole or refused whole.
+- A syllable can't contain a hyphen, `_`, `/`, `[`, `]`, `✓` or a space. A paste is taken whole or refused whole.
 - Leftovers take up to half of the editor's screen. If there are more, the list says so and scrolls with the cursor. In a terminal of under eight rows there's no room to say so, and the cursor's row comes first.
 - Undo goes back 200 steps, within one run. While the editor asks about removing a verse, Ctrl-Z keeps the verse.
 - The title, the legend and a heading of leftovers aren't wrapped to the page.

@@ -35,7 +35,7 @@ On the sheet, `✓` is a breath, `r` a rest, `[]` an unfilled note, and `[+2]` s
 | Key | What it does |
 |-|-|
 | letters | Add a syllable at the cursor. Later ones shift along, as far as the next pin. Apostrophes and digits count as letters. |
-| `-`, Space | End the syllable, or the word. |
+| `-`, Space | End the syllable, or the word. A word processor's hyphens (U+2010 and U+2011) and en dash are taken as `-`. |
 | `_` | Hold the syllable over one more note, as in `lei-___li`. |
 | `/` | Add or remove this verse's breath just before the cursor. |
 | `,` `.` `;` `:` `!` `?` `…` `،` `؛` `؟` | These are the stops, and no syllable begins with one. It goes on the end of the syllable before, ahead of its hyphen, so `li__,` is `li,` with two holds. |
@@ -51,7 +51,7 @@ On the sheet, `✓` is a breath, `r` a rest, `[]` an unfilled note, and `[+2]` s
 
 To place leftovers, remove a syllable or a hold before them, or unpin the note after them.
 
-You can also paste words, or write the words file by hand. `[verse]` starts a verse there, and `[3.1]` pins bar 3's first note, counting rests.
+You can also paste words, or write the words file by hand, with the same marks and stops. `[verse]` starts a verse there, and `[3.1]` pins bar 3's first note, counting rests.
 
 ## What's proved
 

@@ -382,7 +382,7 @@ fn Editor.type_char(edit self, char: Char) {
   claim if succeeds and lyric.is_stop(char) { moves_nothing(old self, self) }
 
   // A hyphen, a breath or a stop can always be put after a filled note.
-  claim if (char is '-' | '/' or lyric.is_stop(char))
+  claim if (lyric.is_hyphen(char) or char == '/' or lyric.is_stop(char))
       and old @draft is none
       and (old self).follows_filled_note() {
     succeeds
@@ -390,7 +390,7 @@ fn Editor.type_char(edit self, char: Char) {
 
   if char.is_space() {
     @end_syllable(false)
-  } else if char == lyric.hyphen {
+  } else if lyric.is_hyphen(char) {
     if @draft is none { @hyphenate_previous() } else { @end_syllable(true) }
   } else if char == lyric.hold_mark {
     _ = @close_and_advance()

@@ -166,7 +166,11 @@ spec fn keeps_syllables(was: Editor, now: Song) -> Bool {
 spec fn Editor.typed(self) -> [u8] { spellings(@behind()).flat_map(each => each) + @letters() }
 
 spec fn letter_of(char: Char) -> [u8] {
-  if char.is_space() or char is '-' | '_' | '/' { [] } else { "{char}" }
+  if char.is_space() or char is '-' | '\u{2010}' | '\u{2011}' | '\u{2013}' | '_' | '/' {
+    []
+  } else {
+    "{char}"
+  }
 }
 
 // Says that the same syllables come first, in the same order.

@@ -5,7 +5,12 @@ pub const hyphen = '-'
 pub const hold_mark = '_'
 pub const breath_mark = '/'
 
-pub fn is_mark(char: Char) -> Bool { char == hyphen or char == hold_mark or char == breath_mark }
+// A word processor may write U+2010, a non-breaking hyphen or an en dash.
+pub fn is_hyphen(char: Char) -> Bool {
+  char == hyphen or char is '\u{2010}' | '\u{2011}' | '\u{2013}'
+}
+
+pub fn is_mark(char: Char) -> Bool { is_hyphen(char) or char == hold_mark or char == breath_mark }
 
 pub fn is_stop(char: Char) -> Bool {
   char is ',' | '.' | ';' | ':' | '!' | '?' | '…' | '،' | '؛' | '؟'
@@ -14,9 +19,9 @@ pub fn is_stop(char: Char) -> Bool {
 pub fn starts_with_stop(text: Str) -> Bool { text.chars.first() is some(first) and is_stop(first) }
 
 // Transliterations use apostrophes, digits and dotted letters, so everything is a letter apart from
-// spaces, the three marks, and the brackets that the sheet and the words file keep for themselves.
+// spaces, the marks, and the signs that the sheet and the words file keep for themselves.
 pub fn is_letter(char: Char) -> Bool {
-  unicode.is_printable(char) and not is_mark(char) and char is not ' ' | '[' | ']'
+  unicode.is_printable(char) and not is_mark(char) and char is not ' ' | '[' | ']' | '✓'
 }
 
 // A spelling that took up no room would make its note look as if nothing were under it. One that
@@ -77,5 +82,5 @@ pub fn Lyric.typed(self) -> Text {
 test "a spelling may have any letters that can be seen" {
   expect Spelling.of(each("ḥa", "h\u{323}a", "3ein", "ma'", "ʿī,")) is not none
   expect Spelling.of(each("", "a b", "a-", "_", "a/", "[]", "\u{323}", "a\x1b", "a\u{a0}")) is none
-  expect Spelling.of(each(",", "...", "؟a")) is none
+  expect Spelling.of(each(",", "...", "؟a", "a✓", "a\u{2010}b")) is none
 }

@@ -136,7 +136,7 @@ fn add_mark(edit lyrics: List<Lyric>, mark: Char) {
   claim if starts_with_syllable(old lyrics) { starts_with_syllable(lyrics) }
 
   syllable = last_syllable(lyrics)
-  if mark == lyric.hyphen {
+  if lyric.is_hyphen(mark) {
     lyrics[syllable].set_hyphen(true)
   } else if mark == lyric.hold_mark {
     lyrics.push(Lyric.hold())

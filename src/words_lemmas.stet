@@ -158,7 +158,7 @@ proof fn hyphen_parts_a_word(
   prove (word + rest)[1..] == word[1..] + rest
 
   if word.size > 1 {
-    if word[0] is not '-' | '_' | '/' {
+    if not ends_letters(word[0]) {
       hyphen_parts_a_word(sounds, letters + [word[0]], word[1..], rest, middle)
     } else if after_syllable(sounds, letters) is some(closed)
         and after_mark(closed, word[0]) is some(marked) {

@@ -38,6 +38,10 @@ spec fn after_syllable(sounds: [Sound], letters: [Char]) -> [Sound]? {
   sounds + [Sound { letters, has_hyphen: false, has_breath: false }]
 }
 
+spec fn ends_letters(char: Char) -> Bool {
+  char is '-' | '\u{2010}' | '\u{2011}' | '\u{2013}' | '_' | '/'
+}
+
 spec fn after_mark(sounds: [Sound], mark: Char) -> [Sound]? {
   last = sounds.last() else return none
   if sounds[0].letters.size == 0 { return none }
@@ -46,7 +50,7 @@ spec fn after_mark(sounds: [Sound], mark: Char) -> [Sound]? {
   }
 
   if mark == '/' { return with_last(sounds, Sound { ..last, has_breath: true }) }
-  if mark != '-' or last.letters.size == 0 { return none }
+  if not ends_letters(mark) or last.letters.size == 0 { return none }
   with_last(sounds, Sound { ..last, has_hyphen: true })
 }
 
@@ -55,7 +59,7 @@ spec fn after_lyrics(sounds: [Sound], letters: [Char], rest: [Char]) -> [Sound]?
   decreases rest.size
 
   char = rest.first() else return after_syllable(sounds, letters)
-  if char is not '-' | '_' | '/' { return after_lyrics(sounds, letters + [char], rest[1..]) }
+  if not ends_letters(char) { return after_lyrics(sounds, letters + [char], rest[1..]) }
   closed = after_syllable(sounds, letters) else return none
   marked = after_mark(closed, char) else return none
   after_lyrics(marked, [], rest[1..])
@@ -155,7 +159,9 @@ spec fn file_chars(verses: [[Run]], at: Int, melody: Melody) -> [Char] {
   gap + verse_chars(runs, melody) + file_chars(verses, at + 1, melody)
 }
 
-spec fn is_plain(char: Char) -> Bool { not char.is_space() and char is not '-' | '_' | '/' | '[' }
+spec fn is_plain(char: Char) -> Bool {
+  not char.is_space() and not ends_letters(char) and char != '['
+}
 
 spec fn are_writable(sounds: [Sound]) -> Bool {
   (sounds.size == 0 or sounds[0].letters.size > 0) and every sound in sounds {
