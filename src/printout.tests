@@ -125,3 +125,13 @@ test "wide letters and combining marks don't put later syllables out of line" {
   song = Song.new(melody.parse("C:4 D E"), "[verse] 夜 h\u{323}a li")
   expect text(song, 80).contains("   │ C  D  E  │\n   │ 4  4  4  │\n1. │ 夜 h\u{323}a li │\n")
 }
+
+test "a long title, a heading of leftovers and the legend are broken to fit the page" {
+  tune = melody.parse("title: Lamma Bada Yatathanna, a muwashshah in Nahawand\nC:4 D")
+  page = text(Song.new(tune, "[verse] a b c"), 30)
+  expect page.starts_with("Lamma Bada Yatathanna, a\nmuwashshah in Nahawand\n\n")
+  expect page.ends_with(
+    "\n\nLeft over in verse 1 after\n1.2: c\n\n✓ breathe   __ hold   r rest\n[] unfilled\n"
+  )
+  expect page.lines().all(line => columns_of(line).size <= 30)
+}
