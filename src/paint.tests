@@ -31,7 +31,7 @@ fn unpinned(row: Str) -> Text { row.replace(pin_sign, " ").trim_end() }
 // Returns the rows of the printed music, with a blank one between its lines.
 fn printed_music(song: Song, width: Size) -> List<Text> {
   blocks = printout.text(song, width).split_text("\n\n").list()
-  music = blocks.filter(block => not block.starts_with("Left over") and not block.starts_with("✓"))
+  music = blocks.filter(block => not block.starts_with("Left") and not block.starts_with("✓"))
   music.join("\n\n").lines().map(row => cropped(row, width))
 }
 

@@ -94,12 +94,12 @@ fn expect_sheet(model: Model, width: Width) {
   song = Song.new(melody.parse(model.tune), model.words)
   var note_count = 0, leftovers = List<Text>()
   for block in text(song, width).split_text("\n\n") {
-    if block.starts_with("Left over") {
+    if block.starts_with("Left") {
       for word in block.words() { leftovers.push(word) }
 
-      // A row of leftovers is too long only if it's just a heading, or just one lyric.
+      // A row of leftovers is too long only if it's just one word of a heading, or just one lyric.
       for row in block.lines() {
-        is_single = row.ends_with(":") or row.replace("✓", "").words().count() == 1
+        is_single = row.replace("✓", "").words().count() == 1
         expect columns_of(row).size <= width or is_single
       }
     } else if not block.starts_with("✓ breathe") {
@@ -134,4 +134,52 @@ test "a long title, a heading of leftovers and the legend are broken to fit the 
     "\n\nLeft over in verse 1 after\n1.2: c\n\n✓ breathe   __ hold   r rest\n[] unfilled\n"
   )
   expect page.lines().all(line => columns_of(line).size <= 30)
+}
+
+// Checks that the lines are `whole`, broken at its spaces, with as much on each as fits.
+fn expect_broken(block: Str, whole: Str, width: Width) {
+  var rest = whole
+  for line in block.lines() {
+    rest = rest.trim_start().strip_prefix(line) else panic("{line} isn't next in {whole}")
+    expect not line.is_empty() and not line.ends_with(" ")
+    expect columns_of(line).size <= width or not line.contains(" ")
+    if rest.is_empty() { continue }
+
+    gap = rest.size - rest.trim_start().size
+    expect gap > 0 and columns_of(line + rest[..gap] + rest[gap..].cut(' ').0).size > width
+  }
+
+  expect rest.is_empty()
+}
+
+const title_parts: [Str] = [
+  "a",
+  "Bada",
+  "ḥa",
+  "h\u{323}a",
+  "夜空の",
+  "Yatathanna,",
+  "\u{a0}",
+  " ",
+  " ",
+  " ",
+]
+
+// Joins each of the legend's signs to its word, so that they're one piece.
+fn tied(legend_text: Str) -> Text {
+  legend_text.replace("✓ ", "✓~").replace("__ ", "__~").replace("r r", "r~r").replace("[] ", "[]~")
+}
+
+test "at any width, the title, a heading and the legend have as much on each line as fits" (
+  choices: List<u8>,
+) {
+  title = "A{choices.map(each => "{title_parts[each % title_parts.size]}").join("")}z"
+  song = Song.new(melody.parse("title: {title}\nC:4"), "[verse] a b")
+  for width in 1..=50 {
+    [top, _, leftovers, bottom] =
+      text(song, width).split_text("\n\n").list() else panic("the page doesn't have four parts")
+    expect_broken(top, title, width)
+    expect_broken("{leftovers.cut(':').0}:", "Left over in verse 1 after 1.1:", width)
+    expect_broken(tied(bottom), "✓~breathe   __~hold   r~rest   []~unfilled", width)
+  }
 }
