@@ -32,7 +32,8 @@
 - A syllable can't contain a hyphen, `_`, `/`, `[`, `]`, `✓` or a space. A paste is taken whole or refused whole.
 - Leftovers take up to half of the editor's screen. If there are more, the list says so and scrolls with the cursor. In a terminal of under eight rows there's no room to say so, and the cursor's row comes first.
 - Undo goes back 200 steps, within one run. While the editor asks about removing a verse, Ctrl-Z keeps the verse.
-- The title, the legend and a heading of leftovers aren't wrapped to the page.
+- On the printed sheet, the title, the legend and a heading of leftovers break at plain spaces, with as much on each line as fits. Each of the legend's signs stays with its word. The editor doesn't wrap them.
+- A printed line is wider than the page only if it has a single piece: a word, a sign with its word, a note, or an indented leftover.
 - A bar's number is left out if it would touch the one before or stick out of the page, which takes at least 1,000 bars.
 - A `|` that comes after a `time:` line, with no note between them, counts as closing the bar before that line. So a miscount there is refused too.
 - A words file whose pin isn't a sung note of the melody is refused, with the line, and left as it is.

@@ -78,8 +78,9 @@ A proof covers every input, but doesn't rule out a panic.
 - The lines have every note once and in order. A line ends at a bar line unless that bar is too wide for it.
 - In a line's rows, each note's length, and its syllable, hold or `[]` in every verse, start in the column of its name. No two pieces of a row overlap.
 - Those rows fit the page, by the width of the text that's in them, unless the line is a single note. So does its row of bar numbers.
+- On the printed sheet, a row of the title or the legend fits the page, unless it's a single word, or a sign with its word.
 - The list of leftovers has every lyric that has no note.
-- Only tested: that the margin and the notes take no more room than they need, the `[+2]` sign's number, which notes get a breath, a bar line or a hold's line, the leftovers' order, headings and breaths, and turning the rows into the printed page or the screen, with its scrolling. A letter's width is taken from Stet's Unicode tables.
+- Only tested: that the margin and the notes take no more room than they need, the `[+2]` sign's number, which notes get a breath, a bar line or a hold's line, the leftovers' order, headings and breaths, that the title and the legend are whole and have as much on each row as fits, and turning the rows into the printed page or the screen, with its scrolling. A letter's width is taken from Stet's Unicode tables.
 
 **Saving**
 - The text that's saved for a song reads back, under the same melody, as exactly that song: its verses, syllables, stops, holds, hyphens, breaths, pins and leftovers. The verse always has the letters that are being typed, so that text has them too.

@@ -30,10 +30,11 @@ test "the printed sheet has the title, the music, the leftovers and a legend" wi
          │ 4  4  │
       1. │ ya [] │
 
-      Left over in verse 1 after 1.2:
-          li
+      Left over in verse 1 after
+      1.2: li
 
-      ✓ breathe   __ hold   r rest   [] unfilled
+      ✓ breathe   __ hold   r rest
+      [] unfilled
       """
     expect run_command("tune words --print --width 28") == CommandResult { stdout: "{sheet}\n" }
   })

@@ -147,3 +147,9 @@ test "the count of hidden leftovers stays put while a long one is typed" {
   expect canvas.drawn().text().contains("\n── 6 more rows of leftovers")
   expect canvas.drawn().text().ends_with("aaz")
 }
+
+test "on a narrow screen, a heading doesn't push its leftovers out of sight" {
+  song = Song.new(melody.parse("C:4"), "[verse] ya leil")
+  var canvas = Canvas { editor: Editor.new(song), size: (12, 6) }
+  expect canvas.drawn().text().ends_with("\nLeft over in\n    leil")
+}

@@ -46,3 +46,27 @@ pub fn Row.plain_text(self) -> Text {
 
   text
 }
+
+// Sets the words out `gap` columns apart, with as many on each row as fit. An empty word only
+// widens a gap, so text that's split at each space keeps its spacing within a row.
+pub fn wrapped(words: [Str], gap: Size, page_width: Size) -> List<Row> {
+  // A row fits the page, unless it's a single word.
+  claim every row in result { row.width <= page_width or row.pieces.size == 1 }
+
+  var rows = List<Row>(), column = 0
+  for word in words {
+    width = unicode.display_width(word)
+    if not word.is_empty() {
+      if rows.is_empty() or column + width > page_width {
+        rows.push(Row.new())
+        column = 0
+      }
+
+      rows[rows.size - 1].put(Piece { column, text: word, kind: :guide })
+    }
+
+    column += width + gap
+  }
+
+  rows
+}

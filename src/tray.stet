@@ -54,7 +54,14 @@ fn add(edit rows: List<Row>, lyric: Lyric, place: Place, page_width: Size) {
   rows[rows.size - 1].put(Piece { column, text, kind: :leftover, place })
 }
 
-fn add_group(edit rows: List<Row>, song: Song, verse: Size, index: Size, page_width: Size) {
+fn add_group(
+  edit rows: List<Row>,
+  song: Song,
+  verse: Size,
+  index: Size,
+  page_width: Size,
+  wraps_heading: Bool,
+) {
   require verse < song.verses.size and index < song.verses[verse].phrases.size
   spec listed = song.verses[verse].phrases[index]
   claim lists_leftovers(rows, verse, index, listed, listed.lyrics.size)
@@ -63,17 +70,17 @@ fn add_group(edit rows: List<Row>, song: Song, verse: Size, index: Size, page_wi
   phrase = song.verses[verse].phrases[index]
   if phrase.leftovers().is_empty() { return }
 
-  var heading = Row.new()
-  text = "Left over in verse {verse + 1} after {song.melody.position_of(phrase.end - 1)}:"
-  heading.put(Piece { column: 0, text, kind: :guide })
-  rows.push(heading)
+  heading = "Left over in verse {verse + 1} after {song.melody.position_of(phrase.end - 1)}:"
+  words: List<Str> = if wraps_heading { heading.split(' ').list() } else { [heading] }
+  rows.append(row.wrapped(words, 1, page_width))
   for offset in phrase.note_count()..phrase.lyrics.size {
     place = Place { verse, spot: Spot { phrase: index, offset } }
     add(edit rows, phrase.lyrics[offset], place, page_width)
   }
 }
 
-pub fn rows(song: Song, page_width: Size) -> List<Row> {
+// The editor has few rows for these, so it keeps each heading on one.
+pub fn rows(song: Song, page_width: Size, wraps_headings: Bool = false) -> List<Row> {
   // Every lyric that has no note is listed, with the place where the cursor can edit it.
   claim every index, verse in song.verses {
     lists_verse(result, index, verse.value, verse.phrases.size)
@@ -88,7 +95,7 @@ pub fn rows(song: Song, page_width: Size) -> List<Row> {
 
       invariant lists_verse(rows, index, verse.value, phrase)
 
-      add_group(edit rows, song, index, phrase, page_width)
+      add_group(edit rows, song, index, phrase, page_width, wraps_headings)
     }
   }
 
