@@ -224,6 +224,14 @@ test "a paste that has the breath's sign is refused" {
   expect editor == Editor { ..was, notice: Refusal.not_a_letter.message }
 }
 
+test "a paste of 10,000 characters is taken, and one more is refused" {
+  var editor = after("", tune: eight_notes)
+  editor.apply(:paste("{"a ".repeat(5000)}a"))
+  expect editor.notice.contains("10,000") and editor.words() == ""
+  editor.apply(:paste("a ".repeat(5000)))
+  expect editor.notice == "" and editor.song.leftover_count() == 4992
+}
+
 test "a stray syllable that's pasted inside a hold and erased leaves the hold whole" {
   var editor = after("→→", "a _ _ _ b")
   editor.apply(:paste("x"))
