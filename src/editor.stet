@@ -411,6 +411,9 @@ fn Editor.paste(edit self, text: Str) {
     has_typed_with(old self, self, text.char_list().flat_map(letter_of), has_stops)
   }
 
+  // A long paste is refused before any of it is typed, so it can't freeze the editor.
+  claim if text.char_count() > 10_000 { fails and Editor.type_char never called }
+
   chars = text.char_list()
   for at, char in chars {
     invariant has_typed_with(old self, self, chars[..at].flat_map(letter_of), has_stops)

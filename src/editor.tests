@@ -232,6 +232,16 @@ test "a paste of 10,000 characters is taken, and one more is refused" {
   expect editor.notice == "" and editor.song.leftover_count() == 4992
 }
 
+test "a paste is measured in code points, whatever they are" {
+  (was, filler) = (after("ya lei"), each(" ", "\r\n", "\u{a0}", "\u{3000}"))
+  longest = " h\u{323}𝄞{filler.repeat(9996 / filler.char_count())}"
+  var editor = copy was
+  editor.apply(:paste("{longest}{each("a", " ", "\u{323}", "[")}"))
+  expect editor.notice.contains("10,000") and editor == Editor { ..was, notice: editor.notice }
+  editor.apply(:paste(longest))
+  expect editor.words() == "ya lei h\u{323}𝄞"
+}
+
 test "a stray syllable that's pasted inside a hold and erased leaves the hold whole" {
   var editor = after("→→", "a _ _ _ b")
   editor.apply(:paste("x"))

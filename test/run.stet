@@ -8,6 +8,7 @@ import tasks
 import extra/tui
 
 const note_count = 10_000
+const max_paste_size = 10_000
 
 // Plays the program's output on `screen`, which is a terminal emulator, until that shows `text`.
 fn wait_for(terminal: net.Conn, edit screen: tui.Pane, text: Str) {
@@ -16,6 +17,8 @@ fn wait_for(terminal: net.Conn, edit screen: tui.Pane, text: Str) {
     _ = screen.push(output else panic("it didn't show {text}, but {screen.frame(0).text()}"))
   }
 }
+
+fn paste(terminal: net.Conn, text: Str) { terminal.add("\x1b[200~{text}\x1b[201~".bytes) }
 
 fn main() {
   io.save("tune", "time: 4/4\n{"C4:8 ".repeat(note_count)}")
@@ -33,9 +36,17 @@ fn main() {
   var screen = tui.Pane.new(80, 24, 0)
   wait_for(terminal, edit screen, "{note_count} unfilled")
 
+  // This is a little more than the terminal library would pass on in one piece. Its end would show
+  // in the saved words if it were taken for a paste of its own.
+  paste(terminal, "x ".repeat((8 << 20) + 2000))
+  wait_for(terminal, edit screen, "10,000")
+
   // Paste a syllable for each note, and then add one more at the start.
   pasted = "la ".repeat(note_count - 1) + "end"
-  terminal.add("\x1b[200~{pasted}\x1b[201~".bytes)
+  for start in 0..pasted.size by max_paste_size {
+    paste(terminal, pasted[start..].first_bytes(max_paste_size))
+  }
+
   wait_for(terminal, edit screen, "All placed")
   terminal.add("\x1b[Hya-".bytes)
   wait_for(terminal, edit screen, "1. │ ya- la")
