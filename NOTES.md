@@ -7,7 +7,6 @@
 - **How does a bar wrap when it's wider than the page?** Between two of its notes. No other bar is split.
 - **Where should words go if they can't be saved and the terminal is then closed?** They're lost, since they're only printed. A rescue file would keep them, but the program may write only the words file.
 - **Should a syllable that's blank while it's retyped count as unfilled?** It doesn't. Its old spelling is counted and saved until it's closed, so a crash can't take its holds. The header may say "All placed" meanwhile.
-- **Should a huge paste be refused?** It isn't, and its time grows with the square of the verse's length. The editor stops for 0.05 s at 1,000 syllables, 4 s at 10,000, and over 45 s at 40,000.
 
 ## Rules that must always hold
 1. In each verse, every sung note has exactly one syllable, new or held, or is shown as unfilled. A rest has none.

@@ -51,7 +51,7 @@ On the sheet, `✓` is a breath, `r` a rest, `[]` an unfilled note, and `[+2]` s
 
 To place leftovers, remove a syllable or a hold before them, or unpin the note after them.
 
-You can also paste words, or write the words file by hand, with the same marks and stops. `[verse]` starts a verse there, and `[3.1]` pins bar 3's first note, counting rests.
+You can also paste words, up to 10,000 characters (code points) at a time, or write the words file by hand, with the same marks and stops. `[verse]` starts a verse there, and `[3.1]` pins bar 3's first note, counting rests.
 
 ## What's proved
 
@@ -66,6 +66,7 @@ A proof covers every input, but doesn't rule out a panic.
 - Typing, pasting, Enter, Backspace, Delete, pinning and moving about lose and reorder no syllable, apart from the open one, which Backspace may shorten or erase, and the one at the cursor, which Delete takes.
 - None of those changes another verse, moves a syllable that's before the cursor, or changes a note from the next pin on. Nor does one unpin or move a pinned syllable, unless it's the one that's being retyped, deleted or unpinned.
 - Typing a stop moves no syllable, hold, hyphen, breath or pin. That no syllable begins with a stop is checked whenever one is typed, pasted or read.
+- A paste of more than 10,000 characters is refused before any of it is typed.
 - Delete on a hold takes just that hold, and keeps any breath after it.
 - Adding or removing a verse leaves the others alone. A command that's refused changes nothing but the notice.
 - Only tested: that a fair command isn't refused, that the pin key pins or unpins, how much Backspace erases, where a newly typed syllable ends, where a typed hyphen, hold or breath goes, that typing keeps the holds and breaths before the cursor, that erasing a syllable, Backspace and pinning keep the other holds and breaths, where the cursor moves, and what an undo step covers.
@@ -93,6 +94,7 @@ A proof covers every input, but doesn't rule out a panic.
 - Without that model, random keys also check that a new syllable that's erased leaves no trace, that a paste acts as typing does, and that undo takes back the latest change and nothing from before its syllable.
 - Generated songs of up to twelve verses, with wide letters, are printed and read back column by column. They're also drawn on screens of up to 90 columns and 24 rows, while the cursor visits every note and leftover of a verse.
 - Saving is tried on a failing disk, with two editors at once, and after a kill.
+- The built editor is sent a paste of over 16 MB, and takes none of it.
 - Each editing key is sent in the ways that common terminals send it.
 - Random phrases in a words file are compared with the same text in the plain model of the editor.
 - Melodies with random beats, bar lines and times are compared with a count of their beats, for which are refused.

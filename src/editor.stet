@@ -11,6 +11,9 @@ import ./verse { Phrase, Spot, Verse }
 // Each step keeps a copy of the verse that it changed.
 const max_undo_steps = 200
 
+// In code points. A paste's time grows with the square of its length.
+const max_paste_size = 10_000
+
 pub type Command =
   | type_char(Char)
   | paste(Text)
@@ -34,6 +37,7 @@ table Refusal       | message: Str {
   not_a_letter      | "A syllable can't have that character there."
   no_syllable       | "There's no syllable on this note."
   nothing_before    | "There's no syllable just before this note."
+  paste_too_long    | "A paste can have at most {max_paste_size.with_commas()} characters."
   leftover_unpinned | "Only a note can be pinned. Make room, or unpin the next note."
   no_loose_ends     | "Every note is filled, and nothing is left over."
   only_verse        | "A song needs at least one verse."
@@ -414,6 +418,7 @@ fn Editor.paste(edit self, text: Str) {
   // A long paste is refused before any of it is typed, so it can't freeze the editor.
   claim if text.char_count() > 10_000 { fails and Editor.type_char never called }
 
+  if text.char_count() > max_paste_size { fail Refusal.paste_too_long }
   chars = text.char_list()
   for at, char in chars {
     invariant has_typed_with(old self, self, chars[..at].flat_map(letter_of), has_stops)

@@ -70,8 +70,9 @@ fn autosave(edit state: State) {
 
 // Takes over the terminal, runs the view until it ends, and then puts the terminal back.
 fn run_on_screen(edit state: State) -> ui.Ending {
-  // The mouse is left to the terminal, so that words can be selected and pasted.
-  options = ui.Options { uses_mouse: false }
+  // The mouse is left to the terminal, so that words can be selected and pasted. A paste has to
+  // arrive in one piece, or the end of a huge one could be short enough to be taken.
+  options = ui.Options { uses_mouse: false, max_paste_bytes: 1 << 56 }
   (ending, received) = terminal.full_screen(time_to_stop, screen => with ScreenIo = screen.io() {
     ui.run(edit state, options, (edit draft, edit provider) => with ui.View = edit provider {
       view.show(edit draft.app)

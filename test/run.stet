@@ -38,7 +38,7 @@ fn main() {
 
   // This is a little more than the terminal library would pass on in one piece. Its end would show
   // in the saved words if it were taken for a paste of its own.
-  paste(terminal, "x ".repeat((8 << 20) + 2000))
+  paste(terminal, "x ".repeat((8 << 20) + 4500))
   wait_for(terminal, edit screen, "10,000")
 
   // Paste a syllable for each note, and then add one more at the start.
