@@ -1,12 +1,7 @@
 # Notes
 
 ## Open questions
-- **Does a pin belong to one verse or to all of them?** To one verse, since verses rarely have the same number of syllables in a phrase.
-- **May a syllable be added on a pinned note itself?** Only while that note is unfilled. Otherwise it's refused, since it would push the pinned syllable off its note.
-- **Who says where the breaths fall?** Everyone breathes at a rest, and where the melody marks a breath. A verse can add its own, which move with its words.
-- **How does a bar wrap when it's wider than the page?** Between two of its notes. No other bar is split.
-- **Where should words go if they can't be saved and the terminal is then closed?** They're lost, since they're only printed. A rescue file would keep them, but the program may write only the words file.
-- **Should a syllable that's blank while it's retyped count as unfilled?** It doesn't. Its old spelling is counted and saved until it's closed, so a crash can't take its holds. The header may say "All placed" meanwhile.
+None.
 
 ## Rules that must always hold
 1. In each verse, every sung note has exactly one syllable, new or held, or is shown as unfilled. A rest has none.
@@ -19,6 +14,11 @@
 8. A miscounted bar between two written bar lines never silently becomes a full bar and a short one.
 
 ## Other rules
+- A pin belongs to one verse.
+- A syllable may be added on a pinned note only while that note is unfilled. Otherwise it's refused, since it would push the pinned syllable off its note.
+- Everyone breathes at a rest, and where the melody marks a breath. A verse can add its own breaths, which move with its words.
+- A bar that's wider than the page wraps between two of its notes. No other bar is split.
+- A syllable that's blank while it's retyped is counted and saved with its old spelling until it's closed, so a crash can't take its holds. The header may say "All placed" meanwhile.
 - Words fill a phrase from its start, with no gaps. So a syllable that's typed after an unfilled note pins its own note, and unpinning lets words flow back into any gap.
 - Typing never runs on past a pin, even one whose note is unfilled. The extra syllables are left over.
 - A held note can't be pinned. A pinned syllable can be retyped, but can be removed only if no syllable follows it before the next pin.
@@ -36,4 +36,6 @@
 - A bar's number is left out if it would touch the one before or stick out of the page, which takes at least 1,000 bars.
 - A `|` that comes after a `time:` line, with no note between them, counts as closing the bar before that line. So a miscount there is refused too.
 - A words file whose pin isn't a sung note of the melody is refused, with the line, and left as it is.
+- Older melodies and words files are read by today's rules, even where that refuses them or moves their syllables. A file that's refused is left as it is.
 - If another program changes the words file, the editor won't overwrite it. It says so, and prints the unsaved words when it quits, as it does after any save that fails.
+- There's no rescue file. Words that can't be saved are lost if the terminal is then closed.
