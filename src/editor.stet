@@ -322,7 +322,6 @@ fn Editor.previous_syllable(self) -> Spot {
   lyrics = @verse().phrases[spot.phrase].lyrics
   earlier = lyrics.slice(0, spot.offset + 1) else fail Refusal.nothing_before
   offset = earlier.find_last_where(each => not each.is_hold()) else fail Refusal.nothing_before
-  proof verse.lyrics_follow_on(@verse(), spot, @cursor.spot, offset)
   Spot { ..spot, offset }
 }
 

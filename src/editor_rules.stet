@@ -364,7 +364,6 @@ proof fn stop_is_typed_last(was: [Lyric], now: [Lyric], at: Int, end: Int, stop:
 
   holds_have_no_spelling(was[..end], at + 1, end)
   prove spellings(was[at + 1..end]) == []
-  prove was[..end] == was[..at] + [was[at]] + was[at + 1..end]
   prove now[..end] == was[..at] + [now[at]] + was[at + 1..end]
   prove spellings(was[..end]) == spellings(was[..at]) + [spelling_of(was[at]) else []]
   prove spellings(now[..end]) == spellings(was[..at]) + [spelling_of(now[at]) else []]
@@ -375,6 +374,5 @@ proof fn stop_keeps_spelling(was: Lyric, now: Lyric, stop: Char) {
   require spelling_of(was) is some(before) and spelling_of(now) == before + "{stop}"
   claim keeps_spelling(spelling_of(was), spelling_of(now), true)
 
-  utf8_chars_join(spelling_of(was) else [], "{stop}")
   prove without_stops("{stop}") == []
 }

@@ -76,17 +76,3 @@ pub proof fn earlier_in_words(was: Verse, now: Verse, earlier: Spot, later: Spot
       == was.phrases[..i].flat_map(each => each.lyrics).size
   }
 }
-
-// The lyrics of a phrase, up to the spot before `next`, are the last of the words before `next`.
-pub proof fn lyrics_follow_on(verse: Verse, spot: Spot, next: Spot, offset: Size) {
-  require next.phrase < verse.phrases.size and verse.spot_before(next) == spot
-  require offset <= spot.offset and verse.lyric_at(spot) is not none
-
-  spec first = verse.index_of(Spot { ..spot, offset })
-  claim verse.index_of(next) == first + spot.offset + 1 - offset
-  claim every i in first..verse.index_of(next) {
-    verse.words()[i] == verse.phrases[spot.phrase].lyrics[offset + i - first]
-  }
-
-  words_around(verse.phrases, spot.phrase)
-}
