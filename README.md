@@ -69,7 +69,7 @@ A proof covers every input, but doesn't rule out a panic.
 - A paste of more than 10,000 characters is refused before any of it is typed.
 - Delete on a hold takes just that hold, and keeps any breath after it.
 - Adding or removing a verse leaves the others alone. A command that's refused changes nothing but the notice.
-- Only tested: that a fair command isn't refused, that the pin key pins or unpins, how much Backspace erases, where a newly typed syllable ends, where a typed hyphen, hold or breath goes, that typing keeps the holds and breaths before the cursor, that erasing a syllable, Backspace and pinning keep the other holds and breaths, where the cursor moves, and what an undo step covers.
+- Only tested: which characters are stops, that a fair command isn't refused, that the pin key pins or unpins, how much Backspace erases, where a newly typed syllable ends, where a typed hyphen, hold or breath goes, that typing keeps the holds and breaths before the cursor, that erasing a syllable, Backspace and pinning keep the other holds and breaths, where the cursor moves, and what an undo step covers.
 
 **What's left to do**
 - The counts are the number of unfilled notes, and of lyrics that have no note. "All placed" means that every note of every verse is filled, and nothing else has been typed. A syllable that's blank while it's retyped still counts.
