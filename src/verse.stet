@@ -16,6 +16,14 @@ pub fn Phrase.leftovers(self) -> [Lyric] {
   @lyrics[min(@note_count(), @lyrics.size)..]
 }
 
+// Ends the phrase before a note, and returns the rest of it. No lyric moves.
+fn Phrase.split_off(edit self, note: Size) -> Phrase {
+  require @start < note < @end
+
+  lyrics = @lyrics.split_off(min(note - @start, @lyrics.size))
+  Phrase { start: note, end: replace(edit @end, note), is_pinned: false, lyrics }
+}
+
 // A place in a phrase. It may be an unfilled note, a lyric on a note, or a leftover.
 pub data Spot { phrase: Size, offset: Size }
 
@@ -31,7 +39,8 @@ pub Refusal is Shown {
   fn text(self) -> Text { @message }
 }
 
-pub type Verse { pub readonly note_count: Size, pub readonly phrases: List<Phrase> }
+// The phrases are Frozen, so that a copy of a verse shares them.
+pub type Verse { pub readonly note_count: Size, pub readonly phrases: List<Frozen<Phrase>> }
   // Every note is in exactly one phrase.
   claim @phrases.size > 0
     and @phrases[0].start == 0
@@ -53,7 +62,7 @@ pub fn Verse.new(note_count: Size) -> Verse {
 
   Verse {
     note_count,
-    phrases: [Phrase { start: 0, end: note_count, is_pinned: false, lyrics: [] }],
+    phrases: [Frozen.of(Phrase { start: 0, end: note_count, is_pinned: false, lyrics: [] })],
   }
 }
 
@@ -76,9 +85,9 @@ pub spec fn make_a_verse(phrases: [Phrase], note_count: Int) -> Bool {
 
 pub fn Verse.of(take phrases: List<Phrase>, note_count: Size) -> Verse {
   proved require make_a_verse(phrases, note_count)
-  claim result.phrases == old phrases and result.note_count == note_count
+  claim result.phrases.map(each => each.value) == old phrases and result.note_count == note_count
 
-  Verse { note_count, phrases }
+  Verse { note_count, phrases: phrases.map(each => Frozen.of(each)) }
 }
 
 pub fn Verse.spot_of(self, note: Size) -> Spot {
@@ -226,7 +235,7 @@ pub fn Verse.insert(edit self, spot: Spot, take lyric: Lyric) {
 
   if @is_pin(spot) and @lyric_at(spot) is not none { fail Refusal.pinned }
   if spot.offset == 0 and lyric.is_hold() { fail Refusal.nothing_to_hold }
-  @phrases[spot.phrase].lyrics.insert(spot.offset, lyric)
+  @phrases[spot.phrase].edit_value((edit phrase) => phrase.lyrics.insert(spot.offset, lyric))
   proof splice(self, old self, spot, 0, [old lyric])
 }
 
@@ -277,7 +286,7 @@ pub fn Verse.remove(edit self, spot: Spot) {
 
   // Otherwise the next syllable would slide onto the pin, and be stuck there.
   if @is_pin(spot) and end < @phrases[spot.phrase].lyrics.size { fail Refusal.pinned }
-  @phrases[spot.phrase].lyrics.remove_range(spot.offset, end)
+  @phrases[spot.phrase].edit_value((edit phrase) => phrase.lyrics.remove_range(spot.offset, end))
   proof splice(self, old self, spot, removed, [])
 }
 
@@ -294,7 +303,7 @@ pub fn Verse.replace(edit self, spot: Spot, take lyric: Lyric) {
     @lyric_on(note) == if @note_at(spot) == note { some(lyric) } else { (old self).lyric_on(note) }
   }
 
-  @phrases[spot.phrase].lyrics[spot.offset] = lyric
+  @phrases[spot.phrase].edit_value((edit phrase) => { phrase.lyrics[spot.offset] = lyric })
   proof splice(self, old self, spot, 1, [old lyric])
 }
 
@@ -316,15 +325,12 @@ pub fn Verse.pin(edit self, note: Size) {
   spot = @spot_of(note)
   if @lyric_at(spot) is some(lyric) and lyric.is_hold() { fail Refusal.held_note }
   if spot.offset == 0 {
-    @phrases[spot.phrase].is_pinned = true
+    @phrases[spot.phrase].edit_value((edit phrase) => { phrase.is_pinned = true })
     return
   }
 
-  edit before = @phrases[spot.phrase]
-  lyrics = before.lyrics.split_off(min(spot.offset, before.lyrics.size))
-  after = Phrase { start: note, end: before.end, is_pinned: true, lyrics }
-  before.end = note
-  @phrases.insert(spot.phrase + 1, after)
+  after = @phrases[spot.phrase].edit_value((edit before) => before.split_off(note))
+  @phrases.insert(spot.phrase + 1, Frozen.of(Phrase { ..take after, is_pinned: true }))
 }
 
 // Removes the pin that starts a phrase. Its words then follow straight on from the earlier ones,
@@ -346,14 +352,16 @@ pub fn Verse.unpin(edit self, phrase: Size) {
   claim every note in was.end..@note_count { @lyric_on(note) == (old self).lyric_on(note) }
 
   if phrase == 0 {
-    @phrases[0].is_pinned = false
+    @phrases[0].edit_value((edit first) => { first.is_pinned = false })
     return
   }
 
   after = @phrases.remove(phrase)
-  edit before = @phrases[phrase - 1]
-  before.end = after.end
-  before.lyrics.extend(after.lyrics)
+  @phrases[phrase - 1].edit_value((edit before) => {
+    before.end = after.end
+    before.lyrics.extend(after.lyrics)
+  })
+
   proof joining_keeps_words(old @phrases, @phrases, phrase)
 }
 

@@ -30,7 +30,7 @@ proof fn counts_add_up(verse: Verse, count: Int) {
   }
 }
 
-proof fn words_around(phrases: [Phrase], index: Int) {
+proof fn words_around(phrases: [Frozen<Phrase>], index: Int) {
   require 0 <= index < phrases.size
   claim phrases.flat_map(each => each.lyrics)
     == phrases[..index].flat_map(each => each.lyrics)
@@ -57,7 +57,7 @@ proof fn splice(now: Verse, was: Verse, spot: Spot, removed: Int, added: [Lyric]
   prove now.phrases[spot.phrase + 1..] == was.phrases[spot.phrase + 1..]
 }
 
-proof fn joining_keeps_words(apart: [Phrase], joined: [Phrase], second: Int) {
+proof fn joining_keeps_words(apart: [Frozen<Phrase>], joined: [Frozen<Phrase>], second: Int) {
   require 1 <= second < apart.size and joined.size == apart.size - 1
   require joined[..second - 1] == apart[..second - 1] and joined[second..] == apart[second + 1..]
   require joined[second - 1].lyrics == apart[second - 1].lyrics + apart[second].lyrics

@@ -215,7 +215,9 @@ fn read_word(edit verses: List<List<Phrase>>, word: Str, melody: Melody) {
 
   proof word_is_told_apart(word)
   if word.is_empty() { return }
-  if word == verse_heading { return verses.push(Verse.new(melody.sung.size).phrases) }
+  if word == verse_heading {
+    return verses.push([Verse.new(melody.sung.size).phrases[0].value])
+  }
 
   edit phrases = verses.last() else fail Problem.no_heading
   if word.starts_with("[") {
