@@ -55,7 +55,7 @@ pub fn Song.unpin(edit self, index: Size, phrase: Size) {
 }
 
 pub fn Song.add_verse(edit self, index: Size) {
-  @verses.insert(index, Frozen.of(Verse.new(@melody.sung.size)))
+  @verses.insert(index, Frozen.of(Verse.of([], @verses[0].refrains)))
 }
 
 pub fn Song.remove_verse(edit self, index: Size) {

@@ -3,9 +3,11 @@
 part verse_lemmas
 
 import ./lyric { Lyric }
+import ./refrain { Refrain, Refrains }
 
-// The notes from one pin up to the next, and the words that belong to them. The lyrics fill the
-// notes in order, and any beyond `end` are left over. So no edit of one phrase can move another's.
+// The notes from one pin, or the edge of a refrain, up to the next, and the words that belong to
+// them. The lyrics fill the notes in order, and any beyond `end` are left over. So no edit of one
+// phrase can move another's.
 pub data Phrase { start: Size, end: Size, is_pinned: Bool, lyrics: List<Lyric> }
 
 pub fn Phrase.note_count(self) -> Int { @end - @start }
@@ -39,8 +41,15 @@ pub Refusal is Shown {
   fn text(self) -> Text { @message }
 }
 
-// The phrases are Frozen, so that a copy of a verse shares them.
-pub type Verse { pub readonly note_count: Size, pub readonly phrases: List<Frozen<Phrase>> }
+// A verse has all that it sings, including the refrains. Its parts are Frozen, so that its copies
+// and the other verses can share them.
+pub type Verse {
+  pub readonly note_count: Size,
+  pub readonly refrains: Frozen<Refrains>,
+  pub readonly phrases: List<Frozen<Phrase>>,
+}
+  claim @refrains.by_note.size == @note_count
+
   // Every note is in exactly one phrase.
   claim @phrases.size > 0
     and @phrases[0].start == 0
@@ -51,43 +60,49 @@ pub type Verse { pub readonly note_count: Size, pub readonly phrases: List<Froze
     every j in 0..i { @phrases[j].end <= @phrases[i].start }
   }
 
-  // Only a pin ends a phrase.
-  claim every i in 1..@phrases.size { @phrases[i].is_pinned }
+  // Only a pin or the edge of a refrain ends a phrase, and no phrase crosses such an edge.
+  claim every phrase in @phrases { phrase.is_pinned or @refrains.is_edge(phrase.start) }
+  claim every phrase in @phrases {
+    every note in phrase.start..phrase.end { @refrains.on(note) == @refrains.on(phrase.start) }
+  }
 
   // A hold always has a syllable to hold, with no unfilled note between them.
   claim every phrase in @phrases { phrase.lyrics.is_empty() or not phrase.lyrics[0].is_hold() }
 
-pub fn Verse.new(note_count: Size) -> Verse {
-  require note_count > 0
+// A phrase as it's written down, before it's known where it ends.
+pub data Passage { start: Size, is_pinned: Bool = false, lyrics: List<Lyric> = [] }
 
-  Verse {
-    note_count,
-    phrases: [Frozen.of(Phrase { start: 0, end: note_count, is_pinned: false, lyrics: [] })],
-  }
-}
-
-// Says that the phrases have every note once, that only a pin ends one, and that none starts with a
-// hold.
-pub spec fn make_a_verse(phrases: [Phrase], note_count: Int) -> Bool {
-  phrases.first()?.start == 0
-    and phrases.last()?.end == note_count
-    and (every phrase in phrases {
-      phrase.start < phrase.end <= note_count
-        and (phrase.lyrics.is_empty() or not phrase.lyrics[0].is_hold())
-    })
-    and (every i in 1..phrases.size {
-      phrases[i].is_pinned and phrases[i].start == phrases[i - 1].end
-    })
-    and every i in 0..phrases.size {
-      every j in 0..i { phrases[j].end <= phrases[i].start }
+// Says that the passages are in order, that each starts where a phrase may, and that none starts
+// with a hold.
+pub spec fn make_a_verse(passages: [Passage], refrains: Refrains) -> Bool {
+  (every passage in passages {
+    passage.start < refrains.by_note.size
+      and (passage.is_pinned or refrains.is_edge(passage.start))
+      and (passage.lyrics.is_empty() or not passage.lyrics[0].is_hold())
+  })
+    and every j in 0..passages.size {
+      every i in 0..j { passages[i].start < passages[j].start }
     }
 }
 
-pub fn Verse.of(take phrases: List<Phrase>, note_count: Size) -> Verse {
-  proved require make_a_verse(phrases, note_count)
-  claim result.phrases.map(each => each.value) == old phrases and result.note_count == note_count
+// A refrain or a stretch that no passage starts begins with an empty phrase.
+pub fn Verse.of(take passages: List<Passage>, take refrains: Frozen<Refrains>) -> Verse {
+  proved require make_a_verse(passages, refrains.value)
+  claim result.refrains == old refrains
 
-  Verse { note_count, phrases: phrases.map(each => Frozen.of(each)) }
+  note_count = refrains.by_note.size
+  var phrases = List<Frozen<Phrase>>(), end = note_count
+  for start in reverse 0..note_count {
+    written = if passages.last()?.start == start { passages.pop() } else { none }
+    if written is none and not refrains.is_edge(start) { continue }
+
+    Passage { is_pinned, lyrics, .. } = take (written else Passage { start })
+    phrases.push(Frozen.of(Phrase { start, end, is_pinned, lyrics }))
+    end = start
+  }
+
+  phrases.reverse()
+  Verse { note_count, refrains, phrases }
 }
 
 pub fn Verse.spot_of(self, note: Size) -> Spot {
@@ -98,6 +113,15 @@ pub fn Verse.spot_of(self, note: Size) -> Spot {
   phrase = @phrases.partition_point(each => each.end <= note)
   Spot { phrase, offset: note - @phrases[phrase].start }
 }
+
+pub fn Verse.phrase_on(self, note: Size) -> read Frozen<Phrase> {
+  require note < @note_count
+
+  @phrases[@spot_of(note).phrase]
+}
+
+// Returns none if the phrase is the verse's own.
+pub fn Verse.refrain_of(self, phrase: Size) -> Refrain? { @refrains.on(@phrases[phrase].start) }
 
 // Returns none if the spot is past its phrase's last note.
 pub fn Verse.note_at(self, spot: Spot) -> Size? {
@@ -198,6 +222,7 @@ pub spec fn Verse.has_pin_on(self, note: Int) -> Bool {
 // Says that the pins are the same, and so are the words of every phrase but one.
 spec fn differ_only_in(a: Verse, b: Verse, phrase: Int) -> Bool {
   a.note_count == b.note_count
+    and a.refrains == b.refrains
     and a.phrases.size == b.phrases.size
     and every i in 0..a.phrases.size {
       a.phrases[i].start == b.phrases[i].start
@@ -334,7 +359,7 @@ pub fn Verse.pin(edit self, note: Size) {
 }
 
 // Removes the pin that starts a phrase. Its words then follow straight on from the earlier ones,
-// including any that were left over.
+// including any that were left over, unless it's the first of a refrain or a stretch.
 pub fn Verse.unpin(edit self, phrase: Size) {
   require phrase < @phrases.size
   spec was = (old @phrases)[phrase]
@@ -351,8 +376,13 @@ pub fn Verse.unpin(edit self, phrase: Size) {
   // Nothing changes from the next pin on.
   claim every note in was.end..@note_count { @lyric_on(note) == (old self).lyric_on(note) }
 
-  if phrase == 0 {
-    @phrases[0].edit_value((edit first) => { first.is_pinned = false })
+  // No word goes into or out of a refrain.
+  claim @refrains == old @refrains and every note in 0..@note_count {
+    @refrains.on(note) == @refrains.on(was.start) or @phrase_on(note) == (old self).phrase_on(note)
+  }
+
+  if @refrains.is_edge(@phrases[phrase].start) {
+    @phrases[phrase].edit_value((edit first) => { first.is_pinned = false })
     return
   }
 

@@ -5,7 +5,7 @@ fn lyric_of(word: Str) -> Lyric {
 }
 
 fn verse_of(note_count: Size, words: Str) -> Verse {
-  var verse = Verse.new(note_count)
+  var verse = Verse.of([], Frozen.of(Refrains.new(note_count)))
   for offset, word in words.words().list() {
     verse.insert(Spot { phrase: 0, offset }, lyric_of(word))
   }
@@ -76,4 +76,20 @@ test "a hold can't come first, or be pinned" {
   var verse = verse_of(3, "a _")
   expect verse.add(0, "_") fails :nothing_to_hold
   expect verse.pin(1) fails :held_note
+}
+
+test "words stay on their own side of a refrain's edge, which needs no pin" {
+  var refrains = Refrains.new(5)
+  refrains.add(Refrain { start: 2, end: 4 })
+  var verse = Verse.of([], Frozen.of(refrains))
+  for word in "c b a".words() { verse.add(0, word) }
+  for word in "y x".words() { verse.add(2, word) }
+  expect verse.picture() == "a b (c) x y ."
+  expect verse.add(4, "_") fails :nothing_to_hold
+
+  verse.pin(2)
+  expect verse.picture() == "a b (c) >x y ."
+  verse.unpin(1)
+  verse.remove(verse.spot_of(2))
+  expect verse.picture() == "a b (c) y . ."
 }

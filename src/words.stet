@@ -10,7 +10,8 @@ part words_model, words_lemmas
 import unicode
 import ./lyric { Lyric, Spelling }
 import ./melody { Melody, Position }
-import ./verse { Phrase, Verse, make_a_verse }
+import ./refrain { Refrains }
+import ./verse { Passage, Phrase, Verse, make_a_verse }
 
 const verse_heading = "[verse]"
 const byte_order_mark = "\u{feff}"
@@ -179,34 +180,34 @@ fn parse_pin(word: Str) -> Position? {
   Position { bar: try Size.of(try bar.to_int()), number: try Size.of(try (try number).to_int()) }
 }
 
-// The last phrase runs to the end of the verse, until a pin cuts it short. Any lyrics that it then
-// has no room for stay in it, as leftovers.
-fn add_pin(edit phrases: List<Phrase>, word: Str, melody: Melody) {
-  proved require make_a_verse(phrases, melody.sung.size)
-  claim make_a_verse(phrases, melody.sung.size)
-  claim if after_pin(runs_of(old phrases), chars_of(word), melody) is some(runs) {
-    succeeds and runs_of(phrases) == runs
+// Any lyrics that the passage before a pin has no room for stay in it, as leftovers.
+fn add_pin(edit passages: List<Passage>, word: Str, melody: Melody) {
+  proved require is_read_so_far(passages, melody)
+  claim is_read_so_far(passages, melody)
+  claim if after_pin(runs_in(old passages), chars_of(word), melody) is some(runs) {
+    succeeds and runs_in(passages) == runs
   }
 
   proof pin_is_read(word, melody)
   position = parse_pin(word) else fail Problem.bad_pin
   start = melody.sung_note_at(position) else fail Problem.no_such_note
-  edit last = phrases[phrases.size - 1]
-  if start > last.start {
-    end = replace(edit last.end, start)
-    return phrases.push(Phrase { start, end, is_pinned: true, lyrics: [] })
-  }
+  edit last = passages[passages.size - 1]
+  if start > last.start { return passages.push(Passage { start, is_pinned: true }) }
 
   // What's left is a pin on the very first note, which has to be the first thing in its verse.
   if last.is_pinned or not last.lyrics.is_empty() { fail Problem.pin_out_of_order }
   last.is_pinned = true
 }
 
-spec fn make_verses(verses: [List<Phrase>], melody: Melody) -> Bool {
-  every phrases in verses { make_a_verse(phrases, melody.sung.size) }
+spec fn is_read_so_far(passages: [Passage], melody: Melody) -> Bool {
+  passages.first()?.start == 0 and make_a_verse(passages, Refrains.new(melody.sung.size))
 }
 
-fn read_word(edit verses: List<List<Phrase>>, word: Str, melody: Melody) {
+spec fn make_verses(verses: [List<Passage>], melody: Melody) -> Bool {
+  every passages in verses { is_read_so_far(passages, melody) }
+}
+
+fn read_word(edit verses: List<List<Passage>>, word: Str, melody: Melody) {
   proved require make_verses(verses, melody)
   claim make_verses(verses, melody)
   claim if after_word(model_of(old verses), chars_of(word), melody) is some(model) {
@@ -215,25 +216,23 @@ fn read_word(edit verses: List<List<Phrase>>, word: Str, melody: Melody) {
 
   proof word_is_told_apart(word)
   if word.is_empty() { return }
-  if word == verse_heading {
-    return verses.push([Verse.new(melody.sung.size).phrases[0].value])
-  }
+  if word == verse_heading { return verses.push([Passage { start: 0 }]) }
 
-  edit phrases = verses.last() else fail Problem.no_heading
+  edit passages = verses.last() else fail Problem.no_heading
   if word.starts_with("[") {
-    add_pin(edit phrases, word, melody)
+    add_pin(edit passages, word, melody)
   } else {
-    add_word(edit phrases[phrases.size - 1].lyrics, word)
+    add_word(edit passages[passages.size - 1].lyrics, word)
   }
 }
 
 // Any kind of space ends a word.
-fn read_verses(text: Str, melody: Melody) -> List<List<Phrase>> {
+fn read_verses(text: Str, melody: Melody) -> List<List<Passage>> {
   claim if succeeds { make_verses(result, melody) }
   spec whole = after_text([], [], chars_of(text), melody)
   claim if whole is some(model) { succeeds and model_of(result) == model }
 
-  var verses = List<List<Phrase>>(), word = "", line_number = 1
+  var verses = List<List<Passage>>(), word = "", line_number = 1
   {
     for char in text.chars {
       invariant whole is none
@@ -269,10 +268,11 @@ pub fn parse(text: Str, melody: Melody) -> List<Frozen<Verse>> {
   }
 
   found = read_verses(text.trim_prefix(byte_order_mark), melody)
-  if found.is_empty() { return [Frozen.of(Verse.new(melody.sung.size))] }
+  refrains = Frozen.of(Refrains.new(melody.sung.size))
+  if found.is_empty() { return [Frozen.of(Verse.of([], refrains))] }
 
   var verses = List<Frozen<Verse>>()
-  for phrases in take found { verses.push(Frozen.of(Verse.of(phrases, melody.sung.size))) }
+  for passages in take found { verses.push(Frozen.of(Verse.of(passages, refrains))) }
   verses
 }
 

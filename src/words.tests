@@ -47,7 +47,7 @@ type Step = add(phrase: u8, letters: Text, has_hyphen: Bool, has_breath: Bool) |
 
 // A step whose letters aren't a spelling adds a hold.
 fn verse_after(steps: [Step]) -> Verse {
-  var verse = Verse.new(6)
+  var verse = Verse.of([], Frozen.of(Refrains.new(6)))
   for step in steps {
     match step {
       :pin(note) => verse.pin(note) catch :held_note {}

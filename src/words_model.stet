@@ -24,7 +24,15 @@ spec fn run_of(phrase: Phrase) -> Run {
 
 spec fn runs_of(phrases: [Phrase]) -> [Run] { phrases.map(run_of) }
 
-spec fn model_of(verses: [List<Phrase>]) -> [[Run]] { verses.map(phrases => runs_of(phrases)) }
+spec fn runs_in(passages: [Passage]) -> [Run] {
+  passages.map(each => Run {
+    start: each.start,
+    is_pinned: each.is_pinned,
+    sounds: sounds_of(each.lyrics),
+  })
+}
+
+spec fn model_of(verses: [List<Passage>]) -> [[Run]] { verses.map(passages => runs_in(passages)) }
 
 spec fn with_last<T: Exact>(items: [T], last: T) -> [T] { items[..max(items.size - 1, 0)] + [last] }
 

@@ -1,0 +1,57 @@
+// Which of a song's sung notes are in refrains. They cut the others, which are each verse's own,
+// into stretches.
+
+// The sung notes from `start` up to `end`.
+pub data Refrain { start: Size, end: Size }
+
+pub fn Refrain.has(self, note: Int) -> Bool { @start <= note < @end }
+
+pub table Refusal | message: Str {
+  overlaps        | "it would overlap another"
+  no_own_notes    | "it would leave the verses no notes of their own"
+}
+
+pub type Refrains { pub readonly by_note: List<Refrain?> }
+  // A refrain has all of its notes and no others, so no two overlap.
+  claim every note, each in @by_note {
+    if each is some(refrain) {
+      refrain.start <= note < refrain.end <= @by_note.size
+        and every other in refrain.start..refrain.end { @by_note[other] == refrain }
+    }
+  }
+
+  // The verses have a note of their own.
+  claim any each in @by_note { each is none }
+
+pub fn Refrains.new(note_count: Size) -> Refrains {
+  require note_count > 0
+
+  Refrains { by_note: List<Refrain?>.filled(note_count, none) }
+}
+
+// Returns none for a verse's own note.
+pub fn Refrains.on(self, note: Int) -> Refrain? { try @by_note.get(note) }
+
+// Returns whether a refrain or a stretch starts on the note.
+pub fn Refrains.is_edge(self, note: Int) -> Bool { note == 0 or @on(note) != @on(note - 1) }
+
+pub fn Refrains.add(edit self, refrain: Refrain) {
+  require refrain.start < refrain.end <= @by_note.size
+
+  if @by_note[refrain.start..refrain.end].any(each => each is not none) { fail Refusal.overlaps }
+  if @by_note[refrain.end..].all(each => each is not none)
+      and @by_note[..refrain.start].all(each => each is not none) {
+    fail Refusal.no_own_notes
+  }
+
+  for note in refrain.start..refrain.end { @by_note[note] = refrain }
+}
+
+test "refrains may touch, but not overlap or take every note" {
+  var refrains = Refrains.new(4)
+  refrains.add(Refrain { start: 1, end: 3 })
+  expect refrains.add(Refrain { start: 2, end: 4 }) fails :overlaps
+  refrains.add(Refrain { start: 3, end: 4 })
+  expect refrains.add(Refrain { start: 0, end: 1 }) fails :no_own_notes
+  expect List.filled_by(4, note => refrains.is_edge(note)) == [true, true, false, true]
+}
