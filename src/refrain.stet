@@ -11,6 +11,10 @@ pub table Refusal | message: Str {
   no_own_notes    | "it would leave the verses no notes of their own"
 }
 
+pub Refusal is Shown {
+  fn text(self) -> Text { @message }
+}
+
 pub type Refrains { pub readonly by_note: List<Refrain?> }
   // A refrain has all of its notes and no others, so no two overlap.
   claim every note, each in @by_note {
@@ -35,23 +39,32 @@ pub fn Refrains.on(self, note: Int) -> Refrain? { try @by_note.get(note) }
 // Returns whether a refrain or a stretch starts on the note.
 pub fn Refrains.is_edge(self, note: Int) -> Bool { note == 0 or @on(note) != @on(note - 1) }
 
-pub fn Refrains.add(edit self, refrain: Refrain) {
+// Returns why a refrain can't be added, if there's a reason.
+pub fn Refrains.refusal(self, refrain: Refrain) -> Refusal? {
   require refrain.start < refrain.end <= @by_note.size
 
-  if @by_note[refrain.start..refrain.end].any(each => each is not none) { fail Refusal.overlaps }
-  if @by_note[refrain.end..].all(each => each is not none)
-      and @by_note[..refrain.start].all(each => each is not none) {
-    fail Refusal.no_own_notes
-  }
+  if @by_note[refrain.start..refrain.end].any(each => each is not none) { return :overlaps }
+  has_own_note = @by_note[refrain.end..].has(none) or @by_note[..refrain.start].has(none)
+  if has_own_note { none } else { :no_own_notes }
+}
+
+pub fn Refrains.add(edit self, refrain: Refrain) {
+  proved require refrain.start < refrain.end <= @by_note.size and @refusal(refrain) is none
 
   for note in refrain.start..refrain.end { @by_note[note] = refrain }
+}
+
+pub fn Refrains.remove(edit self, refrain: Refrain) {
+  proved require @on(refrain.start) == refrain
+
+  for note in refrain.start..refrain.end { @by_note[note] = none }
 }
 
 test "refrains may touch, but not overlap or take every note" {
   var refrains = Refrains.new(4)
   refrains.add(Refrain { start: 1, end: 3 })
-  expect refrains.add(Refrain { start: 2, end: 4 }) fails :overlaps
+  expect refrains.refusal(Refrain { start: 2, end: 4 }) == :overlaps
   refrains.add(Refrain { start: 3, end: 4 })
-  expect refrains.add(Refrain { start: 0, end: 1 }) fails :no_own_notes
+  expect refrains.refusal(Refrain { start: 0, end: 1 }) == :no_own_notes
   expect List.filled_by(4, note => refrains.is_edge(note)) == [true, true, false, true]
 }

@@ -1,7 +1,8 @@
 // A melody with its verses, and what each verse puts under each of its notes.
 import ./lyric { Lyric }
-import ./melody { Melody, Note }
-import ./verse { Spot, Verse, complete_phrases }
+import ./melody { Melody, Note, Position }
+import ./refrain { Refrain, Refrains }
+import ./verse { Spot, Verse, complete_phrases, share_refrains }
 import ./words
 
 // The parts are Frozen, so that a copy of a song shares them.
@@ -10,6 +11,9 @@ pub type Song { pub readonly melody: Frozen<Melody>, pub readonly verses: List<F
 
   // Every verse has as many notes as the melody has sung ones.
   claim every verse in @verses { verse.note_count == @melody.sung.size }
+
+  // Every verse sings the same words on a refrain's notes.
+  claim every verse in @verses { share_refrains(verse.value, @verses[0].value) }
 
 // A spot in one of a song's verses.
 pub data Place { verse: Size, spot: Spot }
@@ -24,6 +28,13 @@ pub fn Song.place_of(self, verse: Size, note: Size) -> Place {
   Place { verse, spot: @verses[verse].spot_of(note) }
 }
 
+pub fn Song.refrains(self) -> read Refrains { @verses[0].refrains.value }
+
+// Returns none if the place is among its verse's own notes and leftovers.
+pub fn Song.refrain_at(self, place: Place) -> Refrain? {
+  @verses[place.verse].refrain_of(place.spot.phrase)
+}
+
 pub fn Song.words_text(self) -> Text { words.format(@verses, @melody.value) }
 
 // A song that's saved opens again just as it was, under the same melody.
@@ -33,29 +44,125 @@ pub proof fn opens_as_it_was_saved(song: Song) {
   words.reads_back(song.verses, song.melody.value)
 }
 
-// A song's verses change only by the methods below, so none can come to have other notes.
+// Gives every verse the words and pins that one of them has in the refrains.
+fn share(edit verses: List<Frozen<Verse>>, source: Size) {
+  for index in 0..verses.size {
+    if index == source { continue }
+    verses[index] = Frozen.of(verses[index].with_refrains_of(verses[source].value))
+  }
+}
+
+// A song's verses change only by the methods below, so none can come to have other notes, or other
+// words in a refrain.
 pub fn Song.insert(edit self, place: Place, take lyric: Lyric) {
+  is_shared = @refrain_at(place) is not none
   @verses[place.verse].edit_value((edit verse) => verse.insert(place.spot, lyric))
+  if is_shared { share(edit @verses, place.verse) }
 }
 
 pub fn Song.remove(edit self, place: Place) {
+  is_shared = @refrain_at(place) is not none
   @verses[place.verse].edit_value((edit verse) => verse.remove(place.spot))
+  if is_shared { share(edit @verses, place.verse) }
 }
 
 pub fn Song.replace(edit self, place: Place, take lyric: Lyric) {
+  is_shared = @refrain_at(place) is not none
   @verses[place.verse].edit_value((edit verse) => verse.replace(place.spot, lyric))
+  if is_shared { share(edit @verses, place.verse) }
 }
 
 pub fn Song.pin(edit self, index: Size, note: Size) {
+  is_shared = @refrains().on(note) is not none
   @verses[index].edit_value((edit verse) => verse.pin(note))
+  if is_shared { share(edit @verses, index) }
 }
 
 pub fn Song.unpin(edit self, index: Size, phrase: Size) {
+  is_shared = @verses[index].refrain_of(phrase) is not none
   @verses[index].edit_value((edit verse) => verse.unpin(phrase))
+  if is_shared { share(edit @verses, index) }
+}
+
+pub table Obstacle | message: Str {
+  hold             | "has a hold on"
+  leftovers        | "has leftovers after"
+  other_words      | "has other words on"
+}
+
+// What one verse has that keeps some notes from becoming a refrain.
+pub data Clash { verse: Size, obstacle: Obstacle, position: Position }
+
+pub Clash is Shown {
+  fn text(self) -> Text { "verse {@verse + 1} {@obstacle.message} {@position}" }
+}
+
+// Returns the first note where a verse has the obstacle to a refrain with `source`'s words.
+fn find_obstacle(obstacle: Obstacle, verse: Verse, source: Verse, refrain: Refrain) -> Size? {
+  match obstacle {
+    :hold => [refrain.start, refrain.end].filter(note => verse.is_held(note)).first()
+    :leftovers => {
+      phrase = try verse.phrases.first_where(each => {
+        refrain.has(each.end - 1) and not each.leftovers().is_empty()
+      })
+
+      phrase.end - 1
+    }
+    :other_words => {
+      for note in refrain.start..refrain.end {
+        if verse.lyric_on(note) is some(lyric) and source.lyric_on(note) != lyric { return note }
+      }
+
+      none
+    }
+  }
+}
+
+fn Song.clash(self, source: Size, refrain: Refrain) -> Clash? {
+  for obstacle in Obstacle.all {
+    for index, verse in @verses {
+      note = find_obstacle(obstacle, verse.value, @verses[source].value, refrain) else continue
+      return Clash { verse: index, obstacle, position: @melody.position_of(note) }
+    }
+  }
+
+  none
+}
+
+// Pins each of a refrain's notes that some verse has pinned, unless it's held.
+fn gather_pins(edit source: Verse, verses: [Frozen<Verse>], refrain: Refrain) {
+  for note in reverse refrain.start..refrain.end {
+    if verses.any(verse => verse.is_pin(verse.spot_of(note))) and not source.is_held(note) {
+      source.pin(note)
+    }
+  }
+}
+
+// The refrain gets the words of the verse `source`.
+pub fn Song.make_refrain(edit self, source: Size, refrain: Refrain) {
+  require source < @verses.size and refrain.start < refrain.end <= @melody.sung.size
+
+  if @refrains().refusal(refrain) is some(refusal) { fail refusal }
+  if @clash(source, refrain) is some(clash) { fail clash }
+
+  var verses = @verses
+  verses[source].edit_value((edit verse) => gather_pins(edit verse, @verses, refrain))
+  for edit each in verses { each.edit_value((edit verse) => verse.add_refrain(refrain)) }
+  share(edit verses, source)
+  @verses = verses
+}
+
+pub fn Song.dissolve(edit self, refrain: Refrain) {
+  proved require @refrains().on(refrain.start) == refrain
+
+  var verses = @verses
+  for edit each in verses { each.edit_value((edit verse) => verse.dissolve(refrain)) }
+  @verses = verses
 }
 
 pub fn Song.add_verse(edit self, index: Size) {
-  @verses.insert(index, Frozen.of(Verse.of([], @verses[0].refrains)))
+  verse = Verse.of([], @verses[0].refrains).with_refrains_of(@verses[0].value)
+  @verses.insert(index, Frozen.of(verse))
 }
 
 pub fn Song.remove_verse(edit self, index: Size) {

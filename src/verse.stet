@@ -18,14 +18,6 @@ pub fn Phrase.leftovers(self) -> [Lyric] {
   @lyrics[min(@note_count(), @lyrics.size)..]
 }
 
-// Ends the phrase before a note, and returns the rest of it. No lyric moves.
-fn Phrase.split_off(edit self, note: Size) -> Phrase {
-  require @start < note < @end
-
-  lyrics = @lyrics.split_off(min(note - @start, @lyrics.size))
-  Phrase { start: note, end: replace(edit @end, note), is_pinned: false, lyrics }
-}
-
 // A place in a phrase. It may be an unfilled note, a lyric on a note, or a leftover.
 pub data Spot { phrase: Size, offset: Size }
 
@@ -136,6 +128,11 @@ pub fn Verse.lyric_on(self, note: Size) -> Lyric? {
   require note < @note_count
 
   @lyric_at(@spot_of(note))
+}
+
+// A note that's past the last one isn't held.
+pub fn Verse.is_held(self, note: Size) -> Bool {
+  note < @note_count and @lyric_on(note) is some(lyric) and lyric.is_hold()
 }
 
 pub fn Verse.is_pin(self, spot: Spot) -> Bool {
@@ -332,6 +329,20 @@ pub fn Verse.replace(edit self, spot: Spot, take lyric: Lyric) {
   proof splice(self, old self, spot, 1, [old lyric])
 }
 
+// Returns the phrase that starts on a spot's note, after cutting one in two if there's none.
+fn cut_at(edit phrases: List<Frozen<Phrase>>, spot: Spot) -> Size {
+  if spot.offset == 0 { return spot.phrase }
+
+  after = phrases[spot.phrase].edit_value((edit before) => {
+    start = before.start + spot.offset
+    lyrics = before.lyrics.split_off(min(spot.offset, before.lyrics.size))
+    Phrase { start, end: replace(edit before.end, start), is_pinned: false, lyrics }
+  })
+
+  phrases.insert(spot.phrase + 1, Frozen.of(after))
+  spot.phrase + 1
+}
+
 // Pins a note, whether it's unfilled or starts a syllable. Nothing moves.
 pub fn Verse.pin(edit self, note: Size) {
   require note < @note_count
@@ -348,14 +359,9 @@ pub fn Verse.pin(edit self, note: Size) {
   claim @phrases[@spot_of(note).phrase].end == (old @phrases)[(old self).spot_of(note).phrase].end
 
   spot = @spot_of(note)
-  if @lyric_at(spot) is some(lyric) and lyric.is_hold() { fail Refusal.held_note }
-  if spot.offset == 0 {
-    @phrases[spot.phrase].edit_value((edit phrase) => { phrase.is_pinned = true })
-    return
-  }
-
-  after = @phrases[spot.phrase].edit_value((edit before) => before.split_off(note))
-  @phrases.insert(spot.phrase + 1, Frozen.of(Phrase { ..take after, is_pinned: true }))
+  if @is_held(note) { fail Refusal.held_note }
+  phrase = cut_at(edit @phrases, spot)
+  @phrases[phrase].edit_value((edit pinned) => { pinned.is_pinned = true })
 }
 
 // Removes the pin that starts a phrase. Its words then follow straight on from the earlier ones,
@@ -393,6 +399,51 @@ pub fn Verse.unpin(edit self, phrase: Size) {
   })
 
   proof joining_keeps_words(old @phrases, @phrases, phrase)
+}
+
+// Makes a refrain of the words that the verse has on its notes. Nothing moves.
+pub fn Verse.add_refrain(edit self, refrain: Refrain) {
+  proved require refrain.start < refrain.end <= @note_count and @refrains.refusal(refrain) is none
+  proved require not @is_held(refrain.start) and not @is_held(refrain.end)
+
+  first = @spot_of(refrain.start)
+  if refrain.end < @note_count {
+    next = @spot_of(refrain.end)
+    _ = cut_at(edit @phrases, next)
+  }
+
+  _ = cut_at(edit @phrases, first)
+  @refrains.edit_value((edit refrains) => refrains.add(refrain))
+}
+
+// Makes a refrain's words the verse's own. Pins take over from its edges, so nothing moves.
+pub fn Verse.dissolve(edit self, refrain: Refrain) {
+  proved require @refrains.on(refrain.start) == refrain
+
+  @pin(refrain.start)
+  if refrain.end < @note_count and @refrains.on(refrain.end) is none { @pin(refrain.end) }
+  @refrains.edit_value((edit refrains) => refrains.remove(refrain))
+}
+
+// Returns the verse with another's words and pins in the refrains.
+pub fn Verse.with_refrains_of(self, source: Verse) -> Verse {
+  proved require source.refrains == @refrains
+
+  var phrases = List<Frozen<Phrase>>(), note = 0
+  while note < @note_count {
+    phrase = if @refrains.on(note) is none { @phrase_on(note) } else { source.phrase_on(note) }
+    phrases.push(phrase)
+    note = phrase.end
+  }
+
+  Verse { note_count: @note_count, refrains: source.refrains, phrases }
+}
+
+// Says that two verses have the same refrains, with the same words, pins and leftovers in them.
+pub spec fn share_refrains(a: Verse, b: Verse) -> Bool {
+  a.refrains == b.refrains and every note in 0..a.note_count {
+    a.refrains.on(note) is none or a.phrase_on(note) == b.phrase_on(note)
+  }
 }
 
 // A phrase's lyrics are on its notes in order, and those that aren't are its leftovers. None is
