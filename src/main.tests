@@ -272,3 +272,24 @@ test "a bar with too many beats is refused, with what to do about it" with scena
     expect read_file("tune") == tune and read_file("words") == "[verse] ya"
   })
 }
+
+const three_bars = "title: Layali\ntime: 4/4\nC:4 D E F | G A B r | C D E F"
+
+test "a words file that breaks a rule of refrains is refused, and left as it is" with scenarios {
+  with_tune(() => {
+    words = each(
+      "[refrain 2.1 2.4]",
+      "[refrain 2.3 2.1]",
+      "[refrain 1.1 3.4]",
+      "[refrain 1.1 2.1] [refrain 2.1 2.3]",
+      "[refrain 2.1 2.3] a [3.1] b",
+      "[refrain 2.1 2.3] [verse] a [2.2] b",
+      "[refrain 2.1 2.3] [verse] a [next] b [next] c",
+      "[verse] a [refrain 2.1 2.3]",
+    )
+    write_file("tune", three_bars)
+    write_file("words", "{words}\n")
+    expect_failure("tune words {each("", "--print")}", "can't load the words: line 1: ")
+    expect read_file("words") == "{words}\n"
+  })
+}

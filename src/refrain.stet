@@ -39,6 +39,15 @@ pub fn Refrains.on(self, note: Int) -> Refrain? { try @by_note.get(note) }
 // Returns whether a refrain or a stretch starts on the note.
 pub fn Refrains.is_edge(self, note: Int) -> Bool { note == 0 or @on(note) != @on(note - 1) }
 
+// Returns the first note of the first stretch that starts at or after a note.
+pub fn Refrains.stretch_from(self, first: Size) -> Size? {
+  for note in first..@by_note.size {
+    if @on(note) is none and @is_edge(note) { return note }
+  }
+
+  none
+}
+
 // Returns why a refrain can't be added, if there's a reason.
 pub fn Refrains.refusal(self, refrain: Refrain) -> Refusal? {
   require refrain.start < refrain.end <= @by_note.size

@@ -81,3 +81,16 @@ test "dissolving pins a refrain's first note, and the next unless that's in a re
   expect song.picture(0) == "ya lei- >x ya >a- mān _ >ḥa- bī- bi _"
   expect song.picture(1) == ". . >x li (ya) >a- mān _ >. . . ."
 }
+
+const two_refrains = """
+  [refrain 1.1 1.2] ya lēl
+  [refrain 2.2 2.3] a-mān
+  [verse] a b c d [next] e
+  [verse] f [3.2] g
+  """
+
+test "a verse's words begin in its first stretch, and [next] or a pin goes on to another" {
+  song = song_with(two_refrains)
+  expect song.picture(0) == "ya lēl a b c (d) a- mān e . . ."
+  expect song.picture(1) == "ya lēl f . . a- mān . >g . ."
+}

@@ -1,8 +1,13 @@
-// The words file, which holds a song's verses as they were typed:
+// The words file, which holds a song's refrains and verses as they were typed:
+//
+//     [refrain 5.1 5.3]
+//     a-mān _
 //
 //     [verse]
 //     lam-ma ba-da _ _ /
 //     [3.1] ya-ta-than-na
+//     [next]
+//     ḥub-bī
 //
 // A pin is saved as its bar and note, so that it stays put if an earlier bar gains a note.
 part words_model, words_lemmas
@@ -10,10 +15,12 @@ part words_model, words_lemmas
 import unicode
 import ./lyric { Lyric, Spelling }
 import ./melody { Melody, Position }
-import ./refrain { Refrains }
+import ./refrain { Refrain, Refrains }
 import ./verse { Passage, Phrase, Verse, make_a_verse }
 
+const refrain_opening = "[refrain"
 const verse_heading = "[verse]"
+const stretch_heading = "[next]"
 const byte_order_mark = "\u{feff}"
 
 // Returns what follows a lyric. That's a space, unless it ends the line or its word goes straight
@@ -59,40 +66,68 @@ fn write_phrase(edit text: Text, phrase: Phrase, melody: Melody) {
   }
 }
 
-fn write_verse(edit text: Text, verse: Verse, melody: Melody) {
+// Writes the heading of the refrain or the stretch that starts on a note.
+fn write_heading(edit text: Text, refrains: Refrains, note: Size, melody: Melody) {
+  if refrains.on(note) is some(refrain) {
+    (first, last) = (melody.position_of(refrain.start), melody.position_of(refrain.end - 1))
+    text.add("{refrain_opening} {first} {last}]")
+  } else {
+    text.add(if refrains.stretch_from(0) == note { verse_heading } else { stretch_heading })
+  }
+
+  text.add("\n")
+}
+
+// Writes a verse's refrains, or else its own words.
+fn write_row(edit text: Text, verse: Verse, is_shared: Bool, melody: Melody) {
   claim chars_of(text) == chars_of(old text) + verse_chars(runs_of(verse.phrases), melody)
 
-  text.add("{verse_heading}\n")
   for at, phrase in verse.phrases {
     invariant chars_of(text)
       == chars_of(old text) + verse_chars(runs_of(verse.phrases)[..at], melody)
 
-    write_phrase(edit text, phrase, melody)
+    if (verse.refrain_of(at) is not none) != is_shared { continue }
+    if verse.refrains.is_edge(phrase.start) {
+      write_heading(edit text, verse.refrains.value, phrase.start, melody)
+    }
+
+    write_phrase(edit text, phrase.value, melody)
   }
 }
 
 pub fn format(verses: [Frozen<Verse>], melody: Melody) -> Text {
+  require verses.size > 0
   spec model = verses.map(verse => runs_of(verse.phrases))
   claim chars_of(result) == file_chars(model, 0, melody)
 
   var text = ""
+  write_row(edit text, verses[0].value, is_shared: true, melody)
   for at, verse in verses {
     invariant chars_of(text) + file_chars(model, at, melody) == file_chars(model, 0, melody)
 
-    if at > 0 { text.add("\n") }
-    write_verse(edit text, verse.value, melody)
+    if not text.is_empty() { text.add("\n") }
+    write_row(edit text, verse.value, is_shared: false, melody)
   }
 
   text
 }
 
-pub table Problem  | message: LogLine {
-  no_heading       | "comes before the first [verse]"
-  bad_pin          | "isn't [verse], or a pin such as [3.1]"
-  no_such_note     | "isn't a sung note of this melody, so change or remove that pin"
-  pin_out_of_order | "pins a note that isn't after the words and pins before it"
-  bad_spelling     | "has a character that can't be in a syllable"
-  no_syllable      | "has a mark with no syllable before it"
+pub table Problem   | message: LogLine {
+  no_heading        | "comes before the first [verse]"
+  bad_pin           | "isn't [verse], [next], or a pin such as [3.1]"
+  no_such_note      | "isn't a sung note of this melody, so change or remove that pin"
+  pin_out_of_order  | "pins a note that isn't after the words and pins before it"
+  bad_spelling      | "has a character that can't be in a syllable"
+  no_syllable       | "has a mark with no syllable before it"
+  bad_refrain       | "isn't a heading such as [refrain 2.1 2.3], on one line"
+  end_not_sung      | "doesn't start and end on sung notes of this melody"
+  backwards         | "ends before it starts"
+  refrain_too_early | "doesn't start after the refrain before it"
+  refrain_too_late  | "comes after the first [verse]"
+  no_own_notes      | "leaves the verses no notes of their own"
+  no_next_stretch   | "has no stretch of a verse to go on to"
+  pin_outside       | "pins a note that's outside its refrain"
+  pin_in_refrain    | "pins a refrain's note, so it belongs with that refrain's words"
 }
 
 pub data Error { line_number: Int, word: Text, problem: Problem }
@@ -171,88 +206,143 @@ fn add_word(edit lyrics: List<Lyric>, word: Str) {
   add_syllable(edit lyrics, letters)
 }
 
+fn parse_position(text: Str) -> Position? {
+  (bar, number) = text.cut('.')
+  Position { bar: try Size.of(try bar.to_int()), number: try Size.of(try (try number).to_int()) }
+}
+
 fn parse_pin(word: Str) -> Position? {
   claim every position: Position {
     if word.bytes == pin_bytes(position) { result == position }
   }
 
-  (bar, number) = (try (try word.strip_prefix("[")).strip_suffix("]")).cut('.')
-  Position { bar: try Size.of(try bar.to_int()), number: try Size.of(try (try number).to_int()) }
+  parse_position(try (try word.strip_prefix("[")).strip_suffix("]"))
+}
+
+// Returns a refrain's first and last note.
+fn parse_refrain(word: Str) -> (Position, Position)? {
+  ends = try (try word.strip_prefix("{refrain_opening} ")).strip_suffix("]")
+  (first, last) = ends.trim().cut(' ')
+  (try parse_position(first), try parse_position((try last).trim()))
+}
+
+// As on the sheet, the first row has the words of all the refrains, and each verse's own follow.
+type Reader { refrains: Refrains, rows: List<List<Passage>> = [[]] }
+  claim @rows.size > 0 and every row in @rows { make_a_verse(row, @refrains) }
+
+fn Reader.is_in_verse(self) -> Bool { @rows.size > 1 }
+
+fn Reader.row(self) -> edit List<Passage> { @rows[@rows.size - 1] }
+
+// Returns the passage that words are added to.
+fn Reader.passage(self) -> edit Passage fails Problem { @row().last() else fail Problem.no_heading }
+
+fn Reader.add_refrain(edit self, word: Str, melody: Melody) {
+  proved require @refrains.by_note.size == melody.sung.size
+
+  (first, last) = parse_refrain(word) else fail Problem.bad_refrain
+  if @is_in_verse() { fail Problem.refrain_too_late }
+  start = melody.sung_note_at(first) else fail Problem.end_not_sung
+  end = (melody.sung_note_at(last) else fail Problem.end_not_sung) + 1
+  if end <= start { fail Problem.backwards }
+  if @row().last() is some(before) and start <= before.start { fail Problem.refrain_too_early }
+
+  refrain = Refrain { start, end }
+  match @refrains.refusal(refrain) {
+    some(:overlaps) => fail Problem.refrain_too_early
+    some(:no_own_notes) => fail Problem.no_own_notes
+    none => @refrains.add(refrain)
+  }
+
+  @row().push(Passage { start })
+}
+
+fn Reader.add_verse(edit self) {
+  start = @refrains.stretch_from(0) else panic("the verses have no notes of their own")
+  @rows.push([Passage { start }])
+}
+
+fn Reader.add_stretch(edit self) {
+  next = @refrains.stretch_from(@passage().start + 1)
+  if not @is_in_verse() { fail Problem.no_next_stretch }
+  @row().push(Passage { start: next else fail Problem.no_next_stretch })
 }
 
 // Any lyrics that the passage before a pin has no room for stay in it, as leftovers.
-fn add_pin(edit passages: List<Passage>, word: Str, melody: Melody) {
-  proved require is_read_so_far(passages, melody)
-  claim is_read_so_far(passages, melody)
-  claim if after_pin(runs_in(old passages), chars_of(word), melody) is some(runs) {
-    succeeds and runs_in(passages) == runs
+fn Reader.add_pin(edit self, word: Str, melody: Melody) {
+  proved require @refrains.by_note.size == melody.sung.size
+  claim if after_pin(runs_in((old self).row()), chars_of(word), melody) is some(runs) {
+    succeeds and runs_in(@row()) == runs
   }
 
   proof pin_is_read(word, melody)
+  latest = @passage().start
   position = parse_pin(word) else fail Problem.bad_pin
   start = melody.sung_note_at(position) else fail Problem.no_such_note
-  edit last = passages[passages.size - 1]
-  if start > last.start { return passages.push(Passage { start, is_pinned: true }) }
+  if @refrains.on(start) != @refrains.on(latest) {
+    fail if @is_in_verse() { Problem.pin_in_refrain } else { Problem.pin_outside }
+  }
 
-  // What's left is a pin on the very first note, which has to be the first thing in its verse.
-  if last.is_pinned or not last.lyrics.is_empty() { fail Problem.pin_out_of_order }
+  if start > latest { return @row().push(Passage { start, is_pinned: true }) }
+
+  // What's left is a pin on the first note under a heading, which has to come straight after that.
+  edit last = @passage()
+  if start < latest or last.is_pinned or not last.lyrics.is_empty() {
+    fail Problem.pin_out_of_order
+  }
+
   last.is_pinned = true
 }
 
-spec fn is_read_so_far(passages: [Passage], melody: Melody) -> Bool {
-  passages.first()?.start == 0 and make_a_verse(passages, Refrains.new(melody.sung.size))
-}
-
-spec fn make_verses(verses: [List<Passage>], melody: Melody) -> Bool {
-  every passages in verses { is_read_so_far(passages, melody) }
-}
-
-fn read_word(edit verses: List<List<Passage>>, word: Str, melody: Melody) {
-  proved require make_verses(verses, melody)
-  claim make_verses(verses, melody)
-  claim if after_word(model_of(old verses), chars_of(word), melody) is some(model) {
-    succeeds and model_of(verses) == model
+fn Reader.read_word(edit self, word: Str, melody: Melody) {
+  proved require @refrains.by_note.size == melody.sung.size
+  claim if after_word(model_of(old @rows), chars_of(word), melody) is some(model) {
+    succeeds and model_of(@rows) == model
   }
 
   proof word_is_told_apart(word)
   if word.is_empty() { return }
-  if word == verse_heading { return verses.push([Passage { start: 0 }]) }
-
-  edit passages = verses.last() else fail Problem.no_heading
-  if word.starts_with("[") {
-    add_pin(edit passages, word, melody)
+  if not word.starts_with("[") {
+    add_word(edit @passage().lyrics, word)
+  } else if word == verse_heading {
+    @add_verse()
+  } else if word == stretch_heading {
+    @add_stretch()
+  } else if word.starts_with(refrain_opening) {
+    @add_refrain(word, melody)
   } else {
-    add_word(edit passages[passages.size - 1].lyrics, word)
+    @add_pin(word, melody)
   }
 }
 
-// Any kind of space ends a word.
-fn read_verses(text: Str, melody: Melody) -> List<List<Passage>> {
-  claim if succeeds { make_verses(result, melody) }
+// Any kind of space ends a word, except that a refrain's heading runs on to its bracket.
+fn read_rows(text: Str, melody: Melody) -> Reader {
   spec whole = after_text([], [], chars_of(text), melody)
-  claim if whole is some(model) { succeeds and model_of(result) == model }
+  claim if whole is some(model) { succeeds and model_of(result.rows) == model }
 
-  var verses = List<List<Passage>>(), word = "", line_number = 1
+  var reader = Reader { refrains: Refrains.new(melody.sung.size) }, word = "", line_number = 1
   {
     for char in text.chars {
       invariant whole is none
-        or whole == after_text(model_of(verses), chars_of(word), chars_of(_rest), melody)
+        or whole == after_text(model_of(reader.rows), chars_of(word), chars_of(_rest), melody)
 
-      if char.is_space() {
-        read_word(edit verses, word, melody)
+      if not char.is_space() {
+        word.push_char(char)
+      } else if char != '\n' and word.starts_with(refrain_opening) and not word.ends_with("]") {
+        word.push(' ')
+      } else {
+        reader.read_word(word, melody)
         word.clear()
         if char == '\n' { line_number += 1 }
-      } else {
-        word.push_char(char)
       }
     }
 
-    read_word(edit verses, word, melody)
+    reader.read_word(word, melody)
   } catch problem {
     fail Error { line_number, word, problem }
   }
 
-  verses
+  reader
 }
 
 // Returns at least one verse, even from an empty text.
@@ -267,12 +357,16 @@ pub fn parse(text: Str, melody: Melody) -> List<Frozen<Verse>> {
     succeeds and result.map(verse => runs_of(verse.phrases)) == model
   }
 
-  found = read_verses(text.trim_prefix(byte_order_mark), melody)
-  refrains = Frozen.of(Refrains.new(melody.sung.size))
-  if found.is_empty() { return [Frozen.of(Verse.of([], refrains))] }
+  var reader = read_rows(text.trim_prefix(byte_order_mark), melody)
+  if not reader.is_in_verse() { reader.add_verse() }
 
-  var verses = List<Frozen<Verse>>()
-  for passages in take found { verses.push(Frozen.of(Verse.of(passages, refrains))) }
+  refrains = Frozen.of(reader.refrains)
+  var rows = take reader.rows, verses = List<Frozen<Verse>>()
+  shared = Verse.of(rows.remove(0), refrains)
+  for row in take rows {
+    verses.push(Frozen.of(Verse.of(row, refrains).with_refrains_of(shared)))
+  }
+
   verses
 }
 

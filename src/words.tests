@@ -104,3 +104,71 @@ test "a phrase that's written by hand is read as if it were typed" (choices: Lis
     expect saved_again(text).words().list().join(" ") == "[verse] {pin}{model.text()}".trim()
   }
 }
+
+fn three_bars() -> Melody { melody.parse("time: 4/4\nC:4 D E F | G A B r | C D E F") }
+
+test "refrains are saved ahead of the verses, with their pins and leftovers" {
+  text = """
+    [refrain 1.1 1.1]
+    [refrain 1.2 1.3]
+    [1.2] ya- / _ lēl
+    [refrain 2.3 3.1]
+    a-
+    [3.1] mān
+
+    [verse]
+    a b c d
+    [next]
+    [3.2] e
+
+    [verse]
+    [2.1]
+    [next]
+    """
+  expect format(parse(text, three_bars()), three_bars()) == "{text}\n"
+}
+
+test "a pin goes to its own stretch, and [next] goes on from there" {
+  text = "[refrain\t 1.2\u{a0} 1.2 ] [refrain 2.1 2.1] [refrain 3.1 3.1] [verse] [2.3] a [next] b"
+  expect format(parse(text, three_bars()), three_bars())
+    .ends_with("\n[verse]\n[next]\n[next]\n[2.3] a\n[next]\nb\n")
+}
+
+test "a file with only refrains has one verse" {
+  expect format(parse("[refrain 1.1 2.3] a", three_bars()), three_bars())
+    == "[refrain 1.1 2.3]\na\n\n[verse]\n"
+}
+
+test "a mistake about a refrain is reported with its line" {
+  (before, word, problem) = each(
+    ("", "[refrain 2.1 2.4]", Problem.end_not_sung),
+    ("", "[refrain 2.4 3.1]", :end_not_sung),
+    ("", "[refrain 2.1 4.1]", :end_not_sung),
+    ("", "[refrain 2.3 2.1]", :backwards),
+    ("", "[refrain 2.2 2.1]", :backwards),
+    ("", "[refrain 1.1 3.4]", :no_own_notes),
+    ("", "[refrain]", :bad_refrain),
+    ("", "[refrain 2.1]", :bad_refrain),
+    ("", "[refrain 2.1 2.3", :bad_refrain),
+    ("", "[refrain 2.1 2.2 2.3]", :bad_refrain),
+    ("", "[next]", :no_heading),
+    ("[refrain 1.1 2.3]", "[refrain 3.1 3.4]", :no_own_notes),
+    ("[refrain 1.1 2.1]", "[refrain 2.1 2.3]", :refrain_too_early),
+    ("[refrain 2.1 2.3]", "[refrain 1.1 1.2]", :refrain_too_early),
+    ("[refrain 2.1 2.3] a", "[3.1]", :pin_outside),
+    ("[refrain 1.1 1.2] [refrain 2.1 2.3]", "[1.2]", :pin_outside),
+    ("[refrain 2.1 2.3] a", "[2.1]", :pin_out_of_order),
+    ("[refrain 2.1 2.3] a", "[next]", :no_next_stretch),
+    ("[refrain 1.1 1.2] a [refrain 2.1 2.3]", "_", :no_syllable),
+    ("[refrain 2.1 2.3] [verse] a", "[2.2]", :pin_in_refrain),
+    ("[refrain 2.1 2.3] [verse] a [next] b", "[next]", :no_next_stretch),
+    ("[refrain 2.1 2.3] [verse] [3.2]", "[next]", :no_next_stretch),
+    ("[refrain 2.1 2.3] [verse] [next]", "[1.2]", :pin_out_of_order),
+    ("[refrain 2.1 2.3] [verse] [next] a", "[3.1]", :pin_out_of_order),
+    ("[refrain 2.1 2.3] a [verse] b [next]", ",", :no_syllable),
+    ("[verse] a", "[next]", :no_next_stretch),
+    ("[verse] a", "[refrain 2.1 2.3]", :refrain_too_late),
+  )
+  expect parse("{before}\n{word}\n[verse]", three_bars()) fails Error(error)
+    and error == Error { line_number: 2, word, problem }
+}
