@@ -172,25 +172,32 @@ pub fn Song.remove_verse(edit self, index: Size) {
 }
 
 pub fn Song.unfilled_count(self) -> Size {
-  claim result == @verses.sum(verse => verse.unfilled_notes())
+  claim result
+    == @verses[0].unfilled_notes(with_refrains: true)
+      + @verses[1..].sum(verse => verse.unfilled_notes(with_refrains: false))
 
-  var count = 0
-  for verse in @verses { count += verse.unfilled_count() }
+  var count = @verses[0].unfilled_count(with_refrains: true)
+  for verse in @verses[1..] { count += verse.unfilled_count(with_refrains: false) }
   count
 }
 
 pub fn Song.leftover_count(self) -> Size {
-  claim result == @verses.sum(verse => verse.lyrics_without_notes())
+  claim result
+    == @verses[0].lyrics_without_notes(with_refrains: true)
+      + @verses[1..].sum(verse => verse.lyrics_without_notes(with_refrains: false))
 
-  var count = 0
-  for verse in @verses { count += verse.leftover_count() }
+  var count = @verses[0].leftover_count(with_refrains: true)
+  for verse in @verses[1..] { count += verse.leftover_count(with_refrains: false) }
   count
 }
 
 pub fn Song.is_all_placed(self) -> Bool {
   claim result == every verse in @verses { verse.is_complete() }
 
-  @verses.all(verse => verse.unfilled_count() == 0 and verse.leftover_count() == 0)
+  @verses.all(
+    verse => verse.unfilled_count(with_refrains: true) == 0
+      and verse.leftover_count(with_refrains: true) == 0
+  )
 }
 
 // Says that a place has a note or a lyric but not both, while the one before it in its phrase, if
@@ -231,13 +238,28 @@ fn Song.loose_ends(self) -> List<Place> {
   places
 }
 
+// Returns whether one place comes before another. The refrains come ahead of the verses' own words.
+pub fn Song.is_ahead(self, place: Place, other: Place) -> Bool {
+  (is_shared, is_other_shared) = (@refrain_at(place) is not none, @refrain_at(other) is not none)
+  if is_shared == is_other_shared { place < other } else { is_shared }
+}
+
+// Says that Tab goes to a place from a verse, which stands for all of them in the refrains.
+pub spec fn Song.is_visited(self, place: Place, verse: Int) -> Bool {
+  @is_loose_end(place) and (place.verse == verse or @refrain_at(place) is none)
+}
+
 // Returns the first loose end after `place`, or else starts again from the top of the song.
 pub fn Song.loose_end_after(self, place: Place) -> Place? {
   claim (result is none) == every verse in @verses { verse.is_complete() }
   claim if result is some(next) {
-    @is_loose_end(next) and every other: Place {
-      if @is_loose_end(other) {
-        if other > place { place < next <= other } else { next > place or next <= other }
+    @is_visited(next, place.verse) and every other: Place {
+      if @is_visited(other, place.verse) {
+        if @is_ahead(place, other) {
+          @is_ahead(place, next) and not @is_ahead(other, next)
+        } else {
+          @is_ahead(place, next) or not @is_ahead(other, next)
+        }
       }
     }
   }
@@ -254,7 +276,9 @@ pub fn Song.loose_end_after(self, place: Place) -> Place? {
     }
   }
 
-  places.first_where(each => each > place) else places.first()
+  shared = places.filter(each => each.verse == place.verse and @refrain_at(each) is not none)
+  visited = shared + places.filter(each => @refrain_at(each) is none)
+  visited.first_where(each => @is_ahead(place, each)) else visited.first()
 }
 
 pub type Under = rest | unfilled | lyric(Lyric)
@@ -274,11 +298,12 @@ pub fn line_up(notes: [Note], verse: Verse) -> List<Under> {
   proved require notes.count(note => note.pitch is not none) == verse.note_count
   claim result.size == notes.size
   claim every index, under in result { belongs_under(under, notes, index, verse) }
-  claim result.count(under => under is :unfilled) == verse.unfilled_notes()
+  claim result.count(under => under is :unfilled) == verse.unfilled_notes(with_refrains: true)
 
   var row = List<Under>(), sung = 0
   for note in notes {
-    invariant row.count(under => under is :unfilled) == verse.unfilled_before(sung)
+    invariant row.count(under => under is :unfilled)
+      == verse.unfilled_before(sung, with_refrains: true)
 
     if note.is_sung() {
       row.push(if verse.lyric_on(sung) is some(lyric) { :lyric(lyric) } else { :unfilled })

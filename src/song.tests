@@ -94,3 +94,23 @@ test "a verse's words begin in its first stretch, and [next] or a pin goes on to
   expect song.picture(0) == "ya lēl a b c (d) a- mān e . . ."
   expect song.picture(1) == "ya lēl f . . a- mān . >g . ."
 }
+
+test "a refrain's unfilled notes and leftovers are counted once" {
+  song = song_with(two_refrains)
+  expect song.unfilled_count() == 8 and song.leftover_count() == 1
+
+  loose = song_with("[refrain 1.1 1.2] a [refrain 2.2 2.3] b c d e [verse] [verse] [verse]")
+  expect loose.unfilled_count() == 1 + 3 * 7 and loose.leftover_count() == 2
+}
+
+test "a refrain's loose ends are visited once, ahead of the verses', and in the same verse" {
+  song = song_with("[refrain 1.3 1.4] a [refrain 2.1 2.3] b c d e [verse] f [verse] g h [next] i")
+  var place = song.place_of(0, 0), visited = List<Text>()
+  for _ in 0..6 {
+    place = song.loose_end_after(place) else panic("it has none")
+    phrase = song.verses[place.verse].phrases[place.spot.phrase]
+    visited.push("{place.verse}:{phrase.start}+{place.spot.offset}")
+  }
+
+  expect visited == ["0:0+1", "0:7+0", "1:7+1", "1:2+1", "1:4+3", "0:0+1"]
+}

@@ -12,6 +12,10 @@ pub data Phrase { start: Size, end: Size, is_pinned: Bool, lyrics: List<Lyric> }
 
 pub fn Phrase.note_count(self) -> Int { @end - @start }
 
+fn Phrase.unfilled_count(self) -> Int { max(@note_count() - @lyrics.size, 0) }
+
+fn Phrase.leftover_count(self) -> Int { max(@lyrics.size - @note_count(), 0) }
+
 pub fn Phrase.leftovers(self) -> [Lyric] {
   require @start <= @end
 
@@ -139,30 +143,54 @@ pub fn Verse.is_pin(self, spot: Spot) -> Bool {
   spot.offset == 0 and @phrases[spot.phrase].is_pinned
 }
 
-// Returns how many of the notes before `end` have no lyric.
-pub spec fn Verse.unfilled_before(self, end: Int) -> Int {
-  range_list(0, end).count(note => 0 <= note < @note_count and @lyric_on(note) is none)
+// A song counts its refrains with only one of its verses.
+pub fn Verse.is_counted(self, note: Int, with_refrains: Bool) -> Bool {
+  with_refrains or @refrains.on(note) is none
 }
 
-pub spec fn Verse.unfilled_notes(self) -> Int { @unfilled_before(@note_count) }
+// Returns how many of the notes before `end` have no lyric.
+pub spec fn Verse.unfilled_before(self, end: Int, with_refrains: Bool) -> Int {
+  range_list(0, end).count(note => {
+    0 <= note < @note_count and @is_counted(note, with_refrains) and @lyric_on(note) is none
+  })
+}
+
+pub spec fn Verse.unfilled_notes(self, with_refrains: Bool) -> Int {
+  @unfilled_before(@note_count, with_refrains)
+}
+
+// Returns how many of the notes before `end` have a lyric.
+spec fn Verse.filled_before(self, end: Int, with_refrains: Bool) -> Int {
+  range_list(0, end).count(note => {
+    0 <= note < @note_count and @is_counted(note, with_refrains) and @lyric_on(note) is not none
+  })
+}
 
 // Returns how many more lyrics have been typed than there are on the notes.
-pub spec fn Verse.lyrics_without_notes(self) -> Int {
-  @words().size - (@note_count - @unfilled_notes())
+pub spec fn Verse.lyrics_without_notes(self, with_refrains: Bool) -> Int {
+  @phrases.sum(phrase => if @is_counted(phrase.start, with_refrains) {
+    phrase.lyrics.size
+  } else {
+    0
+  }) - @filled_before(@note_count, with_refrains)
 }
 
-pub fn Verse.unfilled_count(self) -> Size {
-  claim result == @unfilled_notes()
+pub fn Verse.unfilled_count(self, with_refrains: Bool) -> Size {
+  claim result == @unfilled_notes(with_refrains)
 
-  proof counts_add_up(self, @phrases.size)
-  @phrases.sum(phrase => max(phrase.note_count() - phrase.lyrics.size, 0))
+  proof counts_add_up(self, @phrases.size, with_refrains)
+  @phrases.sum(phrase => {
+    if @is_counted(phrase.start, with_refrains) { phrase.unfilled_count() } else { 0 }
+  })
 }
 
-pub fn Verse.leftover_count(self) -> Size {
-  claim result == @lyrics_without_notes()
+pub fn Verse.leftover_count(self, with_refrains: Bool) -> Size {
+  claim result == @lyrics_without_notes(with_refrains)
 
-  proof counts_add_up(self, @phrases.size)
-  @phrases.sum(phrase => max(phrase.lyrics.size - phrase.note_count(), 0))
+  proof counts_add_up(self, @phrases.size, with_refrains)
+  @phrases.sum(phrase => {
+    if @is_counted(phrase.start, with_refrains) { phrase.leftover_count() } else { 0 }
+  })
 }
 
 // Says that each note has a lyric, and that no other lyric has been typed.

@@ -2,30 +2,45 @@
 part of verse
 
 pub proof fn complete_phrases(verse: Verse) {
-  claim verse.is_complete() == (verse.unfilled_notes() == 0 and verse.lyrics_without_notes() == 0)
+  claim verse.is_complete()
+    == (verse.unfilled_notes(true) == 0 and verse.lyrics_without_notes(true) == 0)
   claim verse.is_complete()
     == every phrase in verse.phrases { phrase.lyrics.size == phrase.end - phrase.start }
 
-  counts_add_up(verse, verse.phrases.size)
+  counts_add_up(verse, verse.phrases.size, true)
 }
 
-proof fn counts_add_up(verse: Verse, count: Int) {
+proof fn counts_add_up(verse: Verse, count: Int, with_refrains: Bool) {
   require 0 <= count <= verse.phrases.size
 
   spec done = verse.phrases[..count]
   spec end = done.last()?.end else 0
-  claim verse.unfilled_before(end)
-    == done.sum(phrase => max(phrase.end - phrase.start - phrase.lyrics.size, 0))
-  claim done.flat_map(phrase => phrase.lyrics).size - (end - verse.unfilled_before(end))
-    == done.sum(phrase => max(phrase.lyrics.size - (phrase.end - phrase.start), 0))
+  claim verse.unfilled_before(end, with_refrains) == done.sum(phrase => {
+    if verse.is_counted(phrase.start, with_refrains) { phrase.unfilled_count() } else { 0 }
+  })
+
+  claim done.sum(phrase => if verse.is_counted(phrase.start, with_refrains) {
+    phrase.lyrics.size
+  } else {
+    0
+  }) - verse.filled_before(end, with_refrains)
+    == done.sum(phrase => {
+      if verse.is_counted(phrase.start, with_refrains) { phrase.leftover_count() } else { 0 }
+    })
 
   if count > 0 {
-    counts_add_up(verse, count - 1)
+    counts_add_up(verse, count - 1, with_refrains)
     spec phrase = verse.phrases[count - 1]
+    spec is_counted = verse.is_counted(phrase.start, with_refrains)
     every_lyric_is_placed_or_left_over(verse, count - 1)
     prove every n in phrase.start..=phrase.end {
-      verse.unfilled_before(n)
-        == verse.unfilled_before(phrase.start) + max(n - phrase.start - phrase.lyrics.size, 0)
+      verse.unfilled_before(n, with_refrains) - verse.unfilled_before(phrase.start, with_refrains)
+        == if is_counted { max(n - phrase.start - phrase.lyrics.size, 0) } else { 0 }
+    }
+
+    prove every n in phrase.start..=phrase.end {
+      verse.filled_before(n, with_refrains) - verse.filled_before(phrase.start, with_refrains)
+        == if is_counted { min(n - phrase.start, phrase.lyrics.size) } else { 0 }
     }
   }
 }
