@@ -31,10 +31,10 @@ fn scrolled(top: Size, height: Size, total: Size, first: Size, last: Size) -> Si
 // Returns the cursor's column and row, if it's in these rows. Past the end of a full phrase it has
 // no piece of its own, and follows the last one.
 fn find_cursor(rows: [Row], editor: Editor) -> (Size, Size)? {
-  spot = editor.cursor.spot
+  Place { verse, spot } = editor.song.shown_place(editor.cursor)
   is_past_end = editor.is_past_end()
   offset = if is_past_end { spot.offset - 1 } else { spot.offset }
-  place = Place { ..editor.cursor, spot: Spot { ..spot, offset } }
+  place = Place { verse, spot: Spot { ..spot, offset } }
   for index, row in rows {
     piece = row.pieces.first_where(each => each.place == place) else continue
     typed_width = unicode.display_width(editor.typed_letters() else "")
@@ -50,7 +50,9 @@ fn draw_piece(edit frame: Frame, piece: Piece, column: Int, row: Size, editor: E
   }
 
   (text, style) = (piece.drawn(), style_of(piece.kind))
-  if piece.place != editor.cursor { return frame.put(column, row, text, style) }
+  if piece.place != editor.song.shown_place(editor.cursor) {
+    return frame.put(column, row, text, style)
+  }
 
   // An open syllable is underlined, and may have no letters for now.
   if editor.typed_letters() is some(letters) {
@@ -80,18 +82,23 @@ fn draw_rows(edit frame: Frame, top: Size, rows: [Row], editor: Editor) {
 
 fn visible_sheet(editor: Editor, width: Size, height: Size, edit top: Size) -> List<Row> {
   sheet = Sheet.new(editor.song, width)
-  step = sheet.line_height() + 1  // There's a blank row between lines.
-  total = sheet.lines.size * step - 1
+
+  // This has the first row of each line, and then the end. There's a blank row after each line.
+  var starts: List<Size> = [0]
+  for at, line in sheet.lines { starts.push(starts[at] + sheet.height_of(line) + 1) }
+  total = starts[sheet.lines.size] - 1
 
   // Show the cursor's whole line if there's room, and its own row in any case.
-  line_top = sheet.line_of(editor.nearest_note()) * step
-  cursor_row = line_top + Sheet.row_of_verse(editor.cursor.verse)
-  top = scrolled(top, height, total, line_top, line_top + step - 2)
+  current = sheet.line_of(editor.nearest_note())
+  cursor_row = starts[current] + sheet.row_with(sheet.lines[current], editor.cursor)
+  top = scrolled(top, height, total, starts[current], starts[current + 1] - 2)
   top = scrolled(top, height, total, cursor_row, cursor_row)
 
-  lines = sheet.lines[min(top / step, sheet.lines.size)..].first_items(height / step + 2)
+  first = starts.partition_point(start => start <= top) - 1
+  count = starts[first..].partition_point(start => start <= top + height)
+  lines = sheet.lines[first..].first_items(count)
   rows = lines.flat_map(line => sheet.rows_of(line) + [Row.new()])
-  copy rows[top % step..].first_items(height)
+  copy rows[top - starts[first]..].first_items(height)
 }
 
 // The leftovers that are in sight, and the rule above them, which counts the others.

@@ -12,6 +12,8 @@ const legend: [Str] = [
   "{sheet.unfilled_sign} unfilled",
 ]
 
+const refrain_legend: [Str] = ["{sheet.refrain_label} all verses"]
+
 const legend_gap = 3
 
 fn paragraph(rows: [Row]) -> Text { rows.map(row => "{row.plain_text()}\n").join("") }
@@ -28,6 +30,7 @@ pub fn text(song: Song, page_width: Size) -> Text {
 
   leftovers = tray.rows(song, page_width, wraps_headings: true)
   if not leftovers.is_empty() { paragraphs.push(paragraph(leftovers)) }
-  paragraphs.push(paragraph(row.wrapped(legend, legend_gap, page_width)))
+  signs: List<Str> = if song.refrains().is_empty() { legend } else { legend + refrain_legend }
+  paragraphs.push(paragraph(row.wrapped(signs, legend_gap, page_width)))
   paragraphs.join("\n")
 }

@@ -183,3 +183,17 @@ test "at any width, the title, a heading and the legend have as much on each lin
     expect_broken(tied(bottom), "✓~breathe   __~hold   r~rest   []~unfilled", width)
   }
 }
+
+test "a refrain's leftovers are listed first, and the legend explains its row" {
+  words = "[refrain 1.2 1.2] a b / [verse] c d [verse] e"
+  expect text(Song.new(melody.parse("C:4 D"), words), 80).ends_with("""
+    R. │       a[+1] │
+    1. │ c[+1]       │
+    2. │ e           │
+
+    Left over in the refrain after 1.2: b ✓
+    Left over in verse 1 after 1.1: d
+
+    ✓ breathe   __ hold   r rest   [] unfilled   R. all verses\n
+    """)
+}

@@ -33,6 +33,8 @@ pub fn Refrains.new(note_count: Size) -> Refrains {
   Refrains { by_note: List<Refrain?>.filled(note_count, none) }
 }
 
+pub fn Refrains.is_empty(self) -> Bool { @by_note.all(each => each is none) }
+
 // Returns none for a verse's own note.
 pub fn Refrains.on(self, note: Int) -> Refrain? { try @by_note.get(note) }
 

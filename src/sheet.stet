@@ -4,6 +4,8 @@
 //        │ D4 G4   A4 │ Bb4 ✓ r │
 //        │ 8  4    8  │ 4     4 │
 //     1. │ ya lam- ma_│____     │
+//
+// A refrain's words have a row of their own, above the verses'.
 part sheet_rules
 
 import unicode
@@ -15,6 +17,7 @@ import ./wrap { Column, Line, has_every_note, is_well_broken, width_of }
 
 pub const unfilled_sign = "[]"
 pub const breath_sign = "✓"
+pub const refrain_label = "R."
 
 // The build measures these, so the layout can't disagree with what's drawn.
 type Sign { text: Text, width: Int }
@@ -26,7 +29,7 @@ const breath_mark = Sign.new(breath_sign)
 const bar_line = Sign.new("│")
 const hold_line = Sign.new("_")
 
-const rows_above_verses = 3
+const rows_above_words = 3
 
 fn words_of(under: Under) -> Text {
   match under {
@@ -94,9 +97,29 @@ fn room_for(note: Note, index: Size, cells: [List<Cell>]) -> Room {
   Room { text_width, has_breath, ends_bar: note.ends_bar }
 }
 
+// Whose row has the words for a note. A rest has none.
+type Singer = nobody | refrain | verses
+
+fn singers_of(song: Song) -> List<Singer> {
+  claim are_singers(result, song)
+
+  var singers = List<Singer>(), sung = 0
+  for note in song.melody.notes {
+    if note.is_sung() {
+      singers.push(if song.refrains().on(sung) is none { :verses } else { :refrain })
+      sung += 1
+    } else {
+      singers.push(:nobody)
+    }
+  }
+
+  singers
+}
+
 pub type Sheet {
   song: Song,
   cells: List<List<Cell>>,  // by verse, and then by note
+  singers: List<Singer>,
   rooms: List<Room>,
   columns: List<Column>,
   labels: List<Text>,  // the verses' numbers
@@ -108,6 +131,7 @@ pub type Sheet {
   claim @rooms.size == @song.melody.notes.size
   claim every index, room in @rooms { is_room_for(room, @song.melody.notes[index], index, @cells) }
   claim every label in @labels { unicode.display_width(label) < @margin }
+  claim unicode.display_width(refrain_label) < @margin and are_singers(@singers, @song)
   claim every verse, cells in @cells { is_lined_up(cells, @song, verse) }
 
   // The lines are broken by the room that each note is given when it's drawn.
@@ -127,18 +151,44 @@ pub fn Sheet.new(song: Song, page_width: Size) -> Sheet {
   notes = song.melody.notes
   rooms = List.filled_by(notes.size, index => room_for(notes[index], index, cells))
   labels = List<Text>.filled_by(song.verses.size, verse => "{verse + 1}.")
-  var margin = 0
+  var margin = unicode.display_width(refrain_label) + 1
   for label in labels { margin = max(margin, unicode.display_width(label) + 1) }
 
   // A line starts with the margin and a bar line.
   columns = rooms.map(each => Column { width: each.width(), ends_bar: each.ends_bar })
   lines = wrap.at_bar_lines(columns, max(page_width - margin - bar_line.width, 0))
-  Sheet { song, cells, rooms, columns, labels, margin, page_width, lines }
+  Sheet {
+    song,
+    cells,
+    singers: singers_of(song),
+    rooms,
+    columns,
+    labels,
+    margin,
+    page_width,
+    lines,
+  }
 }
 
-pub fn Sheet.line_height(self) -> Size { rows_above_verses + @cells.size }
+fn Sheet.refrain_rows(self, line: Line) -> Size {
+  if @singers[line.start..line.end].has(:refrain) { 1 } else { 0 }
+}
 
-pub fn Sheet.row_of_verse(verse: Size) -> Size { rows_above_verses + verse }
+// A line of rests has them too.
+fn Sheet.verse_rows(self, line: Line) -> Size {
+  singers = @singers[line.start..line.end]
+  if singers.has(:verses) or not singers.has(:refrain) { @cells.size } else { 0 }
+}
+
+pub fn Sheet.height_of(self, line: Line) -> Size {
+  rows_above_words + @refrain_rows(line) + @verse_rows(line)
+}
+
+// Returns which of a line's rows has a place that's on it.
+pub fn Sheet.row_with(self, line: Line, place: Place) -> Size {
+  if @song.refrain_at(place) is not none { return rows_above_words }
+  rows_above_words + @refrain_rows(line) + place.verse
+}
 
 pub fn Sheet.line_of(self, sung_note: Size) -> Size {
   @lines.partition_point(line => line.end <= @song.melody.sung[sung_note])
@@ -196,7 +246,7 @@ fn Sheet.bar_numbers(self, line: Line) -> Row {
 }
 
 // A row that has something for each note.
-type Track = pitches | lengths | verse(Size)
+type Track = pitches | lengths | refrain | verse(Size)
 
 // A held syllable is followed by an unbroken line, which runs under all of its notes.
 fn put_cell(edit row: Row, cell: Cell, room: Room, column: Size, place: Place, goes_on: Bool) {
@@ -227,13 +277,23 @@ fn put_cell(edit row: Row, cell: Cell, room: Room, column: Size, place: Place, g
   }
 }
 
+// Adds what a verse sings on one note. Returns whether it has a breath after that.
+fn Sheet.put_words(self, edit row: Row, verse: Size, index: Size, column: Size) -> Bool {
+  sung_note =
+    @song.melody.sung_note_at(@song.melody.notes[index].position) else panic("a rest has no words")
+  place = Place { verse, spot: @song.verses[verse].spot_of(sung_note) }
+  goes_on = @cells[verse].get(index + 1) is some(next) and next.is_hold()
+  put_cell(edit row, @cells[verse][index], @rooms[index], column, place, goes_on)
+  @cells[verse][index].has_breath()
+}
+
 // Adds what a row has for one note. Returns whether it has a breath after that.
 fn Sheet.put_note(self, edit row: Row, track: Track, index: Size, column: Size) -> Bool {
   proved require row.width < column and index < @rooms.size
   spec space = @rooms[index]
   claim row.width <= column + if result { space.text_width } else { space.inner_width() }
   claim space.has_breath or not result
-  claim if track is :verse(_) and @song.melody.notes[index].pitch is none {
+  claim if is_blank_under(track, @song, index) {
     row == old row
   } else {
     any piece in row.pieces {
@@ -254,13 +314,8 @@ fn Sheet.put_note(self, edit row: Row, track: Track, index: Size, column: Size) 
       row.put(Piece { column, text: note.length, kind: :length })
       false
     }
-    :verse(verse) => {
-      sung_note = @song.melody.sung_note_at(note.position) else return false
-      place = Place { verse, spot: @song.verses[verse].spot_of(sung_note) }
-      goes_on = @cells[verse].get(index + 1) is some(next) and next.is_hold()
-      put_cell(edit row, @cells[verse][index], @rooms[index], column, place, goes_on)
-      @cells[verse][index].has_breath()
-    }
+    :refrain => @singers[index] is :refrain and @put_words(edit row, 0, index, column)
+    :verse(verse) => @singers[index] is :verses and @put_words(edit row, verse, index, column)
   }
 }
 
@@ -286,6 +341,7 @@ fn Sheet.row_of(self, line: Line, track: Track) -> Row {
   claim if @lines.has(line) and line.end > line.start + 1 { result.width <= @page_width }
 
   var row = Row.new()
+  if track is :refrain { row.put(guide(0, refrain_label)) }
   if track is :verse(verse) { row.put(guide(0, @labels[verse])) }
   if @song.melody.notes[line.start].position.number == 1 { row.put(guide(@margin, bar_line.text)) }
 
@@ -304,20 +360,28 @@ fn Sheet.row_of(self, line: Line, track: Track) -> Row {
 
 pub fn Sheet.rows_of(self, line: Line) -> List<Row> {
   proved require @lines.has(line)
-  claim result.size == @line_height()
+  spec has_refrain = any index in line.start..line.end { singer_of(@song, index) is :refrain }
+  spec has_verses = not has_refrain
+    or any index in line.start..line.end { singer_of(@song, index) is :verses }
+  spec first_verse = rows_above_words + if has_refrain { 1 } else { 0 }
+  claim result.size == @height_of(line)
+  claim result.size == first_verse + if has_verses { @song.verses.size } else { 0 }
 
-  // Each note's length, and its lyric in every verse, start in the same column as its name.
+  // Each note's length, and its lyric in the refrain or in every verse, start in the same column as
+  // its name.
   claim @is_drawn(result[1], :pitches, line, line.end)
   claim @is_drawn(result[2], :lengths, line, line.end)
-  claim every verse in 0..@song.verses.size {
-    @is_drawn(result[rows_above_verses + verse], :verse(verse), line, line.end)
+  claim not has_refrain or @is_drawn(result[rows_above_words], :refrain, line, line.end)
+  claim not has_verses or every verse in 0..@song.verses.size {
+    @is_drawn(result[first_verse + verse], :verse(verse), line, line.end)
   }
 
   // What's drawn fits the page, unless it's a single note.
   claim line.end == line.start + 1 or every row in result { row.width <= @page_width }
 
   var rows: List<Row> = [@bar_numbers(line), @row_of(line, :pitches), @row_of(line, :lengths)]
-  for verse in 0..@cells.size { rows.push(@row_of(line, :verse(verse))) }
+  if @refrain_rows(line) > 0 { rows.push(@row_of(line, :refrain)) }
+  for verse in 0..@verse_rows(line) { rows.push(@row_of(line, :verse(verse))) }
 
   rows
 }

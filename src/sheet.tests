@@ -56,3 +56,40 @@ test "a bar's number doesn't stick out of the page" {
   sheet = Sheet.new(song, 24)
   expect sheet.rows_of(sheet.lines[sheet.lines.size - 1])[0].plain_text() == "   99996   99998"
 }
+
+const three_bars = "time: 4/4\nC:4 D E F | G A B r | C D E F"
+const with_refrain = """
+  [refrain 2.1 2.3] a-mān _
+  [verse] ya lei-li ya [next] ḥa-bī-bi _
+  [verse] fil lei-li _
+  """
+
+test "a refrain's words go once, in a row above the verses'" {
+  expect laid_out(three_bars, with_refrain) == """
+       1                2              3
+       │ C   D    E  F  │ G  A   B ✓ r │ C   D   E  F  │
+       │ 4   4    4  4  │ 4  4   4   4 │ 4   4   4  4  │
+    R. │                │ a- mān__     │               │
+    1. │ ya  lei- li ya │              │ ḥa- bī- bi___ │
+    2. │ fil lei- li___ │              │ []  []  [] [] │
+    """
+}
+
+test "a line has the refrain's row or the verses' only if they have a note on it" {
+  expect laid_out(three_bars, with_refrain, 26) == """
+       1
+       │ C   D    E  F  │
+       │ 4   4    4  4  │
+    1. │ ya  lei- li ya │
+    2. │ fil lei- li___ │
+       2
+       │ G  A   B ✓ r │
+       │ 4  4   4   4 │
+    R. │ a- mān__     │
+       3
+       │ C   D   E  F  │
+       │ 4   4   4  4  │
+    1. │ ḥa- bī- bi___ │
+    2. │ []  []  [] [] │
+    """
+}

@@ -9,6 +9,25 @@ spec fn is_lined_up(cells: [Cell], song: Song, verse: Int) -> Bool {
     }
 }
 
+spec fn singer_of(song: Song, index: Int) -> Singer {
+  if song.melody.notes.get(index)?.pitch is none { return :nobody }
+  sung_before = song.melody.notes[..index].count(each => each.pitch is not none)
+  if song.refrains().on(sung_before) is none { :verses } else { :refrain }
+}
+
+spec fn are_singers(singers: [Singer], song: Song) -> Bool {
+  singers.size == song.melody.notes.size
+    and every index, singer in singers { singer == singer_of(song, index) }
+}
+
+spec fn is_blank_under(track: Track, song: Song, index: Int) -> Bool {
+  match track {
+    :pitches | :lengths => false
+    :refrain => singer_of(song, index) is not :refrain
+    :verse(_) => singer_of(song, index) is not :verses
+  }
+}
+
 // Says that a room is wide enough for its note, and for what every verse has under it.
 spec fn is_room_for(room: Room, note: Note, index: Int, cells: [List<Cell>]) -> Bool {
   room.ends_bar == note.ends_bar
@@ -35,28 +54,33 @@ spec fn Sheet.is_for_note(self, piece: Piece, track: Track, index: Int) -> Bool 
   match track {
     :pitches => piece.text == (note.pitch else "r")
     :lengths => piece.text == note.length
-    :verse(number) => {
-      verse = @song.verses.get(number) else return false
-      place = piece.place else return false
-      sung_before = @song.melody.notes[..index].count(each => each.pitch is not none)
-      if note.pitch is none or sung_before >= verse.note_count { return false }
-      place.verse == number
-        and place.spot == verse.spot_of(sung_before)
-        and piece.text == spelled(verse.lyric_on(sung_before))
-    }
+    :refrain => singer_of(@song, index) is :refrain and @has_words(piece, 0, index)
+    :verse(number) => singer_of(@song, index) is :verses and @has_words(piece, number, index)
   }
+}
+
+// Says that a piece has what a verse sings on a note.
+spec fn Sheet.has_words(self, piece: Piece, number: Int, index: Int) -> Bool {
+  note = @song.melody.notes.get(index) else return false
+  verse = @song.verses.get(number) else return false
+  place = piece.place else return false
+  sung_before = @song.melody.notes[..index].count(each => each.pitch is not none)
+  if note.pitch is none or sung_before >= verse.note_count { return false }
+  place.verse == number
+    and place.spot == verse.spot_of(sung_before)
+    and piece.text == spelled(verse.lyric_on(sung_before))
 }
 
 spec fn spelled(lyric: Lyric?) -> [u8] {
   if lyric is some(filled) { filled.spelled() } else { "[]" }
 }
 
-// Says that a row has the right piece in the column of each note before `end`, apart from a verse
-// under a rest, and that it has no syllable anywhere else.
+// Says that a row has the right piece in the column of each note before `end`, apart from those
+// that it's blank under, and that it has no syllable anywhere else.
 spec fn Sheet.is_drawn(self, row: Row, track: Track, line: Line, end: Int) -> Bool {
   line.start <= end <= @columns.size
     and (every index in line.start..end {
-      (track is :verse(_) and @song.melody.notes[index].pitch is none) or any piece in row.pieces {
+      is_blank_under(track, @song, index) or any piece in row.pieces {
         piece.column == @column_of(line, index) and @is_for_note(piece, track, index)
       }
     })

@@ -35,6 +35,13 @@ pub fn Song.refrain_at(self, place: Place) -> Refrain? {
   @verses[place.verse].refrain_of(place.spot.phrase)
 }
 
+// Returns where a place is on the sheet, which shows the refrains as the first verse has them.
+pub fn Song.shown_place(self, place: Place) -> Place {
+  if @refrain_at(place) is none { return place }
+  phrase = @verses[0].spot_of(@verses[place.verse].phrases[place.spot.phrase].start).phrase
+  Place { verse: 0, spot: Spot { ..place.spot, phrase } }
+}
+
 pub fn Song.words_text(self) -> Text { words.format(@verses, @melody.value) }
 
 // A song that's saved opens again just as it was, under the same melody.

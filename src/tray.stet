@@ -34,9 +34,12 @@ spec fn lists_leftovers(rows: [Row], verse: Size, index: Size, phrase: Phrase, e
   }
 }
 
-spec fn lists_verse(rows: [Row], index: Size, verse: Verse, end: Int) -> Bool {
+// This is about the verse's refrains if `is_shared`, and otherwise about its own words.
+spec fn lists_verse(rows: [Row], index: Size, verse: Verse, is_shared: Bool, end: Int) -> Bool {
   every at, phrase in verse.phrases {
-    at >= end or lists_leftovers(rows, index, at, phrase, phrase.lyrics.size)
+    at >= end
+      or (verse.refrains.on(phrase.start) is not none) != is_shared
+      or lists_leftovers(rows, index, at, phrase.value, phrase.lyrics.size)
   }
 }
 
@@ -70,7 +73,13 @@ fn add_group(
   phrase = song.verses[verse].phrases[index]
   if phrase.leftovers().is_empty() { return }
 
-  heading = "Left over in verse {verse + 1} after {song.melody.position_of(phrase.end - 1)}:"
+  owner: Text = if song.verses[verse].refrain_of(index) is none {
+    "verse {verse + 1}"
+  } else {
+    "the refrain"
+  }
+
+  heading = "Left over in {owner} after {song.melody.position_of(phrase.end - 1)}:"
   words: List<Str> = if wraps_heading { heading.split(' ').list() } else { [heading] }
   rows.append(row.wrapped(words, 1, page_width))
   for offset in phrase.note_count()..phrase.lyrics.size {
@@ -79,24 +88,47 @@ fn add_group(
   }
 }
 
+// Adds the leftovers of a verse's refrains, or else its own.
+fn add_groups(
+  edit rows: List<Row>,
+  song: Song,
+  index: Size,
+  is_shared: Bool,
+  page_width: Size,
+  wraps_headings: Bool,
+) {
+  require index < song.verses.size
+  spec listed = song.verses[index].value
+  claim lists_verse(rows, index, listed, is_shared, listed.phrases.size)
+  claim keeps_pieces(rows, old rows)
+
+  verse = song.verses[index]
+  for phrase in 0..verse.phrases.size {
+    invariant lists_verse(rows, index, listed, is_shared, phrase)
+
+    if (verse.refrain_of(phrase) is not none) == is_shared {
+      add_group(edit rows, song, index, phrase, page_width, wraps_headings)
+    }
+  }
+}
+
 // The editor has few rows for these, so it keeps each heading on one.
 pub fn rows(song: Song, page_width: Size, wraps_headings: Bool = false) -> List<Row> {
-  // Every lyric that has no note is listed, with the place where the cursor can edit it.
+  // Every lyric that has no note is listed, with the place where the cursor can edit it. The first
+  // verse stands for all of them in the refrains.
+  claim lists_verse(result, 0, song.verses[0].value, true, song.verses[0].phrases.size)
   claim every index, verse in song.verses {
-    lists_verse(result, index, verse.value, verse.phrases.size)
+    lists_verse(result, index, verse.value, false, verse.phrases.size)
   }
 
   var rows = List<Row>()
-  for index, verse in song.verses {
-    for phrase in 0..verse.phrases.size {
-      invariant every done, each in song.verses {
-        done >= index or lists_verse(rows, done, each.value, each.phrases.size)
-      }
-
-      invariant lists_verse(rows, index, verse.value, phrase)
-
-      add_group(edit rows, song, index, phrase, page_width, wraps_headings)
+  add_groups(edit rows, song, 0, is_shared: true, page_width, wraps_headings)
+  for index in 0..song.verses.size {
+    invariant every done, each in song.verses {
+      done >= index or lists_verse(rows, done, each.value, false, each.phrases.size)
     }
+
+    add_groups(edit rows, song, index, is_shared: false, page_width, wraps_headings)
   }
 
   rows
