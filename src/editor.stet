@@ -4,6 +4,7 @@ part editor_rules
 
 import unicode
 import ./lyric { Lyric, Spelling, Syllable }
+import ./refrain { Refrain }
 import ./sheet { Direction, Sheet }
 import ./song { Place, Song }
 import ./verse { Phrase, Spot, Verse }
@@ -86,6 +87,9 @@ fn Editor.is_erased(self) -> Bool { @draft is some(draft) and draft.letters.is_e
 pub fn Editor.verse(self) -> read Verse { @song.verses[@cursor.verse].value }
 
 fn Editor.phrase(self) -> read Phrase { @verse().phrases[@cursor.spot.phrase] }
+
+// Returns none unless the cursor is in a refrain, or among its leftovers.
+pub fn Editor.refrain(self) -> Refrain? { @song.refrain_at(@cursor) }
 
 // Returns the cursor's note, or the last one of its phrase if it's past that.
 pub fn Editor.nearest_note(self) -> Size { @verse().note_at(@cursor.spot) else @phrase().end - 1 }
@@ -459,12 +463,14 @@ fn Editor.take_back_mark(edit self) {
 }
 
 // Returns the nearest place in the row of words above or below, or the cursor if there's no such
-// row.
+// row. A refrain has just one row, so from there the cursor keeps its verse and changes its line.
 fn Editor.place_beside(self, direction: Direction, page_width: Size) -> Place {
   claim is_cursor(@song, result)
 
-  verse = @cursor.verse + direction.step
-  if 0 <= verse < @song.verses.size { return @song.place_of(verse, @nearest_note()) }
+  verse = @cursor.verse + if @refrain() is none { direction.step } else { 0 }
+  if verse != @cursor.verse and 0 <= verse < @song.verses.size {
+    return @song.place_of(verse, @nearest_note())
+  }
 
   page = Sheet.new(@song, page_width)
   note = page.note_beyond(@nearest_note(), direction) else return @cursor

@@ -509,3 +509,67 @@ test "after a paste, every key does what it would if the same text had been type
   expect pasted.song == typed.song and pasted.cursor == typed.cursor
   expect pasted.typed_letters() == typed.typed_letters()
 }
+
+const three_bars = "time: 4/4\nC:4 D E F | G A B r | C D E F"
+
+const song_b =
+  "[refrain 2.1 2.3] a-mān _ [verse] ya lei-li ya [next] ḥa-bī-bi _ [verse] fil lei-li _ [next]"
+
+fn after_in(words: Str, keys: Str) -> Editor {
+  var editor = Editor.new(Song.new(melody.parse(three_bars), words))
+  for char in keys.chars { editor.apply(command_for(char)) }
+  editor
+}
+
+test "words that are added to a refrain or a stretch shift only within it" {
+  added = after_in(song_b, "↓→→→→→ya ")
+  expect added.words() == song_b.replace("a-mān", "a-ya mān") and added.song.leftover_count() == 1
+  expect added.notes() == "fil lei- li _ a- ya mān [] [] [] []"
+
+  shifted = after_in(song_b, "↓→→→→→ya ↶↑↑⇤ah ")
+  expect shifted.words() == song_b.replace("ya lei", "ah ya lei")
+  expect shifted.notes() == "ah ya lei- li a- mān _ ḥa- bī- bi _"
+}
+
+test "a stretch's first note needs no pin, but marks act there as on one" {
+  to_bar_three = "→".repeat(7)
+  expect after_in(song_b, "{to_bar_three}_").notice == verse.Refusal.nothing_to_hold.message
+  expect after_in(song_b, "{to_bar_three}_,⌦").notes() == "ya lei- li ya a- mān, _ bī- bi _ []"
+  expect after_in(song_b, "{to_bar_three}-/").words() == song_b.replace("mān _", "mān- _ /")
+  expect after_in(song_b, "{to_bar_three}⌫").words() == song_b
+  expect after_in(song_b, "↓{to_bar_three}nūr").words() == "{song_b} nūr"
+}
+
+test "a mark on a refrain's first note goes to the cursor's verse alone" {
+  expect after_in(song_b, "↓→→→→!/").words() == song_b.replace("li _ [next]", "li! _ / [next]")
+  expect after_in(song_b, "↓→→→→⌫").words() == song_b
+}
+
+test "unpinning a refrain's first note, or the one after it, joins nothing" {
+  words = "[refrain 2.1 2.3] [2.1] a [verse] b c d e f [next] [3.1] g"
+  expect after_in(words, "→→→→→^→→→^").words() == "[refrain 2.1 2.3] a [verse] b c d e f [next] g"
+}
+
+test "a refrain outlasts any verse, and a new verse has it" {
+  removed = after_in(song_b, "⊖")
+  expect removed.words() == "[refrain 2.1 2.3] a-mān _ [verse] fil lei-li _ [next]"
+  expect removed.song.unfilled_count() == 4
+
+  added = after_in(song_b, "⊖⊕")
+  expect added.notes() == "[] [] [] [] a- mān _ [] [] [] []" and added.song.unfilled_count() == 12
+}
+
+test "up and down go from a refrain to another line, in the same verse" {
+  words = "[refrain 2.1 2.3] a [verse] [verse]"
+  (keys, verse, note) = each(
+    ("↓→→→→↓", 1, 7),
+    ("↓→→→→↑", 1, 0),
+    ("→→→→↓", 0, 7),
+    ("→→→→↑", 0, 0),
+    ("↓→→→→→→→", 1, 7),
+    ("↓↓↓", 0, 7),
+    ("⇥↑↑", 1, 0),
+  )
+  editor = after_in(words, keys)
+  expect editor.cursor.verse == verse and editor.nearest_note() == note
+}

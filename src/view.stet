@@ -56,18 +56,18 @@ fn header(editor: Editor) {
 }
 
 fn whereabouts(editor: Editor) -> Text {
-  verse = "Verse {editor.cursor.verse + 1}"
+  owner: Text = if editor.refrain() is none { "Verse {editor.cursor.verse + 1}" } else { "Refrain" }
   position = editor.song.melody.position_of(editor.nearest_note())
   if editor.is_past_end() {
-    return "{verse}, after note {position}. Any more will be left over."
+    return "{owner}, after note {position}. Any more will be left over."
   }
 
   if editor.verse().note_at(editor.cursor.spot) is none {
-    return "{verse}, left over after note {position}"
+    return "{owner}, left over after note {position}"
   }
 
   pin = if editor.verse().is_pin(editor.cursor.spot) { ", {paint.pin_sign} pinned" } else { "" }
-  "{verse}, note {position}{pin}"
+  "{owner}, note {position}{pin}"
 }
 
 fn footer(editor: Editor) {

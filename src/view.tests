@@ -206,3 +206,19 @@ test "each key gives its command, however the terminal sends it" {
   _ = window.press(bytes)
   expect window.app.editor == expected
 }
+
+const three_bars = "time: 4/4\nC:4 D E F | G A B r | C D E F"
+
+test "in a refrain, the cursor is in its row, whichever verse it came from" {
+  words = "[refrain 2.1 2.3] a-mān _ [verse] ya lei-li ya [verse] fil [1.2] lei-li _"
+  var window = Window.new(three_bars, words, (80, 16))
+  frame = window.press("{down}{right.repeat(5)}ya")
+  expect frame.text().contains("\nR. │                │ a- ya mān[+1]     │")
+  expect frame.cursor == (27, 4) and frame.text().contains("Refrain, note 2.2")
+
+  leftover = window.press(right.repeat(2))
+  expect leftover.text().contains("Left over in the refrain after 2.3: _")
+  expect leftover.cursor == (36, 12)
+    and leftover.text().contains("Refrain, left over after note 2.3")
+  expect window.press(right).text().contains("Verse 2, note 3.1")
+}
