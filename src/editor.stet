@@ -19,7 +19,7 @@ pub type Command =
   | type_char(Char)
   | paste(Text)
   | retype  // opens the syllable at the cursor, or closes it if it's open
-  | close
+  | close   // closes the syllable at the cursor, or cancels marking
   | backspace
   | delete
   | toggle_pin
@@ -31,8 +31,15 @@ pub type Command =
   | next_loose_end
   | add_verse
   | remove_verse
+  | refrain  // starts marking a refrain, makes the marked one, or dissolves the one at the cursor
   | undo
   | redo
+
+table works_while_marking(command: Command) -> Bool {
+  :left or :right or :step(_, _) or :verse_start or :verse_end or :next_loose_end => true
+  :refrain or :close => true
+  else               => false
+}
 
 table Refusal       | message: Str {
   not_a_letter      | "A syllable can't have that character there."
@@ -42,6 +49,8 @@ table Refusal       | message: Str {
   leftover_unpinned | "Only a note can be pinned. Make room, or unpin the next note."
   no_loose_ends     | "Every note is filled, and nothing is left over."
   only_verse        | "A song needs at least one verse."
+  end_not_a_note    | "A refrain has to start and end on a note."
+  marking           | "While you're marking, you can only move, press Ctrl-R or cancel with Esc."
   nothing_to_undo   | "There's nothing to undo."
   nothing_to_redo   | "There's nothing to redo."
 }
@@ -68,6 +77,7 @@ pub type Editor {
   pub readonly song: Song,
   pub readonly cursor: Place = Place { verse: 0, spot: Spot { phrase: 0, offset: 0 } },
   pub readonly notice: Text = "",
+  pub readonly mark: Size? = none,  // the note where marking began, until it ends
   draft: Draft? = none,
   past: List<Frozen<Version>> = [],
   undone: List<Frozen<Version>> = [],
@@ -501,6 +511,42 @@ fn Editor.remove_verse(edit self) {
   @cursor = @song.place_of(min(@cursor.verse, @song.verses.size - 1), note)
 }
 
+// Returns the notes from the mark to the cursor, or none if no refrain is being marked.
+pub fn Editor.marked(self) -> Refrain? {
+  (mark, note) = (try @mark, @nearest_note())
+  Refrain { start: min(mark, note), end: max(mark, note) + 1 }
+}
+
+// The marking ends even if the refrain is refused.
+fn Editor.make_refrain(edit self, marked: Refrain) {
+  proved require @draft is none
+
+  @mark = none
+  note = @verse().note_at(@cursor.spot) else {
+    @notice = Refusal.end_not_a_note.message
+    return
+  }
+
+  @song.make_refrain(@cursor.verse, marked) catch refusal {
+    @notice = "That can't be a refrain: {refusal}."
+    return
+  }
+
+  @cursor = @song.place_of(@cursor.verse, note)
+}
+
+fn Editor.toggle_refrain(edit self) {
+  proved require @draft is none
+
+  if @marked() is some(marked) {
+    @make_refrain(marked)
+  } else if @refrain() is some(refrain) {
+    @song.dissolve(refrain)
+  } else {
+    @mark = @verse().note_at(@cursor.spot) else fail Refusal.end_not_a_note
+  }
+}
+
 fn Editor.version(self) -> Frozen<Version> { Frozen.of(Version { song: @song, cursor: @cursor }) }
 
 fn Editor.restore(edit self, version: Frozen<Version>) {
@@ -530,6 +576,8 @@ fn Editor.remember(edit self, take version: Frozen<Version>) {
 fn Editor.run(edit self, command: Command) {
   claim if succeeds { has_obeyed(old self, self, command) }
 
+  if @mark is not none and not works_while_marking(command) { fail Refusal.marking }
+
   // These deal with an open syllable in their own ways.
   if command is not :type_char(_) | :paste(_) | :backspace | :retype | :delete | :undo | :redo {
     _ = @close()
@@ -539,7 +587,7 @@ fn Editor.run(edit self, command: Command) {
     :type_char(char) => @type_char(char)
     :paste(text) => @paste(text)
     :retype => if @draft is none { @open() } else { _ = @close_and_advance() }
-    :close => {}
+    :close => @mark = none
     :backspace => @backspace()
     :delete => @delete_keeping_breath()
     :toggle_pin => @toggle_pin()
@@ -551,6 +599,7 @@ fn Editor.run(edit self, command: Command) {
     :next_loose_end => @cursor = @song.loose_end_after(@cursor) else fail Refusal.no_loose_ends
     :add_verse => @add_verse()
     :remove_verse => @remove_verse()
+    :refrain => @toggle_refrain()
     :undo => @undo()
     :redo => @redo()
   }

@@ -16,6 +16,7 @@ table command_for(char: Char) -> Command {
   '↹'  => :next_loose_end
   '⊕'  => :add_verse
   '⊖'  => :remove_verse
+  '®'  => :refrain
   '↶'  => :undo
   '↷'  => :redo
   else => :type_char(char)
@@ -572,4 +573,67 @@ test "up and down go from a refrain to another line, in the same verse" {
   )
   editor = after_in(words, keys)
   expect editor.cursor.verse == verse and editor.nearest_note() == note
+}
+
+const song_a = "[verse] ya lei-li ya a-mān _ ḥa-bī-bi _ [verse] fil lei-li _"
+
+test "a refrain is marked in either direction, and has the words of the cursor's verse" {
+  editor = after_in(song_a, each("→→→→®→→®", "→→→→→→®←←®", "↓→→→→®↑→→®"))
+  expect editor.words() == song_b and editor.song.unfilled_count() == 4
+  expect editor.mark is none and editor.notice == "" and editor.refrain() is not none
+}
+
+test "refrains may be one note long, and may touch" {
+  expect after("®®→®→®", "a b c d").words() == "[refrain 1.1 1.1] a [refrain 1.2 1.3] b c [verse] d"
+}
+
+test "a refrain that's refused says why, ends the marking and changes no words" {
+  (words, keys, reason) = each(
+    (song_a, "→→→→®→®", "verse 1 has a hold on 2.3"),
+    (song_a, "®⇥←®", "no notes of their own"),
+    (song_a, "®⇥®", "start and end on a note"),
+    (song_a, "⇥®", "start and end on a note"),
+    ("[verse] a b [1.2] c", "®→®", "start and end on a note"),
+    ("[verse] a b [1.2] c", "®→→®", "verse 1 has leftovers after 1.1"),
+    (song_b, "®→→→→®", "overlap"),
+    (song_b, "®⇥←®", "overlap"),
+  )
+  editor = after_in(words, keys)
+  expect editor.notice.contains(reason) and editor.mark is none
+  expect editor.song == after_in(words, "").song and editor.past.is_empty()
+}
+
+test "another verse's words have to match the refrain's, and its later ones stay put" {
+  refused = after_in("{song_a} a-mīn", "→→→→®→→®")
+  expect refused.notice == "That can't be a refrain: verse 2 has other words on 2.2."
+  expect refused.song == after_in("{song_a} a-mīn", "").song
+  expect after_in("{song_a} a-mān _ nūr", "→→→→®→→®").words() == "{song_b} nūr"
+}
+
+test "while marking, only moving works, and Esc cancels" {
+  marking = after_in(song_a, "x y ↶→→→®→")
+  var editor = copy marking
+  editor.apply(each(:paste("a"), command_for(each("a -_/,⏎⌫⌦^⊕⊖↶↷".char_list()))))
+  expect editor == Editor { ..marking, notice: Refusal.marking.message }
+
+  editor.apply(command_for(each("←→↓⇤⇥↹".char_list())))
+  expect editor.mark == 4 and editor.cursor != marking.cursor
+  editor.apply(:close)
+  expect editor.mark is none and editor.song == marking.song
+}
+
+test "dissolving gives every verse a pinned copy, and is one undo step, as making is" {
+  (made, dissolved) = ("→→→→®→→®", "→→→→®→→®←®")
+  expect after_in(song_a, dissolved).words()
+    == "ya lei-li ya [2.1] a-mān _ [3.1] ḥa-bī-bi _ [verse] fil lei-li _ [2.1] a-mān _ [3.1]"
+  expect after_in(song_a, dissolved).song.unfilled_count() == 4
+  expect after_in(song_a, "{dissolved}↶").song == after_in(song_a, made).song
+  expect after_in(song_a, "{dissolved}↶↶").song == after_in(song_a, "").song
+  expect after_in(song_a, "{dissolved}↶↶↷↷").song == after_in(song_a, dissolved).song
+}
+
+test "a refrain can be dissolved from one of its leftovers" {
+  editor = after_in("[refrain 1.1 1.1] a b [verse] c", "→®")
+  expect editor.words() == "[1.1] a b [1.2] c"
+    and editor.verse().note_at(editor.cursor.spot) is none
 }

@@ -300,6 +300,7 @@ spec fn has_obeyed(was: Editor, now: Editor, command: Command) -> Bool {
         index == verse or now.song.verses[if index < verse { index } else { index + 1 }] == each
       }
     :remove_verse => now.song.verses == was.song.verses.without(verse)
+    :refrain => now.song.verses.size == was.song.verses.size
     :undo => was.past.last()?.song == now.song and now.undone.last()?.song == was.song
     :redo => was.undone.last()?.song == now.song and now.past.last()?.song == was.song
   }

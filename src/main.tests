@@ -293,3 +293,37 @@ test "a words file that breaks a rule of refrains is refused, and left as it is"
     expect read_file("words") == "{words}\n"
   })
 }
+
+test "a refrain is saved, printed and opened again, and dissolving it leaves no trace of its row"
+    with scenarios {
+  with_tune(() => {
+    (right, home, ctrl_r) = ("\x1b[C", "\x1b[H", "\x12")
+    write_file("tune", three_bars)
+    write_file("words", "[verse] ya lei-li ya a-mān _ ḥa-bī-bi _ [verse] fil lei-li _")
+    first = start_editor()
+    press(first, "", "7 unfilled")
+    press(first, "{right.repeat(4)}{ctrl_r}{right.repeat(2)}{ctrl_r}", "4 unfilled")
+    press(first, home, "Verse 1, note 1.1")
+    left = screen(first)
+    first.type_text(ctrl_q)
+    expect first.wait_for_exit(1s) == 0
+    expect run_command("tune words --print").stdout.ends_with("""
+      R. │                │ a- mān__     │               │
+      1. │ ya  lei- li ya │              │ ḥa- bī- bi___ │
+      2. │ fil lei- li___ │              │ []  []  [] [] │
+
+      ✓ breathe   __ hold   r rest   [] unfilled   R. all verses\n
+      """)
+
+    second = start_editor()
+    expect screen(second) == left
+    press(second, "{right.repeat(5)}{ctrl_r}", "2. │ fil lei- li___ │▸a- mān__     │▸[]")
+    expect screen(second).contains("4 unfilled") and not screen(second).contains("R.")
+
+    // Quitting works in the middle of marking.
+    press(second, ctrl_r, "Marking")
+    second.type_text(ctrl_q)
+    expect second.wait_for_exit(1s) == 0
+    expect not run_command("tune words --print").stdout.contains("R.")
+  })
+}

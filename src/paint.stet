@@ -10,6 +10,7 @@ import ./verse { Spot }
 
 pub const pin_sign = "▸"
 const pin_style = Style { color: :magenta, bold: true }
+pub const marked_style = Style { color: :magenta, bold: true, underline: true }
 
 pub table style_of(kind: Kind) -> Style {
   :guide or :length => Style { dim: true }
@@ -44,12 +45,22 @@ fn find_cursor(rows: [Row], editor: Editor) -> (Size, Size)? {
   none
 }
 
+// Returns whether a piece has words that would go into the refrain that's being marked.
+fn is_marked(piece: Piece, editor: Editor) -> Bool {
+  marked = editor.marked() else return false
+  place = piece.place else return false
+  place.verse == editor.cursor.verse
+    and editor.verse().note_at(place.spot) is some(note)
+    and marked.has(note)
+}
+
 fn draw_piece(edit frame: Frame, piece: Piece, column: Int, row: Size, editor: Editor) {
   if piece.place is some(place) and editor.song.verses[place.verse].is_pin(place.spot) {
     frame.put(column - 1, row, pin_sign, pin_style)
   }
 
-  (text, style) = (piece.drawn(), style_of(piece.kind))
+  text = piece.drawn()
+  style = if is_marked(piece, editor) { marked_style } else { style_of(piece.kind) }
   if piece.place != editor.song.shown_place(editor.cursor) {
     return frame.put(column, row, text, style)
   }

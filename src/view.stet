@@ -13,8 +13,10 @@ pub data App {
 
 const help: [Str] = [
   "- hyphen   _ hold   / breath   Enter retype   Del remove   ^P pin   Tab next gap",
-  "Arrows move   ^N add verse   ^K remove verse   ^Z undo   ^Y redo   ^Q quit",
+  "Arrows move   ^N/^K add/remove verse   ^R refrain   ^Z undo   ^Y redo   ^Q quit",
 ]
+
+const marking_help = "Arrows move   ^R make the refrain   Esc cancel   ^Q quit"
 
 fn command_for(event: Event, page_width: Size) -> Command? {
   match event {
@@ -33,6 +35,7 @@ fn command_for(event: Event, page_width: Size) -> Command? {
     :key(:end, :plain) => :verse_end
     :key(:tab, :plain) => :next_loose_end
     :key(:char('n'), :ctrl) => :add_verse
+    :key(:char('r'), :ctrl) => :refrain
     :key(:char('y'), :ctrl) => :redo
     :paste(text) => :paste(text)
     else => none
@@ -77,7 +80,13 @@ fn footer(editor: Editor) {
     ui.label(editor.notice, style: Style { color: :yellow, bold: true })
   }
 
-  for line in help { ui.label(line, style: Style { dim: true }) }
+  if editor.mark is some(mark) {
+    position = editor.song.melody.position_of(mark)
+    ui.label("Marking a refrain from {position}", style: paint.marked_style)
+    ui.label(marking_help, style: Style { dim: true })
+  } else {
+    for line in help { ui.label(line, style: Style { dim: true }) }
+  }
 }
 
 fn removal_dialog(edit app: App) {
@@ -124,6 +133,14 @@ pub fn show(edit app: App) {
   }
 
   footer(app.editor)
-  if ui.is_pressed(:char('k'), mods: :ctrl) { app.is_confirming_removal = true }
+  if ui.is_pressed(:char('k'), mods: :ctrl) {
+    // While marking, the editor refuses this, so there's nothing to ask.
+    if app.editor.mark is none {
+      app.is_confirming_removal = true
+    } else {
+      app.editor.apply(:remove_verse)
+    }
+  }
+
   if app.is_confirming_removal { removal_dialog(edit app) }
 }

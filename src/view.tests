@@ -9,6 +9,7 @@ const delete = "\x1b[3~"
 const down = "\x1b[B"
 const ctrl_k = "\x0b"
 const ctrl_p = "\x10"
+const ctrl_r = "\x12"
 
 type Window { app: App, session: ui.Session }
 
@@ -189,6 +190,7 @@ fn sent_keys() -> List<(Text, Command)> {
     ("\x1b[8~", :verse_end),
     ("\t", :next_loose_end),
     ("\x0e", :add_verse),
+    ("\x12", :refrain),
     ("\x1a", :undo),
     ("\x19", :redo),
     ("\x1b", :close),
@@ -221,4 +223,17 @@ test "in a refrain, the cursor is in its row, whichever verse it came from" {
   expect leftover.cursor == (36, 12)
     and leftover.text().contains("Refrain, left over after note 2.3")
   expect window.press(right).text().contains("Verse 2, note 3.1")
+}
+
+test "the help has Ctrl-R, and the screen shows the marking until it ends" {
+  var window = Window.new(three_bars, "[verse] a b c d [verse]")
+  expect window.press("").text().contains("^R refrain   ^Z undo   ^Y redo   ^Q quit")
+
+  marking = window.press("{right}{ctrl_r}{right}{right}")
+  expect marking.text().contains("Verse 1, note 1.4\nMarking a refrain from 1.2")
+
+  refused = window.press(each("x", "\x1a", ctrl_k)).text()
+  expect refused.contains("you can only move") and refused.contains("Marking a refrain from 1.2")
+  expect not refused.contains("Remove verse")
+  expect not window.press(each("\x1b", ctrl_r)).text().contains("Marking")
 }
