@@ -322,6 +322,9 @@ fn Press.command(self) -> Command {
 }
 
 fn run_model(edit model: Model, command: Command) {
+  is_move = command is :left | :right | :step(_, _) | :verse_start | :verse_end | :next_loose_end
+  if model.mark is not none and not is_move and command is not :refrain | :close { fail Refused {} }
+
   match command {
     :type_char(char) => return model.type_char(char)
     :paste(text) => {
@@ -343,6 +346,8 @@ fn run_model(edit model: Model, command: Command) {
     :next_loose_end => model.tab()
     :add_verse => model.add_verse()
     :remove_verse => model.remove_verse()
+    :refrain => model.refrain_key()
+    :close => model.mark = none
     else => {}
   }
 }
@@ -377,6 +382,8 @@ fn expect_as_modeled(commands: [Command]) {
     expect editor.words() == model.text()
     expect editor.model_cursor() == model.cursor and editor.typed_letters() == model.letters
     expect Song.new(editor.song.melody.value, editor.song.words_text()).verses == editor.song.verses
+    expect editor.mark == model.mark
+    expect (editor.song.unfilled_count(), editor.song.leftover_count()) == model.counts()
     history.push(model)
   }
 }
@@ -386,6 +393,8 @@ table Opening | keys: Str {
   pinned      | "a-bc_/d e f←←^⊕g↑"
   left_over   | "→→b__/c-d e f/⇤g h_/i j←←"
   long_hold   | "ab-___/_c←←←"
+  in_refrain  | "a b c-d_e⇤⊕↑→→®→→®←←"
+  touching    | "a b c d⇤®®→®→®⊕⇥"
 }
 
 test "every key and paste does to the words just what a plain model says" (
@@ -393,6 +402,34 @@ test "every key and paste does to the words just what a plain model says" (
   presses: List<Press>,
 ) {
   expect_as_modeled(opening.keys.char_list().map(command_for) + presses.map(each => each.command()))
+}
+
+type Moves = List<u8> where it.size <= 4
+type Gesture = press(Press) | refrain_key | mark(Moves)
+
+fn Gesture.commands(self) -> List<Command> {
+  match self {
+    :press(press) => [press.command()]
+    :refrain_key => [:refrain]
+    :mark(moves) =>
+      "®{moves.map(each => "{chosen("←←→→→↑↓⇤⇥↹", each)}").join("")}®".char_list().map(command_for)
+  }
+}
+
+test "so do marking, making and dissolving refrains" (opening: Opening, gestures: List<Gesture>) {
+  expect_as_modeled(
+    opening.keys.char_list().map(command_for) + gestures.flat_map(each => each.commands())
+  )
+}
+
+test "so does marking any two notes in any verse, and then dissolving" {
+  opening = each(Opening.all).keys + each("", "⊕", "⊕a b_c-d_/", "⊕→→^→→^↑", "⊕→→b")
+  for first in 0..8 {
+    for count in 0..8 {
+      keys = "{opening}⇤{"→".repeat(first)}®{"→".repeat(count)}®®"
+      expect_as_modeled(keys.char_list().map(command_for))
+    }
+  }
 }
 
 test "so do any three editing keys in a row" {

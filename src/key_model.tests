@@ -7,7 +7,8 @@ const note_count = 6
 // A hold's text is _.
 data Item { text: Text, has_hyphen: Bool = false, has_breath: Bool = false }
 
-// `runs[n]` has the words that start at note n. Only a pin, or the first note, starts any.
+// `runs[n]` has the words that start at note n. Only a pin, or the first note of a refrain or a
+// stretch, starts any.
 data Words {
   pins: List<Bool> = List.filled(note_count, false),
   runs: List<List<Item>> = List.filled(note_count, List<Item>()),
@@ -17,57 +18,98 @@ data Words {
 pub data Cursor { verse: Int = 0, start: Int = 0, offset: Int = 0 }
 
 pub type Model {
-  verses: List<Words> = [Words {}],
+  verses: List<Words> = [Words {}],  // These have nothing on a refrain's notes.
+  refrains: Words = Words {},
+  refrain_starts: List<Int?> = List<Int?>.filled(note_count, none),  // by note
+  pub mark: Int? = none,
   pub cursor: Cursor = Cursor {},
   pub readonly letters: Text? = none,  // of the open syllable
   original: Text = "",
-  before_adding: (List<Words>, Cursor)? = none,
+  before_adding: (List<Words>, Words, Cursor)? = none,
 }
 
-pub type Refused {}
+pub data Refused {}
 
 pub fn Model.new() -> Model { Model {} }
 
+fn Model.is_shared(self, note: Int) -> Bool { @refrain_starts[note] is not none }
+
+fn Model.is_first(self, note: Int) -> Bool {
+  note == 0 or @refrain_starts[note] != @refrain_starts[note - 1]
+}
+
+fn Model.last_of(self, first: Int) -> Int {
+  @refrain_starts.find_last_where(each => each == first) else panic("it isn't a refrain")
+}
+
+fn Model.write(self, edit text: Text, words: Words, note: Int) {
+  if words.pins[note] { text.add(" [{positions[note]}]") }
+  for at, item in words.runs[note] {
+    is_joined = at > 0 and text.ends_with("-") and item.text != "_"
+    text.add("{if is_joined { "" } else { " " }}{item.text}")
+    text.add("{if item.has_hyphen { "-" } else { "" }}{if item.has_breath { " /" } else { "" }}")
+  }
+}
+
 pub fn Model.text(self) -> Text {
   var text = ""
+  for note in 0..note_count {
+    if @refrain_starts[note] == note {
+      text.add(" [refrain {positions[note]} {positions[@last_of(note)]}]")
+    }
+
+    @write(edit text, @refrains, note)
+  }
+
   for verse in @verses {
-    text.add(" [verse]")
-    for note, run in verse.runs {
-      if verse.pins[note] { text.add(" [{positions[note]}]") }
-      for at, item in run {
-        is_joined = at > 0 and text.ends_with("-") and item.text != "_"
-        text.add("{if is_joined { "" } else { " " }}{item.text}")
-        text.add(
-          "{if item.has_hyphen { "-" } else { "" }}{if item.has_breath { " /" } else { "" }}"
-        )
-      }
+    var heading = "verse"
+    for note in 0..note_count {
+      if @is_first(note) and not @is_shared(note) { text.add(" [{replace(edit heading, "next")}]") }
+      @write(edit text, verse, note)
     }
   }
 
   text.trim_prefix(" [verse]").trim()
 }
 
-fn Words.start_of(self, note: Int) -> Int { @pins[..=note].find_last_where(pin => pin) else 0 }
-
-fn Words.room(self, start: Int) -> Int {
-  (@pins[start + 1..].find_where(pin => pin) else (note_count - start - 1)) + 1
+fn Model.words_at(self, verse: Int, note: Int) -> edit Words {
+  if @is_shared(note) { @refrains } else { @verses[verse] }
 }
 
-fn Model.words(self) -> edit Words { @verses[@cursor.verse] }
-fn Model.run(self) -> edit List<Item> { @verses[@cursor.verse].runs[@cursor.start] }
+fn Model.starts_run(self, verse: Int, note: Int) -> Bool {
+  note == note_count or @is_first(note) or @words_at(verse, note).pins[note]
+}
+
+fn Model.start_of(self, verse: Int, note: Int) -> Int {
+  if @starts_run(verse, note) { note } else { @start_of(verse, note - 1) }
+}
+
+fn Model.room(self, verse: Int, start: Int) -> Int {
+  if @starts_run(verse, start + 1) { 1 } else { 1 + @room(verse, start + 1) }
+}
+
+fn Model.words(self) -> edit Words { @words_at(@cursor.verse, @cursor.start) }
+
+fn Model.run_at(self, at: Cursor) -> edit List<Item> {
+  @words_at(at.verse, at.start).runs[at.start]
+}
+
+fn Model.run(self) -> edit List<Item> { @words().runs[@cursor.start] }
 fn Model.is_on_pin(self) -> Bool { @cursor.offset == 0 and @words().pins[@cursor.start] }
 
-fn Model.go_to(edit self, verse: Int, note: Int) {
-  start = @verses[verse].start_of(note)
-  @cursor = Cursor { verse, start, offset: note - start }
+fn Model.place(self, verse: Int, note: Int) -> Cursor {
+  start = @start_of(verse, note)
+  Cursor { verse, start, offset: note - start }
 }
+
+fn Model.go_to(edit self, verse: Int, note: Int) { @cursor = @place(verse, note) }
 
 // Returns each note and leftover of a verse, in reading order.
 fn Model.stops(self, verse: Int) -> List<Cursor> {
   var stops = List<Cursor>()
-  for start, run in @verses[verse].runs {
-    if @verses[verse].start_of(start) != start { continue }
-    for offset in 0..max(run.size, @verses[verse].room(start)) {
+  for start in 0..note_count {
+    if not @starts_run(verse, start) { continue }
+    for offset in 0..max(@run_at(Cursor { verse, start }).size, @room(verse, start)) {
       stops.push(Cursor { verse, start, offset })
     }
   }
@@ -85,12 +127,12 @@ fn Model.previous(self) -> Cursor? {
 
 pub fn Model.toggle_pin(edit self) {
   (start, offset) = (@cursor.start, @cursor.offset)
-  if offset >= @words().room(start) { fail Refused {} }
+  if offset >= @room(@cursor.verse, start) { fail Refused {} }
   note = start + offset
   if @is_on_pin() {
     @words().pins[note] = false
     moved = replace(edit @run(), [])
-    into = @words().start_of(note)
+    into = @start_of(@cursor.verse, note)
     @words().runs[into].extend(moved)
   } else {
     if @run().get(offset)?.text == "_" { fail Refused {} }
@@ -112,8 +154,8 @@ fn Model.add(edit self, text: Str) {
 
 pub fn Model.delete(edit self) {
   @letters = none
-  if @before_adding.take() is some((verses, cursor)) {
-    (@verses, @cursor) = (verses, cursor)
+  if @before_adding.take() is some((verses, refrains, cursor)) {
+    (@verses, @refrains, @cursor) = (verses, refrains, cursor)
     return
   }
 
@@ -157,17 +199,17 @@ fn Model.spell(edit self, letters: Str) {
 
 fn Model.toggle_breath(edit self) {
   at = @previous() else fail Refused {}
-  edit item = @words().runs[at.start].get(at.offset) else fail Refused {}
+  edit item = @run_at(at).get(at.offset) else fail Refused {}
   item.has_breath = not item.has_breath
 }
 
 // Returns the syllable that a hyphen or a stop goes to, when none is open.
 fn Model.syllable_before(self) -> edit Item fails Refused {
   before = @previous() else fail Refused {}
-  run = @words().runs[before.start]
+  run = @run_at(before)
   if before.offset >= run.size { fail Refused {} }
   at = run[..=before.offset].find_last_where(item => item.text != "_") else fail Refused {}
-  @words().runs[before.start][at]
+  @run_at(before)[at]
 }
 
 pub const stop_chars = ",.;:!?…،؛؟"
@@ -185,7 +227,7 @@ pub fn Model.type_char(edit self, char: Char) {
     @syllable_before().text.push_char(char)
   } else if char is not ' ' | '-' | '_' | '/' {
     if @letters is some(letters) { return @spell("{letters}{char}") }
-    before = (@verses, @cursor)
+    before = (@verses, @refrains, @cursor)
     @add("{char}")
     (@letters, @original) = ("{char}", "{char}")
     @before_adding = before
@@ -243,16 +285,26 @@ pub fn Model.end(edit self) {
   @cursor.offset = @run().size
 }
 
-// Tab stops at the first of some unfilled notes, and at the first of some leftovers.
+fn Model.is_loose(self, at: Cursor) -> Bool {
+  at.offset == min(@run_at(at).size, @room(at.verse, at.start))
+}
+
+// Tab stops at the first of some unfilled notes, and at the first of some leftovers. It takes the
+// refrains, and then each verse.
 pub fn Model.tab(edit self) {
-  var ends = List<Cursor>()
-  for verse, words in @verses {
-    for at in @stops(verse) {
-      if at.offset == min(words.runs[at.start].size, words.room(at.start)) { ends.push(at) }
-    }
+  shared = @stops(@cursor.verse).filter(at => @is_shared(at.start) and @is_loose(at))
+  var own = List<Cursor>()
+  for verse in 0..@verses.size {
+    own.append(@stops(verse).filter(at => not @is_shared(at.start) and @is_loose(at)))
   }
 
-  @cursor = (ends.first_where(at => @cursor.is_before(at)) else ends.first()) else fail Refused {}
+  later = if @is_shared(@cursor.start) {
+    shared.filter(at => @cursor.is_before(at)) + own
+  } else {
+    own.filter(at => @cursor.is_before(at))
+  }
+
+  @cursor = (later + shared + own).first() else fail Refused {}
 }
 
 pub fn Model.add_verse(edit self) {
@@ -262,10 +314,112 @@ pub fn Model.add_verse(edit self) {
 
 pub fn Model.remove_verse(edit self) {
   if @verses.size == 1 { fail Refused {} }
-  note = @cursor.start + min(@cursor.offset, @words().room(@cursor.start) - 1)
+  note = @cursor.start + min(@cursor.offset, @room(@cursor.verse, @cursor.start) - 1)
   _ = @verses.remove(@cursor.verse)
   @go_to(min(@cursor.verse, @verses.size - 1), note)
 }
 
+// What a verse has on one note, and left over after it.
+data Slot { item: Item?, is_pinned: Bool, leftovers: List<Item> }
+
+fn Model.slots(self, verse: Int) -> List<Slot> {
+  List.filled_by(note_count, note => {
+    at = @place(verse, note)
+    run = @run_at(at)
+    Slot {
+      item: run.get(at.offset),
+      is_pinned: @words_at(verse, note).pins[note],
+      leftovers: if @starts_run(verse, note + 1) {
+        run[min(at.offset + 1, run.size)..]
+      } else {
+        []
+      },
+    }
+  })
+}
+
+// Writes every verse's words out again, after the refrains have changed.
+fn Model.refill(edit self, verses: [List<Slot>]) {
+  for verse, slots in verses {
+    (@verses[verse], @refrains) = (Words {}, Words {})
+    for note, slot in slots {
+      @words_at(verse, note).pins[note] = slot.is_pinned
+      at = @place(verse, note)
+      if slot.item is some(item) { @run_at(at).push(item) }
+      @run_at(at).extend(slot.leftovers)
+    }
+  }
+}
+
+fn Model.make_refrain(edit self, first: Int, last: Int) {
+  var verses = List.filled_by(@verses.size, verse => @slots(verse))
+  if @refrain_starts.count(each => each is none) == last + 1 - first { fail Refused {} }
+  if verses.any(slots => slots[first].item?.text == "_" or slots.get(last + 1)?.item?.text == "_") {
+    fail Refused {}
+  }
+
+  for note in first..=last {
+    item = verses[@cursor.verse][note].item
+    if @is_shared(note) or verses.any(slots => not slots[note].leftovers.is_empty()) {
+      fail Refused {}
+    }
+
+    if verses.any(slots => slots[note].item is not none and slots[note].item != item) {
+      fail Refused {}
+    }
+
+    is_pinned = item?.text != "_" and verses.any(slots => slots[note].is_pinned)
+    for edit slots in verses { slots[note] = Slot { item, is_pinned, leftovers: [] } }
+  }
+
+  for note in first..=last { @refrain_starts[note] = first }
+  @refill(verses)
+}
+
+fn Model.dissolve(edit self, first: Int) {
+  last = @last_of(first)
+  var verses = List.filled_by(@verses.size, verse => @slots(verse))
+  for edit slots in verses {
+    slots[first].is_pinned = true
+    if last + 1 < note_count and not @is_shared(last + 1) { slots[last + 1].is_pinned = true }
+  }
+
+  for note in first..=last { @refrain_starts[note] = none }
+  @refill(verses)
+}
+
+// A refrain that's refused ends the marking, so that doesn't count as a refused key.
+pub fn Model.refrain_key(edit self) {
+  note = @cursor.start + @cursor.offset
+  is_on_note = @cursor.offset < @room(@cursor.verse, @cursor.start)
+  if @mark.take() is some(mark) {
+    if not is_on_note { return }
+    @make_refrain(min(mark, note), max(mark, note)) catch Refused { return }
+    @go_to(@cursor.verse, note)
+  } else if @refrain_starts[@cursor.start] is some(first) {
+    @dissolve(first)
+  } else if is_on_note {
+    @mark = note
+  } else {
+    fail Refused {}
+  }
+}
+
+// Returns the header's counts of unfilled notes and of leftovers.
+pub fn Model.counts(self) -> (Int, Int) {
+  var unfilled = 0, leftover = 0
+  for verse in 0..@verses.size {
+    for note, slot in @slots(verse) {
+      if verse > 0 and @is_shared(note) { continue }
+      if slot.item is none { unfilled += 1 }
+      leftover += slot.leftovers.size
+    }
+  }
+
+  (unfilled, leftover)
+}
+
 // Returns the same words with no syllable open, as undo leaves them.
-pub fn Model.as_undone(self) -> Model { Model { verses: @verses } }
+pub fn Model.as_undone(self) -> Model {
+  Model { verses: @verses, refrains: @refrains, refrain_starts: @refrain_starts }
+}
