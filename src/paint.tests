@@ -40,7 +40,8 @@ data Stop { word: Word, note: Size, is_leftover: Bool }
 
 fn stops_of(model: Model, verse: Size) -> List<Stop> {
   var stops = List<Stop>()
-  for note, slot in model.verses[verse] {
+  for note in 0..model.notes.size {
+    slot = model.slot(verse, note)
     if slot.word.text != "" {
       stops.push(Stop { word: slot.word, note, is_leftover: false })
     }
@@ -66,7 +67,7 @@ fn Canvas.expect_stop(edit self, model: Model, verse: Size, stop: Stop) {
   // The leftovers have a rule above them, and at most half of the screen.
   rule = rows.find_where(each => each.starts_with("─"))
   if height >= 4 {
-    has_leftovers = model.verses.any(slots => slots.any(slot => not slot.leftovers.is_empty()))
+    has_leftovers = model.rows().any(slots => slots.any(slot => not slot.leftovers.is_empty()))
     expect (rule is not none) == has_leftovers
     expect (rule else height) >= height - height / 2
     expect (row > (rule else height)) == stop.is_leftover
@@ -80,13 +81,19 @@ fn Canvas.expect_stop(edit self, model: Model, verse: Size, stop: Stop) {
   if stop.is_leftover { return }
   if column > 0 {
     is_marked = between(columns_of(rows[row]), column - 1, column) == pin_sign
-    expect is_marked == model.verses[verse][stop.note].is_pinned
+    expect is_marked == model.slot(verse, stop.note).is_pinned
   }
 
   // If the whole line of music fits, the note is in sight, straight above its syllable.
-  if (rule else height) >= 3 + model.verses.size {
-    expect_at(rows[row - verse - 2], column, model.notes[stop.note].pitch, width)
-    expect_at(rows[row - verse - 1], column, model.notes[stop.note].length, width)
+  sheet = Sheet.new(@editor.song, width)
+  line = sheet.lines.first_where(each => each.end > stop.note) else panic("it's on no line")
+  notes = model.notes[line.start..line.end]
+  refrain_rows = if notes.any(note => note.is_shared) { 1 } else { 0 }
+  has_verses = notes.any(note => note.pitch != "r" and not note.is_shared)
+  if (rule else height) >= 3 + refrain_rows + (if has_verses { model.verses.size } else { 0 }) {
+    first = if model.notes[stop.note].is_shared { row } else { row - verse - refrain_rows }
+    expect_at(rows[first - 2], column, model.notes[stop.note].pitch, width)
+    expect_at(rows[first - 1], column, model.notes[stop.note].length, width)
   }
 }
 
@@ -99,7 +106,11 @@ test "the right arrow shows each syllable beneath its note, and each leftover" (
   model = sample.model()
   verse = Int(choice) % model.verses.size
   var canvas = Canvas.new(model, (columns, rows))
+
+  // Only a verse's own notes have another verse below them.
+  while canvas.editor.refrain() is not none { canvas.editor.apply(:right) }
   for _ in 0..verse { canvas.editor.apply(:step(:down, columns)) }
+  canvas.editor.apply(:verse_start)
 
   stops = stops_of(model, verse)
   for at, stop in stops {
@@ -127,7 +138,7 @@ test "a tall screen shows all that's printed, and each pin" (sample: SmallSample
   expect rows[..music.size] == music
   expect rows.last_items(leftovers.size) == leftovers
   expect not screen.text().contains("more row")
-  pin_count = model.verses.sum(slots => slots.count(slot => slot.is_pinned))
+  pin_count = model.rows().sum(slots => slots.count(slot => slot.is_pinned))
   expect screen.text().count(pin_sign) == pin_count
 }
 
@@ -152,4 +163,15 @@ test "on a narrow screen, a heading doesn't push its leftovers out of sight" {
   song = Song.new(melody.parse("C:4"), "[verse] ya leil")
   var canvas = Canvas { editor: Editor.new(song), size: (12, 6) }
   expect canvas.drawn().text().ends_with("\nLeft over in\n    leil")
+}
+
+test "the words that are being marked stand out, in the cursor's verse alone" {
+  song = Song.new(melody.parse("C:4 D E F"), "[verse] a b c d [verse] e f g h")
+  var canvas = Canvas { editor: Editor.new(song), size: (40, 6) }
+  for command in [editor.Command.right, :right, :refrain, :step(:down, 40), :left] {
+    canvas.editor.apply(command)
+  }
+
+  runs = canvas.drawn().runs().flat_map(row => row.filter(run => run.style.underline))
+  expect runs.map(run => run.text) == ["f", "g"]
 }

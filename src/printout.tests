@@ -39,12 +39,16 @@ fn expect_slot(seen: Str, slot: Slot, is_held_on: Bool, is_last_on_line: Bool) {
 // Checks one line of music, whose first note is the model's `first`. Returns how many it has.
 fn expect_line(block: Str, model: Model, first: Size, width: Width) -> Size {
   rows = block.lines().map(columns_of)
-  expect rows.size == 3 + model.verses.size
   starts = note_columns(rows[1])
   notes = model.notes[first..first + starts.size]
-  for verse in 0..model.verses.size {
-    expect marks(between(rows[3 + verse], 0, starts[0] - 1)) == "{verse + 1}."
+  var tracks = List<(Text, List<Slot>)>()
+  if notes.any(note => note.is_shared) { tracks.push(("R.", model.refrains)) }
+  if tracks.is_empty() or notes.any(note => note.pitch != "r" and not note.is_shared) {
+    for verse, slots in model.verses { tracks.push(("{verse + 1}.", slots)) }
   }
+
+  labels = rows[3..].map(row => marks(between(row, 0, starts[0] - 1)))
+  expect labels == tracks.map(track => track.0)
 
   for at, note in notes {
     (start, end) = (starts[at], starts.get(at + 1) else 1000)
@@ -57,9 +61,9 @@ fn expect_line(block: Str, model: Model, first: Size, width: Width) -> Size {
       expect (rows[1][start - 2] == "│") == (note.number == 1)
     }
 
-    for verse, slots in model.verses {
+    for track, (_, slots) in tracks {
       is_held_on = slots.get(first + at + 1)?.word.text == "_"
-      seen = between(rows[3 + verse], start, end)
+      seen = between(rows[3 + track], start, end)
       expect_slot(seen, slots[first + at], is_held_on, at + 1 == notes.size)
     }
   }
@@ -74,11 +78,12 @@ fn expect_line(block: Str, model: Model, first: Size, width: Width) -> Size {
 
 fn expected_leftovers(model: Model) -> List<Text> {
   var words = List<Text>()
-  for verse, slots in model.verses {
+  for row, slots in model.rows() {
+    owner: Text = if row == 0 { "the refrain" } else { "verse {row}" }
     for index, slot in slots {
       if slot.leftovers.is_empty() { continue }
       note = model.notes[index]
-      heading = "Left over in verse {verse + 1} after {note.bar}.{note.number}:"
+      heading = "Left over in {owner} after {note.bar}.{note.number}:"
       for word in heading.words() { words.push(word) }
       for word in slot.leftovers {
         words.push(word.text)
@@ -102,7 +107,9 @@ fn expect_sheet(model: Model, width: Width) {
         is_single = row.replace("✓", "").words().count() == 1
         expect columns_of(row).size <= width or is_single
       }
-    } else if not block.starts_with("✓ breathe") {
+    } else if block.starts_with("✓ breathe") {
+      expect block.contains("R. all verses") == model.notes.any(note => note.is_shared)
+    } else {
       note_count += expect_line(block, model, note_count, width)
     }
   }

@@ -33,10 +33,26 @@ data Entry {
   breath_after: Holds?,
 }
 
-data Beat { pitch: Pitch, length: Length, ends_bar: Bool, has_breath: Bool, entries: [Entry; 3] }
+// A sung note is the verses' own, starts a refrain, or goes with the sung note before it.
+type Role = own | new_refrain | as_before
+
+data Beat {
+  pitch: Pitch,
+  length: Length,
+  ends_bar: Bool,
+  has_breath: Bool,
+  role: Role,
+  entries: [Entry; 3],
+}
 
 // The first beat is sung, but may have rests before it.
-pub data Sample { rests: Holds, first: Beat, later: List<Beat>, verse_count: VerseCount }
+pub data Sample {
+  rests: Holds,
+  first: Beat,
+  later: List<Beat>,
+  verse_count: VerseCount,
+  has_refrains: Bool,
+}
 
 pub data ModelNote {
   pitch: Text,
@@ -45,6 +61,8 @@ pub data ModelNote {
   number: Int,
   ends_bar: Bool,
   has_breath: Bool,
+  is_shared: Bool = false,  // It's sung, in a refrain.
+  is_first: Bool = false,   // It's the first sung note of a refrain or a stretch.
 }
 
 // `text` is a syllable with any hyphen, _ for a hold, [] for an unfilled note, or empty for a rest.
@@ -57,8 +75,19 @@ pub data Model {
   tune: Text = "",
   words: Text = "",
   notes: List<ModelNote> = [],
-  verses: List<List<Slot>> = [],
+  refrains: List<Slot> = [],      // These are empty under the verses' own notes.
+  verses: List<List<Slot>> = [],  // These are empty under the refrains.
 }
+
+// Returns what a verse sings at a note, whichever row shows it.
+pub fn Model.slot(self, verse: Size, note: Size) -> Slot {
+  if @notes[note].is_shared { @refrains[note] } else { @verses[verse][note] }
+}
+
+// Returns each row of words. The refrains' is first.
+pub fn Model.rows(self) -> List<List<Slot>> { [@refrains] + @verses }
+
+pub fn ModelNote.position(self) -> Text { "{@bar}.{@number}" }
 
 fn Entry.words(self, index: Size) -> List<Word> {
   if not @has_words { return [] }
@@ -85,17 +114,47 @@ fn Model.add_notes(edit self, beats: [Beat]) {
   }
 }
 
-fn Model.add_verse(edit self, entries: [Entry]) {
-  @words.add("[verse]")
+// The last sung note is the verses' own, if no other is.
+fn Model.add_roles(edit self, roles: [Role]) {
+  sung = List.filled_by(@notes.size, index => index).filter(index => @notes[index].pitch != "r")
+  var is_shared = false, has_own = false
+  for at, index in sung {
+    role: Role = if at + 1 == sung.size and not has_own { :own } else { roles[index] }
+    @notes[index].is_first = at == 0 or role is :new_refrain or (role is :own and is_shared)
+    if role is not :as_before { is_shared = role is :new_refrain }
+    @notes[index].is_shared = is_shared
+    has_own = has_own or not is_shared
+  }
+}
+
+fn Model.refrain_heading(self, first: Size) -> Text {
+  var last = first
+  for index in first + 1..@notes.size {
+    if @notes[index].is_first { break }
+    if @notes[index].is_shared { last = index }
+  }
+
+  "[refrain {@notes[first].position()} {@notes[last].position()}]"
+}
+
+// Writes the refrains' words or a verse's, and returns its row.
+fn Model.add_row(edit self, entries: [Entry], is_shared: Bool) -> List<Slot> {
+  is_in_row = @notes.map(note => note.pitch != "r" and note.is_shared == is_shared)
   var phrases: List<List<Word>> = [[]], phrase_of_note = List<Size>(), slots = List<Slot>()
   for index, note in @notes {
-    is_pinned = entries[index].is_pinned and note.pitch != "r"
+    if is_in_row[index] and note.is_first {
+      heading: Text = if phrases.size == 1 { "[verse]" } else { "[next]" }
+      @words.add(" {if is_shared { @refrain_heading(index) } else { heading }}")
+      phrases.push([])
+    }
+
+    is_pinned = entries[index].is_pinned and is_in_row[index]
     if is_pinned {
       @words.add(" [{note.bar}.{note.number}]")
       phrases.push([])
     }
 
-    if note.pitch != "r" {
+    if is_in_row[index] {
       for word in entries[index].words(index) {
         @words.add(" {word.text}{if word.has_breath { " /" } else { "" }}")
         phrases[phrases.size - 1].push(word)
@@ -106,19 +165,19 @@ fn Model.add_verse(edit self, entries: [Entry]) {
     slots.push(Slot { word: Word { text: "" }, is_pinned })
   }
 
-  for index, note in @notes {
-    if note.pitch == "r" { continue }
+  for index in 0..@notes.size {
+    if not is_in_row[index] { continue }
     edit waiting = phrases[phrase_of_note[index]]
     slots[index].word = if waiting.is_empty() { Word { text: "[]" } } else { waiting.remove(0) }
   }
 
-  for index, note in reverse @notes {
-    if note.pitch == "r" { continue }
+  for index in reverse 0..@notes.size {
+    if not is_in_row[index] { continue }
     slots[index].leftovers = replace(edit phrases[phrase_of_note[index]], [])
   }
 
   @words.add("\n")
-  @verses.push(slots)
+  slots
 }
 
 pub fn Sample.model(self) -> Model {
@@ -126,10 +185,13 @@ pub fn Sample.model(self) -> Model {
   beats = List.filled(@rests, Beat { ..first, pitch: 1 }) + [first] + @later
   var model = Model {}
   model.add_notes(beats)
+  model.add_roles(beats.map(beat => if @has_refrains { beat.role } else { :own }))
+  model.refrains = model.add_row(beats.map(beat => beat.entries[2]), is_shared: true)
   for verse in 0..@verse_count {
-    model.add_verse(
+    entries =
       List.filled_by(beats.size, at => beats[(at + verse / 3) % beats.size].entries[verse % 3])
-    )
+    row = model.add_row(entries, is_shared: false)
+    model.verses.push(row)
   }
 
   model

@@ -120,14 +120,14 @@ test "a paste is typed, and Ctrl-Z undoes it" {
 test "the header counts what's unfilled and left over, and Tab goes to each" (sample: Sample) {
   model = sample.model()
   var unfilled = 0, leftover = 0, stops = List<Text>()
-  for verse, slots in model.verses {
+  for row, slots in model.rows() {
+    name: Text = if row == 0 { "Refrain" } else { "Verse {row}" }
     var is_in_gap = false
     for index, slot in slots {
       if slot.word.text == "" { continue }
-      (name, note) =
-        ("Verse {verse + 1}", "note {model.notes[index].bar}.{model.notes[index].number}")
+      note = "note {model.notes[index].position()}"
       is_unfilled = slot.word.text == "[]"
-      if is_unfilled and (slot.is_pinned or not is_in_gap) {
+      if is_unfilled and (slot.is_pinned or model.notes[index].is_first or not is_in_gap) {
         stops.push("{name}, {note}{if slot.is_pinned { ", ▸ pinned" } else { "" }}")
       }
 
@@ -144,8 +144,15 @@ test "the header counts what's unfilled and left over, and Tab goes to each" (sa
   if counts.is_empty() { counts.push("All placed") }
   expect top_rows(window.press(""), 1).trim() == counts.join("  ")
 
-  // If the cursor starts on the first stop, Tab leaves that one until last.
-  skipped = if stops.first() == whereabouts(window.app.editor) { 1 } else { 0 }
+  // Tab leaves until last the stop that the cursor starts on, and any in rows above it.
+  start = whereabouts(window.app.editor)
+  above = if start.starts_with("Verse") {
+    stops.count(stop => stop.starts_with("Refrain"))
+  } else {
+    0
+  }
+
+  skipped = above + if stops.get(above) == start { 1 } else { 0 }
   for at in 0..min(stops.size, 20) {
     expect window.press("\t").text().lines().has(stops[(at + skipped) % stops.size])
   }

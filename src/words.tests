@@ -1,4 +1,5 @@
 import ./key_model { Model, Refused }
+import ./samples { Sample }
 
 fn tune() -> Melody { melody.parse("r:4 C D | E r F | G A") }
 
@@ -171,4 +172,27 @@ test "a mistake about a refrain is reported with its line" {
   )
   expect parse("{before}\n{word}\n[verse]", three_bars()) fails Error(error)
     and error == Error { line_number: 2, word, problem }
+}
+
+test "any song with refrains reads back as it was saved" (sample: Sample) {
+  model = Sample { ..sample, has_refrains: true }.model()
+  music = melody.parse(model.tune)
+  verses = parse(model.words, music)
+  expect parse(format(verses, music), music) == verses
+}
+
+const file_words: [Str] = [
+  "[refrain 1.1 1.2]", "[refrain 1.3 2.1]", "[refrain 2.3 3.4]", "[refrain 2.2 2.2]", "[refrain",
+  "[verse]", "[next]", "[1.1]", "[1.2]", "[1.3]", "[2.1]", "[2.2]", "[2.3]", "[3.4]", "a", "b-",
+  "_", "/", "\n",
+]
+
+test "any mix of headings, pins and words is either refused or can be saved" (choices: List<u8>) {
+  var text = ""
+  for choice in choices {
+    longer = "{text} {file_words[choice % file_words.size]}"
+    verses = parse(longer, three_bars()) catch _ { continue }
+    expect parse(format(verses, three_bars()), three_bars()) == verses
+    text = longer
+  }
 }
