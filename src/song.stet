@@ -38,7 +38,7 @@ pub fn Song.refrain_at(self, place: Place) -> Refrain? {
 // Returns where a place is on the sheet, which shows the refrains as the first verse has them.
 pub fn Song.shown_place(self, place: Place) -> Place {
   if @refrain_at(place) is none { return place }
-  phrase = @verses[0].spot_of(@verses[place.verse].phrases[place.spot.phrase].start).phrase
+  phrase = @verses[0].spot_of(@start_of(place)).phrase
   Place { verse: 0, spot: Spot { ..place.spot, phrase } }
 }
 
@@ -51,44 +51,50 @@ pub proof fn opens_as_it_was_saved(song: Song) {
   words.reads_back(song.verses, song.melody.value)
 }
 
-// Gives every verse the words and pins that one of them has in the refrains.
-fn share(edit verses: List<Frozen<Verse>>, source: Size) {
-  for index in 0..verses.size {
-    if index == source { continue }
-    verses[index] = Frozen.of(verses[index].with_refrains_of(verses[source].value))
+// Gives every verse the words and pins that one of them has in a note's refrain, if it's in one.
+fn share(edit verses: List<Frozen<Verse>>, index: Size, note: Size) {
+  refrain = verses[index].refrains.on(note) else return
+  source = verses[index]
+  for other, edit each in verses {
+    if other != index {
+      each.edit_value((edit verse) => verse.copy_refrain(source.value, refrain))
+    }
   }
+}
+
+fn Song.start_of(self, place: Place) -> Size {
+  @verses[place.verse].phrases[place.spot.phrase].start
 }
 
 // A song's verses change only by the methods below, so none can come to have other notes, or other
 // words in a refrain.
 pub fn Song.insert(edit self, place: Place, take lyric: Lyric) {
-  is_shared = @refrain_at(place) is not none
+  start = @start_of(place)
   @verses[place.verse].edit_value((edit verse) => verse.insert(place.spot, lyric))
-  if is_shared { share(edit @verses, place.verse) }
+  share(edit @verses, place.verse, start)
 }
 
 pub fn Song.remove(edit self, place: Place) {
-  is_shared = @refrain_at(place) is not none
+  start = @start_of(place)
   @verses[place.verse].edit_value((edit verse) => verse.remove(place.spot))
-  if is_shared { share(edit @verses, place.verse) }
+  share(edit @verses, place.verse, start)
 }
 
 pub fn Song.replace(edit self, place: Place, take lyric: Lyric) {
-  is_shared = @refrain_at(place) is not none
+  start = @start_of(place)
   @verses[place.verse].edit_value((edit verse) => verse.replace(place.spot, lyric))
-  if is_shared { share(edit @verses, place.verse) }
+  share(edit @verses, place.verse, start)
 }
 
 pub fn Song.pin(edit self, index: Size, note: Size) {
-  is_shared = @refrains().on(note) is not none
   @verses[index].edit_value((edit verse) => verse.pin(note))
-  if is_shared { share(edit @verses, index) }
+  share(edit @verses, index, note)
 }
 
 pub fn Song.unpin(edit self, index: Size, phrase: Size) {
-  is_shared = @verses[index].refrain_of(phrase) is not none
+  start = @verses[index].phrases[phrase].start
   @verses[index].edit_value((edit verse) => verse.unpin(phrase))
-  if is_shared { share(edit @verses, index) }
+  share(edit @verses, index, start)
 }
 
 pub table Obstacle | message: Str {
@@ -155,7 +161,7 @@ pub fn Song.make_refrain(edit self, source: Size, refrain: Refrain) {
   var verses = @verses
   verses[source].edit_value((edit verse) => gather_pins(edit verse, @verses, refrain))
   for edit each in verses { each.edit_value((edit verse) => verse.add_refrain(refrain)) }
-  share(edit verses, source)
+  share(edit verses, source, refrain.start)
   @verses = verses
 }
 

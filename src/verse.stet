@@ -453,6 +453,11 @@ pub fn Verse.dissolve(edit self, refrain: Refrain) {
   @refrains.edit_value((edit refrains) => refrains.remove(refrain))
 }
 
+// Returns a refrain's first phrase, and the one after its last.
+fn Verse.phrases_in(self, refrain: Refrain) -> (Size, Size) {
+  (@spot_of(refrain.start).phrase, @spot_of(refrain.end - 1).phrase + 1)
+}
+
 // Returns the verse with another's words and pins in the refrains.
 pub fn Verse.with_refrains_of(self, source: Verse) -> Verse {
   proved require source.refrains == @refrains
@@ -465,6 +470,18 @@ pub fn Verse.with_refrains_of(self, source: Verse) -> Verse {
   }
 
   Verse { note_count: @note_count, refrains: source.refrains, phrases }
+}
+
+// Takes another verse's words and pins in one refrain.
+pub fn Verse.copy_refrain(edit self, source: Verse, refrain: Refrain) {
+  proved require source.refrains == @refrains and @refrains.on(refrain.start) == refrain
+
+  (first, end) = @phrases_in(refrain)
+  (source_first, source_end) = source.phrases_in(refrain)
+  later = @phrases.split_off(end)
+  @phrases.truncate(first)
+  @phrases.extend(source.phrases[source_first..source_end])
+  @phrases.append(later)
 }
 
 // Says that two verses have the same refrains, with the same words, pins and leftovers in them.
