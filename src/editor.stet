@@ -197,6 +197,8 @@ fn Editor.delete(edit self) {
   spec kept_from = @index() + words.size - @verse().words().size
   prove @ahead() == words[kept_from..]
   proof holds_have_no_spelling(words, @index() + 1, kept_from)
+  prove @verse().words() == words[..@index()] + words[kept_from..]
+  proof if words[@index()].is_hold() { removing_holds_keeps_spellings(words, @index(), kept_from) }
 }
 
 // A breath after a hold ends the whole syllable, so it outlasts that hold.
@@ -452,7 +454,14 @@ fn Editor.backspace(edit self) {
   }
 
   _ = @close()
+  spec closed = self
   @take_back_mark()
+  prove closed.end() == (old self).end() and closed.verse().refrains == (old self).verse().refrains
+  prove keeps_edges(
+    (old self).verse(),
+    @song.verses[closed.cursor.verse].value,
+    closed.verse().refrains.on(closed.end() - 1),
+  )
 }
 
 // Takes back a breath, a hold, or the space or hyphen that closed a syllable. It erases nothing on
@@ -575,6 +584,7 @@ fn Editor.remember(edit self, take version: Frozen<Version>) {
 
 fn Editor.run(edit self, command: Command) {
   claim if succeeds { has_obeyed(old self, self, command) }
+  claim if old @mark is not none and not works_while_marking(command) { fails }
 
   if @mark is not none and not works_while_marking(command) { fail Refusal.marking }
 
@@ -610,8 +620,23 @@ pub fn Editor.apply(edit self, command: Command) {
   claim has_obeyed(old self, self, command)
     or (self == Editor { ..old self, notice: @notice } and not @notice.is_empty())
 
+  // While a refrain is being marked, a key that would edit is refused.
+  claim if old @mark is not none
+      and command is :type_char(_)
+        | :paste(_)
+        | :retype
+        | :backspace
+        | :delete
+        | :toggle_pin
+        | :add_verse
+        | :remove_verse
+        | :undo
+        | :redo {
+    self == Editor { ..old self, notice: @notice }
+  }
+
   // A pinned syllable stays on its note, unless it's the one that's being edited.
-  claim if command is not :undo | :redo | :add_verse | :remove_verse {
+  claim if command is not :undo | :redo | :add_verse | :remove_verse | :refrain {
     keeps_pinned(
       old self,
       @song,

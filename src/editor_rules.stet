@@ -38,10 +38,14 @@ spec fn spellings(lyrics: [Lyric]) -> [[u8]] {
   lyrics.flat_map(each => if spelling_of(each) is some(spelling) { [spelling] } else { [] })
 }
 
+// The other verses may differ in the refrains, where every verse of a song sings the same.
 spec fn same_but_for_verse(a: Song, b: Song, verse: Int) -> Bool {
   a.melody == b.melody
+    and a.refrains() == b.refrains()
     and a.verses.size == b.verses.size
-    and every other in 0..a.verses.size { other == verse or a.verses[other] == b.verses[other] }
+    and every other in 0..a.verses.size {
+      other == verse or a.verses[other].own_phrases() == b.verses[other].own_phrases()
+    }
 }
 
 spec fn spelling_on(verse: Verse, note: Int) -> [u8]? {
@@ -75,6 +79,16 @@ spec fn shifts_only(was: Verse, now: Verse, first: Int, end: Int, has_stops: Boo
   }
 }
 
+// Says that each phrase has the same notes and as many lyrics, unless it's in the refrain that's
+// being edited, or with none, among the verse's own. So no lyric has crossed a refrain's edge.
+spec fn keeps_edges(was: Verse, now: Verse, edited: Refrain?) -> Bool {
+  now.note_count == was.note_count and every note in 0..was.note_count {
+    was.refrains.on(note) == edited
+      or (now.phrase_on(note).start == was.phrase_on(note).start
+        and now.phrase_on(note).lyrics.size == was.phrase_on(note).lyrics.size)
+  }
+}
+
 spec fn keeps_pins(was: Verse, now: Verse, apart_from: Int) -> Bool {
   every note in 0..was.note_count {
     note == apart_from or not was.has_pin_on(note) or now.has_pin_on(note)
@@ -98,6 +112,7 @@ spec fn only_lacks(earlier: Song, place: Place, song: Song, cursor: Place) -> Bo
     and was.words() == now.words()[..at] + now.words()[at + 1..]
     and shifts_only(now, was, note, end_of(now, cursor.spot), false)
     and keeps_pins(now, was, note)
+    and keeps_edges(now, was, now.refrains.on(end_of(now, cursor.spot) - 1))
 }
 
 spec fn Editor.note(self) -> Int { note_of(@verse(), @cursor.spot) }
@@ -148,6 +163,11 @@ spec fn stays_put_with(was: Editor, now: Song, first: Int, unpinned: Int, has_st
   same_but_for_verse(was.song, now, was.cursor.verse)
     and shifts_only(was.verse(), now.verses[was.cursor.verse].value, first, was.end(), has_stops)
     and keeps_pins(was.verse(), now.verses[was.cursor.verse].value, unpinned)
+    and keeps_edges(
+      was.verse(),
+      now.verses[was.cursor.verse].value,
+      was.verse().refrains.on(was.end() - 1),
+    )
 }
 
 // Says that the cursor's verse has the same syllables, in order. One whose letters were all erased
@@ -295,43 +315,111 @@ spec fn has_obeyed(was: Editor, now: Editor, command: Command) -> Bool {
       and (was.is_erased() or now.cursor == was.song.loose_end_after(was.cursor))
     :add_verse => now.song.verses.size == was.song.verses.size + 1
       and keeps_syllables(was, now.song)
-      and (was.is_erased() or now.song.verses[verse] == was.song.verses[verse])
+      and (was.is_erased() or now.song.verses.without(verse + 1) == was.song.verses)
+      and now.song.refrains() == was.song.refrains()
       and every index, each in was.song.verses {
-        index == verse or now.song.verses[if index < verse { index } else { index + 1 }] == each
+        index == verse
+          or now.song.verses[if index < verse { index } else { index + 1 }].own_phrases()
+            == each.own_phrases()
       }
-    :remove_verse => now.song.verses == was.song.verses.without(verse)
-    :refrain => now.song.verses.size == was.song.verses.size
+    :remove_verse => now.song.verses.size == was.song.verses.size - 1
+      and (was.is_erased() or now.song.verses == was.song.verses.without(verse))
+      and now.song.refrains() == was.song.refrains()
+      and every index, each in now.song.verses {
+        each.own_phrases()
+          == was.song.verses[if index < verse { index } else { index + 1 }].own_phrases()
+      }
+    :refrain => any closed: Song {
+      has_only_closed(was, closed) and song.keeps_words(now.song, closed)
+    }
     :undo => was.past.last()?.song == now.song and now.undone.last()?.song == was.song
     :redo => was.undone.last()?.song == now.song and now.past.last()?.song == was.song
   }
 }
 
 spec fn keeps_pinned(was: Editor, now: Song, spares_cursor: Bool, has_stops: Bool) -> Bool {
-  now.verses.size == was.song.verses.size and every index, verse in was.song.verses {
-    every note in 0..verse.note_count {
-      is_spared =
-        spares_cursor and index == was.cursor.verse and was.verse().note_at(was.cursor.spot) == note
-      is_spared
-        or not verse.has_pin_on(note)
-        or (now.verses[index].has_pin_on(note)
-          and keeps_spelling(
-            spelling_on(verse.value, note),
-            spelling_on(now.verses[index].value, note),
-            has_stops,
-          ))
-    }
+  now.verses.size == was.song.verses.size and every index in 0..now.verses.size {
+    keeps_pinned_in(was, now, index, spares_cursor, has_stops)
+  }
+}
+
+// In a refrain, the syllable at the cursor is every verse's.
+spec fn keeps_pinned_in(
+  was: Editor,
+  now: Song,
+  index: Int,
+  spares_cursor: Bool,
+  has_stops: Bool,
+) -> Bool {
+  before = was.song.verses.get(index) else return false
+  after = now.verses.get(index) else return false
+  every note in 0..before.note_count {
+    is_spared = spares_cursor
+      and (index == was.cursor.verse or before.refrains.on(note) is not none)
+      and was.verse().note_at(was.cursor.spot) == note
+    is_spared
+      or not before.has_pin_on(note)
+      or (after.has_pin_on(note)
+        and keeps_spelling(
+          spelling_on(before.value, note),
+          spelling_on(after.value, note),
+          has_stops,
+        ))
   }
 }
 
 proof fn pinned_syllables_stay(was: Editor, now: Editor, command: Command) {
   require has_obeyed(was, now, command)
-  claim if command is not :undo | :redo | :add_verse | :remove_verse {
+  claim if command is not :undo | :redo | :add_verse | :remove_verse | :refrain {
     keeps_pinned(
       was,
       now.song,
       was.draft is not none or command is :delete | :toggle_pin,
       types_stops(command),
     )
+  }
+
+  if command is not :undo | :redo | :add_verse | :remove_verse | :refrain {
+    spec spares_cursor = was.draft is not none or command is :delete | :toggle_pin
+    cursor_verse_keeps_pins(was, now, command)
+    prove every index in 0..was.song.verses.size {
+      keeps_pinned_in(was, now.song, index, spares_cursor, types_stops(command))
+    } by {
+      other_verse_keeps_pins(was, now.song, index, spares_cursor, types_stops(command))
+    }
+  }
+}
+
+proof fn cursor_verse_keeps_pins(was: Editor, now: Editor, command: Command) {
+  require has_obeyed(was, now, command)
+    and command is not :undo | :redo | :add_verse | :remove_verse | :refrain
+  claim same_but_for_verse(was.song, now.song, was.cursor.verse)
+  claim keeps_pinned_in(
+    was,
+    now.song,
+    was.cursor.verse,
+    was.draft is not none or command is :delete | :toggle_pin,
+    types_stops(command),
+  )
+}
+
+// A verse's own notes haven't changed, and it has what the cursor's verse has on the others.
+proof fn other_verse_keeps_pins(
+  was: Editor,
+  now: Song,
+  index: Int,
+  spares_cursor: Bool,
+  has_stops: Bool,
+) {
+  require 0 <= index < was.song.verses.size and same_but_for_verse(was.song, now, was.cursor.verse)
+  require keeps_pinned_in(was, now, was.cursor.verse, spares_cursor, has_stops)
+  claim keeps_pinned_in(was, now, index, spares_cursor, has_stops)
+
+  if index != was.cursor.verse {
+    verse.own_notes_agree(was.song.verses[index].value, now.verses[index].value)
+    verse.phrases_decide_notes(was.song.verses[index].value, now.verses[index].value)
+    verse.phrases_decide_notes(was.song.verses[index].value, was.verse())
+    verse.phrases_decide_notes(now.verses[index].value, now.verses[was.cursor.verse].value)
   }
 }
 
@@ -350,6 +438,14 @@ proof fn holds_have_no_spelling(lyrics: [Lyric], start: Int, end: Int) {
   decreases end - start
 
   if start < end { holds_have_no_spelling(lyrics, start + 1, end) }
+}
+
+proof fn removing_holds_keeps_spellings(lyrics: [Lyric], start: Int, end: Int) {
+  require 0 <= start <= end <= lyrics.size and every i in start..end { lyrics[i].is_hold() }
+  claim spellings(lyrics[..start] + lyrics[end..]) == spellings(lyrics)
+
+  holds_have_no_spelling(lyrics, start, end)
+  prove lyrics == lyrics[..start] + lyrics[start..]
 }
 
 // Only holds come between the syllable that takes a stop and the cursor, which is at `end`.

@@ -29,10 +29,13 @@ fn scrolled(top: Size, height: Size, total: Size, first: Size, last: Size) -> Si
   max(min(min(max(top, last + 1 - height), first), total - height), 0)
 }
 
+// The sheet shows the refrains as the first verse has them.
+fn shown_cursor(editor: Editor) -> Place { editor.song.place_in(0, editor.cursor) }
+
 // Returns the cursor's column and row, if it's in these rows. Past the end of a full phrase it has
 // no piece of its own, and follows the last one.
 fn find_cursor(rows: [Row], editor: Editor) -> (Size, Size)? {
-  Place { verse, spot } = editor.song.shown_place(editor.cursor)
+  Place { verse, spot } = shown_cursor(editor)
   is_past_end = editor.is_past_end()
   offset = if is_past_end { spot.offset - 1 } else { spot.offset }
   place = Place { verse, spot: Spot { ..spot, offset } }
@@ -61,9 +64,7 @@ fn draw_piece(edit frame: Frame, piece: Piece, column: Int, row: Size, editor: E
 
   text = piece.drawn()
   style = if is_marked(piece, editor) { marked_style } else { style_of(piece.kind) }
-  if piece.place != editor.song.shown_place(editor.cursor) {
-    return frame.put(column, row, text, style)
-  }
+  if piece.place != shown_cursor(editor) { return frame.put(column, row, text, style) }
 
   // An open syllable is underlined, and may have no letters for now.
   if editor.typed_letters() is some(letters) {

@@ -43,7 +43,18 @@ pub fn Refrains.is_edge(self, note: Int) -> Bool { note == 0 or @on(note) != @on
 
 // Returns the first note of the first stretch that starts at or after a note.
 pub fn Refrains.stretch_from(self, first: Size) -> Size? {
+  claim first > 0 or result is not none
+  claim if result is some(note) {
+    first <= note < @by_note.size and @on(note) is none and @is_edge(note)
+  }
+
+  claim every note in first..(result else @by_note.size) {
+    @on(note) is not none or not @is_edge(note)
+  }
+
   for note in first..@by_note.size {
+    invariant first > 0 or every earlier in 0..note { @by_note[earlier] is not none }
+
     if @on(note) is none and @is_edge(note) { return note }
   }
 
@@ -61,12 +72,28 @@ pub fn Refrains.refusal(self, refrain: Refrain) -> Refusal? {
 
 pub fn Refrains.add(edit self, refrain: Refrain) {
   proved require refrain.start < refrain.end <= @by_note.size and @refusal(refrain) is none
+  claim @by_note.size == (old @by_note).size and every note in 0..@by_note.size {
+    @by_note[note] == if refrain.has(note) { some(refrain) } else { (old @by_note)[note] }
+  }
+
+  claim every note in 0..@by_note.size {
+    @is_edge(note) == ((old self).is_edge(note) or note == refrain.start or note == refrain.end)
+  }
 
   for note in refrain.start..refrain.end { @by_note[note] = refrain }
 }
 
 pub fn Refrains.remove(edit self, refrain: Refrain) {
   proved require @on(refrain.start) == refrain
+  claim @by_note.size == (old @by_note).size and every note in 0..@by_note.size {
+    @by_note[note] == if refrain.has(note) { none } else { (old @by_note)[note] }
+  }
+
+  claim every note in 0..@by_note.size {
+    note == refrain.start
+      or (note == refrain.end and @on(note) is none)
+      or @is_edge(note) == (old self).is_edge(note)
+  }
 
   for note in refrain.start..refrain.end { @by_note[note] = none }
 }

@@ -279,6 +279,8 @@ fn put_cell(edit row: Row, cell: Cell, room: Room, column: Size, place: Place, g
 
 // Adds what a verse sings on one note. Returns whether it has a breath after that.
 fn Sheet.put_words(self, edit row: Row, verse: Size, index: Size, column: Size) -> Bool {
+  proved require row.width < column and index < @rooms.size
+
   sung_note =
     @song.melody.sung_note_at(@song.melody.notes[index].position) else panic("a rest has no words")
   place = Place { verse, spot: @song.verses[verse].spot_of(sung_note) }

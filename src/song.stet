@@ -2,7 +2,10 @@
 import ./lyric { Lyric }
 import ./melody { Melody, Note, Position }
 import ./refrain { Refrain, Refrains }
-import ./verse { Spot, Verse, complete_phrases, share_refrains }
+import ./verse {
+  Spot, Verse, complete_phrases, differ_only_within, has_added, has_dissolved, share_refrains,
+  sings_the_same,
+}
 import ./words
 
 // The parts are Frozen, so that a copy of a song shares them.
@@ -35,11 +38,11 @@ pub fn Song.refrain_at(self, place: Place) -> Refrain? {
   @verses[place.verse].refrain_of(place.spot.phrase)
 }
 
-// Returns where a place is on the sheet, which shows the refrains as the first verse has them.
-pub fn Song.shown_place(self, place: Place) -> Place {
+// Returns a place in a refrain as another verse has it. Any other place has only one verse.
+pub fn Song.place_in(self, verse: Size, place: Place) -> Place {
   if @refrain_at(place) is none { return place }
-  phrase = @verses[0].spot_of(@start_of(place)).phrase
-  Place { verse: 0, spot: Spot { ..place.spot, phrase } }
+  phrase = @verses[verse].spot_of(@start_of(place)).phrase
+  Place { verse, spot: Spot { ..place.spot, phrase } }
 }
 
 pub fn Song.words_text(self) -> Text { words.format(@verses, @melody.value) }
@@ -51,11 +54,47 @@ pub proof fn opens_as_it_was_saved(song: Song) {
   words.reads_back(song.verses, song.melody.value)
 }
 
+spec fn agree_apart_from(a: Verse, b: Verse, refrain: Refrain?) -> Bool {
+  a.refrains == b.refrains and every note in 0..a.note_count {
+    a.refrains.on(note) is none
+      or a.refrains.on(note) == refrain
+      or a.phrase_on(note) == b.phrase_on(note)
+  }
+}
+
+spec fn has_copied(now: Verse, was: Verse, source: Verse, refrain: Refrain) -> Bool {
+  share_refrains(now, source)
+    and differ_only_within(now, was, refrain)
+    and now.own_phrases() == was.own_phrases()
+}
+
 // Gives every verse the words and pins that one of them has in a note's refrain, if it's in one.
 fn share(edit verses: List<Frozen<Verse>>, index: Size, note: Size) {
+  proved require index < verses.size
+  spec edited = (old verses)[index].refrains.on(note)
+  proved require every verse in verses {
+    agree_apart_from(verse.value, verses[index].value, edited)
+  }
+
+  claim verses.size == (old verses).size and verses[index] == (old verses)[index]
+  claim if edited is none { verses == old verses }
+  claim every at, verse in verses {
+    share_refrains(verse.value, verses[index].value)
+      and differ_only_within(verse.value, (old verses)[at].value, edited)
+      and verse.own_phrases() == (old verses)[at].own_phrases()
+  }
+
   refrain = verses[index].refrains.on(note) else return
   source = verses[index]
   for other, edit each in verses {
+    invariant every at, verse in verses {
+      if at < other and at != index {
+        has_copied(verse.value, (old verses)[at].value, source.value, refrain)
+      } else {
+        verse == (old verses)[at]
+      }
+    }
+
     if other != index {
       each.edit_value((edit verse) => verse.copy_refrain(source.value, refrain))
     }
@@ -110,8 +149,43 @@ pub Clash is Shown {
   fn text(self) -> Text { "verse {@verse + 1} {@obstacle.message} {@position}" }
 }
 
+// Says that a refrain with `source`'s words would split a verse's hold from its syllable, give its
+// leftovers to the other verses, or take the place of its words.
+pub spec fn has_obstacle(
+  obstacle: Obstacle,
+  verse: Verse,
+  source: Verse,
+  refrain: Refrain,
+  note: Int,
+) -> Bool {
+  0 <= note < verse.note_count and verse.note_count == source.note_count and match obstacle {
+    :hold => (note == refrain.start or note == refrain.end)
+      and verse.lyric_on(note) is some(lyric)
+      and lyric.syllable is none
+    :leftovers => refrain.has(note) and verse.leftovers_after(note).size > 0
+    :other_words => refrain.has(note)
+      and verse.lyric_on(note) is not none
+      and verse.lyric_on(note) != source.lyric_on(note)
+  }
+}
+
+pub spec fn is_clear(verse: Verse, source: Verse, refrain: Refrain) -> Bool {
+  every note in 0..verse.note_count {
+    not has_obstacle(:hold, verse, source, refrain, note)
+      and not has_obstacle(:leftovers, verse, source, refrain, note)
+      and not has_obstacle(:other_words, verse, source, refrain, note)
+  }
+}
+
 // Returns the first note where a verse has the obstacle to a refrain with `source`'s words.
 fn find_obstacle(obstacle: Obstacle, verse: Verse, source: Verse, refrain: Refrain) -> Size? {
+  require refrain.start < refrain.end <= verse.note_count and source.note_count == verse.note_count
+  claim if result is some(note) {
+    has_obstacle(obstacle, verse, source, refrain, note)
+  } else {
+    every note in 0..verse.note_count { not has_obstacle(obstacle, verse, source, refrain, note) }
+  }
+
   match obstacle {
     :hold => [refrain.start, refrain.end].filter(note => verse.is_held(note)).first()
     :leftovers => {
@@ -132,19 +206,102 @@ fn find_obstacle(obstacle: Obstacle, verse: Verse, source: Verse, refrain: Refra
 }
 
 fn Song.clash(self, source: Size, refrain: Refrain) -> Clash? {
-  for obstacle in Obstacle.all {
+  require source < @verses.size and refrain.start < refrain.end <= @melody.sung.size
+  claim (result is none)
+    == every verse in @verses { is_clear(verse.value, @verses[source].value, refrain) }
+
+  for tried, obstacle in Obstacle.all {
+    invariant every each in Obstacle.all[..tried] {
+      every verse in @verses {
+        every note in 0..verse.note_count {
+          not has_obstacle(each, verse.value, @verses[source].value, refrain, note)
+        }
+      }
+    }
+
     for index, verse in @verses {
       note = find_obstacle(obstacle, verse.value, @verses[source].value, refrain) else continue
       return Clash { verse: index, obstacle, position: @melody.position_of(note) }
     }
   }
 
+  prove Obstacle.all[0] is :hold
+    and Obstacle.all[1] is :leftovers
+    and Obstacle.all[2] is :other_words
   none
+}
+
+spec fn has_gathered(
+  now: Verse,
+  was: Verse,
+  verses: [Frozen<Verse>],
+  start: Int,
+  end: Int,
+) -> Bool {
+  every note in 0..was.note_count {
+    now.has_pin_on(note)
+      == (was.has_pin_on(note)
+        or (start <= note < end
+          and not was.is_held(note)
+          and any verse in verses { verse.has_pin_on(note) }))
+  }
+}
+
+// Says that no verse has lost a syllable, a hold or a breath, that each is on the same note or left
+// over after the same one, and that a pinned syllable is still pinned.
+pub spec fn keeps_words(now: Song, was: Song) -> Bool {
+  now.melody == was.melody
+    and now.verses.size == was.verses.size
+    and every at, verse in was.verses {
+      every note in 0..verse.note_count {
+        now.verses[at].leftovers_after(note) == verse.leftovers_after(note)
+          and (verse.lyric_on(note) is none
+            or (now.verses[at].lyric_on(note) == verse.lyric_on(note)
+              and (now.verses[at].has_pin_on(note) or not verse.has_pin_on(note))))
+      }
+    }
+}
+
+// Says that a verse has `source`'s words in a new refrain, with the pins of all the `verses` apart
+// from those on its held notes, and that it's as it was on every other note.
+spec fn has_gained(
+  now: Verse,
+  was: Verse,
+  source: Verse,
+  verses: [Frozen<Verse>],
+  refrain: Refrain,
+) -> Bool {
+  now.note_count == was.note_count
+    and was.note_count == source.note_count
+    and every note in 0..was.note_count {
+      now.leftovers_after(note) == was.leftovers_after(note)
+        and if refrain.has(note) {
+          now.refrains.on(note) == refrain
+            and now.lyric_on(note) == source.lyric_on(note)
+            and now.has_pin_on(note)
+              == (not source.is_held(note) and any verse in verses { verse.has_pin_on(note) })
+        } else {
+          now.refrains.on(note) == was.refrains.on(note)
+            and now.lyric_on(note) == was.lyric_on(note)
+            and now.has_pin_on(note) == was.has_pin_on(note)
+        }
+    }
 }
 
 // Pins each of a refrain's notes that some verse has pinned, unless it's held.
 fn gather_pins(edit source: Verse, verses: [Frozen<Verse>], refrain: Refrain) {
+  require refrain.start < refrain.end <= source.note_count
+  proved require every verse in verses { verse.note_count == source.note_count }
+  proved require every note in refrain.start..refrain.end { source.refrains.on(note) is none }
+  claim succeeds
+    and sings_the_same(source, old source)
+    and differ_only_within(source, old source, none)
+  claim has_gathered(source, old source, verses, refrain.start, refrain.end)
+
   for note in reverse refrain.start..refrain.end {
+    invariant sings_the_same(source, old source) and differ_only_within(source, old source, none)
+    invariant has_gathered(source, old source, verses, note, refrain.end)
+
     if verses.any(verse => verse.is_pin(verse.spot_of(note))) and not source.is_held(note) {
       source.pin(note)
     }
@@ -154,22 +311,57 @@ fn gather_pins(edit source: Verse, verses: [Frozen<Verse>], refrain: Refrain) {
 // The refrain gets the words of the verse `source`.
 pub fn Song.make_refrain(edit self, source: Size, refrain: Refrain) {
   require source < @verses.size and refrain.start < refrain.end <= @melody.sung.size
+  spec was = old @verses
+  claim succeeds
+    == ((old self).refrains().refusal(refrain) is none
+      and every verse in was { is_clear(verse.value, was[source].value, refrain) })
+  claim if fails { self == old self } else { keeps_words(self, old self) }
+  claim if succeeds {
+    every at, verse in was {
+      has_gained(@verses[at].value, verse.value, was[source].value, was, refrain)
+    }
+  }
 
   if @refrains().refusal(refrain) is some(refusal) { fail refusal }
   if @clash(source, refrain) is some(clash) { fail clash }
 
   var verses = @verses
   verses[source].edit_value((edit verse) => gather_pins(edit verse, @verses, refrain))
-  for edit each in verses { each.edit_value((edit verse) => verse.add_refrain(refrain)) }
+  spec pinned = verses
+  for done, edit each in verses {
+    invariant every at, verse in verses {
+      if at < done {
+        has_added(verse.value, pinned[at].value, refrain)
+      } else {
+        verse == pinned[at]
+      }
+    }
+
+    each.edit_value((edit verse) => verse.add_refrain(refrain))
+  }
+
   share(edit verses, source, refrain.start)
   @verses = verses
 }
 
 pub fn Song.dissolve(edit self, refrain: Refrain) {
   proved require @refrains().on(refrain.start) == refrain
+  claim succeeds and keeps_words(self, old self)
+  claim every at, verse in @verses { has_dissolved(verse.value, (old @verses)[at].value, refrain) }
 
   var verses = @verses
-  for edit each in verses { each.edit_value((edit verse) => verse.dissolve(refrain)) }
+  for done, edit each in verses {
+    invariant every at, verse in verses {
+      if at < done {
+        has_dissolved(verse.value, @verses[at].value, refrain)
+      } else {
+        verse == @verses[at]
+      }
+    }
+
+    each.edit_value((edit verse) => verse.dissolve(refrain))
+  }
+
   @verses = verses
 }
 
@@ -206,6 +398,13 @@ pub fn Song.leftover_count(self) -> Size {
 
 pub fn Song.is_all_placed(self) -> Bool {
   claim result == every verse in @verses { verse.is_complete() }
+
+  prove every verse in @verses {
+    verse.is_complete()
+      == (verse.unfilled_notes(true) == 0 and verse.lyrics_without_notes(true) == 0)
+  } by {
+    complete_phrases(verse.value)
+  }
 
   @verses.all(
     verse => verse.unfilled_count(with_refrains: true) == 0
@@ -262,8 +461,42 @@ pub spec fn Song.is_visited(self, place: Place, verse: Int) -> Bool {
   @is_loose_end(place) and (place.verse == verse or @refrain_at(place) is none)
 }
 
+// Puts the refrains' places first, and keeps only one verse's copy of them.
+fn Song.in_visiting_order(self, places: [Place], verse: Size) -> List<Place> {
+  proved require every each in places { @is_loose_end(each) }
+  proved require every j in 0..places.size {
+    every i in 0..j { places[i] < places[j] }
+  }
+
+  claim every place: Place {
+    result.has(place) == (places.has(place) and @is_visited(place, verse))
+  }
+
+  claim every j in 0..result.size {
+    every i in 0..j { @is_ahead(result[i], result[j]) }
+  }
+
+  shared = places.filter(each => each.verse == verse and @refrain_at(each) is not none)
+  own = places.filter(each => @refrain_at(each) is none)
+  prove every j in 0..shared.size {
+    every i in 0..j { shared[i] < shared[j] }
+  }
+
+  prove every j in 0..own.size {
+    every i in 0..j { own[i] < own[j] }
+  }
+
+  shared + own
+}
+
+proof fn loose_end_is_shared(song: Song, end: Place, verse: Size) {
+  require song.is_loose_end(end) and verse < song.verses.size
+  claim song.is_visited(song.place_in(verse, end), verse)
+}
+
 // Returns the first loose end after `place`, or else starts again from the top of the song.
 pub fn Song.loose_end_after(self, place: Place) -> Place? {
+  require place.verse < @verses.size and place.spot.phrase < @verses[place.verse].phrases.size
   claim (result is none) == every verse in @verses { verse.is_complete() }
   claim if result is some(next) {
     @is_visited(next, place.verse) and every other: Place {
@@ -289,8 +522,11 @@ pub fn Song.loose_end_after(self, place: Place) -> Place? {
     }
   }
 
-  shared = places.filter(each => each.verse == place.verse and @refrain_at(each) is not none)
-  visited = shared + places.filter(each => @refrain_at(each) is none)
+  visited = @in_visiting_order(places, place.verse)
+  prove every end in places { visited.has(@place_in(place.verse, end)) } by {
+    loose_end_is_shared(self, end, place.verse)
+  }
+
   visited.first_where(each => @is_ahead(place, each)) else visited.first()
 }
 

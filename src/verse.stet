@@ -81,14 +81,49 @@ pub spec fn make_a_verse(passages: [Passage], refrains: Refrains) -> Bool {
     }
 }
 
+pub spec fn is_written_as(phrase: Phrase, passage: Passage) -> Bool {
+  phrase.start == passage.start
+    and phrase.is_pinned == passage.is_pinned
+    and phrase.lyrics == passage.lyrics
+}
+
 // A refrain or a stretch that no passage starts begins with an empty phrase.
 pub fn Verse.of(take passages: List<Passage>, take refrains: Frozen<Refrains>) -> Verse {
   proved require make_a_verse(passages, refrains.value)
   claim result.refrains == old refrains
+  claim every passage in old passages {
+    is_written_as(result.phrase_on(passage.start).value, passage)
+  }
+
+  claim every phrase in result.phrases {
+    (not phrase.is_pinned and phrase.lyrics.is_empty())
+      or any passage in old passages { passage.start == phrase.start }
+  }
 
   note_count = refrains.by_note.size
   var phrases = List<Frozen<Phrase>>(), end = note_count
   for start in reverse 0..note_count {
+    invariant passages.is_prefix_of(old passages)
+      and every at, passage in old passages { (passage.start < start) == (at < passages.size) }
+    invariant start <= end <= note_count and (start > 0 or end == 0)
+    invariant every note in start..end { refrains.on(note) == refrains.on(start - 1) }
+    invariant end == (phrases.last()?.start else note_count)
+      and (phrases.first()?.end else note_count) == note_count
+    invariant every i in 1..phrases.size { phrases[i].end == phrases[i - 1].start }
+    invariant every i in 0..phrases.size {
+      every j in 0..i { phrases[i].end <= phrases[j].start }
+    }
+
+    invariant every phrase in phrases { end <= phrase.start and fits(phrase.value, refrains.value) }
+    invariant every passage in old passages {
+      passage.start < start or any phrase in phrases { is_written_as(phrase.value, passage) }
+    }
+
+    invariant every phrase in phrases {
+      (not phrase.is_pinned and phrase.lyrics.is_empty())
+        or any passage in old passages { passage.start == phrase.start }
+    }
+
     written = if passages.last()?.start == start { passages.pop() } else { none }
     if written is none and not refrains.is_edge(start) { continue }
 
@@ -112,6 +147,10 @@ pub fn Verse.spot_of(self, note: Size) -> Spot {
 
 pub fn Verse.phrase_on(self, note: Size) -> read Frozen<Phrase> {
   require note < @note_count
+  claim result.start <= note < result.end
+  claim every phrase in @phrases {
+    if phrase.start <= note < phrase.end { result == phrase }
+  }
 
   @phrases[@spot_of(note).phrase]
 }
@@ -244,6 +283,58 @@ pub spec fn Verse.has_pin_on(self, note: Int) -> Bool {
   any phrase in @phrases { phrase.is_pinned and phrase.start == note }
 }
 
+// Returns the lyrics that are left over straight after a note.
+pub spec fn Verse.leftovers_after(self, note: Int) -> [Lyric] {
+  if note < 0 or note >= @note_count { return [] }
+  phrase = @phrase_on(note)
+  if phrase.end == note + 1 and phrase.lyrics.size > phrase.end - phrase.start {
+    phrase.lyrics[phrase.end - phrase.start..]
+  } else {
+    []
+  }
+}
+
+// Says that every lyric is on the same note, or left over after the same one.
+pub spec fn sings_the_same(a: Verse, b: Verse) -> Bool {
+  a.note_count == b.note_count and every note in 0..a.note_count {
+    a.lyric_on(note) == b.lyric_on(note) and a.leftovers_after(note) == b.leftovers_after(note)
+  }
+}
+
+pub spec fn differ_only_in_pins(a: Verse, b: Verse) -> Bool {
+  a.phrases.size == b.phrases.size and every at, phrase in a.phrases {
+    phrase.start == b.phrases[at].start
+      and phrase.end == b.phrases[at].end
+      and phrase.lyrics == b.phrases[at].lyrics
+  }
+}
+
+// Says that two verses differ only in one refrain, or with none, only in their own words and pins.
+pub spec fn differ_only_within(a: Verse, b: Verse, refrain: Refrain?) -> Bool {
+  a.refrains == b.refrains and every note in 0..a.note_count {
+    a.refrains.on(note) == refrain or a.phrase_on(note) == b.phrase_on(note)
+  }
+}
+
+pub spec fn differ_only_in_refrains(a: Verse, b: Verse) -> Bool {
+  a.refrains == b.refrains and every note in 0..a.note_count {
+    a.refrains.on(note) is not none or a.phrase_on(note) == b.phrase_on(note)
+  }
+}
+
+// Says that `now` has all that `was` has on each note that's in a refrain in both.
+pub spec fn keeps_other_refrains(now: Verse, was: Verse) -> Bool {
+  now.note_count == was.note_count and every note in 0..now.note_count {
+    now.refrains.on(note) is none
+      or was.refrains.on(note) is none
+      or now.phrase_on(note) == was.phrase_on(note)
+  }
+}
+
+pub spec fn Verse.own_phrases(self) -> [Frozen<Phrase>] {
+  @phrases.filter(phrase => @refrains.on(phrase.start) is none)
+}
+
 // Says that the pins are the same, and so are the words of every phrase but one.
 spec fn differ_only_in(a: Verse, b: Verse, phrase: Int) -> Bool {
   a.note_count == b.note_count
@@ -264,6 +355,7 @@ pub fn Verse.insert(edit self, spot: Spot, take lyric: Lyric) {
   claim fails == (spot.offset == 0 and (lyric.is_hold() or (was.is_pinned and was.lyrics.size > 0)))
   claim if fails { self == old self }
   claim differ_only_in(self, old self, spot.phrase)
+  claim differ_only_within(self, old self, @refrains.on(was.start))
   claim if succeeds {
     @phrases[spot.phrase].lyrics == was.lyrics[..spot.offset] + [lyric] + was.lyrics[spot.offset..]
       and is_spliced(self, old self, spot, 0, [lyric])
@@ -314,6 +406,7 @@ pub fn Verse.remove(edit self, spot: Spot) {
   claim fails == (spot.offset == 0 and was.is_pinned and kept_from < was.lyrics.size)
   claim if fails { self == old self }
   claim differ_only_in(self, old self, spot.phrase)
+  claim differ_only_within(self, old self, @refrains.on(was.start))
   claim if succeeds {
     @phrases[spot.phrase].lyrics == was.lyrics[..spot.offset] + was.lyrics[kept_from..]
   }
@@ -346,6 +439,7 @@ pub fn Verse.replace(edit self, spot: Spot, take lyric: Lyric) {
   require lyric.is_hold() == @phrases[spot.phrase].lyrics[spot.offset].is_hold()
   spec was = (old @phrases)[spot.phrase]
   claim differ_only_in(self, old self, spot.phrase)
+  claim differ_only_within(self, old self, @refrains.on(was.start))
   claim @phrases[spot.phrase].lyrics
     == was.lyrics[..spot.offset] + [lyric] + was.lyrics[spot.offset + 1..]
   claim is_spliced(self, old self, spot, 1, [lyric])
@@ -357,30 +451,18 @@ pub fn Verse.replace(edit self, spot: Spot, take lyric: Lyric) {
   proof splice(self, old self, spot, 1, [old lyric])
 }
 
-// Returns the phrase that starts on a spot's note, after cutting one in two if there's none.
-fn cut_at(edit phrases: List<Frozen<Phrase>>, spot: Spot) -> Size {
-  if spot.offset == 0 { return spot.phrase }
-
-  after = phrases[spot.phrase].edit_value((edit before) => {
-    start = before.start + spot.offset
-    lyrics = before.lyrics.split_off(min(spot.offset, before.lyrics.size))
-    Phrase { start, end: replace(edit before.end, start), is_pinned: false, lyrics }
-  })
-
-  phrases.insert(spot.phrase + 1, Frozen.of(after))
-  spot.phrase + 1
-}
-
 // Pins a note, whether it's unfilled or starts a syllable. Nothing moves.
 pub fn Verse.pin(edit self, note: Size) {
   require note < @note_count
   claim fails == ((old self).lyric_on(note) is some(lyric) and lyric.is_hold())
   claim if fails { self == old self } else { @has_pin_on(note) }
   claim @note_count == old @note_count and @words() == (old self).words()
-  claim every other in 0..@note_count { @lyric_on(other) == (old self).lyric_on(other) }
+  claim sings_the_same(self, old self) and differ_only_within(self, old self, @refrains.on(note))
   claim every other in 0..@note_count {
     other == note or @has_pin_on(other) == (old self).has_pin_on(other)
   }
+
+  claim if (old self).spot_of(note).offset == 0 { differ_only_in_pins(self, old self) }
 
   // The note has the same words before it, and the same pin after it.
   claim @index_of(@spot_of(note)) == (old self).index_of((old self).spot_of(note))
@@ -388,8 +470,19 @@ pub fn Verse.pin(edit self, note: Size) {
 
   spot = @spot_of(note)
   if @is_held(note) { fail Refusal.held_note }
-  phrase = cut_at(edit @phrases, spot)
-  @phrases[phrase].edit_value((edit pinned) => { pinned.is_pinned = true })
+  if spot.offset == 0 {
+    @phrases[spot.phrase].edit_value((edit phrase) => { phrase.is_pinned = true })
+    return
+  }
+
+  after = @phrases[spot.phrase].edit_value((edit before) => {
+    lyrics = before.lyrics.split_off(min(spot.offset, before.lyrics.size))
+    Phrase { start: note, end: replace(edit before.end, note), is_pinned: true, lyrics }
+  })
+
+  @phrases.insert(spot.phrase + 1, Frozen.of(after))
+  proof joining_keeps_words(@phrases, old @phrases, spot.phrase + 1)
+  proof cutting_moves_nothing(self, old self, note)
 }
 
 // Removes the pin that starts a phrase. Its words then follow straight on from the earlier ones,
@@ -410,10 +503,12 @@ pub fn Verse.unpin(edit self, phrase: Size) {
   // Nothing changes from the next pin on.
   claim every note in was.end..@note_count { @lyric_on(note) == (old self).lyric_on(note) }
 
-  // No word goes into or out of a refrain.
-  claim @refrains == old @refrains and every note in 0..@note_count {
-    @refrains.on(note) == @refrains.on(was.start) or @phrase_on(note) == (old self).phrase_on(note)
+  claim if @refrains.is_edge(was.start) {
+    differ_only_in_pins(self, old self) and sings_the_same(self, old self)
   }
+
+  // No word goes into or out of a refrain.
+  claim differ_only_within(self, old self, @refrains.on(was.start))
 
   if @refrains.is_edge(@phrases[phrase].start) {
     @phrases[phrase].edit_value((edit first) => { first.is_pinned = false })
@@ -429,24 +524,70 @@ pub fn Verse.unpin(edit self, phrase: Size) {
   proof joining_keeps_words(old @phrases, @phrases, phrase)
 }
 
+pub spec fn has_added(now: Verse, was: Verse, refrain: Refrain) -> Bool {
+  sings_the_same(now, was) and keeps_other_refrains(now, was) and every note in 0..now.note_count {
+    now.refrains.on(note) == (if refrain.has(note) { some(refrain) } else { was.refrains.on(note) })
+      and now.has_pin_on(note) == was.has_pin_on(note)
+  }
+}
+
 // Makes a refrain of the words that the verse has on its notes. Nothing moves.
 pub fn Verse.add_refrain(edit self, refrain: Refrain) {
   proved require refrain.start < refrain.end <= @note_count and @refrains.refusal(refrain) is none
   proved require not @is_held(refrain.start) and not @is_held(refrain.end)
+  claim succeeds and has_added(self, old self, refrain)
 
-  first = @spot_of(refrain.start)
-  if refrain.end < @note_count {
-    next = @spot_of(refrain.end)
-    _ = cut_at(edit @phrases, next)
+  // Pins cut the phrases, until the refrain's edges can take over from them.
+  cuts_start = @spot_of(refrain.start).offset > 0
+  cuts_end = refrain.end < @note_count and @spot_of(refrain.end).offset > 0
+  if cuts_start { @pin(refrain.start) }
+  if cuts_end { @pin(refrain.end) }
+  prove @has_phrase_from(refrain.start) and @has_phrase_from(refrain.end)
+  prove differ_only_within(self, old self, none) and sings_the_same(self, old self)
+  prove every note in 0..@note_count {
+    @has_pin_on(note)
+      == ((old self).has_pin_on(note)
+        or (cuts_start and note == refrain.start)
+        or (cuts_end and note == refrain.end))
   }
 
-  _ = cut_at(edit @phrases, first)
+  prove not (cuts_start and (old self).has_pin_on(refrain.start))
+    and not (cuts_end and (old self).has_pin_on(refrain.end))
+  spec cut = self
   @refrains.edit_value((edit refrains) => refrains.add(refrain))
+  proof phrases_fit_new_refrain(cut, @refrains.value, refrain)
+  prove keeps_other_refrains(self, old self) and sings_the_same(self, cut)
+  prove every note in 0..@note_count { @has_pin_on(note) == cut.has_pin_on(note) }
+  prove @has_phrase_from(refrain.start) and @has_phrase_from(refrain.end)
+  spec pinned = self
+  if cuts_start { @unpin(@spot_of(refrain.start).phrase) }
+  prove @has_phrase_from(refrain.end) and @refrains == pinned.refrains
+  prove sings_the_same(self, old self) and keeps_other_refrains(self, old self)
+  prove every note in 0..@note_count {
+    @has_pin_on(note) == ((old self).has_pin_on(note) or (cuts_end and note == refrain.end))
+  }
+
+  if cuts_end { @unpin(@spot_of(refrain.end).phrase) }
+  prove sings_the_same(self, old self)
+  prove keeps_other_refrains(self, old self)
+  prove every note in 0..@note_count { @has_pin_on(note) == (old self).has_pin_on(note) }
+}
+
+pub spec fn has_dissolved(now: Verse, was: Verse, refrain: Refrain) -> Bool {
+  sings_the_same(now, was)
+    and keeps_other_refrains(now, was)
+    and differ_only_in_pins(now, was)
+    and every note in 0..now.note_count {
+      is_new_pin = note == refrain.start or (note == refrain.end and now.refrains.on(note) is none)
+      now.refrains.on(note) == (if refrain.has(note) { none } else { was.refrains.on(note) })
+        and now.has_pin_on(note) == (is_new_pin or was.has_pin_on(note))
+    }
 }
 
 // Makes a refrain's words the verse's own. Pins take over from its edges, so nothing moves.
 pub fn Verse.dissolve(edit self, refrain: Refrain) {
   proved require @refrains.on(refrain.start) == refrain
+  claim succeeds and has_dissolved(self, old self, refrain)
 
   @pin(refrain.start)
   if refrain.end < @note_count and @refrains.on(refrain.end) is none { @pin(refrain.end) }
@@ -455,15 +596,43 @@ pub fn Verse.dissolve(edit self, refrain: Refrain) {
 
 // Returns a refrain's first phrase, and the one after its last.
 fn Verse.phrases_in(self, refrain: Refrain) -> (Size, Size) {
+  proved require @refrains.on(refrain.start) == refrain
+  claim result.0 < result.1 <= @phrases.size
+  claim @phrases[result.0].start == refrain.start and @phrases[result.1 - 1].end == refrain.end
+  claim every at in result.0..result.1 { @refrains.on(@phrases[at].start) == refrain }
+
   (@spot_of(refrain.start).phrase, @spot_of(refrain.end - 1).phrase + 1)
 }
 
 // Returns the verse with another's words and pins in the refrains.
 pub fn Verse.with_refrains_of(self, source: Verse) -> Verse {
   proved require source.refrains == @refrains
+  claim share_refrains(result, source) and differ_only_in_refrains(result, self)
 
   var phrases = List<Frozen<Phrase>>(), note = 0
   while note < @note_count {
+    invariant 0 <= note <= @note_count
+      and note == (phrases.last()?.end else 0)
+      and (phrases.first()?.start else 0) == 0
+    invariant note == @note_count
+      or (if @refrains.on(note) is none {
+        @phrase_on(note).start
+      } else {
+        source.phrase_on(note).start
+      }) == note
+
+    invariant every i in 1..phrases.size { phrases[i].start == phrases[i - 1].end }
+    invariant every i in 0..phrases.size {
+      every j in 0..i { phrases[j].end <= phrases[i].start }
+    }
+
+    invariant every phrase in phrases { phrase.end <= note and fits(phrase.value, @refrains.value) }
+    invariant every each in phrases {
+      every at in each.start..each.end {
+        each == if @refrains.on(at) is none { @phrase_on(at) } else { source.phrase_on(at) }
+      }
+    }
+
     phrase = if @refrains.on(note) is none { @phrase_on(note) } else { source.phrase_on(note) }
     phrases.push(phrase)
     note = phrase.end
@@ -475,6 +644,8 @@ pub fn Verse.with_refrains_of(self, source: Verse) -> Verse {
 // Takes another verse's words and pins in one refrain.
 pub fn Verse.copy_refrain(edit self, source: Verse, refrain: Refrain) {
   proved require source.refrains == @refrains and @refrains.on(refrain.start) == refrain
+  claim differ_only_within(self, old self, refrain) and @own_phrases() == (old self).own_phrases()
+  claim every note in refrain.start..refrain.end { @phrase_on(note) == source.phrase_on(note) }
 
   (first, end) = @phrases_in(refrain)
   (source_first, source_end) = source.phrases_in(refrain)
@@ -482,6 +653,11 @@ pub fn Verse.copy_refrain(edit self, source: Verse, refrain: Refrain) {
   @phrases.truncate(first)
   @phrases.extend(source.phrases[source_first..source_end])
   @phrases.append(later)
+  proof none_is_own(old self, first, end, refrain)
+  proof none_is_own(source, source_first, source_end, refrain)
+  prove @phrases
+    == (old @phrases)[..first] + source.phrases[source_first..source_end] + (old @phrases)[end..]
+  prove old @phrases == (old @phrases)[..first] + (old @phrases)[first..end] + (old @phrases)[end..]
 }
 
 // Says that two verses have the same refrains, with the same words, pins and leftovers in them.

@@ -8,6 +8,16 @@ pub proof fn complete_phrases(verse: Verse) {
     == every phrase in verse.phrases { phrase.lyrics.size == phrase.end - phrase.start }
 
   counts_add_up(verse, verse.phrases.size, true)
+  words_are_counted(verse.phrases)
+  prove verse.words().size == verse.phrases.sum(phrase => if verse.is_counted(phrase.start, true) {
+    phrase.lyrics.size
+  } else {
+    0
+  })
+
+  prove every n in 0..=verse.note_count {
+    verse.filled_before(n, true) + verse.unfilled_before(n, true) == n
+  }
 }
 
 proof fn counts_add_up(verse: Verse, count: Int, with_refrains: Bool) {
@@ -89,5 +99,80 @@ pub proof fn earlier_in_words(was: Verse, now: Verse, earlier: Spot, later: Spot
   prove every i in 0..=was.phrases.size {
     now.phrases[..i].flat_map(each => each.lyrics).size
       == was.phrases[..i].flat_map(each => each.lyrics).size
+  }
+}
+
+// Says that a phrase could be one of a verse's.
+spec fn fits(phrase: Phrase, refrains: Refrains) -> Bool {
+  phrase.start < phrase.end <= refrains.by_note.size
+    and (phrase.is_pinned or refrains.is_edge(phrase.start))
+    and (phrase.lyrics.is_empty() or not phrase.lyrics[0].is_hold())
+    and every note in phrase.start..phrase.end { refrains.on(note) == refrains.on(phrase.start) }
+}
+
+proof fn none_is_own(verse: Verse, first: Int, end: Int, refrain: Refrain) {
+  require 0 <= first <= end <= verse.phrases.size
+  require every at in first..end { verse.refrains.on(verse.phrases[at].start) == refrain }
+  claim verse.phrases[first..end].filter(phrase => verse.refrains.on(phrase.start) is none) == []
+}
+
+proof fn cutting_moves_nothing(now: Verse, was: Verse, note: Size) {
+  require note < was.note_count and now.refrains == was.refrains
+
+  spec at = was.spot_of(note).phrase
+
+  require now.phrases.size == was.phrases.size + 1
+  require every i in 0..at { now.phrases[i] == was.phrases[i] }
+  require every i in at + 1..was.phrases.size { now.phrases[i + 1] == was.phrases[i] }
+
+  spec whole = was.phrases[at]
+  spec kept = min(note - whole.start, whole.lyrics.size)
+
+  require now.phrases[at].start == whole.start
+    and now.phrases[at].end == note
+    and now.phrases[at + 1].end == whole.end
+  require now.phrases[at].lyrics == whole.lyrics[..kept]
+    and now.phrases[at + 1].lyrics == whole.lyrics[kept..]
+
+  claim sings_the_same(now, was) and differ_only_within(now, was, was.refrains.on(note))
+
+  prove every other in 0..was.note_count {
+    now.spot_of(other).phrase == was.spot_of(other).phrase + if other < note { 0 } else { 1 }
+  }
+}
+
+spec fn Verse.has_phrase_from(self, note: Int) -> Bool {
+  note == @note_count or (0 <= note < @note_count and @phrase_on(note).start == note)
+}
+
+proof fn words_are_counted(phrases: [Frozen<Phrase>]) {
+  claim phrases.flat_map(phrase => phrase.lyrics).size == phrases.sum(phrase => phrase.lyrics.size)
+}
+
+pub proof fn own_notes_agree(a: Verse, b: Verse) {
+  require a.refrains == b.refrains and a.own_phrases() == b.own_phrases()
+  claim differ_only_in_refrains(a, b)
+
+  prove every note in 0..a.note_count {
+    a.refrains.on(note) is not none or b.own_phrases().has(a.phrase_on(note))
+  }
+}
+
+proof fn phrases_fit_new_refrain(verse: Verse, refrains: Refrains, refrain: Refrain) {
+  require verse.has_phrase_from(refrain.start) and verse.has_phrase_from(refrain.end)
+  require every note in 0..verse.note_count {
+    refrains.on(note) == if refrain.has(note) { some(refrain) } else { verse.refrains.on(note) }
+  }
+
+  claim every phrase in verse.phrases {
+    every note in phrase.start..phrase.end { refrains.on(note) == refrains.on(phrase.start) }
+  }
+}
+
+pub proof fn phrases_decide_notes(a: Verse, b: Verse) {
+  require a.note_count == b.note_count
+  claim every note in 0..a.note_count {
+    a.phrase_on(note) != b.phrase_on(note)
+      or (a.lyric_on(note) == b.lyric_on(note) and a.has_pin_on(note) == b.has_pin_on(note))
   }
 }

@@ -16,7 +16,7 @@ import unicode
 import ./lyric { Lyric, Spelling }
 import ./melody { Melody, Position }
 import ./refrain { Refrain, Refrains }
-import ./verse { Passage, Phrase, Verse, make_a_verse }
+import ./verse { Passage, Phrase, Verse, make_a_verse, share_refrains }
 
 const refrain_opening = "[refrain"
 const verse_heading = "[verse]"
@@ -66,11 +66,22 @@ fn write_phrase(edit text: Text, phrase: Phrase, melody: Melody) {
   }
 }
 
-// Writes the heading of the refrain or the stretch that starts on a note.
+fn write_refrain(edit text: Text, refrain: Refrain, melody: Melody) {
+  claim chars_of(text) == chars_of(old text) + refrain_chars(melody, refrain.start, refrain.end - 1)
+
+  (first, last) = (melody.position_of(refrain.start), melody.position_of(refrain.end - 1))
+  heading = "{refrain_opening} {first} {last}]"
+  proof ascii_chars(heading, refrain_bytes(first, last))
+  text.add(heading)
+}
+
+// Writes the heading of any refrain or stretch that starts on a note.
 fn write_heading(edit text: Text, refrains: Refrains, note: Size, melody: Melody) {
+  claim chars_of(text) == chars_of(old text) + heading_chars(refrains.by_note, note, melody)
+
+  if not refrains.is_edge(note) { return }
   if refrains.on(note) is some(refrain) {
-    (first, last) = (melody.position_of(refrain.start), melody.position_of(refrain.end - 1))
-    text.add("{refrain_opening} {first} {last}]")
+    write_refrain(edit text, refrain, melody)
   } else {
     text.add(if refrains.stretch_from(0) == note { verse_heading } else { stretch_heading })
   }
@@ -80,32 +91,35 @@ fn write_heading(edit text: Text, refrains: Refrains, note: Size, melody: Melody
 
 // Writes a verse's refrains, or else its own words.
 fn write_row(edit text: Text, verse: Verse, is_shared: Bool, melody: Melody) {
-  claim chars_of(text) == chars_of(old text) + verse_chars(runs_of(verse.phrases), melody)
+  claim chars_of(text)
+    == chars_of(old text) + row_chars(row_of(verse, is_shared), verse.refrains.by_note, melody)
 
-  for at, phrase in verse.phrases {
+  phrases =
+    verse.phrases.filter(phrase => (verse.refrains.on(phrase.start) is not none) == is_shared)
+  for at, phrase in phrases {
     invariant chars_of(text)
-      == chars_of(old text) + verse_chars(runs_of(verse.phrases)[..at], melody)
+      == chars_of(old text) + row_chars(runs_of(phrases)[..at], verse.refrains.by_note, melody)
 
-    if (verse.refrain_of(at) is not none) != is_shared { continue }
-    if verse.refrains.is_edge(phrase.start) {
-      write_heading(edit text, verse.refrains.value, phrase.start, melody)
-    }
-
+    write_heading(edit text, verse.refrains.value, phrase.start, melody)
     write_phrase(edit text, phrase.value, melody)
   }
 }
 
 pub fn format(verses: [Frozen<Verse>], melody: Melody) -> Text {
   require verses.size > 0
-  spec model = verses.map(verse => runs_of(verse.phrases))
-  claim chars_of(result) == file_chars(model, 0, melody)
+  spec song = State { refrains: verses[0].refrains.by_note, rows: rows_of(verses) }
+  claim if (every verse in verses { verse.refrains == verses[0].refrains }) {
+    chars_of(result) == file_chars(song, 0, melody)
+  }
 
   var text = ""
   write_row(edit text, verses[0].value, is_shared: true, melody)
   for at, verse in verses {
-    invariant chars_of(text) + file_chars(model, at, melody) == file_chars(model, 0, melody)
+    invariant if (every each in verses { each.refrains == verses[0].refrains }) {
+      chars_of(text) + file_chars(song, at + 1, melody) == file_chars(song, 0, melody)
+    }
 
-    if not text.is_empty() { text.add("\n") }
+    if at > 0 or not verse.refrains.is_empty() { text.add("\n") }
     write_row(edit text, verse.value, is_shared: false, melody)
   }
 
@@ -207,6 +221,10 @@ fn add_word(edit lyrics: List<Lyric>, word: Str) {
 }
 
 fn parse_position(text: Str) -> Position? {
+  claim every position: Position {
+    if text.bytes == position_bytes(position) { result == position }
+  }
+
   (bar, number) = text.cut('.')
   Position { bar: try Size.of(try bar.to_int()), number: try Size.of(try (try number).to_int()) }
 }
@@ -221,6 +239,12 @@ fn parse_pin(word: Str) -> Position? {
 
 // Returns a refrain's first and last note.
 fn parse_refrain(word: Str) -> (Position, Position)? {
+  claim every start: Position {
+    every end: Position {
+      if word.bytes == refrain_bytes(start, end) { result == (start, end) }
+    }
+  }
+
   ends = try (try word.strip_prefix("{refrain_opening} ")).strip_suffix("]")
   (first, last) = ends.trim().cut(' ')
   (try parse_position(first), try parse_position((try last).trim()))
@@ -239,7 +263,12 @@ fn Reader.passage(self) -> edit Passage fails Problem { @row().last() else fail 
 
 fn Reader.add_refrain(edit self, word: Str, melody: Melody) {
   proved require @refrains.by_note.size == melody.sung.size
+  claim @refrains.by_note.size == melody.sung.size
+  claim if after_refrain((old self).state(), chars_of(word), melody) is some(state) {
+    succeeds and @state() == state
+  }
 
+  proof refrain_is_read(word, melody)
   (first, last) = parse_refrain(word) else fail Problem.bad_refrain
   if @is_in_verse() { fail Problem.refrain_too_late }
   start = melody.sung_note_at(first) else fail Problem.end_not_sung
@@ -258,11 +287,15 @@ fn Reader.add_refrain(edit self, word: Str, melody: Melody) {
 }
 
 fn Reader.add_verse(edit self) {
+  claim if after_verse((old self).state()) is some(state) { @state() == state }
+
   start = @refrains.stretch_from(0) else panic("the verses have no notes of their own")
   @rows.push([Passage { start }])
 }
 
 fn Reader.add_stretch(edit self) {
+  claim if after_next((old self).state()) is some(state) { succeeds and @state() == state }
+
   next = @refrains.stretch_from(@passage().start + 1)
   if not @is_in_verse() { fail Problem.no_next_stretch }
   @row().push(Passage { start: next else fail Problem.no_next_stretch })
@@ -271,8 +304,8 @@ fn Reader.add_stretch(edit self) {
 // Any lyrics that the passage before a pin has no room for stay in it, as leftovers.
 fn Reader.add_pin(edit self, word: Str, melody: Melody) {
   proved require @refrains.by_note.size == melody.sung.size
-  claim if after_pin(runs_in((old self).row()), chars_of(word), melody) is some(runs) {
-    succeeds and runs_in(@row()) == runs
+  claim if after_pin((old self).state(), chars_of(word), melody) is some(state) {
+    succeeds and @state() == state
   }
 
   proof pin_is_read(word, melody)
@@ -296,8 +329,9 @@ fn Reader.add_pin(edit self, word: Str, melody: Melody) {
 
 fn Reader.read_word(edit self, word: Str, melody: Melody) {
   proved require @refrains.by_note.size == melody.sung.size
-  claim if after_word(model_of(old @rows), chars_of(word), melody) is some(model) {
-    succeeds and model_of(@rows) == model
+  claim @refrains.by_note.size == melody.sung.size
+  claim if after_word((old self).state(), chars_of(word), melody) is some(state) {
+    succeeds and @state() == state
   }
 
   proof word_is_told_apart(word)
@@ -315,17 +349,48 @@ fn Reader.read_word(edit self, word: Str, melody: Melody) {
   }
 }
 
+fn verse_of(take passages: List<Passage>, refrains: Frozen<Refrains>) -> Verse {
+  proved require make_a_verse(passages, refrains.value)
+  claim result.refrains == refrains
+  claim has_runs(result, runs_in(old passages), true)
+    and has_runs(result, runs_in(old passages), false)
+
+  Verse.of(passages, refrains)
+}
+
+fn Reader.into_verses(take self) -> List<Frozen<Verse>> {
+  spec state = (old self).state()
+  claim result.size == state.rows.size - 1 and every at, verse in result {
+    is_verse_of(verse.value, state, at + 1) and share_refrains(verse.value, result[0].value)
+  }
+
+  refrains = Frozen.of(@refrains)
+  var rows = take @rows, verses = List<Frozen<Verse>>()
+  shared = verse_of(rows.remove(0), refrains)
+  for done, row in take rows {
+    invariant verses.size == done and every at, verse in verses {
+      is_verse_of(verse.value, state, at + 1) and share_refrains(verse.value, shared)
+    }
+
+    verses.push(Frozen.of(verse_of(row, refrains).with_refrains_of(shared)))
+  }
+
+  verses
+}
+
 // Any kind of space ends a word, except that a refrain's heading runs on to its bracket.
 fn read_rows(text: Str, melody: Melody) -> Reader {
-  spec whole = after_text([], [], chars_of(text), melody)
-  claim if whole is some(model) { succeeds and model_of(result.rows) == model }
+  claim if succeeds { result.refrains.by_note.size == melody.sung.size }
+  spec whole = after_text(first_state(melody), [], chars_of(text), melody)
+  claim if whole is some(state) { succeeds and result.state() == state }
 
   var reader = Reader { refrains: Refrains.new(melody.sung.size) }, word = "", line_number = 1
   {
     for char in text.chars {
       invariant whole is none
-        or whole == after_text(model_of(reader.rows), chars_of(word), chars_of(_rest), melody)
+        or whole == after_text(reader.state(), chars_of(word), chars_of(_rest), melody)
 
+      proof word_is_told_apart(word)
       if not char.is_space() {
         word.push_char(char)
       } else if char != '\n' and word.starts_with(refrain_opening) and not word.ends_with("]") {
@@ -348,45 +413,51 @@ fn read_rows(text: Str, melody: Melody) -> Reader {
 // Returns at least one verse, even from an empty text.
 pub fn parse(text: Str, melody: Melody) -> List<Frozen<Verse>> {
   claim if succeeds {
-    result.size > 0 and every verse in result { verse.note_count == melody.sung.size }
+    result.size > 0 and every verse in result {
+      verse.note_count == melody.sung.size and share_refrains(verse.value, result[0].value)
+    }
   }
 
   claim if not text.starts_with(byte_order_mark)
-      and after_text([], [], chars_of(text), melody) is some(model)
-      and model.size > 0 {
-    succeeds and result.map(verse => runs_of(verse.phrases)) == model
+      and after_text(first_state(melody), [], chars_of(text), melody) is some(state)
+      and state.rows.size > 1 {
+    succeeds
+      and result.size == state.rows.size - 1
+      and every at, verse in result { is_verse_of(verse.value, state, at + 1) }
   }
 
   var reader = read_rows(text.trim_prefix(byte_order_mark), melody)
   if not reader.is_in_verse() { reader.add_verse() }
 
-  refrains = Frozen.of(reader.refrains)
-  var rows = take reader.rows, verses = List<Frozen<Verse>>()
-  shared = Verse.of(rows.remove(0), refrains)
-  for row in take rows {
-    verses.push(Frozen.of(Verse.of(row, refrains).with_refrains_of(shared)))
-  }
-
-  verses
+  reader.into_verses()
 }
 
-// What's written is read back as it was, with every syllable, hold, hyphen, breath, pin and
-// leftover.
+// What's written is read back as it was, with every refrain, syllable, hold, hyphen, breath, pin
+// and leftover.
 pub proof fn reads_back(verses: [Frozen<Verse>], melody: Melody) {
-  require verses.size > 0 and every verse in verses { verse.note_count == melody.sung.size }
-  claim if format(verses, melody) returns text { parse(text, melody) == verses }
-
-  spec model = verses.map(verse => runs_of(verse.phrases))
-  prove every verse in verses { is_writable(runs_of(verse.phrases), melody) } by {
-    verse_is_writable(verse.value, melody)
+  require verses.size > 0 and every verse in verses {
+    verse.note_count == melody.sung.size and share_refrains(verse.value, verses[0].value)
   }
 
-  file_is_read(model, 0, melody)
+  claim if format(verses, melody) returns text { parse(text, melody) == verses }
+
+  spec refrains = verses[0].refrains.value
+  spec song = State { refrains: refrains.by_note, rows: rows_of(verses) }
+  prove every at, row in song.rows { is_writable(row, song.refrains, at == 0) } by {
+    row_is_writable(verses[max(at - 1, 0)].value, at == 0)
+  }
+
+  file_is_read(song.rows, refrains, 0, melody)
+  file_starts_plainly(song, 0, melody)
+  prove every text: Text {
+    if chars_of(text) == file_chars(song, 0, melody) { not text.starts_with(byte_order_mark) }
+  }
+
   prove every a: Verse {
-    every b in verses {
-      if a.note_count == b.note_count and runs_of(a.phrases) == runs_of(b.phrases) { a == b.value }
+    every at, b in verses {
+      if is_verse_of(a, song, at + 1) { a == b.value }
     }
   } by {
-    same_runs(a, b.value)
+    same_rows(a, b.value, verses[0].value)
   }
 }
