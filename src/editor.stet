@@ -195,9 +195,7 @@ fn Editor.delete(edit self) {
   spec words = @verse().words()
   @song.remove(@cursor)
   spec kept_from = @index() + words.size - @verse().words().size
-  prove @ahead() == words[kept_from..]
   proof holds_have_no_spelling(words, @index() + 1, kept_from)
-  prove @verse().words() == words[..@index()] + words[kept_from..]
   proof if words[@index()].is_hold() { removing_holds_keeps_spellings(words, @index(), kept_from) }
 }
 

@@ -445,7 +445,6 @@ proof fn removing_holds_keeps_spellings(lyrics: [Lyric], start: Int, end: Int) {
   claim spellings(lyrics[..start] + lyrics[end..]) == spellings(lyrics)
 
   holds_have_no_spelling(lyrics, start, end)
-  prove lyrics == lyrics[..start] + lyrics[start..]
 }
 
 // Only holds come between the syllable that takes a stop and the cursor, which is at `end`.

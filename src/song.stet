@@ -225,9 +225,6 @@ fn Song.clash(self, source: Size, refrain: Refrain) -> Clash? {
     }
   }
 
-  prove Obstacle.all[0] is :hold
-    and Obstacle.all[1] is :leftovers
-    and Obstacle.all[2] is :other_words
   none
 }
 
@@ -350,17 +347,7 @@ pub fn Song.dissolve(edit self, refrain: Refrain) {
   claim every at, verse in @verses { has_dissolved(verse.value, (old @verses)[at].value, refrain) }
 
   var verses = @verses
-  for done, edit each in verses {
-    invariant every at, verse in verses {
-      if at < done {
-        has_dissolved(verse.value, @verses[at].value, refrain)
-      } else {
-        verse == @verses[at]
-      }
-    }
-
-    each.edit_value((edit verse) => verse.dissolve(refrain))
-  }
+  for edit each in verses { each.edit_value((edit verse) => verse.dissolve(refrain)) }
 
   @verses = verses
 }

@@ -124,10 +124,6 @@ pub fn rows(song: Song, page_width: Size, wraps_headings: Bool = false) -> List<
   var rows = List<Row>()
   add_groups(edit rows, song, 0, is_shared: true, page_width, wraps_headings)
   for index in 0..song.verses.size {
-    invariant every done, each in song.verses {
-      done >= index or lists_verse(rows, done, each.value, false, each.phrases.size)
-    }
-
     add_groups(edit rows, song, index, is_shared: false, page_width, wraps_headings)
   }
 

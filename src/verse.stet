@@ -110,18 +110,10 @@ pub fn Verse.of(take passages: List<Passage>, take refrains: Frozen<Refrains>) -
     invariant end == (phrases.last()?.start else note_count)
       and (phrases.first()?.end else note_count) == note_count
     invariant every i in 1..phrases.size { phrases[i].end == phrases[i - 1].start }
-    invariant every i in 0..phrases.size {
-      every j in 0..i { phrases[i].end <= phrases[j].start }
-    }
 
     invariant every phrase in phrases { end <= phrase.start and fits(phrase.value, refrains.value) }
     invariant every passage in old passages {
       passage.start < start or any phrase in phrases { is_written_as(phrase.value, passage) }
-    }
-
-    invariant every phrase in phrases {
-      (not phrase.is_pinned and phrase.lyrics.is_empty())
-        or any passage in old passages { passage.start == phrase.start }
     }
 
     written = if passages.last()?.start == start { passages.pop() } else { none }
@@ -563,14 +555,10 @@ pub fn Verse.add_refrain(edit self, refrain: Refrain) {
   if cuts_start { @unpin(@spot_of(refrain.start).phrase) }
   prove @has_phrase_from(refrain.end) and @refrains == pinned.refrains
   prove sings_the_same(self, old self) and keeps_other_refrains(self, old self)
-  prove every note in 0..@note_count {
-    @has_pin_on(note) == ((old self).has_pin_on(note) or (cuts_end and note == refrain.end))
-  }
 
   if cuts_end { @unpin(@spot_of(refrain.end).phrase) }
   prove sings_the_same(self, old self)
   prove keeps_other_refrains(self, old self)
-  prove every note in 0..@note_count { @has_pin_on(note) == (old self).has_pin_on(note) }
 }
 
 pub spec fn has_dissolved(now: Verse, was: Verse, refrain: Refrain) -> Bool {
@@ -621,7 +609,6 @@ pub fn Verse.with_refrains_of(self, source: Verse) -> Verse {
         source.phrase_on(note).start
       }) == note
 
-    invariant every i in 1..phrases.size { phrases[i].start == phrases[i - 1].end }
     invariant every i in 0..phrases.size {
       every j in 0..i { phrases[j].end <= phrases[i].start }
     }

@@ -135,10 +135,6 @@ proof fn cutting_moves_nothing(now: Verse, was: Verse, note: Size) {
     and now.phrases[at + 1].lyrics == whole.lyrics[kept..]
 
   claim sings_the_same(now, was) and differ_only_within(now, was, was.refrains.on(note))
-
-  prove every other in 0..was.note_count {
-    now.spot_of(other).phrase == was.spot_of(other).phrase + if other < note { 0 } else { 1 }
-  }
 }
 
 spec fn Verse.has_phrase_from(self, note: Int) -> Bool {

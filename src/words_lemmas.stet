@@ -47,10 +47,6 @@ proof fn pin_is_read(word: Str, melody: Melody) {
   }
 }
 
-proof fn position_is_ascii(position: Position) {
-  claim every byte in position_bytes(position) { byte is '0'..='9' | '.' }
-}
-
 proof fn refrain_is_read(word: Str, melody: Melody) {
   claim if named_refrain(chars_of(word), melody) is some(refrain) {
     word.bytes
@@ -60,8 +56,6 @@ proof fn refrain_is_read(word: Str, melody: Melody) {
   if named_refrain(chars_of(word), melody) is some(refrain) {
     spec first = melody.position_of(refrain.start)
     spec last = melody.position_of(refrain.end - 1)
-    position_is_ascii(first)
-    position_is_ascii(last)
     ascii_chars(word, refrain_bytes(first, last))
   }
 }
@@ -192,13 +186,7 @@ proof fn same_rows(a: Verse, b: Verse, first: Verse) {
     prove every phrase in b.phrases {
       run_of(a.phrase_on(phrase.start).value) == run_of(phrase.value)
     } by {
-      prove b.phrase_on(phrase.start) == phrase
-      if b.refrains.on(phrase.start) is none {
-        prove row_of(b, false).has(run_of(phrase.value))
-      } else {
-        prove first.phrase_on(phrase.start) == phrase
-        prove row_of(first, true).has(run_of(phrase.value))
-      }
+      if b.refrains.on(phrase.start) is not none { prove first.phrase_on(phrase.start) == phrase }
     }
 
     same_starts(a, b)
@@ -380,14 +368,9 @@ proof fn same_heading(a: Position, b: Position, c: Position, d: Position) {
 
   prove refrain_bytes(a, b) == refrain_bytes(c, d)
 
-  position_is_ascii(a)
-  position_is_ascii(c)
-  prove refrain_bytes(a, b)[9 + position_bytes(a).size] == ' '
-    and refrain_bytes(c, d)[9 + position_bytes(c).size] == ' '
   prove position_bytes(a).size == position_bytes(c).size
-  prove position_bytes(a) == position_bytes(c) and position_bytes(b) == position_bytes(d)
+
   same_pin(a, c)
-  same_pin(b, d)
 }
 
 proof fn heading_names_its_refrain(melody: Melody, refrain: Refrain) {
@@ -416,12 +399,8 @@ proof fn heading_is_one_word(
   claim after_text(state, [], word + rest, melody) == after_text(state, word, rest, melody)
   claim opening_chars().is_prefix_of(word)
 
-  position_is_ascii(first)
-  position_is_ascii(last)
   spec start = position_bytes(first).map(byte => Char(byte))
   spec end = position_bytes(last).map(byte => Char(byte)) + [']']
-  prove word == opening_chars() + [' '] + start + [' '] + end
-  prove word + rest == opening_chars() + ([' '] + (start + ([' '] + (end + rest))))
   word_goes_on(state, [], opening_chars(), [' '] + (start + ([' '] + (end + rest))), melody)
   heading_goes_on(state, opening_chars(), start, [' '] + (end + rest), melody)
   heading_goes_on(state, opening_chars() + [' '] + start, end, rest, melody)
@@ -431,8 +410,6 @@ proof fn heading_goes_on(state: State, word: [Char], more: [Char], rest: [Char],
   require is_open_heading(word) and every char in more { not char.is_space() }
   claim after_text(state, word, [' '] + (more + rest), melody)
     == after_text(state, word + [' '] + more, rest, melody)
-
-  prove ([' '] + (more + rest))[1..] == more + rest
 
   word_goes_on(state, word + [' '], more, rest, melody)
 }
@@ -490,10 +467,6 @@ proof fn refrains_start_runs(runs: [Run], refrains: Refrains) {
     if each is some(refrain) {
       any run in runs { run.start == refrain.start }
     }
-  } by {
-    if each is some(refrain) {
-      prove refrains.by_note[refrain.start] == refrain and is_edge(refrains.by_note, refrain.start)
-    }
   }
 }
 
@@ -515,17 +488,6 @@ proof fn refrain_is_next(runs: [Run], at: Int, refrains: Refrains, refrain: Refr
   }
 
   refrains_start_runs(runs, refrains)
-  prove every each in refrains.by_note {
-    if each is some(other) {
-      other.start <= runs[at].start or (at + 1 < runs.size and other.start >= runs[at + 1].start)
-    }
-  }
-
-  prove every each in refrains.by_note {
-    if each is some(other) and other.start == runs[at].start { other == refrain }
-  }
-
-  prove is_edge(refrains.by_note, runs[at].start) == (refrain.start == runs[at].start)
 }
 
 proof fn shared_run_is_read(
@@ -566,12 +528,10 @@ proof fn shared_run_is_read(
         melody,
       )
       prove after_word(state, word, melody) == done.with_row(started)
-      prove (['\n'] + later)[1..] == later
       prove after_text(state, word, ['\n'] + later, melody)
         == after_text(done.with_row(started), [], later, melody)
       run_is_read(done, started, runs[..at], run, rest, melody)
     } else {
-      prove state == done.with_row(runs[..at]) and text == later
       run_is_read(done, runs[..at], runs[..at], run, rest, melody)
     }
   }
@@ -676,13 +636,8 @@ proof fn row_is_read(rows: [[Run]], runs: [Run], refrains: Refrains, rest: [Char
     prove known_before(by_note, runs, 0) == first_state(melody).refrains
     prove known_before(by_note, runs, runs.size) == by_note
   } else if by_note.find_where(each => each is none) is some(own) {
-    own_notes_have_a_stretch(by_note, own)
     prove runs.size > 0
   }
-
-  prove state_before(rows, runs, 0, by_note) == state
-  prove state_before(rows, runs, runs.size, by_note)
-    == State { refrains: by_note, rows: rows + [runs] }
 }
 
 proof fn file_is_read(rows: [[Run]], refrains: Refrains, at: Int, melody: Melody) {
@@ -701,9 +656,6 @@ proof fn file_is_read(rows: [[Run]], refrains: Refrains, at: Int, melody: Melody
     spec text = row_chars(rows[at], song.refrains, melody) + later
     file_is_read(rows, refrains, at + 1, melody)
     row_is_read(rows[..at], rows[at], refrains, later, melody)
-    prove rows[..at] + [rows[at]] == rows[..at + 1]
-    prove after_text(state, [], text, melody) == song
-    word_ends(state, [], [], '\n', text, state, melody)
     prove file_chars(song, at, melody) == text or file_chars(song, at, melody) == ['\n'] + text
   }
 }
