@@ -1,4 +1,6 @@
 // A melody with its verses, and what each verse puts under each of its notes.
+part song_rules
+
 import ./lyric { Lyric }
 import ./melody { Melody, Note, Position }
 import ./refrain { Refrain, Refrains }
@@ -52,20 +54,6 @@ pub proof fn opens_as_it_was_saved(song: Song) {
   claim if song.words_text() returns text { Song.new(song.melody.value, text) == song }
 
   words.reads_back(song.verses, song.melody.value)
-}
-
-spec fn agree_apart_from(a: Verse, b: Verse, refrain: Refrain?) -> Bool {
-  a.refrains == b.refrains and every note in 0..a.note_count {
-    a.refrains.on(note) is none
-      or a.refrains.on(note) == refrain
-      or a.phrase_on(note) == b.phrase_on(note)
-  }
-}
-
-spec fn has_copied(now: Verse, was: Verse, source: Verse, refrain: Refrain) -> Bool {
-  share_refrains(now, source)
-    and differ_only_within(now, was, refrain)
-    and now.own_phrases() == was.own_phrases()
 }
 
 // Gives every verse the words and pins that one of them has in a note's refrain, if it's in one.
@@ -149,34 +137,6 @@ pub Clash is Shown {
   fn text(self) -> Text { "verse {@verse + 1} {@obstacle.message} {@position}" }
 }
 
-// Says that a refrain with `source`'s words would split a verse's hold from its syllable, give its
-// leftovers to the other verses, or take the place of its words.
-pub spec fn has_obstacle(
-  obstacle: Obstacle,
-  verse: Verse,
-  source: Verse,
-  refrain: Refrain,
-  note: Int,
-) -> Bool {
-  0 <= note < verse.note_count and verse.note_count == source.note_count and match obstacle {
-    :hold => (note == refrain.start or note == refrain.end)
-      and verse.lyric_on(note) is some(lyric)
-      and lyric.syllable is none
-    :leftovers => refrain.has(note) and verse.leftovers_after(note).size > 0
-    :other_words => refrain.has(note)
-      and verse.lyric_on(note) is not none
-      and verse.lyric_on(note) != source.lyric_on(note)
-  }
-}
-
-pub spec fn is_clear(verse: Verse, source: Verse, refrain: Refrain) -> Bool {
-  every note in 0..verse.note_count {
-    not has_obstacle(:hold, verse, source, refrain, note)
-      and not has_obstacle(:leftovers, verse, source, refrain, note)
-      and not has_obstacle(:other_words, verse, source, refrain, note)
-  }
-}
-
 // Returns the first note where a verse has the obstacle to a refrain with `source`'s words.
 fn find_obstacle(obstacle: Obstacle, verse: Verse, source: Verse, refrain: Refrain) -> Size? {
   require refrain.start < refrain.end <= verse.note_count and source.note_count == verse.note_count
@@ -226,63 +186,6 @@ fn Song.clash(self, source: Size, refrain: Refrain) -> Clash? {
   }
 
   none
-}
-
-spec fn has_gathered(
-  now: Verse,
-  was: Verse,
-  verses: [Frozen<Verse>],
-  start: Int,
-  end: Int,
-) -> Bool {
-  every note in 0..was.note_count {
-    now.has_pin_on(note)
-      == (was.has_pin_on(note)
-        or (start <= note < end
-          and not was.is_held(note)
-          and any verse in verses { verse.has_pin_on(note) }))
-  }
-}
-
-// Says that no verse has lost a syllable, a hold or a breath, that each is on the same note or left
-// over after the same one, and that a pinned syllable is still pinned.
-pub spec fn keeps_words(now: Song, was: Song) -> Bool {
-  now.melody == was.melody
-    and now.verses.size == was.verses.size
-    and every at, verse in was.verses {
-      every note in 0..verse.note_count {
-        now.verses[at].leftovers_after(note) == verse.leftovers_after(note)
-          and (verse.lyric_on(note) is none
-            or (now.verses[at].lyric_on(note) == verse.lyric_on(note)
-              and (now.verses[at].has_pin_on(note) or not verse.has_pin_on(note))))
-      }
-    }
-}
-
-// Says that a verse has `source`'s words in a new refrain, with the pins of all the `verses` apart
-// from those on its held notes, and that it's as it was on every other note.
-spec fn has_gained(
-  now: Verse,
-  was: Verse,
-  source: Verse,
-  verses: [Frozen<Verse>],
-  refrain: Refrain,
-) -> Bool {
-  now.note_count == was.note_count
-    and was.note_count == source.note_count
-    and every note in 0..was.note_count {
-      now.leftovers_after(note) == was.leftovers_after(note)
-        and if refrain.has(note) {
-          now.refrains.on(note) == refrain
-            and now.lyric_on(note) == source.lyric_on(note)
-            and now.has_pin_on(note)
-              == (not source.is_held(note) and any verse in verses { verse.has_pin_on(note) })
-        } else {
-          now.refrains.on(note) == was.refrains.on(note)
-            and now.lyric_on(note) == was.lyric_on(note)
-            and now.has_pin_on(note) == was.has_pin_on(note)
-        }
-    }
 }
 
 // Pins each of a refrain's notes that some verse has pinned, unless it's held.
@@ -348,7 +251,6 @@ pub fn Song.dissolve(edit self, refrain: Refrain) {
 
   var verses = @verses
   for edit each in verses { each.edit_value((edit verse) => verse.dissolve(refrain)) }
-
   @verses = verses
 }
 
@@ -474,11 +376,6 @@ fn Song.in_visiting_order(self, places: [Place], verse: Size) -> List<Place> {
   }
 
   shared + own
-}
-
-proof fn loose_end_is_shared(song: Song, end: Place, verse: Size) {
-  require song.is_loose_end(end) and verse < song.verses.size
-  claim song.is_visited(song.place_in(verse, end), verse)
 }
 
 // Returns the first loose end after `place`, or else starts again from the top of the song.

@@ -1,6 +1,6 @@
 // One verse's words, and which notes they fall on. A "note" here is always a sung note, numbered
 // from 0, so a verse has no way to put anything on a rest.
-part verse_lemmas
+part verse_rules, verse_lemmas
 
 import ./lyric { Lyric }
 import ./refrain { Refrain, Refrains }
@@ -275,58 +275,6 @@ pub spec fn Verse.has_pin_on(self, note: Int) -> Bool {
   any phrase in @phrases { phrase.is_pinned and phrase.start == note }
 }
 
-// Returns the lyrics that are left over straight after a note.
-pub spec fn Verse.leftovers_after(self, note: Int) -> [Lyric] {
-  if note < 0 or note >= @note_count { return [] }
-  phrase = @phrase_on(note)
-  if phrase.end == note + 1 and phrase.lyrics.size > phrase.end - phrase.start {
-    phrase.lyrics[phrase.end - phrase.start..]
-  } else {
-    []
-  }
-}
-
-// Says that every lyric is on the same note, or left over after the same one.
-pub spec fn sings_the_same(a: Verse, b: Verse) -> Bool {
-  a.note_count == b.note_count and every note in 0..a.note_count {
-    a.lyric_on(note) == b.lyric_on(note) and a.leftovers_after(note) == b.leftovers_after(note)
-  }
-}
-
-pub spec fn differ_only_in_pins(a: Verse, b: Verse) -> Bool {
-  a.phrases.size == b.phrases.size and every at, phrase in a.phrases {
-    phrase.start == b.phrases[at].start
-      and phrase.end == b.phrases[at].end
-      and phrase.lyrics == b.phrases[at].lyrics
-  }
-}
-
-// Says that two verses differ only in one refrain, or with none, only in their own words and pins.
-pub spec fn differ_only_within(a: Verse, b: Verse, refrain: Refrain?) -> Bool {
-  a.refrains == b.refrains and every note in 0..a.note_count {
-    a.refrains.on(note) == refrain or a.phrase_on(note) == b.phrase_on(note)
-  }
-}
-
-pub spec fn differ_only_in_refrains(a: Verse, b: Verse) -> Bool {
-  a.refrains == b.refrains and every note in 0..a.note_count {
-    a.refrains.on(note) is not none or a.phrase_on(note) == b.phrase_on(note)
-  }
-}
-
-// Says that `now` has all that `was` has on each note that's in a refrain in both.
-pub spec fn keeps_other_refrains(now: Verse, was: Verse) -> Bool {
-  now.note_count == was.note_count and every note in 0..now.note_count {
-    now.refrains.on(note) is none
-      or was.refrains.on(note) is none
-      or now.phrase_on(note) == was.phrase_on(note)
-  }
-}
-
-pub spec fn Verse.own_phrases(self) -> [Frozen<Phrase>] {
-  @phrases.filter(phrase => @refrains.on(phrase.start) is none)
-}
-
 // Says that the pins are the same, and so are the words of every phrase but one.
 spec fn differ_only_in(a: Verse, b: Verse, phrase: Int) -> Bool {
   a.note_count == b.note_count
@@ -516,13 +464,6 @@ pub fn Verse.unpin(edit self, phrase: Size) {
   proof joining_keeps_words(old @phrases, @phrases, phrase)
 }
 
-pub spec fn has_added(now: Verse, was: Verse, refrain: Refrain) -> Bool {
-  sings_the_same(now, was) and keeps_other_refrains(now, was) and every note in 0..now.note_count {
-    now.refrains.on(note) == (if refrain.has(note) { some(refrain) } else { was.refrains.on(note) })
-      and now.has_pin_on(note) == was.has_pin_on(note)
-  }
-}
-
 // Makes a refrain of the words that the verse has on its notes. Nothing moves.
 pub fn Verse.add_refrain(edit self, refrain: Refrain) {
   proved require refrain.start < refrain.end <= @note_count and @refrains.refusal(refrain) is none
@@ -559,17 +500,6 @@ pub fn Verse.add_refrain(edit self, refrain: Refrain) {
   if cuts_end { @unpin(@spot_of(refrain.end).phrase) }
   prove sings_the_same(self, old self)
   prove keeps_other_refrains(self, old self)
-}
-
-pub spec fn has_dissolved(now: Verse, was: Verse, refrain: Refrain) -> Bool {
-  sings_the_same(now, was)
-    and keeps_other_refrains(now, was)
-    and differ_only_in_pins(now, was)
-    and every note in 0..now.note_count {
-      is_new_pin = note == refrain.start or (note == refrain.end and now.refrains.on(note) is none)
-      now.refrains.on(note) == (if refrain.has(note) { none } else { was.refrains.on(note) })
-        and now.has_pin_on(note) == (is_new_pin or was.has_pin_on(note))
-    }
 }
 
 // Makes a refrain's words the verse's own. Pins take over from its edges, so nothing moves.
@@ -645,13 +575,6 @@ pub fn Verse.copy_refrain(edit self, source: Verse, refrain: Refrain) {
   prove @phrases
     == (old @phrases)[..first] + source.phrases[source_first..source_end] + (old @phrases)[end..]
   prove old @phrases == (old @phrases)[..first] + (old @phrases)[first..end] + (old @phrases)[end..]
-}
-
-// Says that two verses have the same refrains, with the same words, pins and leftovers in them.
-pub spec fn share_refrains(a: Verse, b: Verse) -> Bool {
-  a.refrains == b.refrains and every note in 0..a.note_count {
-    a.refrains.on(note) is none or a.phrase_on(note) == b.phrase_on(note)
-  }
 }
 
 // A phrase's lyrics are on its notes in order, and those that aren't are its leftovers. None is

@@ -349,6 +349,7 @@ fn Reader.read_word(edit self, word: Str, melody: Melody) {
   }
 }
 
+// This states `Verse.of`'s claims in the model's terms.
 fn verse_of(take passages: List<Passage>, refrains: Frozen<Refrains>) -> Verse {
   proved require make_a_verse(passages, refrains.value)
   claim result.refrains == refrains
