@@ -165,7 +165,13 @@ fn Editor.insert(edit self, added: Lyric) {
     @notice = "This note is now pinned, since the one before it is unfilled."
   }
 
+  spec pinned = @verse()
+  spec edited = pinned.refrains.on(@end() - 1)
+  prove @end() == (old self).end() and keeps_edges((old self).verse(), pinned, edited)
   @song.insert(@cursor, added)
+  prove keeps_edges(pinned, @verse(), edited)
+  prove keeps_edges((old self).verse(), @verse(), edited)
+    and keeps_edges(@verse(), (old self).verse(), edited)
 }
 
 fn Editor.delete(edit self) {

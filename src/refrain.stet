@@ -64,6 +64,11 @@ pub fn Refrains.stretch_from(self, first: Size) -> Size? {
 // Returns why a refrain can't be added, if there's a reason.
 pub fn Refrains.refusal(self, refrain: Refrain) -> Refusal? {
   require refrain.start < refrain.end <= @by_note.size
+  claim (result is none)
+    == ((every note in refrain.start..refrain.end { @by_note[note] is none })
+      and any note, each in @by_note {
+        each is none and (note < refrain.start or note >= refrain.end)
+      })
 
   if @by_note[refrain.start..refrain.end].any(each => each is not none) { return :overlaps }
   has_own_note = @by_note[refrain.end..].has(none) or @by_note[..refrain.start].has(none)

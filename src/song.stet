@@ -5,8 +5,8 @@ import ./lyric { Lyric }
 import ./melody { Melody, Note, Position }
 import ./refrain { Refrain, Refrains }
 import ./verse {
-  Spot, Verse, complete_phrases, differ_only_within, has_added, has_dissolved, share_refrains,
-  sings_the_same,
+  Spot, Verse, complete_phrases, differ_only_within, has_added, has_dissolved, keeps_other_refrains,
+  share_refrains, sings_the_same,
 }
 import ./words
 
@@ -240,6 +240,8 @@ pub fn Song.make_refrain(edit self, source: Size, refrain: Refrain) {
     each.edit_value((edit verse) => verse.add_refrain(refrain))
   }
 
+  prove every verse in verses { verse.refrains == verses[source].refrains }
+  prove every at, verse in verses { keeps_other_refrains(verse.value, was[at].value) }
   share(edit verses, source, refrain.start)
   @verses = verses
 }

@@ -473,7 +473,9 @@ pub fn Verse.add_refrain(edit self, refrain: Refrain) {
   // Pins cut the phrases, until the refrain's edges can take over from them.
   cuts_start = @spot_of(refrain.start).offset > 0
   cuts_end = refrain.end < @note_count and @spot_of(refrain.end).offset > 0
+  prove @refrains.on(refrain.start) is none and (not cuts_end or @refrains.on(refrain.end) is none)
   if cuts_start { @pin(refrain.start) }
+  prove differ_only_within(self, old self, none)
   if cuts_end { @pin(refrain.end) }
   prove @has_phrase_from(refrain.start) and @has_phrase_from(refrain.end)
   prove differ_only_within(self, old self, none) and sings_the_same(self, old self)

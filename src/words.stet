@@ -283,6 +283,7 @@ fn Reader.add_refrain(edit self, word: Str, melody: Melody) {
     none => @refrains.add(refrain)
   }
 
+  prove @refrains.by_note == with_refrain((old @refrains).by_note, refrain)
   @row().push(Passage { start })
 }
 
