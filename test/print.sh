@@ -12,3 +12,15 @@ awk 'BEGIN {
 
 "$PROGRAM" tune words --print > sheet
 test "$(grep -o 'ya  *lei-_* li' sheet | wc -l)" -eq 100000
+
+# Then the second half of each bar is a refrain, whose words are printed just once.
+awk 'BEGIN {
+  for (bar = 1; bar <= 10000; bar++) print "[refrain " bar ".6 " bar ".10] a-man _ _ _"
+  for (verse = 0; verse < 10; verse++) {
+    for (bar = 1; bar <= 10000; bar++) print (bar == 1 ? "[verse]" : "[next]") " ya lei- _ _ li"
+  }
+}' > words
+
+"$PROGRAM" tune words --print > sheet
+test "$(grep -o 'ya  *lei-_* li' sheet | wc -l)" -eq 100000
+test "$(grep -o 'a- *man_' sheet | wc -l)" -eq 10000
