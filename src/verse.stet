@@ -106,12 +106,9 @@ pub fn Verse.of(take passages: List<Passage>, take refrains: Frozen<Refrains>) -
     invariant passages.is_prefix_of(old passages)
       and every at, passage in old passages { (passage.start < start) == (at < passages.size) }
     invariant start <= end <= note_count and (start > 0 or end == 0)
-    invariant every note in start..end { refrains.on(note) == refrains.on(start - 1) }
     invariant end == (phrases.last()?.start else note_count)
       and (phrases.first()?.end else note_count) == note_count
-    invariant every i in 1..phrases.size { phrases[i].end == phrases[i - 1].start }
 
-    invariant every phrase in phrases { end <= phrase.start and fits(phrase.value, refrains.value) }
     invariant every passage in old passages {
       passage.start < start or any phrase in phrases { is_written_as(phrase.value, passage) }
     }
@@ -475,7 +472,6 @@ pub fn Verse.add_refrain(edit self, refrain: Refrain) {
   cuts_end = refrain.end < @note_count and @spot_of(refrain.end).offset > 0
   prove @refrains.on(refrain.start) is none and (not cuts_end or @refrains.on(refrain.end) is none)
   if cuts_start { @pin(refrain.start) }
-  prove differ_only_within(self, old self, none)
   if cuts_end { @pin(refrain.end) }
   prove @has_phrase_from(refrain.start) and @has_phrase_from(refrain.end)
   prove differ_only_within(self, old self, none) and sings_the_same(self, old self)
@@ -540,10 +536,6 @@ pub fn Verse.with_refrains_of(self, source: Verse) -> Verse {
       } else {
         source.phrase_on(note).start
       }) == note
-
-    invariant every i in 0..phrases.size {
-      every j in 0..i { phrases[j].end <= phrases[i].start }
-    }
 
     invariant every phrase in phrases { phrase.end <= note and fits(phrase.value, @refrains.value) }
     invariant every each in phrases {

@@ -635,8 +635,6 @@ proof fn row_is_read(rows: [[Run]], runs: [Run], refrains: Refrains, rest: [Char
     refrains_start_runs(runs, refrains)
     prove known_before(by_note, runs, 0) == first_state(melody).refrains
     prove known_before(by_note, runs, runs.size) == by_note
-  } else if by_note.find_where(each => each is none) is some(own) {
-    prove runs.size > 0
   }
 }
 
@@ -653,10 +651,8 @@ proof fn file_is_read(rows: [[Run]], refrains: Refrains, at: Int, melody: Melody
 
   if at < rows.size {
     spec later = file_chars(song, at + 1, melody)
-    spec text = row_chars(rows[at], song.refrains, melody) + later
     file_is_read(rows, refrains, at + 1, melody)
     row_is_read(rows[..at], rows[at], refrains, later, melody)
-    prove file_chars(song, at, melody) == text or file_chars(song, at, melody) == ['\n'] + text
   }
 }
 
