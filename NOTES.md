@@ -1,20 +1,21 @@
 # Notes
 
 ## Open questions
-- Which verse should Up and Down reach from a refrain? For now the cursor keeps its verse on leaving one. Coming from a verse's row to a refrain on another line, it takes the first verse going down and the last going up, as on any line.
-- When should Tab visit a refrain's unfilled notes and leftovers? For now they come ahead of the first verse's, as their row does, and the cursor keeps its verse there.
+None.
 
 ## Rules that must always hold
 1. In each verse, every sung note has exactly one syllable, new or held, or is shown as unfilled. A rest has none.
-2. Adding or removing a syllable moves only the later ones before the next pinned note, within its own refrain or stretch. A pinned syllable stays on its note until I unpin it.
+2. Adding, removing or joining syllables moves only the later ones before the next pinned note, within its own refrain or stretch. A pinned syllable stays on its note until I unpin it.
 3. No syllable that I typed is lost or reordered. One that has no note stays visible as left over until it gets one.
 4. Each syllable is printed beneath its own note, in every verse, or once for all of them in a refrain.
 5. The sheet has every note once, in order, and its lines break at bar lines.
 6. When I open a song again, my words, stops, pins, breaths and refrains are as I left them, and my melody file is untouched.
 7. A stop never has a note of its own, and adding one moves no syllable.
 8. A miscounted bar between two written bar lines never silently becomes a full bar and a short one.
-9. Every verse sings the same words on a refrain's notes, and no typing, deleting or unpinning moves a syllable into or out of a refrain.
+9. Every verse sings the same words on a refrain's notes, and no typing, deleting, joining or unpinning moves a syllable into or out of a refrain.
 10. Making or dissolving a refrain takes no syllable, hold or breath from any verse, and moves none off its note.
+11. A join loses and reorders no letter, stop, hold or breath.
+12. One Ctrl-Z after a join gives back the words as they were just before it.
 
 ## Other rules
 - A pin belongs to one verse, or in a refrain to all of them.
@@ -33,6 +34,10 @@
 - A breath after a hold stays when that hold is removed.
 - A hold may carry on after a rest.
 - A syllable can't contain a hyphen, `_`, `/`, `[`, `]`, `✓` or a space. A paste is taken whole or refused whole.
+- A join never reaches across a pin, or the edge of a refrain, even from a leftover. The first of the two may be pinned, and then the joined syllable is.
+- A join is refused while a syllable that's being retyped is blank. One that's refused leaves an open syllable open.
+- Up and Down keep the cursor's verse on leaving a refrain. Coming from a verse's row to a refrain on another line, they take the first verse going down and the last going up, as on any line.
+- Tab visits the refrains' unfilled notes and leftovers ahead of the first verse's, as their row comes first, and the cursor keeps its verse there.
 - Ctrl-R on a verse's leftover, or past its last note, is refused at once. On a refrain's, it dissolves that refrain.
 - While I'm marking, the arrows, Home, End and Tab move. Undo and redo are refused like any edit.
 - A refrain may be a single note, and may have rests inside it. A line that has only those rests has the verses' rows, and no `R.` row.
