@@ -5,6 +5,9 @@ pub const hyphen = '-'
 pub const hold_mark = '_'
 pub const breath_mark = '/'
 
+// This goes between two words that are sung on one note. It's a letter like any other.
+const tie = "‿"
+
 // A word processor may write U+2010, a non-breaking hyphen or an en dash.
 pub fn is_hyphen(char: Char) -> Bool {
   char == hyphen or char is '\u{2010}' | '\u{2011}' | '\u{2013}'
@@ -37,6 +40,12 @@ pub type Spelling = Text where is_spelling(it)
 
 // A syllable has a hyphen if its word goes on.
 pub data Syllable { spelling: Spelling, has_hyphen: Bool = false }
+
+// Returns the two as one syllable, which ends as the second does.
+pub fn Syllable.joined_to(self, next: Syllable) -> Syllable {
+  letters = "{@spelling}{if @has_hyphen { "" } else { tie }}{next.spelling}"
+  Syllable { ..next, spelling: Spelling.of(letters) else panic("two spellings don't make one") }
+}
 
 pub data Lyric {
   syllable: Syllable?,  // This is none for a hold.
@@ -83,4 +92,14 @@ test "a spelling may have any letters that can be seen" {
   expect Spelling.of(each("ḥa", "h\u{323}a", "3ein", "ma'", "ʿī,")) is not none
   expect Spelling.of(each("", "a b", "a-", "_", "a/", "[]", "\u{323}", "a\x1b", "a\u{a0}")) is none
   expect Spelling.of(each(",", "...", "؟a", "a✓", "a\u{2010}b")) is none
+}
+
+test "any two spellings can be joined, with a tie unless they're in one word" {
+  spellings = ["ya", "li,", "\u{323}a", "夜", "❤", "\u{fe0f}1", "🇪", "\u{1100}", "‿"]
+  first = Spelling.of(each(spellings)) else panic("bad spelling")
+  second = Spelling.of(each(spellings)) else panic("bad spelling")
+  (has_hyphen, between) = each((true, ""), (false, "\u{203f}"))
+  next = Syllable { spelling: second, has_hyphen: each(false, true) }
+  joined = Syllable { spelling: first, has_hyphen }.joined_to(next)
+  expect joined.spelling == "{first}{between}{second}" and joined.has_hyphen == next.has_hyphen
 }

@@ -31,6 +31,11 @@ pub table Refusal | message: Str {
   pinned          | "That syllable is pinned. Enter retypes it, and Ctrl-P unpins it."
   nothing_to_hold | "There's no syllable here to hold."
   held_note       | "This note is held. Pin the one where its syllable starts."
+  join_held       | "This syllable has a hold after it, so it can't be joined to the next."
+  join_breath     | "This syllable has a breath after it, so it can't be joined to the next."
+  join_last       | "There's no next syllable to join."
+  join_over_pin   | "A join can't cross a pin. Unpin it first."
+  join_over_edge  | "A join can't cross the edge of a refrain."
 }
 
 pub Refusal is Shown {
@@ -386,6 +391,29 @@ pub fn Verse.replace(edit self, spot: Spot, take lyric: Lyric) {
 
   @phrases[spot.phrase].edit_value((edit phrase) => { phrase.lyrics[spot.offset] = lyric })
   proof splice(self, old self, spot, 1, [old lyric])
+}
+
+// Returns why a phrase's last syllable can't be joined to another.
+fn Verse.join_refusal(self, phrase: Size) -> Refusal {
+  if @phrases[phrase + 1..].all(later => later.lyrics.is_empty()) { return :join_last }
+  if @refrains.is_edge(@phrases[phrase].end) { :join_over_edge } else { :join_over_pin }
+}
+
+// Makes one syllable of the one at the spot and the next, and shifts the later lyrics in its phrase
+// back by a note.
+pub fn Verse.join(edit self, spot: Spot) {
+  require spot.phrase < @phrases.size and @lyric_at(spot)?.syllable is not none
+
+  lyrics = @phrases[spot.phrase].lyrics
+  first = lyrics[spot.offset].syllable else panic("there's no syllable to join")
+  if lyrics[spot.offset].has_breath_after { fail Refusal.join_breath }
+  next = lyrics.get(spot.offset + 1) else fail @join_refusal(spot.phrase)
+  second = next.syllable else fail Refusal.join_held
+  joined = Lyric { ..next, syllable: first.joined_to(second) }
+  @phrases[spot.phrase].edit_value((edit phrase) => {
+    phrase.lyrics[spot.offset] = joined
+    _ = phrase.lyrics.remove(spot.offset + 1)
+  })
 }
 
 // Pins a note, whether it's unfilled or starts a syllable. Nothing moves.

@@ -93,3 +93,28 @@ test "words stay on their own side of a refrain's edge, which needs no pin" {
   verse.remove(verse.spot_of(2))
   expect verse.picture() == "a b (c) y . ."
 }
+
+test "a join brings the later lyrics back as far as the pin, and its first syllable may be pinned" {
+  var verse = verse_of(6, "a b _ c d e")
+  verse.pin(4)
+  verse.add(0, "x")
+  verse.join(verse.spot_of(1))
+  expect verse.picture() == "x a‿b _ c >d e"
+  verse.join(verse.spot_of(4))
+  expect verse.picture() == "x a‿b _ c >d‿e ."
+}
+
+test "a join can't pass a hold, a breath, a pin or the edge of a refrain" {
+  var verse = verse_of(8, "a _ b c d e f")
+  verse.replace(verse.spot_of(2), Lyric { ..lyric_of("b"), has_breath_after: true })
+  verse.pin(4)
+  verse.pin(7)
+  verse.add_refrain(Refrain { start: 5, end: 6 })
+  was = verse
+  expect verse.join(verse.spot_of(0)) fails :join_held
+  expect verse.join(verse.spot_of(2)) fails :join_breath
+  expect verse.join(verse.spot_of(3)) fails :join_over_pin
+  expect verse.join(verse.spot_of(each(4, 5))) fails :join_over_edge
+  expect verse.join(verse.spot_of(6)) fails :join_last
+  expect verse == was
+}
