@@ -22,6 +22,7 @@ pub type Command =
   | close   // closes the syllable at the cursor, or cancels marking
   | backspace
   | delete
+  | join  // makes one syllable of the one at the cursor and the next
   | toggle_pin
   | left
   | right
@@ -45,6 +46,7 @@ table Refusal       | message: Str {
   not_a_letter      | "A syllable can't have that character there."
   no_syllable       | "There's no syllable on this note."
   nothing_before    | "There's no syllable just before this note."
+  join_blank        | "This syllable has no letters to join."
   paste_too_long    | "A paste can have at most {max_paste_size.with_commas()} characters."
   leftover_unpinned | "Only a note can be pinned. Make room, or unpin the next note."
   no_loose_ends     | "Every note is filled, and nothing is left over."
@@ -215,6 +217,14 @@ fn Editor.delete_keeping_breath(edit self) {
     spot = Spot { ..@cursor.spot, offset: @cursor.spot.offset - 1 }
     @change_marks(spot, Lyric { ..@lyric_at(spot), has_breath_after: true })
   }
+}
+
+// Closing a blank syllable would remove it, and the next two would be joined in its place.
+fn Editor.join(edit self) {
+  if @is_erased() { fail Refusal.join_blank }
+  if @verse().lyric_at(@cursor.spot)?.syllable is none { fail Refusal.no_syllable }
+  @draft = none
+  @song.join(@cursor)
 }
 
 fn Editor.toggle_pin(edit self) {
@@ -593,7 +603,14 @@ fn Editor.run(edit self, command: Command) {
   if @mark is not none and not works_while_marking(command) { fail Refusal.marking }
 
   // These deal with an open syllable in their own ways.
-  if command is not :type_char(_) | :paste(_) | :backspace | :retype | :delete | :undo | :redo {
+  if command is not :type_char(_)
+      | :paste(_)
+      | :backspace
+      | :retype
+      | :delete
+      | :join
+      | :undo
+      | :redo {
     _ = @close()
   }
 
@@ -604,6 +621,7 @@ fn Editor.run(edit self, command: Command) {
     :close => @mark = none
     :backspace => @backspace()
     :delete => @delete_keeping_breath()
+    :join => @join()
     :toggle_pin => @toggle_pin()
     :left => @cursor.spot = @verse().spot_before(@cursor.spot) else @cursor.spot
     :right => @cursor.spot = @verse().spot_after(@cursor.spot) else @cursor.spot
@@ -631,6 +649,7 @@ pub fn Editor.apply(edit self, command: Command) {
         | :retype
         | :backspace
         | :delete
+        | :join
         | :toggle_pin
         | :add_verse
         | :remove_verse

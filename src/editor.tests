@@ -8,6 +8,7 @@ table command_for(char: Char) -> Command {
   '⎋'  => :close
   '⌫'  => :backspace
   '⌦'  => :delete
+  '⁀'  => :join
   '^'  => :toggle_pin
   '↑'  => :step(:up, 20)
   '↓'  => :step(:down, 20)
@@ -650,7 +651,7 @@ test "another verse's words have to match the refrain's, and its later ones stay
 test "while marking, only moving works, and Esc cancels" {
   marking = after_in(song_a, "x y ↶→→→®→")
   var editor = copy marking
-  editor.apply(each(:paste("a"), command_for(each("a -_/,⏎⌫⌦^⊕⊖↶↷".char_list()))))
+  editor.apply(each(:paste("a"), command_for(each("a -_/,⏎⌫⌦⁀^⊕⊖↶↷".char_list()))))
   expect editor == Editor { ..marking, notice: Refusal.marking.message }
 
   editor.apply(command_for(each("←→↓⇤⇥↹".char_list())))
@@ -673,4 +674,94 @@ test "a refrain can be dissolved from one of its leftovers" {
   editor = after_in("[refrain 1.1 1.1] a b [verse] c", "→®")
   expect editor.words() == "[1.1] a b [1.2] c"
     and editor.verse().note_at(editor.cursor.spot) is none
+}
+
+const seven_notes = "time: 4/4\nC:4 D E F | G A B r"
+const one_too_many = "ya ḥa-bī-bi ya a-mān _"
+
+test "two words are joined with a tie, in one undo step" {
+  was = after("→→→→", one_too_many, seven_notes)
+  joined = after("→→→→⁀", one_too_many, seven_notes)
+  expect was.song.leftover_count() == 1 and joined.song.is_all_placed()
+  expect joined.notes() == "ya ḥa- bī- bi ya‿a- mān _" and joined.cursor == was.cursor
+  expect after("→→→→⁀↶", one_too_many, seven_notes).song == was.song
+  expect after("→→→→⁀↶↷", one_too_many, seven_notes).song == joined.song
+}
+
+test "a word's syllables are joined with nothing between them, and a third can follow" {
+  once = after("→⁀", one_too_many, seven_notes)
+  expect once.notes() == "ya ḥabī- bi ya a- mān _"
+
+  twice = after("→⁀⁀", one_too_many, seven_notes)
+  expect twice.notes() == "ya ḥabībi ya a- mān _ []" and twice.song.unfilled_count() == 1
+  expect after("→⁀⁀↶", one_too_many, seven_notes).song == once.song
+}
+
+test "a joined syllable has the second one's holds and breaths, and other verses are unchanged" {
+  editor = after("⁀", "ya lēl _ _ / ya [verse] fil lei-li", seven_notes)
+  expect editor.words() == "ya‿lēl _ _ / ya [verse] fil lei-li"
+  expect after("⁀", "ya lēl / _ ya").words() == "ya‿lēl / _ ya"
+}
+
+test "leftovers can be joined, to each other and to the last note's syllable" {
+  (words, to_h) = ("a b c d e f g h i", "→".repeat(7))
+  expect after("{to_h}⁀", words, seven_notes).words() == "a b c d e f g h‿i"
+
+  placed = after("{to_h}⁀←⁀", words, seven_notes)
+  expect placed.notes() == "a b c d e f g‿h‿i" and placed.song.is_all_placed()
+}
+
+test "a join leaves stops where they are, and its tie is an ordinary letter" {
+  expect after("⁀", "li, ya", seven_notes).words() == "li,‿ya"
+  expect after("⁀⏎⌫⌫⌫⏎", "li, ya", seven_notes).words() == "li,"
+  expect after("⁀", "li,-ya!").words() == "li,ya!"
+}
+
+test "a join that's refused says why, and changes nothing" {
+  ticket = "ya _ lēl / a-mān"
+  (words, keys, reason) = each(
+    (ticket, "", "a hold after it"),
+    (ticket, "→", "no syllable"),
+    (ticket, "→→", "a breath after it"),
+    (ticket, "→→→→", "no next syllable"),
+    (ticket, "→→→→→", "no syllable"),
+    (ticket, "→x", "a hold after it"),
+    ("a b c", "⏎⌫", "no letters"),
+    ("a b c d e f g", "⇥", "no syllable"),
+    ("a [1.2] b", "", "cross a pin"),
+    ("a [1.4] b", "", "cross a pin"),
+    ("a b [1.2] c", "→", "cross a pin"),
+    ("a [1.2]", "", "no next syllable"),
+    ("a b c", "→®®←", "edge of a refrain"),
+    ("a b c", "→®®", "edge of a refrain"),
+  )
+  was = after(keys, words, seven_notes)
+  editor = after("{keys}⁀", words, seven_notes)
+  expect editor.notice.contains(reason) and editor == Editor { ..was, notice: editor.notice }
+}
+
+test "a syllable that's being typed is the first of the two, and is undone apart from the join" {
+  joined = after("ya⁀", "a-mān", seven_notes)
+  expect joined.words() == "ya‿a-mān" and joined.typed_letters() is none
+  expect after("ya⁀↶", "a-mān", seven_notes).words() == "ya a-mān"
+  expect after("ya⁀x↶", "a-mān", seven_notes).words() == "ya‿a-mān"
+  expect after("⏎⌫u⁀", "a-mān").words() == "umān" and after("⏎⌫u⁀↶", "a-mān").words() == "u-mān"
+}
+
+test "a rest or the melody's breath doesn't stop a join" {
+  tune = "C:4 r D / E F"
+  expect after("⁀", "a b c d", tune).notes() == "a‿b c d []"
+
+  editor = after("⁀→⁀", "a b c d", tune)
+  expect editor.notes() == "a‿b c‿d [] []" and editor.song.melody.value == melody.parse(tune)
+}
+
+test "a join keeps its pin, and moves nothing from the next one on" {
+  expect after("⁀", "[1.1] a b c [2.1] d").notes() == "a‿b c [] d [] []"
+  expect after("⁀", "[1.1] a b c [2.1] d").words() == "[1.1] a‿b c [2.1] d"
+}
+
+test "a join in a refrain is every verse's" {
+  expect after_in(song_b, "↓→→→→⁀").words() == song_b.replace("a-mān", "amān")
+  expect after_in(song_b, "↓→→→→⁀⇤↑").notes() == "ya lei- li ya amān _ [] ḥa- bī- bi _"
 }

@@ -306,6 +306,7 @@ spec fn has_obeyed(was: Editor, now: Editor, command: Command) -> Bool {
       has_typed_with(was, now, text.char_list().flat_map(letter_of), types_stops(command))
     :backspace => has_backspaced(was, now)
     :delete => has_deleted(was, now)
+    :join => stays_put(was, now.song, was.note(), -1)
     :toggle_pin =>
       keeps_syllables(was, now.song) and stays_put(was, now.song, was.note(), was.note())
     :retype | :close | :left | :right | :step(_, _) | :verse_start | :verse_end =>

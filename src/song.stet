@@ -113,6 +113,12 @@ pub fn Song.replace(edit self, place: Place, take lyric: Lyric) {
   share(edit @verses, place.verse, start)
 }
 
+pub fn Song.join(edit self, place: Place) {
+  start = @start_of(place)
+  @verses[place.verse].edit_value((edit verse) => verse.join(place.spot))
+  share(edit @verses, place.verse, start)
+}
+
 pub fn Song.pin(edit self, index: Size, note: Size) {
   @verses[index].edit_value((edit verse) => verse.pin(note))
   share(edit @verses, index, note)
