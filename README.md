@@ -42,6 +42,7 @@ On the sheet, `✓` is a breath, `r` a rest, `[]` an unfilled note, and `[+2]` s
 | Enter | Retype the syllable at the cursor. Enter again or Esc closes it. |
 | Backspace | Take back a letter, a hold or a breath. |
 | Delete | Remove a hold, or a syllable with its holds and their breaths. |
+| Ctrl-T | Join the syllable at the cursor with the next, on one note. Later ones move back, as far as the next pin. |
 | Ctrl-P | Pin or unpin this note, in this verse. |
 | Ctrl-R | Start marking a refrain, make the marked one, or dissolve the one at the cursor. |
 | Arrows, Home, End | Move among the notes, verses and leftovers. |
@@ -50,7 +51,9 @@ On the sheet, `✓` is a breath, `r` a rest, `[]` an unfilled note, and `[+2]` s
 | Ctrl-Z, Ctrl-Y | Undo or redo. |
 | Ctrl-Q | Quit. |
 
-To place leftovers, remove a syllable or a hold before them, or unpin the note after them.
+To place leftovers, remove a syllable or a hold before them, join two syllables, or unpin the note after them.
+
+Ctrl-T makes `ya a-mān` into `ya‿a-mān`, and `ḥa-bī-bi` into `ḥabī-bi`. The joined syllable has the second one's hyphen, holds and breaths, and `‿` is one of its letters. It works on leftovers, and on a syllable that you're still typing. It's refused if the first has a hold or a breath of its own after it, or if a pin or the edge of a refrain comes between the two.
 
 You can also paste words, up to 10,000 characters (code points) at a time, or write the words file by hand, with the same marks and stops. `[verse]` starts a verse there, and `[3.1]` pins bar 3's first note, counting rests.
 

@@ -327,3 +327,25 @@ test "a refrain is saved, printed and opened again, and dissolving it leaves no 
     expect not run_command("tune words --print").stdout.contains("R.")
   })
 }
+
+test "Ctrl-T joins two syllables, which are saved and printed on one note" with scenarios {
+  with_tune(() => {
+    (right, ctrl_t, ctrl_y, ctrl_z) = ("\x1b[C", "\x14", "\x19", "\x1a")
+    write_file("tune", "title: Layali\ntime: 4/4\nC:4 D E F | G A B r")
+    write_file("words", "[verse] ya ḥa-bī-bi ya a-mān _")
+    app = start_editor()
+    press(app, "", "1 left over")
+    press(app, "{right.repeat(4)}{ctrl_t}", "All placed")
+    expect screen(app).contains("│ ya‿a- mān__") and screen(app).contains("Verse 1, note 2.1")
+    press(app, ctrl_z, "1 left over")
+    press(app, ctrl_y, "All placed")
+    app.type_text(ctrl_q)
+    expect app.wait_for_exit(1s) == 0
+    expect read_file("words") == "[verse]\nya ḥa-bī-bi ya‿a-mān _\n"
+    expect run_command("tune words --print").stdout.contains("""
+         │ C  D   E   F  │ G     A   B ✓ r │
+         │ 4  4   4   4  │ 4     4   4   4 │
+      1. │ ya ḥa- bī- bi │ ya‿a- mān__     │
+      """)
+  })
+}

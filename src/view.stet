@@ -12,8 +12,8 @@ pub data App {
 }
 
 const help: [Str] = [
-  "- hyphen   _ hold   / breath   Enter retype   Del remove   ^P pin   Tab next gap",
-  "Arrows move   ^N/^K add/remove verse   ^R refrain   ^Z undo   ^Y redo   ^Q quit",
+  "- hyphen  _ hold  / breath  ^T join  Enter retype  Del remove  ^Z undo  ^Y redo",
+  "Arrows move  Tab next gap  ^P pin  ^R refrain  ^N/^K add/remove verse  ^Q quit",
 ]
 
 const marking_help = "Arrows move   ^R make the refrain   Esc cancel   ^Q quit"
@@ -26,6 +26,7 @@ fn command_for(event: Event, page_width: Size) -> Command? {
     :key(:backspace, :plain) => :backspace
     :key(:char('h'), :ctrl) => :backspace  // as some terminals send it
     :key(:delete, :plain) => :delete
+    :key(:char('t'), :ctrl) => :join
     :key(:char('p'), :ctrl) => :toggle_pin
     :key(:left, :plain) => :left
     :key(:right, :plain) => :right

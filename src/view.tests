@@ -178,6 +178,7 @@ fn sent_keys() -> List<(Text, Command)> {
     ("\x7f", :backspace),
     ("\x08", :backspace),
     ("\x1b[3~", :delete),
+    ("\x14", :join),
     ("\x10", :toggle_pin),
     ("\x1b[A", :step(:up, 80)),
     ("\x1bOA", :step(:up, 80)),
@@ -232,10 +233,16 @@ test "in a refrain, the cursor is in its row, whichever verse it came from" {
   expect window.press(right).text().contains("Verse 2, note 3.1")
 }
 
-test "the help has Ctrl-R, and the screen shows the marking until it ends" {
-  var window = Window.new(three_bars, "[verse] a b c d [verse]")
-  expect window.press("").text().contains("^R refrain   ^Z undo   ^Y redo   ^Q quit")
+test "the help shows every key at 80 columns" {
+  var window = Window.new(three_bars)
+  expect window.press("").text().trim_end().ends_with("""
+    - hyphen  _ hold  / breath  ^T join  Enter retype  Del remove  ^Z undo  ^Y redo
+    Arrows move  Tab next gap  ^P pin  ^R refrain  ^N/^K add/remove verse  ^Q quit
+    """)
+}
 
+test "the screen shows the marking until it ends" {
+  var window = Window.new(three_bars, "[verse] a b c d [verse]")
   marking = window.press("{right}{ctrl_r}{right}{right}")
   expect marking.text().contains("Verse 1, note 1.4\nMarking a refrain from 1.2")
 
