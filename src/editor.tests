@@ -252,7 +252,7 @@ test "a stray syllable that's pasted inside a hold and erased leaves the hold wh
   expect editor.words() == "a _ _ _ b"
 }
 
-const all_keys = "ab -_/←→⏎⌫⌦^↑↓⇤⇥↹⊕⊖↶↷"
+const all_keys = "ab -_/←→⏎⌫⌦⁀^↑↓⇤⇥↹⊕⊖↶↷"
 
 fn key_for(choice: u8) -> Char { all_keys.char_list()[Int(choice) % all_keys.char_count()] }
 
@@ -275,9 +275,10 @@ test "whatever is pressed, no syllable goes astray, and the song can be saved" (
       now = editor.song.verses[index]
       if index != before.cursor.verse { expect now == was }
 
-      // Only typing and erasing change the syllables, and only the pin key takes a pin away.
+      // Only typing, joining and erasing change the syllables, and only the pin key takes a pin
+      // away.
       is_erased = before.typed_letters() == ""
-      if key is not 'a' | 'b' | '⌫' | '⌦' and not is_erased {
+      if key is not 'a' | 'b' | '⌫' | '⌦' | '⁀' and not is_erased {
         expect spellings(now.value) == spellings(was.value)
       }
 
@@ -307,7 +308,7 @@ test "undoing everything gives the first words, and redoing it gives the last" (
 }
 
 // Letters and erasing come up more often than the other keys.
-const model_keys = "abab c-_/_←→→⏎⌫⌫⌫⌦^^↑↓⇤⇥↹⊕⊖↶↷⎋[,؟✓{key_model.other_hyphens}"
+const model_keys = "abab c-_/_←→→⏎⌫⌫⌫⌦⁀⁀^^↑↓⇤⇥↹⊕⊖↶↷⎋[,؟✓{key_model.other_hyphens}"
 const pasted_keys = "abc  -_/_[.…✓{key_model.other_hyphens}"
 
 type Press = key(u8) | another_key(u8) | paste([u8; 5], size: u8)
@@ -335,6 +336,7 @@ fn run_model(edit model: Model, command: Command) {
     :retype => return model.enter()
     :backspace => return model.backspace()
     :delete => return model.delete()
+    :join => return model.join()
     else => _ = model.close()
   }
 
@@ -434,7 +436,7 @@ test "so does marking any two notes in any verse, and then dissolving" {
 }
 
 test "so do any three editing keys in a row" {
-  keys = "a -_/,←→⏎⌫⌦^".char_list()
+  keys = "a -_/,←→⏎⌫⌦⁀^".char_list()
   opening = each(Opening.all).keys
   for first in keys {
     for second in keys {
@@ -492,6 +494,27 @@ test "wherever another hyphen is typed or pasted, it does just what the plain on
   plain.apply(if is_pasted { :paste("-a-b") } else { :type_char('-') })
   other.apply(if is_pasted { :paste("{hyphen}a{hyphen}b") } else { :type_char(hyphen) })
   expect other == plain
+}
+
+// Returns the words file, without the signs that only say where a syllable ends.
+fn Editor.sung(self) -> Text { @words().replace(" ", "").replace("-", "").replace("‿", "") }
+
+test "wherever a join is tried, it loses nothing, and one undo takes it back" (
+  opening: Opening,
+  presses: List<Press>,
+) {
+  var editor = after(opening.keys)
+  for command in presses.map(each => each.command()) {
+    editor.apply(command)
+    var joined = copy editor
+    joined.apply(:join)
+    expect joined.sung() == editor.sung() and joined.cursor == editor.cursor
+    expect (joined.song == editor.song) == not joined.notice.is_empty()
+    if joined.song == editor.song { continue }
+
+    joined.apply(:undo)
+    expect joined.song == editor.song and joined.cursor == editor.cursor
+  }
 }
 
 // Returns the words, and whether the syllable at the cursor is blank for now.

@@ -173,6 +173,17 @@ pub fn Model.delete(edit self) {
   @run() = run
 }
 
+// Only a pin or the edge of a refrain ends a run, so the two have to be in the same one.
+pub fn Model.join(edit self) {
+  offset = @cursor.offset
+  if @letters == "" or offset + 1 >= @run().size { fail Refused {} }
+  (first, second) = (@run()[offset], @run()[offset + 1])
+  if first.text == "_" or second.text == "_" or first.has_breath { fail Refused {} }
+  text = [first.text, second.text].join(if first.has_hyphen { "" } else { "\u{203f}" })
+  @run() = @run()[..offset] + [Item { ..second, text }] + @run()[offset + 2..]
+  (@letters, @before_adding) = (none, none)
+}
+
 // Returns whether there was an open syllable that still had letters.
 pub fn Model.close(edit self) -> Bool {
   letters = @letters.take() else return false
