@@ -221,6 +221,10 @@ fn Editor.delete_keeping_breath(edit self) {
 
 // Closing a blank syllable would remove it, and the next two would be joined in its place.
 fn Editor.join(edit self) {
+  proved require @mark is none
+  claim succeeds == (old self).can_join()
+  claim if succeeds { has_joined(old self, self) }
+
   if @is_erased() { fail Refusal.join_blank }
   if @verse().lyric_at(@cursor.spot)?.syllable is none { fail Refusal.no_syllable }
   @draft = none
@@ -658,12 +662,26 @@ pub fn Editor.apply(edit self, command: Command) {
     self == Editor { ..old self, notice: @notice }
   }
 
+  // A join is refused only if it has to be, and is an undo step of its own.
+  claim if command is :join {
+    if (old self).can_join() {
+      has_joined(old self, self) and @past.last()?.song == old @song and @mark is none
+    } else {
+      self == Editor { ..old self, notice: @notice } and not @notice.is_empty()
+    }
+  }
+
+  // Undo is refused only while marking, or if there's no step to take back.
+  claim if command is :undo and old @mark is none and (old @past).last() is some(version) {
+    @song == version.song
+  }
+
   // A pinned syllable stays on its note, unless it's the one that's being edited.
   claim if command is not :undo | :redo | :add_verse | :remove_verse | :refrain {
     keeps_pinned(
       old self,
       @song,
-      old @draft is not none or command is :delete | :toggle_pin,
+      old @draft is not none or command is :delete | :join | :toggle_pin,
       types_stops(command),
     )
   }

@@ -282,6 +282,20 @@ spec fn has_deleted(was: Editor, now: Editor) -> Bool {
     and (now.ahead() == later or not deleted.is_hold())
 }
 
+// Says that the syllable at the cursor and the next have become one, which is closed, and that no
+// letter, stop, hold or breath is lost or reordered.
+spec fn has_joined(was: Editor, now: Editor) -> Bool {
+  now.cursor == was.cursor
+    and now.draft is none
+    and stays_put(was, now.song, was.note(), -1)
+    and verse.has_joined_at(now.verse(), was.verse(), was.cursor.spot)
+    and verse.sung(now.verse().words()) == verse.sung(was.verse().words())
+}
+
+spec fn Editor.can_join(self) -> Bool {
+  @mark is none and not @is_erased() and @verse().can_join(@cursor.spot)
+}
+
 // Says that nothing has changed in the song, except that an erased syllable may have been removed.
 spec fn has_only_closed(was: Editor, now: Song) -> Bool {
   if not was.is_erased() { return now == was.song }
@@ -306,7 +320,7 @@ spec fn has_obeyed(was: Editor, now: Editor, command: Command) -> Bool {
       has_typed_with(was, now, text.char_list().flat_map(letter_of), types_stops(command))
     :backspace => has_backspaced(was, now)
     :delete => has_deleted(was, now)
-    :join => stays_put(was, now.song, was.note(), -1)
+    :join => has_joined(was, now)
     :toggle_pin =>
       keeps_syllables(was, now.song) and stays_put(was, now.song, was.note(), was.note())
     :retype | :close | :left | :right | :step(_, _) | :verse_start | :verse_end =>
@@ -375,13 +389,13 @@ proof fn pinned_syllables_stay(was: Editor, now: Editor, command: Command) {
     keeps_pinned(
       was,
       now.song,
-      was.draft is not none or command is :delete | :toggle_pin,
+      was.draft is not none or command is :delete | :join | :toggle_pin,
       types_stops(command),
     )
   }
 
   if command is not :undo | :redo | :add_verse | :remove_verse | :refrain {
-    spec spares_cursor = was.draft is not none or command is :delete | :toggle_pin
+    spec spares_cursor = was.draft is not none or command is :delete | :join | :toggle_pin
     cursor_verse_keeps_pins(was, now, command)
     prove every index in 0..was.song.verses.size {
       keeps_pinned_in(was, now.song, index, spares_cursor, types_stops(command))
@@ -399,7 +413,7 @@ proof fn cursor_verse_keeps_pins(was: Editor, now: Editor, command: Command) {
     was,
     now.song,
     was.cursor.verse,
-    was.draft is not none or command is :delete | :toggle_pin,
+    was.draft is not none or command is :delete | :join | :toggle_pin,
     types_stops(command),
   )
 }
@@ -472,4 +486,14 @@ proof fn stop_keeps_spelling(was: Lyric, now: Lyric, stop: Char) {
   claim keeps_spelling(spelling_of(was), spelling_of(now), true)
 
   prove without_stops("{stop}") == []
+}
+
+// One undo after a join gives back the song as it was just before it, even if a syllable was open.
+pub fn undo_takes_back_join(was: Editor) -> ProofOnly<Bool> {
+  claim result
+
+  var editor = copy was
+  editor.apply(:join)
+  editor.apply(:undo)
+  proof_only(not was.can_join() or editor.song == was.song)
 }

@@ -403,6 +403,29 @@ fn Verse.join_refusal(self, phrase: Size) -> Refusal {
 // back by a note.
 pub fn Verse.join(edit self, spot: Spot) {
   require spot.phrase < @phrases.size and @lyric_at(spot)?.syllable is not none
+  spec was = (old @phrases)[spot.phrase]
+  claim succeeds == (old self).can_join(spot)
+  claim if fails { self == old self }
+  claim differ_only_in(self, old self, spot.phrase)
+  claim differ_only_within(self, old self, @refrains.on(was.start))
+  claim if succeeds {
+    @lyric_at(spot) is some(joined)
+      and is_join_of(joined, was.lyrics[spot.offset], was.lyrics[spot.offset + 1])
+      and @phrases[spot.phrase].lyrics
+        == was.lyrics[..spot.offset] + [joined] + was.lyrics[spot.offset + 2..]
+  }
+
+  claim if succeeds { has_joined_at(self, old self, spot) }
+
+  // No letter, stop, hold or breath is lost or reordered.
+  claim sung(@words()) == sung((old self).words())
+
+  // Nothing changes on an earlier note, or from the next pin on.
+  claim every note in 0..@note_count {
+    if note < was.start + spot.offset or note >= was.end {
+      @lyric_on(note) == (old self).lyric_on(note)
+    }
+  }
 
   lyrics = @phrases[spot.phrase].lyrics
   first = lyrics[spot.offset].syllable else panic("there's no syllable to join")
@@ -414,6 +437,9 @@ pub fn Verse.join(edit self, spot: Spot) {
     phrase.lyrics[spot.offset] = joined
     _ = phrase.lyrics.remove(spot.offset + 1)
   })
+
+  proof splice(self, old self, spot, 2, [joined])
+  proof join_keeps_what_is_sung(self, old self, spot)
 }
 
 // Pins a note, whether it's unfilled or starts a syllable. Nothing moves.

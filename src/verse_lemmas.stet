@@ -172,3 +172,18 @@ pub proof fn phrases_decide_notes(a: Verse, b: Verse) {
       or (a.lyric_on(note) == b.lyric_on(note) and a.has_pin_on(note) == b.has_pin_on(note))
   }
 }
+
+proof fn join_keeps_what_is_sung(now: Verse, was: Verse, spot: Spot) {
+  require has_joined_at(now, was, spot)
+  claim sung(now.words()) == sung(was.words())
+
+  spec at = was.index_of(spot)
+  spec words = was.words()
+  joined_is_sung_alike(now.words()[at], words[at], words[at + 1])
+  prove words == words[..at] + [words[at]] + [words[at + 1]] + words[at + 2..]
+}
+
+proof fn joined_is_sung_alike(joined: Lyric, first: Lyric, second: Lyric) {
+  require is_join_of(joined, first, second)
+  claim sung_in(joined) == sung_in(first) + sung_in(second)
+}

@@ -1,4 +1,4 @@
-// The terms that a verse's claims about refrains use.
+// The terms that a verse's claims about refrains and joins use.
 part of verse
 
 // Says that two verses have the same refrains, with the same words, pins and leftovers in them.
@@ -76,4 +76,42 @@ pub spec fn has_dissolved(now: Verse, was: Verse, refrain: Refrain) -> Bool {
       now.refrains.on(note) == (if refrain.has(note) { none } else { was.refrains.on(note) })
         and now.has_pin_on(note) == (is_new_pin or was.has_pin_on(note))
     }
+}
+
+// Says that a syllable with no breath is followed straight by another, in the same phrase.
+pub spec fn Verse.can_join(self, spot: Spot) -> Bool {
+  phrase = @phrases.get(spot.phrase) else return false
+  first = phrase.lyrics.get(spot.offset) else return false
+  second = phrase.lyrics.get(spot.offset + 1) else return false
+  not first.is_hold() and not first.has_breath_after and not second.is_hold()
+}
+
+pub spec fn is_join_of(joined: Lyric, first: Lyric, second: Lyric) -> Bool {
+  both = joined.syllable else return false
+  start = first.syllable else return false
+  end = second.syllable else return false
+  between: [u8] = if start.has_hyphen { [] } else { "\u{203f}" }
+  both.spelling.bytes == start.spelling.bytes + between + end.spelling.bytes
+    and both.has_hyphen == end.has_hyphen
+    and joined.has_breath_after == second.has_breath_after
+    and not first.has_breath_after
+}
+
+// Says that the syllable at a spot and the next have become one, and that no other lyric has
+// changed.
+pub spec fn has_joined_at(now: Verse, was: Verse, spot: Spot) -> Bool {
+  at = was.index_of(spot)
+  spot.phrase < now.phrases.size
+    and now.lyric_at(spot) is some(joined)
+    and is_spliced(now, was, spot, 2, [joined])
+    and is_join_of(joined, was.words()[at], was.words()[at + 1])
+}
+
+// Returns the letters, stops, holds and breaths in order, with no sign of where a syllable ends.
+pub spec fn sung(lyrics: [Lyric]) -> [Int] { lyrics.flat_map(each => sung_in(each)) }
+
+spec fn sung_in(lyric: Lyric) -> [Int] {
+  breath: [Int] = if lyric.has_breath_after { ['/'] } else { [] }
+  syllable = lyric.syllable else return ['_'] + breath
+  utf8_chars(syllable.spelling.bytes).filter(code => code != '\u{203f}') + breath
 }
