@@ -51,6 +51,13 @@ fn main() {
   terminal.add("\x1b[Hya-".bytes)
   wait_for(terminal, edit screen, "1. │ ya- la")
   wait_for(terminal, edit screen, "Left over in verse 1 after 1250.8: end")
+
+  // Joining it to the next brings every later syllable back.
+  terminal.add("\x1b[H\x14".bytes)
+  wait_for(terminal, edit screen, "1. │ yala la")
+  wait_for(terminal, edit screen, "All placed")
+  terminal.add("\x1a".bytes)
+  wait_for(terminal, edit screen, "1 left over")
   terminal.add("\x11".bytes)
 
   // Read to the end, since it can't end while the terminal's buffer is full.
