@@ -92,7 +92,7 @@ A proof covers every input, but doesn't rule out a panic.
 
 **Refrains**
 - Every verse has the same words, pins and leftovers in a refrain. No two refrains overlap, and the verses always have a note of their own.
-- Typing, pasting, Backspace, Delete, pinning and unpinning take no syllable or hold into or out of a refrain.
+- Typing, pasting, Backspace, Delete, joining, pinning and unpinning take no syllable or hold into or out of a refrain.
 - Making or dissolving a refrain takes no syllable, hold, hyphen or breath from any verse. Each stays on its note, or left over after the same one, and a pinned syllable stays pinned.
 - Given two notes, a refrain is refused for just the reasons above. Otherwise it has the words and pins that are described there, and nothing changes on another note. Dissolving one adds just the pins that are described.
 - While you're marking, a key that would edit changes nothing but the notice.
@@ -106,7 +106,14 @@ A proof covers every input, but doesn't rule out a panic.
 - A paste of more than 10,000 characters is refused before any of it is typed.
 - Delete on a hold takes just that hold, and keeps any breath after it.
 - Adding or removing a verse leaves the others and the refrains alone, apart from closing a blank syllable. A command that's refused changes nothing but the notice, though a refrain that's refused also ends the marking.
-- Only tested: which characters are stops, that a fair command isn't refused, that the pin key pins or unpins, how much Backspace erases, where a newly typed syllable ends, where a typed hyphen, hold or breath goes, that typing keeps the holds and breaths before the cursor, that erasing a syllable, Backspace and pinning keep the other holds and breaths, where the cursor moves, and what an undo step covers.
+- Only tested: which characters are stops, that a fair command isn't refused, that the pin key pins or unpins, how much Backspace erases, where a newly typed syllable ends, where a typed hyphen, hold or breath goes, that typing keeps the holds and breaths before the cursor, that erasing a syllable, Backspace and pinning keep the other holds and breaths, where the cursor moves, and what an undo step covers, apart from a join's.
+
+**Joining**
+- A join loses and reorders no letter, stop, hold or breath. The joined syllable is spelled and ends as described above, and is closed, with the cursor on it. Every other lyric is as it was, and in the same order.
+- It changes no pin, no other verse's own words, nothing on an earlier note, and nothing from the next pin on.
+- It's refused for just the reasons above, or if there's no syllable at the cursor or none after it, if the one at the cursor is blank while it's retyped, or if you're marking. Then it gives a notice, and changes nothing else.
+- One undo straight after a join gives back the song as it was just before it.
+- That the two make a spelling that's allowed is checked on every join. Only tested: which reason a refusal gives, and that Ctrl-T and Ctrl-Z give these commands.
 
 **What's left to do**
 - The counts are the number of unfilled notes, and of lyrics that have no note, with a refrain's counted once. "All placed" means that every note of every verse is filled, and nothing else has been typed. A syllable that's blank while it's retyped still counts.
