@@ -84,53 +84,67 @@ You can also paste words, up to 10,000 characters (code points) at a time, or wr
 
 ## What's proved
 
-A proof covers every input, but doesn't rule out a panic.
+A proof covers every input, but doesn't rule out a panic. The proofs start from a melody that has been read, and from the editor's commands. Reading the melody and its bars, reading words that were written by hand, and which key gives which command are only tested.
+
+Below, a *lyric* is a syllable or a hold. A syllable is *open* while you type or retype it, and *blank* if you've erased all its letters while retyping it.
 
 **Notes and syllables**
-- Every verse has as many notes as its melody has sung ones. Lining it up gives each exactly one syllable or hold, in order, or marks it unfilled. A rest gets none, and a hold always has a syllable before it.
-- Adding or removing a syllable changes nothing on an earlier note, or from the next pin on. Adding, pinning and unpinning lose and reorder nothing, and removing takes only the hold, or the syllable with its holds and their breaths. Whatever has no note is among the verse's leftovers.
-
-**Refrains**
-- Every verse has the same words, pins and leftovers in a refrain. No two refrains overlap, and the verses always have a note of their own.
-- Typing, pasting, Backspace, Delete, joining, pinning and unpinning take no syllable or hold into or out of a refrain.
-- Making or dissolving a refrain takes no syllable, hold, hyphen or breath from any verse. Each stays on its note, or left over after the same one, and a pinned syllable stays pinned.
-- Given two notes, a refrain is refused for just the reasons above. Otherwise it has the words and pins that are described there, and nothing changes on another note. Dissolving one adds just the pins that are described.
-- While you're marking, a key that would edit changes nothing but the notice.
-- Only tested: which notes and which verse Ctrl-R takes, when marking starts and ends, and the wording of a refusal.
+- In every verse, each sung note has exactly one lyric, in order, or is marked unfilled. A rest has none, and a hold always has a syllable before it.
+- Adding or removing a lyric changes nothing on an earlier note, or from the next pin on. Adding, pinning and unpinning lose and reorder nothing, and removing takes only the hold, or the syllable with its holds and their breaths. Whatever has no note is among the verse's leftovers.
+- That's proved of each change to a verse. One key may make several changes, and the next list says what's proved of them together.
 
 **The editor's commands**
-- Typing or pasting adds just its letters at the cursor, and changes no earlier syllable's letters, except to put stops on the end of the last one. The later lyrics keep their order, holds, hyphens and breaths, except that closing a syllable whose letters were all erased may take its holds.
+- Typing or pasting adds just its letters at the cursor, and changes no earlier syllable's letters, except to put stops on the end of the last one. The later syllables keep their order. They keep their holds, hyphens and breaths too, but that's only tested if the open syllable was blank.
 - Typing, pasting, Enter, Backspace, Delete, pinning and moving about lose and reorder no syllable, apart from the open one, which Backspace may shorten or erase, and the one at the cursor, which Delete takes.
-- None of those changes another verse's own words, moves a syllable that's before the cursor, or changes a note from the next pin on. Nor does one unpin or move a pinned syllable, unless it's the one that's being retyped, deleted or unpinned.
+- None of those changes another verse's own words, moves a syllable off a note before the cursor, or changes a note from the next pin on. Nor does one unpin or move a pinned syllable, unless it's the one that's being retyped, deleted or unpinned.
 - Typing a stop moves no syllable, hold, hyphen, breath or pin. That no syllable begins with a stop is checked whenever one is typed, pasted or read.
 - A paste of more than 10,000 characters is refused before any of it is typed.
 - Delete on a hold takes just that hold, and keeps any breath after it.
-- Adding or removing a verse leaves the others and the refrains alone, apart from closing a blank syllable. A command that's refused changes nothing but the notice, though a refrain that's refused also ends the marking.
-- Only tested: which characters are stops, that a fair command isn't refused, that the pin key pins or unpins, how much Backspace erases, where a newly typed syllable ends, where a typed hyphen, hold or breath goes, that typing keeps the holds and breaths before the cursor, that erasing a syllable, Backspace and pinning keep the other holds and breaths, where the cursor moves, and what an undo step covers, apart from a join's.
+- Adding or removing a verse leaves the others and the refrains alone, apart from closing a blank syllable, which removes it.
+- A command that's refused changes nothing but the notice, though a refrain that's refused also ends the marking.
+- Only tested:
+  - that typing keeps the holds, hyphens and breaths before the cursor, and that Backspace, pinning, and deleting or erasing a syllable keep the other syllables';
+  - where a typed hyphen, hold or breath goes, where a new syllable ends, and which characters are stops;
+  - how much Backspace erases, that the pin key pins or unpins, and where the cursor moves;
+  - that no command is refused without cause, and how much one undo takes back, except for a join.
 
 **Joining**
 - A join loses and reorders no letter, stop, hold or breath. The joined syllable is spelled and ends as described above, and is closed, with the cursor on it. Every other lyric is as it was, and in the same order.
 - It changes no pin, no other verse's own words, nothing on an earlier note, and nothing from the next pin on.
-- It's refused for just the reasons above, or if there's no syllable at the cursor or none after it, if the one at the cursor is blank while it's retyped, or if you're marking. Then it gives a notice, and changes nothing else.
+- It's refused for just the reasons above, or if there's no syllable at the cursor or none after it, if the one at the cursor is blank, or if you're marking a refrain. Then it gives a notice, and changes nothing else.
 - One undo straight after a join gives back the song as it was just before it.
-- That the two make a spelling that's allowed is checked on every join. Only tested: which reason a refusal gives, and that Ctrl-T and Ctrl-Z give these commands.
+- That the two make a spelling that's allowed is checked on every join. Which reason a refusal gives is only tested.
 
-**What's left to do**
-- The counts are the number of unfilled notes, and of lyrics that have no note, with a refrain's counted once. "All placed" means that every note of every verse is filled, and nothing else has been typed. A syllable that's blank while it's retyped still counts.
-- Tab finds the next place where a phrase's unfilled notes or leftovers start, or else the song's first, and finds none only when all is placed. It takes a refrain's in just one verse. That those come first, and putting all this in the header and on the screen, are only tested.
+**Refrains**
+- Every verse has the same words, pins and leftovers in a refrain. No two refrains overlap, and the verses always have a note of their own.
+- Typing, pasting, Backspace, Delete, joining, pinning and unpinning take no lyric into or out of a refrain.
+- Making or dissolving a refrain takes no syllable, hold, hyphen or breath from any verse. Each stays on its note, or left over after the same one, and a pinned syllable stays pinned.
+- A refrain between two notes is refused for just the reasons above. Otherwise it has the words and pins that are described there, and nothing changes on another note. Dissolving one adds just the pins that are described.
+- While you're marking, a command that would edit changes nothing but the notice.
+- Only tested: which notes and which verse Ctrl-R takes, when marking starts and ends, and the wording of a refusal.
+
+**Unfilled notes and leftovers**
+- The counts of unfilled notes and of leftovers are exact, with a refrain's counted once. "All placed" means that every note of every verse is filled, and nothing is left over. A blank syllable still fills its note.
+- Tab finds the next place where unfilled notes or leftovers start, and after the last it finds the first. It finds none only when all is placed, and finds a refrain's just once.
+- Only tested: that Tab visits the refrains before the verses, and that the header shows these counts.
 
 **The layout**
-- The lines have every note once and in order. A line ends at a bar line unless that bar is too wide for it.
-- In a line's rows, each note's length, and its syllable, hold or `[]` in every verse, or once in the refrain's row, start in the column of its name. No row has a syllable anywhere else, and a line has just the rows of words that it should. No two pieces of a row overlap.
-- Those rows fit the page, by the width of the text that's in them, unless the line is a single note. So does its row of bar numbers.
+- The sheet's lines have every note once and in order. A line ends at a bar line unless that bar is too wide for it.
+- Each note's length, and its syllable, hold or `[]`, start in the same column as its name. That holds in every verse's row, or for a refrain's note, in the row `R.` alone. No row has a syllable anywhere else, and nothing in a row overlaps.
+- A line fits the page, with its bar numbers, unless it's a single note. Letters are measured by Stet's Unicode tables, which a terminal or a font may not follow.
 - On the printed sheet, a row of the title or the legend fits the page, unless it's a single word, or a sign with its word.
 - The list of leftovers has every lyric that has no note.
-- Only tested: the rows' labels, that a refrain's leftovers are listed only once, that the margin and the notes take no more room than they need, the `[+2]` sign's number, which notes get a breath, a bar line or a hold's line, the leftovers' order, headings and breaths, that the title and the legend are whole and have as much on each row as fits, and turning the rows into the printed page or the screen, with its scrolling. A letter's width is taken from Stet's Unicode tables.
+- Only tested:
+  - turning those lines and that list into the printed page or the screen, with its scrolling;
+  - which notes get a breath, a bar line or a hold's line, the rows' labels, and the number in `[+2]`;
+  - the leftovers' order, headings and breaths, and that a refrain's are listed only once;
+  - that the title and the legend are whole, and that no room is wasted.
 
 **Saving**
-- The text that's saved for a song reads back, under the same melody, as exactly that song: its verses, refrains, syllables, stops, holds, hyphens, breaths, pins and leftovers. The verse always has the letters that are being typed, so that text has them too.
+- The text that's saved for a song reads back as exactly that song, if the melody hasn't changed: its verses, refrains, syllables, stops, holds, hyphens, breaths, pins and leftovers. That includes the letters of an open syllable.
 - A save skips the write only if every verse equals the copy that was kept at the last save or load.
-- Only tested: keeping that copy, when a save is tried, and that the text reaches the disk whole. The limits in package.stet keep the program from writing any file but WORDS, apart from the lock and the temporary file that a save puts beside it.
+- The limits in package.stet keep the program from writing any file but the words file, and the lock and the temporary file that a save puts beside it.
+- Only tested: that the kept copy is right, when a save is tried, that the text reaches the disk whole, and that another program's changes aren't overwritten.
 
 ## How the rest is tested
 
