@@ -1,7 +1,8 @@
 // These tests run the real main on a simulated machine.
 import extra/tui
 import server/scenarios {
-  CommandResult, HostProcess, becomes_true, read_file, run_command, start_command, wait, write_file,
+  CommandResult, HostProcess, becomes_true, read_file, remove_file, run_command, start_command,
+  wait, write_file,
 }
 
 fn with_tune(story: fn()) {
@@ -160,6 +161,55 @@ test "of two editors on one file, the second to save says so and prints its word
     second.type_text(ctrl_q)
     expect second.wait_for_exit(1s) == 1 and screen(second).contains("[verse]")
     expect read_file("words") == "[verse]\nya\n"
+  })
+}
+
+fn start_and_save_lei_li() -> HostProcess {
+  write_file("tune", "title: Layali\ntime: 4/4\nC:4 D E F | G A B r")
+  write_file("words", "[verse] ya")
+  app = start_editor()
+  app.type_text("\x1b[Flei-li ")
+  expect becomes_true(2s, () => read_file("words") == "[verse]\nya lei-li\n")
+  app
+}
+
+test "words that were overwritten after the last save are printed on quitting" with scenarios {
+  with_tune(() => {
+    app = start_and_save_lei_li()
+    write_file("words", "[verse] ya")
+    app.type_text(ctrl_q)
+    expect app.wait_for_exit(1s) == 1 and read_file("words") == "[verse] ya"
+    expect screen(app).contains("ya lei-li")
+    expect app.terminal_output().contains("another program has changed the words file")
+  })
+}
+
+test "quitting is quiet if the saved file was removed, or written again with the same text"
+    with scenarios {
+  with_tune(() => {
+    app = start_and_save_lei_li()
+    if each(true, false) {
+      remove_file("words")
+    } else {
+      write_file("words", "[verse]\nya lei-li\n")
+    }
+
+    app.type_text(ctrl_q)
+    expect app.wait_for_exit(1s) == 0 and screen(app).is_blank()
+    expect read_file("words") == "[verse]\nya lei-li\n"
+  })
+}
+
+test "after only looking, quitting is quiet and writes nothing, whatever became of the file"
+    with scenarios {
+  with_tune(() => {
+    write_file("words", "[verse] ya")
+    app = start_editor()
+    press(app, "\x1b[C", "note 1.2")
+    other: Text? = each("[verse] fil", none)
+    if other is some(text) { write_file("words", text) } else { remove_file("words") }
+    app.type_text(ctrl_q)
+    expect app.wait_for_exit(1s) == 0 and screen(app).is_blank() and read_file("words") == other
   })
 }
 
