@@ -1,5 +1,6 @@
 // These tests run the real main on a simulated machine.
 import extra/tui
+import ./editor { Command }
 import server/scenarios {
   CommandResult, HostProcess, becomes_true, read_file, remove_file, run_command, start_command,
   wait, write_file,
@@ -210,6 +211,59 @@ test "after only looking, quitting is quiet and writes nothing, whatever became 
     if other is some(text) { write_file("words", text) } else { remove_file("words") }
     app.type_text(ctrl_q)
     expect app.wait_for_exit(1s) == 0 and screen(app).is_blank() and read_file("words") == other
+  })
+}
+
+// The last three are what another program does to the words file.
+type Happening = move | add_letter | undo | pause | overwrite | write_again | remove
+
+table keys_of(happening: Happening) -> List<(Text, Command)> {
+  :move       => [("\x1b[C", :right)]
+  :add_letter => [("x", :type_char('x'))]
+  :undo       => [("\x1a", :undo)]
+  else        => []
+}
+
+test "after any three things happen, edited words end up in the file or printed" with scenarios {
+  with_tune(() => {
+    (tune, words, foreign) = (melody.parse("C:4 D r | E F"), "[verse] ya _ / lēl", "[verse] fil")
+    write_file("words", words)
+    (app, first) = (start_editor(), Song.new(tune, words))
+    var editor = Editor.new(first), is_edited = false, left_by_others: Text? = words
+    for _ in 0..3 {
+      happening = each(Happening.all)
+      for (bytes, command) in keys_of(happening) {
+        app.type_text(bytes)
+        editor.apply(command)
+        is_edited = is_edited or editor.song != first
+      }
+
+      wait(if happening is :pause { 1s } else { 10ms })
+      if happening is :write_again and read_file("words") is some(text) {
+        write_file("words", text)
+      } else if happening is :overwrite {
+        write_file("words", foreign)
+        left_by_others = foreign
+      } else if happening is :remove {
+        remove_file("words")
+        left_by_others = none
+      }
+    }
+
+    app.type_text(ctrl_q)
+    status = app.wait_for_exit(1s)
+    if is_edited and left_by_others == foreign {
+      expect status == 1 and read_file("words") == foreign
+      expect app.terminal_output().replace("\r", "").contains(editor.song.words_text())
+      return
+    }
+
+    expect status == 0 and screen(app).is_blank()
+    if is_edited {
+      expect read_file("words") is some(text) and Song.new(tune, text) == editor.song
+    } else {
+      expect read_file("words") == left_by_others
+    }
   })
 }
 
