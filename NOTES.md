@@ -16,6 +16,7 @@ None.
 10. Making or dissolving a refrain takes no syllable, hold or breath from any verse, and moves none off its note.
 11. A join loses and reorders no letter, stop, hold or breath.
 12. One Ctrl-Z after a join gives back the words as they were just before it.
+13. When I quit after editing, my words are in the file, or they're printed and the exit status isn't 0.
 
 ## Other rules
 - A pin belongs to one verse, or in a refrain to all of them.
@@ -52,4 +53,5 @@ None.
 - A words file whose pin isn't a sung note of the melody is refused, with the line, and left as it is.
 - Older melodies and words files are read by today's rules, even where that refuses them or moves their syllables. A file that's refused is left as it is.
 - If another program changes the words file, the editor won't overwrite it. It says so, and prints the unsaved words when it quits, as it does after any save that fails.
+- After any edit, even one that was undone before it was saved, the words file is checked again when the editor ends.
 - There's no rescue file. Words that can't be saved are lost if the terminal is then closed.

@@ -15,6 +15,8 @@ Build it with `stet build`, and then:
 
 The melody is only read. The words file is saved as you type, and your first edit makes it if it's missing.
 
+If you've edited, the words file is checked again when the editor ends. If it's missing, it's made again. If another program has changed it, it's left alone, your words are printed and the exit status is 1, as after any save that fails. If you've only looked, nothing is written.
+
 On the sheet, `✓` is a breath, `r` a rest, `[]` an unfilled note, and `[+2]` says that two syllables or holds are left over there. Leftovers are listed below the music until they have notes. The editor marks a pin with `▸`. A refrain's words are in the row `R.`, which is for all verses.
 
 ## The melody
@@ -144,14 +146,14 @@ Below, a *lyric* is a syllable or a hold. A syllable is *open* while you type or
 - The text that's saved for a song reads back as exactly that song, if the melody hasn't changed: its verses, refrains, syllables, stops, holds, hyphens, breaths, pins and leftovers. That includes the letters of an open syllable.
 - A save skips the write only if every verse equals the copy that was kept at the last save or load.
 - The limits in package.stet keep the program from writing any file but the words file, and the lock and the temporary file that a save puts beside it.
-- Only tested: that the kept copy is right, when a save is tried, that the text reaches the disk whole, and that another program's changes aren't overwritten.
+- Only tested: that the kept copy is right, when a save is tried, that the file is checked again at the end, that the text reaches the disk whole, and that another program's changes aren't overwritten.
 
 ## How the rest is tested
 
 - Random keys and pastes, every three editing keys in a row, and marking, making and dissolving refrains are compared with a plain model of the editor.
 - Without that model, random keys also check that a new syllable that's erased leaves no trace, that a paste acts as typing does, and that undo takes back the latest change and nothing from before its syllable.
 - Generated songs of up to twelve verses, with wide letters and refrains, are printed and read back column by column. They're also drawn on screens of up to 90 columns and 24 rows, while the cursor visits every note and leftover of a verse.
-- Saving is tried on a failing disk, with two editors at once, and after a kill.
+- Saving is tried on a failing disk, with two editors at once, and after a kill. Every three edits, pauses and changes by another program are tried before a quit.
 - The built editor is sent a paste of over 16 MB, and takes none of it.
 - Each editing key is sent in the ways that common terminals send it.
 - Random phrases in a words file are compared with the same text in the plain model of the editor.

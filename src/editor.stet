@@ -96,6 +96,9 @@ pub fn Editor.typed_letters(self) -> Str? { (try @draft).letters }
 
 fn Editor.is_erased(self) -> Bool { @draft is some(draft) and draft.letters.is_empty() }
 
+// Returns whether there has been an edit, even one that has since been undone.
+pub fn Editor.has_edited(self) -> Bool { not (@past.is_empty() and @undone.is_empty()) }
+
 pub fn Editor.verse(self) -> read Verse { @song.verses[@cursor.verse].value }
 
 fn Editor.phrase(self) -> read Phrase { @verse().phrases[@cursor.spot.phrase] }

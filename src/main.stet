@@ -95,6 +95,7 @@ fn edit_words(tune: Melody, words_path: Path) -> ui.Ending {
   }
 
   state.app.editor.apply(:close)
+  if state.app.editor.has_edited() { state.file.recheck() }
   song = state.app.editor.song
   state.file.save(song) catch e {
     Console.print(song.words_text())

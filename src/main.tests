@@ -144,11 +144,12 @@ test "the warning goes once the words can be saved again" with scenarios {
   })
 }
 
-test "a file that's only looked at isn't rewritten" with scenarios {
+test "a file that's only looked at, or whose edit is undone at once, isn't rewritten"
+    with scenarios {
   with_tune(() => {
     write_file("words", "[verse]   ya__")
     app = start_editor()
-    app.type_text(ctrl_q)
+    app.type_text("{each("", "x\x1a")}{ctrl_q}")
     expect app.wait_for_exit(1s) == 0 and read_file("words") == "[verse]   ya__"
   })
 }

@@ -16,7 +16,7 @@ pub type WordsFile {
   // What the file may hold if nobody else has changed it. After a save that failed, that's either
   // the old contents or the new.
   contents: List<List<u8>>,
-  // This is none after a save that failed.
+  // This is none after a save that failed, or if the file is no longer as it was left.
   saved: Song?,
 }
 
@@ -26,6 +26,13 @@ pub fn WordsFile.new(take path: Path, text: Str, take song: Song) -> WordsFile {
 }
 
 pub fn WordsFile.is_up_to_date(self, song: Song) -> Bool { @saved?.verses == song.verses }
+
+// Reads the file again. Unless it's as it was left, the next save isn't skipped, and so either
+// makes the file again or says what's wrong with it.
+pub fn WordsFile.recheck(edit self) {
+  is_intact = @contents.has(io.read(@path)) catch io.Error(_) { false }
+  if not is_intact { @saved = none }
+}
 
 pub fn WordsFile.save(edit self, song: Song) {
   // The write is skipped only if every verse is as it was last saved or loaded.

@@ -26,3 +26,11 @@ test "a file that has been removed is made again" {
   file.save(song_with("b"))
   expect Fs.files["words"] == "[verse]\nb\n"
 }
+
+test "whatever the disk does to a recheck, a save never passes over another program's words" {
+  io.save("words", "[verse] other")
+  var file = WordsFile.new("words", "[verse]\na\n", song_with("a"))
+  simulate(() => file.recheck())
+  expect file.save(song_with("a")) fails ChangedElsewhere {}
+  expect Fs.files["words"] == "[verse] other"
+}
