@@ -132,6 +132,39 @@ test "a retyped syllable that's left blank stays in the file until the editor qu
   })
 }
 
+type Exit = ctrl_q | ctrl_c | sigterm | sighup | end_of_input
+
+// Ends the editor, and returns its exit status.
+fn end_by(app: HostProcess, exit: Exit) -> Int? {
+  match exit {
+    :ctrl_q => app.type_text(ctrl_q)
+    :ctrl_c => app.type_text("\x03")
+    :sigterm => app.signal(:term)
+    :sighup => app.signal(:hup)
+    :end_of_input => app.close_input()
+  }
+
+  app.wait_for_exit(6s)
+}
+
+test "only Ctrl-Q removes a blank syllable, and any other end keeps its holds and its breath"
+    with scenarios {
+  with_tune(() => {
+    write_file("tune", "title: Layali\ntime: 4/4\nC:4 D E F | G A B r")
+    write_file("words", "[verse] ya lēl _ _ / a-mān")
+    (app, exit, retyped) = (start_editor(), each(Exit.all), each("", "la"))
+    app.type_text("\x1b[C\r")
+    for key in "\x7f\x7f\x7f{retyped}".chars {
+      app.type_text("{key}")
+      wait(1s)
+    }
+
+    expect end_by(app, exit) is not none
+    kept = if retyped == "la" { " la _ _ /" } else if exit is :ctrl_q { "" } else { " lēl _ _ /" }
+    expect read_file("words") == "[verse]\nya{kept} a-mān\n"
+  })
+}
+
 test "the warning goes once the words can be saved again" with scenarios {
   with_tune(() => {
     write_file("words", "[verse]")
