@@ -4,3 +4,6 @@ stet 55 sha384:26ddffcae810c9e652173bd82c143449b901fbec22662ef3d37be99e9c436ea6b
 limits src/main.stet
   may read $1
   may edit $2
+
+  // Only a key can change the words, so nothing but the keys' module may give the editor a command.
+  only src/view may use src/editor.Editor.apply

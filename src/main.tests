@@ -132,7 +132,14 @@ test "a retyped syllable that's left blank stays in the file until the editor qu
   })
 }
 
-type Exit = ctrl_q | ctrl_c | sigterm | sighup | end_of_input
+// A way to end the editor, with its exit status if the words are saved, and if they're printed.
+table Exit     | status: Int | failed_status: Int {
+  ctrl_q       | 0           | 1
+  ctrl_c       | 130         | 1
+  sigterm      | 143         | 143
+  sighup       | 129         | 129
+  end_of_input | 130         | 1
+}
 
 // Ends the editor, and returns its exit status.
 fn end_by(app: HostProcess, exit: Exit) -> Int? {
@@ -144,7 +151,7 @@ fn end_by(app: HostProcess, exit: Exit) -> Int? {
     :end_of_input => app.close_input()
   }
 
-  app.wait_for_exit(6s)
+  app.wait_for_exit(1s)
 }
 
 test "only Ctrl-Q removes a blank syllable, and any other end keeps its holds and its breath"
@@ -159,7 +166,7 @@ test "only Ctrl-Q removes a blank syllable, and any other end keeps its holds an
       wait(1s)
     }
 
-    expect end_by(app, exit) is not none
+    expect end_by(app, exit) == exit.status
     kept = if retyped == "la" { " la _ _ /" } else if exit is :ctrl_q { "" } else { " lēl _ _ /" }
     expect read_file("words") == "[verse]\nya{kept} a-mān\n"
   })
@@ -249,16 +256,18 @@ test "after only looking, quitting is quiet and writes nothing, whatever became 
 }
 
 // The last three are what another program does to the words file.
-type Happening = move | add_letter | undo | pause | overwrite | write_again | remove
+type Happening = move | add_letter | blank | undo | pause | overwrite | write_again | remove
 
 table keys_of(happening: Happening) -> List<(Text, Command)> {
   :move       => [("\x1b[C", :right)]
   :add_letter => [("x", :type_char('x'))]
+  :blank      => [("\r", :retype), ("\x7f", :backspace), ("\x7f", :backspace)]
   :undo       => [("\x1a", :undo)]
   else        => []
 }
 
-test "after any three things happen, edited words end up in the file or printed" with scenarios {
+test "after any three things happen, and any exit, edited words are in the file or printed"
+    with scenarios {
   with_tune(() => {
     (tune, words, foreign) = (melody.parse("C:4 D r | E F"), "[verse] ya _ / lēl", "[verse] fil")
     write_file("words", words)
@@ -284,15 +293,16 @@ test "after any three things happen, edited words end up in the file or printed"
       }
     }
 
-    app.type_text(ctrl_q)
-    status = app.wait_for_exit(1s)
+    exit = each(Exit.all)
+    status = end_by(app, exit)
+    if exit is :ctrl_q { editor.apply(:close) }
     if is_edited and left_by_others == foreign {
-      expect status == 1 and read_file("words") == foreign
+      expect status == exit.failed_status and read_file("words") == foreign
       expect app.terminal_output().replace("\r", "").contains(editor.song.words_text())
       return
     }
 
-    expect status == 0 and screen(app).is_blank()
+    expect status == exit.status and screen(app).is_blank()
     if is_edited {
       expect read_file("words") is some(text) and Song.new(tune, text) == editor.song
     } else {
