@@ -51,7 +51,7 @@ On the sheet, `✓` is a breath, `r` a rest, `[]` an unfilled note, and `[+2]` s
 | Tab | Go to the next unfilled notes or leftovers. |
 | Ctrl-N, Ctrl-K | Add or remove a verse. |
 | Ctrl-Z, Ctrl-Y | Undo or redo. |
-| Ctrl-Q | Quit. |
+| Ctrl-Q | Quit. This removes a syllable that you've left blank while retyping it. However else the editor ends, that syllable keeps its old spelling, its holds and its breaths. |
 
 To place leftovers, remove a syllable or a hold before them, join two syllables, or unpin the note after them.
 
@@ -145,7 +145,7 @@ Below, a *lyric* is a syllable or a hold. A syllable is *open* while you type or
 **Saving**
 - The text that's saved for a song reads back as exactly that song, if the melody hasn't changed: its verses, refrains, syllables, stops, holds, hyphens, breaths, pins and leftovers. That includes the letters of an open syllable.
 - A save skips the write only if every verse equals the copy that was kept at the last save or load.
-- The limits in package.stet keep the program from writing any file but the words file, and the lock and the temporary file that a save puts beside it.
+- The limits in package.stet keep the program from writing any file but the words file, and the lock and the temporary file that a save puts beside it. They also let only the module that reads the keys give the editor a command.
 - Only tested: that the kept copy is right, when a save is tried, that the file is checked again at the end, that the text reaches the disk whole, and that another program's changes aren't overwritten.
 
 ## How the rest is tested
@@ -153,7 +153,7 @@ Below, a *lyric* is a syllable or a hold. A syllable is *open* while you type or
 - Random keys and pastes, every three editing keys in a row, and marking, making and dissolving refrains are compared with a plain model of the editor.
 - Without that model, random keys also check that a new syllable that's erased leaves no trace, that a paste acts as typing does, and that undo takes back the latest change and nothing from before its syllable.
 - Generated songs of up to twelve verses, with wide letters and refrains, are printed and read back column by column. They're also drawn on screens of up to 90 columns and 24 rows, while the cursor visits every note and leftover of a verse.
-- Saving is tried on a failing disk, with two editors at once, and after a kill. Every three edits, pauses and changes by another program are tried before a quit.
+- Saving is tried on a failing disk, with two editors at once, and after a kill. Every three edits, pauses and changes by another program are tried before Ctrl-Q, Ctrl-C, SIGTERM, SIGHUP and the end of the input.
 - The built editor is sent a paste of over 16 MB, and takes none of it.
 - Each editing key is sent in the ways that common terminals send it.
 - Random phrases in a words file are compared with the same text in the plain model of the editor.

@@ -94,7 +94,6 @@ fn edit_words(tune: Melody, words_path: Path) -> ui.Ending {
     fail Failure { message: "can't use the terminal: {e}" }
   }
 
-  state.app.editor.apply(:close)
   if state.app.editor.has_edited() { state.file.recheck() }
   song = state.app.editor.song
   state.file.save(song) catch e {

@@ -105,7 +105,10 @@ fn removal_dialog(edit app: App) {
 // These work in a dialog too, where Ctrl-Z would otherwise suspend the program.
 fn handle_global_key(edit app: App, event: Event) -> Bool {
   match event {
-    :key(:char('q'), :ctrl) => ui.quit()
+    :key(:char('q'), :ctrl) => {
+      app.editor.apply(:close)
+      ui.quit()
+    }
     :key(:char('z'), :ctrl) if app.is_confirming_removal => app.is_confirming_removal = false
     :key(:char('z'), :ctrl) => app.editor.apply(:undo)
     else => return false
