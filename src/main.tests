@@ -421,6 +421,17 @@ test "a bar with too many beats is refused, with what to do about it" with scena
   })
 }
 
+test "so is one that comes before a change of time" with scenarios {
+  with_tune(() => {
+    write_file("tune", "time: 4/4\n| C:4 D E F G\ntime: 3/4\nA B C |")
+    write_file("words", "[verse] ya")
+    expect_failure(
+      "tune words {each("--print", "")}",
+      "can't load the melody: line 3: bar 2 is short.",
+    )
+  })
+}
+
 const three_bars = "title: Layali\ntime: 4/4\nC:4 D E F | G A B r | C D E F"
 
 test "a words file that breaks a rule of refrains is refused, and left as it is" with scenarios {

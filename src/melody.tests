@@ -45,6 +45,15 @@ test "a miscount is refused at its bar line, even if a time comes just before th
   expect spelled_out("time: 3/4\n| C:4 D E F\ntime: 2/4\nG A |") == "C:4 D:4 E:4 | F:4 | G:4 A:4 |"
 }
 
+test "a time may close a short bar only where a bar line may" {
+  (bar_line, time) = (each("|", ""), each("3/4", "free"))
+  miscounted = "time: 4/4\n{bar_line} C:4 D E F G\ntime: {time}"
+  expect parse("{miscounted}{each("\nA B C {bar_line}", "")}") fails :short_bar(3, 2)
+  expect spelled_out("time: 4/4\n| C:4 D E F | G\ntime: {time}\nA B C |")
+    == "C:4 D:4 E:4 F:4 | G:4 | A:4 B:4 C:4 |"
+  expect spelled_out("time: 4/4\nC:4 D E F G") == "C:4 D:4 E:4 F:4 | G:4 |"
+}
+
 test "the time can change" {
   expect spelled_out("time: 1/4\nC:4 D\ntime: 3/8\nE:8 F G A\ntime: free\nB:1 C")
     == "C:4 | D:4 | E:8 F:8 G:8 | A:8 | B:1 C:1 |"
