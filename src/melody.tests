@@ -117,11 +117,11 @@ fn time_line(beats: BeatsInBar) -> Text {
   if beats == 0 { "\ntime: free\n" } else { "\ntime: {beats}/4\n" }
 }
 
-test "a bar line is refused just where the beats before it make full bars and a short one" (
+test "a bar line or a time is refused just where the beats before it make full bars and a short one" (
   first_time: BeatsInBar,
   stretches: List<Stretch>,
 ) {
-  var text = "C:4{time_line(first_time)}", time = first_time, bars = 1, is_miscounted = false
+  var text = "C:4{time_line(first_time)}", time = first_time, bars = 1
   for stretch in stretches {
     for at in 0..stretch.beats {
       text.add(" {one_beat[(stretch.first_choice + at) % one_beat.size]}")
@@ -129,19 +129,17 @@ test "a bar line is refused just where the beats before it make full bars and a 
 
     if stretch.beats > 0 {
       bars += if time == 0 { 1 } else { stretch.beats.ceil_div(time) }
-      is_miscounted = time > 0 and stretch.beats > time and stretch.beats % time > 0
     }
 
-    if stretch.next_time is some(next) {
-      text.add(time_line(next))
-      time = next
-    } else if is_miscounted {
-      refusal = "{parse("{text} |\nC").notes.size} notes" catch error { "{error}" }
-      expect refusal.starts_with("line {text.count("\n") + 1}: bar {bars} is short")
+    closer: Text = if stretch.next_time is some(next) { time_line(next) } else { " |" }
+    if time > 0 and stretch.beats > time and stretch.beats % time > 0 {
+      refusal = "{parse("{text}{closer}\nC").notes.size} notes" catch error { "{error}" }
+      expect refusal.starts_with("line {"{text}{closer}".lines().size}: bar {bars} is short")
       break
-    } else {
-      text.add(" |")
     }
+
+    text.add(closer)
+    time = stretch.next_time else time
   }
 
   expect parse(text).notes.last()?.position.bar == bars
