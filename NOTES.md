@@ -11,7 +11,7 @@ None.
 5. The sheet has every note once, in order, and its lines break at bar lines.
 6. When I open a song again, my words, stops, pins, breaths and refrains are as I left them, and my melody file is untouched.
 7. A stop never has a note of its own, and adding one moves no syllable.
-8. A miscounted bar between two written bar lines never silently becomes a full bar and a short one.
+8. A miscounted bar that comes before a written bar line or a `time:` line never silently becomes a full bar and a short one.
 9. Every verse sings the same words on a refrain's notes, and no typing, deleting, joining or unpinning moves a syllable into or out of a refrain.
 10. Making or dissolving a refrain takes no syllable, hold or breath from any verse, and moves none off its note.
 11. A join loses and reorders no letter, stop, hold or breath.
@@ -50,7 +50,7 @@ None.
 - On the printed sheet, the title, the legend and a heading of leftovers break at plain spaces, with as much on each line as fits. Each of the legend's signs stays with its word. The editor doesn't wrap them.
 - A printed line is wider than the page only if it has a single piece: a word, a sign with its word, a note, or an indented leftover.
 - A bar's number is left out if it would touch the one before or stick out of the page, which takes at least 1,000 bars.
-- A `|` that comes after a `time:` line, with no note between them, counts as closing the bar before that line. So a miscount there is refused too.
+- A `time:` line closes the bar before it even if the time stays the same, or no note follows. So a miscount there is refused too.
 - A words file whose pin isn't a sung note of the melody is refused, with the line, and left as it is.
 - Older melodies and words files are read by today's rules, even where that refuses them or moves their syllables. A file that's refused is left as it is.
 - If another program changes the words file, the editor won't overwrite it. It says so, and prints the unsaved words when it quits, as it does after any save that fails.

@@ -29,7 +29,7 @@ On the sheet, `✓` is a breath, `r` a rest, `[]` an unfilled note, and `[+2]` s
 - A note is `A` to `G`, or `Do` to `Si`. It may have `b`, `#`, `d` (half flat) or `+` (half sharp), and then an octave. `r` is a rest.
 - Its length is `:1`, `:2`, `:4` and so on to `:64`, with `.` if it's dotted or `t` in a triplet. Leave it out to repeat the last length.
 - `|` is a bar line. After a `time:` line, a full bar ends by itself, so you need `|` only for a short one, such as a pickup. `time: free` turns that off.
-- A `|` may close a short bar only if that bar began at a `|`, a `time:` line or the song's start. Otherwise the bar before it probably has too many beats, so the melody is refused, with the line and the short bar's number. A miscount is noticed only where a `|` is written.
+- A `|` or a `time:` line may close a short bar only if that bar began at a `|`, a `time:` line or the song's start. Otherwise the bar before it probably has too many beats, so the melody is refused, with the line and the short bar's number. A miscount is noticed only at those two, so the song's last bar may be short if nothing closes it.
 - `/` is a breath for every verse. There's also one before each rest.
 
 ## The keys

@@ -140,9 +140,6 @@ type Reader {
   bar_ticks: Int? = none,  // This is none in free time.
   ticks_used: Int = 0,
   began_by_itself: Bool = false,  // This bar follows a full one, with no bar line or time between.
-  // The latest note's bar, if that began by itself and isn't full. A `time:` line doesn't clear
-  // this, since a bar line straight after one still marks the end of that bar.
-  spilled_bar: Size? = none,
 }
   claim is_in_order(@notes)
 
@@ -152,13 +149,16 @@ fn Reader.end_bar(edit self) {
   @began_by_itself = false
 }
 
+// A short bar that began by itself probably has beats that spilled over from the one before.
 fn Reader.add_bar_line(edit self, line_number: Int) {
-  if @spilled_bar is some(bar) { fail Error.short_bar(line_number, bar) }
+  if @began_by_itself and @ticks_used > 0 {
+    fail Error.short_bar(line_number, @next_position().bar)
+  }
+
   @end_bar()
 }
 
 fn Reader.set_time(edit self, time: Str) {
-  @end_bar()
   @bar_ticks = if time == "free" { none } else { ticks_in_bar(time) else fail Problem.bad_time }
 }
 
@@ -186,9 +186,7 @@ fn Reader.add_note(edit self, word: Str) {
   position = @next_position()
   @notes.push(Note { pitch: if is_rest { none } else { name }, length, position })
 
-  is_full = @bar_ticks == @ticks_used
-  @spilled_bar = if @began_by_itself and not is_full { position.bar } else { none }
-  if is_full {
+  if @bar_ticks == @ticks_used {
     @end_bar()
     @began_by_itself = true
   }
@@ -200,6 +198,7 @@ fn Reader.read_line(edit self, line: Str, line_number: Int) {
     @title = unicode.trim(title)
   } else if line.strip_prefix("time:") is some(time) {
     @set_time(time.trim()) catch problem { fail Error.bad_word(line_number, time.trim(), problem) }
+    @add_bar_line(line_number)
   } else {
     for word in unicode.words(line.replace("|", " | ")) {
       @read_word(word, line_number) catch Problem(problem) {

@@ -39,10 +39,10 @@ test "a short bar may begin at a bar line, a time or the start, and the last nee
   expect spelled_out("time: 1/4\nC:4\ntime: 3/4\nD | E") == "C:4 | D:4 | E:4 |"
 }
 
-test "a miscount is refused at its bar line, even if a time comes just before that" {
+test "a miscount is refused at the bar line or the time that closes it" {
   expect parse("time: 3/4\nC:4 D E F | G A B |") fails :short_bar(2, 2)
-  expect parse("time: 3/4\n| C:4 D E F\ntime: 2/4\n| G A |") fails :short_bar(4, 2)
-  expect spelled_out("time: 3/4\n| C:4 D E F\ntime: 2/4\nG A |") == "C:4 D:4 E:4 | F:4 | G:4 A:4 |"
+  expect parse("time: 3/4\n| C:4 D E F\ntime: 2/4\n| G A |") fails :short_bar(3, 2)
+  expect parse("time: 3/4\n| C:4 D E F\ntime: 2/4\nG A |") fails :short_bar(3, 2)
 }
 
 test "a time may close a short bar only where a bar line may" {
@@ -55,7 +55,7 @@ test "a time may close a short bar only where a bar line may" {
 }
 
 test "the time can change" {
-  expect spelled_out("time: 1/4\nC:4 D\ntime: 3/8\nE:8 F G A\ntime: free\nB:1 C")
+  expect spelled_out("time: 1/4\nC:4 D\ntime: 3/8\nE:8 F G | A\ntime: free\nB:1 C")
     == "C:4 | D:4 | E:8 F:8 G:8 | A:8 | B:1 C:1 |"
 }
 
