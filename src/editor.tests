@@ -577,8 +577,8 @@ const three_bars = "time: 4/4\nC:4 D E F | G A B r | C D E F"
 const song_b =
   "[refrain 2.1 2.3] a-mān _ [verse] ya lei-li ya [next] ḥa-bī-bi _ [verse] fil lei-li _ [next]"
 
-fn after_in(words: Str, keys: Str) -> Editor {
-  var editor = Editor.new(Song.new(melody.parse(three_bars), words))
+fn after_in(words: Str, keys: Str, tune: Str = three_bars) -> Editor {
+  var editor = Editor.new(Song.new(melody.parse(tune), words))
   for char in keys.chars { editor.apply(command_for(char)) }
   editor
 }
@@ -787,4 +787,22 @@ test "a join keeps its pin, and moves nothing from the next one on" {
 test "a join in a refrain is every verse's" {
   expect after_in(song_b, "↓→→→→⁀").words() == song_b.replace("a-mān", "amān")
   expect after_in(song_b, "↓→→→→⁀⇤↑").notes() == "ya lei- li ya amān _ [] ḥa- bī- bi _"
+}
+
+test "a new verse's words don't go into the refrain that opens the song" {
+  words = "[refrain 1.1 1.4] ya lei-li ya [verse] a-mān _"
+  var editor = after_in(words, "⊕fil lēl_", seven_notes)
+  expect editor.words() == "{words} [verse] fil lēl _" and editor.song.is_all_placed()
+  editor.apply(:verse_start)
+  expect editor.cursor.verse == 1 and editor.nearest_note() == 0
+}
+
+test "a new verse starts on its first note that isn't in a refrain" {
+  (words, note) = each(
+    ("[refrain 1.1 1.4] ya lei-li ya [verse] a-mān _", 4),
+    ("[refrain 1.1 1.2] ya ya [refrain 1.3 1.4] lei-li [verse] a-mān _", 4),
+    ("[refrain 2.1 2.3] a-mān _ [verse] ya lei-li ya", 0),
+  )
+  editor = after_in(words, "⊕", seven_notes)
+  expect editor.cursor == editor.song.place_of(1, note)
 }
