@@ -527,6 +527,7 @@ fn Editor.add_verse(edit self) {
   proved require @draft is none
   claim @song.melody == old @song.melody and @song.verses.size == (old @song.verses).size + 1
   claim @song.verses.without((old @cursor).verse + 1) == old @song.verses
+  claim @cursor.verse == (old @cursor).verse + 1 and @is_on_first_own_note()
 
   @song.add_verse(@cursor.verse + 1)
   @cursor = @song.place_of(@cursor.verse + 1, 0)

@@ -310,6 +310,13 @@ spec fn types_stops(command: Command) -> Bool {
   }
 }
 
+// Says that the cursor is on the first of its verse's own notes, which no other verse sings.
+spec fn Editor.is_on_first_own_note(self) -> Bool {
+  note = @verse().note_at(@cursor.spot) else return false
+  @song.refrains().on(note) is none
+    and every earlier in 0..note { @song.refrains().on(earlier) is not none }
+}
+
 // Says what a command may do to the song. A new command has to be given its own line here.
 spec fn has_obeyed(was: Editor, now: Editor, command: Command) -> Bool {
   verse = was.cursor.verse
@@ -329,6 +336,8 @@ spec fn has_obeyed(was: Editor, now: Editor, command: Command) -> Bool {
       and now.song.is_loose_end(now.cursor)
       and (was.is_erased() or now.cursor == was.song.loose_end_after(was.cursor))
     :add_verse => now.song.verses.size == was.song.verses.size + 1
+      and now.cursor.verse == verse + 1
+      and now.is_on_first_own_note()
       and keeps_syllables(was, now.song)
       and (was.is_erased() or now.song.verses.without(verse + 1) == was.song.verses)
       and now.song.refrains() == was.song.refrains()

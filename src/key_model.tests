@@ -320,7 +320,7 @@ pub fn Model.tab(edit self) {
 
 pub fn Model.add_verse(edit self) {
   @verses.insert(@cursor.verse + 1, Words {})
-  @go_to(@cursor.verse + 1, 0)
+  @go_to(@cursor.verse + 1, @refrain_starts.find(none) else panic("every note is in a refrain"))
 }
 
 pub fn Model.remove_verse(edit self) {
