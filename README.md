@@ -49,7 +49,7 @@ On the sheet, `✓` is a breath, `r` a rest, `[]` an unfilled note, and `[+2]` s
 | Ctrl-R | Start marking a refrain, make the marked one, or dissolve the one at the cursor. |
 | Arrows, Home, End | Move among the notes, verses and leftovers. |
 | Tab | Go to the next unfilled notes or leftovers. |
-| Ctrl-N, Ctrl-K | Add or remove a verse. |
+| Ctrl-N, Ctrl-K | Add or remove a verse. In a new one, the cursor starts on the first note that isn't in a refrain. |
 | Ctrl-Z, Ctrl-Y | Undo or redo. |
 | Ctrl-Q | Quit. This removes a syllable that you've left blank while retyping it. However else the editor ends, that syllable keeps its old spelling, its holds and its breaths. |
 
@@ -102,12 +102,12 @@ Below, a *lyric* is a syllable or a hold. A syllable is *open* while you type or
 - Typing a stop moves no syllable, hold, hyphen, breath or pin. That no syllable begins with a stop is checked whenever one is typed, pasted or read.
 - A paste of more than 10,000 characters is refused before any of it is typed.
 - Delete on a hold takes just that hold, and keeps any breath after it.
-- Adding or removing a verse leaves the others and the refrains alone, apart from closing a blank syllable, which removes it.
+- Adding or removing a verse leaves the others and the refrains alone, apart from closing a blank syllable, which removes it. Adding one puts the cursor on its first sung note that isn't in a refrain.
 - A command that's refused changes nothing but the notice, though a refrain that's refused also ends the marking.
 - Only tested:
   - that typing keeps the holds, hyphens and breaths before the cursor, and that Backspace, pinning, and deleting or erasing a syllable keep the other syllables';
   - where a typed hyphen, hold or breath goes, where a new syllable ends, and which characters are stops;
-  - how much Backspace erases, that the pin key pins or unpins, and where the cursor moves;
+  - how much Backspace erases, that the pin key pins or unpins, and where else the cursor moves;
   - that no command is refused without cause, and how much one undo takes back, except for a join.
 
 **Joining**

@@ -530,7 +530,8 @@ fn Editor.add_verse(edit self) {
   claim @cursor.verse == (old @cursor).verse + 1 and @is_on_first_own_note()
 
   @song.add_verse(@cursor.verse + 1)
-  @cursor = @song.place_of(@cursor.verse + 1, 0)
+  note = @song.refrains().stretch_from(0) else panic("the verses have no notes of their own")
+  @cursor = @song.place_of(@cursor.verse + 1, note)
 }
 
 fn Editor.remove_verse(edit self) {
