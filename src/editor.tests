@@ -806,3 +806,23 @@ test "a new verse starts on its first note that isn't in a refrain" {
   editor = after_in(words, "⊕", seven_notes)
   expect editor.cursor == editor.song.place_of(1, note)
 }
+
+fn after_paste(text: Str, keys: Str) -> Editor {
+  var editor = after("", tune: seven_notes)
+  editor.apply(:paste(text))
+  for char in keys.chars { editor.apply(command_for(char)) }
+  editor
+}
+
+test "a Backspace after a paste is undone and redone apart from it" {
+  (pasted, erased) = ("ya ḥa-bī-bi ya a-mān", "ya ḥa-bī-bi ya a-mā")
+  (keys, words) = each(("", erased), ("↶", pasted), ("↶↶", ""), ("↶↶↷", pasted), ("↶↶↷↷", erased))
+  expect after_paste(pasted, "⌫{keys}").words() == words
+}
+
+test "a paste's last syllable stays open, and the letters that are added to it are one step" {
+  pasted = "ya ḥa-bī-bi ya a-m"
+  expect after_paste(pasted, "ān").notes() == "ya ḥa- bī- bi ya a- mān"
+  expect after_paste(pasted, "ān↶").notes() == "ya ḥa- bī- bi ya a- m"
+  expect after_paste(pasted, "ān↶↶").words() == ""
+}
