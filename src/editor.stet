@@ -676,6 +676,15 @@ pub fn Editor.apply(edit self, command: Command) {
     }
   }
 
+  // A paste starts an undo step and ends it, so the next change starts another.
+  claim if command is :paste(_) and @song != old @song {
+    @past.last()?.song == old @song and not @is_step_open and @mark is none
+  }
+
+  claim if not old @is_step_open and command is not :undo | :redo and @song != old @song {
+    @past.last()?.song == old @song
+  }
+
   // Undo is refused only while marking, or if there's no step to take back.
   claim if command is :undo and old @mark is none and (old @past).last() is some(version) {
     @song == version.song

@@ -572,6 +572,32 @@ test "after a paste, every key does what it would if the same text had been type
   expect pasted.typed_letters() == typed.typed_letters()
 }
 
+test "whatever comes before and after a paste, undo takes it back by itself" (
+  opening: Opening,
+  earlier: List<Press>,
+  choices: List<u8>,
+  later: List<Press>,
+) {
+  var editor = after(opening.keys)
+  for press in earlier { editor.apply(press.command()) }
+  before = editor.song
+  text = choices.first_items(5).map(each => "{chosen(pasted_keys, each)}").join("")
+  editor.apply(:paste("{text}{each("", "x", "xy")}"))
+  pasted = editor.song
+  if pasted == before { return }
+
+  for command in later.first_items(max_undo_steps - 1).map(each => each.command()) {
+    if command is not :undo | :redo { editor.apply(command) }
+  }
+
+  loop {
+    was = editor.song
+    editor.apply(:undo)
+    expect editor.notice.is_empty()
+    if was == pasted and editor.song == before { break }
+  }
+}
+
 const three_bars = "time: 4/4\nC:4 D E F | G A B r | C D E F"
 
 const song_b =

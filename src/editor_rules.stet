@@ -506,3 +506,24 @@ pub fn undo_takes_back_join(was: Editor) -> ProofOnly<Bool> {
   editor.apply(:undo)
   proof_only(not was.can_join() or editor.song == was.song)
 }
+
+// One undo after a paste takes back just the paste. After the next change, it takes back just that,
+// unless it's refused because a refrain is being marked.
+pub fn paste_is_its_own_step(was: Editor, text: Str, command: Command) -> ProofOnly<Bool> {
+  claim result
+
+  var editor = copy was
+  editor.apply(:paste(text))
+  pasted = editor.song
+  if pasted == was.song { return proof_only(true) }
+
+  var undone = copy editor
+  undone.apply(:undo)
+  if undone.song != was.song { return proof_only(false) }
+
+  editor.apply(command)
+  if command is :undo | :redo or editor.song == pasted { return proof_only(true) }
+
+  editor.apply(:undo)
+  proof_only(editor.mark is not none or editor.song == pasted)
+}
