@@ -18,6 +18,7 @@ None.
 12. One Ctrl-Z after a join gives back the words as they were just before it.
 13. When I quit after editing, my words are in the file, or they're printed and the exit status isn't 0.
 14. Only a key that I press removes a syllable.
+15. One Ctrl-Z never takes back both a paste and a change that I made after it.
 
 ## Other rules
 - A pin belongs to one verse, or in a refrain to all of them.

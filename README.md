@@ -57,7 +57,7 @@ To place leftovers, remove a syllable or a hold before them, join two syllables,
 
 Ctrl-T makes `ya a-mān` into `ya‿a-mān`, and `ḥa-bī-bi` into `ḥabī-bi`. The joined syllable has the second one's hyphen, holds and breaths, and `‿` is one of its letters. It works on leftovers, and on a syllable that you're still typing. It's refused if the first has a hold or a breath of its own after it, or if a pin or the edge of a refrain comes between the two.
 
-You can also paste words, up to 10,000 characters (code points) at a time, or write the words file by hand, with the same marks and stops. `[verse]` starts a verse there, and `[3.1]` pins bar 3's first note, counting rests.
+You can also paste words, up to 10,000 characters (code points) at a time, or write the words file by hand, with the same marks and stops. A paste is an undo step of its own, though its last syllable stays open. In the file, `[verse]` starts a verse, and `[3.1]` pins bar 3's first note, counting rests.
 
 ## Refrains
 
@@ -101,6 +101,7 @@ Below, a *lyric* is a syllable or a hold. A syllable is *open* while you type or
 - None of those changes another verse's own words, moves a syllable off a note before the cursor, or changes a note from the next pin on. Nor does one unpin or move a pinned syllable, unless it's the one that's being retyped, deleted or unpinned.
 - Typing a stop moves no syllable, hold, hyphen, breath or pin. That no syllable begins with a stop is checked whenever one is typed, pasted or read.
 - A paste of more than 10,000 characters is refused before any of it is typed.
+- If a paste changes the words, one undo straight after it takes back just the paste. If the next command changes them too, one undo then takes back just that change.
 - Delete on a hold takes just that hold, and keeps any breath after it.
 - Adding or removing a verse leaves the others and the refrains alone, apart from closing a blank syllable, which removes it. Adding one puts the cursor on its first sung note that isn't in a refrain.
 - A command that's refused changes nothing but the notice, though a refrain that's refused also ends the marking.
@@ -108,7 +109,7 @@ Below, a *lyric* is a syllable or a hold. A syllable is *open* while you type or
   - that typing keeps the holds, hyphens and breaths before the cursor, and that Backspace, pinning, and deleting or erasing a syllable keep the other syllables';
   - where a typed hyphen, hold or breath goes, where a new syllable ends, and which characters are stops;
   - how much Backspace erases, that the pin key pins or unpins, and where else the cursor moves;
-  - that no command is refused without cause, and how much one undo takes back, except for a join.
+  - that no command is refused without cause, and how much one undo takes back, except for a join or a paste.
 
 **Joining**
 - A join loses and reorders no letter, stop, hold or breath. The joined syllable is spelled and ends as described above, and is closed, with the cursor on it. Every other lyric is as it was, and in the same order.
@@ -151,7 +152,7 @@ Below, a *lyric* is a syllable or a hold. A syllable is *open* while you type or
 ## How the rest is tested
 
 - Random keys and pastes, every three editing keys in a row, and marking, making and dissolving refrains are compared with a plain model of the editor.
-- Without that model, random keys also check that a new syllable that's erased leaves no trace, that a paste acts as typing does, and that undo takes back the latest change and nothing from before its syllable.
+- Without that model, random keys also check that a new syllable that's erased leaves no trace, that a paste acts as typing does, that undo takes back the latest change and nothing from before its syllable, and that it takes back a paste by itself, whatever came after.
 - Generated songs of up to twelve verses, with wide letters and refrains, are printed and read back column by column. They're also drawn on screens of up to 90 columns and 24 rows, while the cursor visits every note and leftover of a verse.
 - Saving is tried on a failing disk, with two editors at once, and after a kill. Every three edits, pauses and changes by another program are tried before Ctrl-Q, Ctrl-C, SIGTERM, SIGHUP and the end of the input.
 - The built editor is sent a paste of over 16 MB, and takes none of it.

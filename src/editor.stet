@@ -83,7 +83,8 @@ pub type Editor {
   draft: Draft? = none,
   past: List<Frozen<Version>> = [],
   undone: List<Frozen<Version>> = [],
-  // A syllable's letters are undone together, so this is true once the open one has a step.
+  // A syllable's letters are undone together, so this is true once the open one has a step. A
+  // paste's step doesn't count.
   is_step_open: Bool = false,
 }
   claim is_cursor(@song, @cursor)
@@ -715,6 +716,8 @@ pub fn Editor.apply(edit self, command: Command) {
   if is_edit and not is_same_step { next.remember(@version()) }
 
   is_same_syllable = next.cursor == @cursor
-  next.is_step_open = next.draft is not none and (is_edit or (is_same_step and is_same_syllable))
+  next.is_step_open = next.draft is not none
+    and command is not :paste(_)
+    and (is_edit or (is_same_step and is_same_syllable))
   self = next
 }
