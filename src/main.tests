@@ -2,8 +2,8 @@
 import extra/tui
 import ./editor { Command }
 import server/scenarios {
-  CommandResult, HostProcess, becomes_true, read_file, remove_file, run_command, start_command,
-  wait, write_file,
+  CommandResult, HostProcess, becomes_true, read_file, remove_file, run_command, set_disk_fault,
+  start_command, wait, write_file,
 }
 
 fn with_tune(story: fn()) {
@@ -307,6 +307,24 @@ test "after any three things happen, and any exit, edited words are in the file 
       expect read_file("words") is some(text) and Song.new(tune, text) == editor.song
     } else {
       expect read_file("words") == left_by_others
+    }
+  })
+}
+
+test "a signal at any point of the last save loses no words" with scenarios {
+  with_tune(() => {
+    (app, is_overwritten) = (start_and_save_lei_li(), each(false, true))
+    if is_overwritten { write_file("words", "[verse] fil") }
+    set_disk_fault(:slow(20ms), optional: true)
+    press(app, "ya", "ya lei- li ya")
+    app.type_text(ctrl_q)
+    wait(10ms * each(0..10))
+    app.signal(each(:hup, :term, :int, :quit))
+    status = app.wait_for_exit(2s) else panic("it didn't end")
+    if is_overwritten {
+      expect status != 0 and screen(app).contains("ya lei-li ya")
+    } else {
+      expect read_file("words") == "[verse]\nya lei-li ya\n"
     }
   })
 }
