@@ -4,6 +4,7 @@
 import cli
 import io
 import screen_io { ScreenIo }
+import sockets
 import terminal
 import extra/term_ui as ui
 import ./editor { Editor }
@@ -73,16 +74,23 @@ fn run_on_screen(edit state: State) -> ui.Ending {
   // The mouse is left to the terminal, so that words can be selected and pasted. A paste has to
   // arrive in one piece, or the end of a huge one could be short enough to be taken.
   options = ui.Options { uses_mouse: false, max_paste_bytes: 1 << 56 }
-  (ending, received) = terminal.full_screen(time_to_stop, screen => with ScreenIo = screen.io() {
+  (ending, _) = terminal.full_screen(time_to_stop, screen => with ScreenIo = screen.io() {
     ui.run(edit state, options, (edit draft, edit provider) => with ui.View = edit provider {
       view.show(edit draft.app)
       autosave(edit draft)
     })
   })
 
-  // If a signal stopped the program, it exits by that signal once main has returned.
-  if received is some(signal) { Signals.exit_with_signal(signal) }
   ending
+}
+
+fn save_or_print(edit state: State) {
+  if state.app.editor.has_edited() { state.file.recheck() }
+  song = state.app.editor.song
+  state.file.save(song) catch e {
+    Console.print(song.words_text())
+    fail Failure { message: "can't save the words, so they're printed above: {e}" }
+  }
 }
 
 fn edit_words(tune: Melody, words_path: Path) -> ui.Ending {
@@ -90,17 +98,18 @@ fn edit_words(tune: Melody, words_path: Path) -> ui.Ending {
     fail Failure { message: "can't load the words: {e}" }
   }
 
-  ending = run_on_screen(edit state) catch e {
-    fail Failure { message: "can't use the terminal: {e}" }
-  }
+  // The screen catches signals only while it's up, and one may come during the last save.
+  (ending, received) = sockets.until_signal([:term, :int, :hup, :quit], time_to_stop, () => {
+    ended = run_on_screen(edit state) catch e {
+      fail Failure { message: "can't use the terminal: {e}" }
+    }
 
-  if state.app.editor.has_edited() { state.file.recheck() }
-  song = state.app.editor.song
-  state.file.save(song) catch e {
-    Console.print(song.words_text())
-    fail Failure { message: "can't save the words, so they're printed above: {e}" }
-  }
+    as_cleanup(() => save_or_print(edit state))
+    ended
+  })
 
+  // If a signal stopped the program, it exits by that signal once main has returned.
+  if received is some(signal) { Signals.exit_with_signal(signal) }
   ending
 }
 
