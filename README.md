@@ -155,7 +155,7 @@ Below, a *lyric* is a syllable or a hold. A syllable is *open* while you type or
 - Without that model, random keys also check that a new syllable that's erased leaves no trace, that a paste acts as typing does, that undo takes back the latest change and nothing from before its syllable, and that it takes back a paste by itself, whatever came after.
 - Generated songs of up to twelve verses, with wide letters and refrains, are printed and read back column by column. They're also drawn on screens of up to 90 columns and 24 rows, while the cursor visits every note and leftover of a verse.
 - Saving is tried on a failing disk, with two editors at once, after a kill, and with a signal during the last save. Every three edits, pauses and changes by another program are tried before Ctrl-Q, Ctrl-C, SIGTERM, SIGHUP and the end of the input.
-- The built editor is sent a paste of over 16 MB, and takes none of it.
+- The built editor is sent a paste of over 16 MB, and takes none of it. Its terminal is closed while a syllable is blank.
 - Each editing key is sent in the ways that common terminals send it.
 - Random phrases in a words file are compared with the same text in the plain model of the editor.
 - Melodies with random beats, bar lines and times are compared with a count of their beats, for which are refused.

@@ -1,4 +1,4 @@
-// Types a verse into the built program, PROGRAM, on a terminal of its own, and checks what it draws
+// Types verses into the built program, PROGRAM, on a terminal of its own, and checks what it draws
 // and saves. The song is far longer than a real one.
 import exec
 import io
@@ -20,8 +20,7 @@ fn wait_for(terminal: net.Conn, edit screen: tui.Pane, text: Str) {
 
 fn paste(terminal: net.Conn, text: Str) { terminal.add("\x1b[200~{text}\x1b[201~".bytes) }
 
-fn main() {
-  io.save("tune", "time: 4/4\n{"C4:8 ".repeat(note_count)}")
+fn start_editor() -> exec.Child {
   program = settings.program("PROGRAM") else panic("PROGRAM isn't set")
   options = exec.Start {
     input: :terminal,
@@ -32,6 +31,11 @@ fn main() {
   }
 
   :started(child) = exec.start("{program} tune words", options) else panic("it didn't start")
+  child
+}
+
+fn type_a_verse() {
+  child = start_editor()
   terminal = Exec.stream(child, :input) else panic("it has no terminal")
   var screen = tui.Pane.new(80, 24, 0)
   wait_for(terminal, edit screen, "{note_count} unfilled")
@@ -64,4 +68,31 @@ fn main() {
   while tasks.limit_waits(30s, () => terminal.next()) is not none {}
   if not exec.wait_for_end(child) is :exited(0) { panic("it didn't end cleanly") }
   if io.read_text("words") != "[verse]\nya-{pasted}\n" { panic("the words weren't saved") }
+}
+
+// All but the last note of this song are a refrain.
+fn add_verse_and_close_terminal() {
+  io.save("words", "[refrain 1.1 1250.7] {"la ".repeat(note_count - 2)}end [verse] ya")
+  child = start_editor()
+  terminal = Exec.stream(child, :input) else panic("it has no terminal")
+  var screen = tui.Pane.new(80, 24, 0)
+  wait_for(terminal, edit screen, "All placed")
+  terminal.add("\x0e".bytes)
+  wait_for(terminal, edit screen, "Verse 2, note 1250.8")
+
+  // Undo keeps the paste, and its first syllable is then left blank.
+  paste(terminal, "fil _ / lēl")
+  terminal.add("\x7f\x1a\x1b[D\x1b[D\r\x7f\x7f\x7f[".bytes)
+  wait_for(terminal, edit screen, "can't have that character")
+  _ = Net.close(terminal)
+  _ = exec.wait_for_end(child)
+  if not io.read_text("words").ends_with("end\n\n[verse]\nya\n\n[verse]\nfil _ / lēl\n") {
+    panic("closing the terminal changed the words")
+  }
+}
+
+fn main() {
+  io.save("tune", "time: 4/4\n{"C4:8 ".repeat(note_count)}")
+  type_a_verse()
+  add_verse_and_close_terminal()
 }
