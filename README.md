@@ -84,6 +84,15 @@ You can also paste words, up to 10,000 characters (code points) at a time, or wr
     [verse] ya lei-li ya [next] ḥa-bī-bi _
     [verse] fil lei-li _
 
+## Limits
+
+- A change to the melody isn't noticed, so check the pins and refrains after one.
+- Quotes, parentheses and em dashes are letters, so a closing one goes before the holds, as in `(a-mān)__`.
+- A paste is taken as typing, so `//` gives no breath. An invisible mark, such as U+200F, gets it refused.
+- Letters that look alike but are encoded differently are different words.
+- The words file has no comments, and a save lays it out anew.
+- A blank pinned syllable that can't be removed gets its old spelling back, with a notice, and the key that closed it still acts.
+
 ## What's proved
 
 A proof covers every input, but doesn't rule out a panic. The proofs start from a melody that has been read, and from the editor's commands. Reading the melody and its bars, reading words that were written by hand, and which key gives which command are only tested.
