@@ -15,7 +15,7 @@ Build it with `stet build`, and then:
 
 The melody is only read. The words file is saved as you type, and your first edit makes it if it's missing.
 
-If you've edited, the words file is checked again when the editor ends. If it's missing, it's made again. If another program has changed it, it's left alone, your words are printed and the exit status is 1, as after any save that fails. If you've only looked, nothing is written.
+If you've edited, the words file is checked again when the editor ends. If it's missing, it's made again. If another program has changed it, it's left alone, your words are printed and the exit status is 1, as after any save that fails. An editor that's stopped by a signal still ends by that signal. If you've only looked, nothing is written.
 
 On the sheet, `✓` is a breath, `r` a rest, `[]` an unfilled note, and `[+2]` says that two syllables or holds are left over there. Leftovers are listed below the music until they have notes. The editor marks a pin with `▸`. A refrain's words are in the row `R.`, which is for all verses.
 
@@ -110,15 +110,15 @@ Below, a *lyric* is a syllable or a hold. A syllable is *open* while you type or
 - None of those changes another verse's own words, moves a syllable off a note before the cursor, or changes a note from the next pin on. Nor does one unpin or move a pinned syllable, unless it's the one that's being retyped, deleted or unpinned.
 - Typing a stop moves no syllable, hold, hyphen, breath or pin. That no syllable begins with a stop is checked whenever one is typed, pasted or read.
 - A paste of more than 10,000 characters is refused before any of it is typed.
-- If a paste changes the words, one undo straight after it takes back just the paste. If the next command changes them too, one undo then takes back just that change.
+- If a paste changes the words, one undo straight after it takes back just the paste. If the next command changes them too, one undo then takes back just that change, unless you're marking a refrain.
 - Delete on a hold takes just that hold, and keeps any breath after it.
 - Adding or removing a verse leaves the others and the refrains alone, apart from closing a blank syllable, which removes it. Adding one puts the cursor on its first sung note that isn't in a refrain.
 - A command that's refused changes nothing but the notice, though a refrain that's refused also ends the marking.
 - Only tested:
   - that typing keeps the holds, hyphens and breaths before the cursor, and that Backspace, pinning, and deleting or erasing a syllable keep the other syllables';
   - where a typed hyphen, hold or breath goes, where a new syllable ends, and which characters are stops;
-  - how much Backspace erases, that the pin key pins or unpins, and where else the cursor moves;
-  - that no command is refused without cause, and how much one undo takes back, except for a join or a paste.
+  - how much Backspace erases, that the pin key pins or unpins, and where the cursor moves, except to a new verse;
+  - that no command is refused without cause, and how much one undo takes back, except as said here of a join and of a paste.
 
 **Joining**
 - A join loses and reorders no letter, stop, hold or breath. The joined syllable is spelled and ends as described above, and is closed, with the cursor on it. Every other lyric is as it was, and in the same order.
