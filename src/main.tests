@@ -268,6 +268,7 @@ table keys_of(happening: Happening) -> List<(Text, Command)> {
 
 test "after any three things happen, and any exit, edited words are in the file or printed"
     with scenarios {
+  set_time_limit(120s)
   with_tune(() => {
     (tune, words, foreign) = (melody.parse("C:4 D r | E F"), "[verse] ya _ / lēl", "[verse] fil")
     write_file("words", words)
