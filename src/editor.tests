@@ -852,3 +852,44 @@ test "a paste's last syllable stays open, and the letters that are added to it a
   expect after_paste(pasted, "ān↶").notes() == "ya ḥa- bī- bi ya a- m"
   expect after_paste(pasted, "ān↶↶").words() == ""
 }
+
+test "typing after an unfilled note says that it has pinned this one" {
+  editor = after("→→l", "ya", seven_notes)
+  expect editor.notice == "This note is now pinned, since the one before it is unfilled."
+  expect editor.words() == "ya [1.3] l"
+}
+
+test "a blank pinned syllable that can't be removed comes back, and the key still acts" {
+  editor = after("→⏎⌫⌫⌫^", "ya [1.2] lēl a-mān", seven_notes)
+  expect editor.notice.starts_with("That syllable is pinned.") and editor.words() == "ya lēl a-mān"
+}
+
+test "a pasted // gives no breath, though it does in the words file" {
+  expect after_paste("ya lēl // a-mān", "").words() == "ya lēl a-mān"
+  expect after("", "ya lēl // a-mān", seven_notes).words() == "ya lēl / a-mān"
+}
+
+test "a paste that has an invisible character is refused whole" {
+  editor = after_paste("ya \u{200f}lēl", "")
+  expect editor.notice == "A syllable can't have that character there." and editor.words() == ""
+}
+
+test "a closing parenthesis is a letter, so after the holds it takes a note" {
+  early = after("(a-mān)__", tune: seven_notes)
+  expect early.notes() == "(a- mān) _ _ [] [] []" and early.song.unfilled_count() == 3
+
+  late = after("(a-mān__)", tune: seven_notes)
+  expect late.notes() == "(a- mān _ _ ) [] []" and late.song.unfilled_count() == 2
+}
+
+test "a refrain is refused over letters that look alike but are encoded differently" {
+  words = "m\u{101}n [verse] ma\u{304}n"
+  editor = after("®®", words, seven_notes)
+  expect editor.notice.contains("verse 2 has other words on 1.1") and editor.words() == words
+}
+
+test "two syllables that are retyped in a row are an undo step each" {
+  (keys, words) =
+    each(("", "yu la-li"), ("↶", "yu lei-li"), ("↶↶", "ya lei-li"), ("↶↶↷", "yu lei-li"))
+  expect after("⏎⌫u⏎⏎⌫⌫a⏎{keys}", "ya lei-li", seven_notes).words() == words
+}

@@ -527,3 +527,18 @@ test "Ctrl-T joins two syllables, which are saved and printed on one note" with 
       """)
   })
 }
+
+test "a missing file can't be printed, and only looking doesn't make the words file"
+    with scenarios {
+  with_tune(() => {
+    write_file("tune", "title: Layali\ntime: 4/4\nC:4 D E F | G A B r")
+    expect_failure("tune words --print", "can't load the words")
+
+    app = start_editor()
+    press(app, "\x1b[C", "note 1.2")
+    expect end_by(app, :ctrl_q) == 0 and read_file("words") is none
+
+    remove_file("tune")
+    expect_failure("tune words --print", "can't load the melody")
+  })
+}

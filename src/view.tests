@@ -100,6 +100,12 @@ test "a verse is removed only after y" {
   expect window.press("{ctrl_k}y").text().contains("1. │ two │")
 }
 
+test "the only verse stays, even after y" {
+  var window = Window.new("time: 4/4\nC:4 D E F | G A B r", "[verse] ya")
+  screen = window.press("{ctrl_k}y").text()
+  expect screen.contains("A song needs at least one verse.") and screen.contains("1. │ ya []")
+}
+
 test "down passes over a line of rests" {
   var window = Window.new("C:4 D E | r r r | F G A", size: (18, 14))
   _ = window.press("{right}{down}")
