@@ -3,6 +3,7 @@
 part editor_rules
 
 import unicode
+import ./command { Command, kind_of }
 import ./lyric { Lyric, Spelling, Syllable }
 import ./refrain { Refrain }
 import ./sheet { Direction, Sheet }
@@ -14,33 +15,6 @@ const max_undo_steps = 200
 
 // In code points. A paste's time grows with the square of its length.
 const max_paste_size = 10_000
-
-pub type Command =
-  | type_char(Char)
-  | paste(Text)
-  | retype  // opens the syllable at the cursor, or closes it if it's open
-  | close   // closes the syllable at the cursor, or cancels marking
-  | backspace
-  | delete
-  | join  // makes one syllable of the one at the cursor and the next
-  | toggle_pin
-  | left
-  | right
-  | step(Direction, page_width: Size)  // goes to the next row of words on the sheet
-  | verse_start
-  | verse_end
-  | next_loose_end
-  | add_verse
-  | remove_verse
-  | refrain  // starts marking a refrain, makes the marked one, or dissolves the one at the cursor
-  | undo
-  | redo
-
-table works_while_marking(command: Command) -> Bool {
-  :left or :right or :step(_, _) or :verse_start or :verse_end or :next_loose_end => true
-  :refrain or :close => true
-  else               => false
-}
 
 table Refusal       | message: Str {
   not_a_letter      | "A syllable can't have that character there."
@@ -608,21 +582,11 @@ fn Editor.remember(edit self, take version: Frozen<Version>) {
 
 fn Editor.run(edit self, command: Command) {
   claim if succeeds { has_obeyed(old self, self, command) }
-  claim if old @mark is not none and not works_while_marking(command) { fails }
+  claim if old @mark is not none and not kind_of(command).works_while_marking { fails }
 
-  if @mark is not none and not works_while_marking(command) { fail Refusal.marking }
-
-  // These deal with an open syllable in their own ways.
-  if command is not :type_char(_)
-      | :paste(_)
-      | :backspace
-      | :retype
-      | :delete
-      | :join
-      | :undo
-      | :redo {
-    _ = @close()
-  }
+  kind = kind_of(command)
+  if @mark is not none and not kind.works_while_marking { fail Refusal.marking }
+  if kind.closes_first { _ = @close() }
 
   match command {
     :type_char(char) => @type_char(char)
@@ -711,13 +675,14 @@ pub fn Editor.apply(edit self, command: Command) {
 
   // Erasing a retyped syllable's only letter is an edit, though the verse still has it.
   is_changed = next.song.verses != @song.verses or (next.is_erased() and not @is_erased())
-  is_edit = is_changed and command is not :undo | :redo
-  is_same_step = @is_step_open and command is :type_char(_) | :backspace | :retype | :close
+  step = kind_of(command).undo_step
+  is_edit = is_changed and step is not :no_step
+  is_same_step = @is_step_open and step is :with_syllable
   if is_edit and not is_same_step { next.remember(@version()) }
 
   is_same_syllable = next.cursor == @cursor
   next.is_step_open = next.draft is not none
-    and command is not :paste(_)
+    and step is :with_syllable
     and (is_edit or (is_same_step and is_same_syllable))
   self = next
 }

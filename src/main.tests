@@ -1,6 +1,6 @@
 // These tests run the real main on a simulated machine.
 import extra/tui
-import ./editor { Command }
+import ./command { Command }
 import server/scenarios {
   CommandResult, HostProcess, becomes_true, read_file, remove_file, run_command, set_disk_fault,
   start_command, wait, write_file,

@@ -1,4 +1,5 @@
 // Draws generated songs on screens of any size, and reads them by their columns.
+import ./command { Command }
 import ./melody
 import ./printout
 import ./samples { Model, Sample, Word, between, columns_of }
@@ -168,7 +169,7 @@ test "on a narrow screen, a heading doesn't push its leftovers out of sight" {
 test "the words that are being marked stand out, in the cursor's verse alone" {
   song = Song.new(melody.parse("C:4 D E F"), "[verse] a b c d [verse] e f g h")
   var canvas = Canvas { editor: Editor.new(song), size: (40, 6) }
-  for command in [editor.Command.right, :right, :refrain, :step(:down, 40), :left] {
+  for command in [Command.right, :right, :refrain, :step(:down, 40), :left] {
     canvas.editor.apply(command)
   }
 

@@ -1,7 +1,8 @@
 // What the screen shows, and what each key does.
 import extra/term_ui as ui
 import extra/tui { Event, Frame, Style }
-import ./editor { Command, Editor }
+import ./command { Command }
+import ./editor { Editor }
 import ./paint { Scroll }
 
 pub data App {
