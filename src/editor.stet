@@ -3,15 +3,13 @@
 part editor_rules
 
 import unicode
-import ./command { Command, kind_of }
+import ./command { Command, UndoStep, kind_of }
+import ./history { History, Version }
 import ./lyric { Lyric, Spelling, Syllable }
 import ./refrain { Refrain }
 import ./sheet { Direction, Sheet }
-import ./song { Place, Song }
+import ./song { Place, Song, is_cursor }
 import ./verse { Phrase, Spot, Verse }
-
-// Each step keeps a copy of the verse that it changed.
-const max_undo_steps = 200
 
 // In code points. A paste's time grows with the square of its length.
 const max_paste_size = 10_000
@@ -46,20 +44,13 @@ type Draft {
   before_adding: Frozen<Version>? = none,
 }
 
-type Version { song: Song, cursor: Place }
-  claim is_cursor(@song, @cursor)
-
 pub type Editor {
   pub readonly song: Song,
   pub readonly cursor: Place = Place { verse: 0, spot: Spot { phrase: 0, offset: 0 } },
   pub readonly notice: Text = "",
   pub readonly mark: Size? = none,  // the note where marking began, until it ends
   draft: Draft? = none,
-  past: List<Frozen<Version>> = [],
-  undone: List<Frozen<Version>> = [],
-  // A syllable's letters are undone together, so this is true once the open one has a step. A
-  // paste's step doesn't count.
-  is_step_open: Bool = false,
+  history: History = History.new(),
 }
   claim is_cursor(@song, @cursor)
   claim if @draft is some(draft) { is_open(draft, @song, @cursor) }
@@ -72,7 +63,7 @@ pub fn Editor.typed_letters(self) -> Str? { (try @draft).letters }
 fn Editor.is_erased(self) -> Bool { @draft is some(draft) and draft.letters.is_empty() }
 
 // Returns whether there has been an edit, even one that has since been undone.
-pub fn Editor.has_edited(self) -> Bool { not (@past.is_empty() and @undone.is_empty()) }
+pub fn Editor.has_edited(self) -> Bool { not @history.is_empty() }
 
 pub fn Editor.verse(self) -> read Verse { @song.verses[@cursor.verse].value }
 
@@ -554,30 +545,41 @@ fn Editor.toggle_refrain(edit self) {
   }
 }
 
-fn Editor.version(self) -> Frozen<Version> { Frozen.of(Version { song: @song, cursor: @cursor }) }
+fn Editor.version(self) -> Frozen<Version> { Frozen.of(Version.new(@song, @cursor)) }
 
 fn Editor.restore(edit self, version: Frozen<Version>) {
   (@song, @cursor, @draft) = (version.song, version.cursor, none)
 }
 
 fn Editor.undo(edit self) {
-  version = @past.pop() else fail Refusal.nothing_to_undo
-  @undone.push(@version())
+  version = @history.undo(@version()) else fail Refusal.nothing_to_undo
   @restore(version)
 }
 
 fn Editor.redo(edit self) {
-  version = @undone.pop() else fail Refusal.nothing_to_redo
-  @past.push(@version())
+  version = @history.redo(@version()) else fail Refusal.nothing_to_redo
   @restore(version)
 }
 
-fn Editor.remember(edit self, take version: Frozen<Version>) {
-  // The last step may have come to nothing, as when a letter is typed and erased.
-  if @past.last()?.song.verses == version.song.verses { _ = @past.pop() }
-  if @past.size == max_undo_steps { _ = @past.remove(0) }
-  @past.push(version)
-  @undone.clear()
+// Erasing a retyped syllable's only letter is an edit, though the verse still has it.
+fn Editor.is_edited_since(self, was: Editor) -> Bool {
+  @song.verses != was.song.verses or (@is_erased() and not was.is_erased())
+}
+
+// Puts what a command has changed since `was` in an undo step. A step stays open only while its
+// syllable is being typed, so a paste's is closed even though its last syllable isn't.
+fn Editor.record_step(edit self, was: Editor, step: UndoStep) {
+  match step {
+    :with_syllable => {
+      if not @history.is_step_open and @is_edited_since(was) { @history.open_step(was.version()) }
+      if @draft is none { @history.close_step() }
+    }
+    :by_itself => {
+      if @is_edited_since(was) { @history.open_step(was.version()) }
+      @history.close_step()
+    }
+    :no_step => @history.close_step()
+  }
 }
 
 fn Editor.run(edit self, command: Command) {
@@ -635,7 +637,7 @@ pub fn Editor.apply(edit self, command: Command) {
   // A join is refused only if it has to be, and is an undo step of its own.
   claim if command is :join {
     if (old self).can_join() {
-      has_joined(old self, self) and @past.last()?.song == old @song and @mark is none
+      has_joined(old self, self) and @history.past.last()?.song == old @song and @mark is none
     } else {
       self == Editor { ..old self, notice: @notice } and not @notice.is_empty()
     }
@@ -643,15 +645,15 @@ pub fn Editor.apply(edit self, command: Command) {
 
   // A paste starts an undo step and ends it, so the next change starts another.
   claim if command is :paste(_) and @song != old @song {
-    @past.last()?.song == old @song and not @is_step_open and @mark is none
+    @history.past.last()?.song == old @song and not @history.is_step_open and @mark is none
   }
 
-  claim if not old @is_step_open and command is not :undo | :redo and @song != old @song {
-    @past.last()?.song == old @song
+  claim if not old @history.is_step_open and command is not :undo | :redo and @song != old @song {
+    @history.past.last()?.song == old @song
   }
 
   // Undo is refused only while marking, or if there's no step to take back.
-  claim if command is :undo and old @mark is none and (old @past).last() is some(version) {
+  claim if command is :undo and old @mark is none and (old @history.past).last() is some(version) {
     @song == version.song
   }
 
@@ -672,17 +674,6 @@ pub fn Editor.apply(edit self, command: Command) {
   }
 
   proof pinned_syllables_stay(self, next, command)
-
-  // Erasing a retyped syllable's only letter is an edit, though the verse still has it.
-  is_changed = next.song.verses != @song.verses or (next.is_erased() and not @is_erased())
-  step = kind_of(command).undo_step
-  is_edit = is_changed and step is not :no_step
-  is_same_step = @is_step_open and step is :with_syllable
-  if is_edit and not is_same_step { next.remember(@version()) }
-
-  is_same_syllable = next.cursor == @cursor
-  next.is_step_open = next.draft is not none
-    and step is :with_syllable
-    and (is_edit or (is_same_step and is_same_syllable))
+  next.record_step(self, kind_of(command).undo_step)
   self = next
 }

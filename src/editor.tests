@@ -1,3 +1,4 @@
+import ./history { max_undo_steps }
 import ./key_model { Cursor, Model, Refused }
 import ./melody
 
@@ -545,7 +546,7 @@ test "undo takes back any change that can be seen, and none from before its syll
 test "every undo after the first changes the words" (opening: Opening, presses: List<Press>) {
   var editor = closed_after(opening, presses)
   editor.apply(:undo)
-  while not editor.past.is_empty() {
+  while not editor.history.past.is_empty() {
     was = editor.words()
     editor.apply(:undo)
     expect editor.words() != was
@@ -687,7 +688,7 @@ test "a refrain that's refused says why, ends the marking and changes no words" 
   )
   editor = after_in(words, keys)
   expect editor.notice.contains(reason) and editor.mark is none
-  expect editor.song == after_in(words, "").song and editor.past.is_empty()
+  expect editor.song == after_in(words, "").song and editor.history.past.is_empty()
 }
 
 test "another verse's words have to match the refrain's, and its later ones stay put" {

@@ -1,13 +1,6 @@
 // The terms that the editor's claims use.
 part of editor
 
-// A cursor is on a note, on a leftover, or just after the last lyric of a phrase.
-spec fn is_cursor(song: Song, cursor: Place) -> Bool {
-  verse = song.verses.get(cursor.verse) else return false
-  phrase = verse.phrases.get(cursor.spot.phrase) else return false
-  cursor.spot.offset < phrase.end - phrase.start or cursor.spot.offset <= phrase.lyrics.size
-}
-
 // This is none for a hold.
 spec fn spelling_of(lyric: Lyric) -> [u8]? {
   syllable = lyric.syllable else return none
@@ -356,8 +349,10 @@ spec fn has_obeyed(was: Editor, now: Editor, command: Command) -> Bool {
     :refrain => any closed: Song {
       has_only_closed(was, closed) and song.keeps_words(now.song, closed)
     }
-    :undo => was.past.last()?.song == now.song and now.undone.last()?.song == was.song
-    :redo => was.undone.last()?.song == now.song and now.past.last()?.song == was.song
+    :undo =>
+      was.history.past.last()?.song == now.song and now.history.undone.last()?.song == was.song
+    :redo =>
+      was.history.undone.last()?.song == now.song and now.history.past.last()?.song == was.song
   }
 }
 

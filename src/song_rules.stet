@@ -1,5 +1,12 @@
-// The terms that a song's claims about refrains use.
+// The terms that a song's claims use.
 part of song
+
+// A cursor is on a note, on a leftover, or just after the last lyric of a phrase.
+pub spec fn is_cursor(song: Song, cursor: Place) -> Bool {
+  verse = song.verses.get(cursor.verse) else return false
+  phrase = verse.phrases.get(cursor.spot.phrase) else return false
+  cursor.spot.offset < phrase.end - phrase.start or cursor.spot.offset <= phrase.lyrics.size
+}
 
 // Says that no verse has lost a syllable, a hold or a breath, that each is on the same note or left
 // over after the same one, and that a pinned syllable is still pinned.
