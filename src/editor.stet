@@ -145,7 +145,9 @@ fn Editor.insert(edit self, added: Lyric) {
     and keeps_edges(@verse(), (old self).verse(), edited)
 }
 
-fn Editor.delete(edit self) {
+// Removes the hold at the cursor, or the syllable there with its holds, and any breath on them. A
+// syllable that has only just been typed is taken back instead, as if it never had been.
+fn Editor.remove_lyric(edit self) {
   claim @draft is none and @cursor.verse == (old @cursor).verse
   claim if fails { @song == old @song and @cursor == old @cursor }
   claim if succeeds
@@ -177,11 +179,11 @@ fn Editor.delete(edit self) {
 }
 
 // A breath after a hold ends the whole syllable, so it outlasts that hold.
-fn Editor.delete_keeping_breath(edit self) {
+fn Editor.delete(edit self) {
   claim if succeeds { has_deleted(old self, self) }
 
   deleted = @verse().lyric_at(@cursor.spot) else fail Refusal.no_syllable
-  @delete()
+  @remove_lyric()
   if deleted.is_hold() and deleted.has_breath_after {
     spot = Spot { ..@cursor.spot, offset: @cursor.spot.offset - 1 }
     @change_marks(spot, Lyric { ..@lyric_at(spot), has_breath_after: true })
@@ -231,14 +233,14 @@ fn Editor.toggle_pin(edit self) {
   @cursor = @song.place_of(@cursor.verse, note)
 }
 
-fn Editor.open(edit self) {
+fn Editor.open_syllable(edit self) {
   syllable = @verse().lyric_at(@cursor.spot)?.syllable else fail Refusal.no_syllable
   @draft = Draft { letters: syllable.spelling, original: syllable.spelling }
 }
 
 // Closes any open syllable, and removes it if its letters have all been erased. Returns whether
 // one was open and is still there.
-fn Editor.close(edit self) -> Bool {
+fn Editor.close_syllable(edit self) -> Bool {
   claim @draft is none and result == (old @draft is not none and not (old self).is_erased())
   claim if (old self).is_erased() {
     has_typed(old self, self, [])
@@ -251,7 +253,7 @@ fn Editor.close(edit self) -> Bool {
   if @draft is none { return false }
   is_erased = @is_erased()
   if is_erased {
-    @delete() catch refusal { @notice = "{refusal}" }
+    @remove_lyric() catch refusal { @notice = "{refusal}" }
   }
 
   @draft = none
@@ -263,7 +265,7 @@ fn Editor.close_and_advance(edit self) -> Bool {
   claim @draft is none and has_typed(old self, self, []) and keeps_syllables(old self, @song)
   claim if result { (old @cursor).spot < @cursor.spot }
 
-  is_closed = @close()
+  is_closed = @close_syllable()
   if is_closed { @cursor.spot.offset += 1 }
   is_closed
 }
@@ -436,11 +438,11 @@ fn Editor.backspace(edit self) {
 
   if @draft is some(draft) and not draft.letters.is_empty() {
     kept = draft.letters[..unicode.grapheme_start(draft.letters, draft.letters.size - 1)]
-    if kept.is_empty() and draft.before_adding is not none { return @delete() }
+    if kept.is_empty() and draft.before_adding is not none { return @remove_lyric() }
     return @set_letters(kept)
   }
 
-  _ = @close()
+  _ = @close_syllable()
   spec closed = self
   @take_back_mark()
   prove closed.end() == (old self).end() and closed.verse().refrains == (old self).verse().refrains
@@ -465,7 +467,7 @@ fn Editor.take_back_mark(edit self) {
 
   if previous?.syllable is not none { @set_hyphen(spot, false) }
   @cursor.spot = spot
-  if (previous else return).is_hold() { @delete() } else { @open() }
+  if (previous else return).is_hold() { @remove_lyric() } else { @open_syllable() }
 }
 
 // Returns the nearest place in the row of words above or below, or the cursor if there's no such
@@ -588,15 +590,15 @@ fn Editor.run(edit self, command: Command) {
 
   kind = kind_of(command)
   if @mark is not none and not kind.works_while_marking { fail Refusal.marking }
-  if kind.closes_first { _ = @close() }
+  if kind.closes_first { _ = @close_syllable() }
 
   match command {
     :type_char(char) => @type_char(char)
     :paste(text) => @paste(text)
-    :retype => if @draft is none { @open() } else { _ = @close_and_advance() }
+    :retype => if @draft is none { @open_syllable() } else { _ = @close_and_advance() }
     :close => @mark = none
     :backspace => @backspace()
-    :delete => @delete_keeping_breath()
+    :delete => @delete()
     :join => @join()
     :toggle_pin => @toggle_pin()
     :left => @cursor.spot = @verse().spot_before(@cursor.spot) else @cursor.spot
