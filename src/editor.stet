@@ -660,14 +660,7 @@ pub fn Editor.apply(edit self, command: Command) {
   }
 
   // A pinned syllable stays on its note, unless it's the one that's being edited.
-  claim if command is not :undo | :redo | :add_verse | :remove_verse | :refrain {
-    keeps_pinned(
-      old self,
-      @song,
-      old @draft is not none or command is :delete | :join | :toggle_pin,
-      types_stops(command),
-    )
-  }
+  claim if must_keep_pins(command) { keeps_pinned(old self, @song, command) }
 
   var next = Editor { ..self, notice: "" }
   next.run(command) catch refusal {

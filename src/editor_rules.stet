@@ -356,24 +356,30 @@ spec fn has_obeyed(was: Editor, now: Editor, command: Command) -> Bool {
   }
 }
 
-spec fn keeps_pinned(was: Editor, now: Song, spares_cursor: Bool, has_stops: Bool) -> Bool {
-  now.verses.size == was.song.verses.size and every index in 0..now.verses.size {
-    keeps_pinned_in(was, now, index, spares_cursor, has_stops)
-  }
+// The commands that are left out bring back another version, or change which verses or refrains
+// there are. `has_obeyed` says what becomes of the pins then.
+spec fn must_keep_pins(command: Command) -> Bool {
+  command is not :undo | :redo | :add_verse | :remove_verse | :refrain
+}
+
+// Says that the syllable at the cursor is the one that's being retyped, deleted, joined or
+// unpinned.
+spec fn edits_at_cursor(was: Editor, command: Command) -> Bool {
+  was.draft is not none or command is :delete | :join | :toggle_pin
+}
+
+// Says that every pinned syllable is still pinned to its note, apart from one that's being edited.
+spec fn keeps_pinned(was: Editor, now: Song, command: Command) -> Bool {
+  now.verses.size == was.song.verses.size
+    and every index in 0..now.verses.size { keeps_pinned_in(was, now, index, command) }
 }
 
 // In a refrain, the syllable at the cursor is every verse's.
-spec fn keeps_pinned_in(
-  was: Editor,
-  now: Song,
-  index: Int,
-  spares_cursor: Bool,
-  has_stops: Bool,
-) -> Bool {
+spec fn keeps_pinned_in(was: Editor, now: Song, index: Int, command: Command) -> Bool {
   before = was.song.verses.get(index) else return false
   after = now.verses.get(index) else return false
   every note in 0..before.note_count {
-    is_spared = spares_cursor
+    is_spared = edits_at_cursor(was, command)
       and (index == was.cursor.verse or before.refrains.on(note) is not none)
       and was.verse().note_at(was.cursor.spot) == note
     is_spared
@@ -382,57 +388,36 @@ spec fn keeps_pinned_in(
         and keeps_spelling(
           spelling_on(before.value, note),
           spelling_on(after.value, note),
-          has_stops,
+          types_stops(command),
         ))
   }
 }
 
 proof fn pinned_syllables_stay(was: Editor, now: Editor, command: Command) {
   require has_obeyed(was, now, command)
-  claim if command is not :undo | :redo | :add_verse | :remove_verse | :refrain {
-    keeps_pinned(
-      was,
-      now.song,
-      was.draft is not none or command is :delete | :join | :toggle_pin,
-      types_stops(command),
-    )
-  }
+  claim if must_keep_pins(command) { keeps_pinned(was, now.song, command) }
 
-  if command is not :undo | :redo | :add_verse | :remove_verse | :refrain {
-    spec spares_cursor = was.draft is not none or command is :delete | :join | :toggle_pin
+  if must_keep_pins(command) {
     cursor_verse_keeps_pins(was, now, command)
     prove every index in 0..was.song.verses.size {
-      keeps_pinned_in(was, now.song, index, spares_cursor, types_stops(command))
+      keeps_pinned_in(was, now.song, index, command)
     } by {
-      other_verse_keeps_pins(was, now.song, index, spares_cursor, types_stops(command))
+      other_verse_keeps_pins(was, now.song, index, command)
     }
   }
 }
 
 proof fn cursor_verse_keeps_pins(was: Editor, now: Editor, command: Command) {
-  require has_obeyed(was, now, command)
-    and command is not :undo | :redo | :add_verse | :remove_verse | :refrain
+  require has_obeyed(was, now, command) and must_keep_pins(command)
   claim same_but_for_verse(was.song, now.song, was.cursor.verse)
-  claim keeps_pinned_in(
-    was,
-    now.song,
-    was.cursor.verse,
-    was.draft is not none or command is :delete | :join | :toggle_pin,
-    types_stops(command),
-  )
+  claim keeps_pinned_in(was, now.song, was.cursor.verse, command)
 }
 
 // A verse's own notes haven't changed, and it has what the cursor's verse has on the others.
-proof fn other_verse_keeps_pins(
-  was: Editor,
-  now: Song,
-  index: Int,
-  spares_cursor: Bool,
-  has_stops: Bool,
-) {
+proof fn other_verse_keeps_pins(was: Editor, now: Song, index: Int, command: Command) {
   require 0 <= index < was.song.verses.size and same_but_for_verse(was.song, now, was.cursor.verse)
-  require keeps_pinned_in(was, now, was.cursor.verse, spares_cursor, has_stops)
-  claim keeps_pinned_in(was, now, index, spares_cursor, has_stops)
+  require keeps_pinned_in(was, now, was.cursor.verse, command)
+  claim keeps_pinned_in(was, now, index, command)
 
   if index != was.cursor.verse {
     verse.own_notes_agree(was.song.verses[index].value, now.verses[index].value)
