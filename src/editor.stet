@@ -91,7 +91,7 @@ fn Editor.change_marks(edit self, spot: Spot, take changed: Lyric) {
     and spelling_of(changed) == spelling_of(lyric)
   claim @cursor == old @cursor
     and @draft is none
-    and has_typed(old self, self, [])
+    and has_typed_no_letter(old self, self)
     and keeps_syllables(old self, @song)
   claim @verse().lyric_at(spot) == changed
     and @verse().spot_before(@cursor.spot) == (old self).verse().spot_before(@cursor.spot)
@@ -125,7 +125,7 @@ fn Editor.insert(edit self, added: Lyric) {
   claim if succeeds {
     only_lacks(old @song, old @cursor, @song, @cursor)
       and @verse().lyric_at(@cursor.spot) == added
-      and stays_put(old self, @song, @note(), -1)
+      and stays_put(old self, @song, Leeway { moves_from: @note() })
       and (old self).first_free() == @note()
       and (@cursor.spot.offset > 0 or not added.is_hold())
   }
@@ -160,7 +160,10 @@ fn Editor.remove_lyric(edit self) {
   }
 
   claim if succeeds {
-    stays_put(old self, @song, (old self).note(), (old self).own_pin())
+    stays_put(old self, @song, Leeway {
+      moves_from: (old self).note(),
+      unpins: (old self).own_pin(),
+    })
       and @note() == (old self).note()
       and @end() == (old self).end()
       and @behind() == (old self).behind()
@@ -206,7 +209,7 @@ fn Editor.toggle_pin(edit self) {
   proved require @draft is none
   claim @draft is none and @cursor.verse == (old @cursor).verse
   claim if succeeds {
-    stays_put(old self, @song, (old self).note(), (old self).note())
+    stays_put(old self, @song, Leeway { moves_from: (old self).note(), unpins: (old self).note() })
       and @verse().words() == (old self).verse().words()
   }
 
@@ -219,7 +222,7 @@ fn Editor.toggle_pin(edit self) {
       and (every note in 0..@verse().note_count {
         @verse().lyric_on(note) == (old self).verse().lyric_on(note)
       })
-      and keeps_pins(@verse(), (old self).verse(), @note())
+      and keeps_pins(@verse(), (old self).verse(), apart_from: @note())
   }
 
   spot = @cursor.spot
@@ -243,7 +246,7 @@ fn Editor.open_syllable(edit self) {
 fn Editor.close_syllable(edit self) -> Bool {
   claim @draft is none and result == (old @draft is not none and not (old self).is_erased())
   claim if (old self).is_erased() {
-    has_typed(old self, self, [])
+    has_typed_no_letter(old self, self)
       and keeps_syllables(old self, @song)
       and @note() == (old self).note()
   } else {
@@ -262,7 +265,7 @@ fn Editor.close_syllable(edit self) -> Bool {
 
 // The cursor stays in its phrase, so that typing on into a pin makes leftovers.
 fn Editor.close_and_advance(edit self) -> Bool {
-  claim @draft is none and has_typed(old self, self, []) and keeps_syllables(old self, @song)
+  claim @draft is none and has_typed_no_letter(old self, self) and keeps_syllables(old self, @song)
   claim if result { (old @cursor).spot < @cursor.spot }
 
   is_closed = @close_syllable()
@@ -280,7 +283,7 @@ fn Editor.set_letters(edit self, take letters: Text) {
       and @ahead() == (old self).ahead()
       and @note() == (old self).note()
       and @end() == (old self).end()
-      and stays_put(old self, @song, @note(), -1)
+      and stays_put(old self, @song, Leeway { moves_from: @note() })
   }
 
   draft = @draft else panic("no syllable is open")
@@ -297,7 +300,9 @@ fn Editor.set_letters(edit self, take letters: Text) {
 }
 
 fn Editor.type_letter(edit self, letter: Char) {
-  claim if succeeds { has_typed(old self, self, "{letter}") and not @is_erased() }
+  claim if succeeds {
+    has_typed(old self, self, "{letter}", may_add_stops: false) and not @is_erased()
+  }
 
   if @draft is some(draft) { return @set_letters("{draft.letters}{letter}") }
 
@@ -308,7 +313,7 @@ fn Editor.type_letter(edit self, letter: Char) {
 }
 
 fn Editor.end_syllable(edit self, has_hyphen: Bool) {
-  claim @draft is none and has_typed(old self, self, [])
+  claim @draft is none and has_typed_no_letter(old self, self)
 
   spot = @cursor.spot
   if @close_and_advance() { @set_hyphen(spot, has_hyphen) }
@@ -335,7 +340,7 @@ fn Editor.hyphenate_previous(edit self) {
   claim if (old self).follows_filled_note() { succeeds }
   claim @cursor == old @cursor
     and @draft is none
-    and has_typed(old self, self, [])
+    and has_typed_no_letter(old self, self)
     and keeps_syllables(old self, @song)
 
   @set_hyphen(@previous_syllable(), true)
@@ -346,7 +351,7 @@ fn Editor.punctuate_previous(edit self, stop: Char) {
   claim if (old self).follows_filled_note() { succeeds }
   claim if succeeds {
     @draft is none
-      and has_typed_with(old self, self, "{stop}", true)
+      and has_typed(old self, self, "{stop}", may_add_stops: true)
       and moves_nothing(old self, self)
   }
 
@@ -365,7 +370,7 @@ fn Editor.toggle_breath(edit self) {
   claim if (old self).follows_filled_note() { succeeds }
   claim @cursor == old @cursor
     and @draft is none
-    and has_typed(old self, self, [])
+    and has_typed_no_letter(old self, self)
     and keeps_syllables(old self, @song)
 
   spot = @verse().spot_before(@cursor.spot) else fail Refusal.nothing_before
@@ -375,7 +380,7 @@ fn Editor.toggle_breath(edit self) {
 
 fn Editor.add_hold(edit self) {
   proved require @draft is none
-  claim if succeeds { @draft is none and has_typed(old self, self, []) }
+  claim if succeeds { @draft is none and has_typed_no_letter(old self, self) }
 
   @insert(Lyric.hold())
   @cursor.spot.offset += 1
@@ -383,7 +388,8 @@ fn Editor.add_hold(edit self) {
 
 fn Editor.type_char(edit self, char: Char) {
   claim if succeeds {
-    has_typed_with(old self, self, letter_of(char), lyric.is_stop(char)) and not @is_erased()
+    has_typed(old self, self, letter_of(char), may_add_stops: lyric.is_stop(char))
+      and not @is_erased()
   }
 
   // A stop takes no note.
@@ -414,9 +420,9 @@ fn Editor.type_char(edit self, char: Char) {
 }
 
 fn Editor.paste(edit self, text: Str) {
-  spec has_stops = text.char_list().any(lyric.is_stop)
+  spec may_add_stops = text.char_list().any(lyric.is_stop)
   claim if succeeds {
-    has_typed_with(old self, self, text.char_list().flat_map(letter_of), has_stops)
+    has_typed(old self, self, text.char_list().flat_map(letter_of), may_add_stops)
   }
 
   // A long paste is refused before any of it is typed, so it can't freeze the editor.
@@ -425,7 +431,7 @@ fn Editor.paste(edit self, text: Str) {
   if text.char_count() > max_paste_size { fail Refusal.paste_too_long }
   chars = text.char_list()
   for at, char in chars {
-    invariant has_typed_with(old self, self, chars[..at].flat_map(letter_of), has_stops)
+    invariant has_typed(old self, self, chars[..at].flat_map(letter_of), may_add_stops)
     invariant self == old self or not @is_erased()
 
     @type_char(char)
@@ -458,7 +464,8 @@ fn Editor.backspace(edit self) {
 fn Editor.take_back_mark(edit self) {
   proved require @draft is none
   claim if succeeds {
-    keeps_syllables(old self, @song) and stays_put(old self, @song, (old self).first_free(), -1)
+    keeps_syllables(old self, @song)
+      and stays_put(old self, @song, Leeway { moves_from: (old self).first_free() })
   }
 
   spot = @verse().spot_before(@cursor.spot) else return

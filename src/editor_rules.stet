@@ -52,22 +52,24 @@ spec fn without_stops(spelling: [u8]) -> [Int] {
     .filter(code => code is not ',' | '.' | ';' | ':' | '!' | '?' | '…' | '،' | '؛' | '؟')
 }
 
-// Says that a syllable is spelled as it was. With `has_stops`, it may have more stops on its end.
-spec fn keeps_spelling(was: [u8]?, now: [u8]?, has_stops: Bool) -> Bool {
+// Says that a syllable is spelled as it was, apart from any stops that may be added to its end.
+spec fn keeps_spelling(was: [u8]?, now: [u8]?, may_add_stops: Bool) -> Bool {
   before = was else return true
   after = now else return false
   after == before
-    or (has_stops and before.is_prefix_of(after) and without_stops(after) == without_stops(before))
+    or (may_add_stops
+      and before.is_prefix_of(after)
+      and without_stops(after) == without_stops(before))
 }
 
 // Says that each syllable before the note `first` is still on its note, and that nothing has
 // changed from the note `end` on.
-spec fn shifts_only(was: Verse, now: Verse, first: Int, end: Int, has_stops: Bool) -> Bool {
+spec fn shifts_only(was: Verse, now: Verse, first: Int, end: Int, may_add_stops: Bool) -> Bool {
   now.note_count == was.note_count and every note in 0..was.note_count {
     if note >= end {
       now.lyric_on(note) == was.lyric_on(note) and now.has_pin_on(note) == was.has_pin_on(note)
     } else {
-      note >= first or keeps_spelling(spelling_on(was, note), spelling_on(now, note), has_stops)
+      note >= first or keeps_spelling(spelling_on(was, note), spelling_on(now, note), may_add_stops)
     }
   }
 }
@@ -82,7 +84,7 @@ spec fn keeps_edges(was: Verse, now: Verse, edited: Refrain?) -> Bool {
   }
 }
 
-spec fn keeps_pins(was: Verse, now: Verse, apart_from: Int) -> Bool {
+spec fn keeps_pins(was: Verse, now: Verse, apart_from: Int?) -> Bool {
   every note in 0..was.note_count {
     note == apart_from or not was.has_pin_on(note) or now.has_pin_on(note)
   }
@@ -103,8 +105,8 @@ spec fn only_lacks(earlier: Song, place: Place, song: Song, cursor: Place) -> Bo
     and was.index_of(place.spot) == at
     and at < now.words().size
     and was.words() == now.words()[..at] + now.words()[at + 1..]
-    and shifts_only(now, was, note, end_of(now, cursor.spot), false)
-    and keeps_pins(now, was, note)
+    and shifts_only(now, was, note, end_of(now, cursor.spot), may_add_stops: false)
+    and keeps_pins(now, was, apart_from: note)
     and keeps_edges(now, was, now.refrains.on(end_of(now, cursor.spot) - 1))
 }
 
@@ -139,28 +141,27 @@ spec fn Editor.first_free(self) -> Int {
   @note() + if is_held_fast and @draft is none { 1 } else { 0 }
 }
 
-// The note that typing the open syllable has pinned, or -1 if there's none.
-spec fn Editor.own_pin(self) -> Int {
-  before = @draft?.before_adding else return -1
-  verse = before.song.verses.get(@cursor.verse) else return -1
-  if verse.has_pin_on(@note()) { -1 } else { @note() }
+// The note that typing the open syllable has pinned, if it has.
+spec fn Editor.own_pin(self) -> Int? {
+  before = @draft?.before_adding else return none
+  verse = before.song.verses.get(@cursor.verse) else return none
+  if verse.has_pin_on(@note()) { none } else { @note() }
 }
 
-// Says that only the cursor's verse has changed, and only from the note `first` up to the next pin.
-spec fn stays_put(was: Editor, now: Song, first: Int, unpinned: Int) -> Bool {
-  stays_put_with(was, now, first, unpinned, false)
+// What an edit is allowed to disturb in the cursor's verse.
+spec data Leeway {
+  moves_from: Int,              // Lyrics may move from this note up to the next pin.
+  unpins: Int? = none,          // This note may lose its pin.
+  may_add_stops: Bool = false,  // An earlier syllable may get more stops on its end.
 }
 
-// With `has_stops`, an earlier syllable may also have gained stops.
-spec fn stays_put_with(was: Editor, now: Song, first: Int, unpinned: Int, has_stops: Bool) -> Bool {
-  same_but_for_verse(was.song, now, was.cursor.verse)
-    and shifts_only(was.verse(), now.verses[was.cursor.verse].value, first, was.end(), has_stops)
-    and keeps_pins(was.verse(), now.verses[was.cursor.verse].value, unpinned)
-    and keeps_edges(
-      was.verse(),
-      now.verses[was.cursor.verse].value,
-      was.verse().refrains.on(was.end() - 1),
-    )
+// Says that only the cursor's verse has changed, and only as the leeway allows.
+spec fn stays_put(was: Editor, now: Song, leeway: Leeway) -> Bool {
+  if not same_but_for_verse(was.song, now, was.cursor.verse) { return false }
+  edited = now.verses[was.cursor.verse].value
+  shifts_only(was.verse(), edited, leeway.moves_from, was.end(), leeway.may_add_stops)
+    and keeps_pins(was.verse(), edited, apart_from: leeway.unpins)
+    and keeps_edges(was.verse(), edited, was.verse().refrains.on(was.end() - 1))
 }
 
 // Says that the cursor's verse has the same syllables, in order. One whose letters were all erased
@@ -187,30 +188,31 @@ spec fn letter_of(char: Char) -> [u8] {
 }
 
 // Says that the same syllables come first, in the same order.
-spec fn keeps_spellings(was: [[u8]], now: [[u8]], has_stops: Bool) -> Bool {
-  if not has_stops { return was.is_prefix_of(now) }
-  was.size <= now.size and every at, each in was { keeps_spelling(each, now[at], true) }
+spec fn keeps_spellings(was: [[u8]], now: [[u8]], may_add_stops: Bool) -> Bool {
+  if not may_add_stops { return was.is_prefix_of(now) }
+  was.size <= now.size and every at, each in was { keeps_spelling(each, now[at], may_add_stops) }
 }
 
 // Says that these letters have been added at the cursor, and that no syllable is lost or reordered.
-// The later lyrics keep their holds, hyphens and breaths.
-spec fn has_typed(was: Editor, now: Editor, letters: [u8]) -> Bool {
-  has_typed_with(was, now, letters, false)
-}
-
-// With `has_stops`, the first of the letters may be stops that went on the syllable before.
-spec fn has_typed_with(was: Editor, now: Editor, letters: [u8], has_stops: Bool) -> Bool {
+// The later lyrics keep their holds, hyphens and breaths. With `may_add_stops`, the first of the
+// letters may be stops that went on the syllable before.
+spec fn has_typed(was: Editor, now: Editor, letters: [u8], may_add_stops: Bool) -> Bool {
   now.cursor.verse == was.cursor.verse
-    and stays_put_with(was, now.song, was.first_free(), -1, has_stops)
+    and stays_put(was, now.song, Leeway { moves_from: was.first_free(), may_add_stops })
     and now.first_free() >= was.first_free()
     and now.end() == was.end()
-    and keeps_spellings(spellings(was.behind()), spellings(now.behind()), has_stops)
+    and keeps_spellings(spellings(was.behind()), spellings(now.behind()), may_add_stops)
     and now.typed() == was.typed() + letters
     and if was.is_erased() {
       ends_with(spellings(now.ahead()), spellings(was.ahead()))
     } else {
       now.ahead() == was.ahead()
     }
+}
+
+// This is what a hyphen, a space, a hold or a breath does.
+spec fn has_typed_no_letter(was: Editor, now: Editor) -> Bool {
+  has_typed(was, now, letters: [], may_add_stops: false)
 }
 
 // Says that two lyrics differ at most in a syllable's spelling.
@@ -244,7 +246,7 @@ spec fn has_backspaced(was: Editor, now: Editor) -> Bool {
     return now.song == before.song and has_deleted(was, now)
   }
 
-  stays_put(was, now.song, was.first_free(), -1)
+  stays_put(was, now.song, Leeway { moves_from: was.first_free() })
     and if was.letters().size == 0 {
       keeps_syllables(was, now.song)
     } else {
@@ -267,7 +269,7 @@ spec fn has_deleted(was: Editor, now: Editor) -> Bool {
   later = words[was.index() + 1..]
   is_before_breath = deleted.is_hold() and deleted.has_breath_after
   now.cursor.verse == was.cursor.verse
-    and stays_put(was, now.song, was.note(), was.own_pin())
+    and stays_put(was, now.song, Leeway { moves_from: was.note(), unpins: was.own_pin() })
     and now.behind()
       == (if is_before_breath { ending_in_breath(was.behind()) } else { was.behind() })
     and now.draft is none
@@ -280,7 +282,7 @@ spec fn has_deleted(was: Editor, now: Editor) -> Bool {
 spec fn has_joined(was: Editor, now: Editor) -> Bool {
   now.cursor == was.cursor
     and now.draft is none
-    and stays_put(was, now.song, was.note(), -1)
+    and stays_put(was, now.song, Leeway { moves_from: was.note() })
     and verse.has_joined_at(now.verse(), was.verse(), was.cursor.spot)
     and verse.sung(now.verse().words()) == verse.sung(was.verse().words())
 }
@@ -292,7 +294,7 @@ spec fn Editor.can_join(self) -> Bool {
 // Says that nothing has changed in the song, except that an erased syllable may have been removed.
 spec fn has_only_closed(was: Editor, now: Song) -> Bool {
   if not was.is_erased() { return now == was.song }
-  keeps_syllables(was, now) and stays_put(was, now, was.first_free(), -1)
+  keeps_syllables(was, now) and stays_put(was, now, Leeway { moves_from: was.first_free() })
 }
 
 spec fn types_stops(command: Command) -> Bool {
@@ -314,15 +316,15 @@ spec fn Editor.is_on_first_own_note(self) -> Bool {
 spec fn has_obeyed(was: Editor, now: Editor, command: Command) -> Bool {
   verse = was.cursor.verse
   match command {
-    :type_char(char) => has_typed_with(was, now, letter_of(char), types_stops(command))
+    :type_char(char) => has_typed(was, now, letter_of(char), may_add_stops: types_stops(command))
       and (not lyric.is_stop(char) or moves_nothing(was, now))
     :paste(text) =>
-      has_typed_with(was, now, text.char_list().flat_map(letter_of), types_stops(command))
+      has_typed(was, now, text.char_list().flat_map(letter_of), may_add_stops: types_stops(command))
     :backspace => has_backspaced(was, now)
     :delete => has_deleted(was, now)
     :join => has_joined(was, now)
-    :toggle_pin =>
-      keeps_syllables(was, now.song) and stays_put(was, now.song, was.note(), was.note())
+    :toggle_pin => keeps_syllables(was, now.song)
+      and stays_put(was, now.song, Leeway { moves_from: was.note(), unpins: was.note() })
     :retype | :close | :left | :right | :step(_, _) | :verse_start | :verse_end =>
       has_only_closed(was, now.song)
     :next_loose_end => has_only_closed(was, now.song)
@@ -388,7 +390,7 @@ spec fn keeps_pinned_in(was: Editor, now: Song, index: Int, command: Command) ->
         and keeps_spelling(
           spelling_on(before.value, note),
           spelling_on(after.value, note),
-          types_stops(command),
+          may_add_stops: types_stops(command),
         ))
   }
 }
@@ -456,8 +458,8 @@ proof fn stop_is_typed_last(was: [Lyric], now: [Lyric], at: Int, end: Int, stop:
   require 0 <= at < end <= was.size == now.size and now == was[..at] + [now[at]] + was[at + 1..]
   require every i in at + 1..end { was[i].is_hold() }
   require spelling_of(was[at]) is some(before) and spelling_of(now[at]) == before + "{stop}"
-  require keeps_spelling(spelling_of(was[at]), spelling_of(now[at]), true)
-  claim keeps_spellings(spellings(was[..end]), spellings(now[..end]), true)
+  require keeps_spelling(spelling_of(was[at]), spelling_of(now[at]), may_add_stops: true)
+  claim keeps_spellings(spellings(was[..end]), spellings(now[..end]), may_add_stops: true)
   claim spellings(now[..end]).flat_map(each => each)
     == spellings(was[..end]).flat_map(each => each) + "{stop}"
   claim now[end..] == was[end..]
@@ -472,7 +474,7 @@ proof fn stop_is_typed_last(was: [Lyric], now: [Lyric], at: Int, end: Int, stop:
 proof fn stop_keeps_spelling(was: Lyric, now: Lyric, stop: Char) {
   require lyric.is_stop(stop)
   require spelling_of(was) is some(before) and spelling_of(now) == before + "{stop}"
-  claim keeps_spelling(spelling_of(was), spelling_of(now), true)
+  claim keeps_spelling(spelling_of(was), spelling_of(now), may_add_stops: true)
 
   prove without_stops("{stop}") == []
 }
