@@ -1,3 +1,4 @@
+import ./fixtures { chosen, eight_notes, seven_notes, three_bars, two_verses, with_refrain }
 import ./history { max_undo_steps }
 import ./key_model { Cursor, Model, Refused }
 import ./melody
@@ -26,7 +27,6 @@ table command_for(char: Char) -> Command {
 
 // The sung notes are 1.1, 1.2, 1.3, 2.1, 2.3 and 2.4. Each bar fills a line of 20 columns.
 const six_notes = "C:4 D E | F r G A"
-const eight_notes = "time: 4/4\nC:4 D E F | G A B C"
 
 fn after(keys: Str, words: Str = "", tune: Str = six_notes) -> Editor {
   var editor = Editor.new(Song.new(melody.parse(tune), "[verse] {words}"))
@@ -255,8 +255,6 @@ test "a stray syllable that's pasted inside a hold and erased leaves the hold wh
 
 const all_keys = "ab -_/←→⏎⌫⌦⁀^↑↓⇤⇥↹⊕⊖↶↷"
 
-fn key_for(choice: u8) -> Char { all_keys.char_list()[Int(choice) % all_keys.char_count()] }
-
 fn spellings(verse: Verse) -> List<Text> {
   verse.phrases.flat_map(phrase => phrase.lyrics.filter_map(each => each.syllable?.spelling))
 }
@@ -264,7 +262,7 @@ fn spellings(verse: Verse) -> List<Text> {
 test "whatever is pressed, no syllable goes astray, and the song can be saved" (choices: List<u8>) {
   var editor = after("", "a-b _ c [2.1] d e [verse] f")
   for choice in choices {
-    (key, before) = (key_for(choice), editor)
+    (key, before) = (chosen(all_keys, choice), editor)
     editor.apply(command_for(key))
 
     expect Song.new(editor.song.melody.value, editor.song.words_text()).verses == editor.song.verses
@@ -299,7 +297,7 @@ test "whatever is pressed, no syllable goes astray, and the song can be saved" (
 test "undoing everything gives the first words, and redoing it gives the last" (choices: List<u8>) {
   first = "a-b _ c [2.1] d e [verse] f"
   keys = choices.first_items(max_undo_steps)
-    .map(choice => "{key_for(choice)}")
+    .map(choice => "{chosen(all_keys, choice)}")
     .filter(key => key != "↶")
     .join("")
   undos = "↶".repeat(max_undo_steps)
@@ -313,8 +311,6 @@ const model_keys = "abab c-_/_←→→⏎⌫⌫⌫⌦⁀⁀^^↑↓⇤⇥↹⊕
 const pasted_keys = "abc  -_/_[.…✓{key_model.other_hyphens}"
 
 type Press = key(u8) | another_key(u8) | paste([u8; 5], size: u8)
-
-fn chosen(keys: Str, choice: u8) -> Char { keys.char_list()[Int(choice) % keys.char_count()] }
 
 fn Press.command(self) -> Command {
   match self {
@@ -599,11 +595,6 @@ test "whatever comes before and after a paste, undo takes it back by itself" (
   }
 }
 
-const three_bars = "time: 4/4\nC:4 D E F | G A B r | C D E F"
-
-const song_b =
-  "[refrain 2.1 2.3] a-mān _ [verse] ya lei-li ya [next] ḥa-bī-bi _ [verse] fil lei-li _ [next]"
-
 fn after_in(words: Str, keys: Str, tune: Str = three_bars) -> Editor {
   var editor = Editor.new(Song.new(melody.parse(tune), words))
   for char in keys.chars { editor.apply(command_for(char)) }
@@ -611,27 +602,31 @@ fn after_in(words: Str, keys: Str, tune: Str = three_bars) -> Editor {
 }
 
 test "words that are added to a refrain or a stretch shift only within it" {
-  added = after_in(song_b, "↓→→→→→ya ")
-  expect added.words() == song_b.replace("a-mān", "a-ya mān") and added.song.leftover_count() == 1
+  added = after_in(with_refrain, "↓→→→→→ya ")
+  expect added.words() == with_refrain.replace("a-mān", "a-ya mān")
+    and added.song.leftover_count() == 1
   expect added.notes() == "fil lei- li _ a- ya mān [] [] [] []"
 
-  shifted = after_in(song_b, "↓→→→→→ya ↶↑↑⇤ah ")
-  expect shifted.words() == song_b.replace("ya lei", "ah ya lei")
+  shifted = after_in(with_refrain, "↓→→→→→ya ↶↑↑⇤ah ")
+  expect shifted.words() == with_refrain.replace("ya lei", "ah ya lei")
   expect shifted.notes() == "ah ya lei- li a- mān _ ḥa- bī- bi _"
 }
 
 test "a stretch's first note needs no pin, but marks act there as on one" {
   to_bar_three = "→".repeat(7)
-  expect after_in(song_b, "{to_bar_three}_").notice == verse.Refusal.nothing_to_hold.message
-  expect after_in(song_b, "{to_bar_three}_,⌦").notes() == "ya lei- li ya a- mān, _ bī- bi _ []"
-  expect after_in(song_b, "{to_bar_three}-/").words() == song_b.replace("mān _", "mān- _ /")
-  expect after_in(song_b, "{to_bar_three}⌫").words() == song_b
-  expect after_in(song_b, "↓{to_bar_three}nūr").words() == "{song_b} nūr"
+  expect after_in(with_refrain, "{to_bar_three}_").notice == verse.Refusal.nothing_to_hold.message
+  expect after_in(with_refrain, "{to_bar_three}_,⌦").notes()
+    == "ya lei- li ya a- mān, _ bī- bi _ []"
+  expect after_in(with_refrain, "{to_bar_three}-/").words()
+    == with_refrain.replace("mān _", "mān- _ /")
+  expect after_in(with_refrain, "{to_bar_three}⌫").words() == with_refrain
+  expect after_in(with_refrain, "↓{to_bar_three}nūr").words() == "{with_refrain} nūr"
 }
 
 test "a mark on a refrain's first note goes to the cursor's verse alone" {
-  expect after_in(song_b, "↓→→→→!/").words() == song_b.replace("li _ [next]", "li! _ / [next]")
-  expect after_in(song_b, "↓→→→→⌫").words() == song_b
+  expect after_in(with_refrain, "↓→→→→!/").words()
+    == with_refrain.replace("li _ [next]", "li! _ / [next]")
+  expect after_in(with_refrain, "↓→→→→⌫").words() == with_refrain
 }
 
 test "unpinning a refrain's first note, or the one after it, joins nothing" {
@@ -640,11 +635,11 @@ test "unpinning a refrain's first note, or the one after it, joins nothing" {
 }
 
 test "a refrain outlasts any verse, and a new verse has it" {
-  removed = after_in(song_b, "⊖")
+  removed = after_in(with_refrain, "⊖")
   expect removed.words() == "[refrain 2.1 2.3] a-mān _ [verse] fil lei-li _ [next]"
   expect removed.song.unfilled_count() == 4
 
-  added = after_in(song_b, "⊖⊕")
+  added = after_in(with_refrain, "⊖⊕")
   expect added.notes() == "[] [] [] [] a- mān _ [] [] [] []" and added.song.unfilled_count() == 12
 }
 
@@ -663,11 +658,9 @@ test "up and down go from a refrain to another line, in the same verse" {
   expect editor.cursor.verse == verse and editor.nearest_note() == note
 }
 
-const song_a = "[verse] ya lei-li ya a-mān _ ḥa-bī-bi _ [verse] fil lei-li _"
-
 test "a refrain is marked in either direction, and has the words of the cursor's verse" {
-  editor = after_in(song_a, each("→→→→®→→®", "→→→→→→®←←®", "↓→→→→®↑→→®"))
-  expect editor.words() == song_b and editor.song.unfilled_count() == 4
+  editor = after_in(two_verses, each("→→→→®→→®", "→→→→→→®←←®", "↓→→→→®↑→→®"))
+  expect editor.words() == with_refrain and editor.song.unfilled_count() == 4
   expect editor.mark is none and editor.notice == "" and editor.refrain() is not none
 }
 
@@ -677,14 +670,14 @@ test "refrains may be one note long, and may touch" {
 
 test "a refrain that's refused says why, ends the marking and changes no words" {
   (words, keys, reason) = each(
-    (song_a, "→→→→®→®", "verse 1 has a hold on 2.3"),
-    (song_a, "®⇥←®", "no notes of their own"),
-    (song_a, "®⇥®", "start and end on a note"),
-    (song_a, "⇥®", "start and end on a note"),
+    (two_verses, "→→→→®→®", "verse 1 has a hold on 2.3"),
+    (two_verses, "®⇥←®", "no notes of their own"),
+    (two_verses, "®⇥®", "start and end on a note"),
+    (two_verses, "⇥®", "start and end on a note"),
     ("[verse] a b [1.2] c", "®→®", "start and end on a note"),
     ("[verse] a b [1.2] c", "®→→®", "verse 1 has leftovers after 1.1"),
-    (song_b, "®→→→→®", "overlap"),
-    (song_b, "®⇥←®", "overlap"),
+    (with_refrain, "®→→→→®", "overlap"),
+    (with_refrain, "®⇥←®", "overlap"),
   )
   editor = after_in(words, keys)
   expect editor.notice.contains(reason) and editor.mark is none
@@ -692,14 +685,14 @@ test "a refrain that's refused says why, ends the marking and changes no words" 
 }
 
 test "another verse's words have to match the refrain's, and its later ones stay put" {
-  refused = after_in("{song_a} a-mīn", "→→→→®→→®")
+  refused = after_in("{two_verses} a-mīn", "→→→→®→→®")
   expect refused.notice == "That can't be a refrain: verse 2 has other words on 2.2."
-  expect refused.song == after_in("{song_a} a-mīn", "").song
-  expect after_in("{song_a} a-mān _ nūr", "→→→→®→→®").words() == "{song_b} nūr"
+  expect refused.song == after_in("{two_verses} a-mīn", "").song
+  expect after_in("{two_verses} a-mān _ nūr", "→→→→®→→®").words() == "{with_refrain} nūr"
 }
 
 test "while marking, only moving works, and Esc cancels" {
-  marking = after_in(song_a, "x y ↶→→→®→")
+  marking = after_in(two_verses, "x y ↶→→→®→")
   var editor = copy marking
   editor.apply(each(:paste("a"), command_for(each("a -_/,⏎⌫⌦⁀^⊕⊖↶↷".char_list()))))
   expect editor == Editor { ..marking, notice: Refusal.marking.message }
@@ -712,12 +705,12 @@ test "while marking, only moving works, and Esc cancels" {
 
 test "dissolving gives every verse a pinned copy, and is one undo step, as making is" {
   (made, dissolved) = ("→→→→®→→®", "→→→→®→→®←®")
-  expect after_in(song_a, dissolved).words()
+  expect after_in(two_verses, dissolved).words()
     == "ya lei-li ya [2.1] a-mān _ [3.1] ḥa-bī-bi _ [verse] fil lei-li _ [2.1] a-mān _ [3.1]"
-  expect after_in(song_a, dissolved).song.unfilled_count() == 4
-  expect after_in(song_a, "{dissolved}↶").song == after_in(song_a, made).song
-  expect after_in(song_a, "{dissolved}↶↶").song == after_in(song_a, "").song
-  expect after_in(song_a, "{dissolved}↶↶↷↷").song == after_in(song_a, dissolved).song
+  expect after_in(two_verses, dissolved).song.unfilled_count() == 4
+  expect after_in(two_verses, "{dissolved}↶").song == after_in(two_verses, made).song
+  expect after_in(two_verses, "{dissolved}↶↶").song == after_in(two_verses, "").song
+  expect after_in(two_verses, "{dissolved}↶↶↷↷").song == after_in(two_verses, dissolved).song
 }
 
 test "a refrain can be dissolved from one of its leftovers" {
@@ -726,7 +719,6 @@ test "a refrain can be dissolved from one of its leftovers" {
     and editor.verse().note_at(editor.cursor.spot) is none
 }
 
-const seven_notes = "time: 4/4\nC:4 D E F | G A B r"
 const one_too_many = "ya ḥa-bī-bi ya a-mān _"
 
 test "two words are joined with a tie, in one undo step" {
@@ -812,8 +804,8 @@ test "a join keeps its pin, and moves nothing from the next one on" {
 }
 
 test "a join in a refrain is every verse's" {
-  expect after_in(song_b, "↓→→→→⁀").words() == song_b.replace("a-mān", "amān")
-  expect after_in(song_b, "↓→→→→⁀⇤↑").notes() == "ya lei- li ya amān _ [] ḥa- bī- bi _"
+  expect after_in(with_refrain, "↓→→→→⁀").words() == with_refrain.replace("a-mān", "amān")
+  expect after_in(with_refrain, "↓→→→→⁀⇤↑").notes() == "ya lei- li ya amān _ [] ḥa- bī- bi _"
 }
 
 test "a new verse's words don't go into the refrain that opens the song" {

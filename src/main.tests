@@ -1,6 +1,7 @@
 // These tests run the real main on a simulated machine.
 import extra/tui
 import ./command { Command }
+import ./fixtures { eight_notes, seven_notes, three_bars, two_verses }
 import server/scenarios {
   CommandResult, HostProcess, becomes_true, read_file, remove_file, run_command, set_disk_fault,
   start_command, wait, write_file,
@@ -157,7 +158,7 @@ fn end_by(app: HostProcess, exit: Exit) -> Int? {
 test "only Ctrl-Q removes a blank syllable, and any other end keeps its holds and its breath"
     with scenarios {
   with_tune(() => {
-    write_file("tune", "title: Layali\ntime: 4/4\nC:4 D E F | G A B r")
+    write_file("tune", "title: Layali\n{seven_notes}")
     write_file("words", "[verse] ya lēl _ _ / a-mān")
     (app, exit, retyped) = (start_editor(), each(Exit.all), each("", "la"))
     app.type_text("\x1b[C\r")
@@ -207,7 +208,7 @@ test "of two editors on one file, the second to save says so and prints its word
 }
 
 fn start_and_save_lei_li() -> HostProcess {
-  write_file("tune", "title: Layali\ntime: 4/4\nC:4 D E F | G A B r")
+  write_file("tune", "title: Layali\n{seven_notes}")
   write_file("words", "[verse] ya")
   app = start_editor()
   app.type_text("\x1b[Flei-li ")
@@ -399,8 +400,6 @@ test "after any other key, Ctrl-Z stays in the editor and Ctrl-Q quits" with sce
   })
 }
 
-const eight_notes = "time: 4/4\nC:4 D E F | G A B C"
-
 test "a comma takes no note, before or after the song is opened again" with scenarios {
   with_tune(() => {
     write_file("tune", "title: Layali\n{eight_notes}")
@@ -451,8 +450,6 @@ test "so is one that comes before a change of time" with scenarios {
   })
 }
 
-const three_bars = "title: Layali\ntime: 4/4\nC:4 D E F | G A B r | C D E F"
-
 test "a words file that breaks a rule of refrains is refused, and left as it is" with scenarios {
   with_tune(() => {
     words = each(
@@ -465,7 +462,7 @@ test "a words file that breaks a rule of refrains is refused, and left as it is"
       "[refrain 2.1 2.3] [verse] a [next] b [next] c",
       "[verse] a [refrain 2.1 2.3]",
     )
-    write_file("tune", three_bars)
+    write_file("tune", "title: Layali\n{three_bars}")
     write_file("words", "{words}\n")
     expect_failure("tune words {each("", "--print")}", "can't load the words: line 1: ")
     expect read_file("words") == "{words}\n"
@@ -476,8 +473,8 @@ test "a refrain is saved, printed and opened again, and dissolving it leaves no 
     with scenarios {
   with_tune(() => {
     (right, home, ctrl_r) = ("\x1b[C", "\x1b[H", "\x12")
-    write_file("tune", three_bars)
-    write_file("words", "[verse] ya lei-li ya a-mān _ ḥa-bī-bi _ [verse] fil lei-li _")
+    write_file("tune", "title: Layali\n{three_bars}")
+    write_file("words", two_verses)
     first = start_editor()
     press(first, "", "7 unfilled")
     press(first, "{right.repeat(4)}{ctrl_r}{right.repeat(2)}{ctrl_r}", "4 unfilled")
@@ -509,7 +506,7 @@ test "a refrain is saved, printed and opened again, and dissolving it leaves no 
 test "Ctrl-T joins two syllables, which are saved and printed on one note" with scenarios {
   with_tune(() => {
     (right, ctrl_t, ctrl_y, ctrl_z) = ("\x1b[C", "\x14", "\x19", "\x1a")
-    write_file("tune", "title: Layali\ntime: 4/4\nC:4 D E F | G A B r")
+    write_file("tune", "title: Layali\n{seven_notes}")
     write_file("words", "[verse] ya ḥa-bī-bi ya a-mān _")
     app = start_editor()
     press(app, "", "1 left over")
@@ -531,7 +528,7 @@ test "Ctrl-T joins two syllables, which are saved and printed on one note" with 
 test "a missing file can't be printed, and only looking doesn't make the words file"
     with scenarios {
   with_tune(() => {
-    write_file("tune", "title: Layali\ntime: 4/4\nC:4 D E F | G A B r")
+    write_file("tune", "title: Layali\n{seven_notes}")
     expect_failure("tune words --print", "can't load the words")
 
     app = start_editor()

@@ -1,3 +1,5 @@
+import ./fixtures { three_bars, with_refrain }
+
 fn laid_out(tune: Str, words: Str, page_width: Size = 80) -> Text {
   sheet = Sheet.new(Song.new(melody.parse(tune), words), page_width)
   sheet.lines.flat_map(line => sheet.rows_of(line)).map(row => row.plain_text()).join("\n")
@@ -56,13 +58,6 @@ test "a bar's number doesn't stick out of the page" {
   sheet = Sheet.new(song, 24)
   expect sheet.rows_of(sheet.lines[sheet.lines.size - 1])[0].plain_text() == "   99996   99998"
 }
-
-const three_bars = "time: 4/4\nC:4 D E F | G A B r | C D E F"
-const with_refrain = """
-  [refrain 2.1 2.3] a-mān _
-  [verse] ya lei-li ya [next] ḥa-bī-bi _
-  [verse] fil lei-li _
-  """
 
 test "a refrain's words go once, in a row above the verses'" {
   expect laid_out(three_bars, with_refrain) == """

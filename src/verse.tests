@@ -14,14 +14,14 @@ fn verse_of(note_count: Size, words: Str) -> Verse {
 }
 
 // Shows a pin as >, an unfilled note as a dot, and leftovers in parentheses.
-fn Verse.picture(self) -> Text {
+pub fn picture(verse: Verse) -> Text {
   var parts = List<Text>()
-  for note in 0..@note_count {
-    spot = @spot_of(note)
-    text: Text = if @lyric_on(note) is some(lyric) { lyric.typed() } else { "." }
-    parts.push(if @is_pin(spot) { ">{text}" } else { text })
+  for note in 0..verse.note_count {
+    spot = verse.spot_of(note)
+    text: Text = if verse.lyric_on(note) is some(lyric) { lyric.typed() } else { "." }
+    parts.push(if verse.is_pin(spot) { ">{text}" } else { text })
 
-    phrase = @phrases[spot.phrase]
+    phrase = verse.phrases[spot.phrase]
     if note + 1 == phrase.end {
       for lyric in phrase.leftovers() { parts.push("({lyric.typed()})") }
     }
@@ -33,17 +33,17 @@ fn Verse.picture(self) -> Text {
 fn Verse.add(edit self, note: Size, word: Str) { @insert(@spot_of(note), lyric_of(word)) }
 
 test "lyrics fill the notes in order, and the rest are unfilled or left over" {
-  expect verse_of(4, "a _ b").picture() == "a _ b ."
-  expect verse_of(2, "a b _ c").picture() == "a b (_) (c)"
+  expect picture(verse_of(4, "a _ b")) == "a _ b ."
+  expect picture(verse_of(2, "a b _ c")) == "a b (_) (c)"
 }
 
 test "adding shifts the later syllables as far as the pin, and removing brings them back" {
   var verse = verse_of(6, "a b c d e")
   verse.pin(3)
   verse.add(1, "x")
-  expect verse.picture() == "a x b (c) >d e ."
+  expect picture(verse) == "a x b (c) >d e ."
   verse.remove(verse.spot_of(0))
-  expect verse.picture() == "x b c >d e ."
+  expect picture(verse) == "x b c >d e ."
 }
 
 test "unpinning places the leftovers" {
@@ -51,7 +51,7 @@ test "unpinning places the leftovers" {
   verse.pin(2)
   verse.add(0, "x")
   verse.unpin(1)
-  expect verse.picture() == "x a b c ."
+  expect picture(verse) == "x a b c ."
 }
 
 test "a pinned note can be filled, but its syllable can't be pushed off or replaced by the next" {
@@ -61,15 +61,15 @@ test "a pinned note can be filled, but its syllable can't be pushed off or repla
   verse.add(3, "c")
   expect verse.add(2, "x") fails :pinned
   expect verse.remove(verse.spot_of(2)) fails :pinned
-  expect verse.picture() == "a . >b c"
+  expect picture(verse) == "a . >b c"
 }
 
 test "a syllable is removed with its holds, and a hold by itself" {
   var verse = verse_of(6, "a _ _ b _ _")
   verse.remove(verse.spot_of(4))
-  expect verse.picture() == "a _ _ b _ ."
+  expect picture(verse) == "a _ _ b _ ."
   verse.remove(verse.spot_of(0))
-  expect verse.picture() == "b _ . . . ."
+  expect picture(verse) == "b _ . . . ."
 }
 
 test "a hold can't come first, or be pinned" {
@@ -84,14 +84,14 @@ test "words stay on their own side of a refrain's edge, which needs no pin" {
   var verse = Verse.of([], Frozen.of(refrains))
   for word in "c b a".words() { verse.add(0, word) }
   for word in "y x".words() { verse.add(2, word) }
-  expect verse.picture() == "a b (c) x y ."
+  expect picture(verse) == "a b (c) x y ."
   expect verse.add(4, "_") fails :nothing_to_hold
 
   verse.pin(2)
-  expect verse.picture() == "a b (c) >x y ."
+  expect picture(verse) == "a b (c) >x y ."
   verse.unpin(1)
   verse.remove(verse.spot_of(2))
-  expect verse.picture() == "a b (c) y . ."
+  expect picture(verse) == "a b (c) y . ."
 }
 
 test "a join brings the later lyrics back as far as the pin, and its first syllable may be pinned" {
@@ -99,9 +99,9 @@ test "a join brings the later lyrics back as far as the pin, and its first sylla
   verse.pin(4)
   verse.add(0, "x")
   verse.join(verse.spot_of(1))
-  expect verse.picture() == "x a‿b _ c >d e"
+  expect picture(verse) == "x a‿b _ c >d e"
   verse.join(verse.spot_of(4))
-  expect verse.picture() == "x a‿b _ c >d‿e ."
+  expect picture(verse) == "x a‿b _ c >d‿e ."
 }
 
 test "a join can't pass a hold, a breath, a pin or the edge of a refrain" {

@@ -1,4 +1,5 @@
 // A Session runs the view with no terminal.
+import ./fixtures { seven_notes, three_bars }
 import ./melody
 import ./samples { Sample }
 import ./song { Song }
@@ -101,7 +102,7 @@ test "a verse is removed only after y" {
 }
 
 test "the only verse stays, even after y" {
-  var window = Window.new("time: 4/4\nC:4 D E F | G A B r", "[verse] ya")
+  var window = Window.new(seven_notes, "[verse] ya")
   screen = window.press("{ctrl_k}y").text()
   expect screen.contains("A song needs at least one verse.") and screen.contains("1. │ ya []")
 }
@@ -222,8 +223,6 @@ test "each key gives its command, however the terminal sends it" {
   _ = window.press(bytes)
   expect window.app.editor == expected
 }
-
-const three_bars = "time: 4/4\nC:4 D E F | G A B r | C D E F"
 
 test "in a refrain, the cursor is in its row, whichever verse it came from" {
   words = "[refrain 2.1 2.3] a-mān _ [verse] ya lei-li ya [verse] fil [1.2] lei-li _"

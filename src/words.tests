@@ -1,7 +1,10 @@
+import ./fixtures { chosen, three_bars }
 import ./key_model { Model, Refused }
 import ./samples { Sample }
 
 fn tune() -> Melody { melody.parse("r:4 C D | E r F | G A") }
+
+fn long_tune() -> Melody { melody.parse(three_bars) }
 
 fn saved_again(text: Str) -> Text { format(parse(text, tune()), tune()) }
 
@@ -94,7 +97,7 @@ test "a phrase that's written by hand is read as if it were typed" (choices: Lis
   pin = each("", "x [2.1] ")
   var text = "[verse] {pin}", model = Model.new()
   for choice in choices {
-    char = written_chars.char_list()[Int(choice) % written_chars.char_count()]
+    char = chosen(written_chars, choice)
     if char == '/' and model.text().ends_with("/") { continue }  // The key would take it out again.
     model.type_char(char) catch Refused {
       expect parse("{text}{char}", tune()) fails Error { line_number: 1, .. }
@@ -105,8 +108,6 @@ test "a phrase that's written by hand is read as if it were typed" (choices: Lis
     expect saved_again(text).words().list().join(" ") == "[verse] {pin}{model.text()}".trim()
   }
 }
-
-fn three_bars() -> Melody { melody.parse("time: 4/4\nC:4 D E F | G A B r | C D E F") }
 
 test "refrains are saved ahead of the verses, with their pins and leftovers" {
   text = """
@@ -126,17 +127,17 @@ test "refrains are saved ahead of the verses, with their pins and leftovers" {
     [2.1]
     [next]
     """
-  expect format(parse(text, three_bars()), three_bars()) == "{text}\n"
+  expect format(parse(text, long_tune()), long_tune()) == "{text}\n"
 }
 
 test "a pin goes to its own stretch, and [next] goes on from there" {
   text = "[refrain\t 1.2\u{a0} 1.2 ] [refrain 2.1 2.1] [refrain 3.1 3.1] [verse] [2.3] a [next] b"
-  expect format(parse(text, three_bars()), three_bars())
+  expect format(parse(text, long_tune()), long_tune())
     .ends_with("\n[verse]\n[next]\n[next]\n[2.3] a\n[next]\nb\n")
 }
 
 test "a file with only refrains has one verse" {
-  expect format(parse("[refrain 1.1 2.3] a", three_bars()), three_bars())
+  expect format(parse("[refrain 1.1 2.3] a", long_tune()), long_tune())
     == "[refrain 1.1 2.3]\na\n\n[verse]\n"
 }
 
@@ -170,7 +171,7 @@ test "a mistake about a refrain is reported with its line" {
     ("[verse] a", "[next]", :no_next_stretch),
     ("[verse] a", "[refrain 2.1 2.3]", :refrain_too_late),
   )
-  expect parse("{before}\n{word}\n[verse]", three_bars()) fails Error(error)
+  expect parse("{before}\n{word}\n[verse]", long_tune()) fails Error(error)
     and error == Error { line_number: 2, word, problem }
 }
 
@@ -191,8 +192,8 @@ test "any mix of headings, pins and words is either refused or can be saved" (ch
   var text = ""
   for choice in choices {
     longer = "{text} {file_words[choice % file_words.size]}"
-    verses = parse(longer, three_bars()) catch _ { continue }
-    expect parse(format(verses, three_bars()), three_bars()) == verses
+    verses = parse(longer, long_tune()) catch _ { continue }
+    expect parse(format(verses, long_tune()), long_tune()) == verses
     text = longer
   }
 }
