@@ -28,12 +28,28 @@ table command_for(char: Char) -> Command {
 // The sung notes are 1.1, 1.2, 1.3, 2.1, 2.3 and 2.4. Each bar fills a line of 20 columns.
 const six_notes = "C:4 D E | F r G A"
 
+// Each character is a key, except that text between « and » is one paste.
+fn commands_for(keys: Str) -> List<Command> {
+  (typed, rest) = keys.cut_text("«")
+  commands = typed.char_list().map(command_for)
+  (pasted, later) = (rest else return commands).cut_text("»")
+  commands + [Command.paste(pasted)] + commands_for(later else panic("a paste has no end"))
+}
+
+fn Editor.press(edit self, keys: Str) {
+  for command in commands_for(keys) { @apply(command) }
+}
+
+// Returns the editor after these keys. `words` is a words file, which needn't start with a heading.
 fn after(keys: Str, words: Str = "", tune: Str = six_notes) -> Editor {
-  var editor = Editor.new(Song.new(melody.parse(tune), "[verse] {words}"))
-  for char in keys.chars { editor.apply(command_for(char)) }
+  has_heading = words.starts_with("[verse]") or words.starts_with("[refrain")
+  file: Text = if has_heading { words } else { "[verse] {words}" }
+  var editor = Editor.new(Song.new(melody.parse(tune), file))
+  editor.press(keys)
   editor
 }
 
+// Returns the words file on one line, without a heading for the first verse if that comes first.
 fn Editor.words(self) -> Text {
   @song.words_text().trim_prefix("[verse]").words().list().join(" ")
 }
@@ -164,7 +180,7 @@ test "any verse but the only one can be removed" {
 
 test "up and down go through the verses, and then to the next line" {
   (keys, verse, note) = each(("↑", 0, 0), ("→↓", 1, 1), ("↓↓", 0, 3), ("↓↓↑", 1, 0), ("↓↓↓↓", 1, 3))
-  editor = after(keys, "[verse]")
+  editor = after(keys, "[verse] [verse]")
   expect editor.cursor.verse == verse and editor.nearest_note() == note
 }
 
@@ -215,8 +231,7 @@ test "a paste is typed in one step, or not at all" {
 }
 
 test "a word processor's hyphens end a syllable" {
-  var editor = after("", tune: eight_notes)
-  editor.apply(:paste("ya lei\u{2010}li ya ʿei \u{2013} ni"))
+  editor = after("«ya lei\u{2010}li ya ʿei \u{2013} ni»", tune: eight_notes)
   expect editor.notes() == "ya lei- li ya ʿei- ni [] []"
 }
 
@@ -246,11 +261,7 @@ test "a paste is measured in code points, whatever they are" {
 }
 
 test "a stray syllable that's pasted inside a hold and erased leaves the hold whole" {
-  var editor = after("→→", "a _ _ _ b")
-  editor.apply(:paste("x"))
-  editor.apply(:backspace)
-  editor.apply(:close)
-  expect editor.words() == "a _ _ _ b"
+  expect after("→→«x»⌫⎋", "a _ _ _ b").words() == "a _ _ _ b"
 }
 
 const all_keys = "ab -_/←→⏎⌫⌦⁀^↑↓⇤⇥↹⊕⊖↶↷"
@@ -296,10 +307,7 @@ test "whatever is pressed, no syllable goes astray, and the song can be saved" (
 
 test "undoing everything gives the first words, and redoing it gives the last" (choices: List<u8>) {
   first = "a-b _ c [2.1] d e [verse] f"
-  keys = choices.first_items(max_undo_steps)
-    .map(choice => "{chosen(all_keys, choice)}")
-    .filter(key => key != "↶")
-    .join("")
+  keys = all_chosen(all_keys, choices.first_items(max_undo_steps)).replace("↶", "")
   undos = "↶".repeat(max_undo_steps)
   expect after("{keys}{undos}", first).words() == first
   expect after("{keys}{undos}{"↷".repeat(max_undo_steps)}", first).words()
@@ -310,13 +318,16 @@ test "undoing everything gives the first words, and redoing it gives the last" (
 const model_keys = "abab c-_/_←→→⏎⌫⌫⌫⌦⁀⁀^^↑↓⇤⇥↹⊕⊖↶↷⎋[,؟✓{key_model.other_hyphens}"
 const pasted_keys = "abc  -_/_[.…✓{key_model.other_hyphens}"
 
+fn all_chosen(chars: Str, choices: [u8]) -> Text {
+  choices.map(each => "{chosen(chars, each)}").join("")
+}
+
 type Press = key(u8) | another_key(u8) | paste([u8; 5], size: u8)
 
 fn Press.command(self) -> Command {
   match self {
     :key(choice) | :another_key(choice) => command_for(chosen(model_keys, choice))
-    :paste(choices, size) =>
-      :paste(choices.first_items(size % 6).map(each => "{chosen(pasted_keys, each)}").join(""))
+    :paste(choices, size) => :paste(all_chosen(pasted_keys, choices.first_items(size % 6)))
   }
 }
 
@@ -401,7 +412,7 @@ test "every key and paste does to the words just what a plain model says" (
   opening: Opening,
   presses: List<Press>,
 ) {
-  expect_as_modeled(opening.keys.char_list().map(command_for) + presses.map(each => each.command()))
+  expect_as_modeled(commands_for(opening.keys) + presses.map(each => each.command()))
 }
 
 type Moves = List<u8> where it.size <= 4
@@ -411,34 +422,34 @@ fn Gesture.commands(self) -> List<Command> {
   match self {
     :press(press) => [press.command()]
     :refrain_key => [:refrain]
-    :mark(moves) =>
-      "®{moves.map(each => "{chosen("←←→→→↑↓⇤⇥↹", each)}").join("")}®".char_list().map(command_for)
+    :mark(moves) => commands_for("®{all_chosen("←←→→→↑↓⇤⇥↹", moves)}®")
   }
 }
 
-test "so do marking, making and dissolving refrains" (opening: Opening, gestures: List<Gesture>) {
-  expect_as_modeled(
-    opening.keys.char_list().map(command_for) + gestures.flat_map(each => each.commands())
-  )
+test "marking, making and dissolving refrains do just what the model says" (
+  opening: Opening,
+  gestures: List<Gesture>,
+) {
+  expect_as_modeled(commands_for(opening.keys) + gestures.flat_map(each => each.commands()))
 }
 
-test "so does marking any two notes in any verse, and then dissolving" {
+test "marking any two notes in any verse, and then dissolving, does just what the model says" {
   opening = each(Opening.all).keys + each("", "⊕", "⊕a b_c-d_/", "⊕→→^→→^↑", "⊕→→b")
   for first in 0..8 {
     for count in 0..8 {
       keys = "{opening}⇤{"→".repeat(first)}®{"→".repeat(count)}®®"
-      expect_as_modeled(keys.char_list().map(command_for))
+      expect_as_modeled(commands_for(keys))
     }
   }
 }
 
-test "so do any three editing keys in a row" {
+test "any three editing keys in a row do just what the model says" {
   keys = "a -_/,←→⏎⌫⌦⁀^".char_list()
   opening = each(Opening.all).keys
   for first in keys {
     for second in keys {
       for third in keys {
-        expect_as_modeled("{opening}{first}{second}{third}".char_list().map(command_for))
+        expect_as_modeled(commands_for("{opening}{first}{second}{third}"))
       }
     }
   }
@@ -446,10 +457,16 @@ test "so do any three editing keys in a row" {
 
 type LetterCount = Int where 1 <= it <= 3
 
-// Returns an editor that has had these keys and pastes, and has no syllable open.
-fn closed_after(opening: Opening, presses: [Press]) -> Editor {
-  var editor = after(opening.keys)
+// Returns the editor after these keys and pastes.
+fn Opening.followed_by(self, presses: [Press]) -> Editor {
+  var editor = after(@keys)
   for press in presses { editor.apply(press.command()) }
+  editor
+}
+
+// Returns the same editor, but with no syllable open.
+fn closed_after(opening: Opening, presses: [Press]) -> Editor {
+  var editor = opening.followed_by(presses)
   editor.apply(:close)
   editor
 }
@@ -464,7 +481,7 @@ test "wherever a new syllable is erased, the song is at once as it was" (
   for _ in 0..count { editor.apply(:type_char('x')) }
   if editor.notice == verse.Refusal.pinned.message { return }
 
-  for key in each("⌫".repeat(count), "⌦").chars { editor.apply(command_for(key)) }
+  editor.press(each("⌫".repeat(count), "⌦"))
   expect editor.song == before.song and editor.cursor == before.cursor
 }
 
@@ -472,8 +489,7 @@ test "wherever any stop is typed, every note keeps what it had, apart from that 
   opening: Opening,
   presses: List<Press>,
 ) {
-  var editor = after(opening.keys)
-  for press in presses { editor.apply(press.command()) }
+  var editor = opening.followed_by(presses)
   (was, stop) = (editor, each(key_model.stop_chars.char_list()))
   editor.apply(:type_char(stop))
   expect editor.notes().replace("{stop}", "") == was.notes().replace("{stop}", "")
@@ -484,8 +500,7 @@ test "wherever another hyphen is typed or pasted, it does just what the plain on
   opening: Opening,
   presses: List<Press>,
 ) {
-  var plain = after(opening.keys)
-  for press in presses { plain.apply(press.command()) }
+  var plain = opening.followed_by(presses)
   var other = copy plain
   (hyphen, is_pasted) = (each(key_model.other_hyphens.char_list()), each(false, true))
   plain.apply(if is_pasted { :paste("-a-b") } else { :type_char('-') })
@@ -556,7 +571,7 @@ test "after a paste, every key does what it would if the same text had been type
 ) {
   var pasted = closed_after(opening, presses)
   var typed = copy pasted
-  text = choices.first_items(5).map(each => "{chosen(pasted_keys, each)}").join("") + "x"
+  text = all_chosen(pasted_keys, choices.first_items(5)) + "x"
   pasted.apply(:paste(text))
   if pasted.typed_letters() is none { return }  // It was refused.
   for char in text.chars { typed.apply(:type_char(char)) }
@@ -575,10 +590,9 @@ test "whatever comes before and after a paste, undo takes it back by itself" (
   choices: List<u8>,
   later: List<Press>,
 ) {
-  var editor = after(opening.keys)
-  for press in earlier { editor.apply(press.command()) }
+  var editor = opening.followed_by(earlier)
   before = editor.song
-  text = choices.first_items(5).map(each => "{chosen(pasted_keys, each)}").join("")
+  text = all_chosen(pasted_keys, choices.first_items(5))
   editor.apply(:paste("{text}{each("", "x", "xy")}"))
   pasted = editor.song
   if pasted == before { return }
@@ -595,51 +609,47 @@ test "whatever comes before and after a paste, undo takes it back by itself" (
   }
 }
 
-fn after_in(words: Str, keys: Str, tune: Str = three_bars) -> Editor {
-  var editor = Editor.new(Song.new(melody.parse(tune), words))
-  for char in keys.chars { editor.apply(command_for(char)) }
-  editor
-}
-
 test "words that are added to a refrain or a stretch shift only within it" {
-  added = after_in(with_refrain, "↓→→→→→ya ")
+  added = after("↓→→→→→ya ", with_refrain, three_bars)
   expect added.words() == with_refrain.replace("a-mān", "a-ya mān")
     and added.song.leftover_count() == 1
   expect added.notes() == "fil lei- li _ a- ya mān [] [] [] []"
 
-  shifted = after_in(with_refrain, "↓→→→→→ya ↶↑↑⇤ah ")
+  shifted = after("↓→→→→→ya ↶↑↑⇤ah ", with_refrain, three_bars)
   expect shifted.words() == with_refrain.replace("ya lei", "ah ya lei")
   expect shifted.notes() == "ah ya lei- li a- mān _ ḥa- bī- bi _"
 }
 
 test "a stretch's first note needs no pin, but marks act there as on one" {
   to_bar_three = "→".repeat(7)
-  expect after_in(with_refrain, "{to_bar_three}_").notice == verse.Refusal.nothing_to_hold.message
-  expect after_in(with_refrain, "{to_bar_three}_,⌦").notes()
+  expect after("{to_bar_three}_", with_refrain, three_bars).notice
+    == verse.Refusal.nothing_to_hold.message
+  expect after("{to_bar_three}_,⌦", with_refrain, three_bars).notes()
     == "ya lei- li ya a- mān, _ bī- bi _ []"
-  expect after_in(with_refrain, "{to_bar_three}-/").words()
+  expect after("{to_bar_three}-/", with_refrain, three_bars).words()
     == with_refrain.replace("mān _", "mān- _ /")
-  expect after_in(with_refrain, "{to_bar_three}⌫").words() == with_refrain
-  expect after_in(with_refrain, "↓{to_bar_three}nūr").words() == "{with_refrain} nūr"
+  expect after("{to_bar_three}⌫", with_refrain, three_bars).words() == with_refrain
+  expect after("↓{to_bar_three}nūr", with_refrain, three_bars).words() == "{with_refrain} nūr"
 }
 
 test "a mark on a refrain's first note goes to the cursor's verse alone" {
-  expect after_in(with_refrain, "↓→→→→!/").words()
+  expect after("↓→→→→!/", with_refrain, three_bars).words()
     == with_refrain.replace("li _ [next]", "li! _ / [next]")
-  expect after_in(with_refrain, "↓→→→→⌫").words() == with_refrain
+  expect after("↓→→→→⌫", with_refrain, three_bars).words() == with_refrain
 }
 
 test "unpinning a refrain's first note, or the one after it, joins nothing" {
   words = "[refrain 2.1 2.3] [2.1] a [verse] b c d e f [next] [3.1] g"
-  expect after_in(words, "→→→→→^→→→^").words() == "[refrain 2.1 2.3] a [verse] b c d e f [next] g"
+  expect after("→→→→→^→→→^", words, three_bars).words()
+    == "[refrain 2.1 2.3] a [verse] b c d e f [next] g"
 }
 
 test "a refrain outlasts any verse, and a new verse has it" {
-  removed = after_in(with_refrain, "⊖")
+  removed = after("⊖", with_refrain, three_bars)
   expect removed.words() == "[refrain 2.1 2.3] a-mān _ [verse] fil lei-li _ [next]"
   expect removed.song.unfilled_count() == 4
 
-  added = after_in(with_refrain, "⊖⊕")
+  added = after("⊖⊕", with_refrain, three_bars)
   expect added.notes() == "[] [] [] [] a- mān _ [] [] [] []" and added.song.unfilled_count() == 12
 }
 
@@ -654,12 +664,12 @@ test "up and down go from a refrain to another line, in the same verse" {
     ("↓↓↓", 0, 7),
     ("⇥↑↑", 1, 0),
   )
-  editor = after_in(words, keys)
+  editor = after(keys, words, three_bars)
   expect editor.cursor.verse == verse and editor.nearest_note() == note
 }
 
 test "a refrain is marked in either direction, and has the words of the cursor's verse" {
-  editor = after_in(two_verses, each("→→→→®→→®", "→→→→→→®←←®", "↓→→→→®↑→→®"))
+  editor = after(each("→→→→®→→®", "→→→→→→®←←®", "↓→→→→®↑→→®"), two_verses, three_bars)
   expect editor.words() == with_refrain and editor.song.unfilled_count() == 4
   expect editor.mark is none and editor.notice == "" and editor.refrain() is not none
 }
@@ -679,20 +689,20 @@ test "a refrain that's refused says why, ends the marking and changes no words" 
     (with_refrain, "®→→→→®", "overlap"),
     (with_refrain, "®⇥←®", "overlap"),
   )
-  editor = after_in(words, keys)
+  editor = after(keys, words, three_bars)
   expect editor.notice.contains(reason) and editor.mark is none
-  expect editor.song == after_in(words, "").song and editor.history.past.is_empty()
+  expect editor.song == after("", words, three_bars).song and editor.history.past.is_empty()
 }
 
 test "another verse's words have to match the refrain's, and its later ones stay put" {
-  refused = after_in("{two_verses} a-mīn", "→→→→®→→®")
+  refused = after("→→→→®→→®", "{two_verses} a-mīn", three_bars)
   expect refused.notice == "That can't be a refrain: verse 2 has other words on 2.2."
-  expect refused.song == after_in("{two_verses} a-mīn", "").song
-  expect after_in("{two_verses} a-mān _ nūr", "→→→→®→→®").words() == "{with_refrain} nūr"
+  expect refused.song == after("", "{two_verses} a-mīn", three_bars).song
+  expect after("→→→→®→→®", "{two_verses} a-mān _ nūr", three_bars).words() == "{with_refrain} nūr"
 }
 
 test "while marking, only moving works, and Esc cancels" {
-  marking = after_in(two_verses, "x y ↶→→→®→")
+  marking = after("x y ↶→→→®→", two_verses, three_bars)
   var editor = copy marking
   editor.apply(each(:paste("a"), command_for(each("a -_/,⏎⌫⌦⁀^⊕⊖↶↷".char_list()))))
   expect editor == Editor { ..marking, notice: Refusal.marking.message }
@@ -705,16 +715,19 @@ test "while marking, only moving works, and Esc cancels" {
 
 test "dissolving gives every verse a pinned copy, and is one undo step, as making is" {
   (made, dissolved) = ("→→→→®→→®", "→→→→®→→®←®")
-  expect after_in(two_verses, dissolved).words()
+  expect after(dissolved, two_verses, three_bars).words()
     == "ya lei-li ya [2.1] a-mān _ [3.1] ḥa-bī-bi _ [verse] fil lei-li _ [2.1] a-mān _ [3.1]"
-  expect after_in(two_verses, dissolved).song.unfilled_count() == 4
-  expect after_in(two_verses, "{dissolved}↶").song == after_in(two_verses, made).song
-  expect after_in(two_verses, "{dissolved}↶↶").song == after_in(two_verses, "").song
-  expect after_in(two_verses, "{dissolved}↶↶↷↷").song == after_in(two_verses, dissolved).song
+  expect after(dissolved, two_verses, three_bars).song.unfilled_count() == 4
+  expect after("{dissolved}↶", two_verses, three_bars).song
+    == after(made, two_verses, three_bars).song
+  expect after("{dissolved}↶↶", two_verses, three_bars).song
+    == after("", two_verses, three_bars).song
+  expect after("{dissolved}↶↶↷↷", two_verses, three_bars).song
+    == after(dissolved, two_verses, three_bars).song
 }
 
 test "a refrain can be dissolved from one of its leftovers" {
-  editor = after_in("[refrain 1.1 1.1] a b [verse] c", "→®")
+  editor = after("→®", "[refrain 1.1 1.1] a b [verse] c", three_bars)
   expect editor.words() == "[1.1] a b [1.2] c"
     and editor.verse().note_at(editor.cursor.spot) is none
 }
@@ -760,14 +773,14 @@ test "a join leaves stops where they are, and its tie is an ordinary letter" {
 }
 
 test "a join that's refused says why, and changes nothing" {
-  ticket = "ya _ lēl / a-mān"
+  held_and_breathed = "ya _ lēl / a-mān"
   (words, keys, reason) = each(
-    (ticket, "", "a hold after it"),
-    (ticket, "→", "no syllable"),
-    (ticket, "→→", "a breath after it"),
-    (ticket, "→→→→", "no next syllable"),
-    (ticket, "→→→→→", "no syllable"),
-    (ticket, "→x", "a hold after it"),
+    (held_and_breathed, "", "a hold after it"),
+    (held_and_breathed, "→", "no syllable"),
+    (held_and_breathed, "→→", "a breath after it"),
+    (held_and_breathed, "→→→→", "no next syllable"),
+    (held_and_breathed, "→→→→→", "no syllable"),
+    (held_and_breathed, "→x", "a hold after it"),
     ("a b c", "⏎⌫", "no letters"),
     ("a b c d e f g", "⇥", "no syllable"),
     ("a [1.2] b", "", "cross a pin"),
@@ -804,13 +817,14 @@ test "a join keeps its pin, and moves nothing from the next one on" {
 }
 
 test "a join in a refrain is every verse's" {
-  expect after_in(with_refrain, "↓→→→→⁀").words() == with_refrain.replace("a-mān", "amān")
-  expect after_in(with_refrain, "↓→→→→⁀⇤↑").notes() == "ya lei- li ya amān _ [] ḥa- bī- bi _"
+  expect after("↓→→→→⁀", with_refrain, three_bars).words() == with_refrain.replace("a-mān", "amān")
+  expect after("↓→→→→⁀⇤↑", with_refrain, three_bars).notes()
+    == "ya lei- li ya amān _ [] ḥa- bī- bi _"
 }
 
 test "a new verse's words don't go into the refrain that opens the song" {
   words = "[refrain 1.1 1.4] ya lei-li ya [verse] a-mān _"
-  var editor = after_in(words, "⊕fil lēl_", seven_notes)
+  var editor = after("⊕fil lēl_", words, seven_notes)
   expect editor.words() == "{words} [verse] fil lēl _" and editor.song.is_all_placed()
   editor.apply(:verse_start)
   expect editor.cursor.verse == 1 and editor.nearest_note() == 0
@@ -822,28 +836,21 @@ test "a new verse starts on its first note that isn't in a refrain" {
     ("[refrain 1.1 1.2] ya ya [refrain 1.3 1.4] lei-li [verse] a-mān _", 4),
     ("[refrain 2.1 2.3] a-mān _ [verse] ya lei-li ya", 0),
   )
-  editor = after_in(words, "⊕", seven_notes)
+  editor = after("⊕", words, seven_notes)
   expect editor.cursor == editor.song.place_of(1, note)
-}
-
-fn after_paste(text: Str, keys: Str) -> Editor {
-  var editor = after("", tune: seven_notes)
-  editor.apply(:paste(text))
-  for char in keys.chars { editor.apply(command_for(char)) }
-  editor
 }
 
 test "a Backspace after a paste is undone and redone apart from it" {
   (pasted, erased) = ("ya ḥa-bī-bi ya a-mān", "ya ḥa-bī-bi ya a-mā")
   (keys, words) = each(("", erased), ("↶", pasted), ("↶↶", ""), ("↶↶↷", pasted), ("↶↶↷↷", erased))
-  expect after_paste(pasted, "⌫{keys}").words() == words
+  expect after("«{pasted}»⌫{keys}", tune: seven_notes).words() == words
 }
 
 test "a paste's last syllable stays open, and the letters that are added to it are one step" {
   pasted = "ya ḥa-bī-bi ya a-m"
-  expect after_paste(pasted, "ān").notes() == "ya ḥa- bī- bi ya a- mān"
-  expect after_paste(pasted, "ān↶").notes() == "ya ḥa- bī- bi ya a- m"
-  expect after_paste(pasted, "ān↶↶").words() == ""
+  expect after("«{pasted}»ān", tune: seven_notes).notes() == "ya ḥa- bī- bi ya a- mān"
+  expect after("«{pasted}»ān↶", tune: seven_notes).notes() == "ya ḥa- bī- bi ya a- m"
+  expect after("«{pasted}»ān↶↶", tune: seven_notes).words() == ""
 }
 
 test "typing after an unfilled note says that it has pinned this one" {
@@ -858,12 +865,12 @@ test "a blank pinned syllable that can't be removed comes back, and the key stil
 }
 
 test "a pasted // gives no breath, though it does in the words file" {
-  expect after_paste("ya lēl // a-mān", "").words() == "ya lēl a-mān"
+  expect after("«ya lēl // a-mān»", tune: seven_notes).words() == "ya lēl a-mān"
   expect after("", "ya lēl // a-mān", seven_notes).words() == "ya lēl / a-mān"
 }
 
 test "a paste that has an invisible character is refused whole" {
-  editor = after_paste("ya \u{200f}lēl", "")
+  editor = after("«ya \u{200f}lēl»", tune: seven_notes)
   expect editor.notice == "A syllable can't have that character there." and editor.words() == ""
 }
 
