@@ -2,6 +2,10 @@
 import extra/tui
 import ./command { Command }
 import ./fixtures { eight_notes, seven_notes, three_bars, two_verses }
+import /test/keys {
+  backspace, ctrl_c, ctrl_k, ctrl_n, ctrl_p, ctrl_q, ctrl_r, ctrl_t, ctrl_y, ctrl_z, down, end,
+  enter, home, right, up,
+}
 import server/scenarios {
   CommandResult, HostProcess, becomes_true, read_file, remove_file, run_command, set_disk_fault,
   start_command, wait, write_file,
@@ -58,8 +62,6 @@ test "a mistake in either file is reported with its line" with scenarios {
   })
 }
 
-const ctrl_q = "\x11"
-
 fn screen(app: HostProcess) -> Text {
   var pane = tui.Pane.new(80, 24, 0)
   _ = pane.push(app.terminal_output().bytes)
@@ -85,7 +87,7 @@ test "the words are saved however the editor ends, even in the middle of a sylla
     press(app, "ya lei", "ya lei")
     match each("quit", "interrupt", "hang up") {
       "quit" => app.type_text(ctrl_q)
-      "interrupt" => app.type_text("\x03")
+      "interrupt" => app.type_text(ctrl_c)
       else => app.signal(:hup)
     }
 
@@ -109,12 +111,12 @@ test "a change to any verse is saved, even if it moves no syllable" with scenari
   with_tune(() => {
     write_file("words", "[verse]\nya lei\n\n[verse]\nya li\n")
     (keys, saved) = each(
-      ("\x10", "[verse]\nya\n[1.2] li\n"),
+      (ctrl_p, "[verse]\nya\n[1.2] li\n"),
       ("/", "[verse]\nya / li\n"),
       ("-", "[verse]\nya-li\n"),
-      ("\rn", "[verse]\nya lin\n"),
+      ("{enter}n", "[verse]\nya lin\n"),
     )
-    start_editor().type_text("\x1b[B\x1b[C{keys}")
+    start_editor().type_text("{down}{right}{keys}")
     wait(1s)
     expect read_file("words") == "[verse]\nya lei\n\n{saved}"
   })
@@ -125,7 +127,7 @@ test "a retyped syllable that's left blank stays in the file until the editor qu
   with_tune(() => {
     write_file("words", "[verse] ya lei")
     app = start_editor()
-    app.type_text("\r\x7f\x7f")
+    app.type_text("{enter}{backspace}{backspace}")
     wait(1s)
     expect read_file("words") == "[verse] ya lei"
     app.type_text(ctrl_q)
@@ -146,7 +148,7 @@ table Exit     | status: Int | failed_status: Int {
 fn end_by(app: HostProcess, exit: Exit) -> Int? {
   match exit {
     :ctrl_q => app.type_text(ctrl_q)
-    :ctrl_c => app.type_text("\x03")
+    :ctrl_c => app.type_text(ctrl_c)
     :sigterm => app.signal(:term)
     :sighup => app.signal(:hup)
     :end_of_input => app.close_input()
@@ -161,8 +163,8 @@ test "only Ctrl-Q removes a blank syllable, and any other end keeps its holds an
     write_file("tune", "title: Layali\n{seven_notes}")
     write_file("words", "[verse] ya lēl _ _ / a-mān")
     (app, exit, retyped) = (start_editor(), each(Exit.all), each("", "la"))
-    app.type_text("\x1b[C\r")
-    for key in "\x7f\x7f\x7f{retyped}".chars {
+    app.type_text("{right}{enter}")
+    for key in "{backspace.repeat(3)}{retyped}".chars {
       app.type_text("{key}")
       wait(1s)
     }
@@ -190,7 +192,7 @@ test "a file that's only looked at, or whose edit is undone at once, isn't rewri
   with_tune(() => {
     write_file("words", "[verse]   ya__")
     app = start_editor()
-    app.type_text("{each("", "x\x1a")}{ctrl_q}")
+    app.type_text("{each("", "x{ctrl_z}")}{ctrl_q}")
     expect app.wait_for_exit(1s) == 0 and read_file("words") == "[verse]   ya__"
   })
 }
@@ -211,7 +213,7 @@ fn start_and_save_lei_li() -> HostProcess {
   write_file("tune", "title: Layali\n{seven_notes}")
   write_file("words", "[verse] ya")
   app = start_editor()
-  app.type_text("\x1b[Flei-li ")
+  app.type_text("{end}lei-li ")
   expect becomes_true(2s, () => read_file("words") == "[verse]\nya lei-li\n")
   app
 }
@@ -248,7 +250,7 @@ test "after only looking, quitting is quiet and writes nothing, whatever became 
   with_tune(() => {
     write_file("words", "[verse] ya")
     app = start_editor()
-    press(app, "\x1b[C", "note 1.2")
+    press(app, right, "note 1.2")
     other: Text? = each("[verse] fil", none)
     if other is some(text) { write_file("words", text) } else { remove_file("words") }
     app.type_text(ctrl_q)
@@ -260,10 +262,10 @@ test "after only looking, quitting is quiet and writes nothing, whatever became 
 type Happening = move | add_letter | blank | undo | pause | overwrite | write_again | remove
 
 table keys_of(happening: Happening) -> List<(Text, Command)> {
-  :move       => [("\x1b[C", :right)]
+  :move       => [(right, :right)]
   :add_letter => [("x", :type_char('x'))]
-  :blank      => [("\r", :retype), ("\x7f", :backspace), ("\x7f", :backspace)]
-  :undo       => [("\x1a", :undo)]
+  :blank      => [(enter, :retype), (backspace, :backspace), (backspace, :backspace)]
+  :undo       => [(ctrl_z, :undo)]
   else        => []
 }
 
@@ -347,23 +349,21 @@ test "a width that's out of range is refused" with scenarios {
 
 test "verses, pins, holds, breaths and leftovers open again as they were left" with scenarios {
   with_tune(() => {
-    (right, home, ctrl_n) = ("\x1b[C", "\x1b[H", "\x0e")
     first = start_editor()
     press(first, "{right}{right}ḥa-/_{home}ya_/lei {ctrl_n}ma'", "2. │ ma'")
-    press(first, "\x1b[A{home}", "Verse 1, note 1.1")
-    left = screen(first)
-    expect left.contains("▸ḥa-") and left.contains("Left over in verse 1 after 1.2: lei")
+    press(first, "{up}{home}", "Verse 1, note 1.1")
+    last_seen = screen(first)
+    expect last_seen.contains("▸ḥa-") and last_seen.contains("Left over in verse 1 after 1.2: lei")
     first.type_text(ctrl_q)
     expect first.wait_for_exit(1s) == 0
 
     expect read_file("words") == "[verse]\nya _ / lei\n[2.1] ḥa- / _\n\n[verse]\nma'\n"
-    expect screen(start_editor()) == left
+    expect screen(start_editor()) == last_seen
   })
 }
 
 test "a stray letter that's erased is no longer counted or saved" with scenarios {
   with_tune(() => {
-    (right, backspace) = ("\x1b[C", "\x7f")
     write_file("words", "[verse]\nya lei-li ya\n")
     app = start_editor()
     press(app, "{right}x", "1 left over")
@@ -378,8 +378,8 @@ test "a stray letter that's erased is no longer counted or saved" with scenarios
 test "Ctrl-Z takes back a Ctrl-K that was pressed by mistake" with scenarios {
   with_tune(() => {
     app = start_editor()
-    press(app, "ya \x0b", "Remove verse 1")
-    app.type_text("\x1a")
+    press(app, "ya {ctrl_k}", "Remove verse 1")
+    app.type_text(ctrl_z)
     wait(1s)
     expect screen(app).contains("1. │ ya") and not screen(app).contains("Remove verse")
   })
@@ -388,11 +388,11 @@ test "Ctrl-Z takes back a Ctrl-K that was pressed by mistake" with scenarios {
 test "after any other key, Ctrl-Z stays in the editor and Ctrl-Q quits" with scenarios {
   with_tune(() => {
     app = start_editor()
-    key = Char(u8(each(0..128)))
-    if key is '\x03' | '\x11' { return }  // These end the editor.
+    key = "{Char(u8(each(0..128)))}"
+    if key == ctrl_c or key == ctrl_q { return }  // These end the editor.
     app.type_text("ya{key}")
     wait(100ms)
-    if each(false, true) { app.type_text("\x1a") }
+    if each(false, true) { app.type_text(ctrl_z) }
     wait(100ms)
     expect screen(app).contains("Layali")
     app.type_text(ctrl_q)
@@ -472,14 +472,13 @@ test "a words file that breaks a rule of refrains is refused, and left as it is"
 test "a refrain is saved, printed and opened again, and dissolving it leaves no trace of its row"
     with scenarios {
   with_tune(() => {
-    (right, home, ctrl_r) = ("\x1b[C", "\x1b[H", "\x12")
     write_file("tune", "title: Layali\n{three_bars}")
     write_file("words", two_verses)
     first = start_editor()
     press(first, "", "7 unfilled")
     press(first, "{right.repeat(4)}{ctrl_r}{right.repeat(2)}{ctrl_r}", "4 unfilled")
     press(first, home, "Verse 1, note 1.1")
-    left = screen(first)
+    last_seen = screen(first)
     first.type_text(ctrl_q)
     expect first.wait_for_exit(1s) == 0
     expect run_command("tune words --print").stdout.ends_with("""
@@ -491,7 +490,7 @@ test "a refrain is saved, printed and opened again, and dissolving it leaves no 
       """)
 
     second = start_editor()
-    expect screen(second) == left
+    expect screen(second) == last_seen
     press(second, "{right.repeat(5)}{ctrl_r}", "2. │ fil lei- li___ │▸a- mān__     │▸[]")
     expect screen(second).contains("4 unfilled") and not screen(second).contains("R.")
 
@@ -505,7 +504,6 @@ test "a refrain is saved, printed and opened again, and dissolving it leaves no 
 
 test "Ctrl-T joins two syllables, which are saved and printed on one note" with scenarios {
   with_tune(() => {
-    (right, ctrl_t, ctrl_y, ctrl_z) = ("\x1b[C", "\x14", "\x19", "\x1a")
     write_file("tune", "title: Layali\n{seven_notes}")
     write_file("words", "[verse] ya ḥa-bī-bi ya a-mān _")
     app = start_editor()
@@ -532,7 +530,7 @@ test "a missing file can't be printed, and only looking doesn't make the words f
     expect_failure("tune words --print", "can't load the words")
 
     app = start_editor()
-    press(app, "\x1b[C", "note 1.2")
+    press(app, right, "note 1.2")
     expect end_by(app, :ctrl_q) == 0 and read_file("words") is none
 
     remove_file("tune")

@@ -3,14 +3,10 @@ import ./fixtures { seven_notes, three_bars }
 import ./melody
 import ./samples { Sample }
 import ./song { Song }
-
-const left = "\x1b[D"
-const right = "\x1b[C"
-const delete = "\x1b[3~"
-const down = "\x1b[B"
-const ctrl_k = "\x0b"
-const ctrl_p = "\x10"
-const ctrl_r = "\x12"
+import /test/keys {
+  backspace, ctrl_h, ctrl_k, ctrl_p, ctrl_r, ctrl_z, delete, down, enter, escape, left, pasted,
+  right, tab,
+}
 
 type Window { app: App, session: ui.Session }
 
@@ -79,7 +75,7 @@ test "the end of a syllable that's wider than the screen can be seen as it's typ
 
 test "Backspace erases on a terminal that sends it as Ctrl-H" {
   var window = Window.new("C:4")
-  expect window.press("yaa\x08").text().contains("1. │ ya │")
+  expect window.press("yaa{ctrl_h}").text().contains("1. │ ya │")
 }
 
 test "a refusal is explained until the next key" {
@@ -97,7 +93,7 @@ test "any size of screen can be drawn" {
 test "a verse is removed only after y" {
   var window = Window.new("C:4", "[verse] one [verse] two")
   expect window.press("{ctrl_k}x").text().contains("Remove verse 1")
-  expect window.press("\x1b").text().contains("1. │ one │")
+  expect window.press(escape).text().contains("1. │ one │")
   expect window.press("{ctrl_k}y").text().contains("1. │ two │")
 }
 
@@ -120,8 +116,8 @@ test "the cursor's verse is in sight, even if the verses don't all fit" {
 
 test "a paste is typed, and Ctrl-Z undoes it" {
   var window = Window.new("C:4 D")
-  expect window.press("\x1b[200~ya\rlei\x1b[201~").text().contains("1. │ ya lei │")
-  expect window.press("\x1a").text().contains("2 unfilled")
+  expect window.press(pasted("ya\rlei")).text().contains("1. │ ya lei │")
+  expect window.press(ctrl_z).text().contains("2 unfilled")
 }
 
 test "the header counts what's unfilled and left over, and Tab goes to each" (sample: Sample) {
@@ -161,7 +157,7 @@ test "the header counts what's unfilled and left over, and Tab goes to each" (sa
 
   skipped = above + if stops.get(above) == start { 1 } else { 0 }
   for at in 0..min(stops.size, 20) {
-    expect window.press("\t").text().lines().has(stops[(at + skipped) % stops.size])
+    expect window.press(tab).text().lines().has(stops[(at + skipped) % stops.size])
   }
 }
 
@@ -174,11 +170,12 @@ test "the cursor shows where the next syllable would be left over" {
 
 test "a retyped syllable whose letters are all erased leaves its note blank until it's closed" {
   var window = Window.new("C:4 D", "[verse] a b")
-  expect window.press("\r\x7f").text().contains("1. │   b │")
+  expect window.press("{enter}{backspace}").text().contains("1. │   b │")
   expect window.press(right).text().contains("1. │ b [] │")
 }
 
-// README.md's keys, in each of the ways that terminals send them.
+// README.md's keys, in each of the ways that terminals send them. These are raw bytes, since the
+// bytes are what's being tested.
 fn sent_keys() -> List<(Text, Command)> {
   [
     ("\r", :retype),
@@ -251,8 +248,8 @@ test "the screen shows the marking until it ends" {
   marking = window.press("{right}{ctrl_r}{right}{right}")
   expect marking.text().contains("Verse 1, note 1.4\nMarking a refrain from 1.2")
 
-  refused = window.press(each("x", "\x1a", ctrl_k)).text()
+  refused = window.press(each("x", ctrl_z, ctrl_k)).text()
   expect refused.contains("you can only move") and refused.contains("Marking a refrain from 1.2")
   expect not refused.contains("Remove verse")
-  expect not window.press(each("\x1b", ctrl_r)).text().contains("Marking")
+  expect not window.press(each(escape, ctrl_r)).text().contains("Marking")
 }

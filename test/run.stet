@@ -6,6 +6,7 @@ import net
 import settings
 import tasks
 import extra/tui
+import ./keys { backspace, ctrl_n, ctrl_q, ctrl_t, ctrl_z, enter, home, left, pasted }
 
 const note_count = 10_000
 const max_paste_size = 10_000
@@ -17,8 +18,6 @@ fn wait_for(terminal: net.Conn, edit screen: tui.Pane, text: Str) {
     _ = screen.push(output else panic("it didn't show {text}, but {screen.frame(0).text()}"))
   }
 }
-
-fn paste(terminal: net.Conn, text: Str) { terminal.add("\x1b[200~{text}\x1b[201~".bytes) }
 
 fn start_editor() -> exec.Child {
   program = settings.program("PROGRAM") else panic("PROGRAM isn't set")
@@ -42,32 +41,32 @@ fn type_a_verse() {
 
   // This is a little more than the terminal library would pass on in one piece. Its end would show
   // in the saved words if it were taken for a paste of its own.
-  paste(terminal, "x ".repeat((8 << 20) + 4500))
+  terminal.add(pasted("x ".repeat((8 << 20) + 4500)).bytes)
   wait_for(terminal, edit screen, "10,000")
 
   // Paste a syllable for each note, and then add one more at the start.
-  pasted = "la ".repeat(note_count - 1) + "end"
-  for start in 0..pasted.size by max_paste_size {
-    paste(terminal, pasted[start..].first_bytes(max_paste_size))
+  verse = "la ".repeat(note_count - 1) + "end"
+  for start in 0..verse.size by max_paste_size {
+    terminal.add(pasted(verse[start..].first_bytes(max_paste_size)).bytes)
   }
 
   wait_for(terminal, edit screen, "All placed")
-  terminal.add("\x1b[Hya-".bytes)
+  terminal.add("{home}ya-".bytes)
   wait_for(terminal, edit screen, "1. │ ya- la")
   wait_for(terminal, edit screen, "Left over in verse 1 after 1250.8: end")
 
   // Joining it to the next brings every later syllable back.
-  terminal.add("\x1b[H\x14".bytes)
+  terminal.add("{home}{ctrl_t}".bytes)
   wait_for(terminal, edit screen, "1. │ yala la")
   wait_for(terminal, edit screen, "All placed")
-  terminal.add("\x1a".bytes)
+  terminal.add(ctrl_z.bytes)
   wait_for(terminal, edit screen, "1 left over")
-  terminal.add("\x11".bytes)
+  terminal.add(ctrl_q.bytes)
 
   // Read to the end, since it can't end while the terminal's buffer is full.
   while tasks.limit_waits(30s, () => terminal.next()) is not none {}
   if not exec.wait_for_end(child) is :exited(0) { panic("it didn't end cleanly") }
-  if io.read_text("words") != "[verse]\nya-{pasted}\n" { panic("the words weren't saved") }
+  if io.read_text("words") != "[verse]\nya-{verse}\n" { panic("the words weren't saved") }
 }
 
 // All but the last note of this song are a refrain.
@@ -77,12 +76,12 @@ fn add_verse_and_close_terminal() {
   terminal = Exec.stream(child, :input) else panic("it has no terminal")
   var screen = tui.Pane.new(80, 24, 0)
   wait_for(terminal, edit screen, "All placed")
-  terminal.add("\x0e".bytes)
+  terminal.add(ctrl_n.bytes)
   wait_for(terminal, edit screen, "Verse 2, note 1250.8")
 
   // Undo keeps the paste, and its first syllable is then left blank.
-  paste(terminal, "fil _ / lēl")
-  terminal.add("\x7f\x1a\x1b[D\x1b[D\r\x7f\x7f\x7f[".bytes)
+  terminal.add(pasted("fil _ / lēl").bytes)
+  terminal.add("{backspace}{ctrl_z}{left}{left}{enter}{backspace.repeat(3)}[".bytes)
   wait_for(terminal, edit screen, "can't have that character")
   _ = Net.close(terminal)
   _ = exec.wait_for_end(child)
