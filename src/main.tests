@@ -11,8 +11,17 @@ import server/scenarios {
   start_command, wait, write_file,
 }
 
-fn with_tune(story: fn()) {
-  scenarios.run(main, autostart: false, files: [("tune", "title: Layali\nC:4 D r | E F")], story)
+const four_notes = "C:4 D r | E F"
+
+// `start_editor` waits for this title.
+fn titled(tune: Str) -> Text { "title: Layali\n{tune}" }
+
+// Runs the story with the files `tune` and `words`. With no words, that file is missing.
+fn with_song(tune: Str, words: Str?, story: fn()) {
+  scenarios.run(main, autostart: false, files: [("tune", tune)], () => {
+    if words is some(text) { write_file("words", text) }
+    story()
+  })
 }
 
 fn expect_failure(command: Str, message: Str) {
@@ -22,8 +31,7 @@ fn expect_failure(command: Str, message: Str) {
 }
 
 test "the printed sheet has the title, the music, the leftovers and a legend" with scenarios {
-  with_tune(() => {
-    write_file("words", "[verse] ya lei-li [2.1] ya")
+  with_song(titled(four_notes), "[verse] ya lei-li [2.1] ya", () => {
     sheet = """
       Layali
 
@@ -48,17 +56,12 @@ test "the printed sheet has the title, the music, the leftovers and a legend" wi
 }
 
 test "a mistake in either file is reported with its line" with scenarios {
-  with_tune(() => {
-    write_file("words", "[verse]\n[1.3] ya")
-    expect_failure(
-      "tune words {each("", "--print")}",
-      "can't load the words: line 2: \"[1.3]\" isn't a sung note",
-    )
-    write_file("tune", "C:4\nH4")
-    expect_failure(
-      "tune words {each("", "--print")}",
-      "can't load the melody: line 2: H4 isn't a note",
-    )
+  (tune, message) = each(
+    (titled(four_notes), "can't load the words: line 2: \"[1.3]\" isn't a sung note"),
+    ("C:4\nH4", "can't load the melody: line 2: H4 isn't a note"),
+  )
+  with_song(tune, "[verse]\n[1.3] ya", () => {
+    expect_failure("tune words {each("", "--print")}", message)
   })
 }
 
@@ -82,23 +85,16 @@ fn start_editor() -> HostProcess {
 
 test "the words are saved however the editor ends, even in the middle of a syllable"
     with scenarios {
-  with_tune(() => {
-    app = start_editor()
+  with_song(titled(four_notes), none, () => {
+    (app, exit) = (start_editor(), each(Exit.all))
     press(app, "ya lei", "ya lei")
-    match each("quit", "interrupt", "hang up") {
-      "quit" => app.type_text(ctrl_q)
-      "interrupt" => app.type_text(ctrl_c)
-      else => app.signal(:hup)
-    }
-
-    expect app.wait_for_exit(6s) is not none
-    expect read_file("words") == "[verse]\nya lei\n"
-    expect read_file("tune") == "title: Layali\nC:4 D r | E F"
+    expect end_by(app, exit) == exit.status
+    expect read_file("words") == "[verse]\nya lei\n" and read_file("tune") == titled(four_notes)
   })
 }
 
 test "after a kill, the editor opens with what was typed a second before" with scenarios {
-  with_tune(() => {
+  with_song(titled(four_notes), none, () => {
     app = start_editor()
     press(app, "ya lei", "ya lei")
     wait(1s)
@@ -108,8 +104,7 @@ test "after a kill, the editor opens with what was typed a second before" with s
 }
 
 test "a change to any verse is saved, even if it moves no syllable" with scenarios {
-  with_tune(() => {
-    write_file("words", "[verse]\nya lei\n\n[verse]\nya li\n")
+  with_song(titled(four_notes), "[verse]\nya lei\n\n[verse]\nya li\n", () => {
     (keys, saved) = each(
       (ctrl_p, "[verse]\nya\n[1.2] li\n"),
       ("/", "[verse]\nya / li\n"),
@@ -124,8 +119,7 @@ test "a change to any verse is saved, even if it moves no syllable" with scenari
 
 test "a retyped syllable that's left blank stays in the file until the editor quits"
     with scenarios {
-  with_tune(() => {
-    write_file("words", "[verse] ya lei")
+  with_song(titled(four_notes), "[verse] ya lei", () => {
     app = start_editor()
     app.type_text("{enter}{backspace}{backspace}")
     wait(1s)
@@ -159,9 +153,7 @@ fn end_by(app: HostProcess, exit: Exit) -> Int? {
 
 test "only Ctrl-Q removes a blank syllable, and any other end keeps its holds and its breath"
     with scenarios {
-  with_tune(() => {
-    write_file("tune", "title: Layali\n{seven_notes}")
-    write_file("words", "[verse] ya lēl _ _ / a-mān")
+  with_song(titled(seven_notes), "[verse] ya lēl _ _ / a-mān", () => {
     (app, exit, retyped) = (start_editor(), each(Exit.all), each("", "la"))
     app.type_text("{right}{enter}")
     for key in "{backspace.repeat(3)}{retyped}".chars {
@@ -176,8 +168,7 @@ test "only Ctrl-Q removes a blank syllable, and any other end keeps its holds an
 }
 
 test "the warning goes once the words can be saved again" with scenarios {
-  with_tune(() => {
-    write_file("words", "[verse]")
+  with_song(titled(four_notes), "[verse]", () => {
     app = start_editor()
     write_file("words", "[verse] other")
     press(app, "ya", "Not saved")
@@ -189,8 +180,7 @@ test "the warning goes once the words can be saved again" with scenarios {
 
 test "a file that's only looked at, or whose edit is undone at once, isn't rewritten"
     with scenarios {
-  with_tune(() => {
-    write_file("words", "[verse]   ya__")
+  with_song(titled(four_notes), "[verse]   ya__", () => {
     app = start_editor()
     app.type_text("{each("", "x{ctrl_z}")}{ctrl_q}")
     expect app.wait_for_exit(1s) == 0 and read_file("words") == "[verse]   ya__"
@@ -198,7 +188,7 @@ test "a file that's only looked at, or whose edit is undone at once, isn't rewri
 }
 
 test "of two editors on one file, the second to save says so and prints its words" with scenarios {
-  with_tune(() => {
+  with_song(titled(four_notes), none, () => {
     (first, second) = (start_editor(), start_editor())
     press(first, "ya", "ya")
     wait(1s)
@@ -209,9 +199,8 @@ test "of two editors on one file, the second to save says so and prints its word
   })
 }
 
+// Adds to a words file that has `[verse] ya`, and waits for that to be saved.
 fn start_and_save_lei_li() -> HostProcess {
-  write_file("tune", "title: Layali\n{seven_notes}")
-  write_file("words", "[verse] ya")
   app = start_editor()
   app.type_text("{end}lei-li ")
   expect becomes_true(2s, () => read_file("words") == "[verse]\nya lei-li\n")
@@ -219,7 +208,7 @@ fn start_and_save_lei_li() -> HostProcess {
 }
 
 test "words that were overwritten after the last save are printed on quitting" with scenarios {
-  with_tune(() => {
+  with_song(titled(seven_notes), "[verse] ya", () => {
     app = start_and_save_lei_li()
     write_file("words", "[verse] ya")
     app.type_text(ctrl_q)
@@ -231,7 +220,7 @@ test "words that were overwritten after the last save are printed on quitting" w
 
 test "quitting is quiet if the saved file was removed, or written again with the same text"
     with scenarios {
-  with_tune(() => {
+  with_song(titled(seven_notes), "[verse] ya", () => {
     app = start_and_save_lei_li()
     if each(true, false) {
       remove_file("words")
@@ -247,8 +236,7 @@ test "quitting is quiet if the saved file was removed, or written again with the
 
 test "after only looking, quitting is quiet and writes nothing, whatever became of the file"
     with scenarios {
-  with_tune(() => {
-    write_file("words", "[verse] ya")
+  with_song(titled(four_notes), "[verse] ya", () => {
     app = start_editor()
     press(app, right, "note 1.2")
     other: Text? = each("[verse] fil", none)
@@ -272,9 +260,8 @@ table keys_of(happening: Happening) -> List<(Text, Command)> {
 test "after any three things happen, and any exit, edited words are in the file or printed"
     with scenarios {
   set_time_limit(120s)
-  with_tune(() => {
-    (tune, words, foreign) = (melody.parse("C:4 D r | E F"), "[verse] ya _ / lēl", "[verse] fil")
-    write_file("words", words)
+  (tune, words, foreign) = (melody.parse(four_notes), "[verse] ya _ / lēl", "[verse] fil")
+  with_song(titled(four_notes), words, () => {
     (app, first) = (start_editor(), Song.new(tune, words))
     var editor = Editor.new(first), is_edited = false, left_by_others: Text? = words
     for _ in 0..3 {
@@ -316,7 +303,7 @@ test "after any three things happen, and any exit, edited words are in the file 
 }
 
 test "a signal at any point of the last save loses no words" with scenarios {
-  with_tune(() => {
+  with_song(titled(seven_notes), "[verse] ya", () => {
     (app, is_overwritten) = (start_and_save_lei_li(), each(false, true))
     if is_overwritten { write_file("words", "[verse] fil") }
     set_disk_fault(:slow(20ms), optional: true)
@@ -334,21 +321,25 @@ test "a signal at any point of the last save loses no words" with scenarios {
 }
 
 test "a file that isn't words is left alone, even if it's the melody" with scenarios {
-  with_tune(() => expect_failure("tune tune", "can't load the words: line 1"))
+  with_song(
+    titled(four_notes),
+    none,
+    () => expect_failure("tune tune", "can't load the words: line 1"),
+  )
 }
 
 test "it says so if there's no terminal" with scenarios {
-  with_tune(() => expect_failure("tune words", "can't use the terminal"))
+  with_song(titled(four_notes), none, () => expect_failure("tune words", "can't use the terminal"))
 }
 
 test "a width that's out of range is refused" with scenarios {
-  with_tune(() => {
+  with_song(titled(four_notes), none, () => {
     expect run_command("tune words --print --width {each("0", "92337203685477580")}").exit_code == 2
   })
 }
 
 test "verses, pins, holds, breaths and leftovers open again as they were left" with scenarios {
-  with_tune(() => {
+  with_song(titled(four_notes), none, () => {
     first = start_editor()
     press(first, "{right}{right}ḥa-/_{home}ya_/lei {ctrl_n}ma'", "2. │ ma'")
     press(first, "{up}{home}", "Verse 1, note 1.1")
@@ -363,8 +354,7 @@ test "verses, pins, holds, breaths and leftovers open again as they were left" w
 }
 
 test "a stray letter that's erased is no longer counted or saved" with scenarios {
-  with_tune(() => {
-    write_file("words", "[verse]\nya lei-li ya\n")
+  with_song(titled(four_notes), "[verse]\nya lei-li ya\n", () => {
     app = start_editor()
     press(app, "{right}x", "1 left over")
     wait(1s)
@@ -376,7 +366,7 @@ test "a stray letter that's erased is no longer counted or saved" with scenarios
 }
 
 test "Ctrl-Z takes back a Ctrl-K that was pressed by mistake" with scenarios {
-  with_tune(() => {
+  with_song(titled(four_notes), none, () => {
     app = start_editor()
     press(app, "ya {ctrl_k}", "Remove verse 1")
     app.type_text(ctrl_z)
@@ -386,7 +376,7 @@ test "Ctrl-Z takes back a Ctrl-K that was pressed by mistake" with scenarios {
 }
 
 test "after any other key, Ctrl-Z stays in the editor and Ctrl-Q quits" with scenarios {
-  with_tune(() => {
+  with_song(titled(four_notes), none, () => {
     app = start_editor()
     key = "{Char(u8(each(0..128)))}"
     if key == ctrl_c or key == ctrl_q { return }  // These end the editor.
@@ -401,8 +391,7 @@ test "after any other key, Ctrl-Z stays in the editor and Ctrl-Q quits" with sce
 }
 
 test "a comma takes no note, before or after the song is opened again" with scenarios {
-  with_tune(() => {
-    write_file("tune", "title: Layali\n{eight_notes}")
+  with_song(titled(eight_notes), none, () => {
     row = "1. │ ya lei- li,___│__ ya ʿein [] │"
     first = start_editor()
     press(first, "ya lei-li__, ya ʿein", row)
@@ -414,9 +403,7 @@ test "a comma takes no note, before or after the song is opened again" with scen
 }
 
 test "a stop in the words file goes on the syllable before, but not across a pin" with scenarios {
-  with_tune(() => {
-    write_file("tune", eight_notes)
-    write_file("words", "[verse]\nya lei- _ _ ... ya ؟")
+  with_song(eight_notes, "[verse]\nya lei- _ _ ... ya ؟", () => {
     expect run_command("tune words --print").stdout.contains("1. │ ya lei...-____ │ ya؟ [] [] [] │")
 
     refused = "[verse]\nya lei [2.1] , ya"
@@ -427,10 +414,8 @@ test "a stop in the words file goes on the syllable before, but not across a pin
 }
 
 test "a bar with too many beats is refused, with what to do about it" with scenarios {
-  with_tune(() => {
-    tune = "time: 3/4\nC:4 D E F | G A B |"
-    write_file("tune", tune)
-    write_file("words", "[verse] ya")
+  tune = "time: 3/4\nC:4 D E F | G A B |"
+  with_song(tune, "[verse] ya", () => {
     expect_failure(
       "tune words {each("--print", "")}",
       "can't load the melody: line 2: bar 2 is short. Count the bar before it, or write | on both sides if it's meant to be short.\n",
@@ -439,10 +424,8 @@ test "a bar with too many beats is refused, with what to do about it" with scena
   })
 }
 
-test "so is one that comes before a change of time" with scenarios {
-  with_tune(() => {
-    write_file("tune", "time: 4/4\n| C:4 D E F G\ntime: 3/4\nA B C |")
-    write_file("words", "[verse] ya")
+test "a bar with too many beats is refused before a change of time" with scenarios {
+  with_song("time: 4/4\n| C:4 D E F G\ntime: 3/4\nA B C |", "[verse] ya", () => {
     expect_failure(
       "tune words {each("--print", "")}",
       "can't load the melody: line 3: bar 2 is short.",
@@ -451,19 +434,17 @@ test "so is one that comes before a change of time" with scenarios {
 }
 
 test "a words file that breaks a rule of refrains is refused, and left as it is" with scenarios {
-  with_tune(() => {
-    words = each(
-      "[refrain 2.1 2.4]",
-      "[refrain 2.3 2.1]",
-      "[refrain 1.1 3.4]",
-      "[refrain 1.1 2.1] [refrain 2.1 2.3]",
-      "[refrain 2.1 2.3] a [3.1] b",
-      "[refrain 2.1 2.3] [verse] a [2.2] b",
-      "[refrain 2.1 2.3] [verse] a [next] b [next] c",
-      "[verse] a [refrain 2.1 2.3]",
-    )
-    write_file("tune", "title: Layali\n{three_bars}")
-    write_file("words", "{words}\n")
+  words = each(
+    "[refrain 2.1 2.4]",
+    "[refrain 2.3 2.1]",
+    "[refrain 1.1 3.4]",
+    "[refrain 1.1 2.1] [refrain 2.1 2.3]",
+    "[refrain 2.1 2.3] a [3.1] b",
+    "[refrain 2.1 2.3] [verse] a [2.2] b",
+    "[refrain 2.1 2.3] [verse] a [next] b [next] c",
+    "[verse] a [refrain 2.1 2.3]",
+  )
+  with_song(titled(three_bars), "{words}\n", () => {
     expect_failure("tune words {each("", "--print")}", "can't load the words: line 1: ")
     expect read_file("words") == "{words}\n"
   })
@@ -471,9 +452,7 @@ test "a words file that breaks a rule of refrains is refused, and left as it is"
 
 test "a refrain is saved, printed and opened again, and dissolving it leaves no trace of its row"
     with scenarios {
-  with_tune(() => {
-    write_file("tune", "title: Layali\n{three_bars}")
-    write_file("words", two_verses)
+  with_song(titled(three_bars), two_verses, () => {
     first = start_editor()
     press(first, "", "7 unfilled")
     press(first, "{right.repeat(4)}{ctrl_r}{right.repeat(2)}{ctrl_r}", "4 unfilled")
@@ -503,9 +482,7 @@ test "a refrain is saved, printed and opened again, and dissolving it leaves no 
 }
 
 test "Ctrl-T joins two syllables, which are saved and printed on one note" with scenarios {
-  with_tune(() => {
-    write_file("tune", "title: Layali\n{seven_notes}")
-    write_file("words", "[verse] ya ḥa-bī-bi ya a-mān _")
+  with_song(titled(seven_notes), "[verse] ya ḥa-bī-bi ya a-mān _", () => {
     app = start_editor()
     press(app, "", "1 left over")
     press(app, "{right.repeat(4)}{ctrl_t}", "All placed")
@@ -525,8 +502,7 @@ test "Ctrl-T joins two syllables, which are saved and printed on one note" with 
 
 test "a missing file can't be printed, and only looking doesn't make the words file"
     with scenarios {
-  with_tune(() => {
-    write_file("tune", "title: Layali\n{seven_notes}")
+  with_song(titled(seven_notes), none, () => {
     expect_failure("tune words --print", "can't load the words")
 
     app = start_editor()
