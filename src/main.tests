@@ -1,4 +1,5 @@
-// These tests run the real main on a simulated machine.
+// These tests run the real main on a simulated machine. The helpers come first, and then the tests
+// by subject.
 import extra/tui
 import ./command { Command }
 import ./fixtures { eight_notes, seven_notes, three_bars, two_verses }
@@ -10,6 +11,8 @@ import server/scenarios {
   CommandResult, HostProcess, becomes_true, read_file, remove_file, run_command, set_disk_fault,
   start_command, wait, write_file,
 }
+
+// ## Running the program
 
 const four_notes = "C:4 D r | E F"
 
@@ -29,6 +32,67 @@ fn expect_failure(command: Str, message: Str) {
   expect result.exit_code == 1 and result.stdout == ""
   expect result.stderr.starts_with("syllables: {message}")
 }
+
+fn screen(app: HostProcess) -> Text {
+  var pane = tui.Pane.new(80, 24, 0)
+  _ = pane.push(app.terminal_output().bytes)
+  pane.frame(0).text()
+}
+
+// Types the keys, and waits for the screen to show the text.
+fn press(app: HostProcess, keys: Str, expected: Str) {
+  app.type_text(keys)
+  expect becomes_true(2s, () => screen(app).contains(expected))
+}
+
+fn start_editor() -> HostProcess {
+  app = start_command("tune words", has_terminal: true)
+  press(app, "", "Layali")
+  app
+}
+
+// Adds to a words file that has `[verse] ya`, and waits for that to be saved.
+fn start_and_save_lei_li() -> HostProcess {
+  app = start_editor()
+  app.type_text("{end}lei-li ")
+  expect becomes_true(2s, () => read_file("words") == "[verse]\nya lei-li\n")
+  app
+}
+
+// A way to end the editor, with its exit status if the words are saved, and if they're printed.
+table Exit     | status: Int | failed_status: Int {
+  ctrl_q       | 0           | 1
+  ctrl_c       | 130         | 1
+  sigterm      | 143         | 143
+  sighup       | 129         | 129
+  end_of_input | 130         | 1
+}
+
+// Ends the editor, and returns its exit status.
+fn end_by(app: HostProcess, exit: Exit) -> Int? {
+  match exit {
+    :ctrl_q => app.type_text(ctrl_q)
+    :ctrl_c => app.type_text(ctrl_c)
+    :sigterm => app.signal(:term)
+    :sighup => app.signal(:hup)
+    :end_of_input => app.close_input()
+  }
+
+  app.wait_for_exit(1s)
+}
+
+// The last three are what another program does to the words file.
+type Happening = move | add_letter | blank | undo | pause | overwrite | write_again | remove
+
+table keys_of(happening: Happening) -> List<(Text, Command)> {
+  :move       => [(right, :right)]
+  :add_letter => [("x", :type_char('x'))]
+  :blank      => [(enter, :retype), (backspace, :backspace), (backspace, :backspace)]
+  :undo       => [(ctrl_z, :undo)]
+  else        => []
+}
+
+// ## Printing
 
 test "the printed sheet has the title, the music, the leftovers and a legend" with scenarios {
   with_song(titled(four_notes), "[verse] ya lei-li [2.1] ya", () => {
@@ -55,6 +119,39 @@ test "the printed sheet has the title, the music, the leftovers and a legend" wi
   })
 }
 
+test "a stop in the words file goes on the syllable before, but not across a pin" with scenarios {
+  with_song(eight_notes, "[verse]\nya lei- _ _ ... ya ؟", () => {
+    expect run_command("tune words --print").stdout.contains("1. │ ya lei...-____ │ ya؟ [] [] [] │")
+
+    refused = "[verse]\nya lei [2.1] , ya"
+    write_file("words", refused)
+    expect_failure("tune words {each("", "--print")}", "can't load the words: line 2: ")
+    expect read_file("words") == refused
+  })
+}
+
+test "a width that's out of range is refused" with scenarios {
+  with_song(titled(four_notes), none, () => {
+    expect run_command("tune words --print --width {each("0", "92337203685477580")}").exit_code == 2
+  })
+}
+
+// ## Files and terminals that can't be used
+
+test "a missing file can't be printed, and only looking doesn't make the words file"
+    with scenarios {
+  with_song(titled(seven_notes), none, () => {
+    expect_failure("tune words --print", "can't load the words")
+
+    app = start_editor()
+    press(app, right, "note 1.2")
+    expect end_by(app, :ctrl_q) == 0 and read_file("words") is none
+
+    remove_file("tune")
+    expect_failure("tune words --print", "can't load the melody")
+  })
+}
+
 test "a mistake in either file is reported with its line" with scenarios {
   (tune, message) = each(
     (titled(four_notes), "can't load the words: line 2: \"[1.3]\" isn't a sung note"),
@@ -65,43 +162,83 @@ test "a mistake in either file is reported with its line" with scenarios {
   })
 }
 
-fn screen(app: HostProcess) -> Text {
-  var pane = tui.Pane.new(80, 24, 0)
-  _ = pane.push(app.terminal_output().bytes)
-  pane.frame(0).text()
-}
-
-// Types the keys, and waits for the screen to show the text.
-fn press(app: HostProcess, keys: Str, expected: Str) {
-  app.type_text(keys)
-  expect becomes_true(2s, () => screen(app).contains(expected))
-}
-
-fn start_editor() -> HostProcess {
-  app = start_command("tune words", has_terminal: true)
-  press(app, "", "Layali")
-  app
-}
-
-test "the words are saved however the editor ends, even in the middle of a syllable"
-    with scenarios {
-  with_song(titled(four_notes), none, () => {
-    (app, exit) = (start_editor(), each(Exit.all))
-    press(app, "ya lei", "ya lei")
-    expect end_by(app, exit) == exit.status
-    expect read_file("words") == "[verse]\nya lei\n" and read_file("tune") == titled(four_notes)
+test "a bar with too many beats is refused, with what to do about it" with scenarios {
+  tune = "time: 3/4\nC:4 D E F | G A B |"
+  with_song(tune, "[verse] ya", () => {
+    expect_failure(
+      "tune words {each("--print", "")}",
+      "can't load the melody: line 2: bar 2 is short. Count the bar before it, or write | on both sides if it's meant to be short.\n",
+    )
+    expect read_file("tune") == tune and read_file("words") == "[verse] ya"
   })
 }
 
-test "after a kill, the editor opens with what was typed a second before" with scenarios {
+test "a bar with too many beats is refused before a change of time" with scenarios {
+  with_song("time: 4/4\n| C:4 D E F G\ntime: 3/4\nA B C |", "[verse] ya", () => {
+    expect_failure(
+      "tune words {each("--print", "")}",
+      "can't load the melody: line 3: bar 2 is short.",
+    )
+  })
+}
+
+test "a file that isn't words is left alone, even if it's the melody" with scenarios {
+  with_song(
+    titled(four_notes),
+    none,
+    () => expect_failure("tune tune", "can't load the words: line 1"),
+  )
+}
+
+test "a words file that breaks a rule of refrains is refused, and left as it is" with scenarios {
+  words = each(
+    "[refrain 2.1 2.4]",
+    "[refrain 2.3 2.1]",
+    "[refrain 1.1 3.4]",
+    "[refrain 1.1 2.1] [refrain 2.1 2.3]",
+    "[refrain 2.1 2.3] a [3.1] b",
+    "[refrain 2.1 2.3] [verse] a [2.2] b",
+    "[refrain 2.1 2.3] [verse] a [next] b [next] c",
+    "[verse] a [refrain 2.1 2.3]",
+  )
+  with_song(titled(three_bars), "{words}\n", () => {
+    expect_failure("tune words {each("", "--print")}", "can't load the words: line 1: ")
+    expect read_file("words") == "{words}\n"
+  })
+}
+
+test "it says so if there's no terminal" with scenarios {
+  with_song(titled(four_notes), none, () => expect_failure("tune words", "can't use the terminal"))
+}
+
+// ## Keys
+
+test "Ctrl-Z takes back a Ctrl-K that was pressed by mistake" with scenarios {
   with_song(titled(four_notes), none, () => {
     app = start_editor()
-    press(app, "ya lei", "ya lei")
+    press(app, "ya {ctrl_k}", "Remove verse 1")
+    app.type_text(ctrl_z)
     wait(1s)
-    app.signal(:kill)
-    press(start_editor(), "", "ya lei")
+    expect screen(app).contains("1. │ ya") and not screen(app).contains("Remove verse")
   })
 }
+
+test "after any other key, Ctrl-Z stays in the editor and Ctrl-Q quits" with scenarios {
+  with_song(titled(four_notes), none, () => {
+    app = start_editor()
+    key = "{Char(u8(each(0..128)))}"
+    if key == ctrl_c or key == ctrl_q { return }  // These end the editor.
+    app.type_text("ya{key}")
+    wait(100ms)
+    if each(false, true) { app.type_text(ctrl_z) }
+    wait(100ms)
+    expect screen(app).contains("Layali")
+    app.type_text(ctrl_q)
+    expect app.wait_for_exit(1s) == 0
+  })
+}
+
+// ## Saving while the editor runs
 
 test "a change to any verse is saved, even if it moves no syllable" with scenarios {
   with_song(titled(four_notes), "[verse]\nya lei\n\n[verse]\nya li\n", () => {
@@ -117,6 +254,18 @@ test "a change to any verse is saved, even if it moves no syllable" with scenari
   })
 }
 
+test "a stray letter that's erased is no longer counted or saved" with scenarios {
+  with_song(titled(four_notes), "[verse]\nya lei-li ya\n", () => {
+    app = start_editor()
+    press(app, "{right}x", "1 left over")
+    wait(1s)
+    app.type_text(backspace)
+    wait(1s)
+    expect read_file("words") == "[verse]\nya lei-li ya\n"
+    expect screen(app).contains("All placed")
+  })
+}
+
 test "a retyped syllable that's left blank stays in the file until the editor quits"
     with scenarios {
   with_song(titled(four_notes), "[verse] ya lei", () => {
@@ -129,26 +278,49 @@ test "a retyped syllable that's left blank stays in the file until the editor qu
   })
 }
 
-// A way to end the editor, with its exit status if the words are saved, and if they're printed.
-table Exit     | status: Int | failed_status: Int {
-  ctrl_q       | 0           | 1
-  ctrl_c       | 130         | 1
-  sigterm      | 143         | 143
-  sighup       | 129         | 129
-  end_of_input | 130         | 1
+test "after a kill, the editor opens with what was typed a second before" with scenarios {
+  with_song(titled(four_notes), none, () => {
+    app = start_editor()
+    press(app, "ya lei", "ya lei")
+    wait(1s)
+    app.signal(:kill)
+    press(start_editor(), "", "ya lei")
+  })
 }
 
-// Ends the editor, and returns its exit status.
-fn end_by(app: HostProcess, exit: Exit) -> Int? {
-  match exit {
-    :ctrl_q => app.type_text(ctrl_q)
-    :ctrl_c => app.type_text(ctrl_c)
-    :sigterm => app.signal(:term)
-    :sighup => app.signal(:hup)
-    :end_of_input => app.close_input()
-  }
+test "the warning goes once the words can be saved again" with scenarios {
+  with_song(titled(four_notes), "[verse]", () => {
+    app = start_editor()
+    write_file("words", "[verse] other")
+    press(app, "ya", "Not saved")
+    write_file("words", "[verse]")
+    wait(1s)
+    expect read_file("words") == "[verse]\nya\n" and not screen(app).contains("Not saved")
+  })
+}
 
-  app.wait_for_exit(1s)
+test "of two editors on one file, the second to save says so and prints its words" with scenarios {
+  with_song(titled(four_notes), none, () => {
+    (first, second) = (start_editor(), start_editor())
+    press(first, "ya", "ya")
+    wait(1s)
+    press(second, "lei", "Not saved: another program has changed the words file")
+    second.type_text(ctrl_q)
+    expect second.wait_for_exit(1s) == 1 and screen(second).contains("[verse]")
+    expect read_file("words") == "[verse]\nya\n"
+  })
+}
+
+// ## Saving when the editor ends
+
+test "the words are saved however the editor ends, even in the middle of a syllable"
+    with scenarios {
+  with_song(titled(four_notes), none, () => {
+    (app, exit) = (start_editor(), each(Exit.all))
+    press(app, "ya lei", "ya lei")
+    expect end_by(app, exit) == exit.status
+    expect read_file("words") == "[verse]\nya lei\n" and read_file("tune") == titled(four_notes)
+  })
 }
 
 test "only Ctrl-Q removes a blank syllable, and any other end keeps its holds and its breath"
@@ -167,17 +339,6 @@ test "only Ctrl-Q removes a blank syllable, and any other end keeps its holds an
   })
 }
 
-test "the warning goes once the words can be saved again" with scenarios {
-  with_song(titled(four_notes), "[verse]", () => {
-    app = start_editor()
-    write_file("words", "[verse] other")
-    press(app, "ya", "Not saved")
-    write_file("words", "[verse]")
-    wait(1s)
-    expect read_file("words") == "[verse]\nya\n" and not screen(app).contains("Not saved")
-  })
-}
-
 test "a file that's only looked at, or whose edit is undone at once, isn't rewritten"
     with scenarios {
   with_song(titled(four_notes), "[verse]   ya__", () => {
@@ -187,24 +348,16 @@ test "a file that's only looked at, or whose edit is undone at once, isn't rewri
   })
 }
 
-test "of two editors on one file, the second to save says so and prints its words" with scenarios {
-  with_song(titled(four_notes), none, () => {
-    (first, second) = (start_editor(), start_editor())
-    press(first, "ya", "ya")
-    wait(1s)
-    press(second, "lei", "Not saved: another program has changed the words file")
-    second.type_text(ctrl_q)
-    expect second.wait_for_exit(1s) == 1 and screen(second).contains("[verse]")
-    expect read_file("words") == "[verse]\nya\n"
+test "after only looking, quitting is quiet and writes nothing, whatever became of the file"
+    with scenarios {
+  with_song(titled(four_notes), "[verse] ya", () => {
+    app = start_editor()
+    press(app, right, "note 1.2")
+    other: Text? = each("[verse] fil", none)
+    if other is some(text) { write_file("words", text) } else { remove_file("words") }
+    app.type_text(ctrl_q)
+    expect app.wait_for_exit(1s) == 0 and screen(app).is_blank() and read_file("words") == other
   })
-}
-
-// Adds to a words file that has `[verse] ya`, and waits for that to be saved.
-fn start_and_save_lei_li() -> HostProcess {
-  app = start_editor()
-  app.type_text("{end}lei-li ")
-  expect becomes_true(2s, () => read_file("words") == "[verse]\nya lei-li\n")
-  app
 }
 
 test "words that were overwritten after the last save are printed on quitting" with scenarios {
@@ -234,27 +387,22 @@ test "quitting is quiet if the saved file was removed, or written again with the
   })
 }
 
-test "after only looking, quitting is quiet and writes nothing, whatever became of the file"
-    with scenarios {
-  with_song(titled(four_notes), "[verse] ya", () => {
-    app = start_editor()
-    press(app, right, "note 1.2")
-    other: Text? = each("[verse] fil", none)
-    if other is some(text) { write_file("words", text) } else { remove_file("words") }
+test "a signal at any point of the last save loses no words" with scenarios {
+  with_song(titled(seven_notes), "[verse] ya", () => {
+    (app, is_overwritten) = (start_and_save_lei_li(), each(false, true))
+    if is_overwritten { write_file("words", "[verse] fil") }
+    set_disk_fault(:slow(20ms), optional: true)
+    press(app, "ya", "ya lei- li ya")
     app.type_text(ctrl_q)
-    expect app.wait_for_exit(1s) == 0 and screen(app).is_blank() and read_file("words") == other
+    wait(10ms * each(0..10))
+    app.signal(each(:hup, :term, :int, :quit))
+    status = app.wait_for_exit(2s) else panic("it didn't end")
+    if is_overwritten {
+      expect status != 0 and screen(app).contains("ya lei-li ya")
+    } else {
+      expect read_file("words") == "[verse]\nya lei-li ya\n"
+    }
   })
-}
-
-// The last three are what another program does to the words file.
-type Happening = move | add_letter | blank | undo | pause | overwrite | write_again | remove
-
-table keys_of(happening: Happening) -> List<(Text, Command)> {
-  :move       => [(right, :right)]
-  :add_letter => [("x", :type_char('x'))]
-  :blank      => [(enter, :retype), (backspace, :backspace), (backspace, :backspace)]
-  :undo       => [(ctrl_z, :undo)]
-  else        => []
 }
 
 test "after any three things happen, and any exit, edited words are in the file or printed"
@@ -302,41 +450,7 @@ test "after any three things happen, and any exit, edited words are in the file 
   })
 }
 
-test "a signal at any point of the last save loses no words" with scenarios {
-  with_song(titled(seven_notes), "[verse] ya", () => {
-    (app, is_overwritten) = (start_and_save_lei_li(), each(false, true))
-    if is_overwritten { write_file("words", "[verse] fil") }
-    set_disk_fault(:slow(20ms), optional: true)
-    press(app, "ya", "ya lei- li ya")
-    app.type_text(ctrl_q)
-    wait(10ms * each(0..10))
-    app.signal(each(:hup, :term, :int, :quit))
-    status = app.wait_for_exit(2s) else panic("it didn't end")
-    if is_overwritten {
-      expect status != 0 and screen(app).contains("ya lei-li ya")
-    } else {
-      expect read_file("words") == "[verse]\nya lei-li ya\n"
-    }
-  })
-}
-
-test "a file that isn't words is left alone, even if it's the melody" with scenarios {
-  with_song(
-    titled(four_notes),
-    none,
-    () => expect_failure("tune tune", "can't load the words: line 1"),
-  )
-}
-
-test "it says so if there's no terminal" with scenarios {
-  with_song(titled(four_notes), none, () => expect_failure("tune words", "can't use the terminal"))
-}
-
-test "a width that's out of range is refused" with scenarios {
-  with_song(titled(four_notes), none, () => {
-    expect run_command("tune words --print --width {each("0", "92337203685477580")}").exit_code == 2
-  })
-}
+// ## Opening and printing what was saved
 
 test "verses, pins, holds, breaths and leftovers open again as they were left" with scenarios {
   with_song(titled(four_notes), none, () => {
@@ -353,43 +467,6 @@ test "verses, pins, holds, breaths and leftovers open again as they were left" w
   })
 }
 
-test "a stray letter that's erased is no longer counted or saved" with scenarios {
-  with_song(titled(four_notes), "[verse]\nya lei-li ya\n", () => {
-    app = start_editor()
-    press(app, "{right}x", "1 left over")
-    wait(1s)
-    app.type_text(backspace)
-    wait(1s)
-    expect read_file("words") == "[verse]\nya lei-li ya\n"
-    expect screen(app).contains("All placed")
-  })
-}
-
-test "Ctrl-Z takes back a Ctrl-K that was pressed by mistake" with scenarios {
-  with_song(titled(four_notes), none, () => {
-    app = start_editor()
-    press(app, "ya {ctrl_k}", "Remove verse 1")
-    app.type_text(ctrl_z)
-    wait(1s)
-    expect screen(app).contains("1. │ ya") and not screen(app).contains("Remove verse")
-  })
-}
-
-test "after any other key, Ctrl-Z stays in the editor and Ctrl-Q quits" with scenarios {
-  with_song(titled(four_notes), none, () => {
-    app = start_editor()
-    key = "{Char(u8(each(0..128)))}"
-    if key == ctrl_c or key == ctrl_q { return }  // These end the editor.
-    app.type_text("ya{key}")
-    wait(100ms)
-    if each(false, true) { app.type_text(ctrl_z) }
-    wait(100ms)
-    expect screen(app).contains("Layali")
-    app.type_text(ctrl_q)
-    expect app.wait_for_exit(1s) == 0
-  })
-}
-
 test "a comma takes no note, before or after the song is opened again" with scenarios {
   with_song(titled(eight_notes), none, () => {
     row = "1. │ ya lei- li,___│__ ya ʿein [] │"
@@ -402,51 +479,22 @@ test "a comma takes no note, before or after the song is opened again" with scen
   })
 }
 
-test "a stop in the words file goes on the syllable before, but not across a pin" with scenarios {
-  with_song(eight_notes, "[verse]\nya lei- _ _ ... ya ؟", () => {
-    expect run_command("tune words --print").stdout.contains("1. │ ya lei...-____ │ ya؟ [] [] [] │")
-
-    refused = "[verse]\nya lei [2.1] , ya"
-    write_file("words", refused)
-    expect_failure("tune words {each("", "--print")}", "can't load the words: line 2: ")
-    expect read_file("words") == refused
-  })
-}
-
-test "a bar with too many beats is refused, with what to do about it" with scenarios {
-  tune = "time: 3/4\nC:4 D E F | G A B |"
-  with_song(tune, "[verse] ya", () => {
-    expect_failure(
-      "tune words {each("--print", "")}",
-      "can't load the melody: line 2: bar 2 is short. Count the bar before it, or write | on both sides if it's meant to be short.\n",
-    )
-    expect read_file("tune") == tune and read_file("words") == "[verse] ya"
-  })
-}
-
-test "a bar with too many beats is refused before a change of time" with scenarios {
-  with_song("time: 4/4\n| C:4 D E F G\ntime: 3/4\nA B C |", "[verse] ya", () => {
-    expect_failure(
-      "tune words {each("--print", "")}",
-      "can't load the melody: line 3: bar 2 is short.",
-    )
-  })
-}
-
-test "a words file that breaks a rule of refrains is refused, and left as it is" with scenarios {
-  words = each(
-    "[refrain 2.1 2.4]",
-    "[refrain 2.3 2.1]",
-    "[refrain 1.1 3.4]",
-    "[refrain 1.1 2.1] [refrain 2.1 2.3]",
-    "[refrain 2.1 2.3] a [3.1] b",
-    "[refrain 2.1 2.3] [verse] a [2.2] b",
-    "[refrain 2.1 2.3] [verse] a [next] b [next] c",
-    "[verse] a [refrain 2.1 2.3]",
-  )
-  with_song(titled(three_bars), "{words}\n", () => {
-    expect_failure("tune words {each("", "--print")}", "can't load the words: line 1: ")
-    expect read_file("words") == "{words}\n"
+test "Ctrl-T joins two syllables, which are saved and printed on one note" with scenarios {
+  with_song(titled(seven_notes), "[verse] ya ḥa-bī-bi ya a-mān _", () => {
+    app = start_editor()
+    press(app, "", "1 left over")
+    press(app, "{right.repeat(4)}{ctrl_t}", "All placed")
+    expect screen(app).contains("│ ya‿a- mān__") and screen(app).contains("Verse 1, note 2.1")
+    press(app, ctrl_z, "1 left over")
+    press(app, ctrl_y, "All placed")
+    app.type_text(ctrl_q)
+    expect app.wait_for_exit(1s) == 0
+    expect read_file("words") == "[verse]\nya ḥa-bī-bi ya‿a-mān _\n"
+    expect run_command("tune words --print").stdout.contains("""
+         │ C  D   E   F  │ G     A   B ✓ r │
+         │ 4  4   4   4  │ 4     4   4   4 │
+      1. │ ya ḥa- bī- bi │ ya‿a- mān__     │
+      """)
   })
 }
 
@@ -478,38 +526,5 @@ test "a refrain is saved, printed and opened again, and dissolving it leaves no 
     second.type_text(ctrl_q)
     expect second.wait_for_exit(1s) == 0
     expect not run_command("tune words --print").stdout.contains("R.")
-  })
-}
-
-test "Ctrl-T joins two syllables, which are saved and printed on one note" with scenarios {
-  with_song(titled(seven_notes), "[verse] ya ḥa-bī-bi ya a-mān _", () => {
-    app = start_editor()
-    press(app, "", "1 left over")
-    press(app, "{right.repeat(4)}{ctrl_t}", "All placed")
-    expect screen(app).contains("│ ya‿a- mān__") and screen(app).contains("Verse 1, note 2.1")
-    press(app, ctrl_z, "1 left over")
-    press(app, ctrl_y, "All placed")
-    app.type_text(ctrl_q)
-    expect app.wait_for_exit(1s) == 0
-    expect read_file("words") == "[verse]\nya ḥa-bī-bi ya‿a-mān _\n"
-    expect run_command("tune words --print").stdout.contains("""
-         │ C  D   E   F  │ G     A   B ✓ r │
-         │ 4  4   4   4  │ 4     4   4   4 │
-      1. │ ya ḥa- bī- bi │ ya‿a- mān__     │
-      """)
-  })
-}
-
-test "a missing file can't be printed, and only looking doesn't make the words file"
-    with scenarios {
-  with_song(titled(seven_notes), none, () => {
-    expect_failure("tune words --print", "can't load the words")
-
-    app = start_editor()
-    press(app, right, "note 1.2")
-    expect end_by(app, :ctrl_q) == 0 and read_file("words") is none
-
-    remove_file("tune")
-    expect_failure("tune words --print", "can't load the melody")
   })
 }
