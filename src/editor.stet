@@ -48,7 +48,7 @@ pub type Editor {
   pub readonly song: Song,
   pub readonly cursor: Place = Place { verse: 0, spot: Spot { phrase: 0, offset: 0 } },
   pub readonly notice: Text = "",
-  pub readonly mark: Size? = none,  // the note where marking began, until it ends
+  pub readonly marking_start: Size? = none,  // the note where marking began, until it ends
   draft: Draft? = none,
   history: History = History.new(),
 }
@@ -61,6 +61,8 @@ pub fn Editor.new(take song: Song) -> Editor { Editor { song } }
 pub fn Editor.typed_letters(self) -> Str? { (try @draft).letters }
 
 fn Editor.is_erased(self) -> Bool { @draft is some(draft) and draft.letters.is_empty() }
+
+pub fn Editor.is_marking(self) -> Bool { @marking_start is not none }
 
 // Returns whether there has been an edit, even one that has since been undone.
 pub fn Editor.has_edited(self) -> Bool { not @history.is_empty() }
@@ -195,7 +197,7 @@ fn Editor.delete(edit self) {
 
 // Closing a blank syllable would remove it, and the next two would be joined in its place.
 fn Editor.join(edit self) {
-  proved require @mark is none
+  proved require @marking_start is none
   claim succeeds == (old self).can_join()
   claim if succeeds { has_joined(old self, self) }
 
@@ -518,17 +520,17 @@ fn Editor.remove_verse(edit self) {
   @cursor = @song.place_of(min(@cursor.verse, @song.verses.size - 1), note)
 }
 
-// Returns the notes from the mark to the cursor, or none if no refrain is being marked.
-pub fn Editor.marked(self) -> Refrain? {
-  (mark, note) = (try @mark, @nearest_note())
-  Refrain { start: min(mark, note), end: max(mark, note) + 1 }
+// Returns the notes from where marking began to the cursor, or none if no refrain is being marked.
+pub fn Editor.marked_notes(self) -> Refrain? {
+  (first, note) = (try @marking_start, @nearest_note())
+  Refrain { start: min(first, note), end: max(first, note) + 1 }
 }
 
 // The marking ends even if the refrain is refused.
 fn Editor.make_refrain(edit self, marked: Refrain) {
   proved require @draft is none
 
-  @mark = none
+  @marking_start = none
   note = @verse().note_at(@cursor.spot) else {
     @notice = Refusal.end_not_a_note.message
     return
@@ -545,12 +547,12 @@ fn Editor.make_refrain(edit self, marked: Refrain) {
 fn Editor.toggle_refrain(edit self) {
   proved require @draft is none
 
-  if @marked() is some(marked) {
+  if @marked_notes() is some(marked) {
     @make_refrain(marked)
   } else if @refrain() is some(refrain) {
     @song.dissolve(refrain)
   } else {
-    @mark = @verse().note_at(@cursor.spot) else fail Refusal.end_not_a_note
+    @marking_start = @verse().note_at(@cursor.spot) else fail Refusal.end_not_a_note
   }
 }
 
@@ -593,17 +595,17 @@ fn Editor.record_step(edit self, was: Editor, step: UndoStep) {
 
 fn Editor.run(edit self, command: Command) {
   claim if succeeds { has_obeyed(old self, self, command) }
-  claim if old @mark is not none and not kind_of(command).works_while_marking { fails }
+  claim if old @marking_start is not none and not kind_of(command).works_while_marking { fails }
 
   kind = kind_of(command)
-  if @mark is not none and not kind.works_while_marking { fail Refusal.marking }
+  if @is_marking() and not kind.works_while_marking { fail Refusal.marking }
   if kind.closes_first { _ = @close_syllable() }
 
   match command {
     :type_char(char) => @type_char(char)
     :paste(text) => @paste(text)
     :retype => if @draft is none { @open_syllable() } else { _ = @close_and_advance() }
-    :close => @mark = none
+    :close => @marking_start = none
     :backspace => @backspace()
     :delete => @delete()
     :join => @join()
@@ -628,7 +630,7 @@ pub fn Editor.apply(edit self, command: Command) {
     or (self == Editor { ..old self, notice: @notice } and not @notice.is_empty())
 
   // While a refrain is being marked, a key that would edit is refused.
-  claim if old @mark is not none
+  claim if old @marking_start is not none
       and command is :type_char(_)
         | :paste(_)
         | :retype
@@ -646,7 +648,9 @@ pub fn Editor.apply(edit self, command: Command) {
   // A join is refused only if it has to be, and is an undo step of its own.
   claim if command is :join {
     if (old self).can_join() {
-      has_joined(old self, self) and @history.past.last()?.song == old @song and @mark is none
+      has_joined(old self, self)
+        and @history.past.last()?.song == old @song
+        and @marking_start is none
     } else {
       self == Editor { ..old self, notice: @notice } and not @notice.is_empty()
     }
@@ -654,7 +658,7 @@ pub fn Editor.apply(edit self, command: Command) {
 
   // A paste starts an undo step and ends it, so the next change starts another.
   claim if command is :paste(_) and @song != old @song {
-    @history.past.last()?.song == old @song and not @history.is_step_open and @mark is none
+    @history.past.last()?.song == old @song and not @history.is_step_open and @marking_start is none
   }
 
   claim if not old @history.is_step_open and command is not :undo | :redo and @song != old @song {
@@ -662,7 +666,9 @@ pub fn Editor.apply(edit self, command: Command) {
   }
 
   // Undo is refused only while marking, or if there's no step to take back.
-  claim if command is :undo and old @mark is none and (old @history.past).last() is some(version) {
+  claim if command is :undo
+      and old @marking_start is none
+      and (old @history.past).last() is some(version) {
     @song == version.song
   }
 

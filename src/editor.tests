@@ -101,13 +101,13 @@ fn Press.command(self) -> Command {
 }
 
 type Moves = List<u8> where it.size <= 4
-type Gesture = press(Press) | refrain_key | mark(Moves)
+type Gesture = press(Press) | refrain_key | marking(Moves)
 
 fn Gesture.commands(self) -> List<Command> {
   match self {
     :press(press) => [press.command()]
     :refrain_key => [:refrain]
-    :mark(moves) => commands_for("®{all_chosen("←←→→→↑↓⇤⇥↹", moves)}®")
+    :marking(moves) => commands_for("®{all_chosen("←←→→→↑↓⇤⇥↹", moves)}®")
   }
 }
 
@@ -138,7 +138,9 @@ fn closed_after(opening: Opening, presses: [Press]) -> Editor {
 
 fn run_model(edit model: Model, command: Command) {
   is_move = command is :left | :right | :step(_, _) | :verse_start | :verse_end | :next_loose_end
-  if model.mark is not none and not is_move and command is not :refrain | :close { fail Refused {} }
+  if model.marking_start is not none and not is_move and command is not :refrain | :close {
+    fail Refused {}
+  }
 
   match command {
     :type_char(char) => return model.type_char(char)
@@ -163,7 +165,7 @@ fn run_model(edit model: Model, command: Command) {
     :add_verse => model.add_verse()
     :remove_verse => model.remove_verse()
     :refrain => model.refrain_key()
-    :close => model.mark = none
+    :close => model.marking_start = none
     else => {}
   }
 }
@@ -198,7 +200,7 @@ fn expect_as_modeled(commands: [Command]) {
     expect editor.words() == model.text()
     expect editor.model_cursor() == model.cursor and editor.typed_letters() == model.letters
     expect Song.new(editor.song.melody.value, editor.song.words_text()).verses == editor.song.verses
-    expect editor.mark == model.mark
+    expect editor.marking_start == model.marking_start
     expect (editor.song.unfilled_count(), editor.song.leftover_count()) == model.counts()
     history.push(model)
   }
@@ -515,7 +517,7 @@ test "a syllable that's being typed is the first of the two, and is undone apart
   expect after("⏎⌫u⁀", "a-mān").words() == "umān" and after("⏎⌫u⁀↶", "a-mān").words() == "u-mān"
 }
 
-test "a rest or the melody's breath doesn't stop a join" {
+test "a rest or the melody's breath doesn't prevent a join" {
   tune = "C:4 r D / E F"
   expect after("⁀", "a b c d", tune).notes() == "a‿b c d []"
 
@@ -554,7 +556,7 @@ test "wherever a join is tried, it loses nothing, and one undo takes it back" (
 
 // ## Moving
 
-test "the cursor stops at each end of the verse" {
+test "the cursor can't go past either end of the verse" {
   expect after("←x").words() == "x"
   expect after("{"→".repeat(9)}x").words() == "[2.4] x"
   expect after("{"→".repeat(9)}x", "a b c d e f").words() == "a b c d e f x"
@@ -636,7 +638,7 @@ test "a refrain outlasts any verse, and a new verse has it" {
 test "a refrain is marked in either direction, and has the words of the cursor's verse" {
   editor = after(each("→→→→®→→®", "→→→→→→®←←®", "↓→→→→®↑→→®"), two_verses, three_bars)
   expect editor.words() == with_refrain and editor.song.unfilled_count() == 4
-  expect editor.mark is none and editor.notice == "" and editor.refrain() is not none
+  expect editor.marking_start is none and editor.notice == "" and editor.refrain() is not none
 }
 
 test "refrains may be one note long, and may touch" {
@@ -650,9 +652,9 @@ test "while marking, only moving works, and Esc cancels" {
   expect editor == Editor { ..marking, notice: Refusal.marking.message }
 
   editor.apply(command_for(each("←→↓⇤⇥↹".char_list())))
-  expect editor.mark == 4 and editor.cursor != marking.cursor
+  expect editor.marking_start == 4 and editor.cursor != marking.cursor
   editor.apply(:close)
-  expect editor.mark is none and editor.song == marking.song
+  expect editor.marking_start is none and editor.song == marking.song
 }
 
 test "a refrain that's refused says why, ends the marking and changes no words" {
@@ -667,7 +669,7 @@ test "a refrain that's refused says why, ends the marking and changes no words" 
     (with_refrain, "®⇥←®", "overlap"),
   )
   editor = after(keys, words, three_bars)
-  expect editor.notice.contains(reason) and editor.mark is none
+  expect editor.notice.contains(reason) and editor.marking_start is none
   expect editor.song == after("", words, three_bars).song and editor.history.past.is_empty()
 }
 
@@ -716,7 +718,7 @@ test "words that are added to a refrain or a stretch shift only within it" {
   expect shifted.notes() == "ah ya lei- li a- mān _ ḥa- bī- bi _"
 }
 
-test "a stretch's first note needs no pin, but marks act there as on one" {
+test "a stretch's first note needs no pin, but marks and stops act there as on one" {
   to_bar_three = "→".repeat(7)
   expect after("{to_bar_three}_", with_refrain, three_bars).notice
     == verse.Refusal.nothing_to_hold.message
@@ -728,13 +730,13 @@ test "a stretch's first note needs no pin, but marks act there as on one" {
   expect after("↓{to_bar_three}nūr", with_refrain, three_bars).words() == "{with_refrain} nūr"
 }
 
-test "a mark on a refrain's first note goes to the cursor's verse alone" {
+test "a stop or a breath on a refrain's first note goes to the cursor's verse alone" {
   expect after("↓→→→→!/", with_refrain, three_bars).words()
     == with_refrain.replace("li _ [next]", "li! _ / [next]")
   expect after("↓→→→→⌫", with_refrain, three_bars).words() == with_refrain
 }
 
-test "unpinning a refrain's first note, or the one after it, joins nothing" {
+test "unpinning a refrain's first note, or the one after it, moves no words" {
   words = "[refrain 2.1 2.3] [2.1] a [verse] b c d e f [next] [3.1] g"
   expect after("→→→→→^→→→^", words, three_bars).words()
     == "[refrain 2.1 2.3] a [verse] b c d e f [next] g"

@@ -288,7 +288,7 @@ spec fn has_joined(was: Editor, now: Editor) -> Bool {
 }
 
 spec fn Editor.can_join(self) -> Bool {
-  @mark is none and not @is_erased() and @verse().can_join(@cursor.spot)
+  @marking_start is none and not @is_erased() and @verse().can_join(@cursor.spot)
 }
 
 // Says that nothing has changed in the song, except that an erased syllable may have been removed.
@@ -507,5 +507,5 @@ pub fn paste_is_its_own_step(was: Editor, text: Str, command: Command) -> ProofO
   if command is :undo | :redo or editor.song == pasted { return proof_only(true) }
 
   editor.apply(:undo)
-  proof_only(editor.mark is not none or editor.song == pasted)
+  proof_only(editor.marking_start is not none or editor.song == pasted)
 }

@@ -21,7 +21,7 @@ pub type Model {
   verses: List<Words> = [Words {}],  // These have nothing on a refrain's notes.
   refrains: Words = Words {},
   refrain_starts: List<Int?> = List<Int?>.filled(note_count, none),  // by note
-  pub mark: Int? = none,
+  pub marking_start: Int? = none,
   pub cursor: Cursor = Cursor {},
   pub readonly letters: Text? = none,  // of the open syllable
   original: Text = "",
@@ -45,8 +45,8 @@ fn Model.last_of(self, first: Int) -> Int {
 fn Model.write(self, edit text: Text, words: Words, note: Int) {
   if words.pins[note] { text.add(" [{positions[note]}]") }
   for at, item in words.runs[note] {
-    is_joined = at > 0 and text.ends_with("-") and item.text != "_"
-    text.add("{if is_joined { "" } else { " " }}{item.text}")
+    is_same_word = at > 0 and text.ends_with("-") and item.text != "_"
+    text.add("{if is_same_word { "" } else { " " }}{item.text}")
     text.add("{if item.has_hyphen { "-" } else { "" }}{if item.has_breath { " /" } else { "" }}")
   }
 }
@@ -105,16 +105,16 @@ fn Model.place(self, verse: Int, note: Int) -> Cursor {
 fn Model.go_to(edit self, verse: Int, note: Int) { @cursor = @place(verse, note) }
 
 // Returns each note and leftover of a verse, in reading order.
-fn Model.stops(self, verse: Int) -> List<Cursor> {
-  var stops = List<Cursor>()
+fn Model.places(self, verse: Int) -> List<Cursor> {
+  var places = List<Cursor>()
   for start in 0..note_count {
     if not @starts_run(verse, start) { continue }
     for offset in 0..max(@run_at(Cursor { verse, start }).size, @room(verse, start)) {
-      stops.push(Cursor { verse, start, offset })
+      places.push(Cursor { verse, start, offset })
     }
   }
 
-  stops
+  places
 }
 
 fn Cursor.is_before(self, other: Cursor) -> Bool {
@@ -122,7 +122,7 @@ fn Cursor.is_before(self, other: Cursor) -> Bool {
 }
 
 fn Model.previous(self) -> Cursor? {
-  @stops(@cursor.verse).last_where(at => at.is_before(@cursor))
+  @places(@cursor.verse).last_where(at => at.is_before(@cursor))
 }
 
 pub fn Model.toggle_pin(edit self) {
@@ -286,7 +286,7 @@ pub fn Model.left(edit self) { @cursor = @previous() else @cursor }
 
 pub fn Model.right(edit self) {
   past_end = Cursor { ..@cursor, offset: max(@cursor.offset, @run().size) }
-  @cursor = @stops(@cursor.verse).first_where(at => @cursor.is_before(at)) else past_end
+  @cursor = @places(@cursor.verse).first_where(at => @cursor.is_before(at)) else past_end
 }
 
 pub fn Model.home(edit self) { @go_to(@cursor.verse, 0) }
@@ -300,13 +300,13 @@ fn Model.is_loose(self, at: Cursor) -> Bool {
   at.offset == min(@run_at(at).size, @room(at.verse, at.start))
 }
 
-// Tab stops at the first of some unfilled notes, and at the first of some leftovers. It takes the
+// Tab goes to the first of some unfilled notes, and to the first of some leftovers. It takes the
 // refrains, and then each verse.
 pub fn Model.tab(edit self) {
-  shared = @stops(@cursor.verse).filter(at => @is_shared(at.start) and @is_loose(at))
+  shared = @places(@cursor.verse).filter(at => @is_shared(at.start) and @is_loose(at))
   var own = List<Cursor>()
   for verse in 0..@verses.size {
-    own.append(@stops(verse).filter(at => not @is_shared(at.start) and @is_loose(at)))
+    own.append(@places(verse).filter(at => not @is_shared(at.start) and @is_loose(at)))
   }
 
   later = if @is_shared(@cursor.start) {
@@ -403,14 +403,14 @@ fn Model.dissolve(edit self, first: Int) {
 pub fn Model.refrain_key(edit self) {
   note = @cursor.start + @cursor.offset
   is_on_note = @cursor.offset < @room(@cursor.verse, @cursor.start)
-  if @mark.take() is some(mark) {
+  if @marking_start.take() is some(other) {
     if not is_on_note { return }
-    @make_refrain(min(mark, note), max(mark, note)) catch Refused { return }
+    @make_refrain(min(other, note), max(other, note)) catch Refused { return }
     @go_to(@cursor.verse, note)
   } else if @refrain_starts[@cursor.start] is some(first) {
     @dissolve(first)
   } else if is_on_note {
-    @mark = note
+    @marking_start = note
   } else {
     fail Refused {}
   }

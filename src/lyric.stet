@@ -13,8 +13,10 @@ pub fn is_hyphen(char: Char) -> Bool {
   char == hyphen or char is '\u{2010}' | '\u{2011}' | '\u{2013}'
 }
 
+// A mark is a hyphen, or what's typed for a hold or a breath.
 pub fn is_mark(char: Char) -> Bool { is_hyphen(char) or char == hold_mark or char == breath_mark }
 
+// A stop is punctuation that goes on the end of a syllable.
 pub fn is_stop(char: Char) -> Bool {
   char is ',' | '.' | ';' | ':' | '!' | '?' | '…' | '،' | '؛' | '؟'
 }

@@ -111,7 +111,7 @@ type BeatsInBar = Int where 0 <= it <= 4  // This is 0 for free time.
 type BeatCount = Int where 0 <= it <= 9
 
 // What's written from one bar line or time up to the next.
-data Stretch { beats: BeatCount, first_choice: u8, next_time: BeatsInBar? }
+data Span { beats: BeatCount, first_choice: u8, next_time: BeatsInBar? }
 
 fn time_line(beats: BeatsInBar) -> Text {
   if beats == 0 { "\ntime: free\n" } else { "\ntime: {beats}/4\n" }
@@ -119,27 +119,27 @@ fn time_line(beats: BeatsInBar) -> Text {
 
 test "a bar line or a time is refused just where the beats before it make full bars and a short one" (
   first_time: BeatsInBar,
-  stretches: List<Stretch>,
+  spans: List<Span>,
 ) {
   var text = "C:4{time_line(first_time)}", time = first_time, bars = 1
-  for stretch in stretches {
-    for at in 0..stretch.beats {
-      text.add(" {one_beat[(stretch.first_choice + at) % one_beat.size]}")
+  for span in spans {
+    for at in 0..span.beats {
+      text.add(" {one_beat[(span.first_choice + at) % one_beat.size]}")
     }
 
-    if stretch.beats > 0 {
-      bars += if time == 0 { 1 } else { stretch.beats.ceil_div(time) }
+    if span.beats > 0 {
+      bars += if time == 0 { 1 } else { span.beats.ceil_div(time) }
     }
 
-    closer: Text = if stretch.next_time is some(next) { time_line(next) } else { " |" }
-    if time > 0 and stretch.beats > time and stretch.beats % time > 0 {
+    closer: Text = if span.next_time is some(next) { time_line(next) } else { " |" }
+    if time > 0 and span.beats > time and span.beats % time > 0 {
       refusal = "{parse("{text}{closer}\nC").notes.size} notes" catch error { "{error}" }
       expect refusal.starts_with("line {"{text}{closer}".lines().size}: bar {bars} is short")
       break
     }
 
     text.add(closer)
-    time = stretch.next_time else time
+    time = span.next_time else time
   }
 
   expect parse(text).notes.last()?.position.bar == bars

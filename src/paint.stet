@@ -50,7 +50,7 @@ fn find_cursor(rows: [Row], editor: Editor) -> (Size, Size)? {
 
 // Returns whether a piece has words that would go into the refrain that's being marked.
 fn is_marked(piece: Piece, editor: Editor) -> Bool {
-  marked = editor.marked() else return false
+  marked = editor.marked_notes() else return false
   place = piece.place else return false
   place.verse == editor.cursor.verse
     and editor.verse().note_at(place.spot) is some(note)

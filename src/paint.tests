@@ -36,34 +36,34 @@ fn printed_music(song: Song, width: Size) -> List<Text> {
   music.join("\n\n").lines().map(row => cropped(row, width))
 }
 
-// A place that the cursor stops at. `note` is its own, or the one that it's left over after.
-data Stop { word: Word, note: Size, is_leftover: Bool }
+// A place that the cursor visits. `note` is its own, or the one that it's left over after.
+data Visit { word: Word, note: Size, is_leftover: Bool }
 
-fn stops_of(model: Model, verse: Size) -> List<Stop> {
-  var stops = List<Stop>()
+fn visits_of(model: Model, verse: Size) -> List<Visit> {
+  var visits = List<Visit>()
   for note in 0..model.notes.size {
     slot = model.slot(verse, note)
     if slot.word.text != "" {
-      stops.push(Stop { word: slot.word, note, is_leftover: false })
+      visits.push(Visit { word: slot.word, note, is_leftover: false })
     }
 
-    for word in slot.leftovers { stops.push(Stop { word, note, is_leftover: true }) }
+    for word in slot.leftovers { visits.push(Visit { word, note, is_leftover: true }) }
   }
 
-  stops
+  visits
 }
 
 fn expect_at(row: Str, column: Int, text: Str, width: Int) {
   expect between(columns_of(row), column, width).starts_with(cropped(text, width - column))
 }
 
-fn Canvas.expect_stop(edit self, model: Model, verse: Size, stop: Stop) {
+fn Canvas.expect_visit(edit self, model: Model, verse: Size, visit: Visit) {
   frame = @drawn()
   (width, height) = @size
   (column, row) = frame.cursor else panic("the cursor can't be seen in {frame.text()}")
   expect 0 <= column < width and 0 <= row < height
   rows = frame.text().split('\n').list()
-  expect_at(rows[row], column, stop.word.text, width)
+  expect_at(rows[row], column, visit.word.text, width)
 
   // The leftovers have a rule above them, and at most half of the screen.
   rule = rows.find_where(each => each.starts_with("─"))
@@ -71,7 +71,7 @@ fn Canvas.expect_stop(edit self, model: Model, verse: Size, stop: Stop) {
     has_leftovers = model.rows().any(slots => slots.any(slot => not slot.leftovers.is_empty()))
     expect (rule is not none) == has_leftovers
     expect (rule else height) >= height - height / 2
-    expect (row > (rule else height)) == stop.is_leftover
+    expect (row > (rule else height)) == visit.is_leftover
   }
 
   if rule is some(at) and width >= 40 {
@@ -79,22 +79,22 @@ fn Canvas.expect_stop(edit self, model: Model, verse: Size, stop: Stop) {
     expect rows[at].starts_with(if hidden == 0 { "───" } else { "── {hidden} more row" })
   }
 
-  if stop.is_leftover { return }
+  if visit.is_leftover { return }
   if column > 0 {
-    is_marked = between(columns_of(rows[row]), column - 1, column) == pin_sign
-    expect is_marked == model.slot(verse, stop.note).is_pinned
+    has_pin_sign = between(columns_of(rows[row]), column - 1, column) == pin_sign
+    expect has_pin_sign == model.slot(verse, visit.note).is_pinned
   }
 
   // If the whole line of music fits, the note is in sight, straight above its syllable.
   sheet = Sheet.new(@editor.song, width)
-  line = sheet.lines.first_where(each => each.end > stop.note) else panic("it's on no line")
+  line = sheet.lines.first_where(each => each.end > visit.note) else panic("it's on no line")
   notes = model.notes[line.start..line.end]
   refrain_rows = if notes.any(note => note.is_shared) { 1 } else { 0 }
   has_verses = notes.any(note => note.pitch != "r" and not note.is_shared)
   if (rule else height) >= 3 + refrain_rows + (if has_verses { model.verses.size } else { 0 }) {
-    first = if model.notes[stop.note].is_shared { row } else { row - verse - refrain_rows }
-    expect_at(rows[first - 2], column, model.notes[stop.note].pitch, width)
-    expect_at(rows[first - 1], column, model.notes[stop.note].length, width)
+    first = if model.notes[visit.note].is_shared { row } else { row - verse - refrain_rows }
+    expect_at(rows[first - 2], column, model.notes[visit.note].pitch, width)
+    expect_at(rows[first - 1], column, model.notes[visit.note].length, width)
   }
 }
 
@@ -113,15 +113,15 @@ test "the right arrow shows each syllable beneath its note, and each leftover" (
   for _ in 0..verse { canvas.editor.apply(:step(:down, columns)) }
   canvas.editor.apply(:verse_start)
 
-  stops = stops_of(model, verse)
-  for at, stop in stops {
+  visits = visits_of(model, verse)
+  for at, visit in visits {
     if at > 0 { canvas.editor.apply(:right) }
-    canvas.expect_stop(model, verse, stop)
+    canvas.expect_visit(model, verse, visit)
   }
 
   // The screen scrolls back as well.
-  for stop in reverse stops {
-    canvas.expect_stop(model, verse, stop)
+  for visit in reverse visits {
+    canvas.expect_visit(model, verse, visit)
     canvas.editor.apply(:left)
   }
 }

@@ -15,7 +15,8 @@ fn note_columns(pitches: [Text]) -> List<Int> {
     .filter(column => pitches.get(column) is some(next) and next is not " " | "│" | "✓")
 }
 
-fn marks(text: Str) -> Text { text.replace(" ", "").replace("│", "") }
+// Leaves out the spaces and the bar lines.
+fn squeezed(text: Str) -> Text { text.replace(" ", "").replace("│", "") }
 
 fn breath(has_breath: Bool) -> Str {
   if has_breath { "✓" } else { "" }
@@ -25,7 +26,7 @@ fn breath(has_breath: Bool) -> Str {
 fn expect_slot(seen: Str, slot: Slot, is_held_on: Bool, is_last_on_line: Bool) {
   rest = seen.strip_prefix(slot.word.text) else panic("{slot.word.text} isn't at {seen}")
   sign = if slot.leftovers.is_empty() { "" } else { "[+{slot.leftovers.size}]" }
-  expect marks(rest).replace("_", "") == "{sign}{breath(slot.word.has_breath)}"
+  expect squeezed(rest).replace("_", "") == "{sign}{breath(slot.word.has_breath)}"
 
   // Only a held syllable has a line, and only a breath breaks it.
   if slot.word.text == "" or (slot.word.text != "_" and not is_held_on) {
@@ -47,15 +48,15 @@ fn expect_line(block: Str, model: Model, first: Size, width: Width) -> Size {
     for verse, slots in model.verses { tracks.push(("{verse + 1}.", slots)) }
   }
 
-  labels = rows[3..].map(row => marks(between(row, 0, starts[0] - 1)))
+  labels = rows[3..].map(row => squeezed(between(row, 0, starts[0] - 1)))
   expect labels == tracks.map(track => track.0)
 
   for at, note in notes {
     (start, end) = (starts[at], starts.get(at + 1) else 1000)
-    expect marks(between(rows[1], start, end)) == "{note.pitch}{breath(note.has_breath)}"
+    expect squeezed(between(rows[1], start, end)) == "{note.pitch}{breath(note.has_breath)}"
     expect between(rows[1], start, end).contains("│") == note.ends_bar
     expect between(rows[2], start, end).starts_with(note.length)
-    expect marks(between(rows[2], start, end)) == note.length
+    expect squeezed(between(rows[2], start, end)) == note.length
     if note.number == 1 or at == 0 {
       expect between(rows[0], start - 2, 1000).cut(' ').0 == "{note.bar}"
       expect (rows[1][start - 2] == "│") == (note.number == 1)
@@ -172,8 +173,8 @@ const title_parts: [Str] = [
   " ",
 ]
 
-// Joins each of the legend's signs to its word, so that they're one piece.
-fn tied(legend_text: Str) -> Text {
+// Glues each of the legend's signs to its word, so that they're one piece.
+fn glued(legend_text: Str) -> Text {
   legend_text.replace("✓ ", "✓~").replace("__ ", "__~").replace("r r", "r~r").replace("[] ", "[]~")
 }
 
@@ -187,7 +188,7 @@ test "at any width, the title, a heading and the legend have as much on each lin
       text(song, width).split_text("\n\n").list() else panic("the page doesn't have four parts")
     expect_broken(top, title, width)
     expect_broken("{leftovers.cut(':').0}:", "Left over in verse 1 after 1.1:", width)
-    expect_broken(tied(bottom), "✓~breathe   __~hold   r~rest   []~unfilled", width)
+    expect_broken(glued(bottom), "✓~breathe   __~hold   r~rest   []~unfilled", width)
   }
 }
 

@@ -25,7 +25,7 @@ type Sign { text: Text, width: Int }
 
 fn Sign.new(take text: Text) -> Sign { Sign { width: unicode.display_width(text), text } }
 
-const breath_mark = Sign.new(breath_sign)
+const breath_tick = Sign.new(breath_sign)
 const bar_line = Sign.new("│")
 const hold_line = Sign.new("_")
 
@@ -77,7 +77,7 @@ fn cells_of(song: Song, verse: Size) -> List<Cell> {
 type Room { text_width: Size, has_breath: Bool, ends_bar: Bool }
 
 fn Room.width(self) -> Int {
-  breath = if @has_breath { 1 + breath_mark.width } else { 0 }
+  breath = if @has_breath { 1 + breath_tick.width } else { 0 }
   1 + @text_width + breath + (if @ends_bar { 1 + bar_line.width } else { 0 })
 }
 
@@ -329,7 +329,7 @@ fn end_room(edit row: Row, room: Room, left: Size, has_breath: Bool) {
   claim row.width <= left + room.width() and only_gains(row, old row, none)
 
   if has_breath {
-    row.put(Piece { column: left + room.text_width + 2, text: breath_mark.text, kind: :breath })
+    row.put(Piece { column: left + room.text_width + 2, text: breath_tick.text, kind: :breath })
   }
 
   if room.ends_bar {

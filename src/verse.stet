@@ -472,7 +472,7 @@ pub fn Verse.pin(edit self, note: Size) {
   })
 
   @phrases.insert(spot.phrase + 1, Frozen.of(after))
-  proof joining_keeps_words(@phrases, old @phrases, spot.phrase + 1)
+  proof merging_keeps_words(@phrases, old @phrases, spot.phrase + 1)
   proof cutting_moves_nothing(self, old self, note)
 }
 
@@ -512,7 +512,7 @@ pub fn Verse.unpin(edit self, phrase: Size) {
     before.lyrics.extend(after.lyrics)
   })
 
-  proof joining_keeps_words(old @phrases, @phrases, phrase)
+  proof merging_keeps_words(old @phrases, @phrases, phrase)
 }
 
 // Makes a refrain of the words that the verse has on its notes. Nothing moves.

@@ -82,11 +82,12 @@ proof fn splice(now: Verse, was: Verse, spot: Spot, removed: Int, added: [Lyric]
   prove now.phrases[spot.phrase + 1..] == was.phrases[spot.phrase + 1..]
 }
 
-proof fn joining_keeps_words(apart: [Frozen<Phrase>], joined: [Frozen<Phrase>], second: Int) {
-  require 1 <= second < apart.size and joined.size == apart.size - 1
-  require joined[..second - 1] == apart[..second - 1] and joined[second..] == apart[second + 1..]
-  require joined[second - 1].lyrics == apart[second - 1].lyrics + apart[second].lyrics
-  claim joined.flat_map(phrase => phrase.lyrics) == apart.flat_map(phrase => phrase.lyrics)
+// Unpinning merges two phrases, and pinning does the reverse.
+proof fn merging_keeps_words(apart: [Frozen<Phrase>], merged: [Frozen<Phrase>], second: Int) {
+  require 1 <= second < apart.size and merged.size == apart.size - 1
+  require merged[..second - 1] == apart[..second - 1] and merged[second..] == apart[second + 1..]
+  require merged[second - 1].lyrics == apart[second - 1].lyrics + apart[second].lyrics
+  claim merged.flat_map(phrase => phrase.lyrics) == apart.flat_map(phrase => phrase.lyrics)
 }
 
 // A lyric that's at an earlier spot comes earlier in the words, and changing it moves no later one.

@@ -82,8 +82,8 @@ fn footer(editor: Editor) {
     ui.label(editor.notice, style: Style { color: :yellow, bold: true })
   }
 
-  if editor.mark is some(mark) {
-    position = editor.song.melody.position_of(mark)
+  if editor.marking_start is some(note) {
+    position = editor.song.melody.position_of(note)
     ui.label("Marking a refrain from {position}", style: paint.marked_style)
     ui.label(marking_help, style: Style { dim: true })
   } else {
@@ -140,7 +140,7 @@ pub fn show(edit app: App) {
   footer(app.editor)
   if ui.is_pressed(:char('k'), mods: :ctrl) {
     // While marking, the editor refuses this, so there's nothing to ask.
-    if app.editor.mark is none {
+    if not app.editor.is_marking() {
       app.is_confirming_removal = true
     } else {
       app.editor.apply(:remove_verse)

@@ -139,7 +139,7 @@ test "the help shows every key at 80 columns" {
 
 test "the header counts what's unfilled and left over, and Tab goes to each" (sample: Sample) {
   model = sample.model()
-  var unfilled = 0, leftover = 0, stops = List<Text>()
+  var unfilled = 0, leftover = 0, loose_ends = List<Text>()
   for row, slots in model.rows() {
     name: Text = if row == 0 { "Refrain" } else { "Verse {row}" }
     var is_in_gap = false
@@ -148,10 +148,10 @@ test "the header counts what's unfilled and left over, and Tab goes to each" (sa
       note = "note {model.notes[index].position()}"
       is_unfilled = slot.word.text == "[]"
       if is_unfilled and (slot.is_pinned or model.notes[index].is_first or not is_in_gap) {
-        stops.push("{name}, {note}{if slot.is_pinned { ", ▸ pinned" } else { "" }}")
+        loose_ends.push("{name}, {note}{if slot.is_pinned { ", ▸ pinned" } else { "" }}")
       }
 
-      if not slot.leftovers.is_empty() { stops.push("{name}, left over after {note}") }
+      if not slot.leftovers.is_empty() { loose_ends.push("{name}, left over after {note}") }
       is_in_gap = is_unfilled
       if is_unfilled { unfilled += 1 }
       leftover += slot.leftovers.size
@@ -164,17 +164,17 @@ test "the header counts what's unfilled and left over, and Tab goes to each" (sa
   if counts.is_empty() { counts.push("All placed") }
   expect top_rows(window.press(""), 1).trim() == counts.join("  ")
 
-  // Tab leaves until last the stop that the cursor starts on, and any in rows above it.
+  // Tab leaves until last the one that the cursor starts on, and any in rows above it.
   start = whereabouts(window.app.editor)
   above = if start.starts_with("Verse") {
-    stops.count(stop => stop.starts_with("Refrain"))
+    loose_ends.count(each => each.starts_with("Refrain"))
   } else {
     0
   }
 
-  skipped = above + if stops.get(above) == start { 1 } else { 0 }
-  for at in 0..min(stops.size, 20) {
-    expect window.press(tab).text().lines().has(stops[(at + skipped) % stops.size])
+  skipped = above + if loose_ends.get(above) == start { 1 } else { 0 }
+  for at in 0..min(loose_ends.size, 20) {
+    expect window.press(tab).text().lines().has(loose_ends[(at + skipped) % loose_ends.size])
   }
 }
 
