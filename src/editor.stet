@@ -1,6 +1,6 @@
 // A song that's being edited, and what the arranger can do to it. This knows nothing of keys or of
 // the terminal.
-part editor_rules
+part editor_rules, editor_lemmas
 
 import unicode
 import ./command { Command, UndoStep, kind_of }
@@ -684,4 +684,35 @@ pub fn Editor.apply(edit self, command: Command) {
   proof pinned_syllables_stay(self, next, command)
   next.record_step(self, kind_of(command).undo_step)
   self = next
+}
+
+// One undo after a join gives back the song as it was just before it, even if a syllable was open.
+pub fn undo_takes_back_join(was: Editor) -> ProofOnly<Bool> {
+  claim result
+
+  var editor = copy was
+  editor.apply(:join)
+  editor.apply(:undo)
+  proof_only(not was.can_join() or editor.song == was.song)
+}
+
+// One undo after a paste takes back just the paste. After the next change, it takes back just that,
+// unless it's refused because a refrain is being marked.
+pub fn paste_is_its_own_step(was: Editor, text: Str, command: Command) -> ProofOnly<Bool> {
+  claim result
+
+  var editor = copy was
+  editor.apply(:paste(text))
+  pasted = editor.song
+  if pasted == was.song { return proof_only(true) }
+
+  var undone = copy editor
+  undone.apply(:undo)
+  if undone.song != was.song { return proof_only(false) }
+
+  editor.apply(command)
+  if command is :undo | :redo or editor.song == pasted { return proof_only(true) }
+
+  editor.apply(:undo)
+  proof_only(editor.marking_start is not none or editor.song == pasted)
 }
