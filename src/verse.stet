@@ -73,25 +73,6 @@ pub type Verse {
 // A phrase as it's written down, before it's known where it ends.
 pub data Passage { start: Size, is_pinned: Bool = false, lyrics: List<Lyric> = [] }
 
-// Says that the passages are in order, that each starts where a phrase may, and that none starts
-// with a hold.
-pub spec fn make_a_verse(passages: [Passage], refrains: Refrains) -> Bool {
-  (every passage in passages {
-    passage.start < refrains.by_note.size
-      and (passage.is_pinned or refrains.is_edge(passage.start))
-      and (passage.lyrics.is_empty() or not passage.lyrics[0].is_hold())
-  })
-    and every j in 0..passages.size {
-      every i in 0..j { passages[i].start < passages[j].start }
-    }
-}
-
-pub spec fn is_written_as(phrase: Phrase, passage: Passage) -> Bool {
-  phrase.start == passage.start
-    and phrase.is_pinned == passage.is_pinned
-    and phrase.lyrics == passage.lyrics
-}
-
 // A refrain or a stretch that no passage starts begins with an empty phrase.
 pub fn Verse.of(take passages: List<Passage>, take refrains: Frozen<Refrains>) -> Verse {
   proved require make_a_verse(passages, refrains.value)
@@ -181,33 +162,6 @@ pub fn Verse.is_counted(self, note: Int, with_refrains: Bool) -> Bool {
   with_refrains or @refrains.on(note) is none
 }
 
-// Returns how many of the notes before `end` have no lyric.
-pub spec fn Verse.unfilled_before(self, end: Int, with_refrains: Bool) -> Int {
-  range_list(0, end).count(note => {
-    0 <= note < @note_count and @is_counted(note, with_refrains) and @lyric_on(note) is none
-  })
-}
-
-pub spec fn Verse.unfilled_notes(self, with_refrains: Bool) -> Int {
-  @unfilled_before(@note_count, with_refrains)
-}
-
-// Returns how many of the notes before `end` have a lyric.
-spec fn Verse.filled_before(self, end: Int, with_refrains: Bool) -> Int {
-  range_list(0, end).count(note => {
-    0 <= note < @note_count and @is_counted(note, with_refrains) and @lyric_on(note) is not none
-  })
-}
-
-// Returns how many more lyrics have been typed than there are on the notes.
-pub spec fn Verse.lyrics_without_notes(self, with_refrains: Bool) -> Int {
-  @phrases.sum(phrase => if @is_counted(phrase.start, with_refrains) {
-    phrase.lyrics.size
-  } else {
-    0
-  }) - @filled_before(@note_count, with_refrains)
-}
-
 pub fn Verse.unfilled_count(self, with_refrains: Bool) -> Size {
   claim result == @unfilled_notes(with_refrains)
 
@@ -226,11 +180,6 @@ pub fn Verse.leftover_count(self, with_refrains: Bool) -> Size {
   })
 }
 
-// Says that each note has a lyric, and that no other lyric has been typed.
-pub spec fn Verse.is_complete(self) -> Bool {
-  @words().size == @note_count and every note in 0..@note_count { @lyric_on(note) is not none }
-}
-
 // The spots in reading order are each phrase's notes and then its leftovers.
 fn Phrase.spot_count(self) -> Size { max(@note_count(), @lyrics.size) }
 
@@ -247,47 +196,6 @@ pub fn Verse.spot_after(self, spot: Spot) -> Spot? {
   if next.offset < phrase.spot_count() { return next }
   if spot.phrase + 1 < @phrases.size { return Spot { phrase: spot.phrase + 1, offset: 0 } }
   if next.offset == phrase.lyrics.size { next } else { none }
-}
-
-// All that has been typed, whether it's placed or left over.
-pub spec fn Verse.words(self) -> [Lyric] { @phrases.flat_map(phrase => phrase.lyrics) }
-
-// Returns how many of the verse's lyrics come before a spot.
-pub spec fn Verse.index_of(self, spot: Spot) -> Int {
-  claim 0 <= result <= @words().size
-  claim if spot.phrase < @phrases.size and @lyric_at(spot) is some(lyric) {
-    result < @words().size and @words()[result] == lyric
-  }
-
-  phrase = @phrases.get(spot.phrase) else return 0
-  proof words_around(@phrases, spot.phrase)
-  @phrases[..spot.phrase].flat_map(each => each.lyrics).size + min(spot.offset, phrase.lyrics.size)
-}
-
-// Says that `removed` lyrics at a spot have given way to `added`, and that no other has changed.
-pub spec fn is_spliced(now: Verse, was: Verse, spot: Spot, removed: Int, added: [Lyric]) -> Bool {
-  at = was.index_of(spot)
-  0 <= removed <= was.words().size - at
-    and now.index_of(spot) == at
-    and now.words() == was.words()[..at] + added + was.words()[at + removed..]
-    and every note in 0..now.note_count { now.has_pin_on(note) == was.has_pin_on(note) }
-}
-
-pub spec fn Verse.has_pin_on(self, note: Int) -> Bool {
-  any phrase in @phrases { phrase.is_pinned and phrase.start == note }
-}
-
-// Says that the pins are the same, and so are the words of every phrase but one.
-spec fn differ_only_in(a: Verse, b: Verse, phrase: Int) -> Bool {
-  a.note_count == b.note_count
-    and a.refrains == b.refrains
-    and a.phrases.size == b.phrases.size
-    and every i in 0..a.phrases.size {
-      a.phrases[i].start == b.phrases[i].start
-        and a.phrases[i].end == b.phrases[i].end
-        and a.phrases[i].is_pinned == b.phrases[i].is_pinned
-        and (i == phrase or a.phrases[i].lyrics == b.phrases[i].lyrics)
-    }
 }
 
 // Adds a lyric at the spot, and shifts the later ones in its phrase along by a note.

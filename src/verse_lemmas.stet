@@ -103,14 +103,6 @@ pub proof fn earlier_in_words(was: Verse, now: Verse, earlier: Spot, later: Spot
   }
 }
 
-// Says that a phrase could be one of a verse's.
-spec fn fits(phrase: Phrase, refrains: Refrains) -> Bool {
-  phrase.start < phrase.end <= refrains.by_note.size
-    and (phrase.is_pinned or refrains.is_edge(phrase.start))
-    and (phrase.lyrics.is_empty() or not phrase.lyrics[0].is_hold())
-    and every note in phrase.start..phrase.end { refrains.on(note) == refrains.on(phrase.start) }
-}
-
 proof fn none_is_own(verse: Verse, first: Int, end: Int, refrain: Refrain) {
   require 0 <= first <= end <= verse.phrases.size
   require every at in first..end { verse.refrains.on(verse.phrases[at].start) == refrain }
@@ -136,10 +128,6 @@ proof fn cutting_moves_nothing(now: Verse, was: Verse, note: Size) {
     and now.phrases[at + 1].lyrics == whole.lyrics[kept..]
 
   claim sings_the_same(now, was) and differ_only_within(now, was, was.refrains.on(note))
-}
-
-spec fn Verse.has_phrase_from(self, note: Int) -> Bool {
-  note == @note_count or (0 <= note < @note_count and @phrase_on(note).start == note)
 }
 
 proof fn words_are_counted(phrases: [Frozen<Phrase>]) {

@@ -195,10 +195,6 @@ fn add_mark(edit lyrics: List<Lyric>, mark: Char) {
   }
 }
 
-spec fn starts_with_syllable(lyrics: [Lyric]) -> Bool {
-  lyrics.is_empty() or not lyrics[0].is_hold()
-}
-
 fn add_word(edit lyrics: List<Lyric>, word: Str) {
   claim if starts_with_syllable(old lyrics) { starts_with_syllable(lyrics) }
   spec whole = after_lyrics(sounds_of(old lyrics), [], chars_of(word))

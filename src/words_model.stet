@@ -18,6 +18,10 @@ spec fn sound_of(each: Lyric) -> Sound {
 
 spec fn sounds_of(lyrics: [Lyric]) -> [Sound] { lyrics.map(sound_of) }
 
+spec fn starts_with_syllable(lyrics: [Lyric]) -> Bool {
+  lyrics.is_empty() or not lyrics[0].is_hold()
+}
+
 spec fn run_of(phrase: Phrase) -> Run {
   Run { start: phrase.start, is_pinned: phrase.is_pinned, sounds: sounds_of(phrase.lyrics) }
 }
