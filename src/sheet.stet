@@ -12,7 +12,8 @@ import unicode
 import ./lyric { Lyric }
 import ./melody { Note }
 import ./row { Kind, Piece, Row }
-import ./song { Place, Song, Under, belongs_under, line_up }
+import ./song { Place, Song }
+import ./verse { Verse }
 import ./wrap { Column, Line, has_every_note, is_well_broken, width_of }
 
 pub const unfilled_sign = "[]"
@@ -30,6 +31,32 @@ const bar_line = Sign.new("│")
 const hold_line = Sign.new("_")
 
 const rows_above_words = 3
+
+// What a verse has under one note or rest.
+type Under = rest | unfilled | lyric(Lyric)
+
+// Returns what goes under each note and rest.
+fn line_up(notes: [Note], verse: Verse) -> List<Under> {
+  proved require notes.count(note => note.pitch is not none) == verse.note_count
+  claim result.size == notes.size
+  claim every index, under in result { belongs_under(under, notes, index, verse) }
+  claim result.count(under => under is :unfilled) == verse.unfilled_notes(with_refrains: true)
+
+  var row = List<Under>(), sung = 0
+  for note in notes {
+    invariant row.count(under => under is :unfilled)
+      == verse.unfilled_before(sung, with_refrains: true)
+
+    if note.is_sung() {
+      row.push(if verse.lyric_on(sung) is some(lyric) { :lyric(lyric) } else { :unfilled })
+      sung += 1
+    } else {
+      row.push(:rest)
+    }
+  }
+
+  row
+}
 
 fn words_of(under: Under) -> Text {
   match under {

@@ -5,6 +5,13 @@ fn laid_out(tune: Str, words: Str, page_width: Size = 80) -> Text {
   sheet.lines.flat_map(line => sheet.rows_of(line)).map(row => row.plain_text()).join("\n")
 }
 
+test "a rest takes no syllable, and a hold carries on after one" {
+  song = Song.new(melody.parse("r:4 C r D E"), "[verse] la _")
+  [:rest, :lyric(first), :rest, :lyric(second), :unfilled] =
+    line_up(song.melody.notes, song.verses[0].value) else panic("they're lined up wrongly")
+  expect first.typed() == "la" and second.is_hold()
+}
+
 test "verses are stacked under the notes, with holds, breaths and unfilled notes" {
   words = "[verse] ya lam-ma_ [verse] ḥa-bī / bi"
   expect laid_out("D4:8 G4:4 A4:8 | Bb4:4 r C5:2", words) == """

@@ -1,6 +1,16 @@
 // The terms that the sheet's claims use.
 part of sheet
 
+spec fn belongs_under(under: Under, notes: [Note], index: Int, verse: Verse) -> Bool {
+  sung_before = notes[..index].count(note => note.pitch is not none)
+  is_sung = notes[index].pitch is not none and sung_before < verse.note_count
+  match under {
+    :rest => notes[index].pitch is none
+    :unfilled => is_sung and verse.lyric_on(sung_before) is none
+    :lyric(lyric) => is_sung and verse.lyric_on(sung_before) == lyric
+  }
+}
+
 spec fn is_lined_up(cells: [Cell], song: Song, verse: Int) -> Bool {
   0 <= verse < song.verses.size
     and cells.size == song.melody.notes.size

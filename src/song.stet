@@ -1,8 +1,8 @@
-// A melody with its verses, and what each verse puts under each of its notes.
+// A melody with its verses.
 part song_rules
 
 import ./lyric { Lyric }
-import ./melody { Melody, Note, Position }
+import ./melody { Melody, Position }
 import ./refrain { Refrain, Refrains }
 import ./verse {
   Spot, Verse, complete_phrases, differ_only_within, has_added, has_dissolved, keeps_other_refrains,
@@ -420,46 +420,4 @@ pub fn Song.loose_end_after(self, place: Place) -> Place? {
   }
 
   visited.first_where(each => @is_ahead(place, each)) else visited.first()
-}
-
-pub type Under = rest | unfilled | lyric(Lyric)
-
-pub spec fn belongs_under(under: Under, notes: [Note], index: Int, verse: Verse) -> Bool {
-  sung_before = notes[..index].count(note => note.pitch is not none)
-  is_sung = notes[index].pitch is not none and sung_before < verse.note_count
-  match under {
-    :rest => notes[index].pitch is none
-    :unfilled => is_sung and verse.lyric_on(sung_before) is none
-    :lyric(lyric) => is_sung and verse.lyric_on(sung_before) == lyric
-  }
-}
-
-// Returns what goes under each note and rest.
-pub fn line_up(notes: [Note], verse: Verse) -> List<Under> {
-  proved require notes.count(note => note.pitch is not none) == verse.note_count
-  claim result.size == notes.size
-  claim every index, under in result { belongs_under(under, notes, index, verse) }
-  claim result.count(under => under is :unfilled) == verse.unfilled_notes(with_refrains: true)
-
-  var row = List<Under>(), sung = 0
-  for note in notes {
-    invariant row.count(under => under is :unfilled)
-      == verse.unfilled_before(sung, with_refrains: true)
-
-    if note.is_sung() {
-      row.push(if verse.lyric_on(sung) is some(lyric) { :lyric(lyric) } else { :unfilled })
-      sung += 1
-    } else {
-      row.push(:rest)
-    }
-  }
-
-  row
-}
-
-test "a rest takes no syllable, and a hold carries on after one" {
-  song = Song.new(melody.parse("r:4 C r D E"), "[verse] la _")
-  [:rest, :lyric(first), :rest, :lyric(second), :unfilled] =
-    line_up(song.melody.notes, song.verses[0].value) else panic("they're lined up wrongly")
-  expect first.typed() == "la" and second.is_hold()
 }
