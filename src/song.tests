@@ -3,7 +3,35 @@ import ./verse { picture }
 
 const bar_two = Refrain { start: 4, end: 7 }
 
+const two_refrains = """
+  [refrain 1.1 1.2] ya lēl
+  [refrain 2.2 2.3] a-mān
+  [verse] a b c d [next] e
+  [verse] f [3.2] g
+  """
+
 fn song_with(words: Str) -> Song { Song.new(melody.parse(three_bars), words) }
+
+// ## Opening and editing
+
+test "a verse's words begin in its first stretch, and [next] or a pin goes on to another" {
+  song = song_with(two_refrains)
+  expect picture(song.verses[0].value) == "ya lēl a b c (d) a- mān e . . ."
+  expect picture(song.verses[1].value) == "ya lēl f . . a- mān . >g . ."
+}
+
+test "an edit in a refrain is made in every verse, even one that's added later" {
+  var song = song_with("{full_verse} [verse]")
+  song.make_refrain(0, bar_two)
+  song.add_verse(2)
+  song.insert(song.place_of(1, 5), Lyric.of("ya"))
+  song.pin(2, 5)
+  song.remove_verse(1)
+  expect picture(song.verses[0].value) == "ya lei- li ya a- >ya mān (_) ḥa- bī- bi _"
+  expect picture(song.verses[1].value) == ". . . . a- >ya mān (_) . . . ."
+}
+
+// ## Making and dissolving refrains
 
 test "a refrain gives one verse's words to all of them, and moves no others" {
   var song = song_with("{full_verse} [verse] fil lei-li _ [verse] a b c d a-mān _ nūr")
@@ -42,17 +70,6 @@ test "an unfilled verse can't take the place of one that's filled" {
   expect song.make_refrain(1, bar_two) fails Clash { verse: 0, obstacle: :other_words, .. }
 }
 
-test "an edit in a refrain is made in every verse, even one that's added later" {
-  var song = song_with("{full_verse} [verse]")
-  song.make_refrain(0, bar_two)
-  song.add_verse(2)
-  song.insert(song.place_of(1, 5), Lyric.of("ya"))
-  song.pin(2, 5)
-  song.remove_verse(1)
-  expect picture(song.verses[0].value) == "ya lei- li ya a- >ya mān (_) ḥa- bī- bi _"
-  expect picture(song.verses[1].value) == ". . . . a- >ya mān (_) . . . ."
-}
-
 test "dissolving pins a refrain's first note, and the next unless that's in a refrain" {
   var song = song_with("{full_verse} [verse]")
   first_two = Refrain { start: 2, end: 4 }
@@ -68,18 +85,7 @@ test "dissolving pins a refrain's first note, and the next unless that's in a re
   expect picture(song.verses[1].value) == ". . >x li (ya) >a- mān _ >. . . ."
 }
 
-const two_refrains = """
-  [refrain 1.1 1.2] ya lēl
-  [refrain 2.2 2.3] a-mān
-  [verse] a b c d [next] e
-  [verse] f [3.2] g
-  """
-
-test "a verse's words begin in its first stretch, and [next] or a pin goes on to another" {
-  song = song_with(two_refrains)
-  expect picture(song.verses[0].value) == "ya lēl a b c (d) a- mān e . . ."
-  expect picture(song.verses[1].value) == "ya lēl f . . a- mān . >g . ."
-}
+// ## Counts and loose ends
 
 test "a refrain's unfilled notes and leftovers are counted once" {
   song = song_with(two_refrains)

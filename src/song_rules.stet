@@ -1,12 +1,50 @@
 // The terms that a song's claims use.
 part of song
 
+// ## Places
+
 // A cursor is on a note, on a leftover, or just after the last lyric of a phrase.
 pub spec fn is_cursor(song: Song, cursor: Place) -> Bool {
   verse = song.verses.get(cursor.verse) else return false
   phrase = verse.phrases.get(cursor.spot.phrase) else return false
   cursor.spot.offset < phrase.end - phrase.start or cursor.spot.offset <= phrase.lyrics.size
 }
+
+// Says that a place has a note or a lyric but not both, while the one before it in its phrase, if
+// any, has both. So it's the first of some unfilled notes, or of some leftovers.
+pub spec fn Song.is_loose_end(self, place: Place) -> Bool {
+  if place.verse >= @verses.size { return false }
+  verse = @verses[place.verse].value
+  spot = place.spot
+  if spot.phrase >= verse.phrases.size { return false }
+  if (verse.note_at(spot) is none) == (verse.lyric_at(spot) is none) { return false }
+  if spot.offset == 0 { return true }
+  before = Spot { ..spot, offset: spot.offset - 1 }
+  verse.note_at(before) is not none and verse.lyric_at(before) is not none
+}
+
+// Says that Tab goes to a place from a verse, which stands for all of them in the refrains.
+pub spec fn Song.is_visited(self, place: Place, verse: Int) -> Bool {
+  @is_loose_end(place) and (place.verse == verse or @refrain_at(place) is none)
+}
+
+// ## Sharing an edit in a refrain
+
+spec fn agree_apart_from(a: Verse, b: Verse, refrain: Refrain?) -> Bool {
+  a.refrains == b.refrains and every note in 0..a.note_count {
+    a.refrains.on(note) is none
+      or a.refrains.on(note) == refrain
+      or a.phrase_on(note) == b.phrase_on(note)
+  }
+}
+
+spec fn has_copied(now: Verse, was: Verse, source: Verse, refrain: Refrain) -> Bool {
+  share_refrains(now, source)
+    and differ_only_within(now, was, refrain)
+    and now.own_phrases() == was.own_phrases()
+}
+
+// ## Making and dissolving refrains
 
 // Says that no verse has lost a syllable, a hold or a breath, that each is on the same note or left
 // over after the same one, and that a pinned syllable is still pinned.
@@ -91,23 +129,4 @@ spec fn has_gathered(
           and not was.is_held(note)
           and any verse in verses { verse.has_pin_on(note) }))
   }
-}
-
-spec fn agree_apart_from(a: Verse, b: Verse, refrain: Refrain?) -> Bool {
-  a.refrains == b.refrains and every note in 0..a.note_count {
-    a.refrains.on(note) is none
-      or a.refrains.on(note) == refrain
-      or a.phrase_on(note) == b.phrase_on(note)
-  }
-}
-
-spec fn has_copied(now: Verse, was: Verse, source: Verse, refrain: Refrain) -> Bool {
-  share_refrains(now, source)
-    and differ_only_within(now, was, refrain)
-    and now.own_phrases() == was.own_phrases()
-}
-
-proof fn loose_end_is_shared(song: Song, end: Place, verse: Size) {
-  require song.is_loose_end(end) and verse < song.verses.size
-  claim song.is_visited(song.place_in(verse, end), verse)
 }
