@@ -19,29 +19,56 @@ const help: [Str] = [
 
 const marking_help = "Arrows move   ^R make the refrain   Esc cancel   ^Q quit"
 
-fn command_for(event: Event, page_width: Size) -> Command? {
+type Action = apply(Command) | quit
+
+// Every key is here, apart from the answers in `removal_dialog`.
+fn action_for(event: Event, page_width: Size) -> Action? {
   match event {
-    :key(:char(char), :plain) => :type_char(char)
-    :key(:enter, :plain) => :retype
-    :key(:escape, :plain) => :close
-    :key(:backspace, :plain) => :backspace
-    :key(:char('h'), :ctrl) => :backspace  // as some terminals send it
-    :key(:delete, :plain) => :delete
-    :key(:char('t'), :ctrl) => :join
-    :key(:char('p'), :ctrl) => :toggle_pin
-    :key(:left, :plain) => :left
-    :key(:right, :plain) => :right
-    :key(:up, :plain) => :step(:up, page_width)
-    :key(:down, :plain) => :step(:down, page_width)
-    :key(:home, :plain) => :verse_start
-    :key(:end, :plain) => :verse_end
-    :key(:tab, :plain) => :next_loose_end
-    :key(:char('n'), :ctrl) => :add_verse
-    :key(:char('r'), :ctrl) => :refrain
-    :key(:char('y'), :ctrl) => :redo
-    :paste(text) => :paste(text)
+    :key(:char(char), :plain) => :apply(:type_char(char))
+    :key(:enter, :plain) => :apply(:retype)
+    :key(:escape, :plain) => :apply(:close)
+    :key(:backspace, :plain) => :apply(:backspace)
+    :key(:char('h'), :ctrl) => :apply(:backspace)  // as some terminals send it
+    :key(:delete, :plain) => :apply(:delete)
+    :key(:char('t'), :ctrl) => :apply(:join)
+    :key(:char('p'), :ctrl) => :apply(:toggle_pin)
+    :key(:left, :plain) => :apply(:left)
+    :key(:right, :plain) => :apply(:right)
+    :key(:up, :plain) => :apply(:step(:up, page_width))
+    :key(:down, :plain) => :apply(:step(:down, page_width))
+    :key(:home, :plain) => :apply(:verse_start)
+    :key(:end, :plain) => :apply(:verse_end)
+    :key(:tab, :plain) => :apply(:next_loose_end)
+    :key(:char('n'), :ctrl) => :apply(:add_verse)
+    :key(:char('k'), :ctrl) => :apply(:remove_verse)
+    :key(:char('r'), :ctrl) => :apply(:refrain)
+    :key(:char('z'), :ctrl) => :apply(:undo)
+    :key(:char('y'), :ctrl) => :apply(:redo)
+    :key(:char('q'), :ctrl) => :quit
+    :paste(text) => :apply(:paste(text))
     else => none
   }
+}
+
+// Returns false to pass the event on to the dialog or to term_ui.
+fn handle_key(edit app: App, event: Event, page_width: Size) -> Bool {
+  action = action_for(event, page_width) else return false
+  match action {
+    :quit => {
+      app.editor.apply(:close)
+      ui.quit()
+    }
+
+    // If Ctrl-Z were passed on, it would suspend the program.
+    :apply(:undo) if app.is_confirming_removal => app.is_confirming_removal = false
+    :apply(_) if app.is_confirming_removal => return false
+
+    // While marking, the editor refuses this, so there's nothing to ask.
+    :apply(:remove_verse) if not app.editor.is_marking() => app.is_confirming_removal = true
+    :apply(command) => app.editor.apply(command)
+  }
+
+  true
 }
 
 fn header(editor: Editor) {
@@ -103,30 +130,11 @@ fn removal_dialog(edit app: App) {
   })
 }
 
-// These work in a dialog too, where Ctrl-Z would otherwise suspend the program.
-fn handle_global_key(edit app: App, event: Event) -> Bool {
-  match event {
-    :key(:char('q'), :ctrl) => {
-      app.editor.apply(:close)
-      ui.quit()
-    }
-    :key(:char('z'), :ctrl) if app.is_confirming_removal => app.is_confirming_removal = false
-    :key(:char('z'), :ctrl) => app.editor.apply(:undo)
-    else => return false
-  }
-
-  true
-}
-
 pub fn show(edit app: App) {
-  ui.intercept_keys(event => handle_global_key(edit app, event))
   header(app.editor)
   ui.with_size((columns, _) => {
-    ui.on_event(event => {
-      app.editor.apply(command_for(event, columns) else return false)
-      true
-    })
-
+    // Keys are intercepted, since otherwise none would get here while the dialog is open.
+    ui.intercept_keys(event => handle_key(edit app, event, columns))
     ui.canvas((edit frame) => paint.draw(edit frame, app.editor, edit app.scroll))
   })
 
@@ -138,14 +146,5 @@ pub fn show(edit app: App) {
   }
 
   footer(app.editor)
-  if ui.is_pressed(:char('k'), mods: :ctrl) {
-    // While marking, the editor refuses this, so there's nothing to ask.
-    if not app.editor.is_marking() {
-      app.is_confirming_removal = true
-    } else {
-      app.editor.apply(:remove_verse)
-    }
-  }
-
   if app.is_confirming_removal { removal_dialog(edit app) }
 }
