@@ -84,11 +84,9 @@ fn run_on_screen(edit state: State) -> ui.Ending {
   ending
 }
 
-fn save_or_print(edit state: State) {
-  if state.app.editor.has_edited() { state.file.recheck() }
-  song = state.app.editor.song
-  state.file.save(song) catch e {
-    Console.print(song.words_text())
+fn save_or_print(edit file: WordsFile, editor: Editor) {
+  file.save_at_end(editor.song, editor.has_edited()) catch e {
+    Console.print(editor.song.words_text())
     fail Failure { message: "can't save the words, so they're printed above: {e}" }
   }
 }
@@ -104,7 +102,8 @@ fn edit_words(tune: Melody, words_path: Path) -> ui.Ending {
       fail Failure { message: "can't use the terminal: {e}" }
     }
 
-    as_cleanup(() => save_or_print(edit state))
+    // A signal cancels this task, and a canceled task can read or save a file only as cleanup.
+    as_cleanup(() => save_or_print(edit state.file, state.app.editor))
     ended
   })
 

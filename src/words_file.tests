@@ -27,10 +27,13 @@ test "a file that has been removed is made again" {
   expect Fs.files["words"] == "[verse]\nb\n"
 }
 
-test "whatever the disk does to a recheck, a save never passes over another program's words" {
+test "whatever the disk does, the last save never passes over another program's words" {
   io.save("words", "[verse] other")
   var file = WordsFile.new("words", "[verse]\na\n", song_with("a"))
-  simulate(() => file.recheck())
+  simulate(() => {
+    expect file.save_at_end(song_with("a"), has_edited: true) fails _
+  })
+
   expect file.save(song_with("a")) fails ChangedElsewhere {}
   expect Fs.files["words"] == "[verse] other"
 }
