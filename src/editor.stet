@@ -507,8 +507,7 @@ fn Editor.add_verse(edit self) {
   claim @cursor.verse == (old @cursor).verse + 1 and @is_on_first_own_note()
 
   @song.add_verse(@cursor.verse + 1)
-  note = @song.refrains().stretch_from(0) else panic("the verses have no notes of their own")
-  @cursor = @song.place_of(@cursor.verse + 1, note)
+  @cursor = @song.place_of(@cursor.verse + 1, @song.refrains().first_own_note())
 }
 
 fn Editor.remove_verse(edit self) {

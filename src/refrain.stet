@@ -61,6 +61,14 @@ pub fn Refrains.stretch_from(self, first: Size) -> Size? {
   none
 }
 
+// Returns the first note that isn't in a refrain, where a verse's own words begin.
+pub fn Refrains.first_own_note(self) -> Size {
+  claim result < @by_note.size and @on(result) is none
+  claim every earlier in 0..result { @on(earlier) is not none }
+
+  @stretch_from(0) else panic("the verses have no notes of their own")
+}
+
 // Returns why a refrain can't be added, if there's a reason.
 pub fn Refrains.refusal(self, refrain: Refrain) -> Refusal? {
   require refrain.start < refrain.end <= @by_note.size

@@ -83,7 +83,7 @@ fn write_heading(edit text: Text, refrains: Refrains, note: Size, melody: Melody
   if refrains.on(note) is some(refrain) {
     write_refrain(edit text, refrain, melody)
   } else {
-    text.add(if refrains.stretch_from(0) == note { verse_heading } else { stretch_heading })
+    text.add(if note == refrains.first_own_note() { verse_heading } else { stretch_heading })
   }
 
   text.add("\n")
@@ -286,8 +286,7 @@ fn Reader.add_refrain(edit self, word: Str, melody: Melody) {
 fn Reader.add_verse(edit self) {
   claim if after_verse((old self).state()) is some(state) { @state() == state }
 
-  start = @refrains.stretch_from(0) else panic("the verses have no notes of their own")
-  @rows.push([Passage { start }])
+  @rows.push([Passage { start: @refrains.first_own_note() }])
 }
 
 fn Reader.add_stretch(edit self) {
