@@ -482,7 +482,9 @@ fn Verse.phrases_in(self, refrain: Refrain) -> (Size, Size) {
   (@spot_of(refrain.start).phrase, @spot_of(refrain.end - 1).phrase + 1)
 }
 
-// Returns the verse with another's words and pins in the refrains.
+// Returns the verse with another's words and pins in all the refrains, for a verse that's new or
+// has just been read. This takes one pass, where `copy_refrain` would move the later phrases again
+// for each refrain.
 pub fn Verse.with_refrains_of(self, source: Verse) -> Verse {
   proved require source.refrains == @refrains
   claim share_refrains(result, source) and differ_only_in_refrains(result, self)
@@ -514,7 +516,9 @@ pub fn Verse.with_refrains_of(self, source: Verse) -> Verse {
   Verse { note_count: @note_count, refrains: source.refrains, phrases }
 }
 
-// Takes another verse's words and pins in one refrain.
+// Takes another verse's words and pins in one refrain. This runs for every verse at each key that
+// edits a refrain, so it only splices the list. `with_refrains_of` would give the same verse, but
+// it looks up every phrase, which is hundreds of times slower in a long song.
 pub fn Verse.copy_refrain(edit self, source: Verse, refrain: Refrain) {
   proved require source.refrains == @refrains and @refrains.on(refrain.start) == refrain
   claim differ_only_within(self, old self, refrain) and @own_phrases() == (old self).own_phrases()
