@@ -94,6 +94,27 @@ table keys_of(happening: Happening) -> List<(Text, Command)> {
 
 // ## Printing
 
+test "README.md's first song is typed and printed as it shows" with scenarios {
+  with_song("title: Ya Leili\n{seven_notes}\n", none, () => {
+    app = start_command("tune words", has_terminal: true)
+    press(app, "", "Ya Leili")
+    press(app, "ya lei-li_ a-man_{ctrl_n}ya ha-bi-bi/ ya", "2 unfilled")
+    expect end_by(app, :ctrl_q) == 0
+    sheet = """
+      Ya Leili
+
+         1                  2
+         │ C  D    E   F    │ G  A   B  ✓ r │
+         │ 4  4    4   4    │ 4  4   4    4 │
+      1. │ ya lei- li____   │ a- man___     │
+      2. │ ya ha-  bi- bi ✓ │ ya []  []     │
+
+      ✓ breathe   __ hold   r rest   [] unfilled
+      """
+    expect run_command("tune words --print") == CommandResult { stdout: "{sheet}\n" }
+  })
+}
+
 test "the printed sheet has the title, the music, the leftovers and a legend" with scenarios {
   with_song(titled(four_notes), "[verse] ya lei-li [2.1] ya", () => {
     sheet = """
