@@ -436,7 +436,16 @@ fn Editor.paste(edit self, text: Str) {
     invariant has_typed(old self, self, chars[..at].flat_map(letter_of), may_add_stops)
     invariant self == old self or not @is_erased()
 
+    spec before = self
     @type_char(char)
+    proof typing_adds_up(
+      old self,
+      before,
+      self,
+      chars[..at].flat_map(letter_of),
+      char,
+      may_add_stops,
+    )
   }
 }
 

@@ -84,3 +84,18 @@ proof fn stop_keeps_spelling(was: Lyric, now: Lyric, stop: Char) {
 
   prove without_stops("{stop}") == []
 }
+
+// This is one step of a paste, which has typed `letters` so far.
+proof fn typing_adds_up(
+  first: Editor,
+  was: Editor,
+  now: Editor,
+  letters: [u8],
+  char: Char,
+  may_add_stops: Bool,
+) {
+  require has_typed(first, was, letters, may_add_stops) and (was == first or not was.is_erased())
+  require has_typed(was, now, letter_of(char), may_add_stops: lyric.is_stop(char))
+  require may_add_stops or not lyric.is_stop(char)
+  claim has_typed(first, now, letters + letter_of(char), may_add_stops)
+}
