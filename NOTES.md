@@ -17,7 +17,7 @@ None.
 **Pins**
 - Words fill the notes from a pin, or from the start of a refrain or a stretch, with no gaps. So a syllable that's typed after an unfilled note pins its own note, and unpinning lets words flow back into any gap. Typing never runs on past a pin, even one whose note is unfilled.
 - A syllable may be added on a pinned note only while that note is unfilled. A pinned syllable can be retyped, or joined to the next, but can be removed only if no syllable follows it before the next pin. A held note can't be pinned.
-- On a pinned note, or the first of a refrain or a stretch, a hyphen, a stop or a breath goes to the words before, even if they're a refrain's. A hold is refused there, and Backspace only moves the cursor. In the words file, any of those four is refused straight after a pin, `[next]` or a refrain's heading.
+- On a pinned note, or the first of a refrain or a stretch, a hyphen, a stop or a breath goes to the words before, even if they're a refrain's. A hold is refused there, and Backspace only moves the cursor. In the words file, a hyphen, a stop, a breath or a hold is refused straight after a pin, `[next]` or a refrain's heading.
 
 **Typing and erasing**
 - A syllable can't contain a hyphen, `_`, `/`, `[`, `]`, `✓` or a space.

@@ -70,7 +70,7 @@ A *pin* keeps a syllable on its note while you change the words before it. A *le
 | Ctrl-R | Start marking a refrain, make the marked one, or dissolve the one at the cursor. |
 | Arrows, Home, End | Move among the notes, verses and leftovers. |
 | Tab | Go to the next unfilled notes or leftovers, and after the last, to the first. |
-| Ctrl-N, Ctrl-K | Add or remove a verse. In a new one, the cursor starts on the first note that isn't in a refrain. |
+| Ctrl-N, Ctrl-K | Add a verse, or remove one once you've pressed `y`. In a new one, the cursor starts on the first note that isn't in a refrain. |
 | Ctrl-Z, Ctrl-Y | Undo or redo. |
 | Ctrl-Q | Quit. |
 
@@ -103,7 +103,7 @@ A *refrain* is a run of notes where every verse has the same words and pins. It'
 
 ## The words file
 
-The editor saves the words as you type, and your first edit makes the file if it's missing. You can also write it by hand:
+The editor saves the words as you type, and your first edit makes the file if it's missing. You can also write it by hand, with the same hyphens, holds, breaths and stops:
 
     [refrain 2.1 2.3] a-mān _
     [verse] ya lei-li ya [next] ḥa-bī-bi _
