@@ -434,6 +434,8 @@ fn Editor.paste(edit self, text: Str) {
   chars = text.char_list()
   for at, char in chars {
     invariant has_typed(old self, self, chars[..at].flat_map(letter_of), may_add_stops)
+
+    // Only the first character can come to a blank syllable, which it fills or closes.
     invariant self == old self or not @is_erased()
 
     spec before = self

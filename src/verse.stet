@@ -436,13 +436,6 @@ pub fn Verse.add_refrain(edit self, refrain: Refrain) {
   if cuts_start { @pin(refrain.start) }
   if cuts_end { @pin(refrain.end) }
   prove @has_phrase_from(refrain.start) and @has_phrase_from(refrain.end)
-  prove differ_only_within(self, old self, none) and sings_the_same(self, old self)
-  prove every note in 0..@note_count {
-    @has_pin_on(note)
-      == ((old self).has_pin_on(note)
-        or (cuts_start and note == refrain.start)
-        or (cuts_end and note == refrain.end))
-  }
 
   prove not (cuts_start and (old self).has_pin_on(refrain.start))
     and not (cuts_end and (old self).has_pin_on(refrain.end))
@@ -450,16 +443,11 @@ pub fn Verse.add_refrain(edit self, refrain: Refrain) {
   @refrains.edit_value((edit refrains) => refrains.add(refrain))
   proof phrases_fit_new_refrain(cut, @refrains.value, refrain)
   prove keeps_other_refrains(self, old self) and sings_the_same(self, cut)
-  prove every note in 0..@note_count { @has_pin_on(note) == cut.has_pin_on(note) }
-  prove @has_phrase_from(refrain.start) and @has_phrase_from(refrain.end)
   spec pinned = self
   if cuts_start { @unpin(@spot_of(refrain.start).phrase) }
   prove @has_phrase_from(refrain.end) and @refrains == pinned.refrains
-  prove sings_the_same(self, old self) and keeps_other_refrains(self, old self)
 
   if cuts_end { @unpin(@spot_of(refrain.end).phrase) }
-  prove sings_the_same(self, old self)
-  prove keeps_other_refrains(self, old self)
 }
 
 // Makes a refrain's words the verse's own. Pins take over from its edges, so nothing moves.
